@@ -1,0 +1,20 @@
+# Notes
+
+## Open questions
+SPEC.md is a short brief, so these were decided here.
+- **Does a pair include one operation run twice?** Yes. Two people can both withdraw.
+- **Does a pair have to fail in both orders?** No. It's dangerous if either order of saving fails.
+- **What does the second writer save?** Only its own changes, worked out from the old record. A
+  `set` overwrites, and an `increment` adds to whatever is stored by then.
+- **Is a lost update dangerous?** Only if the record ends up breaking a bound or a constraint.
+- **How small is a small set of fields?** No field can be left out of it. A different set may be
+  smaller.
+
+## Rules that must always hold
+1. A pair is called safe only if no valid record and no arguments let it break the record, in
+   either order.
+2. Every example starts valid, stays valid under either operation alone, and is invalid under both.
+3. The suggested version checks catch every reported example, and every other race of two writers.
+4. A search that didn't finish says so, and never counts as safe.
+5. No suggested check is needless, unless the report says that some may be.
+6. A mistake in a schema is refused with its place, and never read as something else.
