@@ -1,0 +1,37 @@
+// Conditions on a point. There's no case for "not", since `negated` pushes it into the comparisons.
+import ./linear { Linear }
+
+pub type Condition = not_negative(Linear) | all_of(List<Condition>) | any_of(List<Condition>)
+
+pub fn truth(is_true: Bool) -> Condition {
+  if is_true { :all_of([]) } else { :any_of([]) }
+}
+
+pub fn at_least(a: Linear, b: Linear) -> Condition { :not_negative(a.minus(b)) }
+
+pub fn equal(a: Linear, b: Linear) -> Condition { :all_of([at_least(a, b), at_least(b, a)]) }
+
+pub fn Condition.evaluate(self, point: [Int]) -> Bool {
+  match self {
+    :not_negative(sum) => sum.evaluate(point) >= 0
+    :all_of(parts) => parts.all(part => part.evaluate(point))
+    :any_of(parts) => parts.any(part => part.evaluate(point))
+  }
+}
+
+pub fn Condition.negated(self) -> Condition {
+  match self {
+    :not_negative(sum) => at_least(linear.constant(-1), sum)
+    :all_of(parts) => :any_of(parts.map(part => part.negated()))
+    :any_of(parts) => :all_of(parts.map(part => part.negated()))
+  }
+}
+
+// Replaces each variable with the sum at that position.
+pub fn Condition.substitute(self, sums: [Linear]) -> Condition {
+  match self {
+    :not_negative(sum) => :not_negative(sum.substitute(sums))
+    :all_of(parts) => :all_of(parts.map(part => part.substitute(sums)))
+    :any_of(parts) => :any_of(parts.map(part => part.substitute(sums)))
+  }
+}
