@@ -1,0 +1,162 @@
+// A region is the part of a search that's still open: the points of a box that meet some
+// conditions.
+import ./box as boxes { Range }
+import ./budget { Budget }
+import ./condition { Condition, truth }
+import ./linear { Linear }
+
+// Conditions such as x < y and y < x shave a box by one on each round, which could go on for ages.
+// Stopping early loses nothing but a shortcut.
+const narrowing_rounds = 8
+
+pub data Region { box: List<Range>, conditions: List<Condition> }
+
+// Shrinks the box and simplifies the conditions. Returns false if that shows the region is empty.
+pub fn Region.narrow(edit self, edit budget: Budget) -> Bool {
+  for round in 0..=narrowing_rounds {
+    match take simplified_all(@conditions, @box, edit budget) {
+      none => return false
+      some(conditions) => @conditions = conditions
+    }
+
+    if round == narrowing_rounds or not tighten_all(edit @box, @conditions) { break }
+  }
+
+  true
+}
+
+// Tightens the box by each condition that's a plain comparison, and returns whether it changed.
+pub fn tighten_all(edit box: List<Range>, conditions: [Condition]) -> Bool {
+  var has_changed = false
+  for condition in conditions {
+    is_tighter = match condition {
+      :not_negative(sum) => boxes.tighten(edit box, sum)
+      :all_of(parts) => tighten_all(edit box, parts)
+      :any_of(_) => false
+    }
+
+    if is_tighter { has_changed = true }
+  }
+
+  has_changed
+}
+
+// Leaves out whatever the box decides.
+fn simplified(condition: Condition, box: [Range], edit budget: Budget) -> Condition {
+  match condition {
+    :not_negative(sum) => {
+      budget.spend(1 + sum.terms.size)
+      if boxes.lowest(box, sum) >= 0 { return truth(true) }
+      if boxes.highest(box, sum) < 0 { return truth(false) }
+      :not_negative(without_fixed(sum, box))
+    }
+    :all_of(parts) => {
+      kept = simplified_all(parts, box, edit budget) else return truth(false)
+      if kept is [only] { only } else { :all_of(kept) }
+    }
+    :any_of(parts) => {
+      kept = simplified_any(parts, box, edit budget) else return truth(true)
+      if kept is [only] { only } else { :any_of(kept) }
+    }
+  }
+}
+
+// Returns none if one of the parts is false all over the box.
+fn simplified_all(parts: [Condition], box: [Range], edit budget: Budget) -> List<Condition>? {
+  var kept = List<Condition>()
+  for part in parts {
+    simpler = simplified(part, box, edit budget)
+    match simpler {
+      :any_of([]) => return none
+      :all_of(inner) => kept.extend(inner)
+      else => kept.push(simpler)
+    }
+  }
+
+  kept
+}
+
+// Returns none if one of the parts is true all over the box.
+fn simplified_any(parts: [Condition], box: [Range], edit budget: Budget) -> List<Condition>? {
+  var kept = List<Condition>()
+  for part in parts {
+    simpler = simplified(part, box, edit budget)
+    match simpler {
+      :all_of([]) => return none
+      :any_of(inner) => kept.extend(inner)
+      else => kept.push(simpler)
+    }
+  }
+
+  kept
+}
+
+// Moves the variables that have only one value left into the constant.
+fn without_fixed(sum: Linear, box: [Range]) -> Linear {
+  var rest = linear.constant(sum.constant)
+  for term in sum.terms {
+    range = box[term.variable]
+    if range.low == range.high {
+      rest.constant = linear.add(rest.constant, i128(term.factor) * range.low)
+    } else {
+      rest.terms.push(term)
+    }
+  }
+
+  rest
+}
+
+// Divides a narrowed region in two, with the more promising half first. The candidate is a point of
+// the box that doesn't meet the conditions.
+pub fn Region.split(self, candidate: [Int]) -> (Region, Region) {
+  // Choices come first, since halving a wide range would meet the same choice in every half.
+  if @next_choice(candidate) is some(at) and @conditions[at] is :any_of(options) {
+    return @split_choice(at, options)
+  }
+
+  number = @narrowest_variable() else panic("a narrowed region with no variables has no conditions")
+  (lower, upper) = @split_range(number)
+  if candidate[number] <= lower.box[number].high { (lower, upper) } else { (upper, lower) }
+}
+
+// Prefers a choice that the candidate doesn't meet, and then one with few options.
+fn Region.next_choice(self, candidate: [Int]) -> Size? {
+  var best: (Bool, Size, Size)? = none
+  for at, condition in @conditions {
+    :any_of(options) = condition else continue
+    rank = (condition.evaluate(candidate), options.size, at)
+    if rank <= (best else rank) { best = rank }
+  }
+
+  best.map(rank => rank.2)
+}
+
+fn Region.narrowest_variable(self) -> Size? {
+  var numbers = List<Size>()
+  for condition in @conditions {
+    if condition is :not_negative(sum) { numbers.append(sum.terms.map(term => term.variable)) }
+  }
+
+  try numbers.min_by(number => @box[number].width())
+}
+
+// One half takes the first option, and the other takes the rest.
+fn Region.split_choice(self, at: Size, options: [Condition]) -> (Region, Region) {
+  var first = self, rest = self
+  first.conditions[at] = options[0]
+  rest.conditions[at] = :any_of(options[1..])
+
+  // This keeps the halves from overlapping. Negating anything larger would add choices.
+  if options[0] is :not_negative(_) { rest.conditions.push(options[0].negated()) }
+  (first, rest)
+}
+
+fn Region.split_range(self, number: Size) -> (Region, Region) {
+  range = @box[number]
+  middle = Int(range.low + range.width() / 2)
+
+  var lower = self, upper = self
+  lower.box[number] = Range { low: range.low, high: middle }
+  upper.box[number] = Range { low: middle + 1, high: range.high }
+  (lower, upper)
+}

@@ -1,0 +1,45 @@
+import ./condition { at_least, equal }
+import ./linear { constant, variable }
+import ./samples { Sample }
+
+const steps = 1_000_000
+
+fn between(number: Size, low: Int, high: Int) -> Condition {
+  :all_of([at_least(variable(number), constant(low)), at_least(constant(high), variable(number))])
+}
+
+fn has_solution(samples: [Sample]) -> Bool {
+  for x in -4..=4 {
+    for y in 0..=1 {
+      for z in -2..=7 {
+        if samples.all(sample => sample.is_true_at([x, y, z])) { return true }
+      }
+    }
+  }
+
+  false
+}
+
+test "the search agrees with trying every point" (samples: [Sample; 4]) {
+  ranges: List<Condition> = [between(0, -4, 4), between(1, 0, 1), between(2, -2, 7)]
+  found = solve(ranges + samples.map(sample => sample.build()), 3, [], steps)
+  expect (found is not none) == has_solution(samples)
+
+  if found is some(point) {
+    expect -4 <= point[0] <= 4 and 0 <= point[1] <= 1 and -2 <= point[2] <= 7
+    expect samples.all(sample => sample.is_true_at(point))
+  }
+}
+
+test "one point is found among all the Ints" {
+  needle = equal(variable(0).times(3), constant(3 * 123_456_789_012_345))
+  expect solve([needle], 1, [], steps) == [123_456_789_012_345]
+}
+
+test "variables that don't matter keep their preferred values" {
+  expect solve([between(1, 5, 9)], 3, [40, 2, -6], steps) == [40, 5, -6]
+}
+
+test "running out of steps isn't taken for having no solution" {
+  expect solve([equal(variable(0).plus(variable(1)), constant(9))], 2, [], 3) fails :out_of_steps
+}
