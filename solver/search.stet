@@ -2,6 +2,7 @@
 import ./box as boxes { Range }
 import ./budget { Budget }
 import ./condition { Condition }
+import ./elimination
 import ./region { Region, tighten_all }
 
 // Returns a point that meets all the conditions, or none if no point does. It fails with an
@@ -36,6 +37,7 @@ fn explore(take whole: Region, preferred: [Int], edit budget: Budget) -> List<In
 
     candidate = boxes.nearest(region.box, preferred)
     if region.conditions.all(condition => condition.evaluate(candidate)) { return candidate }
+    if elimination.refutes(region.box, region.conditions, edit budget) { continue }
 
     (sooner, later) = region.split(candidate)
     open.push(later)

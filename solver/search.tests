@@ -43,3 +43,13 @@ test "variables that don't matter keep their preferred values" {
 test "running out of steps isn't taken for having no solution" {
   expect solve([equal(variable(0).plus(variable(1)), constant(9))], 2, [], 3) fails :out_of_steps
 }
+
+test "a cycle of comparisons is refuted in a few steps, however wide the ranges are" {
+  below = List.filled_by(3, at => at_least(variable((at + 1) % 3), variable(at).plus(constant(1))))
+  expect solve(below, 3, [], 1_000) is none
+}
+
+test "an even number is never odd" {
+  expect solve([equal(variable(0).times(2), variable(1).times(2).plus(constant(1)))], 2, [], 1_000)
+    is none
+}

@@ -1,0 +1,105 @@
+// Shows that comparisons contradict each other by adding them up (Fourier-Motzkin elimination).
+// Splitting ranges would take a step for every value to see that x < y and y < x can't both hold.
+//
+// A row is a sum that mustn't be negative.
+import ./box as boxes { Range }
+import ./budget { Budget }
+import ./condition { Condition }
+import ./linear { Factor, Linear, Term }
+
+// Each elimination can square the number of rows. Past this many new ones, splitting is cheaper.
+const max_extra_rows = 200
+
+// Returns true only if no point of the box meets all the conditions. False says nothing.
+pub fn refutes(box: [Range], conditions: [Condition], edit budget: Budget) -> Bool {
+  var rows = List<Linear>()
+  for condition in conditions {
+    if condition is :not_negative(sum) { rows.push(reduced(sum)) }
+  }
+
+  max_rows = rows.size + max_extra_rows
+  loop {
+    budget.spend(rows.size)
+    if rows.any(row => boxes.highest(box, row) < 0) { return true }
+
+    (number, new_rows) = cheapest_variable(rows) else return false
+    if new_rows > max_rows - rows.size { return false }
+    rows = eliminated(rows, number, box, edit budget)
+  }
+}
+
+// Returns the variable whose elimination makes the fewest new rows, and how many at most.
+fn cheapest_variable(rows: [Linear]) -> (Size, i128)? {
+  var signs = Map<Size, (Int, Int)>()
+  for row in rows {
+    for term in row.terms {
+      edit counts = signs.get_or_insert(term.variable, (0, 0))
+      if term.factor > 0 { counts.0 += 1 } else { counts.1 += 1 }
+    }
+  }
+
+  costs = signs.map((number, counts) => (number, i128(counts.0) * counts.1))
+  try costs.min_by(cost => cost.1)
+}
+
+// Returns rows that follow from these and from the box, and don't mention the variable.
+fn eliminated(rows: [Linear], number: Size, box: [Range], edit budget: Budget) -> List<Linear> {
+  variable = linear.variable(number)
+  var floors: List<Linear> = [variable.minus(linear.constant(box[number].low))]
+  var ceilings: List<Linear> = [linear.constant(box[number].high).minus(variable)]
+  var kept = List<Linear>()
+  for row in rows {
+    factor = factor_of(row, number)
+    if factor > 0 {
+      floors.push(row)
+    } else if factor < 0 {
+      ceilings.push(row)
+    } else {
+      kept.push(row)
+    }
+  }
+
+  for floor in floors {
+    for ceiling in ceilings {
+      budget.spend(floor.terms.size + ceiling.terms.size)
+
+      // The search can do without any one row, so it needn't stop for one that's too large.
+      keep_if_useful(edit kept, combined(floor, ceiling, number), box) catch _ { continue }
+    }
+  }
+
+  kept
+}
+
+fn factor_of(row: Linear, number: Size) -> Factor {
+  row.terms.first_where(term => term.variable == number)?.factor else 0
+}
+
+// Adds up multiples of two rows, chosen so that the variable cancels.
+fn combined(floor: Linear, ceiling: Linear, number: Size) -> Linear {
+  scaled_floor = floor.times(factor_of(ceiling, number).abs())
+  reduced(scaled_floor.plus(ceiling, times: factor_of(floor, number).abs()))
+}
+
+// Leaves out a row that the box implies, and keeps the stricter of two that have the same terms.
+fn keep_if_useful(edit rows: List<Linear>, row: Linear, box: [Range]) {
+  if boxes.lowest(box, row) >= 0 { return }
+
+  match rows.find_where(other => other.terms == row.terms) {
+    none => rows.push(row)
+    some(at) => if row.constant < rows[at].constant { rows[at] = row }
+  }
+}
+
+// Divides a row by its factors' common divisor. The variables are whole numbers, so the constant
+// can be rounded down, which turns 2x - 1 >= 0 into x - 1 >= 0.
+fn reduced(row: Linear) -> Linear {
+  var divisor = 0
+  for term in row.terms { divisor = divisor.gcd(term.factor) }
+  if divisor <= 1 { return row }
+
+  Linear {
+    terms: row.terms.map(term => Term { ..term, factor: term.factor / divisor }),
+    constant: row.constant.floor_div(divisor),
+  }
+}
