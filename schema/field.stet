@@ -1,0 +1,44 @@
+// A record is modeled as a list of whole numbers, called slots. Each field has two: its value, and
+// then 1 if it's present or 0 if it isn't. An absent field's value is 0.
+import ../solver/condition { Condition, at_least, equal }
+import ../solver/linear { Linear, constant, variable }
+
+// A flag's value is 0 or 1, and a choice's is its option's position, counted from 1. A text's is
+// always 0, since only its presence is tracked.
+pub type Kind = number(Int, Int) | flag | choice(List<Text>) | text
+
+// An operation's parameters are Fields too.
+pub data Field { name: Text, kind: Kind, is_optional: Bool = false }
+
+pub fn value_slot(position: Size) -> Size { 2 * position }
+
+pub fn presence_slot(position: Size) -> Size { 2 * position + 1 }
+
+pub fn slot_count(fields: [Field]) -> Size { 2 * fields.size }
+
+// The condition that the field at this position holds something that its declaration allows.
+pub fn Field.bounds(self, position: Size) -> Condition {
+  value = variable(value_slot(position))
+  presence = variable(presence_slot(position))
+  (low, high) = match @kind {
+    :number(least, most) => (least, most)
+    :flag => (0, 1)
+    :choice(options) => (1, options.size)
+    :text => (0, 0)
+  }
+
+  present: Condition = :all_of([equal(presence, constant(1)), between(value, low, high)])
+  if not @is_optional { return present }
+
+  // The two ranges follow from the last part, but the solver can use them without making a choice.
+  absent: Condition = :all_of([equal(presence, constant(0)), equal(value, constant(0))])
+  :all_of([
+    between(presence, 0, 1),
+    between(value, min(low, 0), max(high, 0)),
+    :any_of([absent, present]),
+  ])
+}
+
+fn between(sum: Linear, low: Int, high: Int) -> Condition {
+  :all_of([at_least(sum, constant(low)), at_least(constant(high), sum)])
+}

@@ -1,0 +1,58 @@
+// The words, numbers and quoted options that a schema is made of.
+import scan { Scanner }
+
+const word_bytes = ascii_set_where(c => c is 'a'..='z' | 'A'..='Z' | '0'..='9' | '_')
+
+const reserved: List<Text> =
+  "field constraint operation and or not implies iff has true false".words().map(word => copy word)
+
+pub fn scanner(text: Str) -> Scanner { scan.new(text, scan.Comments { line: "#" }) }
+
+// Returns where the next token starts, for an error to point at.
+pub fn next_offset(edit input: Scanner) -> Size {
+  _ = input.skip_to_token()
+  input.offset()
+}
+
+pub fn is_at_digit(edit input: Scanner) -> Bool {
+  input.skip_to_token() is some(byte) and byte.is_digit()
+}
+
+pub fn eat_keyword(edit input: Scanner, keyword: Str) -> Bool {
+  input.eat_keyword(keyword, word_bytes)
+}
+
+pub fn expect_keyword(edit input: Scanner, keyword: Str) {
+  if not eat_keyword(edit input, keyword) { fail input.error("expected `{keyword}`") }
+}
+
+pub fn read_name(edit input: Scanner) -> Text {
+  start = next_offset(edit input)
+  name = input.eat_word(word_bytes)
+  if name.is_empty() or name[0].is_digit() { fail input.error_at(start, "expected a name") }
+  if reserved.has(name) {
+    fail input.error_at(start, "expected a name, but `{name}` is reserved")
+  }
+
+  name
+}
+
+// Reads digits, which may have underscores between them.
+pub fn read_digits(edit input: Scanner) -> u64 {
+  start = next_offset(edit input)
+  digits = input.eat_word(word_bytes).replace("_", "")
+  digits.to_u64() else fail input.error_at(start, "expected a whole number that fits in 64 bits")
+}
+
+// Reads an option such as 'draft', if one comes next.
+pub fn eat_option(edit input: Scanner) -> Text? {
+  start = next_offset(edit input)
+  if not input.eat("'") { return none }
+
+  option = input.eat_until('\'')
+  if option.has('\n') or not input.eat("'") {
+    fail input.error_at(start, "this quote isn't closed")
+  }
+
+  option
+}
