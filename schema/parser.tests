@@ -1,0 +1,67 @@
+import ../solver/linear { variable }
+
+test "an operation's inputs are its arguments, and then the record" {
+  model = parse("""
+    field coupon: optional text  # A comment runs to the end of its line.
+    field balance: -5 to 1_000
+    operation spend(amount: 1 to 9) when has coupon: decrement balance by amount, remove coupon
+    """)
+
+  expect model.fields[1] == Field { name: "balance", kind: :number(-5, 1000) }
+  spend = model.operations[0]
+  expect spend.writes.get(2) == Write.add(variable(0).times(-1))
+  expect spend.writes.get(1) == Write.set(constant(0))
+  expect spend.guard.evaluate([9, 1, 0, 1, 0, 1])
+  expect not spend.guard.evaluate([10, 1, 0, 1, 0, 1])
+  expect not spend.guard.evaluate([9, 1, 0, 0, 0, 1])
+}
+
+fn allows(declaration: Str, value: Int, presence: Int) -> Bool {
+  parse("field x: {declaration}").rules[0].condition.evaluate([value, presence])
+}
+
+test allows {
+  "3 to 5", 5, 1                                  => true
+  "3 to 5", 6, 1                                  => false
+  "0 to 5", 0, 0                                  => false
+  "optional 3 to 5", 0, 0                         => true
+  "optional 3 to 5", 0, 1                         => false
+  "optional 3 to 5", 3, 0                         => false
+  "'a' | 'b'", 2, 1                               => true
+  "'a' | 'b'", 0, 1                               => false
+  "flag", 2, 1                                    => false
+  "-9223372036854775808 to 0", Int.min_value(), 1 => true
+}
+
+fn refusal(line: Str) -> Text {
+  _ = parse("field n: 0 to 9 field t: optional text\n{line}") catch e {
+    return "{e.line}:{e.column}: {e.message}"
+  }
+
+  "accepted"
+}
+
+test refusal {
+  "field n: flag"                                 => "2:7: `n` is already declared"
+  "field m: 5 to 4"                               => "2:10: this range is empty"
+  "field m: 0..9"                                 => "2:11: expected `to`"
+  "field m: 0 to 9223372036854775808"             => "2:15: a bound has to fit in a signed 64-bit number"
+  "field m: 'a' | 'a'"                            => "2:16: 'a' is already listed"
+  "constraint c: n > 1.5"                         => "2:20: expected `field`, `constraint` or `operation`"
+  "constraint c: true constraint c: true"         => "2:31: `c` is already declared"
+  "constraint c: n * 9999999999 * 9999999999 > 0" => "2:1: this declaration's arithmetic is too large"
+  "operation o: set t operation o: set t"         => "2:30: `o` is already declared"
+  "operation o(n: flag): set t"                   => "2:13: `n` is already declared"
+  "operation o(p: flag): set p to true"           => "2:27: no field called `p` is declared above this"
+  "operation o: remove n"                         => "2:21: `n` isn't optional"
+  "operation o: increment t"                      => "2:24: expected a number"
+  "operation o: set n"                            => "2:19: expected `to`"
+  "operation o: set t to 'x'"                     => "2:23: a text can only be set to another, or with no `to`"
+  "operation o: increment n, set n to 0"          => "2:27: `n` is already changed"
+  "operation o: clear n"                          => "2:14: expected `set`, `increment`, `decrement` or `remove`"
+}
+
+test "deep nesting is refused, and doesn't overflow the stack" {
+  opening = each("(", "not ", "-", "true implies ", "count(")
+  expect refusal("constraint c: {opening.repeat(50_000)}").ends_with("more than 64 levels deep")
+}
