@@ -80,3 +80,18 @@ fn touches(operation: Operation, condition: Condition) -> Bool {
     :all_of(parts) | :any_of(parts) => parts.any(part => touches(operation, part))
   }
 }
+
+// What's known of two operations that save in one order.
+pub type Outcome = no_race | race(List<Int>) | unknown(Obstacle)
+
+// Returns a row for each operation as the first writer, with a column for each as the second.
+pub fn survey(model: Model, effort: Effort) -> List<List<Outcome>> {
+  model.operations.map(
+    first => model.operations.map(second => outcome(model, first, second, effort))
+  )
+}
+
+pub fn outcome(model: Model, first: Operation, second: Operation, effort: Effort) -> Outcome {
+  found = find_race(model, first, second, effort) catch obstacle { return :unknown(obstacle) }
+  if found is some(point) { :race(point) } else { :no_race }
+}

@@ -1,0 +1,104 @@
+const contacts = """
+  field email: optional text
+  field phone: optional text
+  constraint reachable: has email or has phone
+  operation remove_email: remove email
+  operation remove_phone: remove phone
+  operation change_email: set email
+  """
+
+fn example_of(report: Report, one: Str, other: Str) -> Example {
+  some(:dangerous(found)) = report.verdict(one, other) else panic("the pair isn't dangerous")
+  found
+}
+
+fn contact(email: Value, phone: Value) -> Record {
+  Map.of_pairs([("email", email), ("phone", phone)])
+}
+
+test "two people each remove a different contact method, and none is left" {
+  report = analyze(contacts)
+  expect example_of(report, "remove_phone", "remove_email") == Example {
+    start: contact(:present, :present),
+    first: Writer {
+      operation: "remove_email",
+      arguments: Map(),
+      alone: contact(:absent, :present),
+    },
+    second: Writer {
+      operation: "remove_phone",
+      arguments: Map(),
+      alone: contact(:present, :absent),
+    },
+    after_both: contact(:absent, :absent),
+    broken: [:constraint("reachable")],
+  }
+
+  expect report.pairs.size == 6 and report.pairs.count(pair => pair.verdict is :safe) == 5
+  expect not report.is_safe()
+  expect report.verdict("remove_email", "remove_fax") is none
+}
+
+test "an operation can race with itself, with different arguments" {
+  report = analyze("""
+    field balance: 0 to 1_000_000
+    operation withdraw(amount: 300 to 500) when balance == 999: decrement balance by amount
+    """)
+
+  found = example_of(report, "withdraw", "withdraw")
+  expect found.first.arguments.get("amount") == Value.number(500)
+  expect found.after_both.get("balance") == Value.number(-1)
+  expect found.broken == [:bounds("balance")]
+}
+
+test "a pair is dangerous if only the later declaration saving first breaks it" {
+  report =
+    analyze("field seats: 0 to 9 operation book: increment seats operation fill: set seats to 9")
+  expect example_of(report, "book", "fill").first.operation == "fill"
+}
+
+test "an increment brings a removed number back, counting from 0" {
+  report = analyze("""
+    field level: optional 5 to 9
+    operation clear: remove level
+    operation raise: increment level
+    """)
+
+  expect example_of(report, "clear", "raise").after_both.get("level") == Value.number(1)
+}
+
+test "an example can pass the largest Int" {
+  report = analyze("field id: 0 to 9223372036854775807 operation next: increment id")
+  expect example_of(report, "next", "next").after_both.get("id") == Value.number(1 << 63)
+}
+
+test "a search that runs out of steps is unfinished, and isn't safe" {
+  schema = "field seats: 0 to 9 operation book when seats < 5: increment seats"
+  expect analyze(schema).is_safe()
+
+  report = analyze(schema, max_steps: 0)
+  expect report.verdict("book", "book") == Verdict.unfinished(:out_of_steps)
+  expect not report.is_safe()
+}
+
+test "arithmetic that's too large is unfinished too" {
+  report = analyze("""
+    field x: 0 to 9
+    constraint huge: 9_000_000_000_000_000_000 * x >= 0
+    operation triple: set x to 3 * x
+    """)
+
+  expect report.verdict("triple", "triple") == Verdict.unfinished(:number_too_large)
+}
+
+test "a schema that no record can meet is refused" {
+  expect analyze("field x: 0 to 9 constraint big: x > 9") fails NoValidRecord {}
+}
+
+test "a mistake in a schema is refused with its place" {
+  expect analyze("field x: flag\nconstraint c: y") fails SchemaError { line: 2, column: 15, .. }
+}
+
+test "a schema with no operations has no pairs" {
+  expect analyze(each("", "field x: flag")).pairs.is_empty()
+}
