@@ -14,6 +14,7 @@
 pub module
 
 import scan
+import ./races/checks { Plan }
 import ./races/finder { Effort, Outcome }
 import ./report/example
 import ./schema/model as models { Model, Operation }
@@ -41,10 +42,22 @@ NoValidRecord is Shown {
 pub type Verdict = safe | dangerous(Example) | unfinished(Obstacle)
 
 // The two operations are in the order that they were declared, and may be the same one. The verdict
-// covers both orders of saving.
-pub data Pair { one: Text, other: Text, verdict: Verdict }
+// covers both orders of saving. `fields_to_compare` is the part of the report's version checks that
+// protects this pair.
+pub data Pair { one: Text, other: Text, verdict: Verdict, fields_to_compare: List<Text> }
 
-pub data Report { pairs: List<Pair> }
+// A writer should save only if these fields still have the versions that it read. That stops every
+// race of two writers, even for an unfinished pair. Every writer can compare all of `fields`, or
+// each can compare just its operation's, which refuses fewer saves.
+pub data VersionChecks {
+  fields: List<Text>,
+  by_operation: Map<Text, List<Text>>,
+
+  // Whether each check was shown to be needed. It's false if a search was unfinished.
+  is_minimal: Bool,
+}
+
+pub data Report { pairs: List<Pair>, version_checks: VersionChecks }
 
 pub const default_max_steps = 1_000_000
 
@@ -70,17 +83,48 @@ pub fn Report.verdict(self, one: Str, other: Str) -> Verdict? {
 fn examine(model: Model, max_steps: Size) -> Report {
   effort = Effort { max_steps, baseline: find_baseline(model, max_steps) }
   outcomes = finder.survey(model, effort)
+  plan = checks.plan(model, outcomes, effort)
 
   var pairs = List<Pair>()
   for row, one in model.operations {
     for column in row..model.operations.size {
       other = model.operations[column]
-      verdict = judge(model, one, other, outcomes[row][column], outcomes[column][row])
-      pairs.push(Pair { one: one.name, other: other.name, verdict })
+      forward = outcomes[row][column]
+      backward = outcomes[column][row]
+      guards = guarding(one, plan.compared[column], forward)
+        + guarding(other, plan.compared[row], backward)
+      pairs.push(Pair {
+        one: one.name,
+        other: other.name,
+        verdict: judge(model, one, other, forward, backward),
+        fields_to_compare: field_names(model, guards),
+      })
     }
   }
 
-  Report { pairs }
+  Report { pairs, version_checks: name_checks(model, plan) }
+}
+
+// Returns those of the second writer's fields that can catch the first.
+fn guarding(first: Operation, compared: [Size], outcome: Outcome) -> List<Size> {
+  if outcome is :no_race { [] } else { compared.filter(position => checks.writes(first, position)) }
+}
+
+fn name_checks(model: Model, plan: Plan) -> VersionChecks {
+  var by_operation = Map<Text, List<Text>>()
+  for at, operation in model.operations {
+    by_operation[operation.name] = field_names(model, plan.compared[at])
+  }
+
+  fields = field_names(model, plan.compared.flat_map(positions => positions))
+  VersionChecks { fields, by_operation, is_minimal: plan.is_minimal }
+}
+
+// Returns each name once, in the order of their declarations.
+fn field_names(model: Model, positions: [Size]) -> List<Text> {
+  var distinct = positions.sorted()
+  distinct.dedup()
+  distinct.map(position => model.fields[position].name)
 }
 
 fn find_baseline(model: Model, max_steps: Size) -> List<Int> {

@@ -102,3 +102,49 @@ test "a mistake in a schema is refused with its place" {
 test "a schema with no operations has no pairs" {
   expect analyze(each("", "field x: flag")).pairs.is_empty()
 }
+
+test "each remover has to compare the contact method that it relies on" {
+  report = analyze(contacts)
+  expect report.version_checks == VersionChecks {
+    fields: ["email", "phone"],
+    by_operation: Map.of_pairs([
+      ("remove_email", ["phone"]),
+      ("remove_phone", ["email"]),
+      ("change_email", []),
+    ]),
+    is_minimal: true,
+  }
+
+  expect report.pairs.map(pair => pair.fields_to_compare.join(" "))
+    == ["", "email phone", "", "", "", ""]
+}
+
+test "one field that every writer changes is chosen over several" {
+  report = analyze("""
+    field seats_taken: 0 to 10
+    field adults: 0 to 10
+    field children: 0 to 10
+    constraint adds_up: adults + children == seats_taken
+    operation add_adult: increment adults, increment seats_taken
+    operation add_child: increment children, increment seats_taken
+    """)
+
+  expect report.version_checks.fields == ["seats_taken"]
+}
+
+test "the checks cover races that the example doesn't show" {
+  report = analyze("""
+    field left: 0 to 5
+    field right: 0 to 5
+    field note: 0 to 5
+    operation load(a: 0 to 1, b: 0 to 1): increment left by a, increment right by b, set note to 1
+    """)
+
+  expect report.version_checks.fields == ["left", "right"]
+}
+
+test "an unfinished pair is still protected, by checks that may not all be needed" {
+  report = analyze(contacts, max_steps: 0)
+  expect report.version_checks.fields == ["email", "phone"]
+  expect not report.version_checks.is_minimal
+}

@@ -1,8 +1,8 @@
 // Looks for a race: a valid record from which two operations are each accepted, and which is
 // invalid once the first has saved and then the second.
-import ../schema/field { slot_count }
+import ../schema/field { position_of, slot_count }
 import ../schema/model { Model, Operation }
-import ../solver/condition { Condition }
+import ../solver/condition { Condition, equal }
 import ../solver/linear { Linear, Obstacle }
 import ../solver/search { solve }
 import ./timeline { Timeline }
@@ -16,15 +16,23 @@ pub fn find_valid_record(model: Model, max_steps: Size) -> List<Int>? {
 }
 
 // Returns values for a Timeline's unknowns that make a race, or none if there's no race. It fails
-// with an Obstacle if it can't tell.
-pub fn find_race(model: Model, first: Operation, second: Operation, effort: Effort) -> List<Int>? {
+// with an Obstacle if it can't tell. A race doesn't count if the first writer changes one of the
+// fields that the second compares.
+pub fn find_race(
+  model: Model,
+  first: Operation,
+  second: Operation,
+  compared: [Size],
+  effort: Effort,
+) -> List<Int>? {
   // A rule that only one writer touches ends up as that writer left it, which was valid.
   at_risk =
     model.rules.filter(rule => touches(first, rule.condition) and touches(second, rule.condition))
   if at_risk.is_empty() { return none }
 
   timeline = Timeline(model, first, second)
-  premises = both_accepted(model, first, second, timeline)
+  premises =
+    both_accepted(model, first, second, timeline) + goes_unnoticed(first, compared, timeline)
 
   // Each rule gets its own search, so that a hard one doesn't hide a race on an easy one.
   var obstacle: Obstacle? = none
@@ -73,6 +81,18 @@ fn stays_valid(model: Model, operation: Operation, after: [Linear]) -> List<Cond
   touched.map(rule => rule.condition.substitute(after))
 }
 
+// The conditions for the first writer to leave the compared fields as they were.
+fn goes_unnoticed(first: Operation, compared: [Size], timeline: Timeline) -> List<Condition> {
+  var conditions = List<Condition>()
+  for slot, before in timeline.start {
+    if first.writes.has(slot) and compared.has(position_of(slot)) {
+      conditions.push(equal(timeline.after_first[slot], before))
+    }
+  }
+
+  conditions
+}
+
 // Whether the operation writes a slot that the condition reads.
 fn touches(operation: Operation, condition: Condition) -> Bool {
   match condition {
@@ -87,11 +107,20 @@ pub type Outcome = no_race | race(List<Int>) | unknown(Obstacle)
 // Returns a row for each operation as the first writer, with a column for each as the second.
 pub fn survey(model: Model, effort: Effort) -> List<List<Outcome>> {
   model.operations.map(
-    first => model.operations.map(second => outcome(model, first, second, effort))
+    first => model.operations.map(second => outcome(model, first, second, [], effort))
   )
 }
 
-pub fn outcome(model: Model, first: Operation, second: Operation, effort: Effort) -> Outcome {
-  found = find_race(model, first, second, effort) catch obstacle { return :unknown(obstacle) }
+pub fn outcome(
+  model: Model,
+  first: Operation,
+  second: Operation,
+  compared: [Size],
+  effort: Effort,
+) -> Outcome {
+  found = find_race(model, first, second, compared, effort) catch obstacle {
+    return :unknown(obstacle)
+  }
+
   if found is some(point) { :race(point) } else { :no_race }
 }

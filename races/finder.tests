@@ -4,7 +4,7 @@ import ../schema/parser
 fn race_in(schema: Str, max_steps: Size = 100_000) -> List<Int>? {
   model = parser.parse(schema)
   last = model.operations[model.operations.size - 1]
-  find_race(model, model.operations[0], last, Effort { max_steps })
+  find_race(model, model.operations[0], last, [], Effort { max_steps })
 }
 
 test "two increments can pass a bound that each stays within" {

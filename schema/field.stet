@@ -14,6 +14,8 @@ pub fn value_slot(position: Size) -> Size { 2 * position }
 
 pub fn presence_slot(position: Size) -> Size { 2 * position + 1 }
 
+pub fn position_of(slot: Size) -> Size { slot / 2 }
+
 pub fn slot_count(fields: [Field]) -> Size { 2 * fields.size }
 
 // The condition that the field at this position holds something that its declaration allows.
