@@ -1,0 +1,102 @@
+// Holds the package's reports against the plain version, on made-up schemas.
+import unsafe_together { Example, NoValidRecord, Report, Writer, analyze }
+import ./generator { generate }
+import ./plain { Operation, Race, Schema }
+
+fn operation_of(schema: Schema, writer: Writer) -> Operation {
+  schema.operations.first_where(operation => operation.name == writer.operation)
+    else panic("the example names an operation that doesn't exist")
+}
+
+fn expect_real(schema: Schema, example: Example, report: Report) {
+  Example { start, first, second, after_both, broken } = example
+  expect schema.allows(start)
+  for writer in [first, second] {
+    operation = operation_of(schema, writer)
+    expect schema.accepted(operation, start).has(writer.arguments)
+    expect writer.alone == operation.save(writer.arguments, start, start)
+  }
+
+  expect after_both == operation_of(schema, second).save(second.arguments, start, first.alone)
+  expect broken == schema.broken_by(after_both) and not broken.is_empty()
+  expect checks_of(report, second.operation).any(name => first.alone.get(name) != start.get(name))
+}
+
+fn checks_of(report: Report, operation: Str) -> List<Text> {
+  report.version_checks.by_operation.get(operation) else panic("every operation has a list")
+}
+
+fn is_caught(race: Race, compared: [Text]) -> Bool { race.changed.any(name => compared.has(name)) }
+
+fn expect_right_verdicts(schema: Schema, races: [Race], report: Report) {
+  expect report.pairs.size == 6
+  for pair in report.pairs {
+    names = [pair.one, pair.other].sorted()
+    own_races = races.filter(race => [race.first, race.second].sorted() == names)
+    expect own_races.all(race => is_caught(race, pair.fields_to_compare))
+    if pair.verdict is :safe { expect own_races.is_empty() }
+    if pair.verdict is :dangerous(example) {
+      expect [example.first.operation, example.second.operation].sorted() == names
+      expect_real(schema, example, report)
+    }
+  }
+}
+
+fn expect_right_checks(races: [Race], report: Report) {
+  all_fields = report.version_checks.fields
+  expect races.all(race => is_caught(race, all_fields))
+  expect races.all(race => is_caught(race, checks_of(report, race.second)))
+  if not report.version_checks.is_minimal { return }
+
+  expect has_no_spare(races, all_fields)
+  for operation, compared in report.version_checks.by_operation {
+    expect has_no_spare(races.filter(race => race.second == operation), compared)
+  }
+}
+
+fn has_no_spare(races: [Race], compared: [Text]) -> Bool {
+  compared.all(
+    name => races.any(race => not is_caught(race, compared.filter(other => other != name)))
+  )
+}
+
+// Returns the report, or none if the schema has no valid record.
+fn checked_report(seed: u64) -> Report? {
+  schema = generate(seed)
+  report = analyze(schema.source()) catch NoValidRecord(_) {
+    expect schema.valid_records().is_empty()
+    return none
+  }
+
+  races = schema.races().keys()
+  expect_right_verdicts(schema, races, report)
+  expect_right_checks(races, report)
+  expect report.version_checks.is_minimal
+  expect not report.pairs.any(pair => pair.verdict is :unfinished(_))
+
+  // A search that's cut short at any point may say less, but nothing that's wrong.
+  for max_steps in [0, 10, 30, 90] {
+    hurried = analyze(schema.source(), max_steps)
+    expect_right_verdicts(schema, races, hurried)
+    expect_right_checks(races, hurried)
+  }
+
+  report
+}
+
+test "a report agrees with trying everything" (seed: u64) {
+  set_time_limit(120s)
+  _ = checked_report(seed)
+}
+
+test "the made-up schemas have plenty of safe pairs and dangerous ones" {
+  set_time_limit(120s)
+  var safe = 0, dangerous = 0
+  for seed in 0..1_500 {
+    report = checked_report(u64(seed)) else continue
+    safe += report.pairs.count(pair => pair.verdict is :safe)
+    dangerous += report.pairs.count(pair => pair.verdict is :dangerous(_))
+  }
+
+  expect safe > 5_000 and dangerous > 500
+}
