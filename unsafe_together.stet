@@ -17,6 +17,7 @@ import scan
 import ./races/checks { Plan }
 import ./races/finder { Effort, Outcome }
 import ./report/example
+import ./report/wording
 import ./schema/model as models { Model, Operation }
 import ./schema/parser
 import ./solver/linear
@@ -78,6 +79,41 @@ pub fn Report.verdict(self, one: Str, other: Str) -> Verdict? {
   })
 
   pair.verdict
+}
+
+// Shows each pair that isn't safe, then a count of the verdicts, and then the version checks.
+Report is Shown {
+  fn text(self) -> Text {
+    var paragraphs = @pairs.filter_map(pair => warning(pair))
+    safe = @pairs.count(pair => pair.verdict is :safe)
+    dangerous = @pairs.count(pair => pair.verdict is :dangerous(_))
+    unfinished = @pairs.count(pair => pair.verdict is :unfinished(_))
+    paragraphs.push("Pairs: {dangerous} dangerous, {unfinished} unfinished, {safe} safe.")
+    if not @version_checks.fields.is_empty() { paragraphs.push(advice(@version_checks)) }
+    paragraphs.join("\n\n")
+  }
+}
+
+fn warning(pair: Pair) -> Text? {
+  names = "{pair.one} with {pair.other}"
+  match pair.verdict {
+    :safe => none
+    :dangerous(found) => "Dangerous: {names}\n  {wording.example_lines(found).join("\n  ")}"
+    :unfinished(obstacle) => "Unfinished: {names}\n  {wording.obstacle_text(obstacle)}"
+  }
+}
+
+fn advice(checks: VersionChecks) -> Text {
+  var text = "Before saving, compare the versions of: {checks.fields.join(", ")}"
+  for operation, fields in checks.by_operation {
+    if not fields.is_empty() { text.add("\n  {operation} needs: {fields.join(", ")}") }
+  }
+
+  if not checks.is_minimal {
+    text.add("\nA search was unfinished, so some of these may be needless.")
+  }
+
+  text
 }
 
 fn examine(model: Model, max_steps: Size) -> Report {

@@ -148,3 +148,33 @@ test "an unfinished pair is still protected, by checks that may not all be neede
   expect report.version_checks.fields == ["email", "phone"]
   expect not report.version_checks.is_minimal
 }
+
+test "a report shows its examples and its checks" {
+  expect "{analyze(contacts)}" == """
+    Dangerous: remove_email with remove_phone
+      start: email = present, phone = present
+      remove_email alone: email = absent
+      remove_phone alone: phone = absent
+      both, in that order: email = absent, phone = absent
+      breaks: reachable
+
+    Pairs: 1 dangerous, 0 unfinished, 5 safe.
+
+    Before saving, compare the versions of: email, phone
+      remove_email needs: phone
+      remove_phone needs: email
+    """
+}
+
+test "a report says which searches were unfinished" {
+  expect "{analyze("field seats: 0 to 9 operation book: increment seats", max_steps: 0)}" == """
+    Unfinished: book with book
+      the search ran out of steps, so try a larger max_steps
+
+    Pairs: 0 dangerous, 1 unfinished, 0 safe.
+
+    Before saving, compare the versions of: seats
+      book needs: seats
+    A search was unfinished, so some of these may be needless.
+    """
+}
