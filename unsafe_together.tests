@@ -178,3 +178,14 @@ test "a report says which searches were unfinished" {
     A search was unfinished, so some of these may be needless.
     """
 }
+
+test "an example breaks a constraint, if it can, and not just a distant bound" {
+  report = analyze("""
+    field paid: 0 to 1_000_000
+    field refunded: 0 to 1_000_000
+    constraint no_overrefund: refunded <= paid
+    operation refund: increment refunded
+    """)
+
+  expect example_of(report, "refund", "refund").broken == [:constraint("no_overrefund")]
+}

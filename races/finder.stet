@@ -26,9 +26,12 @@ pub fn find_race(
   effort: Effort,
 ) -> List<Int>? {
   // A rule that only one writer touches ends up as that writer left it, which was valid.
-  at_risk =
+  var at_risk =
     model.rules.filter(rule => touches(first, rule.condition) and touches(second, rule.condition))
   if at_risk.is_empty() { return none }
+
+  // Constraints go first, since breaking one makes a more telling example than passing a bound.
+  at_risk.sort_by(rule => rule.name is :bounds(_))
 
   timeline = Timeline(model, first, second)
   premises =
