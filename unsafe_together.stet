@@ -60,7 +60,7 @@ pub data VersionChecks {
 
 pub data Report { pairs: List<Pair>, version_checks: VersionChecks }
 
-pub const default_max_steps = 1_000_000
+pub const default_max_steps = 10_000_000
 
 // Examines every pair of a schema's operations. `max_steps` limits each search, and there's one for
 // each order of a pair and each bound or constraint that both of its operations touch.

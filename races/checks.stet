@@ -20,11 +20,10 @@ data Pruned { fields: List<Size>, is_minimal: Bool }
 pub fn plan(model: Model, outcomes: [List<Outcome>], effort: Effort) -> Plan {
   clashes = find_clashes(outcomes)
 
-  // The last fields to be tried are the likeliest to stay, so put those that may catch most there.
+  // The last fields to be tried are the likeliest to stay, so the most promising go there.
+  promises = List.filled_by(model.fields.size, position => promise(model, position, clashes))
   var fields: List<Size> = List.filled_by(model.fields.size, position => position)
-  fields.sort_by_int(
-    position => clashes.count(clash => writes(model.operations[clash.first], position))
-  )
+  fields.sort_by(position => promises[position])
 
   // Pruning for all the writers at once has them settle on the same few fields.
   common = prune(model, fields, clashes, effort)
@@ -41,6 +40,12 @@ pub fn plan(model: Model, outcomes: [List<Outcome>], effort: Effort) -> Plan {
 
 pub fn writes(operation: Operation, position: Size) -> Bool {
   operation.writes.has(value_slot(position))
+}
+
+// Ranks a field by how many clashes it could catch, and then by how many both writers change it in.
+fn promise(model: Model, position: Size, clashes: [Clash]) -> (Size, Size) {
+  catchable = clashes.filter(clash => writes(model.operations[clash.first], position))
+  (catchable.size, catchable.count(clash => writes(model.operations[clash.second], position)))
 }
 
 fn find_clashes(outcomes: [List<Outcome>]) -> List<Clash> {

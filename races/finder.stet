@@ -109,9 +109,20 @@ pub type Outcome = no_race | race(List<Int>) | unknown(Obstacle)
 
 // Returns a row for each operation as the first writer, with a column for each as the second.
 pub fn survey(model: Model, effort: Effort) -> List<List<Outcome>> {
-  model.operations.map(
-    first => model.operations.map(second => outcome(model, first, second, [], effort))
-  )
+  model.operations.map(first => outcomes_after(model, first, effort))
+}
+
+fn outcomes_after(model: Model, first: Operation, effort: Effort) -> List<Outcome> {
+  // Most pairs share no rule, and this sees that without going through every rule for each of them.
+  touched = model.rules.filter(rule => touches(first, rule.condition))
+
+  var outcomes = List<Outcome>()
+  for second in model.operations {
+    shares_rule = touched.any(rule => touches(second, rule.condition))
+    outcomes.push(if shares_rule { outcome(model, first, second, [], effort) } else { :no_race })
+  }
+
+  outcomes
 }
 
 pub fn outcome(

@@ -107,10 +107,11 @@ fn compare(
 ) -> Condition {
   (a, b) = match left.meaning {
     _ if comparison is not :equal | :unequal => (left.as_number(input), right.as_number(input))
-    :number(sum) => (sum, right.as_number(input))
-    :flag(bit) => (bit, right.as_flag(input))
-    :choice(options, code) => (code, right.as_choice(options, input))
-    :option(_) if right.meaning is :choice(options, code) => (left.as_choice(options, input), code)
+    :number(sum) => (copy sum, right.as_number(input))
+    :flag(bit) => (copy bit, right.as_flag(input))
+    :choice(options, code) => (copy code, right.as_choice(options, input))
+    :option(_) if right.meaning is :choice(options, code) =>
+      (left.as_choice(options, input), copy code)
     else => fail input.error_at(left.start, "only numbers, flags and choices can be compared")
   }
 

@@ -122,7 +122,7 @@ fn read_parameters(edit input: Scanner, fields: [Field]) -> List<Field> {
   if not input.eat_token("(") or input.eat_token(")") { return parameters }
 
   loop {
-    parameters.push(read_field(edit input, parameters + fields))
+    parameters.push(read_field(edit input, copy parameters + fields))
     if not input.eat_token(",") { break }
   }
 

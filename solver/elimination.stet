@@ -59,8 +59,11 @@ fn eliminated(rows: [Linear], number: Size, box: [Range], edit budget: Budget) -
     }
   }
 
-  for floor in floors {
-    for ceiling in ceilings {
+  // An equation gives the variable's exact value, so the rows that don't use it would add nothing.
+  equation = find_equation(floors, ceilings)
+  for floor_at, floor in floors {
+    for ceiling_at, ceiling in ceilings {
+      if equation is some((low, high)) and floor_at != low and ceiling_at != high { continue }
       budget.spend(floor.terms.size + ceiling.terms.size)
 
       // The search can do without any one row, so it needn't stop for one that's too large.
@@ -69,6 +72,16 @@ fn eliminated(rows: [Linear], number: Size, box: [Range], edit budget: Budget) -
   }
 
   kept
+}
+
+// Returns the positions of a floor and a ceiling that together say that a sum is exactly 0.
+fn find_equation(floors: [Linear], ceilings: [Linear]) -> (Size, Size)? {
+  for floor_at, floor in floors {
+    opposite = floor.times(-1) catch _ { continue }
+    if ceilings.find(opposite) is some(ceiling_at) { return (floor_at, ceiling_at) }
+  }
+
+  none
 }
 
 fn factor_of(row: Linear, number: Size) -> Factor {

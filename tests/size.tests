@@ -1,0 +1,50 @@
+// Schemas that are far too large to check by trying everything, with answers that are known anyway.
+import unsafe_together { Report, analyze }
+
+fn repeated(count: Size, separator: Str, piece: fn(Int) -> Text) -> Text {
+  List.filled_by(count, piece).join(separator)
+}
+
+fn expect_settled(report: Report, dangerous: Int) {
+  expect report.pairs.count(pair => pair.verdict is :dangerous(_)) == dangerous
+  expect report.pairs.count(pair => pair.verdict is :safe) == report.pairs.size - dangerous
+  expect report.version_checks.is_minimal
+}
+
+test "a record with 200 fields and 200 operations" {
+  set_time_limit(120s)
+  report = analyze(repeated(100, "\n", n => """
+    field stock{n}: 0 to 1_000_000_000
+    field reserved{n}: 0 to 1_000_000_000
+    constraint covered{n}: reserved{n} <= stock{n}
+    operation reserve{n}(amount: 1 to 1_000): increment reserved{n} by amount
+    operation recount{n}(found: 0 to 1_000_000_000): set stock{n} to found
+    """))
+
+  expect_settled(report, dangerous: 200)
+}
+
+test "transfers keep a total over 20 accounts, but two can overdraw the same one" {
+  accounts = repeated(20, "\n", n => "field account{n}: 0 to 1_000_000_000_000")
+  total = "constraint total: {repeated(20, " + ", n => "account{n}")} == 1_000_000_000_000"
+  transfers = repeated(20, "\n", n => """
+    operation transfer{n}(amount: 1 to 1_000_000_000_000):
+      decrement account{n} by amount, increment account{(n + 1) % 20} by amount
+    """)
+
+  expect_settled(analyze("{accounts} {total} {transfers}"), dangerous: 20)
+}
+
+test "a form that saves 20 flags at once races only with a swap of two of them" {
+  set_time_limit(120s)
+  report = analyze("""
+    {repeated(20, "\n", n => "field on{n}: flag")}
+    constraint half: count({repeated(20, ", ", n => "on{n}")}) == 10
+    operation save({repeated(20, ", ", n => "new{n}: flag")}):
+      {repeated(20, ", ", n => "set on{n} to new{n}")}
+    operation swap: set on0 to on1, set on1 to on0
+    """)
+
+  expect_settled(report, dangerous: 1)
+  expect report.version_checks.fields == ["on0", "on1"]
+}
