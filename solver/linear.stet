@@ -12,6 +12,17 @@ pub data Term { variable: Size, factor: Factor }
 // The terms are in order of their variables, with none repeated and no factor of 0.
 pub data Linear { terms: List<Term> = [], constant: i128 = 0 }
 
+// A variable that a point doesn't have counts as 0, which spares the claims a condition on sizes.
+pub spec fn coordinate(point: [Int], number: Int) -> Int { point.get(number) else 0 }
+
+pub spec fn total_at(terms: [Term], point: [Int]) -> Int {
+  terms.sum(term => term.factor * coordinate(point, term.variable))
+}
+
+pub spec fn Linear.at(self, point: [Int]) -> Int { @constant + total_at(@terms, point) }
+
+pub spec fn values_at(sums: [Linear], point: [Int]) -> [Int] { sums.map(sum => sum.at(point)) }
+
 pub fn constant(number: i128) -> Linear { Linear { constant: number } }
 
 pub fn variable(number: Size) -> Linear { Linear { terms: [Term { variable: number, factor: 1 }] } }
@@ -22,6 +33,8 @@ pub fn variables(from: Size, to: Size) -> List<Linear> {
 }
 
 pub fn Linear.evaluate(self, point: [Int]) -> i128 {
+  claim if succeeds { result == @at(point) }
+
   var total = @constant
   for term in @terms { total = add(total, i128(term.factor) * point[term.variable]) }
   total
@@ -29,8 +42,19 @@ pub fn Linear.evaluate(self, point: [Int]) -> i128 {
 
 // Returns self + other * times.
 pub fn Linear.plus(take self, other: Linear, times: Factor = 1) -> Linear {
+  claim if succeeds {
+    every point: [Int] {
+      result.at(point) == (old self).at(point) + times * other.at(point)
+    }
+  }
+
   var terms = take @terms
-  for term in other.terms {
+  for done, term in other.terms {
+    invariant every point: [Int] {
+      total_at(terms, point)
+        == total_at(old @terms, point) + times * total_at(other.terms[..done], point)
+    }
+
     add_term(edit terms, term.variable, i128(term.factor) * times)
   }
 
@@ -43,12 +67,29 @@ pub fn Linear.times(self, factor: Factor) -> Linear { constant(0).plus(self, tim
 
 // Replaces each variable with the sum at that position.
 pub fn Linear.substitute(self, sums: [Linear]) -> Linear {
+  claim if succeeds {
+    every point: [Int] { result.at(point) == @at(values_at(sums, point)) }
+  }
+
   var total = constant(@constant)
-  for term in @terms { total = total.plus(sums[term.variable], times: term.factor) }
+  for done, term in @terms {
+    invariant every point: [Int] {
+      total.at(point) == @constant + total_at(@terms[..done], values_at(sums, point))
+    }
+
+    total = total.plus(sums[term.variable], times: term.factor)
+  }
+
   total
 }
 
 fn add_term(edit terms: List<Term>, number: Size, amount: i128) {
+  claim if succeeds {
+    every point: [Int] {
+      total_at(terms, point) == total_at(old terms, point) + amount * coordinate(point, number)
+    }
+  }
+
   at = terms.partition_point(term => term.variable < number)
   var total = amount
   if at < terms.size and terms[at].variable == number { total += terms.remove(at).factor }
