@@ -2,23 +2,39 @@
 // Splitting ranges would take a step for every value to see that x < y and y < x can't both hold.
 //
 // A row is a sum that mustn't be negative.
-import ./box as boxes { Range }
+import ./box as boxes { Range, is_inside }
 import ./budget { Budget }
-import ./condition { Condition }
-import ./linear { Factor, Linear, Term }
+import ./condition { Condition, all_hold }
+import ./linear { Factor, Linear, Term, total_at }
 
 // Each elimination can square the number of rows. Past this many new ones, splitting is cheaper.
 const max_extra_rows = 200
 
+spec fn meets(point: [Int], rows: [Linear]) -> Bool {
+  every row in rows { row.at(point) >= 0 }
+}
+
 // Returns true only if no point of the box meets all the conditions. False says nothing.
 pub fn refutes(box: [Range], conditions: [Condition], edit budget: Budget) -> Bool {
+  claim if succeeds and result {
+    every point: [Int] { not (is_inside(point, box) and all_hold(conditions, point)) }
+  }
+
   var rows = List<Linear>()
   for condition in conditions {
+    invariant every point: [Int] {
+      if all_hold(conditions, point) { meets(point, rows) }
+    }
+
     if condition is :not_negative(sum) { rows.push(reduced(sum)) }
   }
 
   max_rows = rows.size + max_extra_rows
   loop {
+    invariant every point: [Int] {
+      if is_inside(point, box) and all_hold(conditions, point) { meets(point, rows) }
+    }
+
     budget.spend(rows.size)
     if rows.any(row => boxes.highest(box, row) < 0) { return true }
 
@@ -44,11 +60,23 @@ fn cheapest_variable(rows: [Linear]) -> (Size, i128)? {
 
 // Returns rows that follow from these and from the box, and don't mention the variable.
 fn eliminated(rows: [Linear], number: Size, box: [Range], edit budget: Budget) -> List<Linear> {
+  claim if succeeds {
+    every point: [Int] {
+      if is_inside(point, box) and meets(point, rows) { meets(point, result) }
+    }
+  }
+
   variable = linear.variable(number)
   var floors: List<Linear> = [variable.minus(linear.constant(box[number].low))]
   var ceilings: List<Linear> = [linear.constant(box[number].high).minus(variable)]
   var kept = List<Linear>()
   for row in rows {
+    invariant every point: [Int] {
+      if is_inside(point, box) and meets(point, rows) {
+        meets(point, floors) and meets(point, ceilings) and meets(point, kept)
+      }
+    }
+
     factor = factor_of(row, number)
     if factor > 0 {
       floors.push(row)
@@ -62,7 +90,15 @@ fn eliminated(rows: [Linear], number: Size, box: [Range], edit budget: Budget) -
   // An equation gives the variable's exact value, so the rows that don't use it would add nothing.
   equation = find_equation(floors, ceilings)
   for floor_at, floor in floors {
+    invariant every point: [Int] {
+      if is_inside(point, box) and meets(point, rows) { meets(point, kept) }
+    }
+
     for ceiling_at, ceiling in ceilings {
+      invariant every point: [Int] {
+        if is_inside(point, box) and meets(point, rows) { meets(point, kept) }
+      }
+
       if equation is some((low, high)) and floor_at != low and ceiling_at != high { continue }
       budget.spend(floor.terms.size + ceiling.terms.size)
 
@@ -90,12 +126,20 @@ fn factor_of(row: Linear, number: Size) -> Factor {
 
 // Adds up multiples of two rows, chosen so that the variable cancels.
 fn combined(floor: Linear, ceiling: Linear, number: Size) -> Linear {
+  claim if succeeds {
+    every point: [Int] {
+      if floor.at(point) >= 0 and ceiling.at(point) >= 0 { result.at(point) >= 0 }
+    }
+  }
+
   scaled_floor = floor.times(factor_of(ceiling, number).abs())
   reduced(scaled_floor.plus(ceiling, times: factor_of(floor, number).abs()))
 }
 
 // Leaves out a row that the box implies, and keeps the stricter of two that have the same terms.
 fn keep_if_useful(edit rows: List<Linear>, row: Linear, box: [Range]) {
+  claim every kept in rows { kept == row or (old rows).has(kept) }
+
   if boxes.lowest(box, row) >= 0 { return }
 
   match rows.find_where(other => other.terms == row.terms) {
@@ -107,12 +151,41 @@ fn keep_if_useful(edit rows: List<Linear>, row: Linear, box: [Range]) {
 // Divides a row by its factors' common divisor. The variables are whole numbers, so the constant
 // can be rounded down, which turns 2x - 1 >= 0 into x - 1 >= 0.
 fn reduced(row: Linear) -> Linear {
+  claim every point: [Int] {
+    if row.at(point) >= 0 { result.at(point) >= 0 }
+  }
+
   var divisor = 0
-  for term in row.terms { divisor = divisor.gcd(term.factor) }
+  for done, term in row.terms {
+    invariant divisor >= 0
+    invariant every earlier in row.terms[..done] {
+      if divisor == 0 { earlier.factor == 0 } else { earlier.factor % divisor == 0 }
+    }
+
+    divisor = divisor.gcd(term.factor)
+  }
+
   if divisor <= 1 { return row }
 
-  Linear {
-    terms: row.terms.map(term => Term { ..term, factor: term.factor / divisor }),
-    constant: row.constant.floor_div(divisor),
+  terms = row.terms.map(term => Term { ..term, factor: term.factor / divisor })
+  prove every point: [Int] {
+    total_at(row.terms, point) == divisor * total_at(terms, point)
+  } by {
+    common_factor(row.terms, terms, divisor, point)
+  }
+
+  Linear { terms, constant: row.constant.floor_div(divisor) }
+}
+
+proof fn common_factor(large: [Term], small: [Term], divisor: Int, point: [Int]) {
+  require large.size == small.size
+  require every at, term in large {
+    term.variable == small[at].variable and term.factor == divisor * small[at].factor
+  }
+
+  claim total_at(large, point) == divisor * total_at(small, point)
+
+  if large.size > 0 {
+    common_factor(large[..large.size - 1], small[..small.size - 1], divisor, point)
   }
 }

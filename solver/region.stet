@@ -1,9 +1,9 @@
 // A region is the part of a search that's still open: the points of a box that meet some
 // conditions.
-import ./box as boxes { Range }
+import ./box as boxes { Range, is_inside }
 import ./budget { Budget }
-import ./condition { Condition, truth }
-import ./linear { Linear }
+import ./condition { Condition, all_hold, any_holds, truth }
+import ./linear { Linear, total_at }
 
 // Conditions such as x < y and y < x shave a box by one on each round, which could go on for ages.
 // Stopping early loses nothing but a shortcut.
@@ -11,9 +11,23 @@ const narrowing_rounds = 8
 
 pub data Region { box: List<Range>, conditions: List<Condition> }
 
+pub spec fn Region.has(self, point: [Int]) -> Bool {
+  is_inside(point, @box) and all_hold(@conditions, point)
+}
+
 // Shrinks the box and simplifies the conditions. Returns false if that shows the region is empty.
 pub fn Region.narrow(edit self, edit budget: Budget) -> Bool {
+  claim if succeeds {
+    every point: [Int] {
+      if (old self).has(point) { result and @has(point) }
+    }
+  }
+
   for round in 0..=narrowing_rounds {
+    invariant every point: [Int] {
+      if (old self).has(point) { @has(point) }
+    }
+
     match take simplified_all(@conditions, @box, edit budget) {
       none => return false
       some(conditions) => @conditions = conditions
@@ -27,8 +41,18 @@ pub fn Region.narrow(edit self, edit budget: Budget) -> Bool {
 
 // Tightens the box by each condition that's a plain comparison, and returns whether it changed.
 pub fn tighten_all(edit box: List<Range>, conditions: [Condition]) -> Bool {
+  claim if succeeds {
+    every point: [Int] {
+      if is_inside(point, old box) and all_hold(conditions, point) { is_inside(point, box) }
+    }
+  }
+
   var has_changed = false
   for condition in conditions {
+    invariant every point: [Int] {
+      if is_inside(point, old box) and all_hold(conditions, point) { is_inside(point, box) }
+    }
+
     is_tighter = match condition {
       :not_negative(sum) => boxes.tighten(edit box, sum)
       :all_of(parts) => tighten_all(edit box, parts)
@@ -43,6 +67,12 @@ pub fn tighten_all(edit box: List<Range>, conditions: [Condition]) -> Bool {
 
 // Leaves out whatever the box decides.
 fn simplified(condition: Condition, box: [Range], edit budget: Budget) -> Condition {
+  claim if succeeds {
+    every point: [Int] {
+      if is_inside(point, box) and condition.holds(point) { result.holds(point) }
+    }
+  }
+
   match condition {
     :not_negative(sum) => {
       budget.spend(1 + sum.terms.size)
@@ -63,8 +93,20 @@ fn simplified(condition: Condition, box: [Range], edit budget: Budget) -> Condit
 
 // Returns none if one of the parts is false all over the box.
 fn simplified_all(parts: [Condition], box: [Range], edit budget: Budget) -> List<Condition>? {
+  claim if succeeds {
+    every point: [Int] {
+      if is_inside(point, box) and all_hold(parts, point) {
+        result is some(rest) and all_hold(rest, point)
+      }
+    }
+  }
+
   var kept = List<Condition>()
   for part in parts {
+    invariant every point: [Int] {
+      if is_inside(point, box) and all_hold(parts, point) { all_hold(kept, point) }
+    }
+
     simpler = simplified(part, box, edit budget)
     match simpler {
       :any_of([]) => return none
@@ -78,8 +120,18 @@ fn simplified_all(parts: [Condition], box: [Range], edit budget: Budget) -> List
 
 // Returns none if one of the parts is true all over the box.
 fn simplified_any(parts: [Condition], box: [Range], edit budget: Budget) -> List<Condition>? {
+  claim if succeeds and result is some(rest) {
+    every point: [Int] {
+      if is_inside(point, box) and any_holds(parts, point) { any_holds(rest, point) }
+    }
+  }
+
   var kept = List<Condition>()
-  for part in parts {
+  for done, part in parts {
+    invariant every point: [Int] {
+      if is_inside(point, box) and any_holds(parts[..done], point) { any_holds(kept, point) }
+    }
+
     simpler = simplified(part, box, edit budget)
     match simpler {
       :all_of([]) => return none
@@ -93,8 +145,20 @@ fn simplified_any(parts: [Condition], box: [Range], edit budget: Budget) -> List
 
 // Moves the variables that have only one value left into the constant.
 fn without_fixed(sum: Linear, box: [Range]) -> Linear {
+  claim if succeeds {
+    every point: [Int] {
+      if is_inside(point, box) { result.at(point) == sum.at(point) }
+    }
+  }
+
   var rest = linear.constant(sum.constant)
-  for term in sum.terms {
+  for done, term in sum.terms {
+    invariant every point: [Int] {
+      if is_inside(point, box) {
+        rest.at(point) == sum.constant + total_at(sum.terms[..done], point)
+      }
+    }
+
     range = box[term.variable]
     if range.low == range.high {
       rest.constant = linear.add(rest.constant, i128(term.factor) * range.low)
@@ -109,10 +173,14 @@ fn without_fixed(sum: Linear, box: [Range]) -> Linear {
 // Divides a narrowed region in two, with the more promising half first. The candidate is a point of
 // the box that doesn't meet the conditions.
 pub fn Region.split(self, candidate: [Int]) -> (Region, Region) {
-  // Choices come first, since halving a wide range would meet the same choice in every half.
-  if @next_choice(candidate) is some(at) and @conditions[at] is :any_of(options) {
-    return @split_choice(at, options)
+  claim if succeeds {
+    every point: [Int] {
+      if @has(point) { result.0.has(point) or result.1.has(point) }
+    }
   }
+
+  // Choices come first, since halving a wide range would meet the same choice in every half.
+  if @next_choice(candidate) is some(at) { return @split_choice(at) }
 
   number = @narrowest_variable() else panic("a narrowed region with no variables has no conditions")
   (lower, upper) = @split_range(number)
@@ -141,7 +209,14 @@ fn Region.narrowest_variable(self) -> Size? {
 }
 
 // One half takes the first option, and the other takes the rest.
-fn Region.split_choice(self, at: Size, options: [Condition]) -> (Region, Region) {
+fn Region.split_choice(self, at: Size) -> (Region, Region) {
+  claim if succeeds {
+    every point: [Int] {
+      if @has(point) { result.0.has(point) or result.1.has(point) }
+    }
+  }
+
+  :any_of(options) = @conditions[at] else panic("only a choice can be split this way")
   var first = self, rest = self
   first.conditions[at] = options[0]
   rest.conditions[at] = :any_of(options[1..])
@@ -152,6 +227,10 @@ fn Region.split_choice(self, at: Size, options: [Condition]) -> (Region, Region)
 }
 
 fn Region.split_range(self, number: Size) -> (Region, Region) {
+  claim every point: [Int] {
+    if @has(point) { result.0.has(point) or result.1.has(point) }
+  }
+
   range = @box[number]
   middle = Int(range.low + range.width() / 2)
 

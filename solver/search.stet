@@ -1,7 +1,7 @@
 // Finds whole numbers that meet some conditions, or shows that there are none.
 import ./box as boxes { Range }
 import ./budget { Budget }
-import ./condition { Condition }
+import ./condition { Condition, all_hold }
 import ./elimination
 import ./region { Region, tighten_all }
 
@@ -13,6 +13,11 @@ pub fn solve(
   preferred: [Int],
   max_steps: Size,
 ) -> List<Int>? {
+  claim if succeeds and result is some(found) { all_hold(conditions, found) }
+  claim if succeeds and result is none {
+    every point: [Int] { not all_hold(conditions, point) }
+  }
+
   var box = boxes.widest(variable_count), budget = Budget { steps: max_steps }
   _ = tighten_all(edit box, conditions)
 
@@ -20,6 +25,8 @@ pub fn solve(
   // it.
   var chosen = List<Condition>()
   loop {
+    invariant every condition in chosen { conditions.has(condition) }
+
     point = try explore(Region { box, conditions: chosen }, preferred, edit budget)
     broken = conditions.filter(condition => not condition.evaluate(point))
     if broken.is_empty() { return point }
@@ -29,8 +36,18 @@ pub fn solve(
 
 // Returns a point of the region, or none if it's empty.
 fn explore(take whole: Region, preferred: [Int], edit budget: Budget) -> List<Int>? {
+  claim if succeeds and result is none {
+    every point: [Int] { not (old whole).has(point) }
+  }
+
   var open: List<Region> = [whole]
   loop {
+    invariant every point: [Int] {
+      if (old whole).has(point) {
+        any part in open { part.has(point) }
+      }
+    }
+
     var region = try open.pop()
     budget.spend(1)
     if not region.narrow(edit budget) { continue }
