@@ -1,10 +1,12 @@
 // Looks for a race: a valid record from which two operations are each accepted, and which is
 // invalid once the first has saved and then the second.
 import ../schema/field { position_of, slot_count }
-import ../schema/model { Model, Operation }
-import ../solver/condition { Condition, equal }
-import ../solver/linear { Linear, Obstacle }
+import ../schema/model { Model, Operation, Rule }
+import ../solver/condition { Condition, all_hold, equal }
+import ../solver/linear { Linear, Obstacle, values_at }
 import ../solver/search { solve }
+import ./definitions { are_accepted, is_noticed, is_protected, is_race, is_valid }
+import ./overlap { affects, race_needs_shared_rule, touches }
 import ./timeline { Timeline }
 
 // A search starts from the baseline, which saves work if that's a valid record. Any list will do.
@@ -12,6 +14,10 @@ pub data Effort { max_steps: Size, baseline: List<Int> = [] }
 
 // Returns some valid record, or none if the rules contradict each other.
 pub fn find_valid_record(model: Model, max_steps: Size) -> List<Int>? {
+  claim if succeeds and result is none {
+    every record: [Int] { not is_valid(model, record) }
+  }
+
   solve(model.rules.map(rule => rule.condition), slot_count(model.fields), [], max_steps)
 }
 
@@ -25,7 +31,23 @@ pub fn find_race(
   compared: [Size],
   effort: Effort,
 ) -> List<Int>? {
-  // A rule that only one writer touches ends up as that writer left it, which was valid.
+  claim if succeeds and result is none { is_protected(model, first, second, compared) }
+  claim if succeeds and result is some(found) {
+    is_race(model, first, second, found) and not is_noticed(model, first, compared, found)
+  }
+
+  prove every point: [Int] {
+    if is_race(model, first, second, point) {
+      any rule in model.rules {
+        affects(first, rule.condition)
+          and affects(second, rule.condition)
+          and not rule.condition.holds(definitions.after_both_of(model, first, second, point))
+      }
+    }
+  } by {
+    race_needs_shared_rule(model, first, second, point)
+  }
+
   var at_risk =
     model.rules.filter(rule => touches(first, rule.condition) and touches(second, rule.condition))
   if at_risk.is_empty() { return none }
@@ -37,9 +59,25 @@ pub fn find_race(
   premises =
     both_accepted(model, first, second, timeline) + goes_unnoticed(first, compared, timeline)
 
+  prove every point: [Int] {
+    all_hold(premises, point)
+      == (are_accepted(model, first, second, point)
+        and not is_noticed(model, first, compared, point))
+  }
+
   // Each rule gets its own search, so that a hard one doesn't hide a race on an easy one.
   var obstacle: Obstacle? = none
-  for rule in at_risk {
+  for done, rule in at_risk {
+    invariant if obstacle is none {
+      every point: [Int] {
+        every earlier in at_risk[..done] {
+          if all_hold(premises, point) {
+            earlier.condition.holds(values_at(timeline.after_both, point))
+          }
+        }
+      }
+    }
+
     found = find_breach(rule.condition, premises, timeline, effort) catch e {
       obstacle = e
       continue
@@ -58,6 +96,16 @@ fn find_breach(
   timeline: Timeline,
   effort: Effort,
 ) -> List<Int>? {
+  claim if succeeds and result is some(found) {
+    all_hold(premises, found) and not rule.holds(values_at(timeline.after_both, found))
+  }
+
+  claim if succeeds and result is none {
+    every point: [Int] {
+      if all_hold(premises, point) { rule.holds(values_at(timeline.after_both, point)) }
+    }
+  }
+
   var conditions = copy premises
   conditions.push(rule.substitute(timeline.after_both).negated())
   solve(conditions, timeline.unknown_count, effort.baseline, effort.max_steps)
@@ -70,24 +118,79 @@ fn both_accepted(
   second: Operation,
   timeline: Timeline,
 ) -> List<Condition> {
-  var conditions = model.rules.map(rule => rule.condition.substitute(timeline.start))
+  claim if succeeds {
+    every point: [Int] {
+      if timeline.describes(model, first, second, point) {
+        all_hold(result, point) == are_accepted(model, first, second, point)
+      }
+    }
+  }
+
+  var conditions = substituted(model.rules, timeline.start)
   conditions.push(first.guard.substitute(timeline.first_inputs))
   conditions.push(second.guard.substitute(timeline.second_inputs))
   conditions.append(stays_valid(model, first, timeline.after_first))
   conditions.append(stays_valid(model, second, timeline.after_second))
+  prove every point: [Int] {
+    if timeline.describes(model, first, second, point) {
+      all_hold(conditions, point) == are_accepted(model, first, second, point)
+    }
+  } by {
+    start = values_at(timeline.start, point)
+    overlap.affected_rules_decide(model, first, values_at(timeline.first_inputs, point), start)
+    overlap.affected_rules_decide(model, second, values_at(timeline.second_inputs, point), start)
+  }
+
   conditions
 }
 
 // The conditions for a valid record to be valid after an operation too.
 fn stays_valid(model: Model, operation: Operation, after: [Linear]) -> List<Condition> {
+  claim if succeeds {
+    every point: [Int] {
+      all_hold(result, point) == overlap.keeps_affected(model, operation, values_at(after, point))
+    }
+  }
+
   touched = model.rules.filter(rule => touches(operation, rule.condition))
-  touched.map(rule => rule.condition.substitute(after))
+  substituted(touched, after)
+}
+
+fn substituted(rules: [Rule], record: [Linear]) -> List<Condition> {
+  claim if succeeds {
+    every point: [Int] {
+      all_hold(result, point)
+        == every rule in rules { rule.condition.holds(values_at(record, point)) }
+    }
+  }
+
+  rules.map(rule => rule.condition.substitute(record))
 }
 
 // The conditions for the first writer to leave the compared fields as they were.
 fn goes_unnoticed(first: Operation, compared: [Size], timeline: Timeline) -> List<Condition> {
+  claim if succeeds {
+    every point: [Int] {
+      all_hold(result, point) == every slot in 0..timeline.start.size {
+        if first.writes.has(slot) and compared.has(slot / 2) {
+          slot < timeline.after_first.size
+            and timeline.after_first[slot].at(point) == timeline.start[slot].at(point)
+        }
+      }
+    }
+  }
+
   var conditions = List<Condition>()
   for slot, before in timeline.start {
+    invariant every point: [Int] {
+      all_hold(conditions, point) == every done in 0..slot {
+        if first.writes.has(done) and compared.has(done / 2) {
+          done < timeline.after_first.size
+            and timeline.after_first[done].at(point) == timeline.start[done].at(point)
+        }
+      }
+    }
+
     if first.writes.has(slot) and compared.has(position_of(slot)) {
       conditions.push(equal(timeline.after_first[slot], before))
     }
@@ -96,29 +199,60 @@ fn goes_unnoticed(first: Operation, compared: [Size], timeline: Timeline) -> Lis
   conditions
 }
 
-// Whether the operation writes a slot that the condition reads.
-fn touches(operation: Operation, condition: Condition) -> Bool {
-  match condition {
-    :not_negative(sum) => sum.terms.any(term => operation.writes.has(term.variable))
-    :all_of(parts) | :any_of(parts) => parts.any(part => touches(operation, part))
-  }
-}
-
 // What's known of two operations that save in one order.
 pub type Outcome = no_race | race(List<Int>) | unknown(Obstacle)
 
+pub spec fn Outcome.is_right(
+  self,
+  model: Model,
+  first: Operation,
+  second: Operation,
+  compared: [Size],
+) -> Bool {
+  match self {
+    :no_race => is_protected(model, first, second, compared)
+    :race(point) =>
+      is_race(model, first, second, point) and not is_noticed(model, first, compared, point)
+    :unknown(_) => true
+  }
+}
+
+pub spec fn is_right_row(model: Model, first: Operation, outcomes: [Outcome]) -> Bool {
+  outcomes.size == model.operations.size and every column, second in model.operations {
+    outcomes[column].is_right(model, first, second, [])
+  }
+}
+
 // Returns a row for each operation as the first writer, with a column for each as the second.
 pub fn survey(model: Model, effort: Effort) -> List<List<Outcome>> {
+  claim result.size == model.operations.size
+  claim every row, outcomes in result { is_right_row(model, model.operations[row], outcomes) }
+
   model.operations.map(first => outcomes_after(model, first, effort))
 }
 
 fn outcomes_after(model: Model, first: Operation, effort: Effort) -> List<Outcome> {
+  claim is_right_row(model, first, result)
+
   // Most pairs share no rule, and this sees that without going through every rule for each of them.
   touched = model.rules.filter(rule => touches(first, rule.condition))
 
   var outcomes = List<Outcome>()
-  for second in model.operations {
+  for column, second in model.operations {
+    invariant outcomes.size == column
+    invariant every done, known in outcomes {
+      known.is_right(model, first, model.operations[done], [])
+    }
+
     shares_rule = touched.any(rule => touches(second, rule.condition))
+    prove if not shares_rule {
+      every point: [Int] { not is_race(model, first, second, point) }
+    } by {
+      prove every point: [Int] { not is_race(model, first, second, point) } by {
+        race_needs_shared_rule(model, first, second, point)
+      }
+    }
+
     outcomes.push(if shares_rule { outcome(model, first, second, [], effort) } else { :no_race })
   }
 
@@ -132,6 +266,8 @@ pub fn outcome(
   compared: [Size],
   effort: Effort,
 ) -> Outcome {
+  claim result.is_right(model, first, second, compared)
+
   found = find_race(model, first, second, compared, effort) catch obstacle {
     return :unknown(obstacle)
   }

@@ -2,7 +2,8 @@
 // then those of the first writer's arguments, and then those of the second's.
 import ../schema/field { slot_count }
 import ../schema/model { Model, Operation }
-import ../solver/linear { Linear, variables }
+import ../solver/linear { Linear, values_at, variables }
+import ./definitions { first_inputs_of, saved, saved_slot, second_inputs_of, section, start_of }
 
 // Each list has a sum of the unknowns for every slot.
 pub data Timeline {
@@ -15,14 +16,39 @@ pub data Timeline {
   after_both: List<Linear>,
 }
 
+// Whether each list of sums has the values that its name says, at this point.
+pub spec fn Timeline.describes(
+  self,
+  model: Model,
+  first: Operation,
+  second: Operation,
+  point: [Int],
+) -> Bool {
+  start = start_of(model, point)
+  first_inputs = first_inputs_of(model, first, point)
+  second_inputs = second_inputs_of(model, first, second, point)
+  after_first = saved(first, first_inputs, start)
+
+  values_at(@start, point) == start
+    and values_at(@first_inputs, point) == first_inputs
+    and values_at(@second_inputs, point) == second_inputs
+    and values_at(@after_first, point) == after_first
+    and values_at(@after_second, point) == saved(second, second_inputs, start)
+    and values_at(@after_both, point) == saved(second, second_inputs, after_first)
+}
+
 pub fn Timeline.new(model: Model, first: Operation, second: Operation) -> Timeline {
+  claim if succeeds {
+    every point: [Int] { result.describes(model, first, second, point) }
+  }
+
   start_end = slot_count(model.fields)
   first_end = start_end + slot_count(first.parameters)
   second_end = first_end + slot_count(second.parameters)
 
-  start = variables(0, start_end)
-  first_inputs = variables(start_end, first_end) + start
-  second_inputs = variables(first_end, second_end) + start
+  start = unknowns(0, start_end)
+  first_inputs = unknowns(start_end, first_end) + start
+  second_inputs = unknowns(first_end, second_end) + start
   after_first = save(first, first_inputs, start)
   after_second = save(second, second_inputs, start)
   after_both = save(second, second_inputs, after_first)
@@ -38,10 +64,31 @@ pub fn Timeline.new(model: Model, first: Operation, second: Operation) -> Timeli
   }
 }
 
+fn unknowns(from: Size, to: Size) -> List<Linear> {
+  claim every point: [Int] { values_at(result, point) == section(point, from, to) }
+
+  variables(from, to)
+}
+
 // Works out an operation's writes from its inputs, and applies them to the stored record.
 fn save(operation: Operation, inputs: [Linear], stored: [Linear]) -> List<Linear> {
+  claim if succeeds {
+    every point: [Int] {
+      values_at(result, point)
+        == saved(operation, values_at(inputs, point), values_at(stored, point))
+    }
+  }
+
   var record = List<Linear>()
   for slot, current in stored {
+    invariant record.size == slot
+    invariant every point: [Int] {
+      every done, sum in record {
+        sum.at(point)
+          == saved_slot(operation, values_at(inputs, point), done, stored[done].at(point))
+      }
+    }
+
     record.push(match operation.writes.get(slot) {
       none => current
       some(:set(value)) => value.substitute(inputs)

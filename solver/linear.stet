@@ -29,6 +29,11 @@ pub fn variable(number: Size) -> Linear { Linear { terms: [Term { variable: numb
 
 // Returns the variables in from..to, each as a sum of its own.
 pub fn variables(from: Size, to: Size) -> List<Linear> {
+  claim result.size == to - from
+  claim every point: [Int] {
+    every offset, sum in result { sum.at(point) == coordinate(point, from + offset) }
+  }
+
   List.filled_by(to - from, offset => variable(from + offset))
 }
 

@@ -1,0 +1,99 @@
+// What a race is. The claims are written in these terms, which are never compiled.
+//
+// A point lists the slots of the record that both writers read, then those of the first writer's
+// arguments, and then those of the second's.
+import ../schema/model { Model, Operation }
+import ../solver/linear { coordinate }
+
+pub spec fn is_race(model: Model, first: Operation, second: Operation, point: [Int]) -> Bool {
+  are_accepted(model, first, second, point)
+    and not is_valid(model, after_both_of(model, first, second, point))
+}
+
+// Whether the start is valid, and each operation passes its guard and leaves it valid alone.
+pub spec fn are_accepted(model: Model, first: Operation, second: Operation, point: [Int]) -> Bool {
+  start = start_of(model, point)
+  first_inputs = first_inputs_of(model, first, point)
+  second_inputs = second_inputs_of(model, first, second, point)
+
+  is_valid(model, start)
+    and first.guard.holds(first_inputs)
+    and is_valid(model, saved(first, first_inputs, start))
+    and second.guard.holds(second_inputs)
+    and is_valid(model, saved(second, second_inputs, start))
+}
+
+pub spec fn after_both_of(
+  model: Model,
+  first: Operation,
+  second: Operation,
+  point: [Int],
+) -> [Int] {
+  after_first = saved(first, first_inputs_of(model, first, point), start_of(model, point))
+  saved(second, second_inputs_of(model, first, second, point), after_first)
+}
+
+// Whether the first writer changes one of the compared fields.
+pub spec fn is_noticed(model: Model, first: Operation, compared: [Size], point: [Int]) -> Bool {
+  start = start_of(model, point)
+  after_first = saved(first, first_inputs_of(model, first, point), start)
+  any slot in 0..start.size { compared.has(slot / 2) and after_first[slot] != start[slot] }
+}
+
+pub spec fn never_races(model: Model, first: Operation, second: Operation) -> Bool {
+  every point: [Int] { not is_race(model, first, second, point) }
+}
+
+// Whether the second writer stops every race by comparing these fields.
+pub spec fn is_protected(
+  model: Model,
+  first: Operation,
+  second: Operation,
+  compared: [Size],
+) -> Bool {
+  every point: [Int] {
+    if is_race(model, first, second, point) { is_noticed(model, first, compared, point) }
+  }
+}
+
+pub spec fn is_valid(model: Model, record: [Int]) -> Bool {
+  every rule in model.rules { rule.condition.holds(record) }
+}
+
+pub spec fn saved(operation: Operation, inputs: [Int], stored: [Int]) -> [Int] {
+  claim result.size == stored.size
+
+  range_list(0, stored.size)
+    .map(slot => saved_slot(operation, inputs, slot, coordinate(stored, slot)))
+}
+
+pub spec fn saved_slot(operation: Operation, inputs: [Int], slot: Int, stored: Int) -> Int {
+  match operation.writes.get(slot) {
+    none => stored
+    some(:set(value)) => value.at(inputs)
+    some(:add(amount)) => stored + amount.at(inputs)
+  }
+}
+
+pub spec fn start_of(model: Model, point: [Int]) -> [Int] {
+  section(point, 0, 2 * model.fields.size)
+}
+
+pub spec fn first_inputs_of(model: Model, first: Operation, point: [Int]) -> [Int] {
+  from = 2 * model.fields.size
+  section(point, from, from + 2 * first.parameters.size) + start_of(model, point)
+}
+
+pub spec fn second_inputs_of(
+  model: Model,
+  first: Operation,
+  second: Operation,
+  point: [Int],
+) -> [Int] {
+  from = 2 * model.fields.size + 2 * first.parameters.size
+  section(point, from, from + 2 * second.parameters.size) + start_of(model, point)
+}
+
+pub spec fn section(point: [Int], from: Int, to: Int) -> [Int] {
+  range_list(from, to).map(number => coordinate(point, number))
+}

@@ -1,0 +1,101 @@
+// Which rules an operation can affect. Only a rule that both writers affect can be broken by a
+// race.
+import ../schema/model { Model, Operation }
+import ../solver/condition { Condition }
+import ../solver/linear { coordinate }
+import ./definitions {
+  after_both_of, first_inputs_of, is_race, is_valid, saved, second_inputs_of, start_of,
+}
+
+// Whether the operation writes a slot that the condition reads.
+pub fn touches(operation: Operation, condition: Condition) -> Bool {
+  claim result == affects(operation, condition)
+
+  match condition {
+    :not_negative(sum) => sum.terms.any(term => operation.writes.has(term.variable))
+    :all_of(parts) | :any_of(parts) => parts.any(part => touches(operation, part))
+  }
+}
+
+pub spec fn affects(operation: Operation, condition: Condition) -> Bool {
+  match condition {
+    :not_negative(sum) => any term in sum.terms { operation.writes.has(term.variable) }
+    :all_of(parts) | :any_of(parts) => any part in parts { affects(operation, part) }
+  }
+}
+
+// A condition can't tell two records apart by slots that it doesn't read.
+pub proof fn unaffected(operation: Operation, condition: Condition, a: [Int], b: [Int]) {
+  require a.size == b.size
+  require every slot in 0..a.size { operation.writes.has(slot) or a[slot] == b[slot] }
+  claim affects(operation, condition) or condition.holds(a) == condition.holds(b)
+
+  if affects(operation, condition) { return }
+  match condition {
+    :not_negative(sum) => sum_same(
+      sum.terms,
+      term => term.factor * coordinate(a, term.variable),
+      term => term.factor * coordinate(b, term.variable),
+    )
+    :all_of(parts) | :any_of(parts) => {
+      prove every part in parts { part.holds(a) == part.holds(b) } by {
+        unaffected(operation, part, a, b)
+      }
+    }
+  }
+}
+
+// A rule that only one writer affects ends up as that writer left it, which was valid.
+pub proof fn race_needs_shared_rule(
+  model: Model,
+  first: Operation,
+  second: Operation,
+  point: [Int],
+) {
+  claim if is_race(model, first, second, point) {
+    any rule in model.rules {
+      affects(first, rule.condition)
+        and affects(second, rule.condition)
+        and not rule.condition.holds(after_both_of(model, first, second, point))
+    }
+  }
+
+  if not is_race(model, first, second, point) { return }
+  start = start_of(model, point)
+  after_first = saved(first, first_inputs_of(model, first, point), start)
+  after_second = saved(second, second_inputs_of(model, first, second, point), start)
+  after_both = after_both_of(model, first, second, point)
+  prove every rule in model.rules {
+    rule.condition.holds(after_both)
+      or (affects(first, rule.condition) and affects(second, rule.condition))
+  } by {
+    unaffected(first, rule.condition, after_second, after_both)
+    unaffected(second, rule.condition, after_first, after_both)
+  }
+}
+
+pub spec fn keeps_affected(model: Model, operation: Operation, record: [Int]) -> Bool {
+  every rule in model.rules {
+    if affects(operation, rule.condition) { rule.condition.holds(record) }
+  }
+}
+
+// From a valid start, an operation can only break the rules that it affects.
+pub proof fn affected_rules_decide(
+  model: Model,
+  operation: Operation,
+  inputs: [Int],
+  start: [Int],
+) {
+  claim if is_valid(model, start) {
+    keeps_affected(model, operation, saved(operation, inputs, start))
+      == is_valid(model, saved(operation, inputs, start))
+  }
+
+  after = saved(operation, inputs, start)
+  prove every rule in model.rules {
+    affects(operation, rule.condition) or rule.condition.holds(start) == rule.condition.holds(after)
+  } by {
+    unaffected(operation, rule.condition, start, after)
+  }
+}
