@@ -4,9 +4,10 @@
 // Comparing every field catches every race, since a first writer that changes nothing does no harm.
 // So this starts from all of them, and drops one only when a search shows that it isn't needed. A
 // search that can't finish then costs an extra check, and never a missed race.
-import ../schema/field { value_slot }
+import ../schema/field { presence_slot, value_slot }
 import ../schema/model { Model, Operation }
-import ./finder { Effort, Outcome }
+import ./definitions { first_inputs_of, is_noticed, is_protected, saved, start_of }
+import ./finder { Effort, Outcome, is_right_survey }
 
 // `compared` has a list of fields for each operation. It's minimal if no search was unfinished.
 pub data Plan { compared: List<List<Size>>, is_minimal: Bool }
@@ -16,8 +17,27 @@ data Clash { first: Size, second: Size }
 
 data Pruned { fields: List<Size>, is_minimal: Bool }
 
-// The outcomes are those of `finder.survey`.
+// Whether an operation is safe from every other that may save before it, if it compares these
+// fields.
+pub spec fn protects(model: Model, second: Operation, compared: [Size]) -> Bool {
+  every first in model.operations { is_protected(model, first, second, compared) }
+}
+
+spec fn may_change(operation: Operation, position: Int) -> Bool {
+  operation.writes.has(2 * position) or operation.writes.has(2 * position + 1)
+}
+
+spec fn Clash.is_caught(self, model: Model, compared: [Size]) -> Bool {
+  @first < model.operations.size
+    and @second < model.operations.size
+    and is_protected(model, model.operations[@first], model.operations[@second], compared)
+}
+
 pub fn plan(model: Model, outcomes: [List<Outcome>], effort: Effort) -> Plan {
+  proved require is_right_survey(model, outcomes)
+  claim result.compared.size == model.operations.size
+  claim every at, second in model.operations { protects(model, second, result.compared[at]) }
+
   clashes = find_clashes(outcomes)
 
   // The last fields to be tried are the likeliest to stay, so the most promising go there.
@@ -25,12 +45,26 @@ pub fn plan(model: Model, outcomes: [List<Outcome>], effort: Effort) -> Plan {
   var fields: List<Size> = List.filled_by(model.fields.size, position => position)
   fields.sort_by(position => promises[position])
 
+  prove every position in 0..model.fields.size { fields.has(position) }
+  prove every clash in clashes { clash.is_caught(model, fields) } by {
+    all_fields_protect(model, model.operations[clash.first], model.operations[clash.second], fields)
+  }
+
   // Pruning for all the writers at once has them settle on the same few fields.
   common = prune(model, fields, clashes, effort)
 
   var compared = List<List<Size>>(), is_minimal = common.is_minimal
   for second in 0..model.operations.size {
+    invariant compared.size == second
+    invariant every done, chosen in compared { protects(model, model.operations[done], chosen) }
+
     own = prune(model, common.fields, clashes.filter(clash => clash.second == second), effort)
+    prove every first in 0..model.operations.size {
+      is_protected(model, model.operations[first], model.operations[second], own.fields)
+    } by {
+      cases clashes.has(Clash { first, second })
+    }
+
     compared.push(own.fields)
     if not own.is_minimal { is_minimal = false }
   }
@@ -39,7 +73,7 @@ pub fn plan(model: Model, outcomes: [List<Outcome>], effort: Effort) -> Plan {
 }
 
 pub fn writes(operation: Operation, position: Size) -> Bool {
-  operation.writes.has(value_slot(position))
+  operation.writes.has(value_slot(position)) or operation.writes.has(presence_slot(position))
 }
 
 // Ranks a field by how many clashes it could catch, and then by how many both writers change it in.
@@ -49,6 +83,14 @@ fn promise(model: Model, position: Size, clashes: [Clash]) -> (Size, Size) {
 }
 
 fn find_clashes(outcomes: [List<Outcome>]) -> List<Clash> {
+  claim every clash in result {
+    clash.first < outcomes.size and clash.second < outcomes[clash.first].size
+  }
+
+  claim every first, row in outcomes {
+    every second, outcome in row { outcome is :no_race or result.has(Clash { first, second }) }
+  }
+
   var clashes = List<Clash>()
   for first, row in outcomes {
     for second, outcome in row {
@@ -61,9 +103,32 @@ fn find_clashes(outcomes: [List<Outcome>]) -> List<Clash> {
 
 // Given fields that catch every race of the clashes, drops those that the rest can do without.
 fn prune(model: Model, fields: [Size], clashes: [Clash], effort: Effort) -> Pruned {
+  claim every clash in clashes {
+    if clash.is_caught(model, fields) { clash.is_caught(model, result.fields) }
+  }
+
   var kept = copy fields, is_minimal = true
   for position in fields {
+    invariant every clash in clashes {
+      if clash.is_caught(model, fields) { clash.is_caught(model, kept) }
+    }
+
     others = kept.filter(other => other != position)
+    prove every clash in clashes {
+      if clash.is_caught(model, kept) and not may_change(model.operations[clash.first], position) {
+        clash.is_caught(model, others)
+      }
+    } by {
+      unwritten_is_useless(
+        model,
+        model.operations[clash.first],
+        model.operations[clash.second],
+        position,
+        kept,
+        others,
+      )
+    }
+
     match find_escape(model, position, others, clashes, effort) {
       :no_race => kept = others
       :race(_) => {}
@@ -82,7 +147,21 @@ fn find_escape(
   clashes: [Clash],
   effort: Effort,
 ) -> Outcome {
-  for clash in clashes {
+  claim if result is :no_race {
+    every clash in clashes {
+      clash.first < model.operations.size
+        and (not may_change(model.operations[clash.first], dropped)
+          or clash.is_caught(model, others))
+    }
+  }
+
+  for done, clash in clashes {
+    invariant every earlier in clashes[..done] {
+      earlier.first < model.operations.size
+        and (not may_change(model.operations[earlier.first], dropped)
+          or earlier.is_caught(model, others))
+    }
+
     first = model.operations[clash.first]
     if not writes(first, dropped) { continue }
 
@@ -91,4 +170,29 @@ fn find_escape(
   }
 
   :no_race
+}
+
+proof fn all_fields_protect(model: Model, first: Operation, second: Operation, fields: [Size]) {
+  require every position in 0..model.fields.size { fields.has(position) }
+  claim is_protected(model, first, second, fields)
+
+  // If the first writer changes nothing, the second saves just as it would alone.
+  prove every point: [Int] {
+    is_noticed(model, first, fields, point)
+      or saved(first, first_inputs_of(model, first, point), start_of(model, point))
+        == start_of(model, point)
+  }
+}
+
+proof fn unwritten_is_useless(
+  model: Model,
+  first: Operation,
+  second: Operation,
+  dropped: Size,
+  fields: [Size],
+  others: [Size],
+) {
+  require not may_change(first, dropped)
+  require every position in fields { position == dropped or others.has(position) }
+  claim if is_protected(model, first, second, fields) { is_protected(model, first, second, others) }
 }

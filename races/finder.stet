@@ -223,10 +223,14 @@ pub spec fn is_right_row(model: Model, first: Operation, outcomes: [Outcome]) ->
   }
 }
 
+pub spec fn is_right_survey(model: Model, outcomes: [List<Outcome>]) -> Bool {
+  outcomes.size == model.operations.size
+    and every row, first in model.operations { is_right_row(model, first, outcomes[row]) }
+}
+
 // Returns a row for each operation as the first writer, with a column for each as the second.
 pub fn survey(model: Model, effort: Effort) -> List<List<Outcome>> {
-  claim result.size == model.operations.size
-  claim every row, outcomes in result { is_right_row(model, model.operations[row], outcomes) }
+  claim is_right_survey(model, result)
 
   model.operations.map(first => outcomes_after(model, first, effort))
 }
