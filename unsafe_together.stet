@@ -15,6 +15,7 @@ pub module
 
 import scan
 import ./races/checks { Plan }
+import ./races/definitions { is_valid, never_races }
 import ./races/finder { Effort, Outcome }
 import ./report/example
 import ./report/wording
@@ -66,6 +67,13 @@ pub const default_max_steps = 10_000_000
 // each order of a pair and each bound or constraint that both of its operations touch.
 pub fn analyze(schema: Str, max_steps: Size = default_max_steps) -> Report
     fails NoValidRecord | scan.ParseError {
+  // If a report says that all is safe, then no two writers can break a record.
+  claim if succeeds and result.is_safe() and parser.parse(schema) returns model {
+    every first in model.operations {
+      every second in model.operations { never_races(model, first, second) }
+    }
+  }
+
   examine(parser.parse(schema), max_steps)
 }
 
@@ -117,13 +125,36 @@ fn advice(checks: VersionChecks) -> Text {
 }
 
 fn examine(model: Model, max_steps: Size) -> Report {
+  // Every verdict is true, and no pair is left out.
+  claim if succeeds {
+    every pair in result.pairs { pair.is_true(model) }
+  }
+
+  claim if succeeds {
+    every row in 0..model.operations.size {
+      lists_row(result.pairs, model, row, model.operations.size)
+    }
+  }
+
+  // A schema is refused only if no record is valid.
+  claim if fails {
+    every record: [Int] { not is_valid(model, record) }
+  }
+
   effort = Effort { max_steps, baseline: find_baseline(model, max_steps) }
   outcomes = finder.survey(model, effort)
   plan = checks.plan(model, outcomes, effort)
 
   var pairs = List<Pair>()
   for row, one in model.operations {
+    invariant every pair in pairs { pair.is_true(model) }
+    invariant every done in 0..row { lists_row(pairs, model, done, model.operations.size) }
+
     for column in row..model.operations.size {
+      invariant every pair in pairs { pair.is_true(model) }
+      invariant every done in 0..row { lists_row(pairs, model, done, model.operations.size) }
+      invariant lists_row(pairs, model, row, column)
+
       other = model.operations[column]
       forward = outcomes[row][column]
       backward = outcomes[column][row]
@@ -177,6 +208,10 @@ fn judge(
   forward: Outcome,
   backward: Outcome,
 ) -> Verdict {
+  proved require forward.is_right(model, one, other, [])
+    and backward.is_right(model, other, one, [])
+  claim is_true_verdict(result, model, one, other)
+
   match (forward, backward) {
     (:race(point), _) => danger(model, one, other, point)
     (_, :race(point)) => danger(model, other, one, point)
@@ -187,4 +222,34 @@ fn judge(
 
 fn danger(model: Model, first: Operation, second: Operation, point: [Int]) -> Verdict {
   :dangerous(example.describe(model, first, second, point) catch e { return :unfinished(e) })
+}
+
+// The claims above are written in terms of these definitions, and those in races/definitions.stet.
+
+// Whether a pair is about these two operations, and its verdict is true of them.
+spec fn Pair.is_true_of(self, model: Model, one: Operation, other: Operation) -> Bool {
+  @one == one.name and @other == other.name and is_true_verdict(@verdict, model, one, other)
+}
+
+spec fn Pair.is_true(self, model: Model) -> Bool {
+  any one in model.operations {
+    any other in model.operations { @is_true_of(model, one, other) }
+  }
+}
+
+// Whether one operation is listed with itself, and with each later one up to `end`.
+spec fn lists_row(pairs: [Pair], model: Model, row: Int, end: Int) -> Bool {
+  0 <= row < model.operations.size and end <= model.operations.size and every column in row..end {
+    any pair in pairs {
+      pair.is_true_of(model, model.operations[row], model.operations[column])
+    }
+  }
+}
+
+spec fn is_true_verdict(verdict: Verdict, model: Model, one: Operation, other: Operation) -> Bool {
+  match verdict {
+    :safe => never_races(model, one, other) and never_races(model, other, one)
+    :dangerous(_) => not never_races(model, one, other) or not never_races(model, other, one)
+    :unfinished(_) => true
+  }
 }
