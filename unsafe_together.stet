@@ -147,9 +147,6 @@ fn examine(model: Model, max_steps: Size) -> Report {
 
   var pairs = List<Pair>()
   for row, one in model.operations {
-    invariant every pair in pairs { pair.is_true(model) }
-    invariant every done in 0..row { lists_row(pairs, model, done, model.operations.size) }
-
     for column in row..model.operations.size {
       invariant every pair in pairs { pair.is_true(model) }
       invariant every done in 0..row { lists_row(pairs, model, done, model.operations.size) }

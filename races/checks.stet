@@ -109,10 +109,6 @@ fn prune(model: Model, fields: [Size], clashes: [Clash], effort: Effort) -> Prun
 
   var kept = copy fields, is_minimal = true
   for position in fields {
-    invariant every clash in clashes {
-      if clash.is_caught(model, fields) { clash.is_caught(model, kept) }
-    }
-
     others = kept.filter(other => other != position)
     prove every clash in clashes {
       if clash.is_caught(model, kept) and not may_change(model.operations[clash.first], position) {
@@ -155,13 +151,7 @@ fn find_escape(
     }
   }
 
-  for done, clash in clashes {
-    invariant every earlier in clashes[..done] {
-      earlier.first < model.operations.size
-        and (not may_change(model.operations[earlier.first], dropped)
-          or earlier.is_caught(model, others))
-    }
-
+  for clash in clashes {
     first = model.operations[clash.first]
     if not writes(first, dropped) { continue }
 

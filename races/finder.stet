@@ -138,6 +138,8 @@ fn both_accepted(
   } by {
     start = values_at(timeline.start, point)
     overlap.affected_rules_decide(model, first, values_at(timeline.first_inputs, point), start)
+
+    // The same reasoning covers the second writer.
     overlap.affected_rules_decide(model, second, values_at(timeline.second_inputs, point), start)
   }
 

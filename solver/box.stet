@@ -31,13 +31,7 @@ pub fn lowest(box: [Range], sum: Linear) -> i128 {
   }
 
   var total = sum.constant
-  for done, term in sum.terms {
-    invariant every point: [Int] {
-      if is_inside(point, box) { total <= sum.constant + total_at(sum.terms[..done], point) }
-    }
-
-    total = linear.add(total, lowest_term(box, term))
-  }
+  for term in sum.terms { total = linear.add(total, lowest_term(box, term)) }
 
   total
 }
@@ -110,7 +104,6 @@ pub fn tighten(edit box: List<Range>, sum: Linear) -> Bool {
 
   var has_changed = false
   for term in sum.terms {
-    invariant box.size == (old box).size
     invariant every number, now in box {
       (old box)[number].low <= now.low and now.high <= (old box)[number].high
     }

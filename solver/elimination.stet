@@ -22,10 +22,6 @@ pub fn refutes(box: [Range], conditions: [Condition], edit budget: Budget) -> Bo
 
   var rows = List<Linear>()
   for condition in conditions {
-    invariant every point: [Int] {
-      if all_hold(conditions, point) { meets(point, rows) }
-    }
-
     if condition is :not_negative(sum) { rows.push(reduced(sum)) }
   }
 
@@ -90,15 +86,7 @@ fn eliminated(rows: [Linear], number: Size, box: [Range], edit budget: Budget) -
   // An equation gives the variable's exact value, so the rows that don't use it would add nothing.
   equation = find_equation(floors, ceilings)
   for floor_at, floor in floors {
-    invariant every point: [Int] {
-      if is_inside(point, box) and meets(point, rows) { meets(point, kept) }
-    }
-
     for ceiling_at, ceiling in ceilings {
-      invariant every point: [Int] {
-        if is_inside(point, box) and meets(point, rows) { meets(point, kept) }
-      }
-
       if equation is some((low, high)) and floor_at != low and ceiling_at != high { continue }
       budget.spend(floor.terms.size + ceiling.terms.size)
 
@@ -157,7 +145,6 @@ fn reduced(row: Linear) -> Linear {
 
   var divisor = 0
   for done, term in row.terms {
-    invariant divisor >= 0
     invariant every earlier in row.terms[..done] {
       if divisor == 0 { earlier.factor == 0 } else { earlier.factor % divisor == 0 }
     }

@@ -77,13 +77,7 @@ pub fn Linear.substitute(self, sums: [Linear]) -> Linear {
   }
 
   var total = constant(@constant)
-  for done, term in @terms {
-    invariant every point: [Int] {
-      total.at(point) == @constant + total_at(@terms[..done], values_at(sums, point))
-    }
-
-    total = total.plus(sums[term.variable], times: term.factor)
-  }
+  for term in @terms { total = total.plus(sums[term.variable], times: term.factor) }
 
   total
 }

@@ -24,10 +24,6 @@ pub fn Region.narrow(edit self, edit budget: Budget) -> Bool {
   }
 
   for round in 0..=narrowing_rounds {
-    invariant every point: [Int] {
-      if (old self).has(point) { @has(point) }
-    }
-
     match take simplified_all(@conditions, @box, edit budget) {
       none => return false
       some(conditions) => @conditions = conditions
@@ -49,10 +45,6 @@ pub fn tighten_all(edit box: List<Range>, conditions: [Condition]) -> Bool {
 
   var has_changed = false
   for condition in conditions {
-    invariant every point: [Int] {
-      if is_inside(point, old box) and all_hold(conditions, point) { is_inside(point, box) }
-    }
-
     is_tighter = match condition {
       :not_negative(sum) => boxes.tighten(edit box, sum)
       :all_of(parts) => tighten_all(edit box, parts)
@@ -103,10 +95,6 @@ fn simplified_all(parts: [Condition], box: [Range], edit budget: Budget) -> List
 
   var kept = List<Condition>()
   for part in parts {
-    invariant every point: [Int] {
-      if is_inside(point, box) and all_hold(parts, point) { all_hold(kept, point) }
-    }
-
     simpler = simplified(part, box, edit budget)
     match simpler {
       :any_of([]) => return none
@@ -127,11 +115,7 @@ fn simplified_any(parts: [Condition], box: [Range], edit budget: Budget) -> List
   }
 
   var kept = List<Condition>()
-  for done, part in parts {
-    invariant every point: [Int] {
-      if is_inside(point, box) and any_holds(parts[..done], point) { any_holds(kept, point) }
-    }
-
+  for part in parts {
     simpler = simplified(part, box, edit budget)
     match simpler {
       :all_of([]) => return none
