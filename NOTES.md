@@ -18,3 +18,16 @@ SPEC.md is a short brief, so these were decided here.
 4. A search that didn't finish says so, and never counts as safe.
 5. No suggested check is needless, unless the report says that some may be.
 6. A mistake in a schema is refused with its place, and never read as something else.
+
+## Other rules
+- A name is ASCII letters, digits and underscores, and doesn't start with a digit. These can't be
+  names: `field constraint operation and or not implies iff has true false`.
+- Names are unique among the fields, among the constraints and among the operations. A parameter
+  can't share a name with a field that's declared above it.
+- An operation may change a field only once, and all its expressions read the old record.
+- Two choices can be compared or copied only if they list the same options in the same order.
+- Copying an absent field into a required one makes the record invalid, so it isn't accepted.
+- An operation that's never accepted is safe with every other.
+- An expression may nest 64 levels deep, so that a schema can't overflow the stack.
+- An example breaks a constraint if one can be found for that order of saving, and else a bound.
+- A write that stores the value that was already there isn't counted on to change a version.

@@ -93,5 +93,15 @@ An absent number reads as 0, an absent flag as false, and an absent choice as no
 
 The search reasons about ranges, so wide ones cost little. A schema with 200 fields and 200 operations takes under a second, and one with 1,000 of each about six. Several equations with large factors are what it finds hardest.
 
-## What's tested
-Reports are compared with trying every record and argument, on made-up schemas (tests/agreement.tests).
+## What's proved, and what's only tested
+These are proved for every schema, starting from the form that the parser gives it. races/definitions.stet says what they mean by a race.
+- A pair that's called safe has no race, in either order, from any valid record and with any arguments. A report leaves no pair out.
+- A pair that's called dangerous has a race. The numbers behind its example start valid, stay valid under either operation alone, and are invalid under both.
+- The fields that are chosen for an operation catch every race in which it saves second, even if searches were unfinished.
+- `NoValidRecord` is reported only if no record is valid.
+
+These are only tested, mostly by comparing reports with trying every record and argument on thousands of small made-up schemas (tests/):
+- That a schema's text is read as this page says, including its bounds and absent values.
+- Turning the numbers and the chosen fields into the names and values of a report, and into its text.
+- That no field can be left out when `is_minimal` is true.
+- That searches finish on ordinary schemas, and that nothing panics. The proofs would allow calling every pair unfinished.
