@@ -44,6 +44,8 @@ fn refusal(line: Str) -> Text {
 test refusal {
   "field n: flag"                                 => "2:7: `n` is already declared"
   "field m: 5 to 4"                               => "2:10: this range is empty"
+  "field _5: 0 to 9 field m: 0 to _5"             => "2:32: expected a whole number"
+  "field m: -_5 to 9"                             => "2:11: expected a whole number"
   "field m: 0..9"                                 => "2:11: expected `to`"
   "field m: 0 to 9223372036854775808"             => "2:15: a bound has to fit in a signed 64-bit number"
   "field m: 'a' | 'a'"                            => "2:16: 'a' is already listed"

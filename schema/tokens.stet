@@ -37,9 +37,11 @@ pub fn read_name(edit input: Scanner) -> Text {
   name
 }
 
-// Reads digits, which may have underscores between them.
+// Reads digits, which may have underscores among them. A word such as _5 is a name.
 pub fn read_digits(edit input: Scanner) -> u64 {
   start = next_offset(edit input)
+  if not is_at_digit(edit input) { fail input.error_at(start, "expected a whole number") }
+
   digits = input.eat_word(word_bytes).replace("_", "")
   digits.to_u64() else fail input.error_at(start, "expected a whole number that fits in 64 bits")
 }
