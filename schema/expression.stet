@@ -37,7 +37,7 @@ pub fn read_condition(edit input: Scanner, scope: [Field]) -> Condition {
 }
 
 pub fn read(edit input: Scanner, scope: [Field]) -> Expression {
-  max_depth 64
+  max_depth 65  // One call for the whole expression, and one for each level of nesting.
 
   premise = read_or(edit input, scope)
   if not eat_keyword(edit input, "implies") { return premise }
@@ -66,7 +66,7 @@ fn read_and(edit input: Scanner, scope: [Field]) -> Expression {
 }
 
 fn read_not(edit input: Scanner, scope: [Field]) -> Expression {
-  max_depth 64
+  max_depth 65
 
   start = next_offset(edit input)
   if not eat_keyword(edit input, "not") { return read_comparison(edit input, scope) }
@@ -153,7 +153,7 @@ fn read_product(edit input: Scanner, scope: [Field]) -> Expression {
 }
 
 fn read_operand(edit input: Scanner, scope: [Field]) -> Expression {
-  max_depth 64
+  max_depth 65
 
   start = next_offset(edit input)
   if input.eat_token("(") {

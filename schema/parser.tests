@@ -67,3 +67,15 @@ test "deep nesting is refused, and doesn't overflow the stack" {
   opening = each("(", "not ", "-", "true implies ", "count(")
   expect refusal("constraint c: {opening.repeat(50_000)}").ends_with("more than 64 levels deep")
 }
+
+test "64 levels of nesting are accepted, and 65 aren't" {
+  (opening, middle, closing) = each(
+    ("(", "true", ")"),
+    ("not ", "true", ""),
+    ("-", "n > 0", ""),
+    ("true implies ", "true", ""),
+  )
+  deepest = "{opening.repeat(64)}{middle}{closing.repeat(64)}"
+  expect refusal("constraint c: {deepest}") == "accepted"
+  expect refusal("constraint c: {opening}{deepest}{closing}").ends_with("more than 64 levels deep")
+}
