@@ -89,10 +89,12 @@ test "arithmetic that's too large is unfinished too" {
     """)
 
   expect report.verdict("triple", "triple") == Verdict.unfinished(:number_too_large)
+  expect "{report}".contains("triple with triple\n  the search met a number that's too large")
 }
 
 test "a schema that no record can meet is refused" {
   expect analyze("field x: 0 to 9 constraint big: x > 9") fails NoValidRecord {}
+  expect "{NoValidRecord {}}" == "no record meets all of the schema's bounds and constraints"
 }
 
 test "a mistake in a schema is refused with its place" {
@@ -164,6 +166,41 @@ test "a report shows its examples and its checks" {
       remove_email needs: phone
       remove_phone needs: email
     """
+}
+
+test "an example shows every kind of value, and each rule that it breaks" {
+  report = analyze("""
+    field seats: -1 to 0
+    field is_open: flag
+    field status: 'new' | 'old'
+    field note: optional text
+    constraint closed_when_over: seats > 0 implies not is_open
+    operation book(count: 1 to 1, is_late: flag, next: 'new' | 'old', memo: optional text)
+      when not is_open and is_late and status == 'new' and next == 'old' and has note and not has memo:
+      increment seats by count, set is_open to is_late, set status to next, set note to memo
+    """)
+
+  call = "book(count = 1, is_late = true, next = 'old', memo = absent)"
+  expect "{report}".starts_with("""
+    Dangerous: book with book
+      start: seats = -1, is_open = false, status = 'new', note = present
+      {call} alone: seats = 0, is_open = true, status = 'old', note = absent
+      {call} alone: seats = 0, is_open = true, status = 'old', note = absent
+      both, in that order: seats = 1, is_open = true, status = 'old', note = absent
+      breaks: the bounds of seats, closed_when_over
+
+    """)
+}
+
+test "an example says so if a writer changes nothing alone" {
+  report = analyze("""
+    field a: 0 to 1  field b: 0 to 1
+    constraint same: a == b
+    operation raise: set a to 1, set b to 1
+    operation lower: set a to 0
+    """)
+
+  expect "{report}".contains("\n  lower alone: no change\n")
 }
 
 test "a report says which searches were unfinished" {

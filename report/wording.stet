@@ -28,7 +28,7 @@ fn call(writer: Writer) -> Text {
 fn differences(before: Record, after: Record) -> Text {
   var changed = copy after
   changed.retain((name, value) => before.get(name) != value)
-  assignments(changed)
+  if changed.is_empty() { "no change" } else { assignments(changed) }
 }
 
 fn assignments(record: Record) -> Text {
