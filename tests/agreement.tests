@@ -2,6 +2,7 @@
 import unsafe_together { Example, NoValidRecord, Report, Writer, analyze }
 import ./generator { generate }
 import ./plain { Operation, Race, Schema }
+import ./source { source_of }
 
 fn operation_of(schema: Schema, writer: Writer) -> Operation {
   schema.operations.first_where(operation => operation.name == writer.operation)
@@ -63,7 +64,7 @@ fn has_no_spare(races: [Race], compared: [Text]) -> Bool {
 // Returns the report, or none if the schema has no valid record.
 fn checked_report(seed: u64) -> Report? {
   schema = generate(seed)
-  report = analyze(schema.source()) catch NoValidRecord(_) {
+  report = analyze(source_of(schema)) catch NoValidRecord(_) {
     expect schema.valid_records().is_empty()
     return none
   }
@@ -76,7 +77,7 @@ fn checked_report(seed: u64) -> Report? {
 
   // A search that's cut short at any point may say less, but nothing that's wrong.
   for max_steps in [0, 10, 30, 90] {
-    hurried = analyze(schema.source(), max_steps)
+    hurried = analyze(source_of(schema), max_steps)
     expect_right_verdicts(schema, races, hurried)
     expect_right_checks(races, hurried)
   }

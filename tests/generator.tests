@@ -1,82 +1,157 @@
 // Makes up schemas that are small enough to check by trying everything.
 import random { Rng }
-import unsafe_together { Value }
-import ./plain { Change, Check, Field, Number, Operation, Schema }
+import ./plain { Change, Check, Choice, Field, Flag, Kind, Number, Operation, Schema }
+
+const options: List<Text> = ["new", "old"]
+
+// `scope` is what an expression may name.
+type Generator { rng: Rng, scope: List<Field> = [] }
 
 pub fn generate(seed: u64) -> Schema {
-  var rng = random.new(seed)
+  var generator = Generator { rng: random.new(seed) }
+  generator.schema()
+}
+
+fn Generator.schema(edit self) -> Schema {
   fields: List<Field> = [
-    number_field(edit rng, "a"),
-    number_field(edit rng, "b"),
-    perhaps_optional(edit rng, "paid", "flag", [:flag(false), :flag(true)]),
-    perhaps_optional(edit rng, "status", "'new' | 'old'", [:choice("new"), :choice("old")]),
-    Field { name: "email", declaration: "optional text", values: [:absent, :present] },
+    @field("a", @range()),
+    @field("b", @range()),
+    @field("paid", :flag),
+    @field("status", :choice(options)),
+    Field { name: "email", kind: :text, is_optional: true },
   ]
 
+  @scope = fields
   var constraints = List<Check>(), operations = List<Operation>()
-  for _ in 0..=rng.below(2) { constraints.push(check(edit rng, ["a", "b"], 2)) }
-  for at in 0..3 { operations.push(operation(edit rng, "op{at}", fields)) }
+  for _ in 0..=@rng.below(2) { constraints.push(@whole_check(2)) }
+  for at in 0..3 { operations.push(@operation("op{at}", fields)) }
   Schema { fields, constraints, operations }
 }
 
-fn pick(edit rng: Rng, words: [Str]) -> Text { words[rng.below(words.size)] }
+fn Generator.one_in(edit self, count: Int) -> Bool { @rng.below(count) == 0 }
 
-fn perhaps_optional(edit rng: Rng, name: Str, kind: Str, values: [Value]) -> Field {
-  if rng.below(3) > 0 { return Field { name, declaration: kind, values } }
-  Field { name, declaration: "optional {kind}", values: values + [:absent] }
+fn Generator.pick(edit self, words: [Str]) -> Text { words[@rng.below(words.size)] }
+
+fn Generator.field(edit self, name: Str, kind: Kind) -> Field {
+  Field { name, kind, is_optional: @one_in(3) }
 }
 
-fn number_field(edit rng: Rng, name: Str) -> Field {
-  low = rng.below(4) - 2
-  count = 1 + rng.below(4)
-  values = List.filled_by(count, offset => Value.number(low + offset))
-  perhaps_optional(edit rng, name, "{low} to {low + count - 1}", values)
+fn Generator.range(edit self) -> Kind {
+  low = @rng.below(4) - 2
+  :range(low, low + @rng.below(4))
 }
 
-fn number(edit rng: Rng, names: [Str], depth: Int) -> Number {
-  match rng.below(if depth == 0 { 6 } else { 9 }) {
-    0 | 1 => :literal(rng.below(5) - 2)
-    2..=4 => :named(pick(edit rng, names))
-    5 => :known(["email", pick(edit rng, names)])
-    6 => :scaled(rng.below(7) - 3, number(edit rng, names, depth - 1))
-    else => :sum(number(edit rng, names, depth - 1), number(edit rng, names, depth - 1))
+fn Generator.literal(edit self) -> Number { :literal(@rng.below(5) - 2) }
+
+fn Generator.factor(edit self) -> Number { :literal(@rng.below(7) - 3) }
+
+// Picks something of this kind. Any range will do for a range.
+fn Generator.name_of(edit self, kind: Kind) -> Text {
+  fitting = @scope.filter(
+    field => field.kind == kind or (field.kind is :range(_, _) and kind is :range(_, _))
+  )
+  fitting[@rng.below(fitting.size)].name
+}
+
+fn Generator.flag(edit self) -> Flag {
+  match @rng.below(12) {
+    0 => :literal(@one_in(2))
+    1..=4 => :named(@name_of(:flag))
+    5..=6 => :is_present(@name_of(:text))
+    7..=9 => :is_present(@scope[@rng.below(@scope.size)].name)
+    else => :opposite(@flag())
   }
 }
 
-fn check(edit rng: Rng, names: [Str], depth: Int) -> Check {
-  match rng.below(if depth == 0 { 6 } else { 14 }) {
-    0..=2 => {
-      symbol = pick(edit rng, ["<", "<=", ">", ">=", "==", "!="])
-      :compare(number(edit rng, names, 2), symbol, number(edit rng, names, 1))
-    }
-    3 => :is_on("paid")
-    4 => :is_present(pick(edit rng, ["a", "paid", "status", "email", "email"]))
-    5 => :is_option("status", pick(edit rng, ["new", "old"]))
-    6 => :opposite(check(edit rng, names, depth - 1))
-    else => {
-      word = pick(edit rng, ["and", "or", "or", "implies"])
-      :joined(check(edit rng, names, depth - 1), word, check(edit rng, names, depth - 1))
-    }
+fn Generator.number(edit self, depth: Int) -> Number {
+  match @rng.below(if depth == 0 { 6 } else { 11 }) {
+    0 | 1 => @literal()
+    2..=4 => :named(@name_of(:range(0, 0)))
+    5 => :count(List.filled_by(1 + @rng.below(3), _ => @flag()))
+    6 => :product(@factor(), @number(depth - 1))
+    7 => :product(@number(depth - 1), @factor())
+    8 => :negative(@number(depth - 1))
+    9 => :sum(@number(depth - 1), @number(depth - 1))
+    else => :difference(@number(depth - 1), @number(depth - 1))
   }
 }
 
-fn operation(edit rng: Rng, name: Str, fields: [Field]) -> Operation {
-  parameter: Field? = if rng.below(2) == 0 { number_field(edit rng, "n") } else { none }
-  names: List<Str> = if parameter is none { ["a", "b"] } else { ["a", "b", "n", "n"] }
-  guard: Check? = if rng.below(3) == 0 { check(edit rng, names, 1) } else { none }
+fn Generator.chain(edit self) -> Check {
+  var numbers: List<Number> = [@number(2)], symbols = List<Text>()
+  while symbols.is_empty() or @one_in(4) {
+    symbols.push(@pick(["<", "<=", ">", ">=", "==", "!="]))
+    numbers.push(@number(1))
+  }
 
-  var targets = copy fields, changes = List<Change>()
-  rng.shuffle(edit targets)
-  for field in targets[..1 + rng.below(3)] { changes.push(change(edit rng, field, names)) }
-  Operation { name, parameter, guard, changes }
+  :chain(numbers, symbols)
 }
 
-fn change(edit rng: Rng, field: Field, names: [Str]) -> Change {
-  match rng.below(if field.name is "a" | "b" { 5 } else { 1 }) {
-    0 => :put(field.name, field.values[rng.below(field.values.size)])
-    1 => :calculate(field.name, number(edit rng, names, 1))
-    2 => :copy_from(field.name, pick(edit rng, names))
-    3 => :increment(field.name, number(edit rng, names, 0))
-    else => :decrement(field.name, number(edit rng, names, 0))
+fn Generator.choice_comparison(edit self) -> Check {
+  symbol = @pick(["==", "!="])
+  named = Choice.named(@name_of(:choice(options)))
+  option = Choice.option(options[@rng.below(options.size)])
+  match @rng.below(4) {
+    0 => :compare_choices(named, symbol, :named("status"))
+    1 => :compare_choices(option, symbol, named)
+    else => :compare_choices(named, symbol, option)
+  }
+}
+
+fn Generator.check(edit self, depth: Int) -> Check {
+  match @rng.below(if depth == 0 { 7 } else { 16 }) {
+    0..=2 => @chain()
+    3 | 4 => :is_on(@flag())
+    5 => @choice_comparison()
+    6 => :compare_flags(@flag(), @pick(["==", "!="]), @flag())
+    7 => :opposite(@check(depth - 1))
+    else => :joined(@check(depth - 1), @pick(["and", "or", "or", "implies"]), @check(depth - 1))
+  }
+}
+
+// Only a whole constraint or guard can be an `iff`.
+fn Generator.whole_check(edit self, depth: Int) -> Check {
+  if @one_in(5) { :joined(@check(depth - 1), "iff", @check(1)) } else { @check(depth) }
+}
+
+fn Generator.parameter(edit self, name: Str) -> Field {
+  kind: Kind = match @rng.below(6) {
+    0 => :flag
+    1 => :choice(options)
+    2 => :text
+    else => @range()
+  }
+
+  @field(name, kind)
+}
+
+fn Generator.operation(edit self, name: Str, fields: [Field]) -> Operation {
+  count = [0, 0, 0, 1, 1, 1, 2, 2, 3][@rng.below(9)]
+  parameters = List.filled_by(count, at => @parameter("given{at}"))
+
+  // Listing the parameters twice has them used more often.
+  @scope = parameters + parameters + fields
+  guard: Check? = if @one_in(3) { @whole_check(1) } else { none }
+
+  var targets = copy fields
+  @rng.shuffle(edit targets)
+  changes = targets[..1 + @rng.below(3)].map(field => @change(field))
+  Operation { name, parameters, guard, changes }
+}
+
+fn Generator.change(edit self, field: Field) -> Change {
+  values = field.values()
+  match (field.kind, @rng.below(5)) {
+    (:range(_, _), 0) => match @number(1) {
+      :named(source) => :copy_from(field.name, source)
+      number => :calculate(field.name, number)
+    }
+    (:range(_, _), 1) => :increment(field.name, @number(@rng.below(2)))
+    (:range(_, _), 2) => :decrement(field.name, @number(@rng.below(2)))
+    (:flag, 0 | 1) => match @flag() {
+      :named(source) => :copy_from(field.name, source)
+      flag => :decide(field.name, flag)
+    }
+    (_, 2 | 3) => :copy_from(field.name, @name_of(field.kind))
+    else => :put(field.name, values[@rng.below(values.size)])
   }
 }

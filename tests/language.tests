@@ -1,4 +1,4 @@
-// The parts of the schema language that the made-up schemas don't reach.
+// Schemas that were written by hand, with answers that a reader can check.
 import unsafe_together { Example, Value, analyze }
 
 // This is README.md's schema.

@@ -2,36 +2,72 @@
 // shares only those types with the package.
 import unsafe_together { Record, RuleName, Value }
 
-// `values` is all that the field can hold, and `declaration` is how a schema says so.
-pub data Field { name: Text, declaration: Text, values: List<Value> }
+pub type Kind = range(Int, Int) | flag | choice(List<Text>) | text
+pub data Field { name: Text, kind: Kind, is_optional: Bool }
+
+pub type Flag = literal(Bool) | named(Text) | is_present(Text) | opposite(Flag)
+pub type Choice = option(Text) | named(Text)
 
 pub type Number =
   | literal(Int)
   | named(Text)
   | sum(Number, Number)
-  | scaled(Int, Number)
-  | known(List<Text>)
+  | difference(Number, Number)
+  | negative(Number)
+  | product(Number, Number)
+  | count(List<Flag>)
 
+// A chain has a symbol between each two of its numbers.
 pub type Check =
-  | compare(Number, Text, Number)
-  | is_on(Text)
-  | is_present(Text)
-  | is_option(Text, Text)
+  | chain(List<Number>, List<Text>)
+  | compare_flags(Flag, Text, Flag)
+  | compare_choices(Choice, Text, Choice)
+  | is_on(Flag)
   | opposite(Check)
   | joined(Check, Text, Check)
 
+// `calculate` and `decide` aren't given just a name, which is what `copy_from` is for.
 pub type Change =
   | put(Text, Value)
   | calculate(Text, Number)
+  | decide(Text, Flag)
   | copy_from(Text, Text)
   | increment(Text, Number)
   | decrement(Text, Number)
 
-pub data Operation { name: Text, parameter: Field?, guard: Check?, changes: List<Change> }
+pub data Operation { name: Text, parameters: List<Field>, guard: Check?, changes: List<Change> }
 pub data Schema { fields: List<Field>, constraints: List<Check>, operations: List<Operation> }
+
+// Lists all that a field can hold.
+pub fn Field.values(self) -> List<Value> {
+  present: List<Value> = match @kind {
+    :range(low, high) => List.filled_by(high - low + 1, offset => Value.number(low + offset))
+    :flag => [:flag(false), :flag(true)]
+    :choice(options) => options.map(option => Value.choice(option))
+    :text => [:present]
+  }
+
+  if @is_optional { present + [:absent] } else { present }
+}
 
 fn stored_number(record: Record, name: Str) -> i128 {
   if record.get(name) is some(:number(number)) { number } else { 0 }
+}
+
+fn Flag.is_on(self, record: Record) -> Bool {
+  match self {
+    :literal(is_on) => is_on
+    :named(name) => record.get(name) is some(:flag(true))
+    :is_present(name) => record.get(name) is not some(:absent)
+    :opposite(a) => not a.is_on(record)
+  }
+}
+
+fn Choice.at(self, record: Record) -> Value {
+  match self {
+    :option(option) => :choice(option)
+    :named(name) => record.get(name) else panic("no such choice")
+  }
 }
 
 fn Number.at(self, record: Record) -> i128 {
@@ -39,27 +75,43 @@ fn Number.at(self, record: Record) -> i128 {
     :literal(number) => number
     :named(name) => stored_number(record, name)
     :sum(a, b) => a.at(record) + b.at(record)
-    :scaled(factor, a) => factor * a.at(record)
-    :known(names) => names.count(name => record.get(name) is not some(:absent))
+    :difference(a, b) => a.at(record) - b.at(record)
+    :negative(a) => -a.at(record)
+    :product(a, b) => a.at(record) * b.at(record)
+    :count(flags) => flags.count(flag => flag.is_on(record))
+  }
+}
+
+fn compare(a: i128, symbol: Str, b: i128) -> Bool {
+  match symbol {
+    "<" => a < b
+    "<=" => a <= b
+    ">" => a > b
+    ">=" => a >= b
+    "==" => a == b
+    "!=" => a != b
+    else => panic("there's no comparison {symbol}")
   }
 }
 
 fn Check.passes(self, record: Record) -> Bool {
   match self {
-    :compare(a, "<", b) => a.at(record) < b.at(record)
-    :compare(a, "<=", b) => a.at(record) <= b.at(record)
-    :compare(a, ">", b) => a.at(record) > b.at(record)
-    :compare(a, ">=", b) => a.at(record) >= b.at(record)
-    :compare(a, "==", b) => a.at(record) == b.at(record)
-    :compare(a, "!=", b) => a.at(record) != b.at(record)
-    :is_on(name) => record.get(name) is some(:flag(true))
-    :is_present(name) => record.get(name) is not some(:absent)
-    :is_option(name, option) => record.get(name) == Value.choice(option)
+    :chain(numbers, symbols) => {
+      for at, symbol in symbols {
+        if not compare(numbers[at].at(record), symbol, numbers[at + 1].at(record)) { return false }
+      }
+
+      true
+    }
+    :compare_flags(a, symbol, b) => (a.is_on(record) == b.is_on(record)) == (symbol == "==")
+    :compare_choices(a, symbol, b) => (a.at(record) == b.at(record)) == (symbol == "==")
+    :is_on(flag) => flag.is_on(record)
     :opposite(a) => not a.passes(record)
     :joined(a, "and", b) => a.passes(record) and b.passes(record)
     :joined(a, "or", b) => a.passes(record) or b.passes(record)
     :joined(a, "implies", b) => not a.passes(record) or b.passes(record)
-    :compare(_, word, _) | :joined(_, word, _) => panic("there's no operator {word}")
+    :joined(a, "iff", b) => a.passes(record) == b.passes(record)
+    :joined(_, word, _) => panic("there's no operator {word}")
   }
 }
 
@@ -67,7 +119,7 @@ fn Check.passes(self, record: Record) -> Bool {
 pub fn Schema.broken_by(self, record: Record) -> List<RuleName> {
   var broken = List<RuleName>()
   for field in @fields {
-    if not field.values.any(value => record.get(field.name) == value) {
+    if not field.values().any(value => record.get(field.name) == value) {
       broken.push(:bounds(field.name))
     }
   }
@@ -86,7 +138,7 @@ fn combinations(fields: [Field]) -> List<Record> {
   [field, ..] = fields else return [Record()]
   var records = List<Record>()
   for rest in combinations(fields[1..]) {
-    for value in field.values {
+    for value in field.values() {
       var record = copy rest
       record[field.name] = value
       records.push(record)
@@ -114,6 +166,7 @@ pub fn Operation.save(self, arguments: Record, start: Record, stored: Record) ->
     match change {
       :put(name, value) => record[name] = value
       :calculate(name, number) => record[name] = :number(number.at(seen))
+      :decide(name, flag) => record[name] = :flag(flag.is_on(seen))
       :copy_from(name, source) => record[name] = seen.get(source) else panic("no such source")
       :increment(name, amount) =>
         record[name] = :number(stored_number(stored, name) + amount.at(seen))
@@ -127,8 +180,7 @@ pub fn Operation.save(self, arguments: Record, start: Record, stored: Record) ->
 
 // Lists the arguments with which an operation is accepted from a record.
 pub fn Schema.accepted(self, operation: Operation, start: Record) -> List<Record> {
-  parameters: List<Field> = if operation.parameter is some(field) { [field] } else { [] }
-  combinations(parameters).filter(arguments => {
+  combinations(operation.parameters).filter(arguments => {
     passes_guard = operation.guard?.passes(inputs(start, arguments)) else true
     passes_guard and @allows(operation.save(arguments, start, start))
   })
@@ -156,55 +208,4 @@ pub fn Schema.races(self) -> Set<Race> {
   }
 
   races
-}
-
-// The rest writes a schema out in the package's language.
-
-fn Number.source(self) -> Text {
-  match self {
-    :literal(number) => "{number}"
-    :named(name) => name
-    :sum(a, b) => "({a.source()} + {b.source()})"
-    :scaled(factor, a) => "{factor} * {a.source()}"
-    :known(names) => "count({names.map(name => "has {name}").join(", ")})"
-  }
-}
-
-fn Check.source(self) -> Text {
-  match self {
-    :compare(a, symbol, b) => "{a.source()} {symbol} {b.source()}"
-    :is_on(name) => name
-    :is_present(name) => "has {name}"
-    :is_option(name, option) => "{name} == '{option}'"
-    :opposite(a) => "not {a.source()}"
-    :joined(a, word, b) => "({a.source()} {word} {b.source()})"
-  }
-}
-
-fn Change.source(self) -> Text {
-  match self {
-    :put(name, :absent) => "remove {name}"
-    :put(name, :present) => "set {name}"
-    :put(name, :number(number)) => "set {name} to {number}"
-    :put(name, :flag(is_on)) => "set {name} to {is_on}"
-    :put(name, :choice(option)) => "set {name} to '{option}'"
-    :calculate(name, number) => "set {name} to 0 + {number.source()}"
-    :copy_from(name, source) => "set {name} to {source}"
-    :increment(name, amount) => "increment {name} by {amount.source()}"
-    :decrement(name, amount) => "decrement {name} by {amount.source()}"
-  }
-}
-
-pub fn Schema.source(self) -> Text {
-  var text = ""
-  for field in @fields { text.add("field {field.name}: {field.declaration}\n") }
-  for at, check in @constraints { text.add("constraint rule{at}: {check.source()}\n") }
-  for operation in @operations {
-    text.add("operation {operation.name}")
-    if operation.parameter is some(field) { text.add("({field.name}: {field.declaration})") }
-    if operation.guard is some(guard) { text.add(" when {guard.source()}") }
-    text.add(": {operation.changes.map(change => change.source()).join(", ")}\n")
-  }
-
-  text
 }
