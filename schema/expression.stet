@@ -140,7 +140,11 @@ fn read_product(edit input: Scanner, scope: [Field]) -> Expression {
   while input.eat_token("*") {
     a = total.as_number(input)
     b = read_operand(edit input, scope).as_number(input)
-    (fixed, other) = if a.terms.is_empty() { (a, b) } else { (b, a) }
+
+    // Of two constants, only one has to be small enough to be a factor.
+    is_a_the_factor =
+      a.terms.is_empty() and (not b.terms.is_empty() or linear.is_factor(a.constant))
+    (fixed, other) = if is_a_the_factor { (a, b) } else { (b, a) }
     if not fixed.terms.is_empty() {
       fail input.error_at(total.start, "one side of `*` has to be a constant")
     }

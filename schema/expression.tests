@@ -37,6 +37,11 @@ test is_true {
   "count(paid, has email, not has email) == 2" => true
 }
 
+test "a constant that's too large for a factor can be on either side of a small one" {
+  expect is_true("-9223372036854775808 * 2 == 2 * -9223372036854775808")
+  expect is_true("9_223_372_036_854_775_805 * 181 * -41 < count")
+}
+
 test refusal {
   "cuont > 0"         => "1: no field called `cuont` is declared above this"
   "count * count > 0" => "1: one side of `*` has to be a constant"

@@ -97,8 +97,10 @@ fn add_term(edit terms: List<Term>, number: Size, amount: i128) {
   }
 }
 
+pub fn is_factor(number: i128) -> Bool { Int.min_value() < number <= Int.max_value() }
+
 pub fn to_factor(number: i128) -> Factor {
-  if not (Int.min_value() < number <= Int.max_value()) { fail Obstacle.number_too_large }
+  if not is_factor(number) { fail Obstacle.number_too_large }
   Int(number)
 }
 
