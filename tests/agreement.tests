@@ -1,6 +1,6 @@
 // Holds the package's reports against the plain version, on made-up schemas.
 import unsafe_together { Example, NoValidRecord, Report, Writer, analyze }
-import ./generator { generate }
+import ./generator { Scale, generate }
 import ./plain { Operation, Race, Schema }
 import ./source { source_of }
 
@@ -11,10 +11,11 @@ fn operation_of(schema: Schema, writer: Writer) -> Operation {
 
 fn expect_real(schema: Schema, example: Example, report: Report) {
   Example { start, first, second, after_both, broken } = example
-  expect schema.allows(start)
+  expect start.keys() == schema.fields.map(field => field.name) and schema.allows(start)
   for writer in [first, second] {
     operation = operation_of(schema, writer)
-    expect schema.accepted(operation, start).has(writer.arguments)
+    expect writer.arguments.keys() == operation.parameters.map(parameter => parameter.name)
+    expect schema.accepts(operation, writer.arguments, start)
     expect writer.alone == operation.save(writer.arguments, start, start)
   }
 
@@ -35,7 +36,11 @@ fn expect_right_verdicts(schema: Schema, races: [Race], report: Report) {
     names = [pair.one, pair.other].sorted()
     own_races = races.filter(race => [race.first, race.second].sorted() == names)
     expect own_races.all(race => is_caught(race, pair.fields_to_compare))
-    if pair.verdict is :safe { expect own_races.is_empty() }
+    expect pair.fields_to_compare.all(name => report.version_checks.fields.has(name))
+    if pair.verdict is :safe {
+      expect own_races.is_empty() and pair.fields_to_compare.is_empty()
+    }
+
     if pair.verdict is :dangerous(example) {
       expect [example.first.operation, example.second.operation].sorted() == names
       expect_real(schema, example, report)
@@ -43,11 +48,13 @@ fn expect_right_verdicts(schema: Schema, races: [Race], report: Report) {
   }
 }
 
-fn expect_right_checks(races: [Race], report: Report) {
+fn expect_right_checks(schema: Schema, races: [Race], report: Report) {
   all_fields = report.version_checks.fields
   expect races.all(race => is_caught(race, all_fields))
   expect races.all(race => is_caught(race, checks_of(report, race.second)))
-  if not report.version_checks.is_minimal { return }
+
+  // A sample of a wide range may miss the race that a check is there for.
+  if not (report.version_checks.is_minimal and schema.is_small()) { return }
 
   expect has_no_spare(races, all_fields)
   for operation, compared in report.version_checks.by_operation {
@@ -62,8 +69,8 @@ fn has_no_spare(races: [Race], compared: [Text]) -> Bool {
 }
 
 // Returns the report, or none if the schema has no valid record.
-fn checked_report(seed: u64) -> Report? {
-  schema = generate(seed)
+fn checked_report(seed: u64, scale: Scale) -> Report? {
+  schema = generate(seed, scale)
   report = analyze(source_of(schema)) catch NoValidRecord(_) {
     expect schema.valid_records().is_empty()
     return none
@@ -71,15 +78,17 @@ fn checked_report(seed: u64) -> Report? {
 
   races = schema.races().keys()
   expect_right_verdicts(schema, races, report)
-  expect_right_checks(races, report)
-  expect report.version_checks.is_minimal
-  expect not report.pairs.any(pair => pair.verdict is :unfinished(_))
+  expect_right_checks(schema, races, report)
+  if schema.is_small() {
+    expect report.version_checks.is_minimal
+    expect not report.pairs.any(pair => pair.verdict is :unfinished(_))
+  }
 
   // A search that's cut short at any point may say less, but nothing that's wrong.
   for max_steps in [0, 10, 30, 90] {
     hurried = analyze(source_of(schema), max_steps)
     expect_right_verdicts(schema, races, hurried)
-    expect_right_checks(races, hurried)
+    expect_right_checks(schema, races, hurried)
   }
 
   report
@@ -87,17 +96,36 @@ fn checked_report(seed: u64) -> Report? {
 
 test "a report agrees with trying everything" (seed: u64) {
   set_time_limit(120s)
-  _ = checked_report(seed)
+  _ = checked_report(seed, :tiny)
 }
 
 test "the made-up schemas have plenty of safe pairs and dangerous ones" {
   set_time_limit(120s)
   var safe = 0, dangerous = 0
   for seed in 0..1_500 {
-    report = checked_report(u64(seed)) else continue
+    report = checked_report(u64(seed), :tiny) else continue
     safe += report.pairs.count(pair => pair.verdict is :safe)
     dangerous += report.pairs.count(pair => pair.verdict is :dangerous(_))
   }
 
   expect safe > 5_000 and dangerous > 500
+}
+
+test "a report agrees with trying values, when the numbers are large" (seed: u64) {
+  set_time_limit(120s)
+  _ = checked_report(seed, each(Scale.far, Scale.wide))
+}
+
+test "schemas with large numbers have plenty of both verdicts, and no unfinished pair" {
+  set_time_limit(120s)
+  scale = each(Scale.far, Scale.wide)
+  var safe = 0, dangerous = 0, unfinished = 0
+  for seed in 0..500 {
+    report = checked_report(u64(seed), scale) else continue
+    safe += report.pairs.count(pair => pair.verdict is :safe)
+    dangerous += report.pairs.count(pair => pair.verdict is :dangerous(_))
+    unfinished += report.pairs.count(pair => pair.verdict is :unfinished(_))
+  }
+
+  expect safe > 1_500 and dangerous > 50 and unfinished == 0
 }

@@ -1,18 +1,37 @@
-// Makes up schemas that are small enough to check by trying everything.
+// Makes up schemas that have few enough fields to check by trying their values.
 import random { Rng }
 import ./plain { Change, Check, Choice, Field, Flag, Kind, Number, Operation, Schema }
 
 const options: List<Text> = ["new", "old"]
 
-// `scope` is what an expression may name.
-type Generator { rng: Rng, scope: List<Field> = [] }
+// A tiny schema's numbers are all near 0. In the others they're also near one or two distant
+// landmarks. A far schema's ranges are still short, and a wide one's run between landmarks.
+pub type Scale = tiny | far | wide
 
-pub fn generate(seed: u64) -> Schema {
-  var generator = Generator { rng: random.new(seed) }
+const distant: List<Int> = [
+  100,
+  -1_000,
+  1_000_000,
+  1 << 32,
+  -1_000_000_000_000,
+  1 << 62,
+  Int.max_value(),
+  Int.min_value(),
+]
+
+// `scope` is what an expression may name.
+type Generator { rng: Rng, scale: Scale, landmarks: List<Int> = [0], scope: List<Field> = [] }
+
+pub fn generate(seed: u64, scale: Scale) -> Schema {
+  var generator = Generator { rng: random.new(seed), scale }
   generator.schema()
 }
 
 fn Generator.schema(edit self) -> Schema {
+  if @scale is not :tiny {
+    for _ in 0..=@rng.below(2) { @landmarks.push(distant[@rng.below(distant.size)]) }
+  }
+
   fields: List<Field> = [
     @field("a", @range()),
     @field("b", @range()),
@@ -36,14 +55,22 @@ fn Generator.field(edit self, name: Str, kind: Kind) -> Field {
   Field { name, kind, is_optional: @one_in(3) }
 }
 
-fn Generator.range(edit self) -> Kind {
-  low = @rng.below(4) - 2
-  :range(low, low + @rng.below(4))
+fn Generator.near_landmark(edit self) -> Int {
+  @landmarks[@rng.below(@landmarks.size)].saturating_add(@rng.below(5) - 2)
 }
 
-fn Generator.literal(edit self) -> Number { :literal(@rng.below(5) - 2) }
+fn Generator.range(edit self) -> Kind {
+  one = @near_landmark()
+  other = if @scale is :wide { @near_landmark() } else { one.saturating_add(@rng.below(7) - 3) }
+  :range(min(one, other), max(one, other))
+}
 
-fn Generator.factor(edit self) -> Number { :literal(@rng.below(7) - 3) }
+fn Generator.literal(edit self) -> Number { :literal(@near_landmark()) }
+
+fn Generator.factor(edit self) -> Number {
+  size = if @scale is not :tiny and @one_in(4) { 1_000 } else { 3 }
+  :literal(@rng.below(2 * size + 1) - size)
+}
 
 // Picks something of this kind. Any range will do for a range.
 fn Generator.name_of(edit self, kind: Kind) -> Text {

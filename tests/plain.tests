@@ -38,9 +38,32 @@ pub type Change =
 pub data Operation { name: Text, parameters: List<Field>, guard: Check?, changes: List<Change> }
 pub data Schema { fields: List<Field>, constraints: List<Check>, operations: List<Operation> }
 
-// Lists all that a field can hold.
+fn Field.is_allowed_in(self, record: Record) -> Bool {
+  value = record.get(@name) else return false
+  match (@kind, value) {
+    (_, :absent) => @is_optional
+    (:range(low, high), :number(number)) => low <= number <= high
+    (:choice(options), :choice(option)) => options.has(option)
+    (:flag, :flag(_)) | (:text, :present) => true
+    else => false
+  }
+}
+
+fn Field.is_wide(self) -> Bool { @kind is :range(low, high) and i128(high) - low > 5 }
+
+// Whether `races` tries everything, and not just a sample.
+pub fn Schema.is_small(self) -> Bool {
+  fields = @fields + @operations.flat_map(operation => operation.parameters)
+  not fields.any(field => field.is_wide())
+}
+
+// Lists all that a field can hold, or for a wide range, two numbers at each end and in the middle.
 pub fn Field.values(self) -> List<Value> {
   present: List<Value> = match @kind {
+    :range(low, high) if @is_wide() => {
+      middle = Int((i128(low) + high) / 2)
+      [low, low + 1, middle, middle + 1, high - 1, high].map(number => Value.number(number))
+    }
     :range(low, high) => List.filled_by(high - low + 1, offset => Value.number(low + offset))
     :flag => [:flag(false), :flag(true)]
     :choice(options) => options.map(option => Value.choice(option))
@@ -119,9 +142,7 @@ fn Check.passes(self, record: Record) -> Bool {
 pub fn Schema.broken_by(self, record: Record) -> List<RuleName> {
   var broken = List<RuleName>()
   for field in @fields {
-    if not field.values().any(value => record.get(field.name) == value) {
-      broken.push(:bounds(field.name))
-    }
+    if not field.is_allowed_in(record) { broken.push(:bounds(field.name)) }
   }
 
   for at, check in @constraints {
@@ -178,18 +199,28 @@ pub fn Operation.save(self, arguments: Record, start: Record, stored: Record) ->
   record
 }
 
-// Lists the arguments with which an operation is accepted from a record.
-pub fn Schema.accepted(self, operation: Operation, start: Record) -> List<Record> {
-  combinations(operation.parameters).filter(arguments => {
-    passes_guard = operation.guard?.passes(inputs(start, arguments)) else true
-    passes_guard and @allows(operation.save(arguments, start, start))
-  })
+// Whether the arguments are within their bounds, and the `when` holds.
+pub fn Operation.is_permitted(self, arguments: Record, start: Record) -> Bool {
+  @parameters.all(parameter => parameter.is_allowed_in(arguments))
+    and (@guard?.passes(inputs(start, arguments)) else true)
+}
+
+pub fn Schema.accepts(self, operation: Operation, arguments: Record, start: Record) -> Bool {
+  operation.is_permitted(arguments, start) and @allows(operation.save(arguments, start, start))
+}
+
+// Lists the arguments with which an operation is accepted from a record. Those that leave the same
+// record save the same changes, so one of them stands for the rest.
+fn Schema.accepted(self, operation: Operation, start: Record) -> List<Record> {
+  all = combinations(operation.parameters)
+    .filter(arguments => @accepts(operation, arguments, start))
+  Map.of(all, arguments => (operation.save(arguments, start, start).values(), arguments)).values()
 }
 
 // `changed` is the fields whose values the first writer changed.
 pub data Race { first: Text, second: Text, changed: List<Text> }
 
-// Tries every valid record, every two operations and all of their arguments.
+// Tries every valid record, every two operations and all of their arguments, from `Field.values`.
 pub fn Schema.races(self) -> Set<Race> {
   var races = Set<Race>()
   for start in @valid_records() {
