@@ -1,0 +1,187 @@
+// Holds the parser against the plain version. The proofs start from what the parser gives them, and
+// a report hides most slips, since only a few of them change a verdict.
+import random { Rng }
+import unsafe_together { Record, SchemaError, Value, analyze }
+import ../schema/model { Operation }
+import ../schema/parser { parse }
+import ./generator { Scale, generate }
+import ./plain { Field }
+import ./source { source_of }
+
+// Fills in some fields. Now and then one is wrongly absent, or just past its bounds.
+fn any_record(edit rng: Rng, fields: [Field]) -> Record {
+  var record = Record()
+  for field in fields {
+    var values = field.values()
+    if rng.below(6) == 0 {
+      values = [:absent]
+      if field.kind is :range(low, high) {
+        values.extend([:number(low.saturating_sub(1)), :number(high.saturating_add(1))])
+      }
+    }
+
+    record[field.name] = values[rng.below(values.size)]
+  }
+
+  record
+}
+
+// This is the layout that schema/field.stet describes.
+fn slots_of(fields: [Field], record: Record) -> List<i128> {
+  fields.flat_map(field => match (record.get(field.name), field.kind) {
+    (some(:absent), _) => [0, 0]
+    (some(:present), _) => [0, 1]
+    (some(:number(number)), _) => [number, 1]
+    (some(:flag(is_on)), _) => [if is_on { 1 } else { 0 }, 1]
+    (some(:choice(option)), :choice(options)) if options.find(option) is some(at) => [at + 1, 1]
+    else => panic("{field.name} has no value of its kind")
+  })
+}
+
+fn point_of(fields: [Field], record: Record) -> List<Int> {
+  slots_of(fields, record).map(slot => Int(slot))
+}
+
+fn saved_slots(operation: Operation, inputs: [Int], stored: [Int]) -> List<i128> {
+  List.filled_by(stored.size, slot => match operation.writes.get(slot) {
+    none => i128(stored[slot])
+    some(:set(value)) => value.evaluate(inputs)
+    some(:add(amount)) => amount.evaluate(inputs) + stored[slot]
+  })
+}
+
+test "each rule, guard and change means what its text says" (seed: u64, scale: Scale) {
+  set_time_limit(120s)
+  schema = generate(seed, scale)
+  model = parse(source_of(schema))
+  var rng = random.new(seed)
+  for _ in 0..30 {
+    start = any_record(edit rng, schema.fields)
+    point = point_of(schema.fields, start)
+    broken = model.rules.filter(rule => not rule.condition.evaluate(point))
+    expect broken.map(rule => rule.name) == schema.broken_by(start)
+
+    // Another writer may have left anything there.
+    stored = any_record(edit rng, schema.fields)
+    for at, operation in schema.operations {
+      arguments = any_record(edit rng, operation.parameters)
+      inputs = point_of(operation.parameters, arguments) + point
+      expect model.operations[at].guard.evaluate(inputs) == operation.is_permitted(arguments, start)
+      expect saved_slots(model.operations[at], inputs, point_of(schema.fields, stored))
+        == slots_of(schema.fields, operation.save(arguments, start, stored))
+    }
+  }
+}
+
+fn words_of(source: Str) -> List<Text> { source.words().map(word => copy word) }
+
+test "line breaks and comments don't matter" (seed: u64, scale: Scale) {
+  source = source_of(generate(seed, scale))
+  gap = each(" ", "\n", "\r\n\t", "# it's not: field x\n")
+  expect parse(words_of(source).join(gap)) == parse(source)
+}
+
+test "a stray word anywhere is refused with its place" (seed: u64) {
+  set_time_limit(120s)
+  words = words_of(source_of(generate(seed, :tiny)))
+  stray = ["=", "/", ".5", "&&", "!", ";", "é"][Int(seed % 7)]
+  for at in 0..=words.size {
+    lines = copy words[..at] + [stray] + words[at..]
+    _ = parse(lines.join("\n")) catch error {
+      if error.message.starts_with("expected a condition") {
+        // In `a + b = c`, the place is that of the sum, which isn't a condition by itself.
+        expect error.line <= at and not words[error.line - 1..at].any(word => word.ends_with(":"))
+      } else {
+        expect (error.line, error.column) == (at + 1, 1)
+      }
+
+      continue
+    }
+
+    panic("`{stray}` was accepted as word {at + 1}")
+  }
+}
+
+const kinds = """
+  field number: optional 0 to 9
+  field flag: optional flag
+  field choice: optional 'a' | 'b'
+  field reordered: 'b' | 'a'
+  field text: optional text
+  """
+
+const operands: List<Text> = [
+  "number", "1", "flag", "true", "choice", "reordered", "'a'", "'c'", "text", "(number > 0)",
+  "typo",
+]
+
+// Lists the operands that can stand in for the ?. The others have to be refused, on that line.
+fn fitting(declaration: Str) -> Text {
+  var accepted = List<Text>()
+  for operand in operands {
+    _ = parse("{kinds}\n{declaration.replace("?", operand)}") catch error {
+      expect error.line == 6
+      continue
+    }
+
+    accepted.push(operand)
+  }
+
+  accepted.join(" ")
+}
+
+test fitting {
+  "constraint c: ?"                    => "flag true (number > 0)"
+  "constraint c: not ?"                => "flag true (number > 0)"
+  "constraint c: ? and ?"              => "flag true (number > 0)"
+  "constraint c: true or ?"            => "flag true (number > 0)"
+  "constraint c: ? implies true"       => "flag true (number > 0)"
+  "constraint c: true implies ?"       => "flag true (number > 0)"
+  "constraint c: true iff ?"           => "flag true (number > 0)"
+  "constraint c: (true iff ?)"         => ""
+  "constraint c: true iff true iff ?"  => ""
+  "constraint c: has ?"                => "number flag choice reordered text"
+  "constraint c: count(?) > 0"         => "flag true"
+  "constraint c: ? == ?"               => "number 1 flag true choice reordered"
+  "constraint c: ? <= ?"               => "number 1"
+  "constraint c: number != ?"          => "number 1"
+  "constraint c: flag == ?"            => "flag true"
+  "constraint c: choice == ?"          => "choice 'a'"
+  "constraint c: ? == choice"          => "choice 'a'"
+  "constraint c: 0 < 1 < ?"            => "number 1"
+  "constraint c: ? + 1 > 0"            => "number 1"
+  "constraint c: 1 - ? > 0"            => "number 1"
+  "constraint c: -? > 0"               => "number 1"
+  "constraint c: ? * 2 > 0"            => "number 1"
+  "constraint c: number * ? > 0"       => "1"
+  "operation o when ?: set text"       => "flag true (number > 0)"
+  "operation o: set number to ?"       => "number 1"
+  "operation o: set flag to ?"         => "flag true"
+  "operation o: set choice to ?"       => "choice 'a'"
+  "operation o: set text to ?"         => "text"
+  "operation o: set ?"                 => "text"
+  "operation o: increment ?"           => "number"
+  "operation o: decrement number by ?" => "number 1"
+  "operation o: remove ?"              => "number flag choice text"
+}
+
+test "a field can be declared after an operation, even with its parameter's name" {
+  report = analyze("""
+    field seats: 0 to 9
+    operation book(limit: 2 to 2): increment seats by limit
+    field limit: 4 to 4
+    constraint fits: 2 <= seats + 1 <= limit + 1
+    """)
+
+  some(:dangerous(example)) = report.verdict("book", "book") else panic("it isn't dangerous")
+  expect example.first.arguments.get("limit") == Value.number(2)
+  expect example.after_both.get("limit") == Value.number(4)
+  expect example.broken == [:constraint("fits")]
+}
+
+test "a name that's reserved, malformed or repeated is refused with its place" {
+  name = each(words_of("field constraint operation and or not implies iff has true false 2nd é"))
+  before = each("field", "constraint", "operation", "operation o(")
+  expect parse("{before}\n{name}: flag") fails SchemaError { line: 2, column: 1, .. }
+  expect parse("operation o(p: flag,\np: flag)") fails SchemaError { line: 2, column: 1, .. }
+}
