@@ -91,7 +91,17 @@ An absent number reads as 0, an absent flag as false, and an absent choice as no
 
 **Unfinished pairs.** A search stops after `max_steps` steps, or if its arithmetic outgrows 64-bit factors and 128-bit sums. The pair is then unfinished, which never counts as safe, and the version checks cover it anyway. The limit is for each search, and a pair needs one for each order and each bound or constraint that both operations touch. The default is about half a second's work.
 
-The search reasons about ranges, so wide ones cost little. A schema with 200 fields and 200 operations takes under a second, and one with 1,000 of each about six. Several equations with large factors are what it finds hardest.
+**How long it takes.** The search reasons about ranges, so wide ones cost little. What costs is a constraint that many operations touch, since every two of them need searches over all of its fields, and an example that lists the whole record. `max_steps` doesn't limit that total. These times are for an optimized build, with one operation for each field:
+
+| Fields | Each constraint has two fields | One constraint limits the sum of all |
+|-|-|-|
+| 30 | | 0.3 s |
+| 60 | | 3 s |
+| 100 | | 17 s |
+| 200 | 0.2 s | 5 minutes, and 2 GB |
+| 1,000 | 6 s | |
+
+Several equations with large factors are what a single search finds hardest.
 
 ## What's proved, and what's only tested
 These are proved for every schema, starting from the form that the parser gives it. races/definitions.stet says what they mean by a race.

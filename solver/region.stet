@@ -155,8 +155,8 @@ fn without_fixed(sum: Linear, box: [Range]) -> Linear {
 }
 
 // Divides a narrowed region in two, with the more promising half first. The candidate is a point of
-// the box that doesn't meet the conditions.
-pub fn Region.split(self, candidate: [Int]) -> (Region, Region) {
+// the box that doesn't meet the conditions, and the nearest to the preferred one.
+pub fn Region.split(self, candidate: [Int], preferred: [Int]) -> (Region, Region) {
   claim if succeeds {
     every point: [Int] {
       if @has(point) { result.0.has(point) or result.1.has(point) }
@@ -167,7 +167,7 @@ pub fn Region.split(self, candidate: [Int]) -> (Region, Region) {
   if @next_choice(candidate) is some(at) { return @split_choice(at) }
 
   number = @narrowest_variable() else panic("a narrowed region with no variables has no conditions")
-  (lower, upper) = @split_range(number)
+  (lower, upper) = @split_range(number, preferred.get(number) else 0)
   if candidate[number] <= lower.box[number].high { (lower, upper) } else { (upper, lower) }
 }
 
@@ -210,13 +210,19 @@ fn Region.split_choice(self, at: Size) -> (Region, Region) {
   (first, rest)
 }
 
-fn Region.split_range(self, number: Size) -> (Region, Region) {
+fn Region.split_range(self, number: Size, preferred: Int) -> (Region, Region) {
   claim every point: [Int] {
     if @has(point) { result.0.has(point) or result.1.has(point) }
   }
 
+  // Most variables can keep their preferred values. A cut beside that value singles it out in a
+  // step or two, where halving would take one for each bit.
   range = @box[number]
-  middle = Int(range.low + range.width() / 2)
+  middle = if range.low <= preferred <= range.high {
+    min(preferred, range.high - 1)
+  } else {
+    Int(range.low + range.width() / 2)
+  }
 
   var lower = self, upper = self
   lower.box[number] = Range { low: range.low, high: middle }

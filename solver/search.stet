@@ -56,7 +56,7 @@ fn explore(take whole: Region, preferred: [Int], edit budget: Budget) -> List<In
     if region.conditions.all(condition => condition.evaluate(candidate)) { return candidate }
     if elimination.refutes(region.box, region.conditions, edit budget) { continue }
 
-    (sooner, later) = region.split(candidate)
+    (sooner, later) = region.split(candidate, preferred)
     open.push(later)
     open.push(sooner)
   }

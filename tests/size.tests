@@ -48,3 +48,17 @@ test "a form that saves 20 flags at once races only with a swap of two of them" 
   expect_settled(report, dangerous: 1)
   expect report.version_checks.fields == ["on0", "on1"]
 }
+
+// The steps are limited so that this notices a slower search, on any machine.
+test "60 fields that share one constraint make every two of their setters race" {
+  set_time_limit(240s)
+  schema = """
+    {repeated(60, "\n", n => "field part{n}: 0 to 1_000_000")}
+    constraint total: {repeated(60, " + ", n => "part{n}")} <= 1_000_000
+    {repeated(60, "\n", n => "operation set{n}(new: 0 to 1_000_000): set part{n} to new")}
+    """
+
+  report = analyze(schema, max_steps: 50_000)
+  expect_settled(report, dangerous: 60 * 59 / 2)
+  expect report.version_checks.fields.size == 60
+}
