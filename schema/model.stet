@@ -1,7 +1,7 @@
 // What a schema says, in terms of slots (see field.stet).
 import ../solver/condition { Condition }
 import ../solver/linear { Linear }
-import ./field { Field }
+import ./field { Field, are_unambiguous }
 
 // A field's bounds are known by the field's name.
 pub type RuleName = bounds(Text) | constraint(Text)
@@ -24,4 +24,23 @@ pub data Model {
   fields: List<Field> = [],
   rules: List<Rule> = [],
   operations: List<Operation> = [],
+}
+
+// Whether the names in a report can be traced back to what they stand for.
+pub spec fn Model.is_unambiguous(self) -> Bool {
+  are_unambiguous(@fields)
+    and @operations.all_distinct(operation => operation.name)
+    and every operation in @operations { are_unambiguous(operation.parameters) }
+}
+
+// Whether each field has a rule that says just what its declaration does.
+pub spec fn Model.has_bounds(self) -> Bool {
+  every position, field in @fields {
+    any rule in @rules { rule.is_bounds_of(field, position) }
+  }
+}
+
+pub spec fn Rule.is_bounds_of(self, field: Field, position: Int) -> Bool {
+  @name == :bounds(field.name)
+    and every record: [Int] { @condition.holds(record) == field.allows(position, record) }
 }

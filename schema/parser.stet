@@ -2,11 +2,13 @@
 import scan { ParseError, Scanner }
 import ../solver/linear { Linear, Obstacle, constant }
 import ./expression { read_condition }
-import ./field { Field, Kind, presence_slot, value_slot }
+import ./field { Field, Kind, are_unambiguous, presence_slot, value_slot }
 import ./model { Model, Operation, Rule, Write }
 import ./tokens { eat_keyword, next_offset }
 
 pub fn parse(text: Str) -> Model fails ParseError {
+  claim if succeeds { result.is_unambiguous() and result.has_bounds() }
+
   var input = tokens.scanner(text), model = Model {}
   while input.skip_to_token() is not none {
     start = input.offset()
@@ -23,6 +25,9 @@ pub fn parse(text: Str) -> Model fails ParseError {
 }
 
 fn read_declaration(edit input: Scanner, edit model: Model) {
+  claim if succeeds and (old model).is_unambiguous() { model.is_unambiguous() }
+  claim if succeeds and (old model).has_bounds() { model.has_bounds() }
+
   if eat_keyword(edit input, "field") {
     field = read_field(edit input, model.fields)
     model.rules.push(Rule { name: :bounds(field.name), condition: field.bounds(model.fields.size) })
@@ -47,6 +52,10 @@ fn read_new_name(edit input: Scanner, is_taken: fn(Text) -> Bool) -> Text {
 }
 
 fn read_field(edit input: Scanner, declared: [Field]) -> Field {
+  claim if succeeds {
+    result.kind.is_unambiguous() and every other in declared { other.name != result.name }
+  }
+
   name = read_new_name(edit input, new => declared.any(field => field.name == new))
   input.expect_token(":")
   is_optional = eat_keyword(edit input, "optional")
@@ -66,6 +75,8 @@ fn read_kind(edit input: Scanner) -> Kind {
 }
 
 fn read_options(edit input: Scanner) -> List<Text> {
+  claim if succeeds { result.all_distinct(option => option) }
+
   var options = List<Text>()
   loop {
     start = next_offset(edit input)
@@ -93,6 +104,11 @@ fn read_bound(edit input: Scanner) -> Int {
 }
 
 fn read_operation(edit input: Scanner, model: Model) -> Operation {
+  claim if succeeds {
+    are_unambiguous(result.parameters)
+      and every other in model.operations { other.name != result.name }
+  }
+
   name = read_new_name(edit input, new => model.operations.any(other => other.name == new))
   parameters = read_parameters(edit input, model.fields)
   scope = parameters + model.fields
@@ -118,6 +134,8 @@ fn read_operation(edit input: Scanner, model: Model) -> Operation {
 }
 
 fn read_parameters(edit input: Scanner, fields: [Field]) -> List<Field> {
+  claim if succeeds { are_unambiguous(result) }
+
   var parameters = List<Field>()
   if not input.eat_token("(") or input.eat_token(")") { return parameters }
 
