@@ -17,7 +17,7 @@ import scan
 import ./races/checks { Plan }
 import ./races/definitions { is_valid, never_races }
 import ./races/finder { Effort, Outcome }
-import ./report/example
+import ./report/example { is_example_of }
 import ./report/wording
 import ./schema/model as models { Model, Operation }
 import ./schema/parser
@@ -125,6 +125,8 @@ fn advice(checks: VersionChecks) -> Text {
 }
 
 fn examine(model: Model, max_steps: Size) -> Report {
+  proved require model.is_unambiguous()
+
   // Every verdict is true, and no pair is left out.
   claim if succeeds {
     every pair in result.pairs { pair.is_true(model) }
@@ -207,6 +209,9 @@ fn judge(
 ) -> Verdict {
   proved require forward.is_right(model, one, other, [])
     and backward.is_right(model, other, one, [])
+  proved require model.is_unambiguous()
+    and model.operations.has(one)
+    and model.operations.has(other)
   claim is_true_verdict(result, model, one, other)
 
   match (forward, backward) {
@@ -246,7 +251,8 @@ spec fn lists_row(pairs: [Pair], model: Model, row: Int, end: Int) -> Bool {
 spec fn is_true_verdict(verdict: Verdict, model: Model, one: Operation, other: Operation) -> Bool {
   match verdict {
     :safe => never_races(model, one, other) and never_races(model, other, one)
-    :dangerous(_) => not never_races(model, one, other) or not never_races(model, other, one)
+    :dangerous(found) =>
+      is_example_of(found, model, one, other) or is_example_of(found, model, other, one)
     :unfinished(_) => true
   }
 }
