@@ -13,6 +13,8 @@
 
 pub module
 
+part promises
+
 import scan
 import ./races/checks { Plan }
 import ./races/definitions { is_valid, never_races }
@@ -74,6 +76,14 @@ pub fn analyze(schema: Str, max_steps: Size = default_max_steps) -> Report
     }
   }
 
+  // Every verdict is true, and no pair is left out.
+  claim if succeeds and parser.parse(schema) returns model { result.has_true_pairs(model) }
+
+  // A schema that parses is refused only if no record is valid.
+  claim if fails and parser.parse(schema) returns model {
+    every record: [Int] { not is_valid(model, record) }
+  }
+
   examine(parser.parse(schema), max_steps)
 }
 
@@ -82,6 +92,11 @@ pub fn Report.is_safe(self) -> Bool { @pairs.all(pair => pair.verdict is :safe) 
 
 // Takes the names in either order, and returns none if one isn't an operation's.
 pub fn Report.verdict(self, one: Str, other: Str) -> Verdict? {
+  claim (result is not none) == any pair in @pairs { pair.is_about(one, other) }
+  claim if result is some(found) {
+    any pair in @pairs { pair.is_about(one, other) and identical(pair.verdict, found) }
+  }
+
   pair = try @pairs.first_where(pair => {
     (pair.one == one and pair.other == other) or (pair.one == other and pair.other == one)
   })
@@ -127,18 +142,7 @@ fn advice(checks: VersionChecks) -> Text {
 fn examine(model: Model, max_steps: Size) -> Report {
   proved require model.is_unambiguous()
 
-  // Every verdict is true, and no pair is left out.
-  claim if succeeds {
-    every pair in result.pairs { pair.is_true(model) }
-  }
-
-  claim if succeeds {
-    every row in 0..model.operations.size {
-      lists_row(result.pairs, model, row, model.operations.size)
-    }
-  }
-
-  // A schema is refused only if no record is valid.
+  claim if succeeds { result.has_true_pairs(model) }
   claim if fails {
     every record: [Int] { not is_valid(model, record) }
   }
@@ -224,35 +228,4 @@ fn judge(
 
 fn danger(model: Model, first: Operation, second: Operation, point: [Int]) -> Verdict {
   :dangerous(example.describe(model, first, second, point) catch e { return :unfinished(e) })
-}
-
-// The claims above are written in terms of these definitions, and those in races/definitions.stet.
-
-// Whether a pair is about these two operations, and its verdict is true of them.
-spec fn Pair.is_true_of(self, model: Model, one: Operation, other: Operation) -> Bool {
-  @one == one.name and @other == other.name and is_true_verdict(@verdict, model, one, other)
-}
-
-spec fn Pair.is_true(self, model: Model) -> Bool {
-  any one in model.operations {
-    any other in model.operations { @is_true_of(model, one, other) }
-  }
-}
-
-// Whether one operation is listed with itself, and with each later one up to `end`.
-spec fn lists_row(pairs: [Pair], model: Model, row: Int, end: Int) -> Bool {
-  0 <= row < model.operations.size and end <= model.operations.size and every column in row..end {
-    any pair in pairs {
-      pair.is_true_of(model, model.operations[row], model.operations[column])
-    }
-  }
-}
-
-spec fn is_true_verdict(verdict: Verdict, model: Model, one: Operation, other: Operation) -> Bool {
-  match verdict {
-    :safe => never_races(model, one, other) and never_races(model, other, one)
-    :dangerous(found) =>
-      is_example_of(found, model, one, other) or is_example_of(found, model, other, one)
-    :unfinished(_) => true
-  }
 }
