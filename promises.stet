@@ -8,9 +8,15 @@ spec fn Report.has_true_pairs(self, model: Model) -> Bool {
   }
 }
 
-// Whether a pair is about these two operations, and its verdict is true of them.
+// Whether a pair is about these two operations, its verdict is true of them, and its fields stop
+// their races in both orders.
 spec fn Pair.is_true_of(self, model: Model, one: Operation, other: Operation) -> Bool {
-  @one == one.name and @other == other.name and is_true_verdict(@verdict, model, one, other)
+  @one == one.name
+    and @other == other.name
+    and is_true_verdict(@verdict, model, one, other)
+    and stops(model, one, other, @fields_to_compare)
+    and stops(model, other, one, @fields_to_compare)
+    and (@verdict is not :safe or @fields_to_compare.is_empty())
 }
 
 spec fn Pair.is_true(self, model: Model) -> Bool {
@@ -39,4 +45,60 @@ spec fn is_true_verdict(verdict: Verdict, model: Model, one: Operation, other: O
 
 spec fn Pair.is_about(self, one: Str, other: Str) -> Bool {
   (@one == one and @other == other) or (@one == other and @other == one)
+}
+
+// Whether each operation is safe from every other, by its own list of fields or by the common one.
+spec fn VersionChecks.stop_every_race(self, model: Model) -> Bool {
+  every second in model.operations {
+    @by_operation.get(second.name) is some(names)
+      and stops_all(model, second, names)
+      and stops_all(model, second, @fields)
+  }
+}
+
+spec fn stops_all(model: Model, second: Operation, names: [Text]) -> Bool {
+  every first in model.operations { stops(model, first, second, names) }
+}
+
+// Whether the first writer changes one of the named fields in every race, so the second won't save.
+spec fn stops(model: Model, first: Operation, second: Operation, names: [Text]) -> Bool {
+  every point: [Int] {
+    if is_race(model, first, second, point) { changes_one_of(model, first, names, point) }
+  }
+}
+
+spec fn changes_one_of(model: Model, first: Operation, names: [Text], point: [Int]) -> Bool {
+  start = start_of(model, point)
+  after_first = saved(first, first_inputs_of(model, first, point), start)
+  any slot in 0..2 * model.fields.size {
+    names.has(model.fields[slot / 2].name)
+      and coordinate(after_first, slot) != coordinate(start, slot)
+  }
+}
+
+// The rest is for the proofs, which know fields by their positions.
+
+spec fn are_names_of(names: [Text], model: Model, positions: [Size]) -> Bool {
+  includes_names(names, model, positions) and every name in names {
+    any position in positions {
+      position < model.fields.size and model.fields[position].name == name
+    }
+  }
+}
+
+spec fn includes_names(names: [Text], model: Model, positions: [Size]) -> Bool {
+  every position in positions {
+    position < model.fields.size and names.has(model.fields[position].name)
+  }
+}
+
+proof fn names_stop(
+  model: Model,
+  first: Operation,
+  second: Operation,
+  positions: [Size],
+  names: [Text],
+) {
+  require includes_names(names, model, positions)
+  claim if is_protected(model, first, second, positions) { stops(model, first, second, names) }
 }

@@ -17,13 +17,15 @@ part promises
 
 import scan
 import ./races/checks { Plan }
-import ./races/definitions { is_valid, never_races }
-import ./races/finder { Effort, Outcome }
+import ./races/definitions {
+  first_inputs_of, is_protected, is_race, is_valid, never_races, saved, start_of,
+}
+import ./races/finder { Effort, Outcome, is_right_survey }
 import ./report/example { is_example_of }
 import ./report/wording
 import ./schema/model as models { Model, Operation }
 import ./schema/parser
-import ./solver/linear
+import ./solver/linear { coordinate }
 
 pub type Example = example.Example
 pub type Writer = example.Writer
@@ -78,6 +80,11 @@ pub fn analyze(schema: Str, max_steps: Size = default_max_steps) -> Report
 
   // Every verdict is true, and no pair is left out.
   claim if succeeds and parser.parse(schema) returns model { result.has_true_pairs(model) }
+
+  // The version checks stop every race.
+  claim if succeeds and parser.parse(schema) returns model {
+    result.version_checks.stop_every_race(model)
+  }
 
   // A schema that parses is refused only if no record is valid.
   claim if fails and parser.parse(schema) returns model {
@@ -143,6 +150,7 @@ fn examine(model: Model, max_steps: Size) -> Report {
   proved require model.is_unambiguous()
 
   claim if succeeds { result.has_true_pairs(model) }
+  claim if succeeds { result.version_checks.stop_every_race(model) }
   claim if fails {
     every record: [Int] { not is_valid(model, record) }
   }
@@ -152,27 +160,49 @@ fn examine(model: Model, max_steps: Size) -> Report {
   plan = checks.plan(model, outcomes, effort)
 
   var pairs = List<Pair>()
-  for row, one in model.operations {
+  for row in 0..model.operations.size {
     for column in row..model.operations.size {
       invariant every pair in pairs { pair.is_true(model) }
       invariant every done in 0..row { lists_row(pairs, model, done, model.operations.size) }
       invariant lists_row(pairs, model, row, column)
 
-      other = model.operations[column]
-      forward = outcomes[row][column]
-      backward = outcomes[column][row]
-      guards = guarding(one, plan.compared[column], forward)
-        + guarding(other, plan.compared[row], backward)
-      pairs.push(Pair {
-        one: one.name,
-        other: other.name,
-        verdict: judge(model, one, other, forward, backward),
-        fields_to_compare: field_names(model, guards),
-      })
+      pairs.push(pair_at(model, row, column, outcomes, plan))
     }
   }
 
   Report { pairs, version_checks: name_checks(model, plan) }
+}
+
+fn pair_at(model: Model, row: Size, column: Size, outcomes: [List<Outcome>], plan: Plan) -> Pair {
+  proved require model.is_unambiguous()
+    and is_right_survey(model, outcomes)
+    and plan.is_sound(model)
+  proved require row < model.operations.size and column < model.operations.size
+  claim result.is_true_of(model, model.operations[row], model.operations[column])
+
+  one = model.operations[row]
+  other = model.operations[column]
+  forward = outcomes[row][column]
+  backward = outcomes[column][row]
+  guards =
+    guarding(one, plan.compared[column], forward) + guarding(other, plan.compared[row], backward)
+  fields_to_compare = field_names(model, guards)
+  prove stops(model, one, other, fields_to_compare) by {
+    checks.written_fields_protect(model, one, other, plan.compared[column], guards)
+    names_stop(model, one, other, guards, fields_to_compare)
+  }
+
+  prove stops(model, other, one, fields_to_compare) by {
+    checks.written_fields_protect(model, other, one, plan.compared[row], guards)
+    names_stop(model, other, one, guards, fields_to_compare)
+  }
+
+  Pair {
+    one: one.name,
+    other: other.name,
+    verdict: judge(model, one, other, forward, backward),
+    fields_to_compare,
+  }
 }
 
 // Returns those of the second writer's fields that can catch the first.
@@ -181,17 +211,40 @@ fn guarding(first: Operation, compared: [Size], outcome: Outcome) -> List<Size> 
 }
 
 fn name_checks(model: Model, plan: Plan) -> VersionChecks {
+  proved require model.is_unambiguous() and plan.is_sound(model)
+  claim result.stop_every_race(model)
+
   var by_operation = Map<Text, List<Text>>()
   for at, operation in model.operations {
+    invariant every done in 0..at {
+      by_operation.get(model.operations[done].name) is some(names)
+        and are_names_of(names, model, plan.compared[done])
+    }
+
     by_operation[operation.name] = field_names(model, plan.compared[at])
   }
 
   fields = field_names(model, plan.compared.flat_map(positions => positions))
+  prove every at, second in model.operations {
+    by_operation.get(second.name) is some(names)
+      and stops_all(model, second, names)
+      and stops_all(model, second, fields)
+  } by {
+    prove every first in model.operations {
+      stops(model, first, second, by_operation[second.name]) and stops(model, first, second, fields)
+    } by {
+      names_stop(model, first, second, plan.compared[at], by_operation[second.name])
+      names_stop(model, first, second, plan.compared[at], fields)
+    }
+  }
+
   VersionChecks { fields, by_operation, is_minimal: plan.is_minimal }
 }
 
 // Returns each name once, in the order of their declarations.
 fn field_names(model: Model, positions: [Size]) -> List<Text> {
+  claim are_names_of(result, model, positions)
+
   var distinct = positions.sorted()
   distinct.dedup()
   distinct.map(position => model.fields[position].name)

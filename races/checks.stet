@@ -23,7 +23,12 @@ pub spec fn protects(model: Model, second: Operation, compared: [Size]) -> Bool 
   every first in model.operations { is_protected(model, first, second, compared) }
 }
 
-spec fn may_change(operation: Operation, position: Int) -> Bool {
+pub spec fn Plan.is_sound(self, model: Model) -> Bool {
+  @compared.size == model.operations.size
+    and every at, second in model.operations { protects(model, second, @compared[at]) }
+}
+
+pub spec fn may_change(operation: Operation, position: Int) -> Bool {
   operation.writes.has(2 * position) or operation.writes.has(2 * position + 1)
 }
 
@@ -35,8 +40,7 @@ spec fn Clash.is_caught(self, model: Model, compared: [Size]) -> Bool {
 
 pub fn plan(model: Model, outcomes: [List<Outcome>], effort: Effort) -> Plan {
   proved require is_right_survey(model, outcomes)
-  claim result.compared.size == model.operations.size
-  claim every at, second in model.operations { protects(model, second, result.compared[at]) }
+  claim result.is_sound(model)
 
   clashes = find_clashes(outcomes)
 
@@ -185,4 +189,18 @@ proof fn unwritten_is_useless(
   require not may_change(first, dropped)
   require every position in fields { position == dropped or others.has(position) }
   claim if is_protected(model, first, second, fields) { is_protected(model, first, second, others) }
+}
+
+// Of the fields that stop a race, only those that the first writer writes are needed.
+pub proof fn written_fields_protect(
+  model: Model,
+  first: Operation,
+  second: Operation,
+  fields: [Size],
+  others: [Size],
+) {
+  claim if is_protected(model, first, second, fields)
+      and every position in fields { others.has(position) or not may_change(first, position) } {
+    is_protected(model, first, second, others)
+  }
 }
