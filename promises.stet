@@ -76,6 +76,24 @@ spec fn changes_one_of(model: Model, first: Operation, names: [Text], point: [In
   }
 }
 
+spec fn Report.catches_its_examples(self) -> Bool {
+  every pair in @pairs {
+    if pair.verdict is :dangerous(found) { is_caught_by_all(found, pair, @version_checks) }
+  }
+}
+
+spec fn is_caught_by_all(found: Example, pair: Pair, suggested: VersionChecks) -> Bool {
+  is_caught(found, pair.fields_to_compare)
+    and is_caught(found, suggested.fields)
+    and suggested.by_operation.get(found.second.operation) is some(names)
+    and is_caught(found, names)
+}
+
+// Whether the second writer would find that one of these fields isn't as it read it.
+spec fn is_caught(found: Example, names: [Text]) -> Bool {
+  any name in names { found.first.alone.get(name) != found.start.get(name) }
+}
+
 // The rest is for the proofs, which know fields by their positions.
 
 spec fn are_names_of(names: [Text], model: Model, positions: [Size]) -> Bool {
@@ -101,4 +119,45 @@ proof fn names_stop(
 ) {
   require includes_names(names, model, positions)
   claim if is_protected(model, first, second, positions) { stops(model, first, second, names) }
+}
+
+proof fn examples_are_caught(report: Report, model: Model) {
+  require report.has_true_pairs(model) and report.version_checks.stop_every_race(model)
+  claim report.catches_its_examples()
+
+  prove every pair in report.pairs {
+    every first in model.operations {
+      every second in model.operations {
+        if pair.verdict is :dangerous(found)
+            and is_example_of(found, model, first, second)
+            and stops(model, first, second, pair.fields_to_compare) {
+          is_caught_by_all(found, pair, report.version_checks)
+        }
+      }
+    }
+  } by {
+    if pair.verdict is :dangerous(found) {
+      stopped_example_is_caught(found, model, first, second, pair.fields_to_compare)
+      stopped_example_is_caught(found, model, first, second, report.version_checks.fields)
+      stopped_example_is_caught(
+        found,
+        model,
+        first,
+        second,
+        report.version_checks.by_operation[second.name],
+      )
+    }
+  }
+}
+
+proof fn stopped_example_is_caught(
+  found: Example,
+  model: Model,
+  first: Operation,
+  second: Operation,
+  names: [Text],
+) {
+  claim if is_example_of(found, model, first, second) and stops(model, first, second, names) {
+    is_caught(found, names)
+  }
 }

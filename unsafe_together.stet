@@ -86,12 +86,19 @@ pub fn analyze(schema: Str, max_steps: Size = default_max_steps) -> Report
     result.version_checks.stop_every_race(model)
   }
 
+  // No reported example gets past the checks. This is said of the report alone, so it doesn't rest
+  // on what the other claims mean by a race.
+  claim if succeeds { result.catches_its_examples() }
+
   // A schema that parses is refused only if no record is valid.
   claim if fails and parser.parse(schema) returns model {
     every record: [Int] { not is_valid(model, record) }
   }
 
-  examine(parser.parse(schema), max_steps)
+  parsed = parser.parse(schema)
+  report = examine(parsed, max_steps)
+  proof examples_are_caught(report, parsed)
+  report
 }
 
 // Whether every pair was shown to be safe. It's false if any search was unfinished.
