@@ -76,6 +76,25 @@ spec fn changes_one_of(model: Model, first: Operation, names: [Text], point: [In
   }
 }
 
+// Whether leaving any one field out of any list would let a race through.
+spec fn VersionChecks.have_no_spare(self, model: Model) -> Bool {
+  are_all_needed_by_some(model, @fields) and every second in model.operations {
+    @by_operation.get(second.name) is some(names) and are_all_needed(model, second, names)
+  }
+}
+
+spec fn are_all_needed(model: Model, second: Operation, names: [Text]) -> Bool {
+  every name in names { not stops_all(model, second, all_but(names, name)) }
+}
+
+spec fn are_all_needed_by_some(model: Model, names: [Text]) -> Bool {
+  every name in names {
+    any second in model.operations { not stops_all(model, second, all_but(names, name)) }
+  }
+}
+
+spec fn all_but(names: [Text], dropped: Text) -> [Text] { names.filter(name => name != dropped) }
+
 spec fn Report.catches_its_examples(self) -> Bool {
   every pair in @pairs {
     if pair.verdict is :dangerous(found) { is_caught_by_all(found, pair, @version_checks) }
@@ -97,7 +116,11 @@ spec fn is_caught(found: Example, names: [Text]) -> Bool {
 // The rest is for the proofs, which know fields by their positions.
 
 spec fn are_names_of(names: [Text], model: Model, positions: [Size]) -> Bool {
-  includes_names(names, model, positions) and every name in names {
+  includes_names(names, model, positions) and only_names(names, model, positions)
+}
+
+spec fn only_names(names: [Text], model: Model, positions: [Size]) -> Bool {
+  every name in names {
     any position in positions {
       position < model.fields.size and model.fields[position].name == name
     }
@@ -159,5 +182,50 @@ proof fn stopped_example_is_caught(
 ) {
   claim if is_example_of(found, model, first, second) and stops(model, first, second, names) {
     is_caught(found, names)
+  }
+}
+
+proof fn name_is_needed(
+  model: Model,
+  second: Operation,
+  positions: [Size],
+  names: [Text],
+  position: Size,
+) {
+  require model.is_unambiguous() and only_names(names, model, positions)
+  claim if position < model.fields.size and needs(model, second, positions, position) {
+    not stops_all(model, second, all_but(names, model.fields[position].name))
+  }
+}
+
+proof fn own_names_are_needed(model: Model, second: Operation, positions: [Size], names: [Text]) {
+  require model.is_unambiguous() and only_names(names, model, positions)
+  require every position in positions { needs(model, second, positions, position) }
+  claim are_all_needed(model, second, names)
+
+  prove every position in positions {
+    position >= model.fields.size
+      or not stops_all(model, second, all_but(names, model.fields[position].name))
+  } by {
+    name_is_needed(model, second, positions, names, position)
+  }
+}
+
+proof fn common_names_are_needed(model: Model, positions: [Size], names: [Text]) {
+  require model.is_unambiguous() and only_names(names, model, positions)
+  require every position in positions {
+    any second in model.operations { needs(model, second, positions, position) }
+  }
+
+  claim are_all_needed_by_some(model, names)
+
+  prove every position in positions {
+    every second in model.operations {
+      if position < model.fields.size and needs(model, second, positions, position) {
+        not stops_all(model, second, all_but(names, model.fields[position].name))
+      }
+    }
+  } by {
+    name_is_needed(model, second, positions, names, position)
   }
 }

@@ -16,9 +16,9 @@ pub module
 part promises
 
 import scan
-import ./races/checks { Plan }
+import ./races/checks { Plan, needs }
 import ./races/definitions {
-  first_inputs_of, is_protected, is_race, is_valid, never_races, saved, start_of,
+  depends_on, first_inputs_of, is_protected, is_race, is_valid, never_races, saved, start_of,
 }
 import ./races/finder { Effort, Outcome, is_right_survey }
 import ./report/example { is_example_of }
@@ -84,6 +84,11 @@ pub fn analyze(schema: Str, max_steps: Size = default_max_steps) -> Report
   // The version checks stop every race.
   claim if succeeds and parser.parse(schema) returns model {
     result.version_checks.stop_every_race(model)
+  }
+
+  // No check is needless, unless the report says that some may be.
+  claim if succeeds and result.version_checks.is_minimal and parser.parse(schema) returns model {
+    result.version_checks.have_no_spare(model)
   }
 
   // No reported example gets past the checks. This is said of the report alone, so it doesn't rest
@@ -158,6 +163,10 @@ fn examine(model: Model, max_steps: Size) -> Report {
 
   claim if succeeds { result.has_true_pairs(model) }
   claim if succeeds { result.version_checks.stop_every_race(model) }
+  claim if succeeds and result.version_checks.is_minimal {
+    result.version_checks.have_no_spare(model)
+  }
+
   claim if fails {
     every record: [Int] { not is_valid(model, record) }
   }
@@ -219,7 +228,9 @@ fn guarding(first: Operation, compared: [Size], outcome: Outcome) -> List<Size> 
 
 fn name_checks(model: Model, plan: Plan) -> VersionChecks {
   proved require model.is_unambiguous() and plan.is_sound(model)
+  proved require if plan.is_minimal { plan.has_no_spare(model) }
   claim result.stop_every_race(model)
+  claim if result.is_minimal { result.have_no_spare(model) }
 
   var by_operation = Map<Text, List<Text>>()
   for at, operation in model.operations {
@@ -243,6 +254,16 @@ fn name_checks(model: Model, plan: Plan) -> VersionChecks {
       names_stop(model, first, second, plan.compared[at], by_operation[second.name])
       names_stop(model, first, second, plan.compared[at], fields)
     }
+  }
+
+  prove every at, second in model.operations {
+    if plan.is_minimal { are_all_needed(model, second, by_operation[second.name]) }
+  } by {
+    own_names_are_needed(model, second, plan.compared[at], by_operation[second.name])
+  }
+
+  prove if plan.is_minimal { are_all_needed_by_some(model, fields) } by {
+    common_names_are_needed(model, plan.common, fields)
   }
 
   VersionChecks { fields, by_operation, is_minimal: plan.is_minimal }

@@ -6,11 +6,12 @@
 // search that can't finish then costs an extra check, and never a missed race.
 import ../schema/field { presence_slot, value_slot }
 import ../schema/model { Model, Operation }
-import ./definitions { first_inputs_of, is_noticed, is_protected, saved, start_of }
+import ./definitions { depends_on, first_inputs_of, is_noticed, is_protected, saved, start_of }
 import ./finder { Effort, Outcome, is_right_survey }
 
-// `compared` has a list of fields for each operation. It's minimal if no search was unfinished.
-pub data Plan { compared: List<List<Size>>, is_minimal: Bool }
+// `compared` has a list of fields for each operation, and they're all taken from `common`. It's
+// minimal if every search for a needless field was finished.
+pub data Plan { common: List<Size>, compared: List<List<Size>>, is_minimal: Bool }
 
 // Two operations that may race when they save in this order.
 data Clash { first: Size, second: Size }
@@ -28,6 +29,29 @@ pub spec fn Plan.is_sound(self, model: Model) -> Bool {
     and every at, second in model.operations { protects(model, second, @compared[at]) }
 }
 
+// Whether every field is needed, both in the common list and in each operation's.
+pub spec fn Plan.has_no_spare(self, model: Model) -> Bool {
+  @compared.size == model.operations.size
+    and (every position in @common {
+      any second in model.operations { needs(model, second, @common, position) }
+    })
+    and every at, own in @compared {
+      every position in own {
+        @common.has(position) and needs(model, model.operations[at], own, position)
+      }
+    }
+}
+
+pub spec fn needs(model: Model, second: Operation, compared: [Size], position: Int) -> Bool {
+  any first in model.operations { depends_on(model, first, second, compared, position) }
+}
+
+spec fn Clash.needs(self, model: Model, compared: [Size], position: Int) -> Bool {
+  @first < model.operations.size
+    and @second < model.operations.size
+    and depends_on(model, model.operations[@first], model.operations[@second], compared, position)
+}
+
 pub spec fn may_change(operation: Operation, position: Int) -> Bool {
   operation.writes.has(2 * position) or operation.writes.has(2 * position + 1)
 }
@@ -41,6 +65,7 @@ spec fn Clash.is_caught(self, model: Model, compared: [Size]) -> Bool {
 pub fn plan(model: Model, outcomes: [List<Outcome>], effort: Effort) -> Plan {
   proved require is_right_survey(model, outcomes)
   claim result.is_sound(model)
+  claim if result.is_minimal { result.has_no_spare(model) }
 
   clashes = find_clashes(outcomes)
 
@@ -61,6 +86,13 @@ pub fn plan(model: Model, outcomes: [List<Outcome>], effort: Effort) -> Plan {
   for second in 0..model.operations.size {
     invariant compared.size == second
     invariant every done, chosen in compared { protects(model, model.operations[done], chosen) }
+    invariant if is_minimal {
+      common.is_minimal and every done, chosen in compared {
+        every position in chosen {
+          common.fields.has(position) and needs(model, model.operations[done], chosen, position)
+        }
+      }
+    }
 
     own = prune(model, common.fields, clashes.filter(clash => clash.second == second), effort)
     prove every first in 0..model.operations.size {
@@ -73,7 +105,7 @@ pub fn plan(model: Model, outcomes: [List<Outcome>], effort: Effort) -> Plan {
     if not own.is_minimal { is_minimal = false }
   }
 
-  Plan { compared, is_minimal }
+  Plan { common: common.fields, compared, is_minimal }
 }
 
 pub fn writes(operation: Operation, position: Size) -> Bool {
@@ -111,8 +143,22 @@ fn prune(model: Model, fields: [Size], clashes: [Clash], effort: Effort) -> Prun
     if clash.is_caught(model, fields) { clash.is_caught(model, result.fields) }
   }
 
+  claim every position in result.fields { fields.has(position) }
+  claim if result.is_minimal {
+    every position in result.fields {
+      any clash in clashes { clash.needs(model, result.fields, position) }
+    }
+  }
+
   var kept = copy fields, is_minimal = true
-  for position in fields {
+  for done, position in fields {
+    invariant every other in kept { fields.has(other) }
+    invariant if is_minimal {
+      every tried in fields[..done] {
+        not kept.has(tried) or any clash in clashes { clash.needs(model, kept, tried) }
+      }
+    }
+
     others = kept.filter(other => other != position)
     prove every clash in clashes {
       if clash.is_caught(model, kept) and not may_change(model.operations[clash.first], position) {
@@ -152,6 +198,14 @@ fn find_escape(
       clash.first < model.operations.size
         and (not may_change(model.operations[clash.first], dropped)
           or clash.is_caught(model, others))
+    }
+  }
+
+  claim if result is :race(_) {
+    any clash in clashes {
+      clash.first < model.operations.size
+        and clash.second < model.operations.size
+        and not clash.is_caught(model, others)
     }
   }
 

@@ -56,6 +56,34 @@ pub spec fn is_protected(
   }
 }
 
+// Whether there's a race that none of the compared fields notices, apart from this one.
+pub spec fn depends_on(
+  model: Model,
+  first: Operation,
+  second: Operation,
+  compared: [Size],
+  position: Int,
+) -> Bool {
+  any point: [Int] {
+    is_race(model, first, second, point)
+      and not is_noticed_without(model, first, compared, position, point)
+  }
+}
+
+pub spec fn is_noticed_without(
+  model: Model,
+  first: Operation,
+  compared: [Size],
+  dropped: Int,
+  point: [Int],
+) -> Bool {
+  start = start_of(model, point)
+  after_first = saved(first, first_inputs_of(model, first, point), start)
+  any slot in 0..start.size {
+    slot / 2 != dropped and compared.has(slot / 2) and after_first[slot] != start[slot]
+  }
+}
+
 pub spec fn is_valid(model: Model, record: [Int]) -> Bool {
   every rule in model.rules { rule.condition.holds(record) }
 }
