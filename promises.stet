@@ -95,6 +95,17 @@ spec fn are_all_needed_by_some(model: Model, names: [Text]) -> Bool {
 
 spec fn all_but(names: [Text], dropped: Text) -> [Text] { names.filter(name => name != dropped) }
 
+spec fn Report.has_nested_lists(self) -> Bool {
+  every pair in @pairs { pair.draws_on(@version_checks) }
+}
+
+spec fn Pair.draws_on(self, suggested: VersionChecks) -> Bool {
+  suggested.by_operation.get(@one) is some(ones)
+    and suggested.by_operation.get(@other) is some(others)
+    and (every name in @fields_to_compare { ones.has(name) or others.has(name) })
+    and every name in ones + others { suggested.fields.has(name) }
+}
+
 spec fn Report.catches_its_examples(self) -> Bool {
   every pair in @pairs {
     if pair.verdict is :dangerous(found) { is_caught_by_all(found, pair, @version_checks) }

@@ -91,6 +91,9 @@ pub fn analyze(schema: Str, max_steps: Size = default_max_steps) -> Report
     result.version_checks.have_no_spare(model)
   }
 
+  // A pair's fields come from its operations' lists, and those come from the common one.
+  claim if succeeds { result.has_nested_lists() }
+
   // No reported example gets past the checks. This is said of the report alone, so it doesn't rest
   // on what the other claims mean by a race.
   claim if succeeds { result.catches_its_examples() }
@@ -161,7 +164,7 @@ fn advice(checks: VersionChecks) -> Text {
 fn examine(model: Model, max_steps: Size) -> Report {
   proved require model.is_unambiguous()
 
-  claim if succeeds { result.has_true_pairs(model) }
+  claim if succeeds { result.has_true_pairs(model) and result.has_nested_lists() }
   claim if succeeds { result.version_checks.stop_every_race(model) }
   claim if succeeds and result.version_checks.is_minimal {
     result.version_checks.have_no_spare(model)
@@ -174,11 +177,12 @@ fn examine(model: Model, max_steps: Size) -> Report {
   effort = Effort { max_steps, baseline: find_baseline(model, max_steps) }
   outcomes = finder.survey(model, effort)
   plan = checks.plan(model, outcomes, effort)
+  version_checks = name_checks(model, plan)
 
   var pairs = List<Pair>()
   for row in 0..model.operations.size {
     for column in row..model.operations.size {
-      invariant every pair in pairs { pair.is_true(model) }
+      invariant every pair in pairs { pair.is_true(model) and pair.draws_on(version_checks) }
       invariant every done in 0..row { lists_row(pairs, model, done, model.operations.size) }
       invariant lists_row(pairs, model, row, column)
 
@@ -186,7 +190,7 @@ fn examine(model: Model, max_steps: Size) -> Report {
     }
   }
 
-  Report { pairs, version_checks: name_checks(model, plan) }
+  Report { pairs, version_checks }
 }
 
 fn pair_at(model: Model, row: Size, column: Size, outcomes: [List<Outcome>], plan: Plan) -> Pair {
@@ -195,6 +199,7 @@ fn pair_at(model: Model, row: Size, column: Size, outcomes: [List<Outcome>], pla
     and plan.is_sound(model)
   proved require row < model.operations.size and column < model.operations.size
   claim result.is_true_of(model, model.operations[row], model.operations[column])
+  claim only_names(result.fields_to_compare, model, plan.compared[row] + plan.compared[column])
 
   one = model.operations[row]
   other = model.operations[column]
@@ -230,6 +235,12 @@ fn name_checks(model: Model, plan: Plan) -> VersionChecks {
   proved require model.is_unambiguous() and plan.is_sound(model)
   proved require if plan.is_minimal { plan.has_no_spare(model) }
   claim result.stop_every_race(model)
+  claim every at, operation in model.operations {
+    result.by_operation.get(operation.name) is some(names)
+      and are_names_of(names, model, plan.compared[at])
+      and includes_names(result.fields, model, plan.compared[at])
+  }
+
   claim if result.is_minimal { result.have_no_spare(model) }
 
   var by_operation = Map<Text, List<Text>>()
