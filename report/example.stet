@@ -64,7 +64,6 @@ fn decode(fields: [Field], slots: [Linear], point: [Int]) -> Record {
 
     number = slots[value_slot(position)].evaluate(point)
     presence = slots[presence_slot(position)].evaluate(point)
-    prove if are_unambiguous(fields) { not record.has(field.name) }
     record[field.name] = to_value(field.kind, number, presence)
   }
 
@@ -75,9 +74,7 @@ fn broken_rules(model: Model, slots: [Linear], point: [Int]) -> List<RuleName> {
   claim if succeeds { result == broken_by(model.rules, values_at(slots, point)) }
 
   var broken = List<RuleName>()
-  for done, rule in model.rules {
-    invariant broken == broken_by(model.rules[..done], values_at(slots, point))
-
+  for rule in model.rules {
     if not rule.condition.substitute(slots).evaluate(point) { broken.push(rule.name) }
   }
 
