@@ -26,6 +26,10 @@ SPEC.md is a short brief, so these were decided here.
   can't share a name with a field that's declared above it.
 - An operation may change a field only once, and all its expressions read the old record.
 - Two choices can be compared or copied only if they list the same options in the same order.
+- Two absent choices are equal.
+- A chain of comparisons compares each two neighbors, so `a != b != c` allows `a == c`.
+- A name in parentheses is still just a name, so `set x to (y)` copies an absent `y`.
+- A number starts with a digit, and underscores after that are ignored.
 - Copying an absent field into a required one makes the record invalid, so it isn't accepted.
 - An operation that's never accepted is safe with every other.
 - An expression may nest 64 levels deep, so that a schema can't overflow the stack.

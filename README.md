@@ -104,14 +104,23 @@ An absent number reads as 0, an absent flag as false, and an absent choice as no
 Several equations with large factors are what a single search finds hardest.
 
 ## What's proved, and what's only tested
-These are proved for every schema, starting from the form that the parser gives it. races/definitions.stet says what they mean by a race.
-- A pair that's called safe has no race, in either order, from any valid record and with any arguments. A report leaves no pair out.
-- A pair that's called dangerous has a race. The numbers behind its example start valid, stay valid under either operation alone, and are invalid under both.
-- The fields that are chosen for an operation catch every race in which it saves second, even if searches were unfinished.
+These are proved of the report that `analyze` returns, for every schema and every `max_steps`. They start from the rules, guards and changes that the parser gives. promises.stet has their exact terms, and races/definitions.stet says what they mean by a race.
+- A pair that's called safe has no race, in either order, from any valid record and with any arguments. A report leaves no pair out, and `verdict` finds a pair by its names in either order.
+- A dangerous pair's `Example` is a race of those two operations. Its `start` is valid, both writers are accepted with the `arguments` shown, each `alone` is the valid record that it leaves, and `after_both` is the invalid one that they leave together. `broken` lists just the rules that it breaks.
+- The version checks stop every race of two writers, even if searches were unfinished. That holds for `fields`, for the list in `by_operation` of the writer that saves second, and for a pair's `fields_to_compare` in both orders.
+- In every example, the first writer changes a field in each of those three lists.
+- If `is_minimal` is true, leaving any one field out of `fields`, or out of an operation's list, lets a race through.
+- A pair's `fields_to_compare` come from its two operations' lists, which come from `fields`. A safe pair has none. They may not all be needed for that pair.
 - `NoValidRecord` is reported only if no record is valid.
 
-These are only tested, mostly by comparing reports with trying every record and argument on thousands of small made-up schemas (tests/):
-- That a schema's text is read as this page says, including its bounds and absent values.
-- Turning the numbers and the chosen fields into the names and values of a report, and into its text.
-- That no field can be left out when `is_minimal` is true.
-- That searches finish on ordinary schemas, and that nothing panics. The proofs would allow calling every pair unfinished.
+Two things are proved of the parser. No two fields, operations, parameters of one operation or options of one choice have the same name. And each field has a rule that allows just the kind and range that were read for it.
+
+One thing is checked on every call: that each value in an example is of its field's kind. If one weren't, `analyze` would panic, and not show a wrong example.
+
+These are only tested (tests/):
+- That a schema's text is read as this page says, including its parameters' bounds and absent values. Made-up schemas use the whole language, and both what's parsed and what's reported are compared with a plain version. That tries every record and argument where ranges are short, and a sample where they're wide.
+- That a mistake in a schema is refused with its place.
+- The text of a report, and that it lists each pair only once.
+- That searches finish on ordinary schemas, and that nothing panics. The proofs would allow calling every pair unfinished, with `is_minimal` false.
+
+The times above were measured by hand. A test limits the steps of each search for the 60 fields that share a constraint.

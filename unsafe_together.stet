@@ -59,7 +59,7 @@ pub data VersionChecks {
   fields: List<Text>,
   by_operation: Map<Text, List<Text>>,
 
-  // Whether each check was shown to be needed. It's false if a search was unfinished.
+  // Whether each check was shown to be needed. It's false if a search for that was unfinished.
   is_minimal: Bool,
 }
 

@@ -41,12 +41,13 @@ test "the README's schema has four dangerous pairs" {
 
 test "copying an absent field removes its target" {
   kind = each("text", "flag", "1 to 5", "'sms' | 'mail'")
+  source = each("backup", "(backup)")
   example = only_example("""
     field main: optional {kind}
     field backup: optional {kind}
     field is_active: flag
     constraint reachable: is_active implies has main
-    operation promote: set main to backup
+    operation promote: set main to {source}
     operation activate: set is_active to true
     """)
 
