@@ -126,3 +126,8 @@ test "no one word, however odd or large, makes a schema panic" {
 
   expect accepted > 100
 }
+
+test "a comment ends at a carriage return, and doesn't hide the lines after it" {
+  expect dangerous_pairs("field seats: 0 to 9  # per flight\roperation book: increment seats\r")
+    == ["book book"]
+}
