@@ -81,6 +81,39 @@ test "line breaks and comments don't matter" (seed: u64, scale: Scale) {
   expect parse(words_of(source).join(gap)) == parse(source)
 }
 
+// These are all the ways that Unicode has to end a line.
+const line_breaks: List<Text> = [
+  "\n",
+  "\r\n",
+  "\r",
+  "\u{b}",
+  "\u{c}",
+  "\u{85}",
+  "\u{2028}",
+  "\u{2029}",
+]
+
+test "any line break ends a comment or a quote, and counts as one line" (seed: u64) {
+  source = source_of(generate(seed, :tiny))
+  words = words_of(source)
+  var rng = random.new(seed), commented = ""
+  for word in words {
+    commented.add("{word} # é{line_breaks[rng.below(line_breaks.size)]}")
+  }
+
+  expect parse(commented) == parse(source)
+
+  for line_break in line_breaks {
+    _ = parse("{commented}field last: 'a{line_break}b'") catch error {
+      expect (error.line, error.column) == (words.size + 1, 13)
+      expect error.offset == commented.size + 12
+      continue
+    }
+
+    panic("a quote ran on to the next line")
+  }
+}
+
 test "a stray word anywhere is refused with its place" (seed: u64) {
   set_time_limit(120s)
   words = words_of(source_of(generate(seed, :tiny)))
