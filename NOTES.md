@@ -22,6 +22,8 @@ SPEC.md is a short brief, so these were decided here.
 ## Other rules
 - A name is ASCII letters, digits and underscores, and doesn't start with a digit. These can't be
   names: `field constraint operation and or not implies iff has true false`.
+- Any of Unicode's line breaks ends a comment, and none can be inside an option's quotes. A
+  byte-order mark is refused.
 - Names are unique among the fields, among the constraints and among the operations. A parameter
   can't share a name with a field that's declared above it.
 - An operation may change a field only once, and all its expressions read the old record.

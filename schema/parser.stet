@@ -9,7 +9,8 @@ import ./tokens { eat_keyword, next_offset }
 pub fn parse(text: Str) -> Model fails ParseError {
   claim if succeeds { result.is_unambiguous() and result.has_bounds() }
 
-  var input = tokens.scanner(text), model = Model {}
+  source = tokens.with_line_feeds(text)
+  var input = tokens.scanner(source), model = Model {}
   while input.skip_to_token() is not none {
     start = input.offset()
     read_declaration(edit input, edit model) catch e {

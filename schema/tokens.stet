@@ -6,6 +6,24 @@ const word_bytes = ascii_set_where(c => c is 'a'..='z' | 'A'..='Z' | '0'..='9' |
 const reserved: List<Text> =
   "field constraint operation and or not implies iff has true false".words().map(word => copy word)
 
+const other_line_breaks: List<Text> = [
+  "\r\n",
+  "\r",
+  "\u{b}",
+  "\u{c}",
+  "\u{85}",
+  "\u{2028}",
+  "\u{2029}",
+]
+
+// A Scanner only ends a line at a line feed, so a comment would run on past any other line break.
+// The padding keeps every offset as it was.
+pub fn with_line_feeds(text: Str) -> Text {
+  var plain: Text = text
+  for other in other_line_breaks { plain = plain.replace(other, "\n".pad_start(other.size)) }
+  plain
+}
+
 pub fn scanner(text: Str) -> Scanner { scan.new(text, scan.Comments { line: "#" }) }
 
 // Returns where the next token starts, for an error to point at.
