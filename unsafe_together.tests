@@ -97,6 +97,21 @@ test "a schema that no record can meet is refused" {
   expect "{NoValidRecord {}}" == "no record meets all of the schema's bounds and constraints"
 }
 
+test "ten guests can't each have their own of nine seats, and giving up on that isn't safe" {
+  set_time_limit(120s)
+  var schema = "field is_printed: flag operation print: set is_printed to true"
+  for guest in 0..10 {
+    schema.add(" field seat{guest}: 1 to 9")
+    for other in 0..guest {
+      schema.add(" constraint apart{guest}_{other}: seat{guest} != seat{other}")
+    }
+  }
+
+  report = analyze(schema)
+  expect not report.is_safe()
+  expect "{report}".contains("Unfinished")
+}
+
 test "a mistake in a schema is refused with its place" {
   expect analyze("field x: flag\nconstraint c: y") fails SchemaError { line: 2, column: 15, .. }
 }
