@@ -78,6 +78,11 @@ pub fn analyze(schema: Str, max_steps: Size = default_max_steps) -> Report
     }
   }
 
+  // It never says so just for want of a record.
+  claim if succeeds and result.is_safe() and parser.parse(schema) returns model {
+    any record: [Int] { is_valid(model, record) }
+  }
+
   // Every verdict is true, and no pair is left out.
   claim if succeeds and parser.parse(schema) returns model { result.has_true_pairs(model) }
 
