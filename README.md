@@ -81,11 +81,12 @@ An absent number reads as 0, an absent flag as false, and an absent choice as no
 
 | | |
 |-|-|
-| `is_safe()` | Whether every pair was shown to be safe |
+| `is_safe()` | Whether a valid record was found, and every pair was shown to be safe |
 | `pairs` | Each pair's `one`, `other`, `verdict` and `fields_to_compare` |
 | `verdict(one, other)` | `:safe`, `:dangerous(example)` or `:unfinished(obstacle)` |
 | An `Example` | The `start` record, the `first` and `second` writers with their `arguments` and the record that each leaves `alone`, the record `after_both`, and what's `broken` |
 | `version_checks` | The `fields` for every writer to compare, the fewer that each needs `by_operation`, and `is_minimal` |
+| `record_obstacle` | Why the search for a valid record was unfinished, or none if it found one |
 
 **Version checks.** Give each suggested field a version that changes whenever its value does, and have a writer save only if those versions are still the ones that it read, in one atomic step. That stops every race of two writers, and not only the examples. If `is_minimal` is true, no field can be left out, though some other set may be smaller.
 
@@ -111,7 +112,7 @@ These are proved of the report that `analyze` returns, for every schema and ever
 - In every example, the first writer changes a field in each of those three lists.
 - If `is_minimal` is true, leaving any one field out of `fields`, or out of an operation's list, lets a race through.
 - A pair's `fields_to_compare` come from its two operations' lists, which come from `fields`. A safe pair has none. They may not all be needed for that pair.
-- `NoValidRecord` is reported only if no record is valid.
+- `NoValidRecord` is reported only if no record is valid. If none is, you get either that or a `record_obstacle`, and `is_safe()` isn't true.
 
 Two things are proved of the parser. No two fields, operations, parameters of one operation or options of one choice have the same name. And each field has a rule that allows just the kind and range that were read for it.
 

@@ -63,12 +63,19 @@ pub data VersionChecks {
   is_minimal: Bool,
 }
 
-pub data Report { pairs: List<Pair>, version_checks: VersionChecks }
+pub data Report {
+  pairs: List<Pair>,
+  version_checks: VersionChecks,
+
+  // Why the search for a valid record was unfinished, if it was. There may then be no such record.
+  record_obstacle: Obstacle? = none,
+}
 
 pub const default_max_steps = 10_000_000
 
-// Examines every pair of a schema's operations. `max_steps` limits each search, and there's one for
-// each order of a pair and each bound or constraint that both of its operations touch.
+// Examines every pair of a schema's operations. `max_steps` limits each search. There's one for a
+// valid record, and one for each order of a pair and each bound or constraint that both of its
+// operations touch.
 pub fn analyze(schema: Str, max_steps: Size = default_max_steps) -> Report
     fails NoValidRecord | scan.ParseError {
   // If a report says that all is safe, then no two writers can break a record.
@@ -78,8 +85,11 @@ pub fn analyze(schema: Str, max_steps: Size = default_max_steps) -> Report
     }
   }
 
-  // It never says so just for want of a record.
-  claim if succeeds and result.is_safe() and parser.parse(schema) returns model {
+  // It never says so just for want of a record. Some record is valid, unless the report says that
+  // it couldn't tell.
+  claim if succeeds
+      and (result.is_safe() or result.record_obstacle is none)
+      and parser.parse(schema) returns model {
     any record: [Int] { is_valid(model, record) }
   }
 
@@ -114,8 +124,10 @@ pub fn analyze(schema: Str, max_steps: Size = default_max_steps) -> Report
   report
 }
 
-// Whether every pair was shown to be safe. It's false if any search was unfinished.
-pub fn Report.is_safe(self) -> Bool { @pairs.all(pair => pair.verdict is :safe) }
+// Whether a valid record was found, and every pair was shown to be safe.
+pub fn Report.is_safe(self) -> Bool {
+  @record_obstacle is none and @pairs.all(pair => pair.verdict is :safe)
+}
 
 // Takes the names in either order, and returns none if one isn't an operation's.
 pub fn Report.verdict(self, one: Str, other: Str) -> Verdict? {
@@ -131,10 +143,14 @@ pub fn Report.verdict(self, one: Str, other: Str) -> Verdict? {
   pair.verdict
 }
 
-// Shows each pair that isn't safe, then a count of the verdicts, and then the version checks.
+// Shows what's dangerous or unfinished, then a count of the verdicts, and then the version checks.
 Report is Shown {
   fn text(self) -> Text {
     var paragraphs = @pairs.filter_map(pair => warning(pair))
+    if @record_obstacle is some(obstacle) {
+      paragraphs.push(unfinished_warning("whether any record is valid", obstacle))
+    }
+
     safe = @pairs.count(pair => pair.verdict is :safe)
     dangerous = @pairs.count(pair => pair.verdict is :dangerous(_))
     unfinished = @pairs.count(pair => pair.verdict is :unfinished(_))
@@ -149,8 +165,12 @@ fn warning(pair: Pair) -> Text? {
   match pair.verdict {
     :safe => none
     :dangerous(found) => "Dangerous: {names}\n  {wording.example_lines(found).join("\n  ")}"
-    :unfinished(obstacle) => "Unfinished: {names}\n  {wording.obstacle_text(obstacle)}"
+    :unfinished(obstacle) => unfinished_warning(names, obstacle)
   }
+}
+
+fn unfinished_warning(question: Str, obstacle: Obstacle) -> Text {
+  "Unfinished: {question}\n  {wording.obstacle_text(obstacle)}"
 }
 
 fn advice(checks: VersionChecks) -> Text {
@@ -175,11 +195,16 @@ fn examine(model: Model, max_steps: Size) -> Report {
     result.version_checks.have_no_spare(model)
   }
 
+  claim if succeeds and result.record_obstacle is none {
+    any record: [Int] { is_valid(model, record) }
+  }
+
   claim if fails {
     every record: [Int] { not is_valid(model, record) }
   }
 
-  effort = Effort { max_steps, baseline: find_baseline(model, max_steps) }
+  (baseline, record_obstacle) = find_baseline(model, max_steps)
+  effort = Effort { max_steps, baseline }
   outcomes = finder.survey(model, effort)
   plan = checks.plan(model, outcomes, effort)
   version_checks = name_checks(model, plan)
@@ -195,7 +220,7 @@ fn examine(model: Model, max_steps: Size) -> Report {
     }
   }
 
-  Report { pairs, version_checks }
+  Report { pairs, version_checks, record_obstacle }
 }
 
 fn pair_at(model: Model, row: Size, column: Size, outcomes: [List<Outcome>], plan: Plan) -> Pair {
@@ -294,10 +319,11 @@ fn field_names(model: Model, positions: [Size]) -> List<Text> {
   distinct.map(position => model.fields[position].name)
 }
 
-fn find_baseline(model: Model, max_steps: Size) -> List<Int> {
-  // A baseline only saves work, so the searches can go ahead without one.
-  found = finder.find_valid_record(model, max_steps) catch _ { return [] }
-  found else fail NoValidRecord {}
+// Returns a valid record, or else why none was found. The other searches can go ahead without one.
+fn find_baseline(model: Model, max_steps: Size) -> (List<Int>, Obstacle?) {
+  found = finder.find_valid_record(model, max_steps) catch obstacle { return ([], obstacle) }
+  baseline = found else fail NoValidRecord {}
+  (baseline, none)
 }
 
 // `forward` is the outcome when `one` saves first, and `backward` when `other` does.

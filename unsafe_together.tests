@@ -109,7 +109,8 @@ test "ten guests can't each have their own of nine seats, and giving up on that 
 
   report = analyze(schema)
   expect not report.is_safe()
-  expect "{report}".contains("Unfinished")
+  expect report.record_obstacle == Obstacle.out_of_steps
+  expect "{report}".contains("Unfinished: whether any record is valid")
 }
 
 test "a mistake in a schema is refused with its place" {
@@ -221,6 +222,9 @@ test "an example says so if a writer changes nothing alone" {
 test "a report says which searches were unfinished" {
   expect "{analyze("field seats: 0 to 9 operation book: increment seats", max_steps: 0)}" == """
     Unfinished: book with book
+      the search ran out of steps, so try a larger max_steps
+
+    Unfinished: whether any record is valid
       the search ran out of steps, so try a larger max_steps
 
     Pairs: 0 dangerous, 1 unfinished, 0 safe.

@@ -14,6 +14,7 @@ pub data Effort { max_steps: Size, baseline: List<Int> = [] }
 
 // Returns some valid record, or none if the rules contradict each other.
 pub fn find_valid_record(model: Model, max_steps: Size) -> List<Int>? {
+  claim if succeeds and result is some(record) { is_valid(model, record) }
   claim if succeeds and result is none {
     every record: [Int] { not is_valid(model, record) }
   }

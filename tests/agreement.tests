@@ -80,7 +80,7 @@ fn checked_report(seed: u64, scale: Scale) -> Report? {
   expect_right_verdicts(schema, races, report)
   expect_right_checks(schema, races, report)
   if schema.is_small() {
-    expect report.version_checks.is_minimal
+    expect report.version_checks.is_minimal and report.record_obstacle is none
     expect not report.pairs.any(pair => pair.verdict is :unfinished(_))
   }
 
