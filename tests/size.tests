@@ -62,3 +62,19 @@ test "60 fields that share one constraint make every two of their setters race" 
   expect_settled(report, dangerous: 60 * 59 / 2)
   expect report.version_checks.fields.size == 60
 }
+
+test "a count of eggs is kept in step with its boxes of 12, however many there are" {
+  report = analyze("""
+    field boxes: 0 to 1_000_000_000
+    field loose: 0 to 11
+    field eggs: 0 to 12_000_000_011
+    constraint adds_up: eggs == 12 * boxes + loose
+    operation deliver(count: 1 to 1_000, new_boxes: 0 to 1_000_000_000, new_loose: 0 to 11):
+      increment eggs by count, set boxes to new_boxes, set loose to new_loose
+    operation recount(new_boxes: 0 to 1_000_000_000, new_loose: 0 to 11):
+      set boxes to new_boxes, set loose to new_loose
+    """)
+
+  expect report.verdict("deliver", "recount") is some(:dangerous(_))
+  expect_settled(report, dangerous: 2)
+}
