@@ -102,7 +102,9 @@ An absent number reads as 0, an absent flag as false, and an absent choice as no
 | 200 | 0.2 s | 5 minutes, and 2 GB |
 | 1,000 | 6 s | |
 
-Several equations with large factors are what a single search finds hardest.
+Two kinds of rule can leave a pair unfinished even in a small schema:
+- An equation with factors that don't divide each other, such as `2 * a == 3 * b`, over wide ranges. The search may have to try their values one by one, so narrow the ranges. Units such as `eggs == 12 * boxes + loose` are no trouble.
+- Many fields that must all differ, with no value to spare, such as eight ranks from 1 to 8.
 
 ## What's proved, and what's only tested
 These are proved of the report that `analyze` returns, for every schema and every `max_steps`. They start from the rules, guards and changes that the parser gives. promises.stet has their exact terms, and races/definitions.stet says what they mean by a race.
@@ -122,6 +124,6 @@ These are only tested (tests/):
 - That a schema's text is read as this page says, including its parameters' bounds and absent values. Made-up schemas use the whole language, and both what's parsed and what's reported are compared with a plain version. That tries every record and argument where ranges are short, and a sample where they're wide.
 - That a mistake in a schema is refused with its place.
 - The text of a report, and that it lists each pair only once.
-- That searches finish on ordinary schemas, and that nothing panics. The proofs would allow calling every pair unfinished, with `is_minimal` false.
+- That searches finish on ordinary schemas, including totals that are kept in several units, and that nothing panics. The proofs would allow calling every pair unfinished, with `is_minimal` false.
 
 The times above were measured by hand. A test limits the steps of each search for the 60 fields that share a constraint.

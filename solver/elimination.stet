@@ -34,24 +34,68 @@ pub fn refutes(box: [Range], conditions: [Condition], edit budget: Budget) -> Bo
     budget.spend(rows.size)
     if rows.any(row => boxes.highest(box, row) < 0) { return true }
 
-    (number, new_rows) = cheapest_variable(rows) else return false
-    if new_rows > max_rows - rows.size { return false }
+    number = next_variable(rows, max_rows - rows.size) else return false
     rows = eliminated(rows, number, box, edit budget)
   }
 }
 
-// Returns the variable whose elimination makes the fewest new rows, and how many at most.
-fn cheapest_variable(rows: [Linear]) -> (Size, i128)? {
-  var signs = Map<Size, (Int, Int)>()
+// Counts the rows that bound a variable from below and from above. A row is steep if it takes the
+// variable more than once.
+data Tally {
+  floors: Size = 0,
+  ceilings: Size = 0,
+  has_steep_floor: Bool = false,
+  has_steep_ceiling: Bool = false,
+}
+
+fn Tally.new_rows(self) -> i128 { i128(@floors) * @ceilings }
+
+// Whether eliminating the variable may forget that it's a whole number. From 2x >= y and 2x <= y,
+// nothing is left to say that y is even.
+fn Tally.may_lose(self) -> Bool { @has_steep_floor and @has_steep_ceiling }
+
+// Picks a variable that makes at most `room` new rows. It prefers one that loses nothing, since
+// what's lost has to be found by trying values one at a time, and then one that makes the fewest
+// rows.
+fn next_variable(rows: [Linear], room: Int) -> Size? {
+  options = tallies(rows).entry_list().filter(option => option.value.new_rows() <= room)
+  cheapest = try options.min_by(option => option.value.new_rows())
+  if not cheapest.value.may_lose() { return cheapest.key }
+
+  defined = defined_variables(rows)
+  options.min_by(option => {
+    (option.value.may_lose() and not defined.has(option.key), option.value.new_rows())
+  })?.key
+}
+
+fn tallies(rows: [Linear]) -> Map<Size, Tally> {
+  var all = Map<Size, Tally>()
   for row in rows {
     for term in row.terms {
-      edit counts = signs.get_or_insert(term.variable, (0, 0))
-      if term.factor > 0 { counts.0 += 1 } else { counts.1 += 1 }
+      edit tally = all.get_or_insert(term.variable, Tally {})
+      if term.factor > 0 { tally.floors += 1 } else { tally.ceilings += 1 }
+      if term.factor > 1 { tally.has_steep_floor = true }
+      if term.factor < -1 { tally.has_steep_ceiling = true }
     }
   }
 
-  costs = signs.map((number, counts) => (number, i128(counts.0) * counts.1))
-  try costs.min_by(cost => cost.1)
+  all
+}
+
+// Returns the variables that an equation has just once. Putting its other side in their place loses
+// nothing, however steep the other rows are.
+fn defined_variables(rows: [Linear]) -> Set<Size> {
+  known = Set.of(rows)
+  var defined = Set<Size>()
+  for row in rows {
+    opposite = row.times(-1) catch _ { continue }
+    if not known.has(opposite) { continue }
+    for term in row.terms {
+      if term.factor == 1 { defined.add(term.variable) }
+    }
+  }
+
+  defined
 }
 
 // Returns rows that follow from these and from the box, and don't mention the variable.
@@ -84,7 +128,7 @@ fn eliminated(rows: [Linear], number: Size, box: [Range], edit budget: Budget) -
   }
 
   // An equation gives the variable's exact value, so the rows that don't use it would add nothing.
-  equation = find_equation(floors, ceilings)
+  equation = find_equation(floors, ceilings, number)
   for floor_at, floor in floors {
     for ceiling_at, ceiling in ceilings {
       if equation is some((low, high)) and floor_at != low and ceiling_at != high { continue }
@@ -98,14 +142,16 @@ fn eliminated(rows: [Linear], number: Size, box: [Range], edit budget: Budget) -
   kept
 }
 
-// Returns the positions of a floor and a ceiling that together say that a sum is exactly 0.
-fn find_equation(floors: [Linear], ceilings: [Linear]) -> (Size, Size)? {
+// Returns the positions of a floor and a ceiling that together say that a sum is exactly 0. Of
+// several, it takes the least steep.
+fn find_equation(floors: [Linear], ceilings: [Linear], number: Size) -> (Size, Size)? {
+  var found = List<(Size, Size)>()
   for floor_at, floor in floors {
     opposite = floor.times(-1) catch _ { continue }
-    if ceilings.find(opposite) is some(ceiling_at) { return (floor_at, ceiling_at) }
+    if ceilings.find(opposite) is some(ceiling_at) { found.push((floor_at, ceiling_at)) }
   }
 
-  none
+  try found.min_by(((floor_at, _)) => factor_of(floors[floor_at], number))
 }
 
 fn factor_of(row: Linear, number: Size) -> Factor {
