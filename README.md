@@ -37,7 +37,10 @@ demo/main.stet is a larger example.
 ## What it examines
 Two writers read the same valid record. Each is *accepted* if its `when` holds there, and its changes alone would leave the record valid. Then one saves its changes, and the other saves its own on top, without checking again. It's a *race* if the record is now invalid. Every pair is tried in both orders, including each operation with itself.
 
-**It only examines two writers at a time.** With three contact methods, any two removals are safe, yet three at once leave none. An update that's lost without breaking anything isn't reported either.
+**It only examines two writers that read the same record.** So a schema that's called safe can still go wrong in these ways, and the version checks may not stop them:
+- **Three writers at once.** If `seats` is `0 to 9`, two runs of `book when seats < 8: increment seats` are safe, yet three can make 10.
+- **Two saves while one writer waits.** Someone starts to publish a page that has a photo. Someone else makes it a draft again, and then removes the photo, as only a draft allows. The first save now puts it live with no photo.
+- **An update that's lost** without breaking a bound or a constraint.
 
 ## The schema
 ```text
@@ -92,7 +95,7 @@ An absent number reads as 0, an absent flag as false, and an absent choice as no
 
 **Unfinished pairs.** A search stops after `max_steps` steps, or if its arithmetic outgrows 64-bit factors and 128-bit sums. The pair is then unfinished, which never counts as safe, and the version checks cover it anyway. The limit is for each search, and a pair needs one for each order and each bound or constraint that both operations touch. The default is about half a second's work.
 
-**How long it takes.** The search reasons about ranges, so wide ones cost little. What costs is a constraint that many operations touch, since every two of them need searches over all of its fields, and an example that lists the whole record. `max_steps` doesn't limit that total. These times are for an optimized build, with one operation for each field:
+**How long it takes.** The search reasons about ranges, so wide ones cost little. What costs is a constraint that many operations touch, since every two of them need searches over all of its fields, and each dangerous pair's example holds four copies of the whole record. `max_steps` doesn't limit that total. These times are for an optimized build, with one operation for each field:
 
 | Fields | Each constraint has two fields | One constraint limits the sum of all |
 |-|-|-|

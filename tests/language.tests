@@ -90,6 +90,29 @@ test "only two writers are examined, so a rule that takes three to break is safe
     .is_empty()
 }
 
+// These are README.md's examples of what isn't examined.
+test "a schema is safe if it takes a third save to break it" {
+  expect analyze("field seats: 0 to 9 operation book when seats < 8: increment seats").is_safe()
+  expect analyze("""
+    field status: 'draft' | 'review' | 'live'
+    field photo: optional text
+    constraint presentable: status == 'live' implies has photo
+    operation publish when status == 'review': set status to 'live'
+    operation retract: set status to 'draft'
+    operation drop_photo when status == 'draft': remove photo
+    """)
+    .is_safe()
+}
+
+test "removals of three contact methods race, since a record may have only two" {
+  expect dangerous_pairs("""
+    field a: optional text  field b: optional text  field c: optional text
+    constraint reachable: has a or has b or has c
+    operation drop_a: remove a  operation drop_b: remove b  operation drop_c: remove c
+    """)
+    == ["drop_a drop_b", "drop_a drop_c", "drop_b drop_c"]
+}
+
 test "parentheses may nest 60 deep" {
   expect analyze("field x: flag constraint c: {"(".repeat(60)}x{")".repeat(60)}").is_safe()
 }
