@@ -16,6 +16,7 @@ pub module
 part promises
 
 import scan
+import ./races/acceptance
 import ./races/checks { Plan, needs }
 import ./races/definitions {
   depends_on, first_inputs_of, is_protected, is_race, is_valid, never_races, saved, start_of,
@@ -69,13 +70,21 @@ pub data Report {
 
   // Why the search for a valid record was unfinished, if it was. There may then be no such record.
   record_obstacle: Obstacle? = none,
+
+  // The operations that no valid record and no arguments can get accepted, in declared order. Such
+  // an operation races with nothing, so a slip in its `when` can hide a race.
+  never_accepted: List<Text>,
+
+  // The operations for which that search was unfinished, and why. They may never be accepted
+  // either.
+  acceptance_obstacles: Map<Text, Obstacle>,
 }
 
 pub const default_max_steps = 10_000_000
 
 // Examines every pair of a schema's operations. `max_steps` limits each search. There's one for a
-// valid record, and one for each order of a pair and each bound or constraint that both of its
-// operations touch.
+// valid record, one for a record that accepts each operation, and one for each order of a pair and
+// each bound or constraint that both of its operations touch.
 pub fn analyze(schema: Str, max_steps: Size = default_max_steps) -> Report
     fails NoValidRecord | scan.ParseError {
   // If a report says that all is safe, then no two writers can break a record.
@@ -124,9 +133,13 @@ pub fn analyze(schema: Str, max_steps: Size = default_max_steps) -> Report
   report
 }
 
-// Whether a valid record was found, and every pair was shown to be safe.
+// Whether a valid record was found, every pair was shown to be safe, and every operation was shown
+// to be accepted somewhere.
 pub fn Report.is_safe(self) -> Bool {
-  @record_obstacle is none and @pairs.all(pair => pair.verdict is :safe)
+  @record_obstacle is none
+    and @pairs.all(pair => pair.verdict is :safe)
+    and @never_accepted.is_empty()
+    and @acceptance_obstacles.is_empty()
 }
 
 // Takes the names in either order, and returns none if one isn't an operation's.
@@ -149,6 +162,14 @@ Report is Shown {
     var paragraphs = @pairs.filter_map(pair => warning(pair))
     if @record_obstacle is some(obstacle) {
       paragraphs.push(unfinished_warning("whether any record is valid", obstacle))
+    }
+
+    if not @never_accepted.is_empty() {
+      paragraphs.push(@never_accepted.map(name => "Never accepted: {name}").join("\n"))
+    }
+
+    for name, obstacle in @acceptance_obstacles {
+      paragraphs.push(unfinished_warning("whether {name} is ever accepted", obstacle))
     }
 
     safe = @pairs.count(pair => pair.verdict is :safe)
@@ -220,7 +241,14 @@ fn examine(model: Model, max_steps: Size) -> Report {
     }
   }
 
-  Report { pairs, version_checks, record_obstacle }
+  findings = acceptance.survey(model, effort)
+  Report {
+    pairs,
+    version_checks,
+    record_obstacle,
+    never_accepted: findings.never_accepted,
+    acceptance_obstacles: findings.obstacles,
+  }
 }
 
 fn pair_at(model: Model, row: Size, column: Size, outcomes: [List<Outcome>], plan: Plan) -> Pair {

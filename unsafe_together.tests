@@ -227,6 +227,9 @@ test "a report says which searches were unfinished" {
     Unfinished: whether any record is valid
       the search ran out of steps, so try a larger max_steps
 
+    Unfinished: whether book is ever accepted
+      the search ran out of steps, so try a larger max_steps
+
     Pairs: 0 dangerous, 1 unfinished, 0 safe.
 
     Before saving, compare the versions of: seats
@@ -244,4 +247,51 @@ test "an example breaks a constraint, if it can, and not just a distant bound" {
     """)
 
   expect example_of(report, "refund", "refund").broken == [:constraint("no_overrefund")]
+}
+
+test "operations that are never accepted are listed, and the schema isn't safe" {
+  report = analyze("""
+    field stock: 0 to 10
+    field reserved: 0 to 10
+    constraint covered: reserved <= stock
+    operation reserve when reserved > stock: increment reserved
+    operation overfill: set stock to 11
+    operation top_up when stock == 9: set stock to 10
+    """)
+
+  expect report.never_accepted == ["reserve", "overfill"]
+  expect report.acceptance_obstacles.is_empty()
+  expect not report.is_safe()
+  expect "{report}" == """
+    Never accepted: reserve
+    Never accepted: overfill
+
+    Pairs: 0 dangerous, 0 unfinished, 6 safe.
+    """
+}
+
+test "an operation's arguments have to be within their bounds for it to be accepted" {
+  report = analyze("""
+    field level: 0 to 9
+    operation barely(new: 9 to 99): set level to new
+    operation too_high(new: 10 to 99): set level to new
+    """)
+
+  expect report.never_accepted == ["too_high"]
+}
+
+test "an operation that may never be accepted isn't listed, and isn't safe" {
+  report = analyze(
+    """
+      field is_done: flag
+      operation finish(x: 0 to 1_000_000_000, y: 0 to 1_000_000_000)
+        when 1_000_003 * x - 700_001 * y == 1: set is_done to true
+      """,
+    max_steps: 2_000,
+  )
+
+  expect report.never_accepted.is_empty() and report.record_obstacle is none
+  expect report.acceptance_obstacles == Map.of_pairs([("finish", Obstacle.out_of_steps)])
+  expect not report.is_safe()
+  expect "{report}".contains("Unfinished: whether finish is ever accepted\n")
 }

@@ -148,7 +148,7 @@ fn both_accepted(
 }
 
 // The conditions for a valid record to be valid after an operation too.
-fn stays_valid(model: Model, operation: Operation, after: [Linear]) -> List<Condition> {
+pub fn stays_valid(model: Model, operation: Operation, after: [Linear]) -> List<Condition> {
   claim if succeeds {
     every point: [Int] {
       all_hold(result, point) == overlap.keeps_affected(model, operation, values_at(after, point))
@@ -159,7 +159,7 @@ fn stays_valid(model: Model, operation: Operation, after: [Linear]) -> List<Cond
   substituted(touched, after)
 }
 
-fn substituted(rules: [Rule], record: [Linear]) -> List<Condition> {
+pub fn substituted(rules: [Rule], record: [Linear]) -> List<Condition> {
   claim if succeeds {
     every point: [Int] {
       all_hold(result, point)

@@ -64,14 +64,14 @@ pub fn Timeline.new(model: Model, first: Operation, second: Operation) -> Timeli
   }
 }
 
-fn unknowns(from: Size, to: Size) -> List<Linear> {
+pub fn unknowns(from: Size, to: Size) -> List<Linear> {
   claim every point: [Int] { values_at(result, point) == section(point, from, to) }
 
   variables(from, to)
 }
 
 // Works out an operation's writes from its inputs, and applies them to the stored record.
-fn save(operation: Operation, inputs: [Linear], stored: [Linear]) -> List<Linear> {
+pub fn save(operation: Operation, inputs: [Linear], stored: [Linear]) -> List<Linear> {
   claim if succeeds {
     every point: [Int] {
       values_at(result, point)

@@ -68,6 +68,17 @@ fn has_no_spare(races: [Race], compared: [Text]) -> Bool {
   )
 }
 
+fn expect_right_acceptance(schema: Schema, accepted: [Text], report: Report) {
+  expect not report.never_accepted.any(name => accepted.has(name))
+
+  // A sample of a wide range may miss the only records that accept an operation.
+  if not schema.is_small() { return }
+
+  dead = schema.operations.map(operation => operation.name).filter(name => not accepted.has(name))
+  expect report.never_accepted == dead.filter(name => not report.acceptance_obstacles.has(name))
+  expect dead.is_empty() or not report.is_safe()
+}
+
 // Returns the report, or none if the schema has no valid record.
 fn checked_report(seed: u64, scale: Scale) -> Report? {
   schema = generate(seed, scale)
@@ -79,8 +90,11 @@ fn checked_report(seed: u64, scale: Scale) -> Report? {
   races = schema.races().keys()
   expect_right_verdicts(schema, races, report)
   expect_right_checks(schema, races, report)
+  accepted = schema.ever_accepted()
+  expect_right_acceptance(schema, accepted, report)
   if schema.is_small() {
     expect report.version_checks.is_minimal and report.record_obstacle is none
+    expect report.acceptance_obstacles.is_empty()
     expect not report.pairs.any(pair => pair.verdict is :unfinished(_))
   }
 
@@ -89,6 +103,7 @@ fn checked_report(seed: u64, scale: Scale) -> Report? {
     hurried = analyze(source_of(schema), max_steps)
     expect_right_verdicts(schema, races, hurried)
     expect_right_checks(schema, races, hurried)
+    expect_right_acceptance(schema, accepted, hurried)
   }
 
   report

@@ -217,6 +217,13 @@ fn Schema.accepted(self, operation: Operation, start: Record) -> List<Record> {
   Map.of(all, arguments => (operation.save(arguments, start, start).values(), arguments)).values()
 }
 
+pub fn Schema.ever_accepted(self) -> List<Text> {
+  records = @valid_records()
+  @operations
+    .filter(operation => records.any(start => not @accepted(operation, start).is_empty()))
+    .map(operation => operation.name)
+}
+
 // `changed` is the fields whose values the first writer changed.
 pub data Race { first: Text, second: Text, changed: List<Text> }
 
