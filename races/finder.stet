@@ -49,12 +49,9 @@ pub fn find_race(
     race_needs_shared_rule(model, first, second, point)
   }
 
-  var at_risk =
+  at_risk =
     model.rules.filter(rule => touches(first, rule.condition) and touches(second, rule.condition))
   if at_risk.is_empty() { return none }
-
-  // Constraints go first, since breaking one makes a more telling example than passing a bound.
-  at_risk.sort_by(rule => rule.name is :bounds(_))
 
   timeline = Timeline(model, first, second)
   premises =
@@ -66,20 +63,46 @@ pub fn find_race(
         and not is_noticed(model, first, compared, point))
   }
 
-  // Each rule gets its own search, so that a hard one doesn't hide a race on an easy one.
+  find_breach(at_risk, timeline.after_both, premises, timeline.unknown_count, effort)
+}
+
+// Returns values for the unknowns that meet the premises and make the record break one of the
+// rules, or none if there are no such values. It fails with an Obstacle if it can't tell.
+pub fn find_breach(
+  rules: [Rule],
+  record: [Linear],
+  premises: [Condition],
+  unknown_count: Size,
+  effort: Effort,
+) -> List<Int>? {
+  claim if succeeds and result is some(found) {
+    all_hold(premises, found)
+      and any rule in rules { not rule.condition.holds(values_at(record, found)) }
+  }
+
+  claim if succeeds and result is none {
+    every point: [Int] {
+      every rule in rules {
+        if all_hold(premises, point) { rule.condition.holds(values_at(record, point)) }
+      }
+    }
+  }
+
+  // Constraints go first, since breaking one makes a more telling example than passing a bound.
+  ordered = rules.sorted_by(rule => rule.name is :bounds(_))
+
+  // Each rule gets its own search, so that a hard one doesn't hide a breach of an easy one.
   var obstacle: Obstacle? = none
-  for done, rule in at_risk {
+  for done, rule in ordered {
     invariant if obstacle is none {
       every point: [Int] {
-        every earlier in at_risk[..done] {
-          if all_hold(premises, point) {
-            earlier.condition.holds(values_at(timeline.after_both, point))
-          }
+        every earlier in ordered[..done] {
+          if all_hold(premises, point) { earlier.condition.holds(values_at(record, point)) }
         }
       }
     }
 
-    found = find_breach(rule.condition, premises, timeline, effort) catch e {
+    found = find_breach_of(rule.condition, record, premises, unknown_count, effort) catch e {
       obstacle = e
       continue
     }
@@ -91,25 +114,26 @@ pub fn find_race(
   none
 }
 
-fn find_breach(
+fn find_breach_of(
   rule: Condition,
+  record: [Linear],
   premises: [Condition],
-  timeline: Timeline,
+  unknown_count: Size,
   effort: Effort,
 ) -> List<Int>? {
   claim if succeeds and result is some(found) {
-    all_hold(premises, found) and not rule.holds(values_at(timeline.after_both, found))
+    all_hold(premises, found) and not rule.holds(values_at(record, found))
   }
 
   claim if succeeds and result is none {
     every point: [Int] {
-      if all_hold(premises, point) { rule.holds(values_at(timeline.after_both, point)) }
+      if all_hold(premises, point) { rule.holds(values_at(record, point)) }
     }
   }
 
   var conditions = copy premises
-  conditions.push(rule.substitute(timeline.after_both).negated())
-  solve(conditions, timeline.unknown_count, effort.baseline, effort.max_steps)
+  conditions.push(rule.substitute(record).negated())
+  solve(conditions, unknown_count, effort.baseline, effort.max_steps)
 }
 
 // The conditions for the start to be valid, and for each operation to be accepted from it.
