@@ -1,5 +1,6 @@
 // Which rules an operation can affect. Only a rule that both writers affect can be broken by a
 // race.
+import ../schema/field { position_of }
 import ../schema/model { Model, Operation }
 import ../solver/condition { Condition }
 import ../solver/linear { coordinate }
@@ -21,6 +22,22 @@ pub spec fn affects(operation: Operation, condition: Condition) -> Bool {
   match condition {
     :not_negative(sum) => any term in sum.terms { operation.writes.has(term.variable) }
     :all_of(parts) | :any_of(parts) => any part in parts { affects(operation, part) }
+  }
+}
+
+// Returns the fields whose stored values decide whether a late save breaks the condition, perhaps
+// with repeats. What the operation sets is left out, since that's overwritten.
+pub fn relied_on(operation: Operation, condition: Condition) -> List<Size> {
+  if not touches(operation, condition) { return [] }
+  slots_read(condition)
+    .filter(slot => operation.writes.get(slot) is not some(:set(_)))
+    .map(slot => position_of(slot))
+}
+
+fn slots_read(condition: Condition) -> List<Size> {
+  match condition {
+    :not_negative(sum) => sum.terms.map(term => term.variable)
+    :all_of(parts) | :any_of(parts) => parts.flat_map(part => slots_read(part))
   }
 }
 
