@@ -22,13 +22,16 @@ import ./races/definitions {
   depends_on, first_inputs_of, is_protected, is_race, is_valid, never_races, saved, start_of,
 }
 import ./races/finder { Effort, Outcome, is_right_survey }
+import ./races/late { LateOutcome }
 import ./report/example { is_example_of }
+import ./report/late_example
 import ./report/wording
 import ./schema/model as models { Model, Operation }
 import ./schema/parser
 import ./solver/linear { coordinate }
 
 pub type Example = example.Example
+pub type LateExample = late_example.LateExample
 pub type Writer = example.Writer
 pub type Record = example.Record
 pub type Value = example.Value
@@ -47,6 +50,11 @@ NoValidRecord is Shown {
 
 // An unfinished pair may be safe or dangerous.
 pub type Verdict = safe | dangerous(Example) | unfinished(Obstacle)
+
+// Whether an operation's own version checks stop every late save that breaks the record. In a late
+// save, a writer that was accepted at one valid record saves on top of any other that the
+// operations' changes could have made of it.
+pub type LateVerdict = safe | dangerous(LateExample) | unfinished(Obstacle)
 
 // The two operations are in the order that they were declared, and may be the same one. The verdict
 // covers both orders of saving. `fields_to_compare` is the part of the report's version checks that
@@ -68,6 +76,9 @@ pub data Report {
   pairs: List<Pair>,
   version_checks: VersionChecks,
 
+  // A verdict for each operation, in declared order.
+  late_saves: Map<Text, LateVerdict>,
+
   // Why the search for a valid record was unfinished, if it was. There may then be no such record.
   record_obstacle: Obstacle? = none,
 
@@ -84,7 +95,8 @@ pub const default_max_steps = 10_000_000
 
 // Examines every pair of a schema's operations. `max_steps` limits each search. There's one for a
 // valid record, one for a record that accepts each operation, and one for each order of a pair and
-// each bound or constraint that both of its operations touch.
+// each bound or constraint that both of its operations touch. Late saves take one for each
+// operation and each bound or constraint that it touches.
 pub fn analyze(schema: Str, max_steps: Size = default_max_steps) -> Report
     fails NoValidRecord | scan.ParseError {
   // If a report says that all is safe, then no two writers can break a record.
@@ -133,14 +145,17 @@ pub fn analyze(schema: Str, max_steps: Size = default_max_steps) -> Report
   report
 }
 
-// Whether a valid record was found, every pair was shown to be safe, and every operation was shown
-// to be accepted somewhere.
+// Whether a valid record was found, every pair and every late save was shown to be safe, and
+// every operation was shown to be accepted somewhere.
 pub fn Report.is_safe(self) -> Bool {
   @record_obstacle is none
     and @pairs.all(pair => pair.verdict is :safe)
+    and @are_late_saves_safe()
     and @never_accepted.is_empty()
     and @acceptance_obstacles.is_empty()
 }
+
+fn Report.are_late_saves_safe(self) -> Bool { @late_saves.all((_, verdict) => verdict is :safe) }
 
 // Takes the names in either order, and returns none if one isn't an operation's.
 pub fn Report.verdict(self, one: Str, other: Str) -> Verdict? {
@@ -157,6 +172,7 @@ pub fn Report.verdict(self, one: Str, other: Str) -> Verdict? {
 }
 
 // Shows what's dangerous or unfinished, then a count of the verdicts, and then the version checks.
+// Any late saves that aren't safe come last.
 Report is Shown {
   fn text(self) -> Text {
     var paragraphs = @pairs.filter_map(pair => warning(pair))
@@ -177,6 +193,7 @@ Report is Shown {
     unfinished = @pairs.count(pair => pair.verdict is :unfinished(_))
     paragraphs.push("Pairs: {dangerous} dangerous, {unfinished} unfinished, {safe} safe.")
     if not @version_checks.fields.is_empty() { paragraphs.push(advice(@version_checks)) }
+    paragraphs.append(@late_saves.filter_map((name, verdict) => late_warning(name, verdict)))
     paragraphs.join("\n\n")
   }
 }
@@ -187,6 +204,15 @@ fn warning(pair: Pair) -> Text? {
     :safe => none
     :dangerous(found) => "Dangerous: {names}\n  {wording.example_lines(found).join("\n  ")}"
     :unfinished(obstacle) => unfinished_warning(names, obstacle)
+  }
+}
+
+fn late_warning(name: Str, verdict: LateVerdict) -> Text? {
+  match verdict {
+    :safe => none
+    :dangerous(found) =>
+      "Dangerous when late: {name}\n  {wording.late_example_lines(name, found).join("\n  ")}"
+    :unfinished(obstacle) => unfinished_warning("a late save of {name}", obstacle)
   }
 }
 
@@ -241,10 +267,12 @@ fn examine(model: Model, max_steps: Size) -> Report {
     }
   }
 
+  late_outcomes = late.survey(model, plan.compared, effort)
   findings = acceptance.survey(model, effort)
   Report {
     pairs,
     version_checks,
+    late_saves: late_verdicts(model, late_outcomes),
     record_obstacle,
     never_accepted: findings.never_accepted,
     acceptance_obstacles: findings.obstacles,
@@ -379,4 +407,22 @@ fn judge(
 
 fn danger(model: Model, first: Operation, second: Operation, point: [Int]) -> Verdict {
   :dangerous(example.describe(model, first, second, point) catch e { return :unfinished(e) })
+}
+
+fn late_verdicts(model: Model, outcomes: [LateOutcome]) -> Map<Text, LateVerdict> {
+  var verdicts = Map<Text, LateVerdict>()
+  for at, operation in model.operations {
+    verdicts[operation.name] = judge_late(model, operation, outcomes[at])
+  }
+
+  verdicts
+}
+
+fn judge_late(model: Model, operation: Operation, outcome: LateOutcome) -> LateVerdict {
+  match outcome {
+    :harmless => :safe
+    :harmful(point) =>
+      :dangerous(late_example.describe(model, operation, point) catch e { return :unfinished(e) })
+    :unknown(obstacle) => :unfinished(obstacle)
+  }
 }

@@ -73,8 +73,13 @@ test "an example can pass the largest Int" {
 }
 
 test "a search that runs out of steps is unfinished, and isn't safe" {
-  schema = "field seats: 0 to 9 operation book when seats < 5: increment seats"
-  expect analyze(schema).is_safe()
+  change = each("increment seats", "set seats to seats + 1")
+  schema = "field seats: 0 to 9 operation book when seats < 5: {change}"
+  finished = analyze(schema)
+  expect finished.verdict("book", "book") == Verdict.safe
+
+  // A late increment can still pass the bound.
+  expect finished.is_safe() == change.starts_with("set")
 
   report = analyze(schema, max_steps: 0)
   expect report.verdict("book", "book") == Verdict.unfinished(:out_of_steps)
@@ -261,6 +266,7 @@ test "operations that are never accepted are listed, and the schema isn't safe" 
 
   expect report.never_accepted == ["reserve", "overfill"]
   expect report.acceptance_obstacles.is_empty()
+  expect report.late_saves.values() == [:safe, :safe, :safe]
   expect not report.is_safe()
   expect "{report}" == """
     Never accepted: reserve

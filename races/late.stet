@@ -78,3 +78,8 @@ fn unchecked_fields(by_field: [List<Effect>], compared: [Size]) -> List<Bool> {
   for position in compared { may_differ[position] = false }
   may_differ
 }
+
+// Returns an outcome for each operation, given the fields that each compares.
+pub fn survey(model: Model, compared: [List<Size>], effort: Effort) -> List<LateOutcome> {
+  List.filled_by(compared.size, at => outcome(model, model.operations[at], compared[at], effort))
+}

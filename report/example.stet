@@ -53,7 +53,7 @@ pub fn describe(model: Model, first: Operation, second: Operation, point: [Int])
   }
 }
 
-fn decode(fields: [Field], slots: [Linear], point: [Int]) -> Record {
+pub fn decode(fields: [Field], slots: [Linear], point: [Int]) -> Record {
   claim if succeeds and are_unambiguous(fields) { spells(result, fields, values_at(slots, point)) }
 
   var record = Record()
@@ -70,7 +70,7 @@ fn decode(fields: [Field], slots: [Linear], point: [Int]) -> Record {
   record
 }
 
-fn broken_rules(model: Model, slots: [Linear], point: [Int]) -> List<RuleName> {
+pub fn broken_rules(model: Model, slots: [Linear], point: [Int]) -> List<RuleName> {
   claim if succeeds { result == broken_by(model.rules, values_at(slots, point)) }
 
   var broken = List<RuleName>()

@@ -79,7 +79,7 @@ test "two choices can be set to the same option" {
   expect example.first.arguments == example.second.arguments
 }
 
-test "only two writers are examined, so a rule that takes three to break is safe" {
+test "a pair is only two writers, so no pair breaks a rule that takes three" {
   expect dangerous_pairs("""
     field a: optional text  field b: optional text  field c: optional text
     constraint reachable: has a or has b or has c
@@ -90,18 +90,19 @@ test "only two writers are examined, so a rule that takes three to break is safe
     .is_empty()
 }
 
-// These are README.md's examples of what isn't examined.
-test "a schema is safe if it takes a third save to break it" {
-  expect analyze("field seats: 0 to 9 operation book when seats < 8: increment seats").is_safe()
-  expect analyze("""
+test "a schema isn't safe if a third save can break it, though its pairs are" {
+  booking = "field seats: 0 to 9 operation book when seats < 8: increment seats"
+  page = """
     field status: 'draft' | 'review' | 'live'
     field photo: optional text
     constraint presentable: status == 'live' implies has photo
     operation publish when status == 'review': set status to 'live'
     operation retract: set status to 'draft'
     operation drop_photo when status == 'draft': remove photo
-    """)
-    .is_safe()
+    """
+
+  schema = each(booking, page)
+  expect dangerous_pairs(schema).is_empty() and not analyze(schema).is_safe()
 }
 
 test "removals of three contact methods race, since a record may have only two" {
