@@ -236,7 +236,7 @@ pub fn Schema.races(self) -> Set<Race> {
     )
     for (first, first_arguments) in calls {
       stored = first.save(first_arguments, start, start)
-      changed = start.keys().filter(name => stored.get(name) != start.get(name))
+      changed = changed_fields(start, stored)
       for (second, second_arguments) in calls {
         if not @allows(second.save(second_arguments, start, stored)) {
           races.add(Race { first: first.name, second: second.name, changed })
@@ -246,4 +246,73 @@ pub fn Schema.races(self) -> Set<Race> {
   }
 
   races
+}
+
+// Lists records that differ from an empty one in a single name. Expressions are linear, so one that
+// has the same value in all of these has it everywhere.
+fn probes(scope: [Field]) -> List<Record> {
+  empty = Map.of(scope, field => (field.name, Value.absent))
+  scope.flat_map(field => {
+    values: List<Value> = [:absent, :number(0), :number(1), :flag(true)]
+    values.map(value => inputs(empty, Map.of_pairs([(field.name, value)])))
+  })
+}
+
+fn Change.target(self) -> Text {
+  match self {
+    :put(name, _) | :calculate(name, _) | :decide(name, _) | :copy_from(name, _) => name
+    :increment(name, _) | :decrement(name, _) => name
+  }
+}
+
+// Returns the one value that a change gives, or none if it could give any.
+fn Change.only_value(self, scope: [Field]) -> Value? {
+  values: List<Value> = match self {
+    :put(_, value) => [value]
+    :calculate(_, number) => probes(scope).map(probe => Value.number(number.at(probe)))
+    :decide(_, flag) => probes(scope).map(probe => Value.flag(flag.is_on(probe)))
+    :copy_from(_, _) | :increment(_, _) | :decrement(_, _) => return none
+  }
+
+  if values.all(value => value == values[0]) { values[0] } else { none }
+}
+
+// Lists the fields in which a record has a value that no operation's change could give.
+pub fn Schema.beyond_changes(self, record: Record) -> List<Text> {
+  record.keys().filter(name => not @operations.any(operation => {
+    operation.changes.any(
+      change => change.target() == name
+        and (change.only_value(operation.parameters + @fields) else record[name]) == record[name]
+    )
+  }))
+}
+
+pub fn changed_fields(start: Record, stored: Record) -> List<Text> {
+  start.keys().filter(name => stored.get(name) != start.get(name))
+}
+
+// `changed` is the fields that aren't as the writer read them.
+pub data LateSave { operation: Text, changed: List<Text> }
+
+// Tries every operation and all of its arguments, from every valid record on top of every other.
+pub fn Schema.harmful_late_saves(self) -> Set<LateSave> {
+  records = @valid_records()
+  beyond = records.map(record => @beyond_changes(record))
+  var harmful = Set<LateSave>()
+  for start in records {
+    calls = @operations.flat_map(
+      operation => @accepted(operation, start).map(given => (operation, given))
+    )
+    for at, stored in records {
+      if beyond[at].any(name => stored.get(name) != start.get(name)) { continue }
+      changed = changed_fields(start, stored)
+      for (operation, arguments) in calls {
+        if not @allows(operation.save(arguments, start, stored)) {
+          harmful.add(LateSave { operation: operation.name, changed })
+        }
+      }
+    }
+  }
+
+  harmful
 }

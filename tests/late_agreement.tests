@@ -1,0 +1,77 @@
+// Holds what reports say of late saves against the plain version, on made-up schemas.
+import unsafe_together { LateExample, NoValidRecord, Report, analyze }
+import ./generator { Scale, generate }
+import ./plain { LateSave, Operation, Schema, changed_fields }
+import ./source { source_of }
+
+fn gets_past(changed: [Text], compared: [Text]) -> Bool {
+  not changed.any(name => compared.has(name))
+}
+
+fn expect_real(schema: Schema, operation: Operation, example: LateExample, compared: [Text]) {
+  LateExample { start, arguments, stored, after_save, broken } = example
+  for record in [start, stored] {
+    expect record.keys() == schema.fields.map(field => field.name) and schema.allows(record)
+  }
+
+  changed = changed_fields(start, stored)
+  expect not schema.beyond_changes(stored).any(name => changed.has(name))
+  expect arguments.keys() == operation.parameters.map(parameter => parameter.name)
+  expect schema.accepts(operation, arguments, start) and gets_past(changed, compared)
+  expect after_save == operation.save(arguments, start, stored)
+  expect broken == schema.broken_by(after_save) and not broken.is_empty()
+}
+
+fn expect_right_verdicts(schema: Schema, harmful: [LateSave], report: Report) {
+  expect report.late_saves.keys() == schema.operations.map(operation => operation.name)
+  for operation in schema.operations {
+    compared = report.version_checks.by_operation[operation.name]
+    match report.late_saves[operation.name] {
+      :safe => expect not harmful.any(
+        save => save.operation == operation.name and gets_past(save.changed, compared)
+      )
+      :dangerous(example) => expect_real(schema, operation, example, compared)
+      :unfinished(_) => {}
+    }
+  }
+
+  expect not report.is_safe() or harmful.is_empty()
+}
+
+// Returns the report, or none if the schema has no valid record.
+fn checked_report(seed: u64, scale: Scale) -> Report? {
+  schema = generate(seed, scale)
+  report = analyze(source_of(schema)) catch NoValidRecord(_) { return none }
+  harmful = schema.harmful_late_saves().keys()
+  expect_right_verdicts(schema, harmful, report)
+  if schema.is_small() {
+    expect not report.late_saves.any((_, verdict) => verdict is :unfinished(_))
+  }
+
+  // A search that's cut short at any point may say less, but nothing that's wrong.
+  for max_steps in [0, 10, 30, 90, 270] {
+    hurried = analyze(source_of(schema), max_steps)
+    expect_right_verdicts(schema, harmful, hurried)
+  }
+
+  report
+}
+
+test "late saves agree with trying values" (seed: u64, scale: Scale) {
+  set_time_limit(120s)
+  _ = checked_report(seed, scale)
+}
+
+test "the made-up schemas have plenty of both late verdicts, and no unfinished one" {
+  set_time_limit(240s)
+  scale = each(Scale.all)
+  var safe = 0, dangerous = 0
+  for seed in 0..500 {
+    report = checked_report(u64(seed), scale) else continue
+    expect not report.late_saves.any((_, verdict) => verdict is :unfinished(_))
+    safe += report.late_saves.count((_, verdict) => verdict is :safe)
+    dangerous += report.late_saves.count((_, verdict) => verdict is :dangerous(_))
+  }
+
+  expect safe > 500 and dangerous > 10
+}
