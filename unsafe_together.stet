@@ -23,6 +23,7 @@ import ./races/definitions {
 }
 import ./races/finder { Effort, Outcome, is_right_survey }
 import ./races/late { LateOutcome }
+import ./races/late_checks
 import ./report/example { is_example_of }
 import ./report/late_example
 import ./report/wording
@@ -78,6 +79,10 @@ pub data Report {
 
   // A verdict for each operation, in declared order.
   late_saves: Map<Text, LateVerdict>,
+
+  // The checks that keep the record valid however many saves come between, even if searches were
+  // unfinished. They're the same as `version_checks` if every late verdict is safe.
+  late_checks: VersionChecks,
 
   // Why the search for a valid record was unfinished, if it was. There may then be no such record.
   record_obstacle: Obstacle? = none,
@@ -172,7 +177,7 @@ pub fn Report.verdict(self, one: Str, other: Str) -> Verdict? {
 }
 
 // Shows what's dangerous or unfinished, then a count of the verdicts, and then the version checks.
-// Any late saves that aren't safe come last.
+// Any late saves that aren't safe come last, with the late checks.
 Report is Shown {
   fn text(self) -> Text {
     var paragraphs = @pairs.filter_map(pair => warning(pair))
@@ -194,6 +199,7 @@ Report is Shown {
     paragraphs.push("Pairs: {dangerous} dangerous, {unfinished} unfinished, {safe} safe.")
     if not @version_checks.fields.is_empty() { paragraphs.push(advice(@version_checks)) }
     paragraphs.append(@late_saves.filter_map((name, verdict) => late_warning(name, verdict)))
+    if not @are_late_saves_safe() { paragraphs.push(late_advice(@late_checks)) }
     paragraphs.join("\n\n")
   }
 }
@@ -233,6 +239,11 @@ fn advice(checks: VersionChecks) -> Text {
   text
 }
 
+fn late_advice(checks: VersionChecks) -> Text {
+  steps: Text = if checks.fields.is_empty() { "None are needed." } else { advice(checks) }
+  "These are the checks to use when more than one save can come between a read and its save.\n{steps}"
+}
+
 fn examine(model: Model, max_steps: Size) -> Report {
   proved require model.is_unambiguous()
 
@@ -268,11 +279,13 @@ fn examine(model: Model, max_steps: Size) -> Report {
   }
 
   late_outcomes = late.survey(model, plan.compared, effort)
+  late_plan = late_checks.plan(model, plan, late_outcomes, effort)
   findings = acceptance.survey(model, effort)
   Report {
     pairs,
     version_checks,
     late_saves: late_verdicts(model, late_outcomes),
+    late_checks: name_checks(model, late_plan),
     record_obstacle,
     never_accepted: findings.never_accepted,
     acceptance_obstacles: findings.obstacles,

@@ -16,7 +16,7 @@ pub data Plan { common: List<Size>, compared: List<List<Size>>, is_minimal: Bool
 // Two operations that may race when they save in this order.
 data Clash { first: Size, second: Size }
 
-data Pruned { fields: List<Size>, is_minimal: Bool }
+pub data Pruned { fields: List<Size>, is_minimal: Bool }
 
 // Whether an operation is safe from every other that may save before it, if it compares these
 // fields.

@@ -33,6 +33,15 @@ fn dangerous_when_late(report: Report) -> List<Text> {
   report.late_saves.keys().filter(name => report.late_saves[name] is :dangerous(_))
 }
 
+// Lists the common late checks, and then those of each operation that needs any.
+fn late_checks_of(report: Report) -> List<Text> {
+  checks = report.late_checks
+  expect checks.is_minimal and checks.by_operation.keys() == report.late_saves.keys()
+  [checks.fields.join(" ")] + checks.by_operation.filter_map((name, fields) => {
+    if fields.is_empty() { none } else { "{name}: {fields.join(" ")}" }
+  })
+}
+
 fn late_example(report: Report, operation: Str) -> LateExample {
   some(:dangerous(found)) = report.late_saves.get(operation) else panic("it isn't dangerous")
   found
@@ -44,6 +53,7 @@ test "an order that's canceled and forgotten while it's being shipped goes nowhe
   expect not report.is_safe()
   expect report.late_saves.keys() == ["pay", "ship", "cancel", "forget"]
   expect dangerous_when_late(report) == ["ship", "forget"]
+  expect late_checks_of(report) == ["status address", "ship: address", "forget: status"]
   expect late_example(report, each("ship", "forget")).broken == [:constraint("deliverable")]
 }
 
@@ -51,6 +61,7 @@ test "an expense can be withdrawn and raised while it's being approved" {
   report = analyze(expense)
   expect_safe_pairs(report, 10)
   expect dangerous_when_late(report) == ["edit", "approve"]
+  expect late_checks_of(report) == ["status amount", "edit: status", "approve: amount"]
 }
 
 test "a late booking finds the seats full" {
@@ -60,6 +71,7 @@ test "a late booking finds the seats full" {
   expect found.stored.get("seats") == Value.number(9)
   expect found.after_save.get("seats") == Value.number(10)
   expect found.broken == [:bounds("seats")]
+  expect late_checks_of(report) == ["seats", "book: seats"]
 }
 
 test "a flag that nothing can turn off needs no check" {
@@ -72,6 +84,7 @@ test "a flag that nothing can turn off needs no check" {
     """)
 
   expect report.late_saves.values() == [:safe, :safe]
+  expect late_checks_of(report) == [""]
   expect report.is_safe()
   expect "{report}" == "Pairs: 0 dangerous, 0 unfinished, 3 safe."
 }
@@ -86,6 +99,7 @@ test "a report says nothing of late saves if the version checks stop them" {
     """)
 
   expect report.late_saves.values() == [:safe, :safe]
+  expect report.late_checks == report.version_checks
   expect "{report}" == """
     Dangerous: remove_email with remove_phone
       start: email = present, phone = present
@@ -102,7 +116,7 @@ test "a report says nothing of late saves if the version checks stop them" {
     """
 }
 
-test "a report shows each dangerous late save" {
+test "a report shows each dangerous late save, and then the late checks" {
   expect "{analyze(order)}" == """
     Pairs: 0 dangerous, 0 unfinished, 10 safe.
 
@@ -117,6 +131,11 @@ test "a report shows each dangerous late save" {
       stored by then: status = 'shipped'
       after its save: status = 'shipped', address = absent
       breaks: deliverable
+
+    These are the checks to use when more than one save can come between a read and its save.
+    Before saving, compare the versions of: status, address
+      ship needs: address
+      forget needs: status
     """
 }
 
@@ -147,4 +166,31 @@ test "an unfinished late verdict isn't safe, and the text says so" {
   expect report.late_saves.get("seal") == LateVerdict.unfinished(:out_of_steps)
   expect not report.is_safe()
   expect "{report}".contains("Unfinished: a late save of seal\n  the search ran out of steps")
+  expect report.late_checks.by_operation["seal"] == ["y"]
+  expect "{report}".ends_with("A search was unfinished, so some of these may be needless.")
+}
+
+test "the order is protected, and isn't called safe, wherever the searches are cut short" {
+  report = analyze(order, max_steps: each(0..=200))
+  expect not report.is_safe() and report.never_accepted.is_empty()
+  expect report.late_checks.by_operation["ship"].has("address")
+  expect report.late_checks.by_operation["forget"].has("status")
+}
+
+test "a field isn't in the common list if another there can stand in for it" {
+  report = analyze("""
+    field seats: 0 to 9
+    field tickets: 0 to 9
+    field is_small: flag
+    field is_quiet: flag
+    constraint matched: seats == tickets
+    constraint fits: is_small implies seats <= 4
+    constraint calm: is_quiet implies tickets <= 4
+    operation shrink when seats == 0: set is_small to true
+    operation hush when seats == 0: set is_quiet to true
+    operation fill when seats == 1: set seats to 9, set tickets to 9
+    """)
+
+  expect late_checks_of(report)
+    == ["tickets is_small is_quiet", "shrink: tickets", "hush: tickets", "fill: is_small is_quiet"]
 }

@@ -38,13 +38,40 @@ fn expect_right_verdicts(schema: Schema, harmful: [LateSave], report: Report) {
   expect not report.is_safe() or harmful.is_empty()
 }
 
+fn expect_right_list(schema: Schema, harmful: [LateSave], compared: [Text], is_minimal: Bool) {
+  expect not harmful.any(save => gets_past(save.changed, compared))
+
+  // A sample of a wide range may miss the late save that a check is there for.
+  if not (is_minimal and schema.is_small()) { return }
+  for name in compared {
+    expect harmful.any(save => gets_past(save.changed, compared.filter(other => other != name)))
+  }
+}
+
+fn expect_right_checks(schema: Schema, harmful: [LateSave], report: Report) {
+  checks = report.late_checks
+  expect checks.by_operation.keys() == report.late_saves.keys()
+  expect_right_list(schema, harmful, checks.fields, checks.is_minimal)
+  for operation, compared in checks.by_operation {
+    own = harmful.filter(save => save.operation == operation)
+    expect_right_list(schema, own, compared, checks.is_minimal)
+    expect compared.all(name => checks.fields.has(name))
+  }
+
+  if report.late_saves.all((_, verdict) => verdict is :safe) {
+    expect checks == report.version_checks
+  }
+}
+
 // Returns the report, or none if the schema has no valid record.
 fn checked_report(seed: u64, scale: Scale) -> Report? {
   schema = generate(seed, scale)
   report = analyze(source_of(schema)) catch NoValidRecord(_) { return none }
   harmful = schema.harmful_late_saves().keys()
   expect_right_verdicts(schema, harmful, report)
+  expect_right_checks(schema, harmful, report)
   if schema.is_small() {
+    expect report.late_checks.is_minimal
     expect not report.late_saves.any((_, verdict) => verdict is :unfinished(_))
   }
 
@@ -52,6 +79,7 @@ fn checked_report(seed: u64, scale: Scale) -> Report? {
   for max_steps in [0, 10, 30, 90, 270] {
     hurried = analyze(source_of(schema), max_steps)
     expect_right_verdicts(schema, harmful, hurried)
+    expect_right_checks(schema, harmful, hurried)
   }
 
   report
