@@ -3,6 +3,7 @@ import unsafe_together { LateExample, NoValidRecord, Report, analyze }
 import ./generator { Scale, generate }
 import ./plain { LateSave, Operation, Schema, changed_fields }
 import ./source { source_of }
+import ./workflow { generate_workflow }
 
 fn gets_past(changed: [Text], compared: [Text]) -> Bool {
   not changed.any(name => compared.has(name))
@@ -64,8 +65,7 @@ fn expect_right_checks(schema: Schema, harmful: [LateSave], report: Report) {
 }
 
 // Returns the report, or none if the schema has no valid record.
-fn checked_report(seed: u64, scale: Scale) -> Report? {
-  schema = generate(seed, scale)
+fn checked_report(schema: Schema) -> Report? {
   report = analyze(source_of(schema)) catch NoValidRecord(_) { return none }
   harmful = schema.harmful_late_saves().keys()
   expect_right_verdicts(schema, harmful, report)
@@ -87,7 +87,7 @@ fn checked_report(seed: u64, scale: Scale) -> Report? {
 
 test "late saves agree with trying values" (seed: u64, scale: Scale) {
   set_time_limit(120s)
-  _ = checked_report(seed, scale)
+  _ = checked_report(each(generate(seed, scale), generate_workflow(seed)))
 }
 
 test "the made-up schemas have plenty of both late verdicts, and no unfinished one" {
@@ -95,11 +95,22 @@ test "the made-up schemas have plenty of both late verdicts, and no unfinished o
   scale = each(Scale.all)
   var safe = 0, dangerous = 0
   for seed in 0..500 {
-    report = checked_report(u64(seed), scale) else continue
+    report = checked_report(generate(u64(seed), scale)) else continue
     expect not report.late_saves.any((_, verdict) => verdict is :unfinished(_))
     safe += report.late_saves.count((_, verdict) => verdict is :safe)
     dangerous += report.late_saves.count((_, verdict) => verdict is :dangerous(_))
   }
 
   expect safe > 500 and dangerous > 10
+}
+
+test "many of the made-up workflows need other checks for late saves than for races" {
+  set_time_limit(120s)
+  var different = 0
+  for seed in 0..300 {
+    report = checked_report(generate_workflow(u64(seed))) else continue
+    if report.late_checks != report.version_checks { different += 1 }
+  }
+
+  expect different > 150
 }
