@@ -1,8 +1,9 @@
 // What other writers' changes could leave in a field, however many of them save.
 import ../schema/field { position_of, presence_slot, value_slot }
 import ../schema/model { Model, Operation }
+import ../solver/box { Range }
 import ../solver/condition { Condition, equal, truth }
-import ../solver/linear { Linear, constant }
+import ../solver/linear { Linear, Term, constant }
 
 // What one change could give a field: just one value and presence, or any.
 pub type Effect = just(i128, i128) | anything
@@ -29,6 +30,13 @@ fn effect_on(operation: Operation, position: Size) -> Effect {
 fn constant_write(operation: Operation, slot: Size) -> i128? {
   some(:set(sum)) = operation.writes.get(slot) else return none
   if sum.terms.is_empty() { sum.constant } else { none }
+}
+
+// Whether an effect on a term's field could make the term lower, if its slot was in this range.
+pub fn Effect.could_lower(self, term: Term, range: Range) -> Bool {
+  :just(value, presence) = self else return true
+  target = if term.variable == value_slot(position_of(term.variable)) { value } else { presence }
+  if term.factor > 0 { target < range.high } else { target > range.low }
 }
 
 // The condition that a stored field is as it was read, or has a value that one of the effects

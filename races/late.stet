@@ -4,7 +4,10 @@
 // The unknowns are those of the writer's Turn, and then the slots of the record that's stored.
 import ../schema/field { position_of }
 import ../schema/model { Model, Operation }
+import ../solver/box as boxes { Range }
+import ../solver/condition { Condition }
 import ../solver/linear { Linear, Obstacle, variable }
+import ../solver/region { tighten_all }
 import ./acceptance { Turn }
 import ./effects { Effect, could_be_stored }
 import ./finder { Effort, find_breach, substituted }
@@ -45,20 +48,18 @@ pub fn outcome(
 fn find_harm(model: Model, operation: Operation, compared: [Size], effort: Effort) -> List<Int>? {
   by_field = effects.by_field(model)
   may_differ = unchecked_fields(by_field, compared)
-  at_risk = model.rules.filter(rule => {
-    relied_on(operation, rule.condition).any(position => may_differ[position])
-  })
+  turn = Turn(model, operation)
+  accepted = acceptance.conditions(model, operation, turn)
 
+  var box = boxes.widest(turn.unknown_count)
+  _ = tighten_all(edit box, accepted)
+  at_risk =
+    model.rules.filter(rule => is_at_risk(operation, rule.condition, by_field, may_differ, box))
   if at_risk.is_empty() { return none }
 
-  turn = Turn(model, operation)
   sources = sources_of(turn, may_differ)
   timeline = LateTimeline(operation, turn, sources)
-  premises = acceptance.conditions(model, operation, turn)
-    + substituted(model.rules, timeline.stored)
-    + List.filled_by(by_field.size, position => {
-      could_be_stored(by_field[position], position, turn.start, timeline.stored)
-    })
+  premises = accepted + storable(model, by_field, timeline)
 
   // The search starts with both records at the baseline.
   baseline =
@@ -70,6 +71,29 @@ fn find_harm(model: Model, operation: Operation, compared: [Size], effort: Effor
   })
 
   copy found[..turn.unknown_count] + sources.map(number => found[number])
+}
+
+// A condition that held for the writer can only break if one of its terms is lower by the time that
+// it saves. The solver would have to try every subset of some flags to see that they can't be.
+fn is_at_risk(
+  operation: Operation,
+  condition: Condition,
+  by_field: [List<Effect>],
+  may_differ: [Bool],
+  box: [Range],
+) -> Bool {
+  relied_on(operation, condition).any(term => {
+    position = position_of(term.variable)
+    may_differ[position]
+      and by_field[position].any(effect => effect.could_lower(term, box[term.variable]))
+  })
+}
+
+// The conditions for the stored record to be valid, and to be one that other writers could leave.
+fn storable(model: Model, by_field: [List<Effect>], timeline: LateTimeline) -> List<Condition> {
+  substituted(model.rules, timeline.stored) + List.filled_by(by_field.size, position => {
+    could_be_stored(by_field[position], position, timeline.turn.start, timeline.stored)
+  })
 }
 
 // Says of each field whether it could change without the writer's noticing.

@@ -3,6 +3,7 @@
 // As in checks.stet, a field is dropped only when a search shows that it isn't needed. Here each
 // operation starts from just the fields that it relies on, since starting from all of them would
 // take a search for every field and every operation.
+import ../schema/field { position_of }
 import ../schema/model { Model, Operation }
 import ./checks { Plan, Pruned }
 import ./finder { Effort }
@@ -39,7 +40,9 @@ fn separate_lists(model: Model, versions: Plan, outcomes: [LateOutcome], effort:
 
 // Comparing these stops every harmful late save, so they need no search.
 fn footprint(model: Model, operation: Operation) -> List<Size> {
-  model.rules.flat_map(rule => relied_on(operation, rule.condition))
+  model.rules
+    .flat_map(rule => relied_on(operation, rule.condition))
+    .map(term => position_of(term.variable))
 }
 
 // Returns each field once. The last to be tried are the likeliest to stay, so those that already

@@ -1,9 +1,8 @@
 // Which rules an operation can affect. Only a rule that both writers affect can be broken by a
 // race.
-import ../schema/field { position_of }
 import ../schema/model { Model, Operation }
 import ../solver/condition { Condition }
-import ../solver/linear { coordinate }
+import ../solver/linear { Term, coordinate }
 import ./definitions {
   after_both_of, first_inputs_of, is_race, is_valid, saved, second_inputs_of, start_of,
 }
@@ -25,19 +24,17 @@ pub spec fn affects(operation: Operation, condition: Condition) -> Bool {
   }
 }
 
-// Returns the fields whose stored values decide whether a late save breaks the condition, perhaps
-// with repeats. What the operation sets is left out, since that's overwritten.
-pub fn relied_on(operation: Operation, condition: Condition) -> List<Size> {
+// Returns the terms whose stored values decide whether a late save breaks the condition. What the
+// operation sets is left out, since that's overwritten.
+pub fn relied_on(operation: Operation, condition: Condition) -> List<Term> {
   if not touches(operation, condition) { return [] }
-  slots_read(condition)
-    .filter(slot => operation.writes.get(slot) is not some(:set(_)))
-    .map(slot => position_of(slot))
+  terms_of(condition).filter(term => operation.writes.get(term.variable) is not some(:set(_)))
 }
 
-fn slots_read(condition: Condition) -> List<Size> {
+fn terms_of(condition: Condition) -> List<Term> {
   match condition {
-    :not_negative(sum) => sum.terms.map(term => term.variable)
-    :all_of(parts) | :any_of(parts) => parts.flat_map(part => slots_read(part))
+    :not_negative(sum) => sum.terms
+    :all_of(parts) | :any_of(parts) => parts.flat_map(part => terms_of(part))
   }
 }
 

@@ -8,7 +8,9 @@ fn repeated(count: Size, separator: Str, piece: fn(Int) -> Text) -> Text {
 fn expect_settled(report: Report, dangerous: Int) {
   expect report.pairs.count(pair => pair.verdict is :dangerous(_)) == dangerous
   expect report.pairs.count(pair => pair.verdict is :safe) == report.pairs.size - dangerous
-  expect report.version_checks.is_minimal
+  expect report.version_checks.is_minimal and report.late_checks.is_minimal
+  expect not report.late_saves.any((_, verdict) => verdict is :unfinished(_))
+  expect report.never_accepted.is_empty() and report.acceptance_obstacles.is_empty()
 }
 
 test "a record with 200 fields and 200 operations" {
@@ -77,4 +79,27 @@ test "a count of eggs is kept in step with its boxes of 12, however many there a
 
   expect report.verdict("deliver", "recount") is some(:dangerous(_))
   expect_settled(report, dangerous: 2)
+}
+
+// Each row has a field's kind, its only change, its term in a count, and a limit on that count.
+const one_way: List<(Text, Text, Text, Text)> = [
+  ("flag", "set ? to true", "?", ">= 15"),
+  ("flag", "set ? to false", "?", "<= 15"),
+  ("optional text", "set ?", "has ?", ">= 15"),
+  ("optional text", "remove ?", "has ?", "<= 15"),
+]
+
+test "30 fields that can only move away from a limit need no late checks" {
+  set_time_limit(120s)
+  (kind, change, term, limit) = each(one_way)
+  terms = repeated(30, ", ", n => term.replace("?", "part{n}"))
+  schema = """
+    field is_live: flag
+    {repeated(30, "\n", n => "field part{n}: {kind}")}
+    constraint ready: is_live implies count({terms}) {limit}
+    operation publish: set is_live to true
+    {repeated(30, "\n", n => "operation edit{n}: {change.replace("?", "part{n}")}")}
+    """
+
+  expect analyze(schema, max_steps: 1_000_000).is_safe()
 }

@@ -50,4 +50,6 @@ test "every search finishes when a total is kept in several units" {
   report = analyze(schema_of_units(u64(each(0..500))), max_steps: 100_000)
   expect not report.pairs.any(pair => pair.verdict is :unfinished(_))
   expect report.version_checks.is_minimal and report.record_obstacle is none
+  expect not report.late_saves.any((_, verdict) => verdict is :unfinished(_))
+  expect report.late_checks.is_minimal and report.acceptance_obstacles.is_empty()
 }
