@@ -126,6 +126,17 @@ spec fn is_caught(found: Example, names: [Text]) -> Bool {
 
 // The rest is for the proofs, which know fields by their positions.
 
+spec fn VersionChecks.are_names_for(self, model: Model, plan: Plan) -> Bool {
+  @is_minimal == plan.is_minimal
+    and only_names(@fields, model, plan.compared.flat_map(positions => positions))
+    and every at, operation in model.operations {
+      at < plan.compared.size
+        and @by_operation.get(operation.name) is some(names)
+        and are_names_of(names, model, plan.compared[at])
+        and includes_names(@fields, model, plan.compared[at])
+    }
+}
+
 spec fn are_names_of(names: [Text], model: Model, positions: [Size]) -> Bool {
   includes_names(names, model, positions) and only_names(names, model, positions)
 }
@@ -153,6 +164,36 @@ proof fn names_stop(
 ) {
   require includes_names(names, model, positions)
   claim if is_protected(model, first, second, positions) { stops(model, first, second, names) }
+}
+
+proof fn named_checks_stop_races(named: VersionChecks, model: Model, plan: Plan) {
+  require model.is_unambiguous() and plan.is_sound(model) and named.are_names_for(model, plan)
+  require if plan.is_minimal { plan.has_no_spare(model) }
+  claim named.stop_every_race(model)
+  claim if named.is_minimal { named.have_no_spare(model) }
+
+  VersionChecks { fields, by_operation, is_minimal } = named
+  prove every at, second in model.operations {
+    by_operation.get(second.name) is some(names)
+      and stops_all(model, second, names)
+      and stops_all(model, second, fields)
+  } by {
+    prove every first in model.operations {
+      stops(model, first, second, by_operation[second.name]) and stops(model, first, second, fields)
+    } by {
+      names_stop(model, first, second, plan.compared[at], by_operation[second.name])
+      names_stop(model, first, second, plan.compared[at], fields)
+    }
+  }
+
+  if not is_minimal { return }
+  prove every at, second in model.operations {
+    are_all_needed(model, second, by_operation[second.name])
+  } by {
+    own_names_are_needed(model, second, plan.compared[at], by_operation[second.name])
+  }
+
+  common_names_are_needed(model, plan.common, fields)
 }
 
 proof fn examples_are_caught(report: Report, model: Model) {

@@ -16,10 +16,11 @@ pub module
 part promises
 
 import scan
-import ./races/acceptance
+import ./races/acceptance { dead_names }
 import ./races/checks { Plan, needs }
 import ./races/definitions {
-  depends_on, first_inputs_of, is_protected, is_race, is_valid, never_races, saved, start_of,
+  depends_on, first_inputs_of, is_ever_accepted, is_protected, is_race, is_valid, never_races,
+  saved, start_of,
 }
 import ./races/finder { Effort, Outcome, is_right_survey }
 import ./races/late { LateOutcome }
@@ -117,6 +118,16 @@ pub fn analyze(schema: Str, max_steps: Size = default_max_steps) -> Report
       and (result.is_safe() or result.record_obstacle is none)
       and parser.parse(schema) returns model {
     any record: [Int] { is_valid(model, record) }
+  }
+
+  // Nor does it say so for want of an operation that's accepted.
+  claim if succeeds and result.is_safe() and parser.parse(schema) returns model {
+    every operation in model.operations { is_ever_accepted(model, operation) }
+  }
+
+  // It lists just the operations that are never accepted, apart from any that it couldn't settle.
+  claim if succeeds and parser.parse(schema) returns model {
+    result.never_accepted == dead_names(result.acceptance_obstacles, model, model.operations)
   }
 
   // Every verdict is true, and no pair is left out.
@@ -253,6 +264,10 @@ fn examine(model: Model, max_steps: Size) -> Report {
     result.version_checks.have_no_spare(model)
   }
 
+  claim if succeeds {
+    result.never_accepted == dead_names(result.acceptance_obstacles, model, model.operations)
+  }
+
   claim if succeeds and result.record_obstacle is none {
     any record: [Int] { is_valid(model, record) }
   }
@@ -266,6 +281,7 @@ fn examine(model: Model, max_steps: Size) -> Report {
   outcomes = finder.survey(model, effort)
   plan = checks.plan(model, outcomes, effort)
   version_checks = name_checks(model, plan)
+  proof named_checks_stop_races(version_checks, model, plan)
 
   var pairs = List<Pair>()
   for row in 0..model.operations.size {
@@ -331,21 +347,14 @@ fn guarding(first: Operation, compared: [Size], outcome: Outcome) -> List<Size> 
 }
 
 fn name_checks(model: Model, plan: Plan) -> VersionChecks {
-  proved require model.is_unambiguous() and plan.is_sound(model)
-  proved require if plan.is_minimal { plan.has_no_spare(model) }
-  claim result.stop_every_race(model)
-  claim every at, operation in model.operations {
-    result.by_operation.get(operation.name) is some(names)
-      and are_names_of(names, model, plan.compared[at])
-      and includes_names(result.fields, model, plan.compared[at])
-  }
-
-  claim if result.is_minimal { result.have_no_spare(model) }
+  proved require model.is_unambiguous()
+  claim result.are_names_for(model, plan)
 
   var by_operation = Map<Text, List<Text>>()
   for at, operation in model.operations {
     invariant every done in 0..at {
-      by_operation.get(model.operations[done].name) is some(names)
+      done < plan.compared.size
+        and by_operation.get(model.operations[done].name) is some(names)
         and are_names_of(names, model, plan.compared[done])
     }
 
@@ -353,29 +362,6 @@ fn name_checks(model: Model, plan: Plan) -> VersionChecks {
   }
 
   fields = field_names(model, plan.compared.flat_map(positions => positions))
-  prove every at, second in model.operations {
-    by_operation.get(second.name) is some(names)
-      and stops_all(model, second, names)
-      and stops_all(model, second, fields)
-  } by {
-    prove every first in model.operations {
-      stops(model, first, second, by_operation[second.name]) and stops(model, first, second, fields)
-    } by {
-      names_stop(model, first, second, plan.compared[at], by_operation[second.name])
-      names_stop(model, first, second, plan.compared[at], fields)
-    }
-  }
-
-  prove every at, second in model.operations {
-    if plan.is_minimal { are_all_needed(model, second, by_operation[second.name]) }
-  } by {
-    own_names_are_needed(model, second, plan.compared[at], by_operation[second.name])
-  }
-
-  prove if plan.is_minimal { are_all_needed_by_some(model, fields) } by {
-    common_names_are_needed(model, plan.common, fields)
-  }
-
   VersionChecks { fields, by_operation, is_minimal: plan.is_minimal }
 }
 

@@ -1,17 +1,30 @@
 // Looks for a valid record and arguments with which an operation is accepted.
 import ../schema/field { slot_count }
 import ../schema/model { Model, Operation }
-import ../solver/condition { Condition }
-import ../solver/linear { Linear, Obstacle }
+import ../solver/condition { Condition, all_hold }
+import ../solver/linear { Linear, Obstacle, values_at }
 import ../solver/search { solve }
+import ./definitions { first_inputs_of, is_accepted, is_ever_accepted, start_of }
 import ./finder { Effort, stays_valid, substituted }
+import ./overlap
 import ./timeline { save, unknowns }
 
 // One writer's turn, in terms of unknowns: the slots of the record that it read, and then those of
 // its arguments.
 pub data Turn { unknown_count: Size, start: List<Linear>, inputs: List<Linear> }
 
+pub spec fn Turn.describes(self, model: Model, operation: Operation) -> Bool {
+  @start.size == 2 * model.fields.size
+    and @unknown_count == @start.size + 2 * operation.parameters.size
+    and every point: [Int] {
+      values_at(@start, point) == start_of(model, point)
+        and values_at(@inputs, point) == first_inputs_of(model, operation, point)
+    }
+}
+
 pub fn Turn.new(model: Model, operation: Operation) -> Turn {
+  claim result.describes(model, operation)
+
   start_end = slot_count(model.fields)
   unknown_count = start_end + slot_count(operation.parameters)
   start = unknowns(0, start_end)
@@ -20,14 +33,28 @@ pub fn Turn.new(model: Model, operation: Operation) -> Turn {
 
 // The conditions for the start to be valid, and for the operation to be accepted from it.
 pub fn conditions(model: Model, operation: Operation, turn: Turn) -> List<Condition> {
+  proved require turn.describes(model, operation)
+  claim if succeeds {
+    every point: [Int] {
+      all_hold(result, point) == is_accepted(model, operation, point)
+    }
+  }
+
   var all = substituted(model.rules, turn.start)
   all.push(operation.guard.substitute(turn.inputs))
   all.append(stays_valid(model, operation, save(operation, turn.inputs, turn.start)))
+  prove every point: [Int] { all_hold(all, point) == is_accepted(model, operation, point) } by {
+    start = values_at(turn.start, point)
+    overlap.affected_rules_decide(model, operation, values_at(turn.inputs, point), start)
+  }
+
   all
 }
 
 // Fails with an Obstacle if it can't tell.
 fn can_be_accepted(model: Model, operation: Operation, effort: Effort) -> Bool {
+  claim if succeeds { result == is_ever_accepted(model, operation) }
+
   turn = Turn(model, operation)
   found =
     solve(conditions(model, operation, turn), turn.unknown_count, effort.baseline, effort.max_steps)
@@ -37,11 +64,31 @@ fn can_be_accepted(model: Model, operation: Operation, effort: Effort) -> Bool {
 // An operation that's in neither of these was shown to be accepted somewhere.
 pub data Findings { never_accepted: List<Text> = [], obstacles: Map<Text, Obstacle> = Map() }
 
+// The names of the operations that are never accepted, apart from any whose search was unfinished.
+pub spec fn dead_names(
+  obstacles: Map<Text, Obstacle>,
+  model: Model,
+  operations: [Operation],
+) -> [Text] {
+  operations
+    .filter(one => not obstacles.has(one.name) and not is_ever_accepted(model, one))
+    .map(one => one.name)
+}
+
 pub fn survey(model: Model, effort: Effort) -> Findings {
+  proved require model.is_unambiguous()
+  claim result.never_accepted == dead_names(result.obstacles, model, model.operations)
+
   var findings = Findings {}
-  for operation in model.operations {
+  for done, operation in model.operations {
+    invariant findings.never_accepted
+      == dead_names(findings.obstacles, model, model.operations[..done])
+    invariant every later in model.operations[done..] { not findings.obstacles.has(later.name) }
+
     is_possible = can_be_accepted(model, operation, effort) catch obstacle {
+      spec before = findings.obstacles
       findings.obstacles[operation.name] = obstacle
+      proof same_dead(before, findings.obstacles, model, model.operations[..done])
       continue
     }
 
@@ -49,4 +96,16 @@ pub fn survey(model: Model, effort: Effort) -> Findings {
   }
 
   findings
+}
+
+proof fn same_dead(
+  a: Map<Text, Obstacle>,
+  b: Map<Text, Obstacle>,
+  model: Model,
+  operations: [Operation],
+) {
+  require every operation in operations { a.has(operation.name) == b.has(operation.name) }
+  claim dead_names(a, model, operations) == dead_names(b, model, operations)
+
+  if operations.size > 0 { same_dead(a, b, model, operations[..operations.size - 1]) }
 }

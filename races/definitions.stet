@@ -23,6 +23,20 @@ pub spec fn are_accepted(model: Model, first: Operation, second: Operation, poin
     and is_valid(model, saved(second, second_inputs, start))
 }
 
+// The same for one operation, whose arguments are where the first writer's are.
+pub spec fn is_accepted(model: Model, operation: Operation, point: [Int]) -> Bool {
+  start = start_of(model, point)
+  inputs = first_inputs_of(model, operation, point)
+
+  is_valid(model, start)
+    and operation.guard.holds(inputs)
+    and is_valid(model, saved(operation, inputs, start))
+}
+
+pub spec fn is_ever_accepted(model: Model, operation: Operation) -> Bool {
+  any point: [Int] { is_accepted(model, operation, point) }
+}
+
 pub spec fn after_both_of(
   model: Model,
   first: Operation,
