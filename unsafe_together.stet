@@ -13,7 +13,7 @@
 
 pub module
 
-part promises
+part promises, late_promises
 
 import scan
 import ./races/acceptance { dead_names }
@@ -23,10 +23,11 @@ import ./races/definitions {
   saved, start_of,
 }
 import ./races/finder { Effort, Outcome, is_right_survey }
-import ./races/late { LateOutcome }
+import ./races/late { LateOutcome, are_right_outcomes }
 import ./races/late_checks
-import ./report/example { is_example_of }
-import ./report/late_example
+import ./races/late_definitions { gets_past, is_harmful, is_shielded, is_unchanged, stored_of }
+import ./report/example { is_example_of, spells }
+import ./report/late_example { is_late_example_of }
 import ./report/wording
 import ./schema/model as models { Model, Operation }
 import ./schema/parser
@@ -150,6 +151,11 @@ pub fn analyze(schema: Str, max_steps: Size = default_max_steps) -> Report
   // on what the other claims mean by a race.
   claim if succeeds { result.catches_its_examples() }
 
+  // Every late verdict is true, and no operation is left out.
+  claim if succeeds and parser.parse(schema) returns model {
+    are_true_late_verdicts(result.late_saves, model, result.version_checks)
+  }
+
   // A schema that parses is refused only if no record is valid.
   claim if fails and parser.parse(schema) returns model {
     every record: [Int] { not is_valid(model, record) }
@@ -268,6 +274,10 @@ fn examine(model: Model, max_steps: Size) -> Report {
     result.never_accepted == dead_names(result.acceptance_obstacles, model, model.operations)
   }
 
+  claim if succeeds {
+    are_true_late_verdicts(result.late_saves, model, result.version_checks)
+  }
+
   claim if succeeds and result.record_obstacle is none {
     any record: [Int] { is_valid(model, record) }
   }
@@ -295,12 +305,14 @@ fn examine(model: Model, max_steps: Size) -> Report {
   }
 
   late_outcomes = late.survey(model, plan.compared, effort)
+  late_saves = late_verdicts(model, late_outcomes)
+  proof late_verdicts_are_true(late_saves, model, version_checks, plan, late_outcomes)
   late_plan = late_checks.plan(model, plan, late_outcomes, effort)
   findings = acceptance.survey(model, effort)
   Report {
     pairs,
     version_checks,
-    late_saves: late_verdicts(model, late_outcomes),
+    late_saves,
     late_checks: name_checks(model, late_plan),
     record_obstacle,
     never_accepted: findings.never_accepted,
@@ -409,8 +421,17 @@ fn danger(model: Model, first: Operation, second: Operation, point: [Int]) -> Ve
 }
 
 fn late_verdicts(model: Model, outcomes: [LateOutcome]) -> Map<Text, LateVerdict> {
+  proved require model.is_unambiguous() and outcomes.size == model.operations.size
+  claim are_verdicts_for(result, model, outcomes)
+
   var verdicts = Map<Text, LateVerdict>()
   for at, operation in model.operations {
+    invariant verdicts.keys() == model.operations[..at].map(done => done.name)
+    invariant every done, earlier in model.operations[..at] {
+      verdicts.get(earlier.name) is some(verdict)
+        and is_verdict_for(verdict, model, earlier, outcomes[done])
+    }
+
     verdicts[operation.name] = judge_late(model, operation, outcomes[at])
   }
 
@@ -418,6 +439,9 @@ fn late_verdicts(model: Model, outcomes: [LateOutcome]) -> Map<Text, LateVerdict
 }
 
 fn judge_late(model: Model, operation: Operation, outcome: LateOutcome) -> LateVerdict {
+  proved require model.is_unambiguous() and model.operations.has(operation)
+  claim is_verdict_for(result, model, operation, outcome)
+
   match outcome {
     :harmless => :safe
     :harmful(point) =>

@@ -1,0 +1,160 @@
+// What a report promises about late saves, in the terms of races/late_definitions.stet and
+// report/late_example.stet.
+part of unsafe_together
+
+// Whether there's a verdict for each operation, in order, that's true of its own version checks.
+spec fn are_true_late_verdicts(
+  verdicts: Map<Text, LateVerdict>,
+  model: Model,
+  suggested: VersionChecks,
+) -> Bool {
+  verdicts.keys() == model.operations.map(operation => operation.name)
+    and every operation in model.operations {
+      verdicts.get(operation.name) is some(verdict)
+        and suggested.by_operation.get(operation.name) is some(names)
+        and is_true_late_verdict(verdict, model, operation, names)
+    }
+}
+
+spec fn is_true_late_verdict(
+  verdict: LateVerdict,
+  model: Model,
+  operation: Operation,
+  names: [Text],
+) -> Bool {
+  match verdict {
+    :safe => stops_late_saves(model, operation, names)
+    :dangerous(found) => is_late_example_of(found, model, operation)
+      and every name in names { found.stored.get(name) == found.start.get(name) }
+    :unfinished(_) => true
+  }
+}
+
+// Whether the writer would find one of the named fields changed, in every harmful late save.
+spec fn stops_late_saves(model: Model, operation: Operation, names: [Text]) -> Bool {
+  every point: [Int] {
+    not (is_harmful(model, operation, point) and passes(model, operation, names, point))
+  }
+}
+
+// Whether each of the named fields is as the writer read it.
+spec fn passes(model: Model, operation: Operation, names: [Text], point: [Int]) -> Bool {
+  every position, field in model.fields {
+    if names.has(field.name) {
+      is_unchanged(position, start_of(model, point), stored_of(model, operation, point))
+    }
+  }
+}
+
+// The rest is for the proofs, which know fields by their positions.
+
+spec fn are_verdicts_for(
+  verdicts: Map<Text, LateVerdict>,
+  model: Model,
+  outcomes: [LateOutcome],
+) -> Bool {
+  outcomes.size == model.operations.size
+    and verdicts.keys() == model.operations.map(operation => operation.name)
+    and every at, operation in model.operations {
+      verdicts.get(operation.name) is some(verdict)
+        and is_verdict_for(verdict, model, operation, outcomes[at])
+    }
+}
+
+spec fn is_verdict_for(
+  verdict: LateVerdict,
+  model: Model,
+  operation: Operation,
+  outcome: LateOutcome,
+) -> Bool {
+  match verdict {
+    :safe => outcome is :harmless
+    :dangerous(found) =>
+      outcome is :harmful(point) and late_example.shows(found, model, operation, point)
+    :unfinished(_) => outcome is not :harmless
+  }
+}
+
+proof fn names_stop_late_saves(
+  model: Model,
+  operation: Operation,
+  positions: [Size],
+  names: [Text],
+) {
+  require includes_names(names, model, positions)
+  claim if is_shielded(model, operation, positions) { stops_late_saves(model, operation, names) }
+}
+
+proof fn late_verdicts_are_true(
+  verdicts: Map<Text, LateVerdict>,
+  model: Model,
+  named: VersionChecks,
+  plan: Plan,
+  outcomes: [LateOutcome],
+) {
+  require model.is_unambiguous() and named.are_names_for(model, plan)
+  require are_right_outcomes(model, plan.compared, outcomes)
+    and are_verdicts_for(verdicts, model, outcomes)
+  claim are_true_late_verdicts(verdicts, model, named)
+
+  prove every at, operation in model.operations {
+    is_true_late_verdict(
+      verdicts[operation.name],
+      model,
+      operation,
+      named.by_operation[operation.name],
+    )
+  } by {
+    late_verdict_is_true(
+      verdicts[operation.name],
+      model,
+      operation,
+      outcomes[at],
+      plan.compared[at],
+      named.by_operation[operation.name],
+    )
+  }
+}
+
+proof fn late_verdict_is_true(
+  verdict: LateVerdict,
+  model: Model,
+  operation: Operation,
+  outcome: LateOutcome,
+  positions: [Size],
+  names: [Text],
+) {
+  require model.is_unambiguous() and are_names_of(names, model, positions)
+  require outcome.is_right(model, operation, positions)
+    and is_verdict_for(verdict, model, operation, outcome)
+  claim is_true_late_verdict(verdict, model, operation, names)
+
+  names_stop_late_saves(model, operation, positions, names)
+  if verdict is :dangerous(found) and outcome is :harmful(point) {
+    prove every position in positions {
+      found.stored.get(model.fields[position].name) == found.start.get(model.fields[position].name)
+    } by {
+      same_value(
+        model,
+        found.start,
+        found.stored,
+        start_of(model, point),
+        stored_of(model, operation, point),
+        position,
+      )
+    }
+  }
+}
+
+proof fn same_value(
+  model: Model,
+  a: Record,
+  b: Record,
+  a_slots: [Int],
+  b_slots: [Int],
+  position: Size,
+) {
+  require spells(a, model.fields, a_slots) and spells(b, model.fields, b_slots)
+  require position < model.fields.size and is_unchanged(position, a_slots, b_slots)
+  claim b.get(model.fields[position].name) == a.get(model.fields[position].name)
+}
