@@ -30,6 +30,16 @@ spec fn is_true_late_verdict(
   }
 }
 
+// Whether each operation is safe from every late save, by its own list of fields or by the common
+// one.
+spec fn VersionChecks.stop_every_late_save(self, model: Model) -> Bool {
+  every operation in model.operations {
+    @by_operation.get(operation.name) is some(names)
+      and stops_late_saves(model, operation, names)
+      and stops_late_saves(model, operation, @fields)
+  }
+}
+
 // Whether the writer would find one of the named fields changed, in every harmful late save.
 spec fn stops_late_saves(model: Model, operation: Operation, names: [Text]) -> Bool {
   every point: [Int] {
@@ -157,4 +167,17 @@ proof fn same_value(
   require spells(a, model.fields, a_slots) and spells(b, model.fields, b_slots)
   require position < model.fields.size and is_unchanged(position, a_slots, b_slots)
   claim b.get(model.fields[position].name) == a.get(model.fields[position].name)
+}
+
+proof fn named_checks_stop_late_saves(named: VersionChecks, model: Model, plan: Plan) {
+  require shields_all(model, plan.compared) and named.are_names_for(model, plan)
+  claim named.stop_every_late_save(model)
+
+  prove every at, operation in model.operations {
+    stops_late_saves(model, operation, named.by_operation[operation.name])
+      and stops_late_saves(model, operation, named.fields)
+  } by {
+    names_stop_late_saves(model, operation, plan.compared[at], named.by_operation[operation.name])
+    names_stop_late_saves(model, operation, plan.compared[at], named.fields)
+  }
 }

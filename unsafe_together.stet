@@ -24,7 +24,7 @@ import ./races/definitions {
 }
 import ./races/finder { Effort, Outcome, is_right_survey }
 import ./races/late { LateOutcome, are_right_outcomes }
-import ./races/late_checks
+import ./races/late_checks { shields_all }
 import ./races/late_definitions { gets_past, is_harmful, is_shielded, is_unchanged, stored_of }
 import ./report/example { is_example_of, spells }
 import ./report/late_example { is_late_example_of }
@@ -156,6 +156,14 @@ pub fn analyze(schema: Str, max_steps: Size = default_max_steps) -> Report
     are_true_late_verdicts(result.late_saves, model, result.version_checks)
   }
 
+  // The late checks stop every late save that would break a record.
+  claim if succeeds and parser.parse(schema) returns model {
+    result.late_checks.stop_every_late_save(model)
+  }
+
+  // They're the version checks, if those were shown to be enough.
+  claim if succeeds and result.are_late_saves_safe() { result.late_checks == result.version_checks }
+
   // A schema that parses is refused only if no record is valid.
   claim if fails and parser.parse(schema) returns model {
     every record: [Int] { not is_valid(model, record) }
@@ -278,6 +286,9 @@ fn examine(model: Model, max_steps: Size) -> Report {
     are_true_late_verdicts(result.late_saves, model, result.version_checks)
   }
 
+  claim if succeeds { result.late_checks.stop_every_late_save(model) }
+  claim if succeeds and result.are_late_saves_safe() { result.late_checks == result.version_checks }
+
   claim if succeeds and result.record_obstacle is none {
     any record: [Int] { is_valid(model, record) }
   }
@@ -308,12 +319,14 @@ fn examine(model: Model, max_steps: Size) -> Report {
   late_saves = late_verdicts(model, late_outcomes)
   proof late_verdicts_are_true(late_saves, model, version_checks, plan, late_outcomes)
   late_plan = late_checks.plan(model, plan, late_outcomes, effort)
+  named_late = name_checks(model, late_plan)
+  proof named_checks_stop_late_saves(named_late, model, late_plan)
   findings = acceptance.survey(model, effort)
   Report {
     pairs,
     version_checks,
     late_saves,
-    late_checks: name_checks(model, late_plan),
+    late_checks: named_late,
     record_obstacle,
     never_accepted: findings.never_accepted,
     acceptance_obstacles: findings.obstacles,
