@@ -40,6 +40,21 @@ spec fn VersionChecks.stop_every_late_save(self, model: Model) -> Bool {
   }
 }
 
+spec fn VersionChecks.keep_every_record_valid(self, model: Model) -> Bool {
+  every saves: [Save] {
+    if is_history(model, saves) and (every save in saves { @are_passed_by(model, save) }) {
+      are_all_valid(model, saves)
+    }
+  }
+}
+
+// Each writer may choose between its own list and the common one.
+spec fn VersionChecks.are_passed_by(self, model: Model, save: Save) -> Bool {
+  passes(model, save.operation, @fields, save.point)
+    or (@by_operation.get(save.operation.name) is some(names)
+      and passes(model, save.operation, names, save.point))
+}
+
 // Whether the writer would find one of the named fields changed, in every harmful late save.
 spec fn stops_late_saves(model: Model, operation: Operation, names: [Text]) -> Bool {
   every point: [Int] {
@@ -180,4 +195,34 @@ proof fn named_checks_stop_late_saves(named: VersionChecks, model: Model, plan: 
     names_stop_late_saves(model, operation, plan.compared[at], named.by_operation[operation.name])
     names_stop_late_saves(model, operation, plan.compared[at], named.fields)
   }
+}
+
+proof fn checked_saves_stay_valid(suggested: VersionChecks, model: Model) {
+  require suggested.stop_every_late_save(model)
+  claim suggested.keep_every_record_valid(model)
+
+  prove every saves: [Save] {
+    if is_history(model, saves) and (every save in saves { suggested.are_passed_by(model, save) }) {
+      are_all_valid(model, saves)
+    }
+  } by {
+    prove every save in saves { not is_harmful(model, save.operation, save.point) } by {
+      passing_save_is_harmless(suggested, model, save)
+    }
+
+    history.stays_valid(model, saves)
+  }
+}
+
+proof fn unchecked_saves_stay_valid(report: Report, model: Model) {
+  require report.late_checks.keep_every_record_valid(model) and report.late_checks.fields.is_empty()
+  claim every saves: [Save] {
+    if is_history(model, saves) { are_all_valid(model, saves) }
+  }
+}
+
+proof fn passing_save_is_harmless(suggested: VersionChecks, model: Model, save: Save) {
+  require suggested.stop_every_late_save(model) and save.is_declared(model)
+  require suggested.are_passed_by(model, save)
+  claim not is_harmful(model, save.operation, save.point)
 }

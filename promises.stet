@@ -126,6 +126,31 @@ spec fn is_caught(found: Example, names: [Text]) -> Bool {
 
 // The rest is for the proofs, which know fields by their positions.
 
+spec fn is_calm(outcomes: [List<Outcome>], row: Int, column: Int) -> Bool {
+  outcomes.get(row)?.get(column) is some(:no_race)
+    and outcomes.get(column)?.get(row) is some(:no_race)
+}
+
+spec fn is_calm_row(outcomes: [List<Outcome>], row: Int, end: Int) -> Bool {
+  every column in row..end { is_calm(outcomes, row, column) }
+}
+
+proof fn calm_rows_have_no_clash(model: Model, outcomes: [List<Outcome>]) {
+  require is_right_survey(model, outcomes)
+  require every row in 0..model.operations.size {
+    is_calm_row(outcomes, row, model.operations.size)
+  }
+
+  claim checks.has_no_clash(outcomes)
+
+  prove every row, found in outcomes {
+    every column, outcome in found { outcome is :no_race }
+  } by {
+    prove found.size == model.operations.size
+    prove is_calm(outcomes, min(row, column), max(row, column))
+  }
+}
+
 spec fn VersionChecks.are_names_for(self, model: Model, plan: Plan) -> Bool {
   @is_minimal == plan.is_minimal
     and only_names(@fields, model, plan.compared.flat_map(positions => positions))

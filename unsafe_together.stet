@@ -23,6 +23,7 @@ import ./races/definitions {
   saved, start_of,
 }
 import ./races/finder { Effort, Outcome, is_right_survey }
+import ./races/history { Save, are_all_valid, is_history }
 import ./races/late { LateOutcome, are_right_outcomes }
 import ./races/late_checks { shields_all }
 import ./races/late_definitions { gets_past, is_harmful, is_shielded, is_unchanged, stored_of }
@@ -161,7 +162,19 @@ pub fn analyze(schema: Str, max_steps: Size = default_max_steps) -> Report
     result.late_checks.stop_every_late_save(model)
   }
 
-  // They're the version checks, if those were shown to be enough.
+  // So if every writer makes them, the record stays valid, with any number saving in any order.
+  claim if succeeds and parser.parse(schema) returns model {
+    result.late_checks.keep_every_record_valid(model)
+  }
+
+  // If a report says that all is safe, the record stays valid with no checks at all.
+  claim if succeeds and result.is_safe() and parser.parse(schema) returns model {
+    every saves: [Save] {
+      if is_history(model, saves) { are_all_valid(model, saves) }
+    }
+  }
+
+  // The late checks are the version checks, if those were shown to be enough.
   claim if succeeds and result.are_late_saves_safe() { result.late_checks == result.version_checks }
 
   // A schema that parses is refused only if no record is valid.
@@ -172,6 +185,15 @@ pub fn analyze(schema: Str, max_steps: Size = default_max_steps) -> Report
   parsed = parser.parse(schema)
   report = examine(parsed, max_steps)
   proof examples_are_caught(report, parsed)
+  proof checked_saves_stay_valid(report.late_checks, parsed)
+  prove if report.is_safe() {
+    every saves: [Save] {
+      if is_history(parsed, saves) { are_all_valid(parsed, saves) }
+    }
+  } by {
+    unchecked_saves_stay_valid(report, parsed)
+  }
+
   report
 }
 
@@ -287,6 +309,7 @@ fn examine(model: Model, max_steps: Size) -> Report {
   }
 
   claim if succeeds { result.late_checks.stop_every_late_save(model) }
+  claim if succeeds and result.is_safe() { result.version_checks.fields.is_empty() }
   claim if succeeds and result.are_late_saves_safe() { result.late_checks == result.version_checks }
 
   claim if succeeds and result.record_obstacle is none {
@@ -310,9 +333,16 @@ fn examine(model: Model, max_steps: Size) -> Report {
       invariant every pair in pairs { pair.is_true(model) and pair.draws_on(version_checks) }
       invariant every done in 0..row { lists_row(pairs, model, done, model.operations.size) }
       invariant lists_row(pairs, model, row, column)
+      invariant (any pair in pairs { pair.verdict is not :safe })
+        or ((every done in 0..row { is_calm_row(outcomes, done, model.operations.size) })
+          and is_calm_row(outcomes, row, column))
 
       pairs.push(pair_at(model, row, column, outcomes, plan))
     }
+  }
+
+  prove if (every pair in pairs { pair.verdict is :safe }) { version_checks.fields.is_empty() } by {
+    calm_rows_have_no_clash(model, outcomes)
   }
 
   late_outcomes = late.survey(model, plan.compared, effort)
@@ -339,6 +369,7 @@ fn pair_at(model: Model, row: Size, column: Size, outcomes: [List<Outcome>], pla
     and plan.is_sound(model)
   proved require row < model.operations.size and column < model.operations.size
   claim result.is_true_of(model, model.operations[row], model.operations[column])
+  claim if result.verdict is :safe { is_calm(outcomes, row, column) }
   claim only_names(result.fields_to_compare, model, plan.compared[row] + plan.compared[column])
 
   one = model.operations[row]
@@ -420,6 +451,7 @@ fn judge(
     and model.operations.has(one)
     and model.operations.has(other)
   claim is_true_verdict(result, model, one, other)
+  claim if result is :safe { forward is :no_race and backward is :no_race }
 
   match (forward, backward) {
     (:race(point), _) => danger(model, one, other, point)

@@ -62,10 +62,19 @@ spec fn Clash.is_caught(self, model: Model, compared: [Size]) -> Bool {
     and is_protected(model, model.operations[@first], model.operations[@second], compared)
 }
 
+pub spec fn has_no_clash(outcomes: [List<Outcome>]) -> Bool {
+  every row in outcomes {
+    every outcome in row { outcome is :no_race }
+  }
+}
+
 pub fn plan(model: Model, outcomes: [List<Outcome>], effort: Effort) -> Plan {
   proved require is_right_survey(model, outcomes)
   claim result.is_sound(model)
   claim if result.is_minimal { result.has_no_spare(model) }
+  claim if has_no_clash(outcomes) {
+    every own in result.compared { own.is_empty() }
+  }
 
   clashes = find_clashes(outcomes)
 
@@ -85,6 +94,10 @@ pub fn plan(model: Model, outcomes: [List<Outcome>], effort: Effort) -> Plan {
   var compared = List<List<Size>>(), is_minimal = common.is_minimal
   for second in 0..model.operations.size {
     invariant compared.size == second
+    invariant if clashes.is_empty() {
+      every chosen in compared { chosen.is_empty() }
+    }
+
     invariant every done, chosen in compared { protects(model, model.operations[done], chosen) }
     invariant if is_minimal {
       common.is_minimal and every done, chosen in compared {
@@ -127,6 +140,8 @@ fn find_clashes(outcomes: [List<Outcome>]) -> List<Clash> {
     every second, outcome in row { outcome is :no_race or result.has(Clash { first, second }) }
   }
 
+  claim if has_no_clash(outcomes) { result.is_empty() }
+
   var clashes = List<Clash>()
   for first, row in outcomes {
     for second, outcome in row {
@@ -144,6 +159,7 @@ fn prune(model: Model, fields: [Size], clashes: [Clash], effort: Effort) -> Prun
   }
 
   claim every position in result.fields { fields.has(position) }
+  claim if clashes.is_empty() { result.fields.is_empty() }
   claim if result.is_minimal {
     every position in result.fields {
       any clash in clashes { clash.needs(model, result.fields, position) }
@@ -153,6 +169,10 @@ fn prune(model: Model, fields: [Size], clashes: [Clash], effort: Effort) -> Prun
   var kept = copy fields, is_minimal = true
   for done, position in fields {
     invariant every other in kept { fields.has(other) }
+    invariant if clashes.is_empty() {
+      every other in kept { fields[done..].has(other) }
+    }
+
     invariant if is_minimal {
       every tried in fields[..done] {
         not kept.has(tried) or any clash in clashes { clash.needs(model, kept, tried) }
@@ -201,6 +221,7 @@ fn find_escape(
     }
   }
 
+  claim if clashes.is_empty() { result is :no_race }
   claim if result is :race(_) {
     any clash in clashes {
       clash.first < model.operations.size
