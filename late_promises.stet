@@ -71,6 +71,25 @@ spec fn passes(model: Model, operation: Operation, names: [Text], point: [Int]) 
   }
 }
 
+// Whether leaving any one field out of any list would let a harmful late save through.
+spec fn VersionChecks.have_no_late_spare(self, model: Model) -> Bool {
+  (every name in @fields {
+    any operation in model.operations {
+      lets_harm_through(model, operation, all_but(@fields, name))
+    }
+  })
+    and every operation in model.operations {
+      @by_operation.get(operation.name) is some(names)
+        and every name in names { lets_harm_through(model, operation, all_but(names, name)) }
+    }
+}
+
+spec fn lets_harm_through(model: Model, operation: Operation, names: [Text]) -> Bool {
+  any witness: Witness {
+    is_harmful(model, operation, witness.point) and passes(model, operation, names, witness.point)
+  }
+}
+
 // The rest is for the proofs, which know fields by their positions.
 
 spec fn are_verdicts_for(
@@ -225,4 +244,75 @@ proof fn passing_save_is_harmless(suggested: VersionChecks, model: Model, save: 
   require suggested.stop_every_late_save(model) and save.is_declared(model)
   require suggested.are_passed_by(model, save)
   claim not is_harmful(model, save.operation, save.point)
+}
+
+proof fn named_late_checks_are_needed(named: VersionChecks, model: Model, plan: Plan) {
+  require model.is_unambiguous() and named.are_names_for(model, plan)
+  require if plan.is_minimal { has_no_late_spare(model, plan) }
+  claim if named.is_minimal { named.have_no_late_spare(model) }
+
+  if not named.is_minimal { return }
+  prove every at, operation in model.operations {
+    every name in named.by_operation[operation.name] {
+      lets_harm_through(model, operation, all_but(named.by_operation[operation.name], name))
+    }
+  } by {
+    late_name_is_needed(
+      model,
+      operation,
+      plan.compared[at],
+      named.by_operation[operation.name],
+      name,
+    )
+  }
+
+  prove only_names(named.fields, model, plan.common)
+  prove every name in named.fields {
+    every operation in model.operations {
+      if is_needed_by_name(model, operation, plan.common, name) {
+        lets_harm_through(model, operation, all_but(named.fields, name))
+      }
+    }
+  } by {
+    late_name_is_needed(model, operation, plan.common, named.fields, name)
+  }
+
+  prove every name in named.fields {
+    any operation in model.operations { is_needed_by_name(model, operation, plan.common, name) }
+  }
+}
+
+spec fn is_needed_by_name(
+  model: Model,
+  operation: Operation,
+  positions: [Size],
+  name: Text,
+) -> Bool {
+  any position in positions {
+    position < model.fields.size
+      and model.fields[position].name == name
+      and needs_late(model, operation, positions, position)
+  }
+}
+
+proof fn late_name_is_needed(
+  model: Model,
+  operation: Operation,
+  positions: [Size],
+  names: [Text],
+  name: Text,
+) {
+  require model.is_unambiguous() and only_names(names, model, positions)
+  require is_needed_by_name(model, operation, positions, name)
+  claim lets_harm_through(model, operation, all_but(names, name))
+
+  prove every position in positions {
+    every witness: Witness {
+      if position < model.fields.size
+          and model.fields[position].name == name
+          and shows_need(model, operation, positions, position, witness.point) {
+        passes(model, operation, all_but(names, name), witness.point)
+      }
+    }
+  }
 }

@@ -25,8 +25,10 @@ import ./races/definitions {
 import ./races/finder { Effort, Outcome, is_right_survey }
 import ./races/history { Save, are_all_valid, is_history }
 import ./races/late { LateOutcome, are_right_outcomes }
-import ./races/late_checks { shields_all }
-import ./races/late_definitions { gets_past, is_harmful, is_shielded, is_unchanged, stored_of }
+import ./races/late_checks { has_no_late_spare, is_lean, is_needed, shields_all }
+import ./races/late_definitions {
+  Witness, is_harmful, is_shielded, is_unchanged, needs_late, shows_need, stored_of,
+}
 import ./report/example { is_example_of, spells }
 import ./report/late_example { is_late_example_of }
 import ./report/wording
@@ -174,6 +176,11 @@ pub fn analyze(schema: Str, max_steps: Size = default_max_steps) -> Report
     }
   }
 
+  // No late check is needless, unless the report says that some may be.
+  claim if succeeds and result.late_checks.is_minimal and parser.parse(schema) returns model {
+    result.late_checks.have_no_late_spare(model)
+  }
+
   // The late checks are the version checks, if those were shown to be enough.
   claim if succeeds and result.are_late_saves_safe() { result.late_checks == result.version_checks }
 
@@ -309,6 +316,10 @@ fn examine(model: Model, max_steps: Size) -> Report {
   }
 
   claim if succeeds { result.late_checks.stop_every_late_save(model) }
+  claim if succeeds and result.late_checks.is_minimal {
+    result.late_checks.have_no_late_spare(model)
+  }
+
   claim if succeeds and result.is_safe() { result.version_checks.fields.is_empty() }
   claim if succeeds and result.are_late_saves_safe() { result.late_checks == result.version_checks }
 
@@ -351,6 +362,7 @@ fn examine(model: Model, max_steps: Size) -> Report {
   late_plan = late_checks.plan(model, plan, late_outcomes, effort)
   named_late = name_checks(model, late_plan)
   proof named_checks_stop_late_saves(named_late, model, late_plan)
+  proof named_late_checks_are_needed(named_late, model, late_plan)
   findings = acceptance.survey(model, effort)
   Report {
     pairs,

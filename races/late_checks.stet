@@ -3,15 +3,21 @@
 // As in checks.stet, a field is dropped only when a search shows that it isn't needed. Here each
 // operation starts from just the fields that it relies on, since starting from all of them would
 // take a search for every field and every operation.
+part late_checks_lemmas
+
 import ../schema/field { position_of }
 import ../schema/model { Model, Operation }
 import ../solver/linear { Term }
-import ./checks { Plan, Pruned }
-import ./definitions { first_inputs_of, start_of }
+import ./checks { Plan, Pruned, needs }
+import ./definitions {
+  first_inputs_of, is_noticed_without, is_race, saved, second_inputs_of, section, start_of,
+}
 import ./finder { Effort }
+import ./history
 import ./late { LateOutcome, are_right_outcomes }
 import ./late_definitions {
-  after_save_of, gets_past, is_harmful, is_shielded, is_unchanged, stored_of,
+  Witness, after_save_of, gets_past, is_harmful, is_shielded, is_unchanged, needs_late, shows_need,
+  stored_of,
 }
 import ./overlap { is_lower, relied_on, relies_on }
 
@@ -21,30 +27,75 @@ pub spec fn shields_all(model: Model, compared: [List<Size>]) -> Bool {
     and every at, operation in model.operations { is_shielded(model, operation, compared[at]) }
 }
 
+// Whether every field is needed, both in the common list and in each operation's.
+pub spec fn has_no_late_spare(model: Model, chosen: Plan) -> Bool {
+  has_lean_lists(model, chosen)
+    and every position in chosen.common { is_needed(model, chosen.common, position) }
+}
+
+pub spec fn has_lean_lists(model: Model, chosen: Plan) -> Bool {
+  chosen.compared.size == model.operations.size and every at, own in chosen.compared {
+    is_lean(model, model.operations[at], own)
+      and every position in own { chosen.common.has(position) }
+  }
+}
+
+pub spec fn is_lean(model: Model, operation: Operation, fields: [Size]) -> Bool {
+  every position in fields { needs_late(model, operation, fields, position) }
+}
+
+pub spec fn is_needed(model: Model, fields: [Size], position: Int) -> Bool {
+  any operation in model.operations { needs_late(model, operation, fields, position) }
+}
+
 // `versions` is the plan that stops races, and `outcomes` says what gets past each of its lists.
 pub fn plan(model: Model, versions: Plan, outcomes: [LateOutcome], effort: Effort) -> Plan {
   proved require are_right_outcomes(model, versions.compared, outcomes)
+  proved require if versions.is_minimal { versions.has_no_spare(model) }
   claim shields_all(model, result.compared)
+  claim if result.is_minimal { has_no_late_spare(model, result) }
   claim if every outcome in outcomes { outcome is :harmless } { result == versions }
+
+  // A race is a late save too, so a field that's needed for one is still needed.
+  prove if versions.is_minimal { has_no_late_spare(model, versions) } by {
+    race_checks_are_needed(model, versions)
+  }
 
   if outcomes.all(outcome => outcome is :harmless) { return versions }
 
   var chosen = separate_lists(model, versions, outcomes, effort)
-  for position in copy chosen.common { drop_if_spare(edit chosen, model, position, effort) }
+  candidates = copy chosen.common
+  for done, position in candidates {
+    invariant shields_all(model, chosen.compared)
+    invariant every other in chosen.common { candidates.has(other) }
+    invariant if chosen.is_minimal {
+      has_lean_lists(model, chosen) and every tried in candidates[..done] {
+        not chosen.common.has(tried) or is_needed(model, chosen.common, tried)
+      }
+    }
+
+    drop_if_spare(edit chosen, model, position, effort)
+  }
+
   chosen
 }
 
 // Chooses each operation's list without regard to the others'.
 fn separate_lists(model: Model, versions: Plan, outcomes: [LateOutcome], effort: Effort) -> Plan {
   proved require are_right_outcomes(model, versions.compared, outcomes)
+  proved require if versions.is_minimal { has_lean_lists(model, versions) }
   claim shields_all(model, result.compared)
+  claim if result.is_minimal { has_lean_lists(model, result) }
 
   var compared = List<List<Size>>(), is_minimal = true
   for at, operation in model.operations {
     invariant compared.size == at
+    invariant if is_minimal {
+      every done, fields in compared { is_lean(model, model.operations[done], fields) }
+    }
+
     invariant every done, fields in compared { is_shielded(model, model.operations[done], fields) }
 
-    // A race is a late save too, so a field that's needed for one is still needed.
     own = if outcomes[at] is :harmless {
       Pruned { fields: versions.compared[at], is_minimal: versions.is_minimal }
     } else {
@@ -89,13 +140,27 @@ fn in_trial_order(fields: [Size], versions: Plan) -> List<Size> {
 // Given fields that protect an operation, drops those that the rest can do without.
 fn prune(model: Model, operation: Operation, fields: [Size], effort: Effort) -> Pruned {
   claim if is_shielded(model, operation, fields) { is_shielded(model, operation, result.fields) }
+  claim every position in result.fields { fields.has(position) }
+  claim if result.is_minimal { is_lean(model, operation, result.fields) }
 
   var kept = copy fields, is_minimal = true
-  for position in fields {
+  for done, position in fields {
+    invariant every other in kept { fields.has(other) }
+    invariant if is_minimal {
+      every tried in fields[..done] {
+        not kept.has(tried) or needs_late(model, operation, kept, tried)
+      }
+    }
+
     others = kept.filter(other => other != position)
     match late.outcome(model, operation, others, effort) {
-      :harmless => kept = others
-      :harmful(_) => {}
+      :harmless => {
+        proof still_needed(model, operation, kept, others)
+        kept = others
+      }
+      :harmful(point) => {
+        proof escape_shows_need(model, operation, kept, position, others, point)
+      }
       :unknown(_) => is_minimal = false
     }
   }
@@ -106,12 +171,41 @@ fn prune(model: Model, operation: Operation, fields: [Size], effort: Effort) -> 
 // Drops a field from the common list, if each operation that compares it can use others instead.
 fn drop_if_spare(edit chosen: Plan, model: Model, position: Size, effort: Effort) {
   proved require shields_all(model, chosen.compared)
+  proved require if chosen.is_minimal { has_lean_lists(model, chosen) }
   claim shields_all(model, chosen.compared)
+  claim every other in chosen.common { (old chosen).common.has(other) }
+  claim every other in chosen.common {
+    if is_needed(model, (old chosen).common, other) { is_needed(model, chosen.common, other) }
+  }
+
+  claim if chosen.is_minimal {
+    (old chosen).is_minimal
+      and has_lean_lists(model, chosen)
+      and (not chosen.common.has(position) or is_needed(model, chosen.common, position))
+  }
 
   others = chosen.common.filter(other => other != position)
+  prove every operation in model.operations {
+    every other in others {
+      if needs_late(model, operation, chosen.common, other) {
+        needs_late(model, operation, others, other)
+      }
+    }
+  } by {
+    still_needed(model, operation, chosen.common, others)
+  }
+
   match find_escape(model, chosen, position, others, effort) {
     :harmless => chosen = limited_to(model, chosen, position, others, effort)
-    :harmful(_) => {}
+    :harmful(point) => {
+      prove every operation in model.operations {
+        if is_harmful(model, operation, point) and gets_past(model, operation, others, point) {
+          needs_late(model, operation, chosen.common, position)
+        }
+      } by {
+        escape_shows_need(model, operation, chosen.common, position, others, point)
+      }
+    }
     :unknown(_) => chosen.is_minimal = false
   }
 }
@@ -126,6 +220,11 @@ fn find_escape(
 ) -> LateOutcome {
   proved require chosen.compared.size == model.operations.size
   claim if result is :harmless { can_do_without(model, chosen, dropped, others) }
+  claim if result is :harmful(point) {
+    any operation in model.operations {
+      is_harmful(model, operation, point) and gets_past(model, operation, others, point)
+    }
+  }
 
   for at, operation in model.operations {
     if not chosen.compared[at].has(dropped) { continue }
@@ -146,11 +245,21 @@ spec fn can_do_without(model: Model, chosen: Plan, dropped: Size, others: [Size]
 fn limited_to(model: Model, chosen: Plan, dropped: Size, others: [Size], effort: Effort) -> Plan {
   proved require shields_all(model, chosen.compared)
     and can_do_without(model, chosen, dropped, others)
-  claim shields_all(model, result.compared)
+  proved require if chosen.is_minimal { has_lean_lists(model, chosen) }
+  proved require every position in chosen.common { position == dropped or others.has(position) }
+  claim shields_all(model, result.compared) and result.common == others
+  claim if result.is_minimal { chosen.is_minimal and has_lean_lists(model, result) }
 
   var compared = copy chosen.compared, is_minimal = chosen.is_minimal
   for at, operation in model.operations {
     invariant shields_all(model, compared)
+    invariant every later in at..compared.size { compared[later] == chosen.compared[later] }
+    invariant if is_minimal {
+      chosen.is_minimal and every done in 0..at {
+        is_lean(model, model.operations[done], compared[done])
+          and every position in compared[done] { others.has(position) }
+      }
+    }
 
     if not chosen.compared[at].has(dropped) { continue }
     own = prune(model, operation, shortlist(model, operation, others, effort), effort)
@@ -165,42 +274,9 @@ fn limited_to(model: Model, chosen: Plan, dropped: Size, others: [Size], effort:
 // They usually are, and then this one search saves a search for each of the rest.
 fn shortlist(model: Model, operation: Operation, fields: [Size], effort: Effort) -> List<Size> {
   claim if is_shielded(model, operation, fields) { is_shielded(model, operation, result) }
+  claim every position in result { fields.has(position) }
 
   relevant = footprint(model, operation)
   near = fields.filter(position => relevant.has(position))
   if late.outcome(model, operation, near, effort) is :harmless { near } else { fields }
-}
-
-proof fn footprint_shields(model: Model, operation: Operation, fields: [Size]) {
-  require every rule in model.rules {
-    every term: Term {
-      if relies_on(operation, rule.condition, term) { fields.has(term.variable / 2) }
-    }
-  }
-
-  claim is_shielded(model, operation, fields)
-
-  prove every point: [Int] {
-    every rule in model.rules {
-      if is_harmful(model, operation, point) and gets_past(model, operation, fields, point) {
-        rule.condition.holds(after_save_of(model, operation, point))
-      }
-    }
-  } by {
-    start = start_of(model, point)
-    stored = stored_of(model, operation, point)
-    prove every term: Term {
-      if relies_on(operation, rule.condition, term) {
-        is_unchanged(term.variable / 2, start, stored) and not is_lower(term, start, stored)
-      }
-    }
-
-    overlap.harm_needs_lower_term(
-      operation,
-      rule.condition,
-      first_inputs_of(model, operation, point),
-      start,
-      stored,
-    )
-  }
 }

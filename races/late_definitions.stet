@@ -57,6 +57,35 @@ pub spec fn is_shielded(model: Model, operation: Operation, compared: [Size]) ->
   }
 }
 
+// A point with no limit on its length, so that a proof can put one together from parts.
+pub spec data Witness { point: List<Int> }
+
+// Whether there's a harmful late save that none of the compared fields notices, apart from this
+// one.
+pub spec fn needs_late(
+  model: Model,
+  operation: Operation,
+  compared: [Size],
+  position: Int,
+) -> Bool {
+  any witness: Witness {
+    shows_need(model, operation, compared, position, witness.point)
+  }
+}
+
+pub spec fn shows_need(
+  model: Model,
+  operation: Operation,
+  compared: [Size],
+  position: Int,
+  point: [Int],
+) -> Bool {
+  is_harmful(model, operation, point) and every other in compared {
+    other == position
+      or is_unchanged(other, start_of(model, point), stored_of(model, operation, point))
+  }
+}
+
 pub spec fn stored_of(model: Model, operation: Operation, point: [Int]) -> [Int] {
   from = 2 * model.fields.size + 2 * operation.parameters.size
   section(point, from, from + 2 * model.fields.size)

@@ -1,0 +1,141 @@
+// Why the lists in late_checks.stet start out sufficient, and why each field that's kept is needed.
+part of late_checks
+
+proof fn footprint_shields(model: Model, operation: Operation, fields: [Size]) {
+  require every rule in model.rules {
+    every term: Term {
+      if relies_on(operation, rule.condition, term) { fields.has(term.variable / 2) }
+    }
+  }
+
+  claim is_shielded(model, operation, fields)
+
+  prove every point: [Int] {
+    every rule in model.rules {
+      if is_harmful(model, operation, point) and gets_past(model, operation, fields, point) {
+        rule.condition.holds(after_save_of(model, operation, point))
+      }
+    }
+  } by {
+    start = start_of(model, point)
+    stored = stored_of(model, operation, point)
+    prove every term: Term {
+      if relies_on(operation, rule.condition, term) {
+        is_unchanged(term.variable / 2, start, stored) and not is_lower(term, start, stored)
+      }
+    }
+
+    overlap.harm_needs_lower_term(
+      operation,
+      rule.condition,
+      first_inputs_of(model, operation, point),
+      start,
+      stored,
+    )
+  }
+}
+
+proof fn still_needed(model: Model, operation: Operation, fields: [Size], fewer: [Size]) {
+  require every position in fewer { fields.has(position) }
+  claim every position in fewer {
+    if needs_late(model, operation, fields, position) {
+      needs_late(model, operation, fewer, position)
+    }
+  }
+}
+
+proof fn escape_shows_need(
+  model: Model,
+  operation: Operation,
+  fields: [Size],
+  position: Int,
+  others: [Size],
+  point: [Int],
+) {
+  require is_harmful(model, operation, point) and gets_past(model, operation, others, point)
+  require every other in fields { other == position or others.has(other) }
+  claim needs_late(model, operation, fields, position)
+
+  witness = Witness { point }
+  prove shows_need(model, operation, fields, position, witness.point)
+}
+
+proof fn race_checks_are_needed(model: Model, versions: Plan) {
+  require versions.has_no_spare(model)
+  claim has_no_late_spare(model, versions)
+
+  prove every at, own in versions.compared {
+    every position in own { needs_late(model, model.operations[at], own, position) }
+  } by {
+    race_need_is_late_need(model, model.operations[at], own, position)
+  }
+
+  prove every position in versions.common {
+    every second in model.operations {
+      if needs(model, second, versions.common, position) {
+        needs_late(model, second, versions.common, position)
+      }
+    }
+  } by {
+    race_need_is_late_need(model, second, versions.common, position)
+  }
+}
+
+proof fn race_need_is_late_need(model: Model, second: Operation, fields: [Size], position: Int) {
+  require needs(model, second, fields, position)
+  claim needs_late(model, second, fields, position)
+
+  prove every first in model.operations {
+    every point: [Int] {
+      if is_race(model, first, second, point)
+          and not is_noticed_without(model, first, fields, position, point) {
+        needs_late(model, second, fields, position)
+      }
+    }
+  } by {
+    race_is_late_save(model, first, second, fields, position, point)
+  }
+}
+
+// The second writer of a race saves late, on top of what the first one left.
+proof fn race_is_late_save(
+  model: Model,
+  first: Operation,
+  second: Operation,
+  fields: [Size],
+  position: Int,
+  race: [Int],
+) {
+  require model.operations.has(first) and is_race(model, first, second, race)
+  require not is_noticed_without(model, first, fields, position, race)
+  claim needs_late(model, second, fields, position)
+
+  start = start_of(model, race)
+  first_inputs = first_inputs_of(model, first, race)
+  stored = saved(first, first_inputs, start)
+  from = start.size + 2 * first.parameters.size
+  arguments = section(race, from, from + 2 * second.parameters.size)
+  witness = Witness { point: start + arguments + stored }
+  parts_of(model, second, start, arguments, stored, witness.point)
+  history.one_more_save(model, first, first_inputs, start, start)
+  prove first_inputs_of(model, second, witness.point)
+    == second_inputs_of(model, first, second, race)
+  prove is_harmful(model, second, witness.point)
+  prove every other in fields { other == position or is_unchanged(other, start, stored) }
+  prove shows_need(model, second, fields, position, witness.point)
+}
+
+proof fn parts_of(
+  model: Model,
+  operation: Operation,
+  start: [Int],
+  arguments: [Int],
+  stored: [Int],
+  point: [Int],
+) {
+  require start.size == stored.size == 2 * model.fields.size
+    and arguments.size == 2 * operation.parameters.size
+  require point == start + arguments + stored
+  claim start_of(model, point) == start and stored_of(model, operation, point) == stored
+  claim first_inputs_of(model, operation, point) == arguments + start
+}
