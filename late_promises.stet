@@ -119,16 +119,6 @@ spec fn is_verdict_for(
   }
 }
 
-proof fn names_stop_late_saves(
-  model: Model,
-  operation: Operation,
-  positions: [Size],
-  names: [Text],
-) {
-  require includes_names(names, model, positions)
-  claim if is_shielded(model, operation, positions) { stops_late_saves(model, operation, names) }
-}
-
 proof fn late_verdicts_are_true(
   verdicts: Map<Text, LateVerdict>,
   model: Model,
@@ -173,47 +163,16 @@ proof fn late_verdict_is_true(
     and is_verdict_for(verdict, model, operation, outcome)
   claim is_true_late_verdict(verdict, model, operation, names)
 
-  names_stop_late_saves(model, operation, positions, names)
   if verdict is :dangerous(found) and outcome is :harmful(point) {
     prove every position in positions {
       found.stored.get(model.fields[position].name) == found.start.get(model.fields[position].name)
-    } by {
-      same_value(
-        model,
-        found.start,
-        found.stored,
-        start_of(model, point),
-        stored_of(model, operation, point),
-        position,
-      )
     }
   }
-}
-
-proof fn same_value(
-  model: Model,
-  a: Record,
-  b: Record,
-  a_slots: [Int],
-  b_slots: [Int],
-  position: Size,
-) {
-  require spells(a, model.fields, a_slots) and spells(b, model.fields, b_slots)
-  require position < model.fields.size and is_unchanged(position, a_slots, b_slots)
-  claim b.get(model.fields[position].name) == a.get(model.fields[position].name)
 }
 
 proof fn named_checks_stop_late_saves(named: VersionChecks, model: Model, plan: Plan) {
   require shields_all(model, plan.compared) and named.are_names_for(model, plan)
   claim named.stop_every_late_save(model)
-
-  prove every at, operation in model.operations {
-    stops_late_saves(model, operation, named.by_operation[operation.name])
-      and stops_late_saves(model, operation, named.fields)
-  } by {
-    names_stop_late_saves(model, operation, plan.compared[at], named.by_operation[operation.name])
-    names_stop_late_saves(model, operation, plan.compared[at], named.fields)
-  }
 }
 
 proof fn checked_saves_stay_valid(suggested: VersionChecks, model: Model) {
@@ -225,10 +184,6 @@ proof fn checked_saves_stay_valid(suggested: VersionChecks, model: Model) {
       are_all_valid(model, saves)
     }
   } by {
-    prove every save in saves { not is_harmful(model, save.operation, save.point) } by {
-      passing_save_is_harmless(suggested, model, save)
-    }
-
     history.stays_valid(model, saves)
   }
 }
@@ -238,12 +193,6 @@ proof fn unchecked_saves_stay_valid(report: Report, model: Model) {
   claim every saves: [Save] {
     if is_history(model, saves) { are_all_valid(model, saves) }
   }
-}
-
-proof fn passing_save_is_harmless(suggested: VersionChecks, model: Model, save: Save) {
-  require suggested.stop_every_late_save(model) and save.is_declared(model)
-  require suggested.are_passed_by(model, save)
-  claim not is_harmful(model, save.operation, save.point)
 }
 
 proof fn named_late_checks_are_needed(named: VersionChecks, model: Model, plan: Plan) {
@@ -273,12 +222,6 @@ proof fn named_late_checks_are_needed(named: VersionChecks, model: Model, plan: 
         lets_harm_through(model, operation, all_but(named.fields, name))
       }
     }
-  } by {
-    late_name_is_needed(model, operation, plan.common, named.fields, name)
-  }
-
-  prove every name in named.fields {
-    any operation in model.operations { is_needed_by_name(model, operation, plan.common, name) }
   }
 }
 

@@ -25,11 +25,11 @@ import ./races/definitions {
 import ./races/finder { Effort, Outcome, is_right_survey }
 import ./races/history { Save, are_all_valid, is_history }
 import ./races/late { LateOutcome, are_right_outcomes }
-import ./races/late_checks { has_no_late_spare, is_lean, is_needed, shields_all }
+import ./races/late_checks { has_no_late_spare, shields_all }
 import ./races/late_definitions {
-  Witness, is_harmful, is_shielded, is_unchanged, needs_late, shows_need, stored_of,
+  Witness, is_harmful, is_unchanged, needs_late, shows_need, stored_of,
 }
-import ./report/example { is_example_of, spells }
+import ./report/example { is_example_of }
 import ./report/late_example { is_late_example_of }
 import ./report/wording
 import ./schema/model as models { Model, Operation }

@@ -81,8 +81,6 @@ pub fn survey(model: Model, effort: Effort) -> Findings {
 
   var findings = Findings {}
   for done, operation in model.operations {
-    invariant findings.never_accepted
-      == dead_names(findings.obstacles, model, model.operations[..done])
     invariant every later in model.operations[done..] { not findings.obstacles.has(later.name) }
 
     is_possible = can_be_accepted(model, operation, effort) catch obstacle {

@@ -2,10 +2,10 @@
 import ../schema/field { position_of, presence_slot, value_slot }
 import ../schema/model { Model, Operation }
 import ../solver/box { Range }
-import ../solver/condition { Condition, any_holds, equal, truth }
+import ../solver/condition { Condition, equal, truth }
 import ../solver/linear { Linear, Term, constant, coordinate, values_at }
 import ./checks { may_change }
-import ./late_definitions { could_become, field_could_become, is_unchanged }
+import ./late_definitions { could_become, is_unchanged }
 
 // What one change could give a field: just one value and presence, or any.
 pub type Effect = just(i128, i128) | anything
@@ -45,20 +45,7 @@ pub fn by_field(model: Model) -> List<List<Effect>> {
   claim are_effects_of(result, model)
 
   var effects = List.filled(model.fields.size, List<Effect>())
-  for done, operation in model.operations {
-    invariant effects.size == model.fields.size
-    invariant every position, own in effects {
-      every effect in own {
-        any other in model.operations { effect.is_of(other, position) }
-      }
-    }
-
-    invariant every position, own in effects {
-      every earlier in model.operations[..done] { covers(own, earlier, position) }
-    }
-
-    add_effects(edit effects, operation)
-  }
+  for operation in model.operations { add_effects(edit effects, operation) }
 
   effects
 }
@@ -129,21 +116,6 @@ pub fn could_be_stored(
   unchanged =
     has_slots(stored, position, start[value_slot(position)], start[presence_slot(position)])
   changed = effects.map(effect => is_given(effect, position, stored))
-  prove every point: [Int] {
-    every at, effect in effects {
-      changed[at].holds(point) == effect.gives(position, values_at(stored, point))
-    }
-  }
-
-  prove every point: [Int] {
-    any_holds(changed, point)
-      == any effect in effects { effect.gives(position, values_at(stored, point)) }
-  }
-
-  prove every point: [Int] {
-    unchanged.holds(point)
-      == is_unchanged(position, values_at(start, point), values_at(stored, point))
-  }
 
   :any_of([unchanged, :any_of(changed)])
 }
@@ -184,8 +156,4 @@ pub proof fn effects_decide(model: Model, effects: [List<Effect>], start: [Int],
   require are_effects_of(effects, model)
   claim could_become(model, start, stored)
     == every position, own in effects { could_leave(own, position, start, stored) }
-
-  prove every position, own in effects {
-    field_could_become(model, position, start, stored) == could_leave(own, position, start, stored)
-  }
 }

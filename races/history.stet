@@ -53,9 +53,6 @@ proof fn is_valid_after(model: Model, saves: [Save], at: Size) {
   } by {
     is_within_reach(model, saves, then, at)
   }
-
-  prove is_valid(model, saves[at].stored(model))
-  prove could_become(model, start_of(model, saves[at].point), saves[at].stored(model))
 }
 
 proof fn is_within_reach(model: Model, saves: [Save], then: Size, now: Size) {

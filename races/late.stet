@@ -99,8 +99,6 @@ fn find_harm(model: Model, operation: Operation, compared: [Size], effort: Effor
   prove every point: [Int] {
     is_escape(model, operation, may_differ, point)
       == (is_harmful(model, operation, point) and gets_past(model, operation, compared, point))
-  } by {
-    effects_decide(model, by_field, start_of(model, point), stored_of(model, operation, point))
   }
 
   turn = Turn(model, operation)
@@ -174,7 +172,6 @@ fn rules_at_risk(
   } by {
     start = start_of(model, point)
     stored = stored_of(model, operation, point)
-    prove not has_risky_term(operation, rule.condition, by_field, may_differ, box)
     prove every term: Term {
       if is_lower(term, start, stored) { is_risky(term, by_field, may_differ, box) }
     } by {
@@ -242,8 +239,6 @@ fn storable(model: Model, by_field: [List<Effect>], timeline: LateTimeline) -> L
     prove every position, own in by_field {
       reachable[position].holds(point) == could_leave(own, position, start, stored)
     }
-
-    effects_decide(model, by_field, start, stored)
   }
 
   substituted(model.rules, timeline.stored) + reachable

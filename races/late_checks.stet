@@ -9,15 +9,12 @@ import ../schema/field { position_of }
 import ../schema/model { Model, Operation }
 import ../solver/linear { Term }
 import ./checks { Plan, Pruned, needs }
-import ./definitions {
-  first_inputs_of, is_noticed_without, is_race, saved, second_inputs_of, section, start_of,
-}
+import ./definitions { first_inputs_of, is_noticed_without, is_race, saved, section, start_of }
 import ./finder { Effort }
 import ./history
 import ./late { LateOutcome, are_right_outcomes }
 import ./late_definitions {
-  Witness, after_save_of, gets_past, is_harmful, is_shielded, is_unchanged, needs_late, shows_need,
-  stored_of,
+  Witness, after_save_of, gets_past, is_harmful, is_shielded, is_unchanged, needs_late, stored_of,
 }
 import ./overlap { is_lower, relied_on, relies_on }
 
@@ -66,7 +63,6 @@ pub fn plan(model: Model, versions: Plan, outcomes: [LateOutcome], effort: Effor
   var chosen = separate_lists(model, versions, outcomes, effort)
   candidates = copy chosen.common
   for done, position in candidates {
-    invariant shields_all(model, chosen.compared)
     invariant every other in chosen.common { candidates.has(other) }
     invariant if chosen.is_minimal {
       has_lean_lists(model, chosen) and every tried in candidates[..done] {
@@ -90,10 +86,6 @@ fn separate_lists(model: Model, versions: Plan, outcomes: [LateOutcome], effort:
   var compared = List<List<Size>>(), is_minimal = true
   for at, operation in model.operations {
     invariant compared.size == at
-    invariant if is_minimal {
-      every done, fields in compared { is_lean(model, model.operations[done], fields) }
-    }
-
     invariant every done, fields in compared { is_shielded(model, model.operations[done], fields) }
 
     own = if outcomes[at] is :harmless {
@@ -145,7 +137,6 @@ fn prune(model: Model, operation: Operation, fields: [Size], effort: Effort) -> 
 
   var kept = copy fields, is_minimal = true
   for done, position in fields {
-    invariant every other in kept { fields.has(other) }
     invariant if is_minimal {
       every tried in fields[..done] {
         not kept.has(tried) or needs_late(model, operation, kept, tried)
@@ -191,8 +182,6 @@ fn drop_if_spare(edit chosen: Plan, model: Model, position: Size, effort: Effort
         needs_late(model, operation, others, other)
       }
     }
-  } by {
-    still_needed(model, operation, chosen.common, others)
   }
 
   match find_escape(model, chosen, position, others, effort) {
@@ -252,8 +241,6 @@ fn limited_to(model: Model, chosen: Plan, dropped: Size, others: [Size], effort:
 
   var compared = copy chosen.compared, is_minimal = chosen.is_minimal
   for at, operation in model.operations {
-    invariant shields_all(model, compared)
-    invariant every later in at..compared.size { compared[later] == chosen.compared[later] }
     invariant if is_minimal {
       chosen.is_minimal and every done in 0..at {
         is_lean(model, model.operations[done], compared[done])

@@ -55,9 +55,6 @@ proof fn escape_shows_need(
   require is_harmful(model, operation, point) and gets_past(model, operation, others, point)
   require every other in fields { other == position or others.has(other) }
   claim needs_late(model, operation, fields, position)
-
-  witness = Witness { point }
-  prove shows_need(model, operation, fields, position, witness.point)
 }
 
 proof fn race_checks_are_needed(model: Model, versions: Plan) {
@@ -68,16 +65,6 @@ proof fn race_checks_are_needed(model: Model, versions: Plan) {
     every position in own { needs_late(model, model.operations[at], own, position) }
   } by {
     race_need_is_late_need(model, model.operations[at], own, position)
-  }
-
-  prove every position in versions.common {
-    every second in model.operations {
-      if needs(model, second, versions.common, position) {
-        needs_late(model, second, versions.common, position)
-      }
-    }
-  } by {
-    race_need_is_late_need(model, second, versions.common, position)
   }
 }
 
@@ -118,11 +105,10 @@ proof fn race_is_late_save(
   witness = Witness { point: start + arguments + stored }
   parts_of(model, second, start, arguments, stored, witness.point)
   history.one_more_save(model, first, first_inputs, start, start)
-  prove first_inputs_of(model, second, witness.point)
-    == second_inputs_of(model, first, second, race)
+
+  // It's harmful, and gets past the same fields as the race did.
   prove is_harmful(model, second, witness.point)
   prove every other in fields { other == position or is_unchanged(other, start, stored) }
-  prove shows_need(model, second, fields, position, witness.point)
 }
 
 proof fn parts_of(

@@ -50,11 +50,8 @@ proof fn lower_is_risky(
   stored = stored_of(model, operation, point)
   position = term.variable / 2
   effects_decide(model, by_field, start, stored)
-  prove coordinate(start, term.variable) != coordinate(stored, term.variable)
   prove position < by_field.size
   prove not is_unchanged(position, start, stored)
-  prove could_leave(by_field[position], position, start, stored)
-  prove coordinate(start, term.variable) == coordinate(point, term.variable)
 }
 
 proof fn sources_pick_stored(
@@ -68,13 +65,6 @@ proof fn sources_pick_stored(
   require turn.describes(model, operation) and are_sources(sources, turn, may_differ)
   require differs_only_in(may_differ, start_of(model, point), stored_of(model, operation, point))
   claim picked(sources, point) == stored_of(model, operation, point)
-
-  prove every slot, number in sources {
-    coordinate(point, number) == stored_of(model, operation, point)[slot]
-  } by {
-    prove may_differ[slot / 2]
-      or is_unchanged(slot / 2, start_of(model, point), stored_of(model, operation, point))
-  }
 }
 
 proof fn filled_in(

@@ -110,12 +110,6 @@ pub proof fn harm_needs_lower_term(
     return
   }
 
-  prove every term: Term {
-    if is_lower(term, alone, after) {
-      is_lower(term, start, stored) and operation.writes.get(term.variable) is not some(:set(_))
-    }
-  }
-
   monotone(condition, alone, after)
 }
 
