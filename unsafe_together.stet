@@ -1,5 +1,6 @@
 // Finds pairs of operations that each keep a record valid alone, but can break it when both are
-// accepted from the same starting state. README.md describes the schema language.
+// accepted from the same starting state. It also finds saves that can break a record when several
+// others come first, and operations that are never accepted. README.md describes the schemas.
 //
 //     report = unsafe_together.analyze("""
 //       field email: optional text
@@ -68,8 +69,9 @@ pub type LateVerdict = safe | dangerous(LateExample) | unfinished(Obstacle)
 pub data Pair { one: Text, other: Text, verdict: Verdict, fields_to_compare: List<Text> }
 
 // A writer should save only if these fields still have the versions that it read. That stops every
-// race of two writers, even for an unfinished pair. Every writer can compare all of `fields`, or
-// each can compare just its operation's, which refuses fewer saves.
+// race of two writers, even for an unfinished pair, and as `late_checks`, every late save. Every
+// writer can compare all of `fields`, or each can compare just its operation's, which refuses fewer
+// saves.
 pub data VersionChecks {
   fields: List<Text>,
   by_operation: Map<Text, List<Text>>,
@@ -106,7 +108,7 @@ pub const default_max_steps = 10_000_000
 // Examines every pair of a schema's operations. `max_steps` limits each search. There's one for a
 // valid record, one for a record that accepts each operation, and one for each order of a pair and
 // each bound or constraint that both of its operations touch. Late saves take one for each
-// operation and each bound or constraint that it touches.
+// operation and each bound or constraint that it touches. Each suggested check takes more.
 pub fn analyze(schema: Str, max_steps: Size = default_max_steps) -> Report
     fails NoValidRecord | scan.ParseError {
   // If a report says that all is safe, then no two writers can break a record.
@@ -295,7 +297,7 @@ fn advice(checks: VersionChecks) -> Text {
 
 fn late_advice(checks: VersionChecks) -> Text {
   steps: Text = if checks.fields.is_empty() { "None are needed." } else { advice(checks) }
-  "These are the checks to use when more than one save can come between a read and its save.\n{steps}"
+  "Late checks, the ones to use when more than one save can come between read and save:\n{steps}"
 }
 
 fn examine(model: Model, max_steps: Size) -> Report {

@@ -306,5 +306,5 @@ test "an operation that may never be accepted isn't listed, and isn't safe" {
 test "a report says so if its late checks turn out to be empty" {
   late_saves: Map<Text, LateVerdict> = Map.of_pairs([("book", :unfinished(:out_of_steps))])
   report = Report { ..analyze("field seats: 0 to 9 operation book: set seats to 1"), late_saves }
-  expect "{report}".ends_with("between a read and its save.\nNone are needed.")
+  expect "{report}".ends_with("between read and save:\nNone are needed.")
 }

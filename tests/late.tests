@@ -132,7 +132,7 @@ test "a report shows each dangerous late save, and then the late checks" {
       after its save: status = 'shipped', address = absent
       breaks: deliverable
 
-    These are the checks to use when more than one save can come between a read and its save.
+    Late checks, the ones to use when more than one save can come between read and save:
     Before saving, compare the versions of: status, address
       ship needs: address
       forget needs: status
@@ -156,7 +156,8 @@ const hard = """
   field is_sealed: flag
   constraint hard: is_sealed implies 1_000_003 * x - 700_001 * y != 1
   operation seal when x == 0 and y == 0: set is_sealed to true
-  operation move(new_x: 0 to 9, new_y: 0 to 9) when x == 1 and y == 1: set x to new_x, set y to new_y
+  operation move(new_x: 0 to 9, new_y: 0 to 9) when x == 1 and y == 1:
+    set x to new_x, set y to new_y
   """
 
 test "an unfinished late verdict isn't safe, and the text says so" {
