@@ -1,32 +1,35 @@
 # Notes
 
 ## Open questions
-These were decided here.
-- **Is `set x to 2 + 3` a `set` to a constant, for a late save?** Yes. So is any expression whose
-  names cancel, such as `y - y`, just as for `*`. A name by itself never is, even if its range has
-  only one value.
-- **Does a change count toward a late save if its operation is never accepted?** Yes, since the rule
-  says "some operation's change". By the same rule, an `increment` could give any value, even
-  absence. Both can only make a check more cautious.
+This was decided here.
+- **Can `compares` name a field that's declared below its operation?** No, since a field is declared
+  before it's used everywhere else. The advice can still name such a field, and to follow it, you
+  move the field above the operation, and rename any parameter that has its name.
 
 ## Rules that must always hold
+A race or a harmful late save counts only if no declared safeguard refuses the save.
 1. A pair is called safe only if no valid record and no arguments let it break the record, in
    either order.
 2. Every example starts valid, stays valid under either operation alone, and is invalid under both.
+   It gets past every safeguard, so no enforced rule is among what it breaks.
 3. The suggested version checks catch every reported example, and every other race of two writers.
 4. A search that didn't finish says so, and never counts as safe.
-5. No suggested check, late or not, is needless, unless the report says that some may be.
+5. No suggested check, late or not, is needless on top of the safeguards, unless the report says
+   that some may be. Even then, an operation's own list has no field that it already compares.
 6. A schema that no record can meet is never reported as safe.
 7. A mistake in a schema is refused with its place, and never read as something else.
-8. If every writer makes its late checks, the record stays valid, with any number of writers saving
-   in any order, even where searches were unfinished.
+8. The safeguards and the late checks together keep the record valid, with any number of writers
+   saving in any order, even where searches were unfinished. If a schema is called safe, the
+   safeguards alone do.
 9. Every late example is real: both records are valid, each stored field is as it was read or has a
-   value that some change could give it, the writer is accepted and gets past its version checks,
-   and the result is invalid.
-10. A schema is called safe only if its version checks stop every late save that breaks the record.
-    Whenever they're shown to, the late checks are the same lists.
+   value that some change could give it, the writer is accepted and gets past its version checks
+   and every safeguard, and the result is invalid.
+10. A schema is called safe only if its safeguards and version checks stop every late save that
+    breaks the record. Whenever they're shown to, the late checks are the same lists.
 11. A schema with an operation that can never be accepted is never called safe, and one that can be
-    accepted is never listed.
+    accepted is never listed. A recheck is part of being accepted.
+12. Once each operation's late checks are added to its `compares`, no pair and no late verdict is
+    dangerous.
 
 ## Other rules
 - A lost update that breaks no bound or constraint isn't dangerous.
@@ -50,3 +53,12 @@ These were decided here.
 - An example breaks a constraint if one can be found for that order of saving, and else a bound. So
   does a late example.
 - A write that stores the value that was already there isn't counted on to change a version.
+- For a late save, `set x to 2 + 3` is a `set` to a constant. So is any expression whose names
+  cancel, such as `y - y`, just as for `*`. A name by itself never is, even if its range has only
+  one value.
+- A change counts toward what a late save may find even if its operation is never accepted, and
+  whatever safeguards it has. An `increment` could give any value, even absence.
+- A safeguard counts as declared, for the word "also" in the advice, even if it can refuse nothing,
+  like `rechecks true`.
+- The common list of checks may have a field that one operation already compares, if another needs
+  it.
