@@ -20,16 +20,14 @@ import scan
 import ./races/acceptance { dead_names }
 import ./races/checks { Plan, needs }
 import ./races/definitions {
-  depends_on, first_inputs_of, is_ever_accepted, is_protected, is_race, is_valid, never_races,
-  saved, start_of,
+  depends_on, first_inputs_of, is_ever_accepted, is_protected, is_race, is_unchanged, is_valid,
+  never_races, saved, start_of,
 }
 import ./races/finder { Effort, Outcome, is_right_survey }
 import ./races/history { Save, are_all_valid, is_history }
 import ./races/late { LateOutcome, are_right_outcomes }
 import ./races/late_checks { has_no_late_spare, shields_all }
-import ./races/late_definitions {
-  Witness, is_harmful, is_unchanged, needs_late, shows_need, stored_of,
-}
+import ./races/late_definitions { Witness, is_harmful, needs_late, shows_need, stored_of }
 import ./report/example { is_example_of }
 import ./report/late_example { is_late_example_of }
 import ./report/wording

@@ -8,6 +8,7 @@ import ../schema/field { presence_slot, value_slot }
 import ../schema/model { Model, Operation }
 import ./definitions { depends_on, first_inputs_of, is_noticed, is_protected, saved, start_of }
 import ./finder { Effort, Outcome, is_right_survey }
+import ./safeguards { not_yet_compared }
 
 // `compared` has a list of fields for each operation, and they're all taken from `common`. It's
 // minimal if every search for a needless field was finished.
@@ -107,7 +108,8 @@ pub fn plan(model: Model, outcomes: [List<Outcome>], effort: Effort) -> Plan {
       }
     }
 
-    own = prune(model, common.fields, clashes.filter(clash => clash.second == second), effort)
+    candidates = not_yet_compared(model.operations[second], common.fields)
+    own = prune(model, candidates, clashes.filter(clash => clash.second == second), effort)
     prove every first in 0..model.operations.size {
       is_protected(model, model.operations[first], model.operations[second], own.fields)
     } by {

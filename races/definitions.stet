@@ -7,7 +7,30 @@ import ../solver/linear { coordinate }
 
 pub spec fn is_race(model: Model, first: Operation, second: Operation, point: [Int]) -> Bool {
   are_accepted(model, first, second, point)
+    and may_save_second(model, first, second, point)
     and not is_valid(model, after_both_of(model, first, second, point))
+}
+
+// The first writer is never refused, since it finds the record that it was accepted at.
+pub spec fn may_save_second(
+  model: Model,
+  first: Operation,
+  second: Operation,
+  point: [Int],
+) -> Bool {
+  start = start_of(model, point)
+  after_first = saved(first, first_inputs_of(model, first, point), start)
+  may_save(second, start, after_first)
+}
+
+// Whether every safeguard lets a writer that read `start` save on top of `stored`.
+pub spec fn may_save(operation: Operation, start: [Int], stored: [Int]) -> Bool {
+  every position in operation.compares { is_unchanged(position, start, stored) }
+}
+
+pub spec fn is_unchanged(position: Int, start: [Int], stored: [Int]) -> Bool {
+  coordinate(stored, 2 * position) == coordinate(start, 2 * position)
+    and coordinate(stored, 2 * position + 1) == coordinate(start, 2 * position + 1)
 }
 
 // Whether the start is valid, and each operation passes its guard and leaves it valid alone.

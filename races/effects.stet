@@ -5,7 +5,8 @@ import ../solver/box { Range }
 import ../solver/condition { Condition, equal, truth }
 import ../solver/linear { Linear, Term, constant, coordinate, values_at }
 import ./checks { may_change }
-import ./late_definitions { could_become, is_unchanged }
+import ./definitions { is_unchanged }
+import ./late_definitions { could_become }
 
 // What one change could give a field: just one value and presence, or any.
 pub type Effect = just(i128, i128) | anything
@@ -133,7 +134,7 @@ fn is_given(effect: Effect, position: Size, record: [Linear]) -> Condition {
   }
 }
 
-fn has_slots(record: [Linear], position: Size, value: Linear, presence: Linear) -> Condition {
+pub fn has_slots(record: [Linear], position: Size, value: Linear, presence: Linear) -> Condition {
   claim if succeeds {
     every point: [Int] {
       result.holds(point)

@@ -1,12 +1,13 @@
 // Looks for a race: a valid record from which two operations are each accepted, and which is
-// invalid once the first has saved and then the second.
+// invalid once the first has saved and then the second, with no safeguard refusing it.
 import ../schema/field { position_of, slot_count }
 import ../schema/model { Model, Operation, Rule }
 import ../solver/condition { Condition, all_hold, equal }
 import ../solver/linear { Linear, Obstacle, values_at }
 import ../solver/search { solve }
-import ./definitions { are_accepted, is_noticed, is_protected, is_race, is_valid }
+import ./definitions { are_accepted, is_noticed, is_protected, is_race, is_valid, may_save_second }
 import ./overlap { affects, race_needs_shared_rule, touches }
+import ./safeguards
 import ./timeline { Timeline }
 
 // A search starts from the baseline, which saves work if that's a valid record. Any list will do.
@@ -54,12 +55,14 @@ pub fn find_race(
   if at_risk.is_empty() { return none }
 
   timeline = Timeline(model, first, second)
-  premises =
-    both_accepted(model, first, second, timeline) + goes_unnoticed(first, compared, timeline)
+  premises = both_accepted(model, first, second, timeline)
+    + safeguards.conditions(second, timeline.start, timeline.after_first)
+    + goes_unnoticed(first, compared, timeline)
 
   prove every point: [Int] {
     all_hold(premises, point)
       == (are_accepted(model, first, second, point)
+        and may_save_second(model, first, second, point)
         and not is_noticed(model, first, compared, point))
   }
 

@@ -11,13 +11,14 @@ import ../solver/condition { Condition, all_hold }
 import ../solver/linear { Linear, Obstacle, Term, coordinate, values_at, variable }
 import ../solver/region { tighten_all }
 import ./acceptance { Turn }
-import ./definitions { first_inputs_of, is_accepted, is_valid, saved, start_of }
+import ./definitions { first_inputs_of, is_accepted, is_unchanged, is_valid, saved, start_of }
 import ./effects { Effect, are_effects_of, could_be_stored, could_leave, effects_decide }
 import ./finder { Effort, find_breach, substituted }
 import ./late_definitions {
-  after_save_of, could_become, gets_past, is_harmful, is_shielded, is_unchanged, stored_of,
+  after_save_of, could_become, gets_past, is_harmful, is_shielded, stored_of,
 }
 import ./overlap { is_lower, relied_on, relies_on }
+import ./safeguards
 import ./timeline { save }
 
 // Each list has a sum of the unknowns for every slot.
@@ -95,7 +96,7 @@ fn find_harm(model: Model, operation: Operation, compared: [Size], effort: Effor
   }
 
   by_field = effects.by_field(model)
-  may_differ = unchecked_fields(by_field, compared)
+  may_differ = unchecked_fields(by_field, operation.compares + compared)
   prove every point: [Int] {
     is_escape(model, operation, may_differ, point)
       == (is_harmful(model, operation, point) and gets_past(model, operation, compared, point))
@@ -110,7 +111,9 @@ fn find_harm(model: Model, operation: Operation, compared: [Size], effort: Effor
 
   sources = sources_of(turn, may_differ)
   timeline = LateTimeline(operation, turn, sources)
-  premises = accepted + storable(model, by_field, timeline)
+  premises = accepted
+    + storable(model, by_field, timeline)
+    + safeguards.conditions(operation, turn.start, timeline.stored)
   prove every point: [Int] {
     all_hold(premises, point)
       == (is_accepted(model, operation, point)

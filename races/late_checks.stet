@@ -9,14 +9,17 @@ import ../schema/field { position_of }
 import ../schema/model { Model, Operation }
 import ../solver/linear { Term }
 import ./checks { Plan, Pruned, needs }
-import ./definitions { first_inputs_of, is_noticed_without, is_race, saved, section, start_of }
+import ./definitions {
+  first_inputs_of, is_noticed_without, is_race, is_unchanged, saved, section, start_of,
+}
 import ./finder { Effort }
 import ./history
 import ./late { LateOutcome, are_right_outcomes }
 import ./late_definitions {
-  Witness, after_save_of, gets_past, is_harmful, is_shielded, is_unchanged, needs_late, stored_of,
+  Witness, after_save_of, gets_past, is_harmful, is_shielded, needs_late, stored_of,
 }
 import ./overlap { is_lower, relied_on, relies_on }
+import ./safeguards { not_yet_compared }
 
 // Whether each operation's list stops all of its harmful late saves.
 pub spec fn shields_all(model: Model, compared: [List<Size>]) -> Bool {
@@ -135,10 +138,11 @@ fn prune(model: Model, operation: Operation, fields: [Size], effort: Effort) -> 
   claim every position in result.fields { fields.has(position) }
   claim if result.is_minimal { is_lean(model, operation, result.fields) }
 
-  var kept = copy fields, is_minimal = true
-  for done, position in fields {
+  candidates = not_yet_compared(operation, fields)
+  var kept = copy candidates, is_minimal = true
+  for done, position in candidates {
     invariant if is_minimal {
-      every tried in fields[..done] {
+      every tried in candidates[..done] {
         not kept.has(tried) or needs_late(model, operation, kept, tried)
       }
     }

@@ -4,16 +4,23 @@
 // those of the record that's stored when it saves.
 import ../schema/model { Model, Operation }
 import ../solver/linear { coordinate }
-import ./definitions { first_inputs_of, is_accepted, is_valid, saved, section, start_of }
+import ./definitions {
+  first_inputs_of, is_accepted, is_unchanged, is_valid, may_save, saved, section, start_of,
+}
 
-// Whether this is a late save, and it leaves the record invalid.
+// Whether this is a late save that no safeguard refuses, and it leaves the record invalid.
 pub spec fn is_harmful(model: Model, operation: Operation, point: [Int]) -> Bool {
   stored = stored_of(model, operation, point)
 
   is_accepted(model, operation, point)
     and is_valid(model, stored)
     and could_become(model, start_of(model, point), stored)
+    and may_save_late(model, operation, point)
     and not is_valid(model, after_save_of(model, operation, point))
+}
+
+pub spec fn may_save_late(model: Model, operation: Operation, point: [Int]) -> Bool {
+  may_save(operation, start_of(model, point), stored_of(model, operation, point))
 }
 
 // Whether each field is as it was, or has a value that some operation's change could give it.
@@ -24,11 +31,6 @@ pub spec fn could_become(model: Model, start: [Int], stored: [Int]) -> Bool {
 pub spec fn field_could_become(model: Model, position: Int, start: [Int], stored: [Int]) -> Bool {
   is_unchanged(position, start, stored)
     or any operation in model.operations { could_give(operation, position, stored) }
-}
-
-pub spec fn is_unchanged(position: Int, start: [Int], stored: [Int]) -> Bool {
-  coordinate(stored, 2 * position) == coordinate(start, 2 * position)
-    and coordinate(stored, 2 * position + 1) == coordinate(start, 2 * position + 1)
 }
 
 // Whether the operation could give a field what it has in this record. A change that sets both of

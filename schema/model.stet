@@ -12,11 +12,13 @@ pub data Rule { name: RuleName, condition: Condition }
 pub type Write = set(Linear) | add(Linear)
 
 // The variables in the guard and the writes are the operation's inputs: its arguments' slots, and
-// then those of the record that it read. The guard includes the parameters' bounds.
+// then those of the record that it read. The guard includes the parameters' bounds. `compares` has
+// the positions of the fields that must be as it read them for it to save.
 pub data Operation {
   name: Text,
   parameters: List<Field>,
   guard: Condition,
+  compares: List<Size>,
   writes: Map<Size, Write>,
 }
 

@@ -116,6 +116,7 @@ fn read_operation(edit input: Scanner, model: Model) -> Operation {
 
   var guards = List.filled_by(parameters.size, at => parameters[at].bounds(at))
   if eat_keyword(edit input, "when") { guards.push(read_condition(edit input, scope)) }
+  compares = read_compares(edit input, model.fields)
   input.expect_token(":")
 
   var writes = Map<Size, Write>()
@@ -131,7 +132,23 @@ fn read_operation(edit input: Scanner, model: Model) -> Operation {
     if not input.eat_token(",") { break }
   }
 
-  Operation { name, parameters, guard: :all_of(guards), writes }
+  Operation { name, parameters, guard: :all_of(guards), compares, writes }
+}
+
+fn read_compares(edit input: Scanner, fields: [Field]) -> List<Size> {
+  var positions = List<Size>()
+  if not eat_keyword(edit input, "compares") { return positions }
+
+  loop {
+    start = next_offset(edit input)
+    position = expression.read_position(edit input, fields)
+    if positions.has(position) {
+      fail input.error_at(start, "`{fields[position].name}` is already compared")
+    }
+
+    positions.push(position)
+    if not input.eat_token(",") { return positions }
+  }
 }
 
 fn read_parameters(edit input: Scanner, fields: [Field]) -> List<Field> {

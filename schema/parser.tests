@@ -79,3 +79,20 @@ test "64 levels of nesting are accepted, and 65 aren't" {
   expect refusal("constraint c: {deepest}") == "accepted"
   expect refusal("constraint c: {opening}{deepest}{closing}").ends_with("more than 64 levels deep")
 }
+
+fn safeguard_refusal(line: Str) -> Text {
+  _ = parse("field a: 0 to 9\n{line}") catch e { return "{e.line}:{e.column}: {e.message}" }
+  "accepted"
+}
+
+test safeguard_refusal {
+  "operation x when a < 9 compares a: increment a"      => "accepted"
+  "operation x compares b: increment a"                 => "2:22: no field called `b` is declared above this"
+  "operation x compares b: increment a field b: flag"   => "2:22: no field called `b` is declared above this"
+  "operation x(n: 1 to 3) compares n: increment a by n" => "2:33: no field called `n` is declared above this"
+  "operation x compares a, a: increment a"              => "2:25: `a` is already compared"
+  "operation x compares: increment a"                   => "2:21: expected a name"
+  "operation x compares a,: increment a"                => "2:24: expected a name"
+  "operation x compares a compares a: increment a"      => "2:24: expected `:`"
+  "operation x compares a when a < 5: increment a"      => "2:24: expected `:`"
+}

@@ -1,0 +1,26 @@
+// What has to be true for a schema's safeguards to let a save through.
+import ../schema/field { presence_slot, value_slot }
+import ../schema/model { Operation }
+import ../solver/condition { Condition, all_hold }
+import ../solver/linear { Linear, values_at }
+import ./definitions { may_save }
+import ./effects { has_slots }
+
+// The conditions for a writer that read `start` to be allowed to save on top of `stored`.
+pub fn conditions(operation: Operation, start: [Linear], stored: [Linear]) -> List<Condition> {
+  claim if succeeds {
+    every point: [Int] {
+      all_hold(result, point)
+        == may_save(operation, values_at(start, point), values_at(stored, point))
+    }
+  }
+
+  operation.compares.map(position => {
+    has_slots(stored, position, start[value_slot(position)], start[presence_slot(position)])
+  })
+}
+
+// Leaves out the fields that the operation already compares, since checking them adds nothing.
+pub fn not_yet_compared(operation: Operation, fields: [Size]) -> List<Size> {
+  fields.filter(position => not operation.compares.has(position))
+}

@@ -1,0 +1,84 @@
+// Schemas that declare safeguards, and what still gets past them.
+import unsafe_together { Report, VersionChecks, analyze }
+
+// Names each dangerous pair in the order that its example saves.
+fn dangerous_pairs(report: Report) -> List<Text> {
+  expect not report.pairs.any(pair => pair.verdict is :unfinished(_))
+  report.pairs.filter_map(pair => {
+    :dangerous(found) = pair.verdict else return none
+    "{found.first.operation} {found.second.operation}"
+  })
+}
+
+fn dangerous_when_late(report: Report) -> List<Text> {
+  expect not report.late_saves.any((_, verdict) => verdict is :unfinished(_))
+  report.late_saves.keys().filter(name => report.late_saves[name] is :dangerous(_))
+}
+
+// Lists the checks of each operation that needs any.
+fn needs(checks: VersionChecks) -> List<Text> {
+  expect checks.is_minimal
+  checks.by_operation.filter_map((name, fields) => {
+    if fields.is_empty() { none } else { "{name}: {fields.join(" ")}" }
+  })
+}
+
+const contacts = """
+  field email: optional text
+  field phone: optional text
+  constraint reachable: has email or has phone
+  operation remove_email compares phone: remove email
+  operation remove_phone: remove phone
+  """
+
+test "a writer that compares a field is safe when it saves second, but not when it saves first" {
+  report = analyze(contacts)
+  expect dangerous_pairs(report) == ["remove_email remove_phone"]
+  expect report.version_checks.fields == ["email"]
+  expect needs(report.version_checks) == ["remove_phone: email"]
+  expect report.pairs.map(pair => pair.fields_to_compare.join(" ")) == ["", "email", ""]
+  expect dangerous_when_late(report).is_empty()
+}
+
+test "following the advice makes the contacts safe" {
+  report = analyze(contacts.replace("remove_phone:", "remove_phone compares email:"))
+  expect report.is_safe()
+  expect "{report}" == "Pairs: 0 dangerous, 0 unfinished, 3 safe."
+}
+
+test "a field that's compared isn't suggested, wherever the searches are cut short" {
+  report = analyze(contacts, max_steps: each(0..=200))
+  expect not report.is_safe()
+  for checks in [report.version_checks, report.late_checks] {
+    expect checks.by_operation["remove_phone"].has("email")
+    expect not checks.by_operation["remove_email"].has("phone")
+  }
+}
+
+test "comparing a number notices that it's gone, even if it was 0" {
+  report = analyze("""
+    field price: optional 0 to 0
+    field is_live: flag
+    constraint priced: is_live implies has price
+    operation publish compares price: set is_live to true
+    operation clear compares is_live: remove price
+    """)
+
+  expect report.is_safe()
+}
+
+test "a late list has only what's needed on top of the fields that are compared" {
+  schema = """
+    field status: 'paid' | 'shipped' | 'canceled'
+    field address: optional text
+    field label: optional text
+    constraint deliverable: status == 'shipped' implies has address and has label
+    operation ship when status == 'paid' compares label: set status to 'shipped'
+    operation forget when status == 'canceled' compares status: remove address, remove label
+    """
+
+  report = analyze(schema)
+  expect dangerous_pairs(report).is_empty() and dangerous_when_late(report) == ["ship"]
+  expect needs(report.late_checks) == ["ship: address"]
+  expect analyze(schema.replace("compares label", "compares label, address")).is_safe()
+}
