@@ -99,6 +99,9 @@ pub data Report {
   // The operations for which that search was unfinished, and why. They may never be accepted
   // either.
   acceptance_obstacles: Map<Text, Obstacle>,
+
+  // Whether the schema declares any safeguard. The checks are what's needed on top of those.
+  has_safeguards: Bool = false,
 }
 
 pub const default_max_steps = 10_000_000
@@ -251,9 +254,9 @@ Report is Shown {
     dangerous = @pairs.count(pair => pair.verdict is :dangerous(_))
     unfinished = @pairs.count(pair => pair.verdict is :unfinished(_))
     paragraphs.push("Pairs: {dangerous} dangerous, {unfinished} unfinished, {safe} safe.")
-    if not @version_checks.fields.is_empty() { paragraphs.push(advice(@version_checks)) }
+    if not @version_checks.fields.is_empty() { paragraphs.push(@advice(@version_checks)) }
     paragraphs.append(@late_saves.filter_map((name, verdict) => late_warning(name, verdict)))
-    if not @are_late_saves_safe() { paragraphs.push(late_advice(@late_checks)) }
+    if not @are_late_saves_safe() { paragraphs.push(@late_advice()) }
     paragraphs.join("\n\n")
   }
 }
@@ -280,8 +283,9 @@ fn unfinished_warning(question: Str, obstacle: Obstacle) -> Text {
   "Unfinished: {question}\n  {wording.obstacle_text(obstacle)}"
 }
 
-fn advice(checks: VersionChecks) -> Text {
-  var text = "Before saving, compare the versions of: {checks.fields.join(", ")}"
+fn Report.advice(self, checks: VersionChecks) -> Text {
+  verb = if @has_safeguards { "also compare" } else { "compare" }
+  var text = "Before saving, {verb} the versions of: {checks.fields.join(", ")}"
   for operation, fields in checks.by_operation {
     if not fields.is_empty() { text.add("\n  {operation} needs: {fields.join(", ")}") }
   }
@@ -293,8 +297,13 @@ fn advice(checks: VersionChecks) -> Text {
   text
 }
 
-fn late_advice(checks: VersionChecks) -> Text {
-  steps: Text = if checks.fields.is_empty() { "None are needed." } else { advice(checks) }
+fn Report.late_advice(self) -> Text {
+  steps: Text = if @late_checks.fields.is_empty() {
+    "None are needed."
+  } else {
+    @advice(@late_checks)
+  }
+
   "Late checks, the ones to use when more than one save can come between read and save:\n{steps}"
 }
 
@@ -372,6 +381,7 @@ fn examine(model: Model, max_steps: Size) -> Report {
     record_obstacle,
     never_accepted: findings.never_accepted,
     acceptance_obstacles: findings.obstacles,
+    has_safeguards: model.has_safeguards(),
   }
 }
 

@@ -28,6 +28,10 @@ pub data Model {
   operations: List<Operation> = [],
 }
 
+pub fn Model.has_safeguards(self) -> Bool {
+  @operations.any(operation => not operation.compares.is_empty())
+}
+
 // Whether the names in a report can be traced back to what they stand for.
 pub spec fn Model.is_unambiguous(self) -> Bool {
   are_unambiguous(@fields)

@@ -40,6 +40,15 @@ test "a writer that compares a field is safe when it saves second, but not when 
   expect dangerous_when_late(report).is_empty()
 }
 
+test "the advice says that its checks come on top of the safeguards" {
+  expect "{analyze(contacts)}".ends_with("""
+    Pairs: 1 dangerous, 0 unfinished, 2 safe.
+
+    Before saving, also compare the versions of: email
+      remove_phone needs: email
+    """)
+}
+
 test "following the advice makes the contacts safe" {
   report = analyze(contacts.replace("remove_phone:", "remove_phone compares email:"))
   expect report.is_safe()
@@ -80,5 +89,11 @@ test "a late list has only what's needed on top of the fields that are compared"
   report = analyze(schema)
   expect dangerous_pairs(report).is_empty() and dangerous_when_late(report) == ["ship"]
   expect needs(report.late_checks) == ["ship: address"]
+  expect "{report}".ends_with("""
+    Late checks, the ones to use when more than one save can come between read and save:
+    Before saving, also compare the versions of: address
+      ship needs: address
+    """)
+
   expect analyze(schema.replace("compares label", "compares label, address")).is_safe()
 }
