@@ -56,7 +56,7 @@ pub fn find_race(
 
   timeline = Timeline(model, first, second)
   premises = both_accepted(model, first, second, timeline)
-    + safeguards.conditions(second, timeline.start, timeline.after_first)
+    + safeguards.conditions(second, timeline.second_inputs, timeline.start, timeline.after_first)
     + goes_unnoticed(first, compared, timeline)
 
   prove every point: [Int] {

@@ -113,7 +113,7 @@ fn find_harm(model: Model, operation: Operation, compared: [Size], effort: Effor
   timeline = LateTimeline(operation, turn, sources)
   premises = accepted
     + storable(model, by_field, timeline)
-    + safeguards.conditions(operation, turn.start, timeline.stored)
+    + safeguards.conditions(operation, turn.inputs, turn.start, timeline.stored)
   prove every point: [Int] {
     all_hold(premises, point)
       == (is_accepted(model, operation, point)

@@ -1,23 +1,56 @@
 // What has to be true for a schema's safeguards to let a save through.
-import ../schema/field { presence_slot, value_slot }
+import ../schema/field { presence_slot, slot_count, value_slot }
 import ../schema/model { Operation }
 import ../solver/condition { Condition, all_hold }
 import ../solver/linear { Linear, values_at }
-import ./definitions { may_save }
+import ./definitions { may_save, passes_compares, passes_recheck }
 import ./effects { has_slots }
 
 // The conditions for a writer that read `start` to be allowed to save on top of `stored`.
-pub fn conditions(operation: Operation, start: [Linear], stored: [Linear]) -> List<Condition> {
+pub fn conditions(
+  operation: Operation,
+  inputs: [Linear],
+  start: [Linear],
+  stored: [Linear],
+) -> List<Condition> {
+  claim if succeeds {
+    every point: [Int] {
+      all_hold(result, point) == may_save(
+        operation,
+        values_at(inputs, point),
+        values_at(start, point),
+        values_at(stored, point),
+      )
+    }
+  }
+
+  comparisons(operation, start, stored) + recheck(operation, inputs, stored)
+}
+
+fn comparisons(operation: Operation, start: [Linear], stored: [Linear]) -> List<Condition> {
   claim if succeeds {
     every point: [Int] {
       all_hold(result, point)
-        == may_save(operation, values_at(start, point), values_at(stored, point))
+        == passes_compares(operation, values_at(start, point), values_at(stored, point))
     }
   }
 
   operation.compares.map(position => {
     has_slots(stored, position, start[value_slot(position)], start[presence_slot(position)])
   })
+}
+
+fn recheck(operation: Operation, inputs: [Linear], stored: [Linear]) -> List<Condition> {
+  claim if succeeds {
+    every point: [Int] {
+      all_hold(result, point)
+        == passes_recheck(operation, values_at(inputs, point), values_at(stored, point))
+    }
+  }
+
+  condition = operation.recheck else return []
+  arguments = inputs[..slot_count(operation.parameters)]
+  [condition.substitute(copy arguments + stored)]
 }
 
 // Leaves out the fields that the operation already compares, since checking them adds nothing.

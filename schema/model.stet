@@ -12,13 +12,16 @@ pub data Rule { name: RuleName, condition: Condition }
 pub type Write = set(Linear) | add(Linear)
 
 // The variables in the guard and the writes are the operation's inputs: its arguments' slots, and
-// then those of the record that it read. The guard includes the parameters' bounds. `compares` has
-// the positions of the fields that must be as it read them for it to save.
+// then those of the record that it read. The guard includes the parameters' bounds and the recheck.
+//
+// To save, it has to find the fields at the positions in `compares` as it read them. Its recheck
+// has to hold too, with the stored record in place of the one that it read.
 pub data Operation {
   name: Text,
   parameters: List<Field>,
   guard: Condition,
   compares: List<Size>,
+  recheck: Condition?,
   writes: Map<Size, Write>,
 }
 
@@ -29,7 +32,7 @@ pub data Model {
 }
 
 pub fn Model.has_safeguards(self) -> Bool {
-  @operations.any(operation => not operation.compares.is_empty())
+  @operations.any(operation => not operation.compares.is_empty() or operation.recheck is not none)
 }
 
 // Whether the names in a report can be traced back to what they stand for.

@@ -1,5 +1,6 @@
 // Reads a schema's declarations. README.md describes the language.
 import scan { ParseError, Scanner }
+import ../solver/condition { Condition }
 import ../solver/linear { Linear, Obstacle, constant }
 import ./expression { read_condition }
 import ./field { Field, Kind, are_unambiguous, presence_slot, value_slot }
@@ -115,8 +116,10 @@ fn read_operation(edit input: Scanner, model: Model) -> Operation {
   scope = parameters + model.fields
 
   var guards = List.filled_by(parameters.size, at => parameters[at].bounds(at))
-  if eat_keyword(edit input, "when") { guards.push(read_condition(edit input, scope)) }
+  if read_clause(edit input, "when", scope) is some(condition) { guards.push(condition) }
   compares = read_compares(edit input, model.fields)
+  recheck = read_clause(edit input, "rechecks", scope)
+  if recheck is some(condition) { guards.push(condition) }
   input.expect_token(":")
 
   var writes = Map<Size, Write>()
@@ -132,7 +135,12 @@ fn read_operation(edit input: Scanner, model: Model) -> Operation {
     if not input.eat_token(",") { break }
   }
 
-  Operation { name, parameters, guard: :all_of(guards), compares, writes }
+  Operation { name, parameters, guard: :all_of(guards), compares, recheck, writes }
+}
+
+// Reads a keyword and the condition after it, if that keyword comes next.
+fn read_clause(edit input: Scanner, keyword: Str, scope: [Field]) -> Condition? {
+  if eat_keyword(edit input, keyword) { read_condition(edit input, scope) } else { none }
 }
 
 fn read_compares(edit input: Scanner, fields: [Field]) -> List<Size> {

@@ -188,6 +188,7 @@ test fitting {
   "constraint c: ? * 2 > 0"            => "number 1"
   "constraint c: number * ? > 0"       => "1"
   "operation o when ?: set text"       => "flag true (number > 0)"
+  "operation o rechecks ?: set text"   => "flag true (number > 0)"
   "operation o: set number to ?"       => "number 1"
   "operation o: set flag to ?"         => "flag true"
   "operation o: set choice to ?"       => "choice 'a'"

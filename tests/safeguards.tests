@@ -97,3 +97,59 @@ test "a late list has only what's needed on top of the fields that are compared"
 
   expect analyze(schema.replace("compares label", "compares label, address")).is_safe()
 }
+
+// `buy` is what follows that operation's name.
+fn seating(buy: Str) -> Text {
+  """
+    field seats: 0 to 9
+    field sold: 0 to 9
+    constraint fits: sold <= seats
+    operation buy{buy}
+    operation resize(n: 0 to 9) rechecks sold <= n: set seats to n
+    """
+}
+
+test "buyers who recheck that their seats are free need no version checks" {
+  report = analyze(seating("(n: 1 to 3) rechecks sold + n <= seats: increment sold by n"))
+  expect report.is_safe()
+  expect report.version_checks.fields.is_empty() and report.late_checks.fields.is_empty()
+}
+
+test "rechecking for one free seat isn't enough for a buyer of three" {
+  report = analyze(seating("(n: 1 to 3) rechecks sold < seats: increment sold by n"))
+  expect dangerous_pairs(report) == ["buy buy", "resize buy"]
+  expect needs(report.version_checks) == ["buy: seats sold"]
+  expect needs(report.late_checks) == ["buy: seats sold"]
+  expect "{report}".contains("\nBefore saving, also compare the versions of: seats, sold\n")
+}
+
+test "a recheck is part of being accepted" {
+  report = analyze(seating("(n: 1 to 3) rechecks sold > seats: increment sold by n"))
+  expect report.never_accepted == ["buy"] and not report.is_safe()
+}
+
+test "a recheck doesn't freshen a sum that was worked out from the old record" {
+  report = analyze(seating(" rechecks sold < seats: set sold to sold + 1"))
+  expect report.pairs.size == 3 and dangerous_pairs(report).is_empty()
+  expect dangerous_when_late(report) == ["buy"]
+  expect needs(report.late_checks) is ["buy: seats"] | ["buy: sold"]
+}
+
+const order = """
+  field status: 'cart' | 'paid' | 'shipped' | 'canceled'
+  field address: optional text
+  constraint deliverable: status == 'shipped' implies has address
+  operation pay when status == 'cart' and has address: set status to 'paid'
+  operation ship when status == 'paid' rechecks has address: set status to 'shipped'
+  operation cancel when status != 'shipped': set status to 'canceled'
+  operation forget rechecks status == 'canceled': remove address
+  """
+
+test "shipping has to recheck the address, since the status may have come back" {
+  expect analyze(order).is_safe()
+
+  report = analyze(order.replace("rechecks has address", "rechecks status == 'paid'"))
+  expect report.pairs.size == 10 and dangerous_pairs(report).is_empty()
+  expect dangerous_when_late(report) == ["ship"]
+  expect needs(report.late_checks) == ["ship: address"]
+}
