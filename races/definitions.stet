@@ -20,12 +20,20 @@ pub spec fn may_save_second(
 ) -> Bool {
   start = start_of(model, point)
   after_first = saved(first, first_inputs_of(model, first, point), start)
-  may_save(second, second_inputs_of(model, first, second, point), start, after_first)
+  may_save(model, second, second_inputs_of(model, first, second, point), start, after_first)
 }
 
 // Whether every safeguard lets a writer that read `start` save on top of `stored`.
-pub spec fn may_save(operation: Operation, inputs: [Int], start: [Int], stored: [Int]) -> Bool {
-  passes_compares(operation, start, stored) and passes_recheck(operation, inputs, stored)
+pub spec fn may_save(
+  model: Model,
+  operation: Operation,
+  inputs: [Int],
+  start: [Int],
+  stored: [Int],
+) -> Bool {
+  passes_compares(operation, start, stored)
+    and passes_recheck(operation, inputs, stored)
+    and keeps_enforced(model, saved(operation, inputs, stored))
 }
 
 pub spec fn passes_compares(operation: Operation, start: [Int], stored: [Int]) -> Bool {
@@ -36,6 +44,12 @@ pub spec fn passes_compares(operation: Operation, start: [Int], stored: [Int]) -
 pub spec fn passes_recheck(operation: Operation, inputs: [Int], stored: [Int]) -> Bool {
   arguments = section(inputs, 0, 2 * operation.parameters.size)
   if operation.recheck is some(condition) { condition.holds(arguments + stored) } else { true }
+}
+
+pub spec fn keeps_enforced(model: Model, record: [Int]) -> Bool {
+  every rule in model.rules {
+    if rule.is_enforced { rule.condition.holds(record) }
+  }
 }
 
 pub spec fn is_unchanged(position: Int, start: [Int], stored: [Int]) -> Bool {

@@ -50,13 +50,17 @@ pub fn find_race(
     race_needs_shared_rule(model, first, second, point)
   }
 
-  at_risk =
-    model.rules.filter(rule => touches(first, rule.condition) and touches(second, rule.condition))
+  at_risk = model.rules.filter(rule => {
+    not rule.is_enforced and touches(first, rule.condition) and touches(second, rule.condition)
+  })
+
   if at_risk.is_empty() { return none }
 
   timeline = Timeline(model, first, second)
   premises = both_accepted(model, first, second, timeline)
-    + safeguards.conditions(second, timeline.second_inputs, timeline.start, timeline.after_first)
+    + safeguards.conditions(
+      model, second, timeline.second_inputs, timeline.start, timeline.after_first,
+    )
     + goes_unnoticed(first, compared, timeline)
 
   prove every point: [Int] {

@@ -113,7 +113,7 @@ fn find_harm(model: Model, operation: Operation, compared: [Size], effort: Effor
   timeline = LateTimeline(operation, turn, sources)
   premises = accepted
     + storable(model, by_field, timeline)
-    + safeguards.conditions(operation, turn.inputs, turn.start, timeline.stored)
+    + safeguards.conditions(model, operation, turn.inputs, turn.start, timeline.stored)
   prove every point: [Int] {
     all_hold(premises, point)
       == (is_accepted(model, operation, point)
@@ -162,8 +162,10 @@ fn rules_at_risk(
     }
   }
 
-  at_risk =
-    model.rules.filter(rule => is_at_risk(operation, rule.condition, by_field, may_differ, box))
+  at_risk = model.rules.filter(rule => {
+    not rule.is_enforced and is_at_risk(operation, rule.condition, by_field, may_differ, box)
+  })
+
   prove every point: [Int] {
     every rule in model.rules {
       if is_escape(model, operation, may_differ, point)

@@ -109,9 +109,10 @@ fn separate_lists(model: Model, versions: Plan, outcomes: [LateOutcome], effort:
 fn footprint(model: Model, operation: Operation) -> List<Size> {
   claim is_shielded(model, operation, result)
 
-  terms = model.rules.flat_map(rule => relied_on(operation, rule.condition))
+  unenforced = model.rules.filter(rule => not rule.is_enforced)
+  terms = unenforced.flat_map(rule => relied_on(operation, rule.condition))
   fields = terms.map(term => position_of(term.variable))
-  prove every rule in model.rules {
+  prove every rule in unenforced {
     every term: Term {
       if relies_on(operation, rule.condition, term) { terms.has(term) }
     }

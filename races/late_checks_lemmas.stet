@@ -4,7 +4,9 @@ part of late_checks
 proof fn footprint_shields(model: Model, operation: Operation, fields: [Size]) {
   require every rule in model.rules {
     every term: Term {
-      if relies_on(operation, rule.condition, term) { fields.has(term.variable / 2) }
+      if not rule.is_enforced and relies_on(operation, rule.condition, term) {
+        fields.has(term.variable / 2)
+      }
     }
   }
 

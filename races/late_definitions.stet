@@ -21,7 +21,7 @@ pub spec fn is_harmful(model: Model, operation: Operation, point: [Int]) -> Bool
 
 pub spec fn may_save_late(model: Model, operation: Operation, point: [Int]) -> Bool {
   inputs = first_inputs_of(model, operation, point)
-  may_save(operation, inputs, start_of(model, point), stored_of(model, operation, point))
+  may_save(model, operation, inputs, start_of(model, point), stored_of(model, operation, point))
 }
 
 // Whether each field is as it was, or has a value that some operation's change could give it.

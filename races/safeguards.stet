@@ -1,13 +1,18 @@
 // What has to be true for a schema's safeguards to let a save through.
 import ../schema/field { presence_slot, slot_count, value_slot }
-import ../schema/model { Operation }
+import ../schema/model { Model, Operation }
 import ../solver/condition { Condition, all_hold }
 import ../solver/linear { Linear, values_at }
-import ./definitions { may_save, passes_compares, passes_recheck }
+import ./definitions { is_valid, keeps_enforced, may_save, passes_compares, passes_recheck, saved }
 import ./effects { has_slots }
+import ./finder { substituted }
+import ./overlap { touches }
+import ./timeline { save }
 
-// The conditions for a writer that read `start` to be allowed to save on top of `stored`.
+// The conditions for a writer that read `start` to be allowed to save on top of `stored`, if that's
+// a valid record.
 pub fn conditions(
+  model: Model,
   operation: Operation,
   inputs: [Linear],
   start: [Linear],
@@ -15,16 +20,21 @@ pub fn conditions(
 ) -> List<Condition> {
   claim if succeeds {
     every point: [Int] {
-      all_hold(result, point) == may_save(
-        operation,
-        values_at(inputs, point),
-        values_at(start, point),
-        values_at(stored, point),
-      )
+      if is_valid(model, values_at(stored, point)) {
+        all_hold(result, point) == may_save(
+          model,
+          operation,
+          values_at(inputs, point),
+          values_at(start, point),
+          values_at(stored, point),
+        )
+      }
     }
   }
 
-  comparisons(operation, start, stored) + recheck(operation, inputs, stored)
+  comparisons(operation, start, stored)
+    + recheck(operation, inputs, stored)
+    + enforcement(model, operation, inputs, stored)
 }
 
 fn comparisons(operation: Operation, start: [Linear], stored: [Linear]) -> List<Condition> {
@@ -51,6 +61,29 @@ fn recheck(operation: Operation, inputs: [Linear], stored: [Linear]) -> List<Con
   condition = operation.recheck else return []
   arguments = inputs[..slot_count(operation.parameters)]
   [condition.substitute(copy arguments + stored)]
+}
+
+// A rule that the operation doesn't touch holds afterward, as it did before.
+fn enforcement(
+  model: Model,
+  operation: Operation,
+  inputs: [Linear],
+  stored: [Linear],
+) -> List<Condition> {
+  claim if succeeds {
+    every point: [Int] {
+      if is_valid(model, values_at(stored, point)) {
+        all_hold(result, point) == keeps_enforced(
+          model,
+          saved(operation, values_at(inputs, point), values_at(stored, point)),
+        )
+      }
+    }
+  }
+
+  touched = model.rules.filter(rule => rule.is_enforced and touches(operation, rule.condition))
+  if touched.is_empty() { return [] }
+  substituted(touched, save(operation, inputs, stored))
 }
 
 // Leaves out the fields that the operation already compares, since checking them adds nothing.

@@ -6,8 +6,9 @@ import ./field { Field, are_unambiguous }
 // A field's bounds are known by the field's name.
 pub type RuleName = bounds(Text) | constraint(Text)
 
-// A valid record meets every rule. The condition's variables are the record's slots.
-pub data Rule { name: RuleName, condition: Condition }
+// A valid record meets every rule. The condition's variables are the record's slots. The store
+// refuses any save that would break one that's enforced.
+pub data Rule { name: RuleName, condition: Condition, is_enforced: Bool }
 
 pub type Write = set(Linear) | add(Linear)
 
@@ -32,7 +33,10 @@ pub data Model {
 }
 
 pub fn Model.has_safeguards(self) -> Bool {
-  @operations.any(operation => not operation.compares.is_empty() or operation.recheck is not none)
+  @rules.any(rule => rule.is_enforced)
+    or @operations.any(
+      operation => not operation.compares.is_empty() or operation.recheck is not none
+    )
 }
 
 // Whether the names in a report can be traced back to what they stand for.

@@ -30,15 +30,19 @@ fn read_declaration(edit input: Scanner, edit model: Model) {
   claim if succeeds and (old model).is_unambiguous() { model.is_unambiguous() }
   claim if succeeds and (old model).has_bounds() { model.has_bounds() }
 
+  is_enforced = eat_keyword(edit input, "enforced")
   if eat_keyword(edit input, "field") {
     field = read_field(edit input, model.fields)
-    model.rules.push(Rule { name: :bounds(field.name), condition: field.bounds(model.fields.size) })
+    condition = field.bounds(model.fields.size)
+    model.rules.push(Rule { name: :bounds(field.name), condition, is_enforced })
     model.fields.push(field)
   } else if eat_keyword(edit input, "constraint") {
     name = read_new_name(edit input, new => model.rules.any(rule => rule.name == :constraint(new)))
     input.expect_token(":")
     condition = read_condition(edit input, model.fields)
-    model.rules.push(Rule { name: :constraint(name), condition })
+    model.rules.push(Rule { name: :constraint(name), condition, is_enforced })
+  } else if is_enforced {
+    fail input.error("expected `field` or `constraint`")
   } else if eat_keyword(edit input, "operation") {
     model.operations.push(read_operation(edit input, model))
   } else {

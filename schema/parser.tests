@@ -86,19 +86,23 @@ fn safeguard_refusal(line: Str) -> Text {
 }
 
 test safeguard_refusal {
-  "operation x when a < 9 compares a: increment a"       => "accepted"
-  "operation x compares b: increment a"                  => "2:22: no field called `b` is declared above this"
-  "operation x compares b: increment a field b: flag"    => "2:22: no field called `b` is declared above this"
-  "operation x(n: 1 to 3) compares n: increment a by n"  => "2:33: no field called `n` is declared above this"
-  "operation x compares a, a: increment a"               => "2:25: `a` is already compared"
-  "operation x compares: increment a"                    => "2:21: expected a name"
-  "operation x compares a,: increment a"                 => "2:24: expected a name"
-  "operation x compares a compares a: increment a"       => "2:24: expected `:`"
-  "operation x compares a when a < 5: increment a"       => "2:24: expected `:`"
-  "operation x compares a rechecks a < 9: increment a"   => "accepted"
-  "operation x rechecks a < 9 iff true: increment a"     => "accepted"
-  "operation x rechecks a < 9 when a < 5: increment a"   => "2:28: expected `:`"
-  "operation x rechecks a < 9 compares a: increment a"   => "2:28: expected `:`"
+  "operation x when a < 9 compares a: increment a"   => "accepted"
+  "operation x compares b: increment a"              => "2:22: no field called `b` is declared above this"
+  "operation x compares b: increment a field b: flag" => "2:22: no field called `b` is declared above this"
+  "operation x(n: 1 to 3) compares n: increment a by n" => "2:33: no field called `n` is declared above this"
+  "operation x compares a, a: increment a"           => "2:25: `a` is already compared"
+  "operation x compares: increment a"                => "2:21: expected a name"
+  "operation x compares a,: increment a"             => "2:24: expected a name"
+  "operation x compares a compares a: increment a"   => "2:24: expected `:`"
+  "operation x compares a when a < 5: increment a"   => "2:24: expected `:`"
+  "operation x compares a rechecks a < 9: increment a" => "accepted"
+  "operation x rechecks a < 9 iff true: increment a" => "accepted"
+  "operation x rechecks a < 9 when a < 5: increment a" => "2:28: expected `:`"
+  "operation x rechecks a < 9 compares a: increment a" => "2:28: expected `:`"
   "operation x rechecks true rechecks true: increment a" => "2:27: expected `:`"
-  "operation x rechecks: increment a"                    => "2:21: expected a name"
+  "operation x rechecks: increment a"                => "2:21: expected a name"
+  "enforced field b: flag enforced constraint c: b"  => "accepted"
+  "enforced operation x: increment a"                => "2:10: expected `field` or `constraint`"
+  "enforced enforced field b: flag"                  => "2:10: expected `field` or `constraint`"
+  "enforced"                                         => "2:9: expected `field` or `constraint`"
 }

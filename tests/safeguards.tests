@@ -1,5 +1,5 @@
 // Schemas that declare safeguards, and what still gets past them.
-import unsafe_together { Report, VersionChecks, analyze }
+import unsafe_together { Report, Value, VersionChecks, analyze }
 
 // Names each dangerous pair in the order that its example saves.
 fn dangerous_pairs(report: Report) -> List<Text> {
@@ -152,4 +152,61 @@ test "shipping has to recheck the address, since the status may have come back" 
   expect report.pairs.size == 10 and dangerous_pairs(report).is_empty()
   expect dangerous_when_late(report) == ["ship"]
   expect needs(report.late_checks) == ["ship: address"]
+}
+
+test "a save that the store refuses breaks nothing else either" {
+  report = analyze("""
+    field seats: 0 to 9
+    field sold: 0 to 9
+    enforced constraint fits: sold <= seats
+    enforced field views: 0 to 1_000_000_000
+    operation buy: increment sold
+    operation refund: decrement sold
+    operation view: increment views
+    """)
+
+  expect dangerous_pairs(report) == ["refund refund"]
+  some(:dangerous(found)) = report.verdict("refund", "refund") else panic("it isn't dangerous")
+  expect found.broken == [:bounds("sold")]
+  expect needs(report.version_checks) == ["refund: sold"]
+  expect report.late_saves.values() == [:safe, :safe, :safe]
+  expect "{report}".ends_with("also compare the versions of: sold\n  refund needs: sold")
+}
+
+test "an example stays within an enforced bound, even where passing it would be simplest" {
+  report = analyze("""
+    enforced field taken: 0 to 9
+    constraint not_eight: taken != 8 and taken <= 9
+    operation take_two when taken == 7 or taken == 0: increment taken by 2
+    operation take_some(n: 1 to 9) when taken == 7 or taken == 0: increment taken by n
+    """)
+
+  some(:dangerous(found)) = report.verdict("take_two", "take_some") else panic("it isn't dangerous")
+  expect found.after_both.get("taken") == Value.number(8)
+  expect found.broken == [:constraint("not_eight")]
+}
+
+test "the words for safeguards can still be names" {
+  report = analyze("""
+    field compares: flag
+    field rechecks: flag
+    field enforced: flag
+    constraint c: compares or rechecks or enforced
+    operation x compares compares rechecks rechecks: set enforced to false
+    """)
+
+  expect report.is_safe()
+}
+
+test "a safeguard counts as declared even if it refuses nothing" {
+  schema = "field seats: 0 to 9 operation book: increment seats"
+  extra = each(
+    "enforced field note: flag",
+    "enforced constraint c: true",
+    "field note: flag operation mark compares note: set note to true",
+    "operation clear rechecks true: set seats to 0",
+  )
+
+  expect not analyze(schema).has_safeguards
+  expect "{analyze("{schema} {extra}")}".contains("Before saving, also compare")
 }
