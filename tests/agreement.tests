@@ -1,6 +1,7 @@
 // Holds the package's reports against the plain version, on made-up schemas.
 import unsafe_together { Example, NoValidRecord, Report, Writer, analyze }
 import ./generator { Scale, generate }
+import ./guarding { guarded }
 import ./plain { Operation, Race, Schema }
 import ./source { source_of }
 
@@ -19,6 +20,7 @@ fn expect_real(schema: Schema, example: Example, report: Report) {
     expect writer.alone == operation.save(writer.arguments, start, start)
   }
 
+  expect not schema.refuses(operation_of(schema, second), second.arguments, start, first.alone)
   expect after_both == operation_of(schema, second).save(second.arguments, start, first.alone)
   expect broken == schema.broken_by(after_both) and not broken.is_empty()
   expect checks_of(report, second.operation).any(name => first.alone.get(name) != start.get(name))
@@ -52,6 +54,9 @@ fn expect_right_checks(schema: Schema, races: [Race], report: Report) {
   all_fields = report.version_checks.fields
   expect races.all(race => is_caught(race, all_fields))
   expect races.all(race => is_caught(race, checks_of(report, race.second)))
+  for operation in schema.operations {
+    expect not checks_of(report, operation.name).any(name => operation.compares.has(name))
+  }
 
   // A sample of a wide range may miss the race that a check is there for.
   if not (report.version_checks.is_minimal and schema.is_small()) { return }
@@ -80,8 +85,7 @@ fn expect_right_acceptance(schema: Schema, accepted: [Text], report: Report) {
 }
 
 // Returns the report, or none if the schema has no valid record.
-fn checked_report(seed: u64, scale: Scale) -> Report? {
-  schema = generate(seed, scale)
+fn checked_report(schema: Schema) -> Report? {
   report = analyze(source_of(schema)) catch NoValidRecord(_) {
     expect schema.valid_records().is_empty()
     return none
@@ -111,14 +115,14 @@ fn checked_report(seed: u64, scale: Scale) -> Report? {
 
 test "a report agrees with trying everything" (seed: u64) {
   set_time_limit(120s)
-  _ = checked_report(seed, :tiny)
+  _ = checked_report(generate(seed, :tiny))
 }
 
 test "the made-up schemas have plenty of safe pairs and dangerous ones" {
   set_time_limit(120s)
   var safe = 0, dangerous = 0
   for seed in 0..1_500 {
-    report = checked_report(u64(seed), :tiny) else continue
+    report = checked_report(generate(u64(seed), :tiny)) else continue
     safe += report.pairs.count(pair => pair.verdict is :safe)
     dangerous += report.pairs.count(pair => pair.verdict is :dangerous(_))
   }
@@ -128,7 +132,7 @@ test "the made-up schemas have plenty of safe pairs and dangerous ones" {
 
 test "a report agrees with trying values, when the numbers are large" (seed: u64) {
   set_time_limit(120s)
-  _ = checked_report(seed, each(Scale.far, Scale.wide))
+  _ = checked_report(generate(seed, each(Scale.far, Scale.wide)))
 }
 
 test "schemas with large numbers have plenty of both verdicts, and no unfinished pair" {
@@ -136,11 +140,35 @@ test "schemas with large numbers have plenty of both verdicts, and no unfinished
   scale = each(Scale.far, Scale.wide)
   var safe = 0, dangerous = 0, unfinished = 0
   for seed in 0..500 {
-    report = checked_report(u64(seed), scale) else continue
+    report = checked_report(generate(u64(seed), scale)) else continue
     safe += report.pairs.count(pair => pair.verdict is :safe)
     dangerous += report.pairs.count(pair => pair.verdict is :dangerous(_))
     unfinished += report.pairs.count(pair => pair.verdict is :unfinished(_))
   }
 
   expect safe > 1_500 and dangerous > 50 and unfinished == 0
+}
+
+test "a report on safeguards agrees with trying values" (seed: u64, scale: Scale) {
+  set_time_limit(120s)
+  _ = checked_report(guarded(seed, generate(seed, scale)))
+}
+
+test "the made-up safeguards make plenty of dangerous pairs safe, and plenty get past them" {
+  set_time_limit(240s)
+  var stopped = 0, dangerous = 0
+  for number in 0..1_000 {
+    seed = u64(number)
+    schema = generate(seed, :tiny)
+    report = checked_report(guarded(seed, schema)) else continue
+    for at, pair in analyze(source_of(schema)).pairs {
+      if report.pairs[at].verdict is :dangerous(_) {
+        dangerous += 1
+      } else if pair.verdict is :dangerous(_) {
+        stopped += 1
+      }
+    }
+  }
+
+  expect stopped > 100 and dangerous > 100
 }

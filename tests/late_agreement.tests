@@ -1,6 +1,7 @@
 // Holds what reports say of late saves against the plain version, on made-up schemas.
 import unsafe_together { LateExample, NoValidRecord, Report, analyze }
 import ./generator { Scale, generate }
+import ./guarding { guarded }
 import ./plain { LateSave, Operation, Schema, changed_fields }
 import ./source { source_of }
 import ./workflow { generate_workflow }
@@ -19,6 +20,7 @@ fn expect_real(schema: Schema, operation: Operation, example: LateExample, compa
   expect not schema.beyond_changes(stored).any(name => changed.has(name))
   expect arguments.keys() == operation.parameters.map(parameter => parameter.name)
   expect schema.accepts(operation, arguments, start) and gets_past(changed, compared)
+  expect not schema.refuses(operation, arguments, start, stored)
   expect after_save == operation.save(arguments, start, stored)
   expect broken == schema.broken_by(after_save) and not broken.is_empty()
 }
@@ -57,6 +59,10 @@ fn expect_right_checks(schema: Schema, harmful: [LateSave], report: Report) {
     own = harmful.filter(save => save.operation == operation)
     expect_right_list(schema, own, compared, checks.is_minimal)
     expect compared.all(name => checks.fields.has(name))
+  }
+
+  for operation in schema.operations {
+    expect not checks.by_operation[operation.name].any(name => operation.compares.has(name))
   }
 
   if report.late_saves.all((_, verdict) => verdict is :safe) {
@@ -113,4 +119,28 @@ test "many of the made-up workflows need other checks for late saves than for ra
   }
 
   expect different > 150
+}
+
+test "late saves with safeguards agree with trying values" (seed: u64, scale: Scale) {
+  set_time_limit(120s)
+  _ = checked_report(guarded(seed, each(generate(seed, scale), generate_workflow(seed))))
+}
+
+test "the made-up safeguards stop plenty of harmful late saves, and plenty get past them" {
+  set_time_limit(240s)
+  var stopped = 0, dangerous = 0
+  for number in 0..300 {
+    seed = u64(number)
+    schema = generate_workflow(seed)
+    report = checked_report(guarded(seed, schema)) else continue
+    for name, verdict in analyze(source_of(schema)).late_saves {
+      if report.late_saves[name] is :dangerous(_) {
+        dangerous += 1
+      } else if verdict is :dangerous(_) {
+        stopped += 1
+      }
+    }
+  }
+
+  expect stopped > 100 and dangerous > 100
 }

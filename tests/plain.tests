@@ -35,8 +35,21 @@ pub type Change =
   | increment(Text, Number)
   | decrement(Text, Number)
 
-pub data Operation { name: Text, parameters: List<Field>, guard: Check?, changes: List<Change> }
-pub data Schema { fields: List<Field>, constraints: List<Check>, operations: List<Operation> }
+pub data Operation {
+  name: Text,
+  parameters: List<Field>,
+  guard: Check?,
+  compares: List<Text> = [],
+  recheck: Check? = none,
+  changes: List<Change>,
+}
+
+pub data Schema {
+  fields: List<Field>,
+  constraints: List<Check>,
+  operations: List<Operation>,
+  enforced: List<RuleName> = [],
+}
 
 fn Field.is_allowed_in(self, record: Record) -> Bool {
   value = record.get(@name) else return false
@@ -199,10 +212,28 @@ pub fn Operation.save(self, arguments: Record, start: Record, stored: Record) ->
   record
 }
 
-// Whether the arguments are within their bounds, and the `when` holds.
+// Whether the arguments are within their bounds, and the `when` and the recheck hold.
 pub fn Operation.is_permitted(self, arguments: Record, start: Record) -> Bool {
   @parameters.all(parameter => parameter.is_allowed_in(arguments))
     and (@guard?.passes(inputs(start, arguments)) else true)
+    and @passes_recheck(arguments, start)
+}
+
+pub fn Operation.passes_recheck(self, arguments: Record, record: Record) -> Bool {
+  @recheck?.passes(inputs(record, arguments)) else true
+}
+
+// Whether a safeguard stops a writer that read `start` from saving into `stored`.
+pub fn Schema.refuses(
+  self,
+  operation: Operation,
+  arguments: Record,
+  start: Record,
+  stored: Record,
+) -> Bool {
+  operation.compares.any(name => stored.get(name) != start.get(name))
+    or not operation.passes_recheck(arguments, stored)
+    or @broken_by(operation.save(arguments, start, stored)).any(rule => @enforced.has(rule))
 }
 
 pub fn Schema.accepts(self, operation: Operation, arguments: Record, start: Record) -> Bool {
@@ -210,11 +241,24 @@ pub fn Schema.accepts(self, operation: Operation, arguments: Record, start: Reco
 }
 
 // Lists the arguments with which an operation is accepted from a record. Those that leave the same
-// record save the same changes, so one of them stands for the rest.
-fn Schema.accepted(self, operation: Operation, start: Record) -> List<Record> {
-  all = combinations(operation.parameters)
+// record save the same changes, so they're grouped. Only a recheck can tell them apart.
+fn Schema.accepted(self, operation: Operation, start: Record) -> List<List<Record>> {
+  combinations(operation.parameters)
     .filter(arguments => @accepts(operation, arguments, start))
-  Map.of(all, arguments => (operation.save(arguments, start, start).values(), arguments)).values()
+    .group_by(arguments => operation.save(arguments, start, start).values())
+    .values()
+}
+
+// Whether a writer with any of a group of arguments can save into `stored`, and leave it invalid.
+fn Schema.is_broken_by(
+  self,
+  operation: Operation,
+  group: [Record],
+  start: Record,
+  stored: Record,
+) -> Bool {
+  not @allows(operation.save(group[0], start, stored))
+    and group.any(arguments => not @refuses(operation, arguments, start, stored))
 }
 
 pub fn Schema.ever_accepted(self) -> List<Text> {
@@ -234,11 +278,11 @@ pub fn Schema.races(self) -> Set<Race> {
     calls = @operations.flat_map(
       operation => @accepted(operation, start).map(given => (operation, given))
     )
-    for (first, first_arguments) in calls {
-      stored = first.save(first_arguments, start, start)
+    for (first, first_group) in calls {
+      stored = first.save(first_group[0], start, start)
       changed = changed_fields(start, stored)
-      for (second, second_arguments) in calls {
-        if not @allows(second.save(second_arguments, start, stored)) {
+      for (second, second_group) in calls {
+        if @is_broken_by(second, second_group, start, stored) {
           races.add(Race { first: first.name, second: second.name, changed })
         }
       }
@@ -306,8 +350,8 @@ pub fn Schema.harmful_late_saves(self) -> Set<LateSave> {
     for at, stored in records {
       if beyond[at].any(name => stored.get(name) != start.get(name)) { continue }
       changed = changed_fields(start, stored)
-      for (operation, arguments) in calls {
-        if not @allows(operation.save(arguments, start, stored)) {
+      for (operation, group) in calls {
+        if @is_broken_by(operation, group, start, stored) {
           harmful.add(LateSave { operation: operation.name, changed })
         }
       }

@@ -5,6 +5,7 @@ import unsafe_together { Record, SchemaError, Value, analyze }
 import ../schema/model { Operation }
 import ../schema/parser { parse }
 import ./generator { Scale, generate }
+import ./guarding { guarded, guarded_if }
 import ./plain { Field }
 import ./source { source_of }
 
@@ -52,7 +53,7 @@ fn saved_slots(operation: Operation, inputs: [Int], stored: [Int]) -> List<i128>
 
 test "each rule, guard and change means what its text says" (seed: u64, scale: Scale) {
   set_time_limit(120s)
-  schema = generate(seed, scale)
+  schema = guarded_if(each(false, true), seed, generate(seed, scale))
   model = parse(source_of(schema))
   var rng = random.new(seed)
   for _ in 0..30 {
@@ -73,10 +74,30 @@ test "each rule, guard and change means what its text says" (seed: u64, scale: S
   }
 }
 
+test "each safeguard means what its text says" (seed: u64, scale: Scale) {
+  set_time_limit(120s)
+  schema = guarded(seed, generate(seed, scale))
+  model = parse(source_of(schema))
+  expect model.rules.filter(rule => rule.is_enforced).map(rule => rule.name) == schema.enforced
+
+  var rng = random.new(seed)
+  for at, operation in schema.operations {
+    parsed = model.operations[at]
+    expect parsed.compares.map(position => model.fields[position].name) == operation.compares
+    for _ in 0..30 {
+      arguments = any_record(edit rng, operation.parameters)
+      stored = any_record(edit rng, schema.fields)
+      inputs = point_of(operation.parameters, arguments) + point_of(schema.fields, stored)
+      expect (parsed.recheck?.evaluate(inputs) else true)
+        == operation.passes_recheck(arguments, stored)
+    }
+  }
+}
+
 fn words_of(source: Str) -> List<Text> { source.words().map(word => copy word) }
 
 test "line breaks and comments don't matter" (seed: u64, scale: Scale) {
-  source = source_of(generate(seed, scale))
+  source = source_of(guarded_if(each(false, true), seed, generate(seed, scale)))
   gap = each(" ", "\n", "\r\n\t", "# it's not: field x\n")
   expect parse(words_of(source).join(gap)) == parse(source)
 }
@@ -116,7 +137,7 @@ test "any line break ends a comment or a quote, and counts as one line" (seed: u
 
 test "a stray word anywhere is refused with its place" (seed: u64) {
   set_time_limit(120s)
-  words = words_of(source_of(generate(seed, :tiny)))
+  words = words_of(source_of(guarded_if(each(false, true), seed, generate(seed, :tiny))))
   stray = ["=", "/", ".5", "&&", "!", ";", "é"][Int(seed % 7)]
   for at in 0..=words.size {
     lines = copy words[..at] + [stray] + words[at..]

@@ -100,13 +100,20 @@ fn operation_source(operation: Operation) -> Text {
   }
 
   if operation.guard is some(guard) { text.add(" when {check_source(guard, :iff)}") }
+  if not operation.compares.is_empty() { text.add(" compares {operation.compares.join(", ")}") }
+  if operation.recheck is some(recheck) { text.add(" rechecks {check_source(recheck, :iff)}") }
   "{text}: {operation.changes.map(change_source).join(", ")}"
 }
 
 pub fn source_of(schema: Schema) -> Text {
   var text = ""
-  for field in schema.fields { text.add("field {field_source(field)}\n") }
+  for field in schema.fields {
+    if schema.enforced.has(:bounds(field.name)) { text.add("enforced ") }
+    text.add("field {field_source(field)}\n")
+  }
+
   for at, check in schema.constraints {
+    if schema.enforced.has(:constraint("rule{at}")) { text.add("enforced ") }
     text.add("constraint rule{at}: {check_source(check, :iff)}\n")
   }
 
