@@ -3,6 +3,7 @@
 import random { Rng }
 import unsafe_together { NoValidRecord, Record, VersionChecks, analyze }
 import ./generator { Scale, generate }
+import ./guarding { guarded, guarded_if }
 import ./plain { Operation, Schema, changed_fields }
 import ./source { source_of }
 import ./workflow { generate_workflow }
@@ -34,6 +35,7 @@ fn stays_valid(edit rng: Rng, schema: Schema, first: Record, checks: VersionChec
     Waiting { operation, arguments, start } = waiting.swap_remove(rng.below(waiting.size))
     compared = if rng.below(4) == 0 { checks.fields } else { checks.by_operation[operation.name] }
     if changed_fields(start, stored).any(name => compared.has(name)) { continue }
+    if schema.refuses(operation, arguments, start, stored) { continue }
     stored = operation.save(arguments, start, stored)
     if not schema.allows(stored) { return false }
   }
@@ -55,7 +57,7 @@ fn survives_crowds(seed: u64, schema: Schema, checks: VersionChecks) -> Bool {
 
 test "no crowd that makes its late checks breaks a record" (seed: u64, scale: Scale) {
   set_time_limit(120s)
-  schema = each(generate(seed, scale), generate_workflow(seed))
+  schema = guarded_if(each(false, true), seed, each(generate(seed, scale), generate_workflow(seed)))
   max_steps = each(0, 60, 1_000_000)
   report = analyze(source_of(schema), max_steps) catch NoValidRecord(_) { return }
   expect survives_crowds(seed, schema, report.late_checks)
@@ -74,4 +76,24 @@ test "crowds do get past version checks, and the late checks stop those same cro
   }
 
   expect broken > 10
+}
+
+test "if only its safeguards make a schema safe, they stop every crowd with no other checks" {
+  set_time_limit(120s)
+  var saved = 0
+  for number in 0..1_500 {
+    seed = u64(number)
+    bare = generate(seed, :tiny)
+    schema = guarded(seed, bare)
+    report = analyze(source_of(schema)) catch NoValidRecord(_) { continue }
+    if not report.is_safe() { continue }
+
+    no_checks = report.late_checks
+    expect no_checks.by_operation.all((_, fields) => fields.is_empty())
+      and no_checks.fields.is_empty()
+    expect survives_crowds(seed, schema, no_checks)
+    if not survives_crowds(seed, bare, no_checks) { saved += 1 }
+  }
+
+  expect saved > 10
 }
