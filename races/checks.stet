@@ -109,6 +109,18 @@ pub fn plan(model: Model, outcomes: [List<Outcome>], effort: Effort) -> Plan {
     }
 
     candidates = not_yet_compared(model.operations[second], common.fields)
+    prove every clash in clashes {
+      if clash.second == second { clash.is_caught(model, candidates) }
+    } by {
+      compared_is_useless(
+        model,
+        model.operations[clash.first],
+        model.operations[second],
+        common.fields,
+        candidates,
+      )
+    }
+
     own = prune(model, candidates, clashes.filter(clash => clash.second == second), effort)
     prove every first in 0..model.operations.size {
       is_protected(model, model.operations[first], model.operations[second], own.fields)
@@ -265,6 +277,18 @@ proof fn unwritten_is_useless(
 ) {
   require not may_change(first, dropped)
   require every position in fields { position == dropped or others.has(position) }
+  claim if is_protected(model, first, second, fields) { is_protected(model, first, second, others) }
+}
+
+// No race changes a field that the second writer compares, since its save would be refused.
+proof fn compared_is_useless(
+  model: Model,
+  first: Operation,
+  second: Operation,
+  fields: [Size],
+  others: [Size],
+) {
+  require every position in fields { others.has(position) or second.compares.has(position) }
   claim if is_protected(model, first, second, fields) { is_protected(model, first, second, others) }
 }
 

@@ -11,7 +11,9 @@ import ../solver/condition { Condition, all_hold }
 import ../solver/linear { Linear, Obstacle, Term, coordinate, values_at, variable }
 import ../solver/region { tighten_all }
 import ./acceptance { Turn }
-import ./definitions { first_inputs_of, is_accepted, is_unchanged, is_valid, saved, start_of }
+import ./definitions {
+  first_inputs_of, is_accepted, is_unchanged, is_valid, may_save, saved, start_of,
+}
 import ./effects { Effect, are_effects_of, could_be_stored, could_leave, effects_decide }
 import ./finder { Effort, find_breach, substituted }
 import ./late_definitions {
@@ -118,7 +120,14 @@ fn find_harm(model: Model, operation: Operation, compared: [Size], effort: Effor
     all_hold(premises, point)
       == (is_accepted(model, operation, point)
         and is_valid(model, picked(sources, point))
-        and could_become(model, start_of(model, point), picked(sources, point)))
+        and could_become(model, start_of(model, point), picked(sources, point))
+        and may_save(
+          model,
+          operation,
+          first_inputs_of(model, operation, point),
+          start_of(model, point),
+          picked(sources, point),
+        ))
   }
 
   prove every point: [Int] {

@@ -142,6 +142,7 @@ fn prune(model: Model, operation: Operation, fields: [Size], effort: Effort) -> 
   candidates = not_yet_compared(operation, fields)
   var kept = copy candidates, is_minimal = true
   for done, position in candidates {
+    invariant every other in kept { candidates.has(other) }
     invariant if is_minimal {
       every tried in candidates[..done] {
         not kept.has(tried) or needs_late(model, operation, kept, tried)

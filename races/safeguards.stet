@@ -6,7 +6,7 @@ import ../solver/linear { Linear, values_at }
 import ./definitions { is_valid, keeps_enforced, may_save, passes_compares, passes_recheck, saved }
 import ./effects { has_slots }
 import ./finder { substituted }
-import ./overlap { touches }
+import ./overlap { affects, touches, unaffected }
 import ./timeline { save }
 
 // The conditions for a writer that read `start` to be allowed to save on top of `stored`, if that's
@@ -82,11 +82,34 @@ fn enforcement(
   }
 
   touched = model.rules.filter(rule => rule.is_enforced and touches(operation, rule.condition))
+  prove every point: [Int] {
+    every rule in model.rules {
+      affects(operation, rule.condition)
+        or rule.condition.holds(values_at(stored, point)) == rule.condition.holds(
+          saved(operation, values_at(inputs, point), values_at(stored, point))
+        )
+    }
+  } by {
+    before = values_at(stored, point)
+    unaffected(
+      operation,
+      rule.condition,
+      before,
+      saved(operation, values_at(inputs, point), before),
+    )
+  }
+
   if touched.is_empty() { return [] }
   substituted(touched, save(operation, inputs, stored))
 }
 
 // Leaves out the fields that the operation already compares, since checking them adds nothing.
 pub fn not_yet_compared(operation: Operation, fields: [Size]) -> List<Size> {
+  claim every position in result {
+    fields.has(position) and not operation.compares.has(position)
+  }
+
+  claim every position in fields { result.has(position) or operation.compares.has(position) }
+
   fields.filter(position => not operation.compares.has(position))
 }
