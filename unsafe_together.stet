@@ -14,7 +14,7 @@
 
 pub module
 
-part promises, late_promises
+part promises, late_promises, safeguard_promises
 
 import scan
 import ./races/acceptance { dead_names }
@@ -28,6 +28,7 @@ import ./races/history { Save, are_all_valid, is_history }
 import ./races/late { LateOutcome, are_right_outcomes }
 import ./races/late_checks { has_no_late_spare, shields_all }
 import ./races/late_definitions { Witness, is_harmful, needs_late, shows_need, stored_of }
+import ./races/safeguards { are_all_new }
 import ./report/example { is_example_of }
 import ./report/late_example { is_late_example_of }
 import ./report/wording
@@ -187,6 +188,11 @@ pub fn analyze(schema: Str, max_steps: Size = default_max_steps) -> Report
   // The late checks are the version checks, if those were shown to be enough.
   claim if succeeds and result.are_late_saves_safe() { result.late_checks == result.version_checks }
 
+  // No operation is told to compare a field that it already does, even if searches were unfinished.
+  claim if succeeds and parser.parse(schema) returns model {
+    result.version_checks.repeat_nothing(model) and result.late_checks.repeat_nothing(model)
+  }
+
   // A schema that parses is refused only if no record is valid.
   claim if fails and parser.parse(schema) returns model {
     every record: [Int] { not is_valid(model, record) }
@@ -329,6 +335,10 @@ fn examine(model: Model, max_steps: Size) -> Report {
     result.late_checks.have_no_late_spare(model)
   }
 
+  claim if succeeds {
+    result.version_checks.repeat_nothing(model) and result.late_checks.repeat_nothing(model)
+  }
+
   claim if succeeds and result.is_safe() { result.version_checks.fields.is_empty() }
   claim if succeeds and result.are_late_saves_safe() { result.late_checks == result.version_checks }
 
@@ -372,6 +382,8 @@ fn examine(model: Model, max_steps: Size) -> Report {
   named_late = name_checks(model, late_plan)
   proof named_checks_stop_late_saves(named_late, model, late_plan)
   proof named_late_checks_are_needed(named_late, model, late_plan)
+  proof named_checks_are_new(version_checks, model, plan)
+  proof named_checks_are_new(named_late, model, late_plan)
   findings = acceptance.survey(model, effort)
   Report {
     pairs,

@@ -8,7 +8,7 @@ import ../schema/field { presence_slot, value_slot }
 import ../schema/model { Model, Operation }
 import ./definitions { depends_on, first_inputs_of, is_noticed, is_protected, saved, start_of }
 import ./finder { Effort, Outcome, is_right_survey }
-import ./safeguards { not_yet_compared }
+import ./safeguards { are_all_new, are_new, not_yet_compared }
 
 // `compared` has a list of fields for each operation, and they're all taken from `common`. It's
 // minimal if every search for a needless field was finished.
@@ -71,7 +71,7 @@ pub spec fn has_no_clash(outcomes: [List<Outcome>]) -> Bool {
 
 pub fn plan(model: Model, outcomes: [List<Outcome>], effort: Effort) -> Plan {
   proved require is_right_survey(model, outcomes)
-  claim result.is_sound(model)
+  claim result.is_sound(model) and are_all_new(model, result.compared)
   claim if result.is_minimal { result.has_no_spare(model) }
   claim if has_no_clash(outcomes) {
     every own in result.compared { own.is_empty() }
@@ -100,6 +100,7 @@ pub fn plan(model: Model, outcomes: [List<Outcome>], effort: Effort) -> Plan {
     }
 
     invariant every done, chosen in compared { protects(model, model.operations[done], chosen) }
+    invariant every done, chosen in compared { are_new(model.operations[done], chosen) }
     invariant if is_minimal {
       common.is_minimal and every done, chosen in compared {
         every position in chosen {

@@ -19,7 +19,7 @@ import ./late_definitions {
   Witness, after_save_of, gets_past, is_harmful, is_shielded, needs_late, stored_of,
 }
 import ./overlap { is_lower, relied_on, relies_on }
-import ./safeguards { not_yet_compared }
+import ./safeguards { are_all_new, are_new, not_yet_compared }
 
 // Whether each operation's list stops all of its harmful late saves.
 pub spec fn shields_all(model: Model, compared: [List<Size>]) -> Bool {
@@ -52,7 +52,8 @@ pub spec fn is_needed(model: Model, fields: [Size], position: Int) -> Bool {
 pub fn plan(model: Model, versions: Plan, outcomes: [LateOutcome], effort: Effort) -> Plan {
   proved require are_right_outcomes(model, versions.compared, outcomes)
   proved require if versions.is_minimal { versions.has_no_spare(model) }
-  claim shields_all(model, result.compared)
+  proved require are_all_new(model, versions.compared)
+  claim shields_all(model, result.compared) and are_all_new(model, result.compared)
   claim if result.is_minimal { has_no_late_spare(model, result) }
   claim if every outcome in outcomes { outcome is :harmless } { result == versions }
 
@@ -66,6 +67,7 @@ pub fn plan(model: Model, versions: Plan, outcomes: [LateOutcome], effort: Effor
   var chosen = separate_lists(model, versions, outcomes, effort)
   candidates = copy chosen.common
   for done, position in candidates {
+    invariant are_all_new(model, chosen.compared)
     invariant every other in chosen.common { candidates.has(other) }
     invariant if chosen.is_minimal {
       has_lean_lists(model, chosen) and every tried in candidates[..done] {
@@ -83,13 +85,15 @@ pub fn plan(model: Model, versions: Plan, outcomes: [LateOutcome], effort: Effor
 fn separate_lists(model: Model, versions: Plan, outcomes: [LateOutcome], effort: Effort) -> Plan {
   proved require are_right_outcomes(model, versions.compared, outcomes)
   proved require if versions.is_minimal { has_lean_lists(model, versions) }
-  claim shields_all(model, result.compared)
+  proved require are_all_new(model, versions.compared)
+  claim shields_all(model, result.compared) and are_all_new(model, result.compared)
   claim if result.is_minimal { has_lean_lists(model, result) }
 
   var compared = List<List<Size>>(), is_minimal = true
   for at, operation in model.operations {
     invariant compared.size == at
     invariant every done, fields in compared { is_shielded(model, model.operations[done], fields) }
+    invariant every done, fields in compared { are_new(model.operations[done], fields) }
 
     own = if outcomes[at] is :harmless {
       Pruned { fields: versions.compared[at], is_minimal: versions.is_minimal }
@@ -137,6 +141,7 @@ fn in_trial_order(fields: [Size], versions: Plan) -> List<Size> {
 fn prune(model: Model, operation: Operation, fields: [Size], effort: Effort) -> Pruned {
   claim if is_shielded(model, operation, fields) { is_shielded(model, operation, result.fields) }
   claim every position in result.fields { fields.has(position) }
+  claim are_new(operation, result.fields)
   claim if result.is_minimal { is_lean(model, operation, result.fields) }
 
   candidates = not_yet_compared(operation, fields)
@@ -170,6 +175,7 @@ fn drop_if_spare(edit chosen: Plan, model: Model, position: Size, effort: Effort
   proved require shields_all(model, chosen.compared)
   proved require if chosen.is_minimal { has_lean_lists(model, chosen) }
   claim shields_all(model, chosen.compared)
+  claim if are_all_new(model, (old chosen).compared) { are_all_new(model, chosen.compared) }
   claim every other in chosen.common { (old chosen).common.has(other) }
   claim every other in chosen.common {
     if is_needed(model, (old chosen).common, other) { is_needed(model, chosen.common, other) }
@@ -243,10 +249,12 @@ fn limited_to(model: Model, chosen: Plan, dropped: Size, others: [Size], effort:
   proved require if chosen.is_minimal { has_lean_lists(model, chosen) }
   proved require every position in chosen.common { position == dropped or others.has(position) }
   claim shields_all(model, result.compared) and result.common == others
+  claim if are_all_new(model, chosen.compared) { are_all_new(model, result.compared) }
   claim if result.is_minimal { chosen.is_minimal and has_lean_lists(model, result) }
 
   var compared = copy chosen.compared, is_minimal = chosen.is_minimal
   for at, operation in model.operations {
+    invariant if are_all_new(model, chosen.compared) { are_all_new(model, compared) }
     invariant if is_minimal {
       chosen.is_minimal and every done in 0..at {
         is_lean(model, model.operations[done], compared[done])
