@@ -113,6 +113,8 @@ pub const default_max_steps = 10_000_000
 // operation and each bound or constraint that it touches. Each suggested check takes more.
 pub fn analyze(schema: Str, max_steps: Size = default_max_steps) -> Report
     fails NoValidRecord | scan.ParseError {
+  // In all of these, a race or a late save is one that no declared safeguard refuses.
+
   // If a report says that all is safe, then no two writers can break a record.
   claim if succeeds and result.is_safe() and parser.parse(schema) returns model {
     every first in model.operations {
@@ -173,7 +175,7 @@ pub fn analyze(schema: Str, max_steps: Size = default_max_steps) -> Report
     result.late_checks.keep_every_record_valid(model)
   }
 
-  // If a report says that all is safe, the record stays valid with no checks at all.
+  // If a report says that all is safe, the record stays valid with just the safeguards.
   claim if succeeds and result.is_safe() and parser.parse(schema) returns model {
     every saves: [Save] {
       if is_history(model, saves) { are_all_valid(model, saves) }
@@ -193,6 +195,9 @@ pub fn analyze(schema: Str, max_steps: Size = default_max_steps) -> Report
     result.version_checks.repeat_nothing(model) and result.late_checks.repeat_nothing(model)
   }
 
+  // No example, late or not, breaks a rule that the store enforces.
+  claim if succeeds and parser.parse(schema) returns model { result.breaks_nothing_enforced(model) }
+
   // A schema that parses is refused only if no record is valid.
   claim if fails and parser.parse(schema) returns model {
     every record: [Int] { not is_valid(model, record) }
@@ -201,6 +206,7 @@ pub fn analyze(schema: Str, max_steps: Size = default_max_steps) -> Report
   parsed = parser.parse(schema)
   report = examine(parsed, max_steps)
   proof examples_are_caught(report, parsed)
+  proof examples_keep_enforced(report, parsed)
   proof checked_saves_stay_valid(report.late_checks, parsed)
   prove if report.is_safe() {
     every saves: [Save] {

@@ -53,6 +53,13 @@ pub spec fn Model.has_bounds(self) -> Bool {
   }
 }
 
+// Whether a writer that's accepted would pass its recheck, if it found the record that it read.
+pub spec fn Operation.guards_recheck(self) -> Bool {
+  every inputs: [Int] {
+    if @guard.holds(inputs) and @recheck is some(condition) { condition.holds(inputs) }
+  }
+}
+
 pub spec fn Rule.is_bounds_of(self, field: Field, position: Int) -> Bool {
   @name == :bounds(field.name)
     and every record: [Int] { @condition.holds(record) == field.allows(position, record) }

@@ -9,6 +9,9 @@ import ./tokens { eat_keyword, next_offset }
 
 pub fn parse(text: Str) -> Model fails ParseError {
   claim if succeeds { result.is_unambiguous() and result.has_bounds() }
+  claim if succeeds {
+    every operation in result.operations { operation.guards_recheck() }
+  }
 
   source = tokens.with_line_feeds(text)
   var input = tokens.scanner(source), model = Model {}
@@ -29,6 +32,11 @@ pub fn parse(text: Str) -> Model fails ParseError {
 fn read_declaration(edit input: Scanner, edit model: Model) {
   claim if succeeds and (old model).is_unambiguous() { model.is_unambiguous() }
   claim if succeeds and (old model).has_bounds() { model.has_bounds() }
+  claim if succeeds {
+    every operation in model.operations {
+      (old model).operations.has(operation) or operation.guards_recheck()
+    }
+  }
 
   is_enforced = eat_keyword(edit input, "enforced")
   if eat_keyword(edit input, "field") {
@@ -112,6 +120,7 @@ fn read_bound(edit input: Scanner) -> Int {
 fn read_operation(edit input: Scanner, model: Model) -> Operation {
   claim if succeeds {
     are_unambiguous(result.parameters)
+      and result.guards_recheck()
       and every other in model.operations { other.name != result.name }
   }
 
