@@ -26,7 +26,112 @@ spec fn are_unenforced(names: [RuleName], model: Model) -> Bool {
   }
 }
 
+// Whether `advised` is the same schema, but each operation compares its own list of fields too.
+spec fn VersionChecks.are_added(self, model: Model, advised: Model) -> Bool {
+  identical(advised, Model { ..model, operations: advised.operations })
+    and advised.operations.size == model.operations.size
+    and every at, operation in model.operations {
+      @by_operation.get(operation.name) is some(names)
+        and also_compares(model, operation, advised.operations[at], names)
+    }
+}
+
+spec fn also_compares(model: Model, before: Operation, after: Operation, names: [Text]) -> Bool {
+  identical(after, Operation { ..before, compares: after.compares })
+    and (every position in before.compares { after.compares.has(position) })
+    and every position, field in model.fields {
+      if names.has(field.name) { after.compares.has(position) }
+    }
+}
+
+// Whether the safeguards alone stop every harmful late save and every race.
+spec fn is_harmless(model: Model) -> Bool {
+  every second in model.operations {
+    is_shielded(model, second, [])
+      and every first in model.operations { never_races(model, first, second) }
+  }
+}
+
+spec fn Report.has_nothing_dangerous(self) -> Bool {
+  (every pair in @pairs { pair.verdict is not :dangerous(_) })
+    and every _, verdict in @late_saves { verdict is not :dangerous(_) }
+}
+
 // The rest is for the proofs.
+
+proof fn advice_ends_it(suggested: VersionChecks, model: Model) {
+  require model.has_bounds() and suggested.stop_every_late_save(model)
+  claim every advised: Model {
+    if is_of_real_size(model) and suggested.are_added(model, advised) { is_harmless(advised) }
+  }
+
+  prove every advised: Model {
+    if is_of_real_size(model) and suggested.are_added(model, advised) { is_harmless(advised) }
+  } by {
+    advised_is_harmless(suggested, model, advised)
+  }
+}
+
+proof fn advised_is_harmless(suggested: VersionChecks, model: Model, advised: Model) {
+  require model.has_bounds() and is_of_real_size(model)
+  require suggested.stop_every_late_save(model) and suggested.are_added(model, advised)
+  claim is_harmless(advised)
+
+  prove every at, operation in advised.operations {
+    identical(operation.writes, model.operations[at].writes)
+      and identical(operation.parameters, model.operations[at].parameters)
+  }
+
+  prove every at, operation in advised.operations { is_shielded(advised, operation, []) } by {
+    before = model.operations[at]
+    advised_is_shielded(model, advised, before, operation, suggested.by_operation[before.name])
+  }
+
+  prove advised.has_bounds() and is_of_real_size(advised)
+  prove every second in advised.operations {
+    every first in advised.operations { never_races(advised, first, second) }
+  } by {
+    late_checks.shielded_never_races(advised, first, second)
+  }
+}
+
+proof fn advised_is_shielded(
+  model: Model,
+  advised: Model,
+  before: Operation,
+  after: Operation,
+  names: [Text],
+) {
+  require identical(advised, Model { ..model, operations: advised.operations })
+  require advised.operations.size == model.operations.size
+    and every at, operation in advised.operations {
+      identical(operation.writes, model.operations[at].writes)
+    }
+
+  require also_compares(model, before, after, names) and stops_late_saves(model, before, names)
+  claim is_shielded(advised, after, [])
+
+  prove every point: [Int] {
+    if is_harmful(advised, after, point) {
+      is_harmful(model, before, point) and passes(model, before, names, point)
+    }
+  } by {
+    start = start_of(model, point)
+    stored = stored_of(model, before, point)
+    inputs = first_inputs_of(model, before, point)
+    prove start_of(advised, point) == start and stored_of(advised, after, point) == stored
+    prove first_inputs_of(advised, after, point) == inputs
+    prove saved(after, inputs, start) == saved(before, inputs, start)
+    prove saved(after, inputs, stored) == saved(before, inputs, stored)
+    prove late_definitions.could_become(model, start, stored)
+  }
+}
+
+proof fn harmless_is_not_dangerous(report: Report, model: Model) {
+  require report.has_true_pairs(model)
+  require are_true_late_verdicts(report.late_saves, model, report.version_checks)
+  claim if is_harmless(model) { report.has_nothing_dangerous() }
+}
 
 proof fn examples_keep_enforced(report: Report, model: Model) {
   require report.has_true_pairs(model)

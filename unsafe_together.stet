@@ -27,7 +27,9 @@ import ./races/finder { Effort, Outcome, is_right_survey }
 import ./races/history { Save, are_all_valid, is_history }
 import ./races/late { LateOutcome, are_right_outcomes }
 import ./races/late_checks { has_no_late_spare, shields_all }
-import ./races/late_definitions { Witness, is_harmful, needs_late, shows_need, stored_of }
+import ./races/late_definitions {
+  Witness, is_harmful, is_of_real_size, is_shielded, needs_late, shows_need, stored_of,
+}
 import ./races/safeguards { are_all_new }
 import ./report/example { is_example_of }
 import ./report/late_example { is_late_example_of }
@@ -198,6 +200,19 @@ pub fn analyze(schema: Str, max_steps: Size = default_max_steps) -> Report
   // No example, late or not, breaks a rule that the store enforces.
   claim if succeeds and parser.parse(schema) returns model { result.breaks_nothing_enforced(model) }
 
+  // Following the advice ends it. With the late checks added to its `compares`, no operation can
+  // do harm.
+  claim if succeeds and parser.parse(schema) returns model and is_of_real_size(model) {
+    every advised: Model {
+      if result.late_checks.are_added(model, advised) { is_harmless(advised) }
+    }
+  }
+
+  // And the report on such a schema calls nothing dangerous.
+  claim if succeeds and parser.parse(schema) returns model and is_harmless(model) {
+    result.has_nothing_dangerous()
+  }
+
   // A schema that parses is refused only if no record is valid.
   claim if fails and parser.parse(schema) returns model {
     every record: [Int] { not is_valid(model, record) }
@@ -207,6 +222,8 @@ pub fn analyze(schema: Str, max_steps: Size = default_max_steps) -> Report
   report = examine(parsed, max_steps)
   proof examples_are_caught(report, parsed)
   proof examples_keep_enforced(report, parsed)
+  proof advice_ends_it(report.late_checks, parsed)
+  proof harmless_is_not_dangerous(report, parsed)
   proof checked_saves_stay_valid(report.late_checks, parsed)
   prove if report.is_safe() {
     every saves: [Save] {

@@ -5,18 +5,20 @@
 // take a search for every field and every operation.
 part late_checks_lemmas
 
-import ../schema/field { position_of }
+import ../schema/field { Unlimited, is_int, position_of }
 import ../schema/model { Model, Operation }
-import ../solver/linear { Term }
+import ../solver/linear { Term, coordinate }
 import ./checks { Plan, Pruned, needs }
 import ./definitions {
-  first_inputs_of, is_noticed_without, is_race, is_unchanged, saved, section, start_of,
+  first_inputs_of, is_noticed_without, is_race, is_unchanged, is_valid, never_races, saved, section,
+  start_of,
 }
 import ./finder { Effort }
 import ./history
 import ./late { LateOutcome, are_right_outcomes }
 import ./late_definitions {
-  Witness, after_save_of, gets_past, is_harmful, is_shielded, needs_late, stored_of,
+  Witness, after_save_of, gets_past, is_harmful, is_of_real_size, is_shielded, needs_late,
+  stored_of,
 }
 import ./overlap { is_lower, relied_on, relies_on }
 import ./safeguards { are_all_new, are_new, not_yet_compared }

@@ -86,7 +86,6 @@ proof fn race_need_is_late_need(model: Model, second: Operation, fields: [Size],
   }
 }
 
-// The second writer of a race saves late, on top of what the first one left.
 proof fn race_is_late_save(
   model: Model,
   first: Operation,
@@ -99,18 +98,49 @@ proof fn race_is_late_save(
   require not is_noticed_without(model, first, fields, position, race)
   claim needs_late(model, second, fields, position)
 
+  witness = Witness { point: as_late_save(model, first, second, race) }
+  race_is_harmful(model, first, second, race, witness.point)
+
+  // It gets past the same fields as the race did.
+  prove every other in fields {
+    other == position
+      or is_unchanged(
+        other,
+        start_of(model, witness.point),
+        stored_of(model, second, witness.point),
+      )
+  }
+}
+
+// The second writer of a race saves late, on top of what the first one left.
+spec fn as_late_save(model: Model, first: Operation, second: Operation, race: [Int]) -> [Int] {
+  start = start_of(model, race)
+  from = start.size + 2 * first.parameters.size
+  start
+    + section(race, from, from + 2 * second.parameters.size)
+    + saved(first, first_inputs_of(model, first, race), start)
+}
+
+proof fn race_is_harmful(
+  model: Model,
+  first: Operation,
+  second: Operation,
+  race: [Int],
+  point: [Int],
+) {
+  require model.operations.has(first) and is_race(model, first, second, race)
+  require point == as_late_save(model, first, second, race)
+  claim is_harmful(model, second, point) and start_of(model, point) == start_of(model, race)
+  claim stored_of(model, second, point)
+    == saved(first, first_inputs_of(model, first, race), start_of(model, race))
+
   start = start_of(model, race)
   first_inputs = first_inputs_of(model, first, race)
   stored = saved(first, first_inputs, start)
   from = start.size + 2 * first.parameters.size
   arguments = section(race, from, from + 2 * second.parameters.size)
-  witness = Witness { point: start + arguments + stored }
-  parts_of(model, second, start, arguments, stored, witness.point)
+  parts_of(model, second, start, arguments, stored, point)
   history.one_more_save(model, first, first_inputs, start, start)
-
-  // It's harmful, and gets past the same fields as the race did.
-  prove is_harmful(model, second, witness.point)
-  prove every other in fields { other == position or is_unchanged(other, start, stored) }
 }
 
 proof fn parts_of(
@@ -126,4 +156,52 @@ proof fn parts_of(
   require point == start + arguments + stored
   claim start_of(model, point) == start and stored_of(model, operation, point) == stored
   claim first_inputs_of(model, operation, point) == arguments + start
+}
+
+// Whatever stops every harmful late save stops every race. `is_shielded` only speaks of points that
+// code could hold, so the work is in showing that this one fits.
+pub proof fn shielded_never_races(model: Model, first: Operation, second: Operation) {
+  require model.has_bounds() and is_of_real_size(model)
+  require model.operations.has(first)
+    and model.operations.has(second)
+    and is_shielded(model, second, [])
+  claim never_races(model, first, second)
+
+  prove every race: [Int] { not is_race(model, first, second, race) } by {
+    if is_race(model, first, second, race) {
+      point = as_late_save(model, first, second, race)
+      race_is_harmful(model, first, second, race, point)
+      valid_slots_fit(
+        model,
+        saved(first, first_inputs_of(model, first, race), start_of(model, race)),
+      )
+      prove are_ints(point) and point.size <= 1 << 48
+      shield_covers(model, second, point)
+    }
+  }
+}
+
+spec fn are_ints(numbers: [Int]) -> Bool {
+  every number in numbers { is_int(number) }
+}
+
+proof fn shield_covers(model: Model, operation: Operation, point: [Int]) {
+  require is_shielded(model, operation, []) and are_ints(point) and point.size <= 1 << 48
+  claim not is_harmful(model, operation, point)
+}
+
+proof fn valid_slots_fit(model: Model, record: [Int]) {
+  require model.has_bounds() and is_valid(model, record) and record.size == 2 * model.fields.size
+  claim are_ints(record)
+
+  unlimited = Unlimited { slots: record }
+  prove every position in 0..model.fields.size {
+    is_int(coordinate(unlimited.slots, 2 * position))
+      and is_int(coordinate(unlimited.slots, 2 * position + 1))
+  }
+
+  prove every slot in 0..record.size { is_int(record[slot]) } by {
+    position = slot / 2
+    prove is_int(coordinate(record, 2 * position)) and is_int(coordinate(record, 2 * position + 1))
+  }
 }

@@ -63,6 +63,13 @@ pub spec fn is_shielded(model: Model, operation: Operation, compared: [Size]) ->
 // A point with no limit on its length, so that a proof can put one together from parts.
 pub spec data Witness { point: List<Int> }
 
+// Whether a late save's point is short enough for a list, as it is for any schema that fits in
+// memory.
+pub spec fn is_of_real_size(model: Model) -> Bool {
+  model.fields.size <= 1 << 45
+    and every operation in model.operations { operation.parameters.size <= 1 << 45 }
+}
+
 // Whether there's a harmful late save that none of the compared fields notices, apart from this
 // one.
 pub spec fn needs_late(

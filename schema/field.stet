@@ -32,6 +32,21 @@ pub spec fn Field.allows(self, position: Int, slots: [Int]) -> Bool {
   }
 }
 
+// Slots that may hold numbers of any size, as a proof's can once it has added to them.
+pub spec data Unlimited { slots: List<Int> }
+
+// Whether a condition only holds if both of a field's slots fit in 64 bits.
+pub spec fn keeps_to_ints(condition: Condition, position: Int) -> Bool {
+  every record: Unlimited {
+    if condition.holds(record.slots) {
+      is_int(coordinate(record.slots, 2 * position))
+        and is_int(coordinate(record.slots, 2 * position + 1))
+    }
+  }
+}
+
+pub spec fn is_int(number: Int) -> Bool { Int.min_value() <= number <= Int.max_value() }
+
 pub fn value_slot(position: Size) -> Size { 2 * position }
 
 pub fn presence_slot(position: Size) -> Size { 2 * position + 1 }
@@ -45,6 +60,8 @@ pub fn Field.bounds(self, position: Size) -> Condition {
   claim if succeeds {
     every point: [Int] { result.holds(point) == @allows(position, point) }
   }
+
+  claim if succeeds { keeps_to_ints(result, position) }
 
   value = variable(value_slot(position))
   presence = variable(presence_slot(position))

@@ -1,7 +1,7 @@
 // What a schema says, in terms of slots (see field.stet).
 import ../solver/condition { Condition }
 import ../solver/linear { Linear }
-import ./field { Field, are_unambiguous }
+import ./field { Field, are_unambiguous, keeps_to_ints }
 
 // A field's bounds are known by the field's name.
 pub type RuleName = bounds(Text) | constraint(Text)
@@ -62,5 +62,6 @@ pub spec fn Operation.guards_recheck(self) -> Bool {
 
 pub spec fn Rule.is_bounds_of(self, field: Field, position: Int) -> Bool {
   @name == :bounds(field.name)
+    and keeps_to_ints(@condition, position)
     and every record: [Int] { @condition.holds(record) == field.allows(position, record) }
 }
