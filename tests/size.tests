@@ -103,3 +103,21 @@ test "30 fields that can only move away from a limit need no late checks" {
 
   expect analyze(schema, max_steps: 1_000_000).is_safe()
 }
+
+test "each kind of safeguard can make 30 fields that share one constraint safe" {
+  set_time_limit(120s)
+  sum = repeated(30, " + ", n => "part{n}")
+  (prefix, clause) = each(
+    ("enforced", ""),
+    ("", "rechecks {sum} + amount <= 1_000_000"),
+    ("", "compares {repeated(30, ", ", n => "part{n}")}"),
+  )
+
+  schema = """
+    {repeated(30, "\n", n => "field part{n}: 0 to 1_000_000")}
+    {prefix} constraint total: {sum} <= 1_000_000
+    {repeated(30, "\n", n => "operation add{n}(amount: 1 to 1_000) {clause}: increment part{n} by amount")}
+    """
+
+  expect analyze(schema, max_steps: 50_000).is_safe()
+}
