@@ -1,5 +1,5 @@
 # unsafe_together
-Finds pairs of operations that each keep a record valid alone, but can break it when both are accepted from the same starting state. It gives an example of each dangerous pair, and a small set of fields whose versions the writers should compare before they save. It also finds saves that break a record when several others come first, and operations that are never accepted.
+Finds pairs of operations that each keep a record valid alone, but can break it when both are accepted from the same starting state. It gives an example of each dangerous pair, and a small set of fields whose versions the writers should compare before they save. It also finds saves that break a record when several others come first, and operations that are never accepted. A schema can declare the safeguards that its writers and its store have, and the report is then about what gets past them.
 
 Add it to a Stet program with `stet add PATH/TO/THIS/FOLDER local/unsafe_together`, and then:
 
@@ -35,7 +35,7 @@ Before saving, compare the versions of: email, phone
 demo/main.stet is a larger example.
 
 ## What it examines
-Two writers read the same valid record. Each is *accepted* if its `when` holds there, and its changes alone would leave the record valid. Then one saves its changes, and the other saves its own on top, without checking again. It's a *race* if the record is now invalid. Every pair is tried in both orders, including each operation with itself.
+Two writers read the same valid record. Each is *accepted* if its `when` and any `rechecks` hold there, and its changes alone would leave the record valid. Then one saves its changes, and the other saves its own on top, checking nothing again but the declared [safeguards](#safeguards). It's a *race* if none of those refuses the save, and the record is now invalid. Every pair is tried in both orders, including each operation with itself.
 
 **Late saves.** Any number of saves may come while a writer waits. Someone starts to ship an order, someone else cancels it and then forgets the address, and the first save ships it to nowhere. No two of those are a race.
 
@@ -94,13 +94,59 @@ A record is valid if it's within its fields' bounds and meets every constraint. 
 
 | Expressions, loosest first | |
 |-|-|
-| `a iff b` | Only at the top of a constraint or a `when` |
+| `a iff b` | Only at the top of a constraint, a `when` or a `rechecks` |
 | `implies`, `or`, `and`, `not` | On conditions and flags |
 | `==` `!=` `<` `<=` `>` `>=` | They chain. Flags and choices have only the first two. |
 | `+` `-`, then `*` | Whole numbers. One side of `*` has to be a constant. |
 | `has x`, `true`, `false`, `'live'`, `count(is_listed, has photo)`, `( )` | `count` takes flags, which include `has x`, and their `not`s. |
 
 An absent number reads as 0, an absent flag as false, and an absent choice as none of its options.
+
+## Safeguards
+Without any, two buyers can take the last seat, or one can take it while it's being removed:
+
+```text
+field seats: 0 to 9
+field sold: 0 to 9
+constraint fits: sold <= seats
+operation buy(n: 1 to 3): increment sold by n
+operation resize(n: 0 to 9): set seats to n
+```
+Its report shows both races, and ends with:
+
+```text
+Pairs: 2 dangerous, 0 unfinished, 1 safe.
+
+Before saving, compare the versions of: seats, sold
+  buy needs: seats, sold
+  resize needs: sold
+```
+Declare `compares seats, sold` on `buy` and `compares sold` on `resize`, and `is_safe()` is true, so a test can rest on it. But of several buyers who read the record at once, all but one are refused, even while seats are free. These are safe too, and only refuse a save that doesn't fit:
+
+```text
+operation buy(n: 1 to 3) rechecks sold + n <= seats: increment sold by n
+operation resize(n: 0 to 9) rechecks sold <= n: set seats to n
+```
+```text
+Pairs: 0 dangerous, 0 unfinished, 3 safe.
+```
+So is `enforced constraint fits: sold <= seats`, with no other change.
+
+| Safeguard | What it asks of the real writer or store | In SQL |
+|-|-|-|
+| `compares a, b` | The operation saves only if each of those fields is as it read it, in value and presence. A version check on them will do. | `UPDATE … WHERE id = :id AND a IS NOT DISTINCT FROM :old_a AND b IS NOT DISTINCT FROM :old_b` |
+| `rechecks CONDITION` | The condition is part of being accepted, and may be anything that a `when` may. It's then tested again on the stored record, before the changes, with the same arguments. | `UPDATE shows SET sold = sold + :n WHERE id = :id AND sold + :n <= seats` |
+| `enforced constraint …` | The store refuses any save, by any operation, that would leave the constraint broken. It refuses the whole save, whatever else that would break. | `CHECK (sold <= seats)` |
+| `enforced field …` | The same, for that field's bounds. | `CHECK (sold BETWEEN 0 AND 9)`, with `NOT NULL` unless it's optional |
+
+`when`, `compares` and `rechecks` come in that order before the colon, each at most once. `compares` takes fields that are declared above it, with no parameter and no repeat. The three words can still be names.
+
+The report takes your word that the real code does these things:
+- **All the tests and the save are one atomic step,** and a refused save changes nothing. A `SELECT` before the `UPDATE` is only a `when`. An `UPDATE` that matches no row was refused, so look at its count of rows.
+- **A recheck doesn't change what's saved.** SQL's `SET sold = sold + :n` is `increment sold by n`. `set sold to sold + n` saves the sum from the record that was read, however the recheck turns out.
+- **An absent value reads as it does here.** A `CHECK` lets a save through if its condition is `NULL`, so write `COALESCE(discount, 0)` for an optional number, and `photo IS NOT NULL` for `has photo`.
+
+No example shows a refused save. The suggested checks are what's needed on top of the safeguards, and the text then says `Before saving, also compare the versions of:`. Once you add each operation's late checks to its `compares`, no pair and no late verdict is dangerous. Safeguards don't narrow the rule for what a late save may find stored.
 
 ## The report
 `analyze(schema, max_steps: 10_000_000)` fails with a `SchemaError`, which has a line and a column, or with `NoValidRecord` if it finds that the constraints contradict each other.
@@ -112,18 +158,19 @@ An absent number reads as 0, an absent flag as false, and an absent choice as no
 | `verdict(one, other)` | `:safe`, `:dangerous(example)` or `:unfinished(obstacle)` |
 | An `Example` | The `start` record, the `first` and `second` writers with their `arguments` and the record that each leaves `alone`, the record `after_both`, and what's `broken` |
 | `version_checks` | The `fields` for every writer to compare, the fewer that each needs `by_operation`, and `is_minimal` |
-| `late_saves` | A Map with a verdict for each operation: `:safe` if its list in `version_checks` stops every late save that breaks the record, `:dangerous(example)` with one that gets past that list, or `:unfinished(obstacle)` |
+| `late_saves` | A Map with a verdict for each operation: `:safe` if the safeguards and its list in `version_checks` together stop every late save that breaks the record, `:dangerous(example)` with one that gets past them, or `:unfinished(obstacle)` |
 | A `LateExample` | The `start` record that was read, the `arguments`, the record that's `stored` by then, the record `after_save`, and what's `broken` |
 | `late_checks` | Like `version_checks`, but they hold however many saves come between |
 | `never_accepted` | The operations that no valid record and no arguments can get accepted, in declared order |
 | `acceptance_obstacles` | A Map of the operations for which that search was unfinished, and why. They aren't in `never_accepted`. |
 | `record_obstacle` | Why the search for a valid record was unfinished, or none if it found one |
+| `has_safeguards` | Whether the schema declares any |
 
-**Version checks.** Give each suggested field a version that changes whenever its value does, and have a writer save only if those versions are still the ones that it read, in one atomic step. That stops every race of two writers, and not only the examples. If `is_minimal` is true, no field can be left out, though some other set may be smaller.
+**Version checks.** Give each suggested field a version that changes whenever its value does, and have a writer save only if those versions are still the ones that it read, in one atomic step. That stops every race of two writers, and not only the examples. If `is_minimal` is true, no field can be left out, though some other set may be smaller. An operation's own list never has a field that it already compares.
 
 **Late checks** are made in the same way, in place of the version checks, and are the ones to use when more than one save can come between a writer's read and its own save. If every late verdict is safe, they're the same lists. Otherwise any of the lists may differ, and one needn't include what `version_checks` has.
 
-**Unfinished searches.** A search stops after `max_steps` steps, or if its arithmetic outgrows 64-bit factors and 128-bit sums. The pair or the late verdict is then unfinished, which never counts as safe, and the checks cover it anyway. The limit is for each search. A pair needs one for each order and each bound or constraint that both operations touch, a late verdict needs one for each that its operation touches, and each operation needs one to show that it's accepted. The default is about half a second's work.
+**Unfinished searches.** A search stops after `max_steps` steps, or if its arithmetic outgrows 64-bit factors and 128-bit sums. The pair or the late verdict is then unfinished, which never counts as safe, and the checks cover it anyway. The limit is for each search. A pair needs one for each order and each bound or constraint that both operations touch, a late verdict needs one for each that its operation touches, and each operation needs one to show that it's accepted. An enforced rule needs none. The default is about half a second's work.
 
 **How long it takes.** The search reasons about ranges, so wide ones cost little. What costs is a constraint that many operations touch, since every two of them need searches over all of its fields, and each dangerous pair's example holds four copies of the whole record. A whole analysis has no time limit, and `max_steps` doesn't limit that total. These times are for an optimized build, with one operation for each field:
 
@@ -137,34 +184,39 @@ An absent number reads as 0, an absent flag as false, and an absent choice as no
 
 Late saves add little to those times. They cost more when many operations are dangerous when late, since each field in each of their lists takes a search. 60 counters in one sum, each with an operation that needs all 60, take 10 s.
 
+Safeguards that make those schemas safe take about as long or less, and enforcing the sum takes almost no time. A recheck that falls just short can cost much more. 60 counters that each recheck their whole sum for room for one, and then add more, take 80 s, where they take 5 s with no recheck.
+
 Two kinds of rule can leave a search unfinished even in a small schema:
 - An equation with factors that don't divide each other, such as `2 * a == 3 * b`, over wide ranges. The search may have to try their values one by one, so narrow the ranges. Units such as `eggs == 12 * boxes + loose` are no trouble.
 - Many fields that must all differ, with no value to spare, such as eight ranks from 1 to 8.
 
 ## What's proved, and what's only tested
-These are proved of the report that `analyze` returns, for every schema and every `max_steps`. They start from the rules, guards and changes that the parser gives. promises.stet and late_promises.stet have their exact terms, and races/definitions.stet and races/late_definitions.stet say what they mean by a race and by a late save.
+These are proved of the report that `analyze` returns, for every schema and every `max_steps`. They start from the rules, guards, safeguards and changes that the parser gives. promises.stet, late_promises.stet and safeguard_promises.stet have their exact terms, and races/definitions.stet and races/late_definitions.stet say what they mean by a race and by a late save. A save that a declared safeguard refuses is neither, so every example gets past them all, and the checks are judged on top of them.
 - A pair that's called safe has no race, in either order, from any valid record and with any arguments. A report leaves no pair out, and `verdict` finds a pair by its names in either order.
 - A dangerous pair's `Example` is a race of those two operations. Its `start` is valid, both writers are accepted with the `arguments` shown, each `alone` is the valid record that it leaves, and `after_both` is the invalid one that they leave together. `broken` lists just the rules that it breaks.
 - The version checks stop every race of two writers, even if searches were unfinished. That holds for `fields`, for the list in `by_operation` of the writer that saves second, and for a pair's `fields_to_compare` in both orders.
 - In every example, the first writer changes a field in each of those three lists.
 - If `is_minimal` is true, leaving any one field out of `fields`, or out of an operation's list, lets a race through.
 - A pair's `fields_to_compare` come from its two operations' lists, which come from `fields`. A safe pair has none. They may not all be needed for that pair.
-- If every writer makes its late checks, by its own list or by the common one, the record stays valid, with any number of writers saving in any order, even if searches were unfinished. This doesn't rest on the rule for what a late save may find, since races/history.stet proves that every such save fits it. The late checks also stop every other late save that would break the record.
-- If `is_safe()` is true, the record stays valid in the same way with no checks at all.
+- If the safeguards are in place and every writer makes its late checks, by its own list or by the common one, the record stays valid, with any number of writers saving in any order, even if searches were unfinished. This doesn't rest on the rule for what a late save may find, since races/history.stet proves that every such save fits it. The late checks also stop every other late save that would break the record.
+- If `is_safe()` is true, the record stays valid in the same way with just the safeguards.
 - Each operation has a late verdict, in declared order. If it's safe, the operation's list in `version_checks` stops every late save that would break the record.
 - A `LateExample` is a late save of its operation. `start` and `stored` are valid and fit the rule above, the writer is accepted with the `arguments` shown, and each field in its list in `version_checks` is as it was read. `after_save` is the invalid record that it leaves, and `broken` lists just the rules that it breaks.
 - If `late_checks.is_minimal` is true, leaving any one field out of any of its lists lets through a late save that breaks the record. If every late verdict is safe, `late_checks` equals `version_checks`.
+- No example, late or not, has an enforced rule in `broken`.
+- In both kinds of checks, an operation's own list has no field that it already compares, even if searches were unfinished.
+- Take a schema that differs only in having each operation's late checks in its `compares` too. It has no race and no late save that breaks the record, so its report has no dangerous pair or late verdict. This supposes at most 2^45 fields, and as many parameters to an operation.
 - `never_accepted` has just the operations that can't be accepted, in declared order, apart from any in `acceptance_obstacles`. If one can't be accepted, `is_safe()` isn't true.
 - `NoValidRecord` is reported only if no record is valid. If none is, you get either that or a `record_obstacle`, and `is_safe()` isn't true.
 
-Two things are proved of the parser. No two fields, operations, parameters of one operation or options of one choice have the same name. And each field has a rule that allows just the kind and range that were read for it.
+Three things are proved of the parser. No two fields, operations, parameters of one operation or options of one choice have the same name. Each field has a rule that allows just the kind and range that were read for it. And a writer is only accepted where its recheck holds.
 
 One thing is checked on every call: that each value in an example is of its field's kind. If one weren't, `analyze` would panic, and not show a wrong example.
 
 These are only tested (tests/):
-- That a schema's text is read as this page says, including its parameters' bounds and absent values. Made-up schemas use the whole language, and both what's parsed and what's reported are compared with a plain version. That tries every record, argument and late save where ranges are short, and a sample where they're wide. It also checks which changes count as a `set` to a constant, and crowds of writers try the late checks in random orders.
+- That a schema's text is read as this page says, including its parameters' bounds, absent values and safeguards. Made-up schemas use the whole language, and both what's parsed and what's reported are compared with a plain version. That tries every record, argument and late save where ranges are short, and a sample where they're wide. It also checks which changes count as a `set` to a constant, and crowds of writers try the safeguards and the late checks in random orders.
 - That a mistake in a schema is refused with its place.
-- The text of a report, that it lists each pair only once, and that each operation's late checks come from the common list.
+- The text of a report, `has_safeguards`, that it lists each pair only once, and that each operation's late checks come from the common list.
 - That searches finish on ordinary schemas, including totals that are kept in several units, and that nothing panics. The proofs would allow calling every pair, late verdict and search for acceptance unfinished, with `is_minimal` false.
 
-The times above were measured by hand. A test limits the steps of each search for the 60 fields that share a constraint.
+The SQL above isn't run by any test. The times above were measured by hand. A test limits the steps of each search for the 60 fields that share a constraint.

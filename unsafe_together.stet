@@ -1,6 +1,7 @@
 // Finds pairs of operations that each keep a record valid alone, but can break it when both are
 // accepted from the same starting state. It also finds saves that can break a record when several
-// others come first, and operations that are never accepted. README.md describes the schemas.
+// others come first, and operations that are never accepted. It leaves out whatever the schema's
+// safeguards refuse. README.md describes the schemas.
 //
 //     report = unsafe_together.analyze("""
 //       field email: optional text
@@ -59,9 +60,9 @@ NoValidRecord is Shown {
 // An unfinished pair may be safe or dangerous.
 pub type Verdict = safe | dangerous(Example) | unfinished(Obstacle)
 
-// Whether an operation's own version checks stop every late save that breaks the record. In a late
-// save, a writer that was accepted at one valid record saves on top of any other that the
-// operations' changes could have made of it.
+// Whether the safeguards and an operation's own version checks stop every late save that breaks the
+// record. In a late save, a writer that was accepted at one valid record saves on top of any other
+// that the operations' changes could have made of it.
 pub type LateVerdict = safe | dangerous(LateExample) | unfinished(Obstacle)
 
 // The two operations are in the order that they were declared, and may be the same one. The verdict
@@ -70,9 +71,9 @@ pub type LateVerdict = safe | dangerous(LateExample) | unfinished(Obstacle)
 pub data Pair { one: Text, other: Text, verdict: Verdict, fields_to_compare: List<Text> }
 
 // A writer should save only if these fields still have the versions that it read. That stops every
-// race of two writers, even for an unfinished pair, and as `late_checks`, every late save. Every
-// writer can compare all of `fields`, or each can compare just its operation's, which refuses fewer
-// saves.
+// race of two writers that gets past the safeguards, even for an unfinished pair, and as
+// `late_checks`, every such late save. Every writer can compare all of `fields`, or each can
+// compare just its operation's, which refuses fewer saves.
 pub data VersionChecks {
   fields: List<Text>,
   by_operation: Map<Text, List<Text>>,

@@ -115,6 +115,29 @@ test "buyers who recheck that their seats are free need no version checks" {
   expect report.version_checks.fields.is_empty() and report.late_checks.fields.is_empty()
 }
 
+test "README.md's seats are dangerous until they get any of its three safeguards" {
+  bare = seating("(n: 1 to 3): increment sold by n").replace(" rechecks sold <= n", "")
+  expect "{analyze(bare)}".ends_with("""
+    Pairs: 2 dangerous, 0 unfinished, 1 safe.
+
+    Before saving, compare the versions of: seats, sold
+      buy needs: seats, sold
+      resize needs: sold
+    """)
+
+  report = analyze(
+    each(
+      bare.replace("3):", "3) compares seats, sold:").replace("9):", "9) compares sold:"),
+      bare
+        .replace("3):", "3) rechecks sold + n <= seats:")
+        .replace("9):", "9) rechecks sold <= n:"),
+      bare.replace("constraint", "enforced constraint"),
+    )
+  )
+
+  expect report.is_safe() and "{report}" == "Pairs: 0 dangerous, 0 unfinished, 3 safe."
+}
+
 test "rechecking for one free seat isn't enough for a buyer of three" {
   report = analyze(seating("(n: 1 to 3) rechecks sold < seats: increment sold by n"))
   expect dangerous_pairs(report) == ["buy buy", "resize buy"]
