@@ -139,7 +139,7 @@ So is `enforced constraint fits: sold <= seats`, with no other change.
 | `enforced constraint …` | The store refuses any save, by any operation, that would leave the constraint broken. It refuses the whole save, whatever else that would break. | `CHECK (sold <= seats)` |
 | `enforced field …` | The same, for that field's bounds. | `CHECK (sold BETWEEN 0 AND 9)`, with `NOT NULL` unless it's optional |
 
-`when`, `compares` and `rechecks` come in that order before the colon, each at most once. `compares` takes fields that are declared above it, with no parameter and no repeat. The three words can still be names.
+`when`, `compares` and `rechecks` come in that order before the colon, each at most once. `compares` takes fields that are declared above it, with no parameter and no repeat. `compares`, `rechecks` and `enforced` can still be names.
 
 The report takes your word that the real code does these things:
 - **All the tests and the save are one atomic step,** and a refused save changes nothing. A `SELECT` before the `UPDATE` is only a `when`. An `UPDATE` that matches no row was refused, so look at its count of rows.

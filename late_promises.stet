@@ -162,12 +162,6 @@ proof fn late_verdict_is_true(
   require outcome.is_right(model, operation, positions)
     and is_verdict_for(verdict, model, operation, outcome)
   claim is_true_late_verdict(verdict, model, operation, names)
-
-  if verdict is :dangerous(found) and outcome is :harmful(point) {
-    prove every position in positions {
-      found.stored.get(model.fields[position].name) == found.start.get(model.fields[position].name)
-    }
-  }
 }
 
 proof fn named_checks_stop_late_saves(named: VersionChecks, model: Model, plan: Plan) {

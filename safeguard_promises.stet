@@ -77,17 +77,11 @@ proof fn advised_is_harmless(suggested: VersionChecks, model: Model, advised: Mo
   require suggested.stop_every_late_save(model) and suggested.are_added(model, advised)
   claim is_harmless(advised)
 
-  prove every at, operation in advised.operations {
-    identical(operation.writes, model.operations[at].writes)
-      and identical(operation.parameters, model.operations[at].parameters)
-  }
-
   prove every at, operation in advised.operations { is_shielded(advised, operation, []) } by {
     before = model.operations[at]
     advised_is_shielded(model, advised, before, operation, suggested.by_operation[before.name])
   }
 
-  prove advised.has_bounds() and is_of_real_size(advised)
   prove every second in advised.operations {
     every first in advised.operations { never_races(advised, first, second) }
   } by {
@@ -121,9 +115,8 @@ proof fn advised_is_shielded(
     inputs = first_inputs_of(model, before, point)
     prove start_of(advised, point) == start and stored_of(advised, after, point) == stored
     prove first_inputs_of(advised, after, point) == inputs
-    prove saved(after, inputs, start) == saved(before, inputs, start)
     prove saved(after, inputs, stored) == saved(before, inputs, stored)
-    prove late_definitions.could_become(model, start, stored)
+    prove could_become(model, start, stored)
   }
 }
 

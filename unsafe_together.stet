@@ -29,7 +29,8 @@ import ./races/history { Save, are_all_valid, is_history }
 import ./races/late { LateOutcome, are_right_outcomes }
 import ./races/late_checks { has_no_late_spare, shields_all }
 import ./races/late_definitions {
-  Witness, is_harmful, is_of_real_size, is_shielded, needs_late, shows_need, stored_of,
+  Witness, could_become, is_harmful, is_of_real_size, is_shielded, needs_late, shows_need,
+  stored_of,
 }
 import ./races/safeguards { are_all_new }
 import ./report/example { is_example_of }
@@ -226,6 +227,8 @@ pub fn analyze(schema: Str, max_steps: Size = default_max_steps) -> Report
   proof advice_ends_it(report.late_checks, parsed)
   proof harmless_is_not_dangerous(report, parsed)
   proof checked_saves_stay_valid(report.late_checks, parsed)
+
+  // A safe report's late checks are empty, so every history passes them.
   prove if report.is_safe() {
     every saves: [Save] {
       if is_history(parsed, saves) { are_all_valid(parsed, saves) }
@@ -396,6 +399,7 @@ fn examine(model: Model, max_steps: Size) -> Report {
   }
 
   prove if (every pair in pairs { pair.verdict is :safe }) { version_checks.fields.is_empty() } by {
+    // Only a clash gives a reason to keep a field.
     calm_rows_have_no_clash(model, outcomes)
   }
 
@@ -407,7 +411,18 @@ fn examine(model: Model, max_steps: Size) -> Report {
   proof named_checks_stop_late_saves(named_late, model, late_plan)
   proof named_late_checks_are_needed(named_late, model, late_plan)
   proof named_checks_are_new(version_checks, model, plan)
+
+  // The same reasoning covers the late checks.
   proof named_checks_are_new(named_late, model, late_plan)
+
+  // Safe verdicts leave the plan as it was, and so its names too.
+  prove if (every _, verdict in late_saves { verdict is :safe }) {
+    named_late == version_checks
+  } by {
+    prove every outcome in late_outcomes { outcome is :harmless }
+    prove late_plan == plan
+  }
+
   findings = acceptance.survey(model, effort)
   Report {
     pairs,

@@ -69,7 +69,6 @@ pub fn plan(model: Model, versions: Plan, outcomes: [LateOutcome], effort: Effor
   var chosen = separate_lists(model, versions, outcomes, effort)
   candidates = copy chosen.common
   for done, position in candidates {
-    invariant are_all_new(model, chosen.compared)
     invariant every other in chosen.common { candidates.has(other) }
     invariant if chosen.is_minimal {
       has_lean_lists(model, chosen) and every tried in candidates[..done] {
@@ -95,7 +94,6 @@ fn separate_lists(model: Model, versions: Plan, outcomes: [LateOutcome], effort:
   for at, operation in model.operations {
     invariant compared.size == at
     invariant every done, fields in compared { is_shielded(model, model.operations[done], fields) }
-    invariant every done, fields in compared { are_new(model.operations[done], fields) }
 
     own = if outcomes[at] is :harmless {
       Pruned { fields: versions.compared[at], is_minimal: versions.is_minimal }
@@ -149,7 +147,6 @@ fn prune(model: Model, operation: Operation, fields: [Size], effort: Effort) -> 
   candidates = not_yet_compared(operation, fields)
   var kept = copy candidates, is_minimal = true
   for done, position in candidates {
-    invariant every other in kept { candidates.has(other) }
     invariant if is_minimal {
       every tried in candidates[..done] {
         not kept.has(tried) or needs_late(model, operation, kept, tried)
@@ -256,7 +253,6 @@ fn limited_to(model: Model, chosen: Plan, dropped: Size, others: [Size], effort:
 
   var compared = copy chosen.compared, is_minimal = chosen.is_minimal
   for at, operation in model.operations {
-    invariant if are_all_new(model, chosen.compared) { are_all_new(model, compared) }
     invariant if is_minimal {
       chosen.is_minimal and every done in 0..at {
         is_lean(model, model.operations[done], compared[done])

@@ -176,18 +176,12 @@ pub proof fn shielded_never_races(model: Model, first: Operation, second: Operat
         saved(first, first_inputs_of(model, first, race), start_of(model, race)),
       )
       prove are_ints(point) and point.size <= 1 << 48
-      shield_covers(model, second, point)
     }
   }
 }
 
 spec fn are_ints(numbers: [Int]) -> Bool {
   every number in numbers { is_int(number) }
-}
-
-proof fn shield_covers(model: Model, operation: Operation, point: [Int]) {
-  require is_shielded(model, operation, []) and are_ints(point) and point.size <= 1 << 48
-  claim not is_harmful(model, operation, point)
 }
 
 proof fn valid_slots_fit(model: Model, record: [Int]) {
@@ -198,10 +192,5 @@ proof fn valid_slots_fit(model: Model, record: [Int]) {
   prove every position in 0..model.fields.size {
     is_int(coordinate(unlimited.slots, 2 * position))
       and is_int(coordinate(unlimited.slots, 2 * position + 1))
-  }
-
-  prove every slot in 0..record.size { is_int(record[slot]) } by {
-    position = slot / 2
-    prove is_int(coordinate(record, 2 * position)) and is_int(coordinate(record, 2 * position + 1))
   }
 }

@@ -48,10 +48,7 @@ proof fn lower_is_risky(
 
   start = start_of(model, point)
   stored = stored_of(model, operation, point)
-  position = term.variable / 2
   effects_decide(model, by_field, start, stored)
-  prove position < by_field.size
-  prove not is_unchanged(position, start, stored)
 }
 
 proof fn sources_pick_stored(
