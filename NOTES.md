@@ -1,10 +1,15 @@
 # Notes
 
 ## Open questions
-This was decided here.
-- **Can `compares` name a field that's declared below its operation?** No, since a field is declared
-  before it's used everywhere else. The advice can still name such a field, and to follow it, you
-  move the field above the operation, and rename any parameter that has its name.
+The ticket for `costly` says that the advice leaves a costly field out, with no exception. These were
+decided here, in favor of the rules that must always hold.
+- **What if no other fields will do?** The advice names the costly field anyway, with no remark,
+  since leaving it out would let a save break the record (rules 3, 8 and 12). So it does if the
+  search for other fields was unfinished.
+- **What if one operation needs a costly field, and another could use other fields?** The second is
+  spared it only if the common list has those others too. They aren't added for its sake, since
+  they'd be needless there (rule 5), and each own list comes from the common one. In the same way, a
+  pair's fields come from its two operations' lists.
 
 ## Rules that must always hold
 A race or a harmful late save counts only if no declared safeguard refuses the save.
@@ -30,6 +35,9 @@ A race or a harmful late save counts only if no declared safeguard refuses the s
     accepted is never listed. A recheck is part of being accepted.
 12. Once each operation's late checks are added to its `compares`, no pair and no late verdict is
     dangerous.
+13. Marking a field costly changes no pair's verdict or example, and doesn't change `is_safe()`.
+14. A common list names a costly field only if the rest of that list and all the fields that aren't
+    costly wouldn't do, unless the report says that some checks may be needless.
 
 ## Other rules
 - A lost update that breaks no bound or constraint isn't dangerous.
@@ -42,6 +50,8 @@ A race or a harmful late save counts only if no declared safeguard refuses the s
   byte-order mark is refused.
 - Names are unique among the fields, among the constraints and among the operations. A parameter
   can't share a name with a field that's declared above it.
+- `compares` names only fields that are declared above its operation, though the advice may name
+  one that's declared below.
 - An operation may change a field only once, and all its expressions read the old record.
 - Two choices can be compared or copied only if they list the same options in the same order.
 - Two absent choices are equal.
@@ -62,3 +72,5 @@ A race or a harmful late save counts only if no declared safeguard refuses the s
   like `rechecks true`.
 - The common list of checks may have a field that one operation already compares, if another needs
   it.
+- Where one of several costly fields has to be compared, the advice may name any of them.
+- A mark can change a late verdict, since that judges the version checks, which the mark changes.
