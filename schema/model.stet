@@ -26,8 +26,10 @@ pub data Operation {
   writes: Map<Size, Write>,
 }
 
+// `costly` has the positions of the fields that are a poor choice to compare.
 pub data Model {
   fields: List<Field> = [],
+  costly: Set<Size> = Set(),
   rules: List<Rule> = [],
   operations: List<Operation> = [],
 }

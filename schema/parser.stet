@@ -39,11 +39,15 @@ fn read_declaration(edit input: Scanner, edit model: Model) {
   }
 
   is_enforced = eat_keyword(edit input, "enforced")
+  is_costly = eat_keyword(edit input, "costly")
   if eat_keyword(edit input, "field") {
     field = read_field(edit input, model.fields)
     condition = field.bounds(model.fields.size)
     model.rules.push(Rule { name: :bounds(field.name), condition, is_enforced })
+    if is_costly { model.costly.add(model.fields.size) }
     model.fields.push(field)
+  } else if is_costly {
+    fail input.error("expected `field`")
   } else if eat_keyword(edit input, "constraint") {
     name = read_new_name(edit input, new => model.rules.any(rule => rule.name == :constraint(new)))
     input.expect_token(":")

@@ -106,3 +106,33 @@ test safeguard_refusal {
   "enforced enforced field b: flag"                  => "2:10: expected `field` or `constraint`"
   "enforced"                                         => "2:9: expected `field` or `constraint`"
 }
+
+test "only a field can be costly, and the word comes after `enforced`" {
+  (line, expected) = each(
+    ("costly field b: flag", "accepted"),
+    ("enforced costly field b: flag", "accepted"),
+    ("operation x(costly: 1 to 3): increment a by costly", "accepted"),
+    ("costly constraint c: a > 0", "2:8: expected `field`"),
+    ("costly operation x: increment a", "2:8: expected `field`"),
+    ("costly enforced field b: flag", "2:8: expected `field`"),
+    ("costly costly field b: flag", "2:8: expected `field`"),
+    ("enforced costly constraint c: a > 0", "2:17: expected `field`"),
+    ("costly", "2:7: expected `field`"),
+    ("operation x(costly n: 1 to 3): increment a by n", "2:20: expected `:`"),
+  )
+
+  expect safeguard_refusal(line) == expected
+}
+
+test "a mark belongs to the field after it, and a name at the end of a declaration isn't one" {
+  model = parse("""
+    field costly: flag
+    constraint c: costly
+    field plain: flag
+    constraint d: costly
+    costly field marked: flag
+    field last: flag
+    """)
+
+  expect model.costly.keys() == [2]
+}
