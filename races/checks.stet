@@ -6,6 +6,7 @@
 // search that can't finish then costs an extra check, and never a missed race.
 import ../schema/field { presence_slot, value_slot }
 import ../schema/model { Model, Operation }
+import ./costly { costly_first }
 import ./definitions { depends_on, first_inputs_of, is_noticed, is_protected, saved, start_of }
 import ./finder { Effort, Outcome, is_right_survey }
 import ./safeguards { are_all_new, are_new, not_yet_compared }
@@ -181,15 +182,16 @@ fn prune(model: Model, fields: [Size], clashes: [Clash], effort: Effort) -> Prun
     }
   }
 
-  var kept = copy fields, is_minimal = true
-  for done, position in fields {
+  candidates = costly_first(model, fields)
+  var kept = copy candidates, is_minimal = true
+  for done, position in candidates {
     invariant every other in kept { fields.has(other) }
     invariant if clashes.is_empty() {
-      every other in kept { fields[done..].has(other) }
+      every other in kept { candidates[done..].has(other) }
     }
 
     invariant if is_minimal {
-      every tried in fields[..done] {
+      every tried in candidates[..done] {
         not kept.has(tried) or any clash in clashes { clash.needs(model, kept, tried) }
       }
     }

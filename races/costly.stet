@@ -1,0 +1,8 @@
+// The fields that a schema marks as a poor choice to compare. The rest are called cheap.
+import ../schema/model { Model }
+
+// Fields are dropped from a list in order. So a costly one is tried while every cheap one is still
+// there, and only stays if they can't stand in for it.
+pub fn costly_first(model: Model, fields: [Size]) -> List<Size> {
+  fields.sorted_by(position => not model.costly.has(position))
+}
