@@ -394,7 +394,7 @@ fn examine(model: Model, max_steps: Size) -> Report {
         or ((every done in 0..row { is_calm_row(outcomes, done, model.operations.size) })
           and is_calm_row(outcomes, row, column))
 
-      pairs.push(pair_at(model, row, column, outcomes, plan))
+      pairs.push(pair_at(model, row, column, outcomes, plan, effort))
     }
   }
 
@@ -436,7 +436,14 @@ fn examine(model: Model, max_steps: Size) -> Report {
   }
 }
 
-fn pair_at(model: Model, row: Size, column: Size, outcomes: [List<Outcome>], plan: Plan) -> Pair {
+fn pair_at(
+  model: Model,
+  row: Size,
+  column: Size,
+  outcomes: [List<Outcome>],
+  plan: Plan,
+  effort: Effort,
+) -> Pair {
   proved require model.is_unambiguous()
     and is_right_survey(model, outcomes)
     and plan.is_sound(model)
@@ -451,7 +458,7 @@ fn pair_at(model: Model, row: Size, column: Size, outcomes: [List<Outcome>], pla
   backward = outcomes[column][row]
   guards =
     guarding(one, plan.compared[column], forward) + guarding(other, plan.compared[row], backward)
-  fields_to_compare = field_names(model, guards)
+  fields_to_compare = field_names(model, plan.spare_pair(model, row, column, guards, effort))
   prove stops(model, one, other, fields_to_compare) by {
     checks.written_fields_protect(model, one, other, plan.compared[column], guards)
     names_stop(model, one, other, guards, fields_to_compare)

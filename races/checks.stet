@@ -6,7 +6,7 @@
 // search that can't finish then costs an extra check, and never a missed race.
 import ../schema/field { presence_slot, value_slot }
 import ../schema/model { Model, Operation }
-import ./costly { costly_first }
+import ./costly { costly_first, has_costly, only_cheap }
 import ./definitions { depends_on, first_inputs_of, is_noticed, is_protected, saved, start_of }
 import ./finder { Effort, Outcome, is_right_survey }
 import ./safeguards { are_all_new, are_new, not_yet_compared }
@@ -135,6 +135,26 @@ pub fn plan(model: Model, outcomes: [List<Outcome>], effort: Effort) -> Plan {
   }
 
   Plan { common: common.fields, compared, is_minimal }
+}
+
+// Given fields that protect a pair in both orders, drops any costly one that the pair can do
+// without. It may be in an operation's list for the sake of some other pair.
+pub fn Plan.spare_pair(
+  self,
+  model: Model,
+  one: Size,
+  other: Size,
+  guards: [Size],
+  effort: Effort,
+) -> List<Size> {
+  if not has_costly(model, guards) { return guards }
+
+  stand_ins = only_cheap(model, @compared[one] + @compared[other])
+  var candidates = stand_ins + guards
+  candidates.sort_by(position => (guards.has(position), position))
+  candidates.dedup()
+  clashes = [Clash { first: one, second: other }, Clash { first: other, second: one }]
+  prune(model, candidates, clashes, effort).fields
 }
 
 pub fn writes(operation: Operation, position: Size) -> Bool {

@@ -6,3 +6,11 @@ import ../schema/model { Model }
 pub fn costly_first(model: Model, fields: [Size]) -> List<Size> {
   fields.sorted_by(position => not model.costly.has(position))
 }
+
+pub fn has_costly(model: Model, fields: [Size]) -> Bool {
+  fields.any(position => model.costly.has(position))
+}
+
+pub fn only_cheap(model: Model, fields: [Size]) -> List<Size> {
+  fields.filter(position => not model.costly.has(position))
+}

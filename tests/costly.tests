@@ -1,5 +1,5 @@
 // Schemas that mark fields as costly, and what the advice names in their place.
-import unsafe_together { VersionChecks, analyze }
+import unsafe_together { Report, VersionChecks, analyze }
 
 // Lists the common checks, and then those of each operation that needs any.
 fn lists(checks: VersionChecks) -> List<Text> {
@@ -90,26 +90,44 @@ test "no field joins the common list to stand in for one that has to be there an
 }
 
 // `hide` needs the address and `localize` needs the zone. Either would do for `post`.
-test "an operation is spared a costly field if the common list has others that will do" {
-  checks = analyze("""
-    costly field address: optional text
-    field zone: 0 to 3
-    field is_posted: flag
-    field is_local: flag
-    field is_private: flag
-    constraint deliverable: is_posted implies has address or zone > 0
-    constraint local: is_local implies zone <= 1
-    constraint private: is_private implies not has address
-    operation post: set is_posted to true
-    operation localize: set is_local to true
-    operation hide: set is_private to true
-    operation forget when has address and zone > 0: remove address, set zone to 0
-    operation rezone when zone > 0: set zone to 2
-    operation enter: set address
-    """).version_checks
+const parcel = """
+  costly field address: optional text
+  field zone: 0 to 3
+  field is_posted: flag
+  field is_local: flag
+  field is_private: flag
+  constraint deliverable: is_posted implies has address or zone > 0
+  constraint local: is_local implies zone <= 1
+  constraint private: is_private implies not has address
+  operation post: set is_posted to true
+  operation localize: set is_local to true
+  operation hide: set is_private to true
+  operation forget when has address and zone > 0: remove address, set zone to 0
+  operation rezone when zone > 0: set zone to 2
+  operation enter: set address
+  """
 
+test "an operation is spared a costly field if the common list has others that will do" {
+  checks = analyze(parcel).version_checks
   expect checks.is_minimal and checks.by_operation["hide"] == ["address"]
   expect checks.by_operation["post"] == ["zone"]
+}
+
+fn pair_fields(report: Report, one: Str, other: Str) -> List<Text> {
+  pair = report.pairs.first_where(pair => pair.one == one and pair.other == other)
+    else panic("there's no such pair")
+  pair.fields_to_compare
+}
+
+test "a pair is spared a costly field that its operation only needs for another pair" {
+  report = analyze("""
+    {parcel}
+    operation send(hidden: flag): set is_posted to true, set is_local to true, set is_private to hidden
+    """)
+
+  expect report.version_checks.by_operation["send"] == ["address", "zone"]
+  expect pair_fields(report, "forget", "send") == ["zone", "is_posted"]
+  expect pair_fields(report, "enter", "send") == ["address", "is_private"]
 }
 
 test "an operation may still compare a costly field" {
