@@ -4,7 +4,7 @@
 // The unknowns are those of the writer's Turn, and then the slots of the record that's stored.
 part late_lemmas
 
-import ../schema/field { position_of }
+import ../schema/field { position_of, presence_slot, slot_count, value_slot }
 import ../schema/model { Model, Operation, Rule }
 import ../solver/box as boxes { Range, is_inside }
 import ../solver/condition { Condition, all_hold }
@@ -89,6 +89,12 @@ pub fn outcome(
 
   found = find_harm(model, operation, compared, effort) catch obstacle { return :unknown(obstacle) }
   if found is some(point) { :harmful(point) } else { :harmless }
+}
+
+// Whether a late save finds that a field isn't as its writer read it.
+pub fn finds_changed(model: Model, operation: Operation, point: [Int], position: Size) -> Bool {
+  stored = point[slot_count(model.fields) + slot_count(operation.parameters)..]
+  [value_slot(position), presence_slot(position)].any(slot => stored[slot] != point[slot])
 }
 
 fn find_harm(model: Model, operation: Operation, compared: [Size], effort: Effort) -> List<Int>? {

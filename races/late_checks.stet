@@ -2,13 +2,14 @@
 //
 // As in checks.stet, a field is dropped only when a search shows that it isn't needed. Here each
 // operation starts from just the fields that it relies on, since starting from all of them would
-// take a search for every field and every operation.
+// take a search for every field and every operation. It only looks further to replace a costly one.
 part late_checks_lemmas
 
 import ../schema/field { Unlimited, is_int, position_of }
 import ../schema/model { Model, Operation }
 import ../solver/linear { Term, coordinate }
 import ./checks { Plan, Pruned, needs }
+import ./costly { costly_first, has_costly, only_cheap }
 import ./definitions {
   first_inputs_of, is_noticed_without, is_race, is_unchanged, is_valid, never_races, saved, section,
   start_of,
@@ -90,23 +91,30 @@ fn separate_lists(model: Model, versions: Plan, outcomes: [LateOutcome], effort:
   claim shields_all(model, result.compared) and are_all_new(model, result.compared)
   claim if result.is_minimal { has_lean_lists(model, result) }
 
+  all_fields: List<Size> = List.filled_by(model.fields.size, position => position)
+  cheap = in_trial_order(only_cheap(model, all_fields), versions)
   var compared = List<List<Size>>(), is_minimal = true
   for at, operation in model.operations {
     invariant compared.size == at
     invariant every done, fields in compared { is_shielded(model, model.operations[done], fields) }
 
-    own = if outcomes[at] is :harmless {
+    lean = if outcomes[at] is :harmless {
       Pruned { fields: versions.compared[at], is_minimal: versions.is_minimal }
     } else {
       prune(model, operation, in_trial_order(footprint(model, operation), versions), effort)
     }
 
+    own = replace_costly(model, operation, lean, cheap, effort)
     compared.push(own.fields)
     if not own.is_minimal { is_minimal = false }
   }
 
-  common = in_trial_order(compared.flat_map(fields => fields), versions)
-  Plan { common, compared, is_minimal }
+  used = in_trial_order(compared.flat_map(fields => fields), versions)
+  if not has_costly(model, used) { return Plan { common: used, compared, is_minimal } }
+
+  // With another operation's costly field, cheap ones that nobody compares yet may replace one.
+  unused = cheap.filter(position => not used.has(position))
+  Plan { common: costly_first(model, unused + used), compared, is_minimal }
 }
 
 // Comparing these stops every harmful late save, so they need no search.
@@ -167,6 +175,59 @@ fn prune(model: Model, operation: Operation, fields: [Size], effort: Effort) -> 
   }
 
   Pruned { fields: kept, is_minimal }
+}
+
+// Given a list that protects an operation, replaces each costly field that the cheap ones can stand
+// in for. They needn't be fields that it relies on, since a constraint can tie any to one that is.
+fn replace_costly(
+  model: Model,
+  operation: Operation,
+  take own: Pruned,
+  cheap: [Size],
+  effort: Effort,
+) -> Pruned {
+  var kept = copy own.fields, is_minimal = true
+  for position in own.fields {
+    if not model.costly.has(position) { continue }
+    others = kept.filter(other => other != position)
+    match late.outcome(model, operation, others + cheap, effort) {
+      :harmless => kept = others
+      :harmful(_) => {}
+      :unknown(_) => is_minimal = false
+    }
+  }
+
+  lean = if kept == own.fields {
+    own
+  } else {
+    prune(model, operation, topped_up(model, operation, kept, cheap, effort), effort)
+  }
+
+  Pruned { fields: lean.fields, is_minimal: is_minimal and lean.is_minimal }
+}
+
+// Given two lists that protect an operation together, adds to the first from the second until it's
+// enough. Taking just what catches each harmful save spares `prune` a search for each of the rest.
+fn topped_up(
+  model: Model,
+  operation: Operation,
+  kept: [Size],
+  cheap: [Size],
+  effort: Effort,
+) -> List<Size> {
+  spares = cheap.filter(position => not kept.has(position))
+  var added = List<Size>()
+  while added.size < spares.size {
+    match late.outcome(model, operation, added + kept, effort) {
+      :harmless => break
+      :harmful(point) => added = spares.filter(position => {
+        added.has(position) or late.finds_changed(model, operation, point, position)
+      })
+      :unknown(_) => added = copy spares
+    }
+  }
+
+  added + kept
 }
 
 // Drops a field from the common list, if each operation that compares it can use others instead.
@@ -251,6 +312,7 @@ fn limited_to(model: Model, chosen: Plan, dropped: Size, others: [Size], effort:
   claim if are_all_new(model, chosen.compared) { are_all_new(model, result.compared) }
   claim if result.is_minimal { chosen.is_minimal and has_lean_lists(model, result) }
 
+  cheap = only_cheap(model, others)
   var compared = copy chosen.compared, is_minimal = chosen.is_minimal
   for at, operation in model.operations {
     invariant if is_minimal {
@@ -261,7 +323,8 @@ fn limited_to(model: Model, chosen: Plan, dropped: Size, others: [Size], effort:
     }
 
     if not chosen.compared[at].has(dropped) { continue }
-    own = prune(model, operation, shortlist(model, operation, others, effort), effort)
+    lean = prune(model, operation, shortlist(model, operation, others, effort), effort)
+    own = replace_costly(model, operation, lean, cheap, effort)
     compared[at] = own.fields
     if not own.is_minimal { is_minimal = false }
   }

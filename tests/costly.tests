@@ -150,3 +150,78 @@ test "`costly` can still be a name" {
 
   expect report.is_safe() and not report.has_safeguards
 }
+
+fn dangerous_when_late(report: Report) -> List<Text> {
+  expect not report.late_saves.any((_, verdict) => verdict is :unfinished(_))
+  report.late_saves.keys().filter(name => report.late_saves[name] is :dangerous(_))
+}
+
+test "a late save can compare the field that it overwrites, in place of a costly one" {
+  (marked, named) = each(("seats", "sold"), ("sold", "seats"))
+  schema = """
+    field seats: 0 to 9
+    field sold: 0 to 9
+    constraint fits: sold <= seats
+    operation buy rechecks sold < seats: set sold to sold + 1
+    operation resize(n: 0 to 9) rechecks sold <= n: set seats to n
+    """
+
+  report = analyze(marking(schema, marked))
+  expect report.pairs.size == 3 and report.pairs.all(pair => pair.verdict is :safe)
+  expect dangerous_when_late(report) == ["buy"]
+  expect lists(report.late_checks) == [named, "buy: {named}"]
+}
+
+const order = """
+  field status: 'cart' | 'paid' | 'shipped' | 'canceled'
+  costly field address: optional text
+  field zone: optional 1 to 3
+  constraint zoned: has address iff has zone
+  constraint deliverable: status == 'shipped' implies has address
+  operation pay when status == 'cart' and has address: set status to 'paid'
+  operation ship when status == 'paid': set status to 'shipped'
+  operation cancel when status != 'shipped': set status to 'canceled'
+  operation forget when status == 'canceled': remove address, remove zone
+  """
+
+test "a late save can compare a field that's in none of the constraints that it touches" {
+  report = analyze(order)
+  expect report.pairs.size == 10 and report.pairs.all(pair => pair.verdict is :safe)
+  expect dangerous_when_late(report) == ["ship", "forget"]
+  expect lists(report.late_checks) == ["status zone", "ship: zone", "forget: status"]
+  expect "{report}".ends_with("""
+    Late checks, the ones to use when more than one save can come between read and save:
+    Before saving, compare the versions of: status, zone
+      ship needs: zone
+      forget needs: status
+    """)
+}
+
+test "the late checks name a costly field if no others will do" {
+  report = analyze(order.replace("constraint zoned: has address iff has zone", ""))
+  expect lists(report.late_checks) == ["status address", "ship: address", "forget: status"]
+}
+
+test "a field that stops races in place of a costly one may not stop late saves" {
+  schema = """
+    costly field photo: optional text
+    field is_cleared: flag
+    field is_live: flag
+    constraint presentable: is_live implies has photo
+    operation publish when not is_cleared: set is_live to true
+    operation clear: remove photo, set is_cleared to true
+    operation reopen: set is_cleared to false
+    """
+
+  report = analyze(schema)
+  expect report.version_checks.by_operation["publish"] == ["is_cleared"]
+  expect dangerous_when_late(report) == ["publish"]
+  expect lists(report.late_checks) == ["photo is_live", "publish: photo", "clear: is_live"]
+}
+
+test "a costly field is only left out once a search shows that others will do" {
+  report = analyze(order, max_steps: each(0..=300))
+  ship = report.late_checks.by_operation["ship"]
+  expect ship.has("address") or ship.has("zone")
+  expect not (report.late_checks.is_minimal and ship.has("address"))
+}
