@@ -2,8 +2,10 @@
 import unsafe_together { Example, NoValidRecord, Report, Writer, analyze }
 import ./generator { Scale, generate }
 import ./guarding { guarded }
+import ./marking { count_spared, each_marked, marked, replacing }
 import ./plain { Operation, Race, Schema }
 import ./source { source_of }
+import ./ties { generate_ties }
 
 fn operation_of(schema: Schema, writer: Writer) -> Operation {
   schema.operations.first_where(operation => operation.name == writer.operation)
@@ -33,7 +35,7 @@ fn checks_of(report: Report, operation: Str) -> List<Text> {
 fn is_caught(race: Race, compared: [Text]) -> Bool { race.changed.any(name => compared.has(name)) }
 
 fn expect_right_verdicts(schema: Schema, races: [Race], report: Report) {
-  expect report.pairs.size == 6
+  expect report.pairs.size == schema.operations.size * (schema.operations.size + 1) / 2
   for pair in report.pairs {
     names = [pair.one, pair.other].sorted()
     own_races = races.filter(race => [race.first, race.second].sorted() == names)
@@ -62,8 +64,11 @@ fn expect_right_checks(schema: Schema, races: [Race], report: Report) {
   if not (report.version_checks.is_minimal and schema.is_small()) { return }
 
   expect has_no_spare(races, all_fields)
+  expect has_no_stand_ins(schema, races, all_fields, schema.fields.map(field => field.name))
   for operation, compared in report.version_checks.by_operation {
-    expect has_no_spare(races.filter(race => race.second == operation), compared)
+    own_races = races.filter(race => race.second == operation)
+    expect has_no_spare(own_races, compared)
+    expect has_no_stand_ins(schema, own_races, compared, all_fields)
   }
 }
 
@@ -71,6 +76,21 @@ fn has_no_spare(races: [Race], compared: [Text]) -> Bool {
   compared.all(
     name => races.any(race => not is_caught(race, compared.filter(other => other != name)))
   )
+}
+
+fn has_no_stand_ins(schema: Schema, races: [Race], compared: [Text], pool: [Text]) -> Bool {
+  compared
+    .filter(name => schema.costly.has(name))
+    .all(name => races.any(race => not is_caught(race, replacing(schema, compared, name, pool))))
+}
+
+fn expect_spared_pairs(schema: Schema, races: [Race], report: Report) {
+  for pair in report.pairs {
+    names = [pair.one, pair.other].sorted()
+    own_races = races.filter(race => [race.first, race.second].sorted() == names)
+    pool = checks_of(report, pair.one) + checks_of(report, pair.other)
+    expect has_no_stand_ins(schema, own_races, pair.fields_to_compare, pool)
+  }
 }
 
 fn expect_right_acceptance(schema: Schema, accepted: [Text], report: Report) {
@@ -100,6 +120,7 @@ fn checked_report(schema: Schema) -> Report? {
     expect report.version_checks.is_minimal and report.record_obstacle is none
     expect report.acceptance_obstacles.is_empty()
     expect not report.pairs.any(pair => pair.verdict is :unfinished(_))
+    expect_spared_pairs(schema, races, report)
   }
 
   // A search that's cut short at any point may say less, but nothing that's wrong.
@@ -171,4 +192,37 @@ test "the made-up safeguards make plenty of dangerous pairs safe, and plenty get
   }
 
   expect stopped > 100 and dangerous > 100
+}
+
+test "a report on costly fields agrees with trying values" (seed: u64, scale: Scale) {
+  set_time_limit(120s)
+  _ = checked_report(each_marked(seed, scale))
+}
+
+test "plenty of the made-up costly fields leave the version checks, and plenty have to stay" {
+  set_time_limit(240s)
+  var spared = 0, named = 0
+  for number in 0..500 {
+    seed = u64(number)
+    bare = generate_ties(seed)
+    schema = marked(seed, bare)
+    after = (checked_report(schema) else continue).version_checks.fields
+    spared += count_spared(schema, analyze(source_of(bare)).version_checks.fields, after)
+    named += after.count(name => schema.costly.has(name))
+  }
+
+  expect spared > 30 and named > 30
+}
+
+test "marks change no pair's verdict or example, nor `is_safe`" (seed: u64, scale: Scale) {
+  set_time_limit(120s)
+  schema = each_marked(seed, scale)
+  max_steps = each(0, 60, 1_000_000)
+  before = analyze(source_of(Schema { ..schema, costly: [] }), max_steps) catch NoValidRecord(_) {
+    return
+  }
+
+  after = analyze(source_of(schema), max_steps)
+  expect after.pairs.map(pair => pair.verdict) == before.pairs.map(pair => pair.verdict)
+  expect after.is_safe() == before.is_safe() and after.has_safeguards == before.has_safeguards
 }

@@ -4,6 +4,7 @@ import random { Rng }
 import unsafe_together { NoValidRecord, Record, VersionChecks, analyze }
 import ./generator { Scale, generate }
 import ./guarding { guarded, guarded_if }
+import ./marking { each_marked }
 import ./plain { Operation, Schema, changed_fields }
 import ./source { source_of }
 import ./workflow { generate_workflow }
@@ -60,6 +61,13 @@ test "no crowd that makes its late checks breaks a record" (seed: u64, scale: Sc
   schema = guarded_if(each(false, true), seed, each(generate(seed, scale), generate_workflow(seed)))
   max_steps = each(0, 60, 1_000_000)
   report = analyze(source_of(schema), max_steps) catch NoValidRecord(_) { return }
+  expect survives_crowds(seed, schema, report.late_checks)
+}
+
+test "nor does a crowd whose late checks leave out costly fields" (seed: u64, scale: Scale) {
+  set_time_limit(120s)
+  schema = each_marked(seed, scale)
+  report = analyze(source_of(schema), each(60, 1_000_000)) catch NoValidRecord(_) { return }
   expect survives_crowds(seed, schema, report.late_checks)
 }
 

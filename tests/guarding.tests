@@ -40,6 +40,7 @@ fn any_recheck(edit rng: Rng, schema: Schema, operation: Operation) -> Check? {
     1 if constraint is :joined(left, _, right) => if rng.below(3) == 0 { left } else { right }
     else => {
       numbers = (operation.parameters + schema.fields).filter(field => field.kind is :range(_, _))
+      if numbers.is_empty() { return constraint }
       sum = Number.sum(:named(numbers[0].name), :literal(rng.below(3) - 1))
       other = Number.named(numbers[1 + rng.below(numbers.size - 1)].name)
       :chain([sum, other], [["<=", ">=", "!="][rng.below(3)]])

@@ -2,8 +2,10 @@
 import unsafe_together { LateExample, NoValidRecord, Report, analyze }
 import ./generator { Scale, generate }
 import ./guarding { guarded }
+import ./marking { count_spared, each_marked, marked, replacing }
 import ./plain { LateSave, Operation, Schema, changed_fields }
 import ./source { source_of }
+import ./ties { generate_ties }
 import ./workflow { generate_workflow }
 
 fn gets_past(changed: [Text], compared: [Text]) -> Bool {
@@ -41,23 +43,34 @@ fn expect_right_verdicts(schema: Schema, harmful: [LateSave], report: Report) {
   expect not report.is_safe() or harmful.is_empty()
 }
 
-fn expect_right_list(schema: Schema, harmful: [LateSave], compared: [Text], is_minimal: Bool) {
+// `pool` has the fields that the list could be taken from.
+fn expect_right_list(
+  schema: Schema,
+  harmful: [LateSave],
+  compared: [Text],
+  pool: [Text],
+  is_minimal: Bool,
+) {
   expect not harmful.any(save => gets_past(save.changed, compared))
 
   // A sample of a wide range may miss the late save that a check is there for.
   if not (is_minimal and schema.is_small()) { return }
   for name in compared {
     expect harmful.any(save => gets_past(save.changed, compared.filter(other => other != name)))
+    if schema.costly.has(name) {
+      expect harmful.any(save => gets_past(save.changed, replacing(schema, compared, name, pool)))
+    }
   }
 }
 
 fn expect_right_checks(schema: Schema, harmful: [LateSave], report: Report) {
   checks = report.late_checks
   expect checks.by_operation.keys() == report.late_saves.keys()
-  expect_right_list(schema, harmful, checks.fields, checks.is_minimal)
+  all_fields = schema.fields.map(field => field.name)
+  expect_right_list(schema, harmful, checks.fields, all_fields, checks.is_minimal)
   for operation, compared in checks.by_operation {
     own = harmful.filter(save => save.operation == operation)
-    expect_right_list(schema, own, compared, checks.is_minimal)
+    expect_right_list(schema, own, compared, checks.fields, checks.is_minimal)
     expect compared.all(name => checks.fields.has(name))
   }
 
@@ -143,4 +156,24 @@ test "the made-up safeguards stop plenty of harmful late saves, and plenty get p
   }
 
   expect stopped > 100 and dangerous > 100
+}
+
+test "late saves with costly fields agree with trying values" (seed: u64, scale: Scale) {
+  set_time_limit(120s)
+  _ = checked_report(each_marked(seed, scale))
+}
+
+test "plenty of the made-up costly fields leave the late checks, and plenty have to stay" {
+  set_time_limit(240s)
+  var spared = 0, named = 0
+  for number in 0..500 {
+    seed = u64(number)
+    bare = generate_ties(seed)
+    schema = marked(seed, bare)
+    after = (checked_report(schema) else continue).late_checks.fields
+    spared += count_spared(schema, analyze(source_of(bare)).late_checks.fields, after)
+    named += after.count(name => schema.costly.has(name))
+  }
+
+  expect spared > 30 and named > 30
 }

@@ -49,6 +49,7 @@ pub data Schema {
   constraints: List<Check>,
   operations: List<Operation>,
   enforced: List<RuleName> = [],
+  costly: List<Text> = [],
 }
 
 fn Field.is_allowed_in(self, record: Record) -> Bool {

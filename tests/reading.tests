@@ -2,10 +2,11 @@
 // a report hides most slips, since only a few of them change a verdict.
 import random { Rng }
 import unsafe_together { Record, SchemaError, Value, analyze }
-import ../schema/model { Operation }
+import ../schema/model { Model, Operation }
 import ../schema/parser { parse }
 import ./generator { Scale, generate }
 import ./guarding { guarded, guarded_if }
+import ./marking { each_marked }
 import ./plain { Field }
 import ./source { source_of }
 
@@ -92,6 +93,14 @@ test "each safeguard means what its text says" (seed: u64, scale: Scale) {
         == operation.passes_recheck(arguments, stored)
     }
   }
+}
+
+test "a mark is read for its field, and changes nothing else" (seed: u64, scale: Scale) {
+  schema = each_marked(seed, scale)
+  source = source_of(schema)
+  model = parse(source)
+  expect model.costly.map(position => model.fields[position].name) == schema.costly
+  expect Model { ..model, costly: Set() } == parse(source.replace("costly ", ""))
 }
 
 fn words_of(source: Str) -> List<Text> { source.words().map(word => copy word) }

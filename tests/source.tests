@@ -109,6 +109,7 @@ pub fn source_of(schema: Schema) -> Text {
   var text = ""
   for field in schema.fields {
     if schema.enforced.has(:bounds(field.name)) { text.add("enforced ") }
+    if schema.costly.has(field.name) { text.add("costly ") }
     text.add("field {field_source(field)}\n")
   }
 
