@@ -218,7 +218,7 @@ fn topped_up(
   spares = cheap.filter(position => not kept.has(position))
   var added = List<Size>()
   while added.size < spares.size {
-    match late.outcome(model, operation, added + kept, effort) {
+    match late.outcome(model, operation, copy added + kept, effort) {
       :harmless => break
       :harmful(point) => added = spares.filter(position => {
         added.has(position) or late.finds_changed(model, operation, point, position)

@@ -121,3 +121,39 @@ test "each kind of safeguard can make 30 fields that share one constraint safe" 
 
   expect analyze(schema, max_steps: 50_000).is_safe()
 }
+
+test "each of 50 costly fields is replaced by the one that's tied to it" {
+  set_time_limit(120s)
+  report = analyze(repeated(50, "\n", n => """
+    field status{n}: 'paid' | 'shipped' | 'canceled'
+    costly field address{n}: optional text
+    field zone{n}: optional 1 to 3
+    constraint zoned{n}: has address{n} iff has zone{n}
+    constraint deliverable{n}: status{n} == 'shipped' implies has address{n}
+    operation ship{n} when status{n} == 'paid': set status{n} to 'shipped'
+    operation forget{n} when status{n} == 'canceled': remove address{n}, remove zone{n}
+    """))
+
+  expect_settled(report, dangerous: 0)
+  for n in 0..50 {
+    expect report.late_checks.by_operation["ship{n}"] == ["zone{n}"]
+  }
+}
+
+test "a costly total is replaced by all 20 of its parts" {
+  set_time_limit(120s)
+  report = analyze("""
+    {repeated(20, "\n", n => "field part{n}: 0 to 1_000")}
+    costly field total: 0 to 20_000
+    field paid: 0 to 20_000
+    constraint adds_up: total == {repeated(20, " + ", n => "part{n}")}
+    constraint covered: paid <= total
+    operation pay(amount: 0 to 20_000): set paid to amount
+    {repeated(20, "\n", n => "operation cut{n}: decrement part{n}, decrement total")}
+    """)
+
+  for checks in [report.version_checks, report.late_checks] {
+    expect checks.is_minimal and not checks.fields.has("total")
+    expect checks.by_operation["pay"] == List.filled_by(20, n => "part{n}")
+  }
+}
