@@ -458,16 +458,12 @@ fn pair_at(
   backward = outcomes[column][row]
   guards =
     guarding(one, plan.compared[column], forward) + guarding(other, plan.compared[row], backward)
-  fields_to_compare = field_names(model, plan.spare_pair(model, row, column, guards, effort))
-  prove stops(model, one, other, fields_to_compare) by {
-    checks.written_fields_protect(model, one, other, plan.compared[column], guards)
-    names_stop(model, one, other, guards, fields_to_compare)
-  }
-
-  prove stops(model, other, one, fields_to_compare) by {
-    checks.written_fields_protect(model, other, one, plan.compared[row], guards)
-    names_stop(model, other, one, guards, fields_to_compare)
-  }
+  proof checks.written_fields_protect(model, one, other, plan.compared[column], guards)
+  proof checks.written_fields_protect(model, other, one, plan.compared[row], guards)
+  spared = plan.spare_pair(model, row, column, guards, effort)
+  fields_to_compare = field_names(model, spared)
+  proof names_stop(model, one, other, spared, fields_to_compare)
+  proof names_stop(model, other, one, spared, fields_to_compare)
 
   Pair {
     one: one.name,

@@ -26,6 +26,15 @@ pub spec fn protects(model: Model, second: Operation, compared: [Size]) -> Bool 
   every first in model.operations { is_protected(model, first, second, compared) }
 }
 
+pub spec fn protects_pair(
+  model: Model,
+  one: Operation,
+  other: Operation,
+  compared: [Size],
+) -> Bool {
+  is_protected(model, one, other, compared) and is_protected(model, other, one, compared)
+}
+
 pub spec fn Plan.is_sound(self, model: Model) -> Bool {
   @compared.size == model.operations.size
     and every at, second in model.operations { protects(model, second, @compared[at]) }
@@ -147,6 +156,14 @@ pub fn Plan.spare_pair(
   guards: [Size],
   effort: Effort,
 ) -> List<Size> {
+  proved require one < model.operations.size and other < model.operations.size
+  proved require @compared.size == model.operations.size
+  proved require protects_pair(model, model.operations[one], model.operations[other], guards)
+  claim protects_pair(model, model.operations[one], model.operations[other], result)
+  claim every position in result {
+    guards.has(position) or @compared[one].has(position) or @compared[other].has(position)
+  }
+
   if not has_costly(model, guards) { return guards }
 
   stand_ins = only_cheap(model, @compared[one] + @compared[other])
@@ -154,6 +171,8 @@ pub fn Plan.spare_pair(
   candidates.sort_by(position => (guards.has(position), position))
   candidates.dedup()
   clashes = [Clash { first: one, second: other }, Clash { first: other, second: one }]
+  prove every position in guards { candidates.has(position) }
+  prove every clash in clashes { clash.is_caught(model, candidates) }
   prune(model, candidates, clashes, effort).fields
 }
 
@@ -203,8 +222,16 @@ fn prune(model: Model, fields: [Size], clashes: [Clash], effort: Effort) -> Prun
   }
 
   candidates = costly_first(model, fields)
+  prove every clash in clashes {
+    if clash.is_caught(model, fields) { clash.is_caught(model, candidates) }
+  }
+
   var kept = copy candidates, is_minimal = true
   for done, position in candidates {
+    invariant every clash in clashes {
+      if clash.is_caught(model, fields) { clash.is_caught(model, kept) }
+    }
+
     invariant every other in kept { fields.has(other) }
     invariant if clashes.is_empty() {
       every other in kept { candidates[done..].has(other) }
@@ -212,7 +239,7 @@ fn prune(model: Model, fields: [Size], clashes: [Clash], effort: Effort) -> Prun
 
     invariant if is_minimal {
       every tried in candidates[..done] {
-        not kept.has(tried) or any clash in clashes { clash.needs(model, kept, tried) }
+        not kept.has(tried) or is_needed(model, clashes, kept, tried)
       }
     }
 
@@ -233,8 +260,13 @@ fn prune(model: Model, fields: [Size], clashes: [Clash], effort: Effort) -> Prun
     }
 
     match find_escape(model, position, others, clashes, effort) {
-      :no_race => kept = others
-      :race(_) => {}
+      :no_race => {
+        proof still_needed(model, clashes, kept, others)
+        kept = others
+      }
+      :race(_) => {
+        proof escape_shows_need(model, clashes, kept, position, others)
+      }
       :unknown(_) => is_minimal = false
     }
   }
@@ -276,6 +308,34 @@ fn find_escape(
   }
 
   :no_race
+}
+
+spec fn is_needed(model: Model, clashes: [Clash], fields: [Size], position: Int) -> Bool {
+  any clash in clashes { clash.needs(model, fields, position) }
+}
+
+proof fn still_needed(model: Model, clashes: [Clash], fields: [Size], fewer: [Size]) {
+  require every position in fewer { fields.has(position) }
+  claim every position in fewer {
+    if is_needed(model, clashes, fields, position) { is_needed(model, clashes, fewer, position) }
+  }
+}
+
+proof fn escape_shows_need(
+  model: Model,
+  clashes: [Clash],
+  fields: [Size],
+  position: Int,
+  others: [Size],
+) {
+  require any clash in clashes {
+    clash.first < model.operations.size
+      and clash.second < model.operations.size
+      and not clash.is_caught(model, others)
+  }
+
+  require every other in fields { other == position or others.has(other) }
+  claim is_needed(model, clashes, fields, position)
 }
 
 proof fn all_fields_protect(model: Model, first: Operation, second: Operation, fields: [Size]) {

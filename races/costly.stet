@@ -4,6 +4,9 @@ import ../schema/model { Model }
 // Fields are dropped from a list in order. So a costly one is tried while every cheap one is still
 // there, and only stays if they can't stand in for it.
 pub fn costly_first(model: Model, fields: [Size]) -> List<Size> {
+  claim every position in result { fields.has(position) }
+  claim every position in fields { result.has(position) }
+
   fields.sorted_by(position => not model.costly.has(position))
 }
 

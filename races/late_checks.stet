@@ -182,12 +182,22 @@ fn prune(model: Model, operation: Operation, fields: [Size], effort: Effort) -> 
 fn replace_costly(
   model: Model,
   operation: Operation,
-  take own: Pruned,
+  own: Pruned,
   cheap: [Size],
   effort: Effort,
 ) -> Pruned {
+  proved require is_shielded(model, operation, own.fields)
+  proved require if own.is_minimal { is_lean(model, operation, own.fields) }
+  claim is_shielded(model, operation, result.fields)
+  claim every position in result.fields { own.fields.has(position) or cheap.has(position) }
+  claim if are_new(operation, own.fields) { are_new(operation, result.fields) }
+  claim if result.is_minimal { is_lean(model, operation, result.fields) }
+
   var kept = copy own.fields, is_minimal = true
   for position in own.fields {
+    invariant is_shielded(model, operation, kept + cheap)
+    invariant every other in kept { own.fields.has(other) }
+
     if not model.costly.has(position) { continue }
     others = kept.filter(other => other != position)
     match late.outcome(model, operation, others + cheap, effort) {
@@ -215,19 +225,25 @@ fn topped_up(
   cheap: [Size],
   effort: Effort,
 ) -> List<Size> {
+  proved require is_shielded(model, operation, kept + cheap)
+  claim is_shielded(model, operation, result)
+  claim every position in result { kept.has(position) or cheap.has(position) }
+
   spares = cheap.filter(position => not kept.has(position))
   var added = List<Size>()
-  while added.size < spares.size {
-    match late.outcome(model, operation, copy added + kept, effort) {
-      :harmless => break
+  loop {
+    invariant every position in added { spares.has(position) }
+
+    // Each pass adds a field, since no harmful save gets past all of them.
+    fields = copy added + kept
+    match late.outcome(model, operation, fields, effort) {
+      :harmless => return fields
       :harmful(point) => added = spares.filter(position => {
         added.has(position) or late.finds_changed(model, operation, point, position)
       })
-      :unknown(_) => added = copy spares
+      :unknown(_) => return spares + kept
     }
   }
-
-  added + kept
 }
 
 // Drops a field from the common list, if each operation that compares it can use others instead.
