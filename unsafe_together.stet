@@ -15,11 +15,12 @@
 
 pub module
 
-part promises, late_promises, safeguard_promises
+part promises, late_promises, safeguard_promises, costly_promises
 
 import scan
 import ./races/acceptance { dead_names }
 import ./races/checks { Plan, needs }
+import ./races/costly { all_positions, with_cheap }
 import ./races/definitions {
   depends_on, first_inputs_of, is_ever_accepted, is_protected, is_race, is_unchanged, is_valid,
   never_races, saved, start_of,
@@ -155,6 +156,11 @@ pub fn analyze(schema: Str, max_steps: Size = default_max_steps) -> Report
   // No check is needless, unless the report says that some may be.
   claim if succeeds and result.version_checks.is_minimal and parser.parse(schema) returns model {
     result.version_checks.have_no_spare(model)
+  }
+
+  // Nor is a costly field named where the others would do.
+  claim if succeeds and result.version_checks.is_minimal and parser.parse(schema) returns model {
+    result.version_checks.avoid_costly(model)
   }
 
   // A pair's fields come from its operations' lists, and those come from the common one.
@@ -346,7 +352,7 @@ fn examine(model: Model, max_steps: Size) -> Report {
   claim if succeeds { result.has_true_pairs(model) and result.has_nested_lists() }
   claim if succeeds { result.version_checks.stop_every_race(model) }
   claim if succeeds and result.version_checks.is_minimal {
-    result.version_checks.have_no_spare(model)
+    result.version_checks.have_no_spare(model) and result.version_checks.avoid_costly(model)
   }
 
   claim if succeeds {
@@ -383,6 +389,7 @@ fn examine(model: Model, max_steps: Size) -> Report {
   plan = checks.plan(model, outcomes, effort)
   version_checks = name_checks(model, plan)
   proof named_checks_stop_races(version_checks, model, plan)
+  proof named_checks_avoid_costly(version_checks, model, plan)
 
   var pairs = List<Pair>()
   for row in 0..model.operations.size {

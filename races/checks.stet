@@ -6,8 +6,11 @@
 // search that can't finish then costs an extra check, and never a missed race.
 import ../schema/field { presence_slot, value_slot }
 import ../schema/model { Model, Operation }
-import ./costly { costly_first, has_costly, only_cheap }
-import ./definitions { depends_on, first_inputs_of, is_noticed, is_protected, saved, start_of }
+import ./costly { all_positions, costly_first, has_costly, only_cheap, with_cheap }
+import ./definitions {
+  depends_on, first_inputs_of, is_noticed, is_noticed_without, is_protected, is_race, saved,
+  start_of,
+}
 import ./finder { Effort, Outcome, is_right_survey }
 import ./safeguards { are_all_new, are_new, not_yet_compared }
 
@@ -53,6 +56,25 @@ pub spec fn Plan.has_no_spare(self, model: Model) -> Bool {
     }
 }
 
+// Whether each costly field is needed even with the cheap ones that its list could have had.
+pub spec fn Plan.avoids_costly(self, model: Model) -> Bool {
+  @compared.size == model.operations.size
+    and (every position in @common {
+      if model.costly.has(position) {
+        any second in model.operations {
+          needs(model, second, with_cheap(model, @common, all_positions(model)), position)
+        }
+      }
+    })
+    and every at, own in @compared { needs_its_costly(model, model.operations[at], own, @common) }
+}
+
+pub spec fn needs_its_costly(model: Model, second: Operation, own: [Size], pool: [Size]) -> Bool {
+  every position in own {
+    if model.costly.has(position) { needs(model, second, with_cheap(model, own, pool), position) }
+  }
+}
+
 pub spec fn needs(model: Model, second: Operation, compared: [Size], position: Int) -> Bool {
   any first in model.operations { depends_on(model, first, second, compared, position) }
 }
@@ -83,6 +105,7 @@ pub fn plan(model: Model, outcomes: [List<Outcome>], effort: Effort) -> Plan {
   proved require is_right_survey(model, outcomes)
   claim result.is_sound(model) and are_all_new(model, result.compared)
   claim if result.is_minimal { result.has_no_spare(model) }
+  claim if result.is_minimal { result.avoids_costly(model) }
   claim if has_no_clash(outcomes) {
     every own in result.compared { own.is_empty() }
   }
@@ -101,6 +124,12 @@ pub fn plan(model: Model, outcomes: [List<Outcome>], effort: Effort) -> Plan {
 
   // Pruning for all the writers at once has them settle on the same few fields.
   common = prune(model, fields, clashes, effort)
+  proof still_needed(
+    model,
+    clashes,
+    with_cheap(model, common.fields, fields),
+    with_cheap(model, common.fields, all_positions(model)),
+  )
 
   var compared = List<List<Size>>(), is_minimal = common.is_minimal
   for second in 0..model.operations.size {
@@ -116,6 +145,12 @@ pub fn plan(model: Model, outcomes: [List<Outcome>], effort: Effort) -> Plan {
         every position in chosen {
           common.fields.has(position) and needs(model, model.operations[done], chosen, position)
         }
+      }
+    }
+
+    invariant if is_minimal {
+      every done, chosen in compared {
+        needs_its_costly(model, model.operations[done], chosen, common.fields)
       }
     }
 
@@ -137,6 +172,19 @@ pub fn plan(model: Model, outcomes: [List<Outcome>], effort: Effort) -> Plan {
       is_protected(model, model.operations[first], model.operations[second], own.fields)
     } by {
       cases clashes.has(Clash { first, second })
+    }
+
+    prove if own.is_minimal {
+      needs_its_costly(model, model.operations[second], own.fields, common.fields)
+    } by {
+      prove needs_its_costly(model, model.operations[second], own.fields, candidates)
+      compared_is_no_stand_in(
+        model,
+        model.operations[second],
+        own.fields,
+        candidates,
+        common.fields,
+      )
     }
 
     compared.push(own.fields)
@@ -221,6 +269,14 @@ fn prune(model: Model, fields: [Size], clashes: [Clash], effort: Effort) -> Prun
     }
   }
 
+  claim if result.is_minimal {
+    every position in result.fields {
+      if model.costly.has(position) {
+        is_needed(model, clashes, with_cheap(model, result.fields, fields), position)
+      }
+    }
+  }
+
   candidates = costly_first(model, fields)
   prove every clash in clashes {
     if clash.is_caught(model, fields) { clash.is_caught(model, candidates) }
@@ -243,6 +299,15 @@ fn prune(model: Model, fields: [Size], clashes: [Clash], effort: Effort) -> Prun
       }
     }
 
+    invariant every other in candidates { kept.has(other) or candidates[..done].has(other) }
+    invariant if is_minimal {
+      every tried in candidates[..done] {
+        if kept.has(tried) and model.costly.has(tried) {
+          is_needed(model, clashes, with_cheap(model, kept, fields), tried)
+        }
+      }
+    }
+
     others = kept.filter(other => other != position)
     prove every clash in clashes {
       if clash.is_caught(model, kept) and not may_change(model.operations[clash.first], position) {
@@ -262,10 +327,21 @@ fn prune(model: Model, fields: [Size], clashes: [Clash], effort: Effort) -> Prun
     match find_escape(model, position, others, clashes, effort) {
       :no_race => {
         proof still_needed(model, clashes, kept, others)
+        proof still_needed(
+          model,
+          clashes,
+          with_cheap(model, kept, fields),
+          with_cheap(model, others, fields),
+        )
         kept = others
       }
       :race(_) => {
         proof escape_shows_need(model, clashes, kept, position, others)
+        prove if model.costly.has(position) {
+          is_needed(model, clashes, with_cheap(model, kept, fields), position)
+        } by {
+          escape_shows_need(model, clashes, with_cheap(model, kept, fields), position, others)
+        }
       }
       :unknown(_) => is_minimal = false
     }
@@ -373,6 +449,53 @@ proof fn compared_is_useless(
 ) {
   require every position in fields { others.has(position) or second.compares.has(position) }
   claim if is_protected(model, first, second, fields) { is_protected(model, first, second, others) }
+}
+
+// For the same reason, no such field could stand in for a costly one.
+proof fn compared_is_no_stand_in(
+  model: Model,
+  second: Operation,
+  own: [Size],
+  pool: [Size],
+  wider: [Size],
+) {
+  require needs_its_costly(model, second, own, pool)
+  require every position in wider { pool.has(position) or second.compares.has(position) }
+  claim needs_its_costly(model, second, own, wider)
+
+  prove every position in own {
+    if model.costly.has(position) {
+      needs(model, second, with_cheap(model, own, wider), position)
+    }
+  } by {
+    compared_changes_no_need(
+      model,
+      second,
+      with_cheap(model, own, pool),
+      with_cheap(model, own, wider),
+      position,
+    )
+  }
+}
+
+proof fn compared_changes_no_need(
+  model: Model,
+  second: Operation,
+  fields: [Size],
+  more: [Size],
+  position: Int,
+) {
+  require every other in more { fields.has(other) or second.compares.has(other) }
+  claim if needs(model, second, fields, position) { needs(model, second, more, position) }
+
+  prove every first in model.operations {
+    every point: [Int] {
+      if is_race(model, first, second, point)
+          and not is_noticed_without(model, first, fields, position, point) {
+        not is_noticed_without(model, first, more, position, point)
+      }
+    }
+  }
 }
 
 // Of the fields that stop a race, only those that the first writer writes are needed.
