@@ -28,7 +28,7 @@ import ./races/definitions {
 import ./races/finder { Effort, Outcome, is_right_survey }
 import ./races/history { Save, are_all_valid, is_history }
 import ./races/late { LateOutcome, are_right_outcomes }
-import ./races/late_checks { has_no_late_spare, shields_all }
+import ./races/late_checks { avoids_costly_late, has_no_late_spare, shields_all }
 import ./races/late_definitions {
   Witness, could_become, is_harmful, is_of_real_size, is_shielded, needs_late, shows_need,
   stored_of,
@@ -195,6 +195,11 @@ pub fn analyze(schema: Str, max_steps: Size = default_max_steps) -> Report
   // No late check is needless, unless the report says that some may be.
   claim if succeeds and result.late_checks.is_minimal and parser.parse(schema) returns model {
     result.late_checks.have_no_late_spare(model)
+  }
+
+  // Nor do they name a costly field where the others would do.
+  claim if succeeds and result.late_checks.is_minimal and parser.parse(schema) returns model {
+    result.late_checks.avoid_costly_late(model)
   }
 
   // The late checks are the version checks, if those were shown to be enough.
@@ -365,7 +370,7 @@ fn examine(model: Model, max_steps: Size) -> Report {
 
   claim if succeeds { result.late_checks.stop_every_late_save(model) }
   claim if succeeds and result.late_checks.is_minimal {
-    result.late_checks.have_no_late_spare(model)
+    result.late_checks.have_no_late_spare(model) and result.late_checks.avoid_costly_late(model)
   }
 
   claim if succeeds {
@@ -417,6 +422,7 @@ fn examine(model: Model, max_steps: Size) -> Report {
   named_late = name_checks(model, late_plan)
   proof named_checks_stop_late_saves(named_late, model, late_plan)
   proof named_late_checks_are_needed(named_late, model, late_plan)
+  proof named_late_checks_avoid_costly(named_late, model, late_plan)
   proof named_checks_are_new(version_checks, model, plan)
 
   // The same reasoning covers the late checks.

@@ -19,6 +19,17 @@ pub fn only_cheap(model: Model, fields: [Size]) -> List<Size> {
   fields.filter(position => not model.costly.has(position))
 }
 
+pub fn all_cheap(model: Model) -> List<Size> {
+  claim every position in result { not model.costly.has(position) }
+  claim every position in 0..model.fields.size {
+    result.has(position) or model.costly.has(position)
+  }
+
+  fields: List<Size> = List.filled_by(model.fields.size, position => position)
+  prove every position in 0..model.fields.size { fields.has(position) }
+  only_cheap(model, fields)
+}
+
 // A list, and each cheap field of the pool.
 pub spec fn with_cheap(model: Model, fields: [Size], pool: [Size]) -> [Size] {
   claim every position in result {

@@ -9,7 +9,9 @@ import ../schema/field { Unlimited, is_int, position_of }
 import ../schema/model { Model, Operation }
 import ../solver/linear { Term, coordinate }
 import ./checks { Plan, Pruned, needs }
-import ./costly { costly_first, has_costly, only_cheap }
+import ./costly {
+  all_cheap, all_positions, costly_first, has_costly, is_costly_first, only_cheap, with_cheap,
+}
 import ./definitions {
   first_inputs_of, is_noticed_without, is_race, is_unchanged, is_valid, never_races, saved, section,
   start_of,
@@ -19,7 +21,7 @@ import ./history
 import ./late { LateOutcome, are_right_outcomes }
 import ./late_definitions {
   Witness, after_save_of, gets_past, is_harmful, is_of_real_size, is_shielded, needs_late,
-  stored_of,
+  shows_need, stored_of,
 }
 import ./overlap { is_lower, relied_on, relies_on }
 import ./safeguards { are_all_new, are_new, not_yet_compared }
@@ -51,18 +53,55 @@ pub spec fn is_needed(model: Model, fields: [Size], position: Int) -> Bool {
   any operation in model.operations { needs_late(model, operation, fields, position) }
 }
 
+// Whether each costly field is needed even with the cheap ones that its list could have had.
+pub spec fn avoids_costly_late(model: Model, chosen: Plan) -> Bool {
+  lists_need_their_costly(model, chosen.compared, chosen.common)
+    and every position in chosen.common { is_cheap_or_needed(model, chosen.common, position) }
+}
+
+pub spec fn is_cheap_or_needed(model: Model, common: [Size], position: Size) -> Bool {
+  not model.costly.has(position)
+    or is_needed(model, with_cheap(model, common, all_positions(model)), position)
+}
+
+pub spec fn lists_need_their_costly(model: Model, compared: [List<Size>], pool: [Size]) -> Bool {
+  compared.size == model.operations.size
+    and every at, own in compared { needs_its_costly(model, model.operations[at], own, pool) }
+}
+
+pub spec fn needs_its_costly(
+  model: Model,
+  operation: Operation,
+  own: [Size],
+  pool: [Size],
+) -> Bool {
+  every position in own {
+    if model.costly.has(position) {
+      needs_late(model, operation, with_cheap(model, own, pool), position)
+    }
+  }
+}
+
 // `versions` is the plan that stops races, and `outcomes` says what gets past each of its lists.
 pub fn plan(model: Model, versions: Plan, outcomes: [LateOutcome], effort: Effort) -> Plan {
   proved require are_right_outcomes(model, versions.compared, outcomes)
-  proved require if versions.is_minimal { versions.has_no_spare(model) }
+  proved require if versions.is_minimal {
+    versions.has_no_spare(model) and versions.avoids_costly(model)
+  }
+
   proved require are_all_new(model, versions.compared)
   claim shields_all(model, result.compared) and are_all_new(model, result.compared)
   claim if result.is_minimal { has_no_late_spare(model, result) }
+  claim if result.is_minimal { avoids_costly_late(model, result) }
   claim if every outcome in outcomes { outcome is :harmless } { result == versions }
 
   // A race is a late save too, so a field that's needed for one is still needed.
   prove if versions.is_minimal { has_no_late_spare(model, versions) } by {
     race_checks_are_needed(model, versions)
+  }
+
+  prove if versions.is_minimal { avoids_costly_late(model, versions) } by {
+    costly_race_checks_are_needed(model, versions)
   }
 
   if outcomes.all(outcome => outcome is :harmless) { return versions }
@@ -77,7 +116,35 @@ pub fn plan(model: Model, versions: Plan, outcomes: [LateOutcome], effort: Effor
       }
     }
 
+    invariant every other in candidates {
+      chosen.common.has(other) or candidates[..done].has(other)
+    }
+
+    invariant if chosen.is_minimal {
+      lists_need_their_costly(model, chosen.compared, chosen.common)
+        and every tried in candidates[..done] {
+          not chosen.common.has(tried) or is_cheap_or_needed(model, chosen.common, tried)
+        }
+    }
+
+    spec before = chosen.common
     drop_if_spare(edit chosen, model, position, effort)
+    proof costly_stays_needed(model, before, chosen.common)
+    prove if chosen.is_minimal and chosen.common.has(position) {
+      is_cheap_or_needed(model, chosen.common, position)
+    } by {
+      if model.costly.has(position) {
+        prove every other in with_cheap(model, chosen.common, all_positions(model)) {
+          chosen.common.has(other)
+        }
+
+        common_need_stays(
+          model,
+          chosen.common,
+          with_cheap(model, chosen.common, all_positions(model)),
+        )
+      }
+    }
   }
 
   chosen
@@ -90,13 +157,23 @@ fn separate_lists(model: Model, versions: Plan, outcomes: [LateOutcome], effort:
   proved require are_all_new(model, versions.compared)
   claim shields_all(model, result.compared) and are_all_new(model, result.compared)
   claim if result.is_minimal { has_lean_lists(model, result) }
+  claim if result.is_minimal {
+    lists_need_their_costly(model, result.compared, result.common)
+  }
 
-  all_fields: List<Size> = List.filled_by(model.fields.size, position => position)
-  cheap = in_trial_order(only_cheap(model, all_fields), versions)
+  claim is_costly_first(model, result.common) and offers_stand_ins(model, result.common)
+
+  cheap = in_trial_order(all_cheap(model), versions)
   var compared = List<List<Size>>(), is_minimal = true
   for at, operation in model.operations {
     invariant compared.size == at
     invariant every done, fields in compared { is_shielded(model, model.operations[done], fields) }
+
+    invariant if is_minimal {
+      every done, fields in compared {
+        needs_its_costly(model, model.operations[done], fields, cheap)
+      }
+    }
 
     lean = if outcomes[at] is :harmless {
       Pruned { fields: versions.compared[at], is_minimal: versions.is_minimal }
@@ -109,12 +186,32 @@ fn separate_lists(model: Model, versions: Plan, outcomes: [LateOutcome], effort:
     if not own.is_minimal { is_minimal = false }
   }
 
-  used = in_trial_order(compared.flat_map(fields => fields), versions)
-  if not has_costly(model, used) { return Plan { common: used, compared, is_minimal } }
+  common = with_stand_ins(model, in_trial_order(compared.flat_map(fields => fields), versions))
+  prove if is_minimal { lists_need_their_costly(model, compared, common) } by {
+    prove every at, own in compared {
+      needs_its_costly(model, model.operations[at], own, common)
+    } by {
+      smaller_pool(model, model.operations[at], own, cheap, common)
+    }
+  }
 
-  // With another operation's costly field, cheap ones that nobody compares yet may replace one.
-  unused = cheap.filter(position => not used.has(position))
-  Plan { common: costly_first(model, unused + used), compared, is_minimal }
+  Plan { common, compared, is_minimal }
+}
+
+// Adds every cheap field to a common list that has a costly one. They may replace it with the help
+// of another operation's costly field, and those that go unused are dropped without a search.
+fn with_stand_ins(model: Model, used: [Size]) -> List<Size> {
+  claim is_costly_first(model, result) and offers_stand_ins(model, result)
+  claim every position in used { result.has(position) }
+
+  if not has_costly(model, used) { return used }
+  unused = all_cheap(model).filter(position => not used.has(position))
+  costly_first(model, unused + used)
+}
+
+spec fn offers_stand_ins(model: Model, fields: [Size]) -> Bool {
+  (every position in fields { not model.costly.has(position) })
+    or every position in 0..model.fields.size { fields.has(position) or model.costly.has(position) }
 }
 
 // Comparing these stops every harmful late save, so they need no search.
@@ -188,21 +285,35 @@ fn replace_costly(
 ) -> Pruned {
   proved require is_shielded(model, operation, own.fields)
   proved require if own.is_minimal { is_lean(model, operation, own.fields) }
+  proved require every position in cheap { not model.costly.has(position) }
+  claim if result.is_minimal { needs_its_costly(model, operation, result.fields, cheap) }
   claim is_shielded(model, operation, result.fields)
   claim every position in result.fields { own.fields.has(position) or cheap.has(position) }
   claim if are_new(operation, own.fields) { are_new(operation, result.fields) }
   claim if result.is_minimal { is_lean(model, operation, result.fields) }
 
   var kept = copy own.fields, is_minimal = true
-  for position in own.fields {
+  for done, position in own.fields {
     invariant is_shielded(model, operation, kept + cheap)
     invariant every other in kept { own.fields.has(other) }
+    invariant if is_minimal {
+      every tried in own.fields[..done] {
+        if kept.has(tried) and model.costly.has(tried) {
+          needs_late(model, operation, kept + cheap, tried)
+        }
+      }
+    }
 
     if not model.costly.has(position) { continue }
     others = kept.filter(other => other != position)
     match late.outcome(model, operation, others + cheap, effort) {
-      :harmless => kept = others
-      :harmful(_) => {}
+      :harmless => {
+        proof still_needed(model, operation, kept + cheap, others + cheap)
+        kept = others
+      }
+      :harmful(point) => {
+        proof escape_shows_need(model, operation, kept + cheap, position, others + cheap, point)
+      }
       :unknown(_) => is_minimal = false
     }
   }
@@ -213,6 +324,7 @@ fn replace_costly(
     prune(model, operation, topped_up(model, operation, kept, cheap, effort), effort)
   }
 
+  proof still_needed(model, operation, kept + cheap, with_cheap(model, lean.fields, cheap))
   Pruned { fields: lean.fields, is_minimal: is_minimal and lean.is_minimal }
 }
 
@@ -250,6 +362,15 @@ fn topped_up(
 fn drop_if_spare(edit chosen: Plan, model: Model, position: Size, effort: Effort) {
   proved require shields_all(model, chosen.compared)
   proved require if chosen.is_minimal { has_lean_lists(model, chosen) }
+  proved require if chosen.is_minimal {
+    lists_need_their_costly(model, chosen.compared, chosen.common)
+  }
+
+  claim if chosen.is_minimal {
+    lists_need_their_costly(model, chosen.compared, chosen.common)
+  }
+
+  claim every other in (old chosen).common { other == position or chosen.common.has(other) }
   claim shields_all(model, chosen.compared)
   claim if are_all_new(model, (old chosen).compared) { are_all_new(model, chosen.compared) }
   claim every other in chosen.common { (old chosen).common.has(other) }
@@ -324,9 +445,23 @@ fn limited_to(model: Model, chosen: Plan, dropped: Size, others: [Size], effort:
     and can_do_without(model, chosen, dropped, others)
   proved require if chosen.is_minimal { has_lean_lists(model, chosen) }
   proved require every position in chosen.common { position == dropped or others.has(position) }
+  proved require every position in others { chosen.common.has(position) }
+  proved require if chosen.is_minimal {
+    lists_need_their_costly(model, chosen.compared, chosen.common)
+  }
+
+  claim if result.is_minimal { lists_need_their_costly(model, result.compared, others) }
   claim shields_all(model, result.compared) and result.common == others
   claim if are_all_new(model, chosen.compared) { are_all_new(model, result.compared) }
   claim if result.is_minimal { chosen.is_minimal and has_lean_lists(model, result) }
+
+  prove if chosen.is_minimal { lists_need_their_costly(model, chosen.compared, others) } by {
+    prove every at, own in chosen.compared {
+      needs_its_costly(model, model.operations[at], own, others)
+    } by {
+      smaller_pool(model, model.operations[at], own, chosen.common, others)
+    }
+  }
 
   cheap = only_cheap(model, others)
   var compared = copy chosen.compared, is_minimal = chosen.is_minimal
@@ -338,9 +473,12 @@ fn limited_to(model: Model, chosen: Plan, dropped: Size, others: [Size], effort:
       }
     }
 
+    invariant if is_minimal { lists_need_their_costly(model, compared, others) }
+
     if not chosen.compared[at].has(dropped) { continue }
     lean = prune(model, operation, shortlist(model, operation, others, effort), effort)
     own = replace_costly(model, operation, lean, cheap, effort)
+    proof smaller_pool(model, operation, own.fields, cheap, others)
     compared[at] = own.fields
     if not own.is_minimal { is_minimal = false }
   }

@@ -46,6 +46,51 @@ proof fn still_needed(model: Model, operation: Operation, fields: [Size], fewer:
   }
 }
 
+proof fn common_need_stays(model: Model, fields: [Size], fewer: [Size]) {
+  require every position in fewer { fields.has(position) }
+  claim every position in fewer {
+    if is_needed(model, fields, position) { is_needed(model, fewer, position) }
+  }
+}
+
+proof fn costly_stays_needed(model: Model, common: [Size], fewer: [Size]) {
+  require every position in fewer { common.has(position) }
+  claim every position in fewer {
+    if is_cheap_or_needed(model, common, position) { is_cheap_or_needed(model, fewer, position) }
+  }
+
+  common_need_stays(
+    model,
+    with_cheap(model, common, all_positions(model)),
+    with_cheap(model, fewer, all_positions(model)),
+  )
+}
+
+// A position past the last field is never changed, so it can't stand in for anything.
+proof fn smaller_pool(
+  model: Model,
+  operation: Operation,
+  own: [Size],
+  pool: [Size],
+  fewer: [Size],
+) {
+  require every position in fewer {
+    pool.has(position) or model.costly.has(position) or position >= model.fields.size
+  }
+
+  claim if needs_its_costly(model, operation, own, pool) {
+    needs_its_costly(model, operation, own, fewer)
+  }
+
+  prove every position in own {
+    every witness: Witness {
+      if shows_need(model, operation, with_cheap(model, own, pool), position, witness.point) {
+        shows_need(model, operation, with_cheap(model, own, fewer), position, witness.point)
+      }
+    }
+  }
+}
+
 proof fn escape_shows_need(
   model: Model,
   operation: Operation,
@@ -67,6 +112,35 @@ proof fn race_checks_are_needed(model: Model, versions: Plan) {
     every position in own { needs_late(model, model.operations[at], own, position) }
   } by {
     race_need_is_late_need(model, model.operations[at], own, position)
+  }
+}
+
+proof fn costly_race_checks_are_needed(model: Model, versions: Plan) {
+  require versions.avoids_costly(model)
+  claim avoids_costly_late(model, versions)
+
+  prove every at, own in versions.compared {
+    every position in own {
+      if model.costly.has(position) {
+        needs_late(model, model.operations[at], with_cheap(model, own, versions.common), position)
+      }
+    }
+  } by {
+    race_need_is_late_need(
+      model,
+      model.operations[at],
+      with_cheap(model, own, versions.common),
+      position,
+    )
+  }
+
+  widest = with_cheap(model, versions.common, all_positions(model))
+  prove every position in versions.common {
+    every second in model.operations {
+      if needs(model, second, widest, position) { needs_late(model, second, widest, position) }
+    }
+  } by {
+    race_need_is_late_need(model, second, widest, position)
   }
 }
 
