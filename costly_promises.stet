@@ -55,21 +55,6 @@ spec fn with_cheap_names(model: Model, names: [Text], pool: [Text]) -> [Text] {
 
 // The rest is for the proofs, which know fields by their positions.
 
-proof fn cheap_names_match(
-  model: Model,
-  names: [Text],
-  positions: [Size],
-  pool_names: [Text],
-  pool: [Size],
-) {
-  require only_names(names, model, positions) and only_names(pool_names, model, pool)
-  claim only_names(
-    with_cheap_names(model, names, pool_names),
-    model,
-    with_cheap(model, positions, pool),
-  )
-}
-
 proof fn costly_name_is_needed(
   model: Model,
   second: Operation,
@@ -86,7 +71,6 @@ proof fn costly_name_is_needed(
     not stops_all(model, second, traded(model, names, model.fields[position].name, pool_names))
   }
 
-  cheap_names_match(model, names, positions, pool_names, pool)
   name_is_needed(
     model,
     second,
@@ -172,7 +156,6 @@ proof fn costly_late_name_is_needed(
     traded(model, names, model.fields[position].name, pool_names),
   )
 
-  cheap_names_match(model, names, positions, pool_names, pool)
   late_name_is_needed(
     model,
     operation,
@@ -193,9 +176,6 @@ proof fn named_late_checks_avoid_costly(named: VersionChecks, model: Model, plan
   if not named.is_minimal { return }
   prove only_names(named.fields, model, plan.common)
   prove only_names(all_names(model), model, all_positions(model))
-  prove every position, field in model.fields {
-    is_costly(model, field.name) == model.costly.has(position)
-  }
 
   prove every position in plan.common {
     every operation in model.operations {

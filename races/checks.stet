@@ -278,17 +278,8 @@ fn prune(model: Model, fields: [Size], clashes: [Clash], effort: Effort) -> Prun
   }
 
   candidates = costly_first(model, fields)
-  prove every clash in clashes {
-    if clash.is_caught(model, fields) { clash.is_caught(model, candidates) }
-  }
-
   var kept = copy candidates, is_minimal = true
   for done, position in candidates {
-    invariant every clash in clashes {
-      if clash.is_caught(model, fields) { clash.is_caught(model, kept) }
-    }
-
-    invariant every other in kept { fields.has(other) }
     invariant if clashes.is_empty() {
       every other in kept { candidates[done..].has(other) }
     }

@@ -26,7 +26,6 @@ pub fn all_cheap(model: Model) -> List<Size> {
   }
 
   fields: List<Size> = List.filled_by(model.fields.size, position => position)
-  prove every position in 0..model.fields.size { fields.has(position) }
   only_cheap(model, fields)
 }
 

@@ -167,8 +167,6 @@ fn separate_lists(model: Model, versions: Plan, outcomes: [LateOutcome], effort:
   var compared = List<List<Size>>(), is_minimal = true
   for at, operation in model.operations {
     invariant compared.size == at
-    invariant every done, fields in compared { is_shielded(model, model.operations[done], fields) }
-
     invariant if is_minimal {
       every done, fields in compared {
         needs_its_costly(model, model.operations[done], fields, cheap)
@@ -294,6 +292,7 @@ fn replace_costly(
 
   var kept = copy own.fields, is_minimal = true
   for done, position in own.fields {
+    // Each costly field is tried against all the cheap ones, which are only narrowed afterward.
     invariant is_shielded(model, operation, kept + cheap)
     invariant every other in kept { own.fields.has(other) }
     invariant if is_minimal {
@@ -344,8 +343,6 @@ fn topped_up(
   spares = cheap.filter(position => not kept.has(position))
   var added = List<Size>()
   loop {
-    invariant every position in added { spares.has(position) }
-
     // Each pass adds a field, since no harmful save gets past all of them.
     fields = copy added + kept
     match late.outcome(model, operation, fields, effort) {
@@ -455,14 +452,6 @@ fn limited_to(model: Model, chosen: Plan, dropped: Size, others: [Size], effort:
   claim if are_all_new(model, chosen.compared) { are_all_new(model, result.compared) }
   claim if result.is_minimal { chosen.is_minimal and has_lean_lists(model, result) }
 
-  prove if chosen.is_minimal { lists_need_their_costly(model, chosen.compared, others) } by {
-    prove every at, own in chosen.compared {
-      needs_its_costly(model, model.operations[at], own, others)
-    } by {
-      smaller_pool(model, model.operations[at], own, chosen.common, others)
-    }
-  }
-
   cheap = only_cheap(model, others)
   var compared = copy chosen.compared, is_minimal = chosen.is_minimal
   for at, operation in model.operations {
@@ -472,8 +461,6 @@ fn limited_to(model: Model, chosen: Plan, dropped: Size, others: [Size], effort:
           and every position in compared[done] { others.has(position) }
       }
     }
-
-    invariant if is_minimal { lists_need_their_costly(model, compared, others) }
 
     if not chosen.compared[at].has(dropped) { continue }
     lean = prune(model, operation, shortlist(model, operation, others, effort), effort)

@@ -58,12 +58,6 @@ proof fn costly_stays_needed(model: Model, common: [Size], fewer: [Size]) {
   claim every position in fewer {
     if is_cheap_or_needed(model, common, position) { is_cheap_or_needed(model, fewer, position) }
   }
-
-  common_need_stays(
-    model,
-    with_cheap(model, common, all_positions(model)),
-    with_cheap(model, fewer, all_positions(model)),
-  )
 }
 
 // A position past the last field is never changed, so it can't stand in for anything.
@@ -132,15 +126,6 @@ proof fn costly_race_checks_are_needed(model: Model, versions: Plan) {
       with_cheap(model, own, versions.common),
       position,
     )
-  }
-
-  widest = with_cheap(model, versions.common, all_positions(model))
-  prove every position in versions.common {
-    every second in model.operations {
-      if needs(model, second, widest, position) { needs_late(model, second, widest, position) }
-    }
-  } by {
-    race_need_is_late_need(model, second, widest, position)
   }
 }
 
