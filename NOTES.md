@@ -72,5 +72,5 @@ A race or a harmful late save counts only if no declared safeguard refuses the s
   like `rechecks true`.
 - The common list of checks may have a field that one operation already compares, if another needs
   it.
-- Where one of several costly fields has to be compared, the advice may name any of them.
-- A mark can change a late verdict, since that judges the version checks, which the mark changes.
+- Where one of several costly fields has to be compared, the advice may name any of them. And a
+  different common list might spare more operations a costly field.

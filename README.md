@@ -1,5 +1,5 @@
 # unsafe_together
-Finds pairs of operations that each keep a record valid alone, but can break it when both are accepted from the same starting state. It gives an example of each dangerous pair, and a small set of fields whose versions the writers should compare before they save. It also finds saves that break a record when several others come first, and operations that are never accepted. A schema can declare the safeguards that its writers and its store have, and the report is then about what gets past them.
+Finds pairs of operations that each keep a record valid alone, but can break it when both are accepted from the same starting state. It gives an example of each dangerous pair, and a small set of fields whose versions the writers should compare before they save. It also finds saves that break a record when several others come first, and operations that are never accepted. A schema can declare the safeguards that its writers and its store have, and the report is then about what gets past them. It can also mark the fields that are costly to compare.
 
 Add it to a Stet program with `stet add PATH/TO/THIS/FOLDER local/unsafe_together`, and then:
 
@@ -148,6 +148,34 @@ The report takes your word that the real code does these things:
 
 No example shows a refused save. The suggested checks are what's needed on top of the safeguards, and the text then says `Before saving, also compare the versions of:`. Once you add each operation's late checks to its `compares`, no pair and no late verdict is dangerous. Safeguards don't narrow the rule for what a late save may find stored.
 
+If the advice names a field that's declared below the operation, move the field's declaration above it before you add it to `compares`. Rename any parameter that then has the name of a field above it.
+
+## Costly fields
+Some fields are a poor choice to compare, such as a photo that would go back whole in every `WHERE`, or a total that the writer never loads. Put `costly` before `field`, and the advice names other fields in its place, even if that takes more of them:
+
+```text
+field net: 0 to 4
+field tax: 0 to 2
+costly field gross: 0 to 6
+field paid: 0 to 6
+constraint adds_up: gross == net + tax
+constraint covered: paid <= gross
+operation pay(n: 0 to 6): set paid to n
+operation price(n: 0 to 4, t: 0 to 2): set net to n, set tax to t, set gross to n + t
+```
+```text
+Before saving, compare the versions of: net, tax, paid
+  pay needs: net, tax
+  price needs: paid
+```
+Without the mark, `pay` needs gross. The mark applies to the version checks, the late checks, each operation's own list and each pair's fields.
+
+**The advice still names a costly field if no others will do,** since the record could break without that check. So it does if the search for others was unfinished. To be rid of it, add a constraint that ties it to other fields, if your records keep one, or use a `rechecks` or an `enforced` rule.
+
+An operation's own list comes from the common one, and a pair's fields come from its operations' lists, so they can only draw on those. If one operation has to compare a costly field, another may be told to as well, since the fields that could replace it for that one would be needless in the common list.
+
+Only a field can be costly, and with `enforced` the order is `enforced costly field`. `costly` can still be a name. A costly field is like any other in constraints, changes, `compares` and examples. The mark isn't a safeguard, and changes no pair's verdict or example, nor `is_safe()`. It can change a late verdict, since that judges the version checks.
+
 ## The report
 `analyze(schema, max_steps: 10_000_000)` fails with a `SchemaError`, which has a line and a column, or with `NoValidRecord` if it finds that the constraints contradict each other.
 
@@ -186,12 +214,14 @@ Late saves add little to those times. They cost more when many operations are da
 
 Safeguards that make those schemas safe take about as long or less, and enforcing the sum takes almost no time. A recheck that falls just short can cost much more. 60 counters that each recheck their whole sum for room for one, and then add more, take 80 s, where they take 5 s with no recheck.
 
+Each costly field in a list takes another search, and so does each field that replaces it. Marking all of 60 counters in one sum doubles their time. One operation whose late checks trade 100 costly fields for 100 others takes 10 s, where it takes 1 s unmarked.
+
 Two kinds of rule can leave a search unfinished even in a small schema:
 - An equation with factors that don't divide each other, such as `2 * a == 3 * b`, over wide ranges. The search may have to try their values one by one, so narrow the ranges. Units such as `eggs == 12 * boxes + loose` are no trouble.
 - Many fields that must all differ, with no value to spare, such as eight ranks from 1 to 8.
 
 ## What's proved, and what's only tested
-These are proved of the report that `analyze` returns, for every schema and every `max_steps`. They start from the rules, guards, safeguards and changes that the parser gives. promises.stet, late_promises.stet and safeguard_promises.stet have their exact terms, and races/definitions.stet and races/late_definitions.stet say what they mean by a race and by a late save. A save that a declared safeguard refuses is neither, so every example gets past them all, and the checks are judged on top of them.
+These are proved of the report that `analyze` returns, for every schema and every `max_steps`. They start from the rules, guards, safeguards, marks and changes that the parser gives. promises.stet, late_promises.stet, safeguard_promises.stet and costly_promises.stet have their exact terms, and races/definitions.stet and races/late_definitions.stet say what they mean by a race and by a late save. A save that a declared safeguard refuses is neither, so every example gets past them all, and the checks are judged on top of them.
 - A pair that's called safe has no race, in either order, from any valid record and with any arguments. A report leaves no pair out, and `verdict` finds a pair by its names in either order.
 - A dangerous pair's `Example` is a race of those two operations. Its `start` is valid, both writers are accepted with the `arguments` shown, each `alone` is the valid record that it leaves, and `after_both` is the invalid one that they leave together. `broken` lists just the rules that it breaks.
 - The version checks stop every race of two writers, even if searches were unfinished. That holds for `fields`, for the list in `by_operation` of the writer that saves second, and for a pair's `fields_to_compare` in both orders.
@@ -205,6 +235,7 @@ These are proved of the report that `analyze` returns, for every schema and ever
 - If `late_checks.is_minimal` is true, leaving any one field out of any of its lists lets through a late save that breaks the record. If every late verdict is safe, `late_checks` equals `version_checks`.
 - No example, late or not, has an enforced rule in `broken`.
 - In both kinds of checks, an operation's own list has no field that it already compares, even if searches were unfinished.
+- In both kinds of checks, if `is_minimal` is true, `fields` has a costly field only if trading it for all the fields that aren't costly would let a race through, or for the late checks, a late save that breaks the record. The same holds of an operation's own list, with just those that are in `fields`.
 - Take a schema that differs only in having each operation's late checks in its `compares` too. It has no race and no late save that breaks the record, so its report has no dangerous pair or late verdict. This supposes at most 2^45 fields, and as many parameters to an operation.
 - `never_accepted` has just the operations that can't be accepted, in declared order, apart from any in `acceptance_obstacles`. If one can't be accepted, `is_safe()` isn't true.
 - `NoValidRecord` is reported only if no record is valid. If none is, you get either that or a `record_obstacle`, and `is_safe()` isn't true.
@@ -214,9 +245,10 @@ Three things are proved of the parser. No two fields, operations, parameters of 
 One thing is checked on every call: that each value in an example is of its field's kind. If one weren't, `analyze` would panic, and not show a wrong example.
 
 These are only tested (tests/):
-- That a schema's text is read as this page says, including its parameters' bounds, absent values and safeguards. Made-up schemas use the whole language, and both what's parsed and what's reported are compared with a plain version. That tries every record, argument and late save where ranges are short, and a sample where they're wide. It also checks which changes count as a `set` to a constant, and crowds of writers try the safeguards and the late checks in random orders.
+- That a schema's text is read as this page says, including its parameters' bounds, absent values, safeguards and marks. Made-up schemas use the whole language, and both what's parsed and what's reported are compared with a plain version. That tries every record, argument and late save where ranges are short, and a sample where they're wide. It also checks which changes count as a `set` to a constant, and crowds of writers try the safeguards and the late checks in random orders.
 - That a mistake in a schema is refused with its place.
 - The text of a report, `has_safeguards`, that it lists each pair only once, and that each operation's late checks come from the common list.
+- That marking a field changes no pair's verdict or example, nor `is_safe()`. And that a pair's `fields_to_compare` have a costly field only if the unmarked fields in its operations' lists wouldn't do, where searches finish.
 - That searches finish on ordinary schemas, including totals that are kept in several units, and that nothing panics. The proofs would allow calling every pair, late verdict and search for acceptance unfinished, with `is_minimal` false.
 
 The SQL above isn't run by any test. The times above were measured by hand. A test limits the steps of each search for the 60 fields that share a constraint.

@@ -75,7 +75,8 @@ pub data Pair { one: Text, other: Text, verdict: Verdict, fields_to_compare: Lis
 // A writer should save only if these fields still have the versions that it read. That stops every
 // race of two writers that gets past the safeguards, even for an unfinished pair, and as
 // `late_checks`, every such late save. Every writer can compare all of `fields`, or each can
-// compare just its operation's, which refuses fewer saves.
+// compare just its operation's, which refuses fewer saves. A costly field is left out where others
+// were shown to do.
 pub data VersionChecks {
   fields: List<Text>,
   by_operation: Map<Text, List<Text>>,

@@ -62,6 +62,11 @@ test "it may take several fields to stand in for one" {
   expect lists(analyze(invoice).version_checks) == ["net tax paid", "pay: net tax", "price: paid"]
   expect lists(analyze(invoice.replace("costly ", "")).version_checks)
     == ["gross paid", "pay: gross", "price: paid"]
+  expect "{analyze(invoice)}".contains("""
+    Before saving, compare the versions of: net, tax, paid
+      pay needs: net, tax
+      price needs: paid
+    """)
 }
 
 test "a costly field is named if no others will do" {

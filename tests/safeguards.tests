@@ -1,5 +1,5 @@
 // Schemas that declare safeguards, and what still gets past them.
-import unsafe_together { Report, Value, VersionChecks, analyze }
+import unsafe_together { Report, SchemaError, Value, VersionChecks, analyze }
 
 // Names each dangerous pair in the order that its example saves.
 fn dangerous_pairs(report: Report) -> List<Text> {
@@ -232,4 +232,16 @@ test "a safeguard counts as declared even if it refuses nothing" {
 
   expect not analyze(schema).has_safeguards
   expect "{analyze("{schema} {extra}")}".contains("Before saving, also compare")
+}
+
+test "the advice may name a field that's declared below, which has to move up to be compared" {
+  email = "field email: optional text"
+  phone = "field phone: optional text"
+  rest = "constraint reachable: has email or has phone operation drop compares email: remove phone"
+  report = analyze("{email} operation clear(phone: flag): remove email {phone} {rest}")
+  expect needs(report.late_checks) == ["clear: phone"]
+
+  advised = "operation clear(is_sure: flag) compares phone: remove email"
+  expect analyze("{email} {advised} {phone} {rest}") fails SchemaError { .. }
+  expect analyze("{email} {phone} {advised} {rest}").is_safe()
 }
