@@ -221,24 +221,45 @@ Two kinds of rule can leave a search unfinished even in a small schema:
 - Many fields that must all differ, with no value to spare, such as eight ranks from 1 to 8.
 
 ## What's proved, and what's only tested
-These are proved of the report that `analyze` returns, for every schema and every `max_steps`. They start from the rules, guards, safeguards, marks and changes that the parser gives. promises.stet, late_promises.stet, safeguard_promises.stet and costly_promises.stet have their exact terms, and races/definitions.stet and races/late_definitions.stet say what they mean by a race and by a late save. A save that a declared safeguard refuses is neither, so every example gets past them all, and the checks are judged on top of them.
-- A pair that's called safe has no race, in either order, from any valid record and with any arguments. A report leaves no pair out, and `verdict` finds a pair by its names in either order.
-- A dangerous pair's `Example` is a race of those two operations. Its `start` is valid, both writers are accepted with the `arguments` shown, each `alone` is the valid record that it leaves, and `after_both` is the invalid one that they leave together. `broken` lists just the rules that it breaks.
-- The version checks stop every race of two writers, even if searches were unfinished. That holds for `fields`, for the list in `by_operation` of the writer that saves second, and for a pair's `fields_to_compare` in both orders.
-- In every example, the first writer changes a field in each of those three lists.
-- If `is_minimal` is true, leaving any one field out of `fields`, or out of an operation's list, lets a race through.
-- A pair's `fields_to_compare` come from its two operations' lists, which come from `fields`. A safe pair has none. They may not all be needed for that pair.
-- If the safeguards are in place and every writer makes its late checks, by its own list or by the common one, the record stays valid, with any number of writers saving in any order, even if searches were unfinished. This doesn't rest on the rule for what a late save may find, since races/history.stet proves that every such save fits it. The late checks also stop every other late save that would break the record.
-- If `is_safe()` is true, the record stays valid in the same way with just the safeguards.
-- Each operation has a late verdict, in declared order. If it's safe, the operation's list in `version_checks` stops every late save that would break the record.
-- A `LateExample` is a late save of its operation. `start` and `stored` are valid and fit the rule above, the writer is accepted with the `arguments` shown, and each field in its list in `version_checks` is as it was read. `after_save` is the invalid record that it leaves, and `broken` lists just the rules that it breaks.
-- If `late_checks.is_minimal` is true, leaving any one field out of any of its lists lets through a late save that breaks the record. If every late verdict is safe, `late_checks` equals `version_checks`.
-- No example, late or not, has an enforced rule in `broken`.
-- In both kinds of checks, an operation's own list has no field that it already compares, even if searches were unfinished.
-- In both kinds of checks, if `is_minimal` is true, `fields` has a costly field only if trading it for all the fields that aren't costly would let a race through, or for the late checks, a late save that breaks the record. The same holds of an operation's own list, with just those that are in `fields`.
-- Take a schema that differs only in having each operation's late checks in its `compares` too. It has no race and no late save that breaks the record, so its report has no dangerous pair or late verdict. This supposes at most 2^45 fields, and as many parameters to an operation.
+The rules below are proved of the report that `analyze` returns, for every schema and every `max_steps`. They share these limits:
+- **They're about the schema as it was parsed, and the report as data.** Most of reading the schema's text is only tested, and so is all of the report's text.
+- **They don't say that a search finishes.** A report that called every search unfinished, and asked for needless checks with `is_minimal` false, would meet them.
+- **They take your word about the real code.** The record starts valid, and only the schema's operations change it. Each writer reads it at one moment, and makes its checks and its save in one atomic step. The declared safeguards are in place, so a save that one refuses doesn't count as a race or a late save.
+
+Below, a late save is *harmful* if it leaves the record invalid. It may rest on a stored record that would never arise, so a late example may never happen, and a late check may be cautious.
+
+**Pairs**
+- A pair that's called safe has no race, in either order, from any valid record and with any arguments.
+- No pair is left out, and `verdict` finds a pair by its names in either order.
+- A dangerous pair's `Example` is a race of those two operations. Its `start` is valid, and both writers are accepted with the `arguments` shown. Each `alone` is the valid record that one leaves, and `after_both` is the invalid one that they leave together.
+
+**Version checks**
+- They stop every race of two writers, even if searches were unfinished. The writer that saves second can compare `fields`, its own list in `by_operation`, or the pair's `fields_to_compare`. With more writers, they may not be enough.
+- They catch every pair's example: its first writer changes a field in each of those three lists.
+- A pair's `fields_to_compare` come from its two operations' lists, which come from `fields`. The pair may not need them all. A safe pair has none.
+
+**Any number of writers**
+- If `is_safe()` is true, the record stays valid with just the safeguards, however many writers save, and in any order.
+- Otherwise it stays valid in the same way if every writer also makes its late checks, by its own list or by `fields`. That holds even if searches were unfinished.
+- The late checks stop every harmful late save. If every late verdict is safe, they're the same as the version checks.
+- Add each operation's late checks to its `compares`, and change nothing else. Then no race or harmful late save is left, and the new report calls nothing dangerous. It may still have an unfinished search, or an operation that's never accepted.
+
+**Late verdicts**
+- Each operation has one, in declared order. If it's safe, the operation's list in `version_checks` stops every harmful late save.
+- A `LateExample` is a harmful late save that gets past that list. `start` and `stored` are valid, and the writer is accepted with the `arguments` shown. `after_save` is the invalid record that it leaves.
+- In any example, late or not, `broken` lists just the rules that it breaks, and none of them is enforced.
+
+**No needless checks.** These hold for the version checks and for the late checks. A list *falls short* if it lets a race through, or for the late checks, a harmful late save.
+- An operation's own list has no field that it already compares, even if searches were unfinished.
+- If `is_minimal` is true, `fields` and each operation's list would fall short without any one of their fields. A different list may be shorter.
+- If `is_minimal` is true, `fields` has a costly field only if it would fall short with all the unmarked fields in that one's place.
+- The same holds for an operation's list, but only with the unmarked fields that are in `fields`. So it may have a costly field that some other field could replace.
+
+**Slips in a schema**
 - `never_accepted` has just the operations that can't be accepted, in declared order, apart from any in `acceptance_obstacles`. If one can't be accepted, `is_safe()` isn't true.
 - `NoValidRecord` is reported only if no record is valid. If none is, you get either that or a `record_obstacle`, and `is_safe()` isn't true.
+
+The exact terms are in promises.stet, late_promises.stet, safeguard_promises.stet and costly_promises.stet. In races/, definitions.stet says what a race is, late_definitions.stet what a late save is, and history.stet what it is for any number of writers to save. The rule about adding to `compares` supposes at most 2^45 fields, and as many parameters to an operation.
 
 Three things are proved of the parser. No two fields, operations, parameters of one operation or options of one choice have the same name. Each field has a rule that allows just the kind and range that were read for it. And a writer is only accepted where its recheck holds.
 
@@ -249,6 +270,6 @@ These are only tested (tests/):
 - That a mistake in a schema is refused with its place.
 - The text of a report, `has_safeguards`, that it lists each pair only once, and that each operation's late checks come from the common list.
 - That marking a field changes no pair's verdict or example, nor `is_safe()`. And that a pair's `fields_to_compare` have a costly field only if the unmarked fields in its operations' lists wouldn't do, where searches finish.
-- That searches finish on ordinary schemas, including totals that are kept in several units, and that nothing panics. The proofs would allow calling every pair, late verdict and search for acceptance unfinished, with `is_minimal` false.
+- That searches finish on ordinary schemas, including totals that are kept in several units, and that nothing panics.
 
 The SQL above isn't run by any test. The times above were measured by hand. A test limits the steps of each search for the 60 fields that share a constraint.
