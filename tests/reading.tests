@@ -6,7 +6,7 @@ import ../schema/model { Model, Operation }
 import ../schema/parser { parse }
 import ./generator { Scale, generate }
 import ./guarding { guarded, guarded_if }
-import ./marking { each_marked }
+import ./marking { each_marked, marked }
 import ./plain { Field }
 import ./source { source_of }
 
@@ -105,10 +105,14 @@ test "a mark is read for its field, and changes nothing else" (seed: u64, scale:
 
 fn words_of(source: Str) -> List<Text> { source.words().map(word => copy word) }
 
-test "line breaks and comments don't matter" (seed: u64, scale: Scale) {
-  source = source_of(guarded_if(each(false, true), seed, generate(seed, scale)))
+// No made-up name is one of these words.
+fn is_mark(word: Str) -> Bool { word == "enforced" or word == "costly" }
+
+test "line breaks and comments don't matter, except after a mark" (seed: u64, scale: Scale) {
+  source = source_of(marked(seed, guarded_if(each(false, true), seed, generate(seed, scale))))
   gap = each(" ", "\n", "\r\n\t", "# it's not: field x\n")
-  expect parse(words_of(source).join(gap)) == parse(source)
+  spread = words_of(source).map(word => "{word}{if is_mark(word) { " \t" } else { gap }}")
+  expect parse(spread.join("")) == parse(source)
 }
 
 // These are all the ways that Unicode has to end a line.
@@ -144,18 +148,48 @@ test "any line break ends a comment or a quote, and counts as one line" (seed: u
   }
 }
 
+test "a mark never applies to a declaration that starts on a later line" (seed: u64) {
+  set_time_limit(120s)
+  source = source_of(marked(seed, guarded(seed, generate(seed, :tiny))))
+  var rng = random.new(seed)
+  for _ in 0..10 {
+    // `waiting` is where the marks start whose declaration hasn't come yet.
+    var text = "", waiting: Size? = none, first_parted: Size? = none
+    for word in words_of(source) {
+      waiting = if is_mark(word) { waiting else text.size } else { none }
+      text.add(word)
+      if rng.below(4) > 0 {
+        text.add(" ")
+      } else {
+        text.add("{["", " ", " # note"][rng.below(3)]}{line_breaks[rng.below(line_breaks.size)]}")
+        first_parted = first_parted else waiting
+      }
+    }
+
+    model = parse(text) catch error {
+      expect error.offset == first_parted and error.message.ends_with("on the same line")
+      continue
+    }
+
+    expect first_parted is none and model == parse(source)
+  }
+}
+
 test "a stray word anywhere is refused with its place" (seed: u64) {
   set_time_limit(120s)
   words = words_of(source_of(guarded_if(each(false, true), seed, generate(seed, :tiny))))
   stray = ["=", "/", ".5", "&&", "!", ";", "é"][Int(seed % 7)]
+  spaced = words.map(word => "{word}{if is_mark(word) { " " } else { "\n" }}")
   for at in 0..=words.size {
-    lines = copy words[..at] + [stray] + words[at..]
-    _ = parse(lines.join("\n")) catch error {
+    before = spaced[..at].join("")
+    _ = parse("{before}{stray}\n{spaced[at..].join("")}") catch error {
       if error.message.starts_with("expected a condition") {
         // In `a + b = c`, the place is that of the sum, which isn't a condition by itself.
-        expect error.line <= at and not words[error.line - 1..at].any(word => word.ends_with(":"))
+        expect error.offset < before.size and not before[error.offset..].contains(":")
       } else {
-        expect (error.line, error.column) == (at + 1, 1)
+        lines = "{before}{stray}".lines()
+        expect (error.line, error.column)
+          == (lines.size, lines[lines.size - 1].size - stray.size + 1)
       }
 
       continue
