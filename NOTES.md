@@ -38,6 +38,7 @@ A race or a harmful late save counts only if no declared safeguard refuses the s
 13. Marking a field costly changes no pair's verdict or example, and doesn't change `is_safe()`.
 14. A common list names a costly field only if the rest of that list and all the fields that aren't
     costly wouldn't do, unless the report says that some checks may be needless.
+15. A mark never applies to a declaration that starts on a later line.
 
 ## Other rules
 - A lost update that breaks no bound or constraint isn't dangerous.
@@ -48,6 +49,7 @@ A race or a harmful late save counts only if no declared safeguard refuses the s
   names: `field constraint operation and or not implies iff has true false`.
 - Any of Unicode's line breaks ends a comment, and none can be inside an option's quotes. A
   byte-order mark is refused.
+- A mark that's the last word of a schema is refused like one at the end of any other line.
 - Names are unique among the fields, among the constraints and among the operations. A parameter
   can't share a name with a field that's declared above it.
 - `compares` names only fields that are declared above its operation, though the advice may name

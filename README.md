@@ -67,7 +67,7 @@ Each example shows the whole record that was read, and then how the later ones d
 
 ## The schema
 ```text
-# Declare a field before you use it. Line breaks don't matter.
+# Declare a field before you use it. Line breaks don't matter, except after a mark.
 field stock: 0 to 1_000_000            # Both ends are included, and may be any 64-bit integers.
 field reserved: 0 to 1_000_000
 field is_listed: flag
@@ -85,6 +85,8 @@ operation upload: set photo
 operation reset: remove discount, remove photo
 ```
 A record is valid if it's within its fields' bounds and meets every constraint. Parameters are declared like fields.
+
+The *marks* [`enforced`](#safeguards) and [`costly`](#costly-fields) come before the word `field` or `constraint` that they mark, and on the same line. One at the end of a line, where SQL would have it, is refused. That can't catch every slip: **between two declarations on one line, a mark belongs to the second.** Both words can still be names, anywhere on a line.
 
 | Change | What it saves |
 |-|-|
@@ -139,7 +141,7 @@ So is `enforced constraint fits: sold <= seats`, with no other change.
 | `enforced constraint …` | The store refuses any save, by any operation, that would leave the constraint broken. It refuses the whole save, whatever else that would break. | `CHECK (sold <= seats)` |
 | `enforced field …` | The same, for that field's bounds. | `CHECK (sold BETWEEN 0 AND 9)`, with `NOT NULL` unless it's optional |
 
-`when`, `compares` and `rechecks` come in that order before the colon, each at most once. `compares` takes fields that are declared above it, with no parameter and no repeat. `compares`, `rechecks` and `enforced` can still be names.
+`when`, `compares` and `rechecks` come in that order before the colon, each at most once. `compares` takes fields that are declared above it, with no parameter and no repeat. `compares` and `rechecks` can still be names.
 
 The report takes your word that the real code does these things:
 - **All the tests and the save are one atomic step,** and a refused save changes nothing. A `SELECT` before the `UPDATE` is only a `when`. An `UPDATE` that matches no row was refused, so look at its count of rows.
@@ -174,7 +176,7 @@ Without the mark, `pay` needs gross. The mark applies to the version checks, the
 
 An operation's own list comes from the common one, and a pair's fields come from its operations' lists, so they can only draw on those. If one operation has to compare a costly field, another may be told to as well, since the fields that could replace it for that one would be needless in the common list.
 
-Only a field can be costly, and with `enforced` the order is `enforced costly field`. `costly` can still be a name. A costly field is like any other in constraints, changes, `compares` and examples. The mark isn't a safeguard, and changes no pair's verdict or example, nor `is_safe()`. It can change a late verdict, since that judges the version checks.
+Only a field can be costly, and with `enforced` the order is `enforced costly field`. A costly field is like any other in constraints, changes, `compares` and examples. The mark isn't a safeguard, and changes no pair's verdict or example, nor `is_safe()`. It can change a late verdict, since that judges the version checks.
 
 ## The report
 `analyze(schema, max_steps: 10_000_000)` fails with a `SchemaError`, which has a line and a column, or with `NoValidRecord` if it finds that the constraints contradict each other.

@@ -38,6 +38,7 @@ fn read_declaration(edit input: Scanner, edit model: Model) {
     }
   }
 
+  check_marks(input)
   is_enforced = eat_keyword(edit input, "enforced")
   is_costly = eat_keyword(edit input, "costly")
   if eat_keyword(edit input, "field") {
@@ -60,6 +61,34 @@ fn read_declaration(edit input: Scanner, edit model: Model) {
   } else {
     fail input.error("expected `field`, `constraint` or `operation`")
   }
+}
+
+table Mark | marks: Str {
+  enforced | "`field` or `constraint`"
+  costly   | "`field`"
+}
+
+// SQL puts such words last, so marks that end a line were probably meant for what's before them.
+fn check_marks(input: Scanner) {
+  var ahead = copy input
+  start = next_offset(edit ahead)
+  mark = eat_mark(edit ahead) else return
+  while eat_mark(edit ahead) is not none {}
+
+  if ahead.skip_to_token() is none or ahead.text_since(start).has('\n') {
+    fail input.error_at(
+      start,
+      "`{mark.name}` belongs before the word {mark.marks} that it marks, on the same line",
+    )
+  }
+}
+
+fn eat_mark(edit input: Scanner) -> Mark? {
+  for mark in Mark.all {
+    if eat_keyword(edit input, mark.name) { return mark }
+  }
+
+  none
 }
 
 fn read_new_name(edit input: Scanner, is_taken: fn(Text) -> Bool) -> Text {

@@ -104,7 +104,7 @@ test safeguard_refusal {
   "enforced field b: flag enforced constraint c: b"  => "accepted"
   "enforced operation x: increment a"                => "2:10: expected `field` or `constraint`"
   "enforced enforced field b: flag"                  => "2:10: expected `field` or `constraint`"
-  "enforced"                                         => "2:9: expected `field` or `constraint`"
+  "enforced"                                         => "2:1: `enforced` belongs before the word `field` or `constraint` that it marks, on the same line"
 }
 
 test "only a field can be costly, and the word comes after `enforced`" {
@@ -117,7 +117,7 @@ test "only a field can be costly, and the word comes after `enforced`" {
     ("costly enforced field b: flag", "2:8: expected `field`"),
     ("costly costly field b: flag", "2:8: expected `field`"),
     ("enforced costly constraint c: a > 0", "2:17: expected `field`"),
-    ("costly", "2:7: expected `field`"),
+    ("costly", "2:1: `costly` belongs before the word `field` that it marks, on the same line"),
     ("operation x(costly n: 1 to 3): increment a by n", "2:20: expected `:`"),
   )
 

@@ -3,7 +3,7 @@ import unsafe_together { Example, Value, analyze }
 
 // This is README.md's schema.
 const product = """
-  # Declare a field before you use it. Line breaks don't matter.
+  # Declare a field before you use it. Line breaks don't matter, except after a mark.
   field stock: 0 to 1_000_000            # Both ends are included, and may be any 64-bit integers.
   field reserved: 0 to 1_000_000
   field is_listed: flag
