@@ -60,3 +60,20 @@ test "a name at the end of a line isn't a mark" {
 
   expect report.is_safe() and not report.has_safeguards
 }
+
+test "a sign that the language doesn't have is refused where it is, and named" {
+  (line, expected) = each(
+    ("constraint c: a = 1", "2:17: an expression can't have `=`, so write `==` to compare"),
+    ("constraint c: a / 2 > 0", "2:17: an expression can't have `/`"),
+    (
+      "operation x when a = 1: increment a",
+      "2:20: an expression can't have `=`, so write `==` to compare",
+    ),
+    ("constraint c: a <> 1", "2:17: an expression can't have `<>`, so write `!=` to compare"),
+    ("constraint c: a > 1 || a < 1", "2:21: an expression can't have `||`"),
+    ("constraint c: a ≤ 1", "2:17: an expression can't have `≤`"),
+    ("constraint c: a", "2:15: expected a condition, such as `stock > 0` or `has email`"),
+  )
+
+  expect refusal("field a: 0 to 3\n{line}") == expected
+}
