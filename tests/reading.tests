@@ -175,23 +175,19 @@ test "a mark never applies to a declaration that starts on a later line" (seed: 
   }
 }
 
+const strays: List<Text> = ["=", "/", ".5", "&&", "!", ";", "é", "%", "<>", "^", "≤"]
+
 test "a stray word anywhere is refused with its place" (seed: u64) {
   set_time_limit(120s)
   words = words_of(source_of(guarded_if(each(false, true), seed, generate(seed, :tiny))))
-  stray = ["=", "/", ".5", "&&", "!", ";", "é"][Int(seed % 7)]
   spaced = words.map(word => "{word}{if is_mark(word) { " " } else { "\n" }}")
+  var rng = random.new(seed)
   for at in 0..=words.size {
+    stray = strays[rng.below(strays.size)]
     before = spaced[..at].join("")
     _ = parse("{before}{stray}\n{spaced[at..].join("")}") catch error {
-      if error.message.starts_with("expected a condition") {
-        // In `a + b = c`, the place is that of the sum, which isn't a condition by itself.
-        expect error.offset < before.size and not before[error.offset..].contains(":")
-      } else {
-        lines = "{before}{stray}".lines()
-        expect (error.line, error.column)
-          == (lines.size, lines[lines.size - 1].size - stray.size + 1)
-      }
-
+      lines = "{before}{stray}".lines()
+      expect (error.line, error.column) == (lines.size, lines[lines.size - 1].size - stray.size + 1)
       continue
     }
 
