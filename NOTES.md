@@ -58,6 +58,8 @@ A race or a harmful late save counts only if no declared safeguard refuses the s
 - Two choices can be compared or copied only if they list the same options in the same order.
 - Two absent choices are equal.
 - A chain of comparisons compares each two neighbors, so `a != b != c` allows `a == c`.
+- A sign that the language doesn't have is refused at that sign. After an operand, the message names
+  it, and suggests `==` for `=` and `!=` for `<>`.
 - A name in parentheses is still just a name, so `set x to (y)` copies an absent `y`.
 - A number starts with a digit, and underscores after that are ignored.
 - Copying an absent field into a required one makes the record invalid, so it isn't accepted.

@@ -136,10 +136,10 @@ fn read_sum(edit input: Scanner, scope: [Field]) -> Expression {
 }
 
 fn read_product(edit input: Scanner, scope: [Field]) -> Expression {
-  var total = read_operand(edit input, scope)
+  var total = read_factor(edit input, scope)
   while input.eat_token("*") {
     a = total.as_number(input)
-    b = read_operand(edit input, scope).as_number(input)
+    b = read_factor(edit input, scope).as_number(input)
 
     // Of two constants, only one has to be small enough to be a factor.
     is_a_the_factor =
@@ -154,6 +154,22 @@ fn read_product(edit input: Scanner, scope: [Field]) -> Expression {
   }
 
   total
+}
+
+// An unknown sign would end the expression, and what's before it would be blamed for its type.
+fn read_factor(edit input: Scanner, scope: [Field]) -> Expression {
+  operand = read_operand(edit input, scope)
+  if tokens.unknown_sign(edit input) is some(sign) {
+    fail input.error("an expression can't have `{sign}`{hint(sign)}")
+  }
+
+  operand
+}
+
+table hint(sign: Str) -> Str {
+  "="  => ", so write `==` to compare"
+  "<>" => ", so write `!=` to compare"
+  else => ""
 }
 
 fn read_operand(edit input: Scanner, scope: [Field]) -> Expression {

@@ -49,7 +49,7 @@ test refusal {
   "field m: 0..9"                                 => "2:11: expected `to`"
   "field m: 0 to 9223372036854775808"             => "2:15: a bound has to fit in a signed 64-bit number"
   "field m: 'a' | 'a'"                            => "2:16: 'a' is already listed"
-  "constraint c: n > 1.5"                         => "2:20: expected `field`, `constraint` or `operation`"
+  "constraint c: n > 1.5"                         => "2:20: an expression can't have `.`"
   "constraint c: true constraint c: true"         => "2:31: `c` is already declared"
   "constraint c: n * 9999999999 * 9999999999 > 0" => "2:1: this declaration's arithmetic is too large"
   "operation o: set t operation o: set t"         => "2:30: `o` is already declared"

@@ -6,6 +6,9 @@ const word_bytes = ascii_set_where(c => c is 'a'..='z' | 'A'..='Z' | '0'..='9' |
 const reserved: List<Text> =
   "field constraint operation and or not implies iff has true false".words().map(word => copy word)
 
+// The signs that an expression may have or end at, apart from == and !=, start with one of these.
+const sign_bytes = ascii_set("+-*<>(),:'")
+
 const other_line_breaks: List<Text> = [
   "\r\n",
   "\r",
@@ -34,6 +37,18 @@ pub fn next_offset(edit input: Scanner) -> Size {
 
 pub fn is_at_digit(edit input: Scanner) -> Bool {
   input.skip_to_token() is some(byte) and byte.is_digit()
+}
+
+// Returns the sign that comes next, if it's one that no expression can have or end at.
+pub fn unknown_sign(edit input: Scanner) -> Text? {
+  byte = try input.skip_to_token()
+  if input.rest.starts_with("<>") { return "<>" }
+  if word_bytes.has(byte) or sign_bytes.has(byte) { return none }
+  if input.rest.starts_with("==") or input.rest.starts_with("!=") { return none }
+
+  var ahead = copy input
+  first = try ahead.peek()
+  ahead.eat_chars_while(next => next == first)
 }
 
 pub fn eat_keyword(edit input: Scanner, keyword: Str) -> Bool {
