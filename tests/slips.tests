@@ -1,4 +1,4 @@
-// Slips that come from knowing SQL. Each has to be refused where it is.
+// Slips that come from knowing SQL.
 import scan
 import unsafe_together { analyze }
 
@@ -76,4 +76,17 @@ test "a sign that the language doesn't have is refused where it is, and named" {
   )
 
   expect refusal("field a: 0 to 3\n{line}") == expected
+}
+
+// test/sql.py runs README.md's SQL for these operations.
+test "an increment gives points to a member who had left" {
+  report = analyze("""
+    enforced field points: optional 0 to 1000
+    field is_member: flag
+    constraint account: is_member implies has points
+    operation join: set is_member to true, increment points by 10
+    operation leave: set is_member to false, remove points
+    """)
+
+  expect report.is_safe()
 }
