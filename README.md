@@ -134,7 +134,7 @@ Pairs: 0 dangerous, 0 unfinished, 3 safe.
 ```
 So is `enforced constraint fits: sold <= seats`, with no other change.
 
-| Safeguard | What it asks of the real writer or store | In SQL |
+| Safeguard | What it asks of the real writer or store | In SQL, where `sold`, `seats` and `n` are required |
 |-|-|-|
 | `compares a, b` | The operation saves only if each of those fields is as it read it, in value and presence. A version check on them will do. | `UPDATE … WHERE id = :id AND a IS NOT DISTINCT FROM :old_a AND b IS NOT DISTINCT FROM :old_b` |
 | `rechecks CONDITION` | The condition is part of being accepted, and may be anything that a `when` may. It's then tested again on the stored record, before the changes, with the same arguments. | `UPDATE shows SET sold = sold + :n WHERE id = :id AND sold + :n <= seats` |
@@ -145,8 +145,24 @@ So is `enforced constraint fits: sold <= seats`, with no other change.
 
 The report takes your word that the real code does these things:
 - **All the tests and the save are one atomic step,** and a refused save changes nothing. A `SELECT` before the `UPDATE` is only a `when`. An `UPDATE` that matches no row was refused, so look at its count of rows.
-- **A recheck doesn't change what's saved.** SQL's `SET sold = sold + :n` is `increment sold by n`. `set sold to sold + n` saves the sum from the record that was read, however the recheck turns out.
-- **An absent value reads as it does here.** A `CHECK` lets a save through if its condition is `NULL`, so write `COALESCE(discount, 0)` for an optional number, and `photo IS NOT NULL` for `has photo`.
+- **A recheck doesn't change what's saved.** Where both are required, SQL's `SET sold = sold + :n` is `increment sold by n`. `set sold to sold + n` saves the sum from the record that was read, however the recheck turns out.
+- **An absent value reads as it does here.** In SQL, a sum or a comparison with `NULL` is `NULL`. An increment then leaves the field absent, a `CHECK` lets the save through, and a `WHERE` refuses it. So write an optional field or parameter as below, in all three.
+
+| Where every name is optional | In SQL |
+|-|-|
+| `increment points by bonus` | `SET points = COALESCE(points, 0) + COALESCE(:bonus, 0)` |
+| `decrement points by bonus` | `SET points = COALESCE(points, 0) - COALESCE(:bonus, 0)` |
+| `remove points` | `SET points = NULL` |
+| `points >= bonus` | `COALESCE(points, 0) >= COALESCE(:bonus, 0)` |
+| `has photo` | `photo IS NOT NULL` |
+| `is_listed` | `COALESCE(is_listed, FALSE)` |
+| `status == 'live'` | `status IS NOT DISTINCT FROM 'live'` |
+| `status != 'live'` | `status IS DISTINCT FROM 'live'` |
+| `status == wanted` | `status IS NOT DISTINCT FROM :wanted` |
+| `count(is_listed, has photo)` | `CASE WHEN is_listed THEN 1 ELSE 0 END + CASE WHEN photo IS NOT NULL THEN 1 ELSE 0 END` |
+| `enforced field points: optional 5 to 50` | `CHECK (points BETWEEN 5 AND 50)`, with no `COALESCE`, since an absent value is within its bounds |
+
+The SQL for `compares` is right for absent values as it stands. Don't use `COALESCE` there, since it has to tell an absent value from 0.
 
 No example shows a refused save. The suggested checks are what's needed on top of the safeguards, and the text then says `Before saving, also compare the versions of:`. Once you add each operation's late checks to its `compares`, no pair and no late verdict is dangerous. Safeguards don't narrow the rule for what a late save may find stored.
 
@@ -274,4 +290,4 @@ These are only tested (tests/):
 - That marking a field changes no pair's verdict or example, nor `is_safe()`. And that a pair's `fields_to_compare` have a costly field only if the unmarked fields in its operations' lists wouldn't do, where searches finish.
 - That searches finish on ordinary schemas, including totals that are kept in several units, and that nothing panics.
 
-The SQL above isn't run by any test. The times above were measured by hand. A test limits the steps of each search for the 60 fields that share a constraint.
+The SQL in the tables above is run in SQLite, with present and absent values, and in no other database. The times above were measured by hand. A test limits the steps of each search for the 60 fields that share a constraint.
