@@ -1,15 +1,7 @@
 # Notes
 
 ## Open questions
-The ticket for `costly` says that the advice leaves a costly field out, with no exception. These were
-decided here, in favor of the rules that must always hold.
-- **What if no other fields will do?** The advice names the costly field anyway, with no remark,
-  since leaving it out would let a save break the record (rules 3, 8 and 12). So it does if the
-  search for other fields was unfinished.
-- **What if one operation needs a costly field, and another could use other fields?** The second is
-  spared it only if the common list has those others too. They aren't added for its sake, since
-  they'd be needless there (rule 5), and each own list comes from the common one. In the same way, a
-  pair's fields come from its two operations' lists.
+None.
 
 ## Rules that must always hold
 A race or a harmful late save counts only if no declared safeguard refuses the save.
@@ -76,5 +68,9 @@ A race or a harmful late save counts only if no declared safeguard refuses the s
   like `rechecks true`.
 - The common list of checks may have a field that one operation already compares, if another needs
   it.
+- The advice names a costly field, with no remark, where no other fields will do or the search for
+  them was unfinished.
+- An operation's own list draws only on the common one, and a pair's fields on its operations'
+  lists. No field joins the common list just to spare one operation a costly field.
 - Where one of several costly fields has to be compared, the advice may name any of them. And a
   different common list might spare more operations a costly field.
