@@ -1,0 +1,78 @@
+// Ordinary schemas that have to be settled in seconds. `max_steps` only limits each search, so it
+// takes a clock to see how many there are, and what's done between them.
+import tasks
+import unsafe_together { Report, analyze }
+
+const time_limit = 10s
+
+fn main() {
+  two_forms()
+  one_form_and_removals()
+}
+
+fn two_forms() {
+  report = settled(
+    "two forms of 100 flags",
+    """
+      {lines(100, n => "field a{n}: flag  field b{n}: flag  constraint c{n}: a{n} or b{n}")}
+      operation save_a({listed(100, n => "n{n}: flag")}): {listed(100, n => "set a{n} to n{n}")}
+      operation save_b({listed(100, n => "n{n}: flag")}): {listed(100, n => "set b{n} to n{n}")}
+      """,
+  )
+
+  ensure(report.pairs.map(pair => pair.verdict is :safe) == [true, false, true])
+  ensure(needs(report, "save_a") == List.filled_by(100, n => "b{n}"))
+  ensure(needs(report, "save_b") == List.filled_by(100, n => "a{n}"))
+  ensure(dangerous_when_late(report).is_empty())
+}
+
+fn one_form_and_removals() {
+  report = settled(
+    "a form of 150 texts, and a removal of each",
+    """
+      {lines(75, n => "field a{n}: optional text  field b{n}: optional text  constraint c{n}: has a{n} or has b{n}")}
+      {lines(75, n => "operation remove_a{n}: remove a{n}  operation remove_b{n}: remove b{n}")}
+      operation save({listed(75, n => "na{n}: optional text, nb{n}: optional text")}):
+        {listed(75, n => "set a{n} to na{n}, set b{n} to nb{n}")}
+      """,
+  )
+
+  ensure("{report}".contains("Pairs: 225 dangerous, 0 unfinished, 11251 safe."))
+  for n in 0..75 {
+    ensure(needs(report, "remove_a{n}") == ["b{n}"] and needs(report, "remove_b{n}") == ["a{n}"])
+  }
+
+  ensure(needs(report, "save").is_empty() and dangerous_when_late(report).is_empty())
+}
+
+// Panics unless every search finishes, and all of them within the time limit.
+fn settled(title: Str, schema: Str) -> Report {
+  start = Clock.monotonic()
+  report = tasks.isolated(
+    limits: tasks.Limits { cpu: :total(time_limit) },
+    () => analyze(schema),
+  ) catch tasks.StopReport(_) {
+    panic("the analysis panicked, or took too long")
+  }
+
+  Console.print("{title}: {Clock.monotonic() - start}")
+  ensure(not "{report}".contains("Unfinished"))
+  ensure(report.version_checks.is_minimal and report.late_checks.is_minimal)
+  report
+}
+
+fn ensure(is_right: Bool) {
+  if not is_right { panic("the report is wrong") }
+}
+
+fn needs(report: Report, operation: Str) -> List<Text> {
+  report.version_checks.by_operation.get(operation) else panic("there's no {operation}")
+}
+
+fn dangerous_when_late(report: Report) -> List<Text> {
+  report.late_saves.filter_map((name, verdict) => if verdict is :safe { none } else { name })
+}
+
+fn lines(count: Size, line: fn(Int) -> Text) -> Text { List.filled_by(count, line).join("\n") }
+
+fn listed(count: Size, item: fn(Int) -> Text) -> Text { List.filled_by(count, item).join(", ") }
