@@ -1,5 +1,6 @@
 // Ordinary schemas that have to be settled in seconds. `max_steps` only limits each search, so it
 // takes a clock to see how many there are, and what's done between them.
+import random
 import tasks
 import unsafe_together { Report, analyze }
 
@@ -8,6 +9,7 @@ const time_limit = 10s
 fn main() {
   two_forms()
   one_form_and_removals()
+  for seed in 0..4 { any_forms(u64(seed)) }
 }
 
 fn two_forms() {
@@ -43,6 +45,59 @@ fn one_form_and_removals() {
   }
 
   ensure(needs(report, "save").is_empty() and dangerous_when_late(report).is_empty())
+}
+
+// Two fields of one kind, and a constraint that calls them A and B.
+const kinds_of_row: List<(Text, Text)> = [
+  ("flag", "A or B"),
+  ("flag", "A implies B"),
+  ("optional text", "has A or has B"),
+  ("0 to 1_000", "A + B >= 1"),
+  ("optional 1 to 9", "A <= B"),
+  ("'off' | 'daily' | 'weekly'", "A != 'off' or B != 'off'"),
+]
+
+const form_count = 3
+
+// `forms` says which form saves each of the two fields.
+data Row { number: Int, kind: Text, rule: Text, forms: (Int, Int) }
+
+// Rows share no field, so a form needs just the checks that it would for each row by itself.
+fn any_forms(seed: u64) {
+  var rng = random.new(seed)
+  rows = List.filled_by(80, number => {
+    (kind, rule) = kinds_of_row[rng.below(kinds_of_row.size)]
+    Row { number, kind, rule, forms: (rng.below(form_count), rng.below(form_count)) }
+  })
+
+  report = settled("made-up forms, seed {seed}", forms_schema(rows))
+  alone = rows.map(row => analyze(forms_schema([row])))
+  for form in 0..form_count {
+    ensure(needs(report, "save{form}") == alone.flat_map(one => needs(one, "save{form}")))
+  }
+
+  ensure(dangerous_when_late(report).is_empty())
+}
+
+fn forms_schema(rows: [Row]) -> Text {
+  var text = "field is_saved: flag\n"
+  var parameters = List.filled(form_count, List<Text>())
+  var changes: List<Text> = List.filled(form_count, "set is_saved to true")
+  for row in rows {
+    (a, b) = ("a{row.number}", "b{row.number}")
+    for (name, form) in [(a, row.forms.0), (b, row.forms.1)] {
+      text.add("field {name}: {row.kind}\n")
+      parameters[form].push("new_{name}: {row.kind}")
+      changes[form].add(", set {name} to new_{name}")
+    }
+
+    text.add("constraint c{row.number}: {row.rule.replace("A", a).replace("B", b)}\n")
+  }
+
+  text + lines(
+    form_count,
+    form => "operation save{form}({parameters[form].join(", ")}): {changes[form]}",
+  )
 }
 
 // Panics unless every search finishes, and all of them within the time limit.
