@@ -6,7 +6,7 @@ import ../solver/condition { Condition, all_hold, equal }
 import ../solver/linear { Linear, Obstacle, values_at }
 import ../solver/search { solve }
 import ./definitions { are_accepted, is_noticed, is_protected, is_race, is_valid, may_save_second }
-import ./overlap { affects, race_needs_shared_rule, touches }
+import ./overlap { is_exposed, race_needs_shared_rule, touches }
 import ./safeguards
 import ./timeline { Timeline }
 
@@ -38,21 +38,24 @@ pub fn find_race(
     is_race(model, first, second, found) and not is_noticed(model, first, compared, found)
   }
 
+  // A search for a needless check compares nearly every field, which leaves few rules exposed.
+  at_risk = model.rules.filter(rule => {
+    not rule.is_enforced
+      and touches(first, rule.condition)
+      and touches(second, rule.condition)
+      and (compared.is_empty() or is_exposed(rule.condition, first, second, compared))
+  })
+
   prove every point: [Int] {
-    if is_race(model, first, second, point) {
-      any rule in model.rules {
-        affects(first, rule.condition)
-          and affects(second, rule.condition)
-          and not rule.condition.holds(definitions.after_both_of(model, first, second, point))
+    if is_race(model, first, second, point) and not is_noticed(model, first, compared, point) {
+      any rule in at_risk {
+        not rule.condition.holds(definitions.after_both_of(model, first, second, point))
       }
     }
   } by {
     race_needs_shared_rule(model, first, second, point)
+    overlap.race_needs_exposed_rule(model, first, second, compared, point)
   }
-
-  at_risk = model.rules.filter(rule => {
-    not rule.is_enforced and touches(first, rule.condition) and touches(second, rule.condition)
-  })
 
   if at_risk.is_empty() { return none }
 

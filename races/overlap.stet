@@ -1,10 +1,11 @@
 // Which rules an operation can affect. Only a rule that both writers affect can be broken by a
 // race.
+import ../schema/field { position_of }
 import ../schema/model { Model, Operation }
 import ../solver/condition { Condition }
 import ../solver/linear { Term, coordinate, total_at }
 import ./definitions {
-  after_both_of, first_inputs_of, is_race, is_valid, saved, second_inputs_of, start_of,
+  after_both_of, first_inputs_of, is_noticed, is_race, is_valid, saved, second_inputs_of, start_of,
 }
 
 // Whether the operation writes a slot that the condition reads.
@@ -31,6 +32,33 @@ pub fn relied_on(operation: Operation, condition: Condition) -> List<Term> {
 
   if not touches(operation, condition) { return [] }
   terms_of(condition).filter(term => operation.writes.get(term.variable) is not some(:set(_)))
+}
+
+// Whether the first writer can change what the second relies on, in a field that isn't compared.
+pub fn is_exposed(
+  condition: Condition,
+  first: Operation,
+  second: Operation,
+  compared: [Size],
+) -> Bool {
+  claim result or not has_exposed_term(condition, first, second, compared)
+
+  relied_on(second, condition).any(term => {
+    first.writes.has(term.variable) and not compared.has(position_of(term.variable))
+  })
+}
+
+pub spec fn has_exposed_term(
+  condition: Condition,
+  first: Operation,
+  second: Operation,
+  compared: [Size],
+) -> Bool {
+  any term: Term {
+    relies_on(second, condition, term)
+      and first.writes.has(term.variable)
+      and not compared.has(term.variable / 2)
+  }
 }
 
 fn terms_of(condition: Condition) -> List<Term> {
@@ -160,6 +188,42 @@ pub proof fn race_needs_shared_rule(
   } by {
     unaffected(first, rule.condition, after_second, after_both)
     unaffected(second, rule.condition, after_first, after_both)
+  }
+}
+
+// The second save of a race is a late one, so it too needs a term that has got lower.
+pub proof fn race_needs_exposed_rule(
+  model: Model,
+  first: Operation,
+  second: Operation,
+  compared: [Size],
+  point: [Int],
+) {
+  claim if is_race(model, first, second, point) and not is_noticed(model, first, compared, point) {
+    every rule in model.rules {
+      rule.condition.holds(after_both_of(model, first, second, point))
+        or has_exposed_term(rule.condition, first, second, compared)
+    }
+  }
+
+  if not is_race(model, first, second, point) or is_noticed(model, first, compared, point) {
+    return
+  }
+
+  start = start_of(model, point)
+  after_first = saved(first, first_inputs_of(model, first, point), start)
+  prove every term: Term {
+    if is_lower(term, start, after_first) {
+      first.writes.has(term.variable) and not compared.has(term.variable / 2)
+    }
+  }
+
+  prove every rule in model.rules {
+    rule.condition.holds(after_both_of(model, first, second, point))
+      or has_exposed_term(rule.condition, first, second, compared)
+  } by {
+    inputs = second_inputs_of(model, first, second, point)
+    harm_needs_lower_term(second, rule.condition, inputs, start, after_first)
   }
 }
 
