@@ -4,7 +4,8 @@ import ../schema/field { position_of, slot_count }
 import ../schema/model { Model, Operation, Rule }
 import ../solver/condition { Condition, all_hold, equal }
 import ../solver/linear { Linear, Obstacle, values_at }
-import ../solver/search { solve }
+import ../solver/region { Region, region_of }
+import ../solver/search { solve, solve_in }
 import ./definitions { are_accepted, is_noticed, is_protected, is_race, is_valid, may_save_second }
 import ./overlap { is_exposed, race_needs_shared_rule, touches }
 import ./safeguards
@@ -98,6 +99,8 @@ pub fn find_breach(
     }
   }
 
+  region = try region_of(premises, unknown_count, effort.max_steps)
+
   // Constraints go first, since breaking one makes a more telling example than passing a bound.
   ordered = rules.sorted_by(rule => rule.name is :bounds(_))
 
@@ -112,7 +115,7 @@ pub fn find_breach(
       }
     }
 
-    found = find_breach_of(rule.condition, record, premises, unknown_count, effort) catch e {
+    found = find_breach_of(rule.condition, record, region, effort) catch e {
       obstacle = e
       continue
     }
@@ -127,23 +130,20 @@ pub fn find_breach(
 fn find_breach_of(
   rule: Condition,
   record: [Linear],
-  premises: [Condition],
-  unknown_count: Size,
+  premises: Region,
   effort: Effort,
 ) -> List<Int>? {
   claim if succeeds and result is some(found) {
-    all_hold(premises, found) and not rule.holds(values_at(record, found))
+    premises.has(found) and not rule.holds(values_at(record, found))
   }
 
   claim if succeeds and result is none {
     every point: [Int] {
-      if all_hold(premises, point) { rule.holds(values_at(record, point)) }
+      if premises.has(point) { rule.holds(values_at(record, point)) }
     }
   }
 
-  var conditions = copy premises
-  conditions.push(rule.substitute(record).negated())
-  solve(conditions, unknown_count, effort.baseline, effort.max_steps)
+  solve_in(premises, rule.substitute(record).negated(), effort.baseline, effort.max_steps)
 }
 
 // The conditions for the start to be valid, and for each operation to be accepted from it.

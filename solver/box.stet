@@ -19,6 +19,8 @@ pub fn widest(variable_count: Size) -> List<Range> {
 // Returns the point of the box that's nearest to the target. Variables that the target doesn't have
 // are taken to be 0.
 pub fn nearest(box: [Range], target: [Int]) -> List<Int> {
+  claim is_inside(result, box)
+
   List.filled_by(box.size, at => (target.get(at) else 0).clamp(box[at].low, box[at].high))
 }
 
@@ -97,6 +99,10 @@ fn highest_term(box: [Range], term: Term) -> i128 {
 pub fn tighten(edit box: List<Range>, sum: Linear) -> Bool {
   claim every point: [Int] {
     if is_inside(point, old box) and sum.at(point) >= 0 { is_inside(point, box) }
+  }
+
+  claim every point: [Int] {
+    if is_inside(point, box) { is_inside(point, old box) }
   }
 
   slack = highest(box, sum)

@@ -37,6 +37,20 @@ pub fn Condition.evaluate(self, point: [Int]) -> Bool {
   }
 }
 
+pub fn Condition.mark_variables(self, edit is_marked: List<Bool>) {
+  match self {
+    :not_negative(sum) => for term in sum.terms { is_marked[term.variable] = true }
+    :all_of(parts) | :any_of(parts) => for part in parts { part.mark_variables(edit is_marked) }
+  }
+}
+
+pub fn Condition.has_marked_variable(self, is_marked: [Bool]) -> Bool {
+  match self {
+    :not_negative(sum) => sum.terms.any(term => is_marked[term.variable])
+    :all_of(parts) | :any_of(parts) => parts.any(part => part.has_marked_variable(is_marked))
+  }
+}
+
 pub fn Condition.negated(self) -> Condition {
   claim if succeeds {
     every point: [Int] { result.holds(point) != @holds(point) }

@@ -15,12 +15,50 @@ pub spec fn Region.has(self, point: [Int]) -> Bool {
   is_inside(point, @box) and all_hold(@conditions, point)
 }
 
+// Returns the points that meet the conditions, or none if it's plain that there aren't any.
+pub fn region_of(conditions: [Condition], variable_count: Size, max_steps: Size) -> Region? {
+  claim if succeeds {
+    every point: [Int] {
+      all_hold(conditions, point) == (result is some(region) and region.has(point))
+    }
+  }
+
+  var box = boxes.widest(variable_count), budget = Budget { steps: max_steps }
+  _ = tighten_all(edit box, conditions)
+
+  // Narrowing is only a shortcut, and a search may never need the conditions that stopped it.
+  narrowed(box, conditions, edit budget) catch _ { Region { box, conditions } }
+}
+
+fn narrowed(box: [Range], conditions: [Condition], edit budget: Budget) -> Region? {
+  claim if succeeds {
+    every point: [Int] {
+      (is_inside(point, box) and all_hold(conditions, point))
+        == (result is some(region) and region.has(point))
+    }
+  }
+
+  // Most conditions are bounds that the box now has, so this saves copying them.
+  var region = Region { box, conditions: try simplified_all(conditions, box, edit budget) }
+  if region.narrow(edit budget) { region } else { none }
+}
+
+// Returns the positions of the conditions that a point doesn't meet.
+pub fn Region.broken_at(self, point: [Int]) -> List<Size> {
+  claim if succeeds and result.is_empty() { all_hold(@conditions, point) }
+
+  var broken = List<Size>()
+  for at, condition in @conditions {
+    if not condition.evaluate(point) { broken.push(at) }
+  }
+
+  broken
+}
+
 // Shrinks the box and simplifies the conditions. Returns false if that shows the region is empty.
 pub fn Region.narrow(edit self, edit budget: Budget) -> Bool {
   claim if succeeds {
-    every point: [Int] {
-      if (old self).has(point) { result and @has(point) }
-    }
+    every point: [Int] { (old self).has(point) == (result and @has(point)) }
   }
 
   for round in 0..=narrowing_rounds {
@@ -43,6 +81,12 @@ pub fn tighten_all(edit box: List<Range>, conditions: [Condition]) -> Bool {
     }
   }
 
+  claim if succeeds {
+    every point: [Int] {
+      if is_inside(point, box) { is_inside(point, old box) }
+    }
+  }
+
   var has_changed = false
   for condition in conditions {
     is_tighter = match condition {
@@ -61,7 +105,7 @@ pub fn tighten_all(edit box: List<Range>, conditions: [Condition]) -> Bool {
 fn simplified(condition: Condition, box: [Range], edit budget: Budget) -> Condition {
   claim if succeeds {
     every point: [Int] {
-      if is_inside(point, box) and condition.holds(point) { result.holds(point) }
+      if is_inside(point, box) { result.holds(point) == condition.holds(point) }
     }
   }
 
@@ -87,8 +131,8 @@ fn simplified(condition: Condition, box: [Range], edit budget: Budget) -> Condit
 fn simplified_all(parts: [Condition], box: [Range], edit budget: Budget) -> List<Condition>? {
   claim if succeeds {
     every point: [Int] {
-      if is_inside(point, box) and all_hold(parts, point) {
-        result is some(rest) and all_hold(rest, point)
+      if is_inside(point, box) {
+        all_hold(parts, point) == (result is some(rest) and all_hold(rest, point))
       }
     }
   }
@@ -108,9 +152,11 @@ fn simplified_all(parts: [Condition], box: [Range], edit budget: Budget) -> List
 
 // Returns none if one of the parts is true all over the box.
 fn simplified_any(parts: [Condition], box: [Range], edit budget: Budget) -> List<Condition>? {
-  claim if succeeds and result is some(rest) {
+  claim if succeeds {
     every point: [Int] {
-      if is_inside(point, box) and any_holds(parts, point) { any_holds(rest, point) }
+      if is_inside(point, box) {
+        any_holds(parts, point) == if result is some(rest) { any_holds(rest, point) } else { true }
+      }
     }
   }
 
@@ -158,9 +204,7 @@ fn without_fixed(sum: Linear, box: [Range]) -> Linear {
 // the box that doesn't meet the conditions, and the nearest to the preferred one.
 pub fn Region.split(self, candidate: [Int], preferred: [Int]) -> (Region, Region) {
   claim if succeeds {
-    every point: [Int] {
-      if @has(point) { result.0.has(point) or result.1.has(point) }
-    }
+    every point: [Int] { @has(point) == (result.0.has(point) or result.1.has(point)) }
   }
 
   // Choices come first, since halving a wide range would meet the same choice in every half.
@@ -195,9 +239,7 @@ fn Region.narrowest_variable(self) -> Size? {
 // One half takes the first option, and the other takes the rest.
 fn Region.split_choice(self, at: Size) -> (Region, Region) {
   claim if succeeds {
-    every point: [Int] {
-      if @has(point) { result.0.has(point) or result.1.has(point) }
-    }
+    every point: [Int] { @has(point) == (result.0.has(point) or result.1.has(point)) }
   }
 
   :any_of(options) = @conditions[at] else panic("only a choice can be split this way")
@@ -211,9 +253,7 @@ fn Region.split_choice(self, at: Size) -> (Region, Region) {
 }
 
 fn Region.split_range(self, number: Size, preferred: Int) -> (Region, Region) {
-  claim every point: [Int] {
-    if @has(point) { result.0.has(point) or result.1.has(point) }
-  }
+  claim every point: [Int] { @has(point) == (result.0.has(point) or result.1.has(point)) }
 
   // Most variables can keep their preferred values. A cut beside that value singles it out in a
   // step or two, where halving would take one for each bit.

@@ -1,9 +1,9 @@
 // Finds whole numbers that meet some conditions, or shows that there are none.
-import ./box as boxes { Range }
+import ./box as boxes
 import ./budget { Budget }
-import ./condition { Condition, all_hold }
+import ./condition { Condition, all_hold, truth }
 import ./elimination
-import ./region { Region, tighten_all }
+import ./region { Region, region_of }
 
 // Returns a point that meets all the conditions, or none if no point does. It fails with an
 // Obstacle if it can't tell. The point tends to be near the preferred one.
@@ -18,24 +18,48 @@ pub fn solve(
     every point: [Int] { not all_hold(conditions, point) }
   }
 
-  var box = boxes.widest(variable_count), budget = Budget { steps: max_steps }
-  _ = tighten_all(edit box, conditions)
+  whole = try region_of(conditions, variable_count, max_steps)
+  solve_in(whole, truth(true), preferred, max_steps)
+}
+
+// The same, for a point of a region that meets one more condition. Searches that only differ in
+// that goal can share the work of making the region.
+pub fn solve_in(whole: Region, goal: Condition, preferred: [Int], max_steps: Size) -> List<Int>? {
+  claim if succeeds and result is some(found) { whole.has(found) and goal.holds(found) }
+  claim if succeeds and result is none {
+    every point: [Int] { not (whole.has(point) and goal.holds(point)) }
+  }
 
   // Most conditions have nothing to do with the answer, so each is left out until a point breaks
   // it.
-  var chosen = List<Condition>()
+  var chosen: List<Condition> = [goal]
+  var settled = copy preferred
+  var budget = Budget { steps: max_steps }
   loop {
-    invariant every condition in chosen { conditions.has(condition) }
+    invariant chosen.has(goal)
+    invariant every condition in chosen { condition == goal or whole.conditions.has(condition) }
 
-    point = try explore(Region { box, conditions: chosen }, preferred, edit budget)
-    broken = conditions.filter(condition => not condition.evaluate(point))
+    point = try explore(Region { box: whole.box, conditions: chosen }, settled, edit budget)
+    broken = whole.broken_at(point)
     if broken.is_empty() { return point }
-    chosen.append(broken)
+
+    var is_involved = List.filled(point.size, false)
+    for condition in chosen { condition.mark_variables(edit is_involved) }
+    linked = broken.filter(at => whole.conditions[at].has_marked_variable(is_involved))
+    for at in linked { chosen.push(whole.conditions[at]) }
+
+    // What's still broken is about other variables, so it can be mended by itself. Mending it all
+    // at once would go through every condition at each split.
+    if linked.is_empty() {
+      settled = point
+      chosen = [goal, whole.conditions[broken[0]]]
+    }
   }
 }
 
 // Returns a point of the region, or none if it's empty.
 fn explore(take whole: Region, preferred: [Int], edit budget: Budget) -> List<Int>? {
+  claim if succeeds and result is some(found) { (old whole).has(found) }
   claim if succeeds and result is none {
     every point: [Int] { not (old whole).has(point) }
   }
@@ -43,9 +67,7 @@ fn explore(take whole: Region, preferred: [Int], edit budget: Budget) -> List<In
   var open: List<Region> = [whole]
   loop {
     invariant every point: [Int] {
-      if (old whole).has(point) {
-        any part in open { part.has(point) }
-      }
+      (old whole).has(point) == any part in open { part.has(point) }
     }
 
     var region = try open.pop()

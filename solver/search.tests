@@ -40,6 +40,13 @@ test "variables that don't matter keep their preferred values" {
   expect solve([between(1, 5, 9)], 3, [40, 2, -6], steps) == [40, 5, -6]
 }
 
+test "conditions that share no variable take steps in proportion to their number" {
+  ranges = List.filled_by(400, number => between(number, 0, 1))
+  choices =
+    List.filled_by(200, at => Condition.any_of([between(2 * at, 1, 1), between(2 * at + 1, 1, 1)]))
+  expect solve(ranges + choices, 400, [], 20_000)?.sum() == 200
+}
+
 test "running out of steps isn't taken for having no solution" {
   expect solve([equal(variable(0).plus(variable(1)), constant(9))], 2, [], 3) fails :out_of_steps
 }
