@@ -10,6 +10,7 @@ fn main() {
   two_forms()
   one_form_and_removals()
   for seed in 0..4 { any_forms(u64(seed)) }
+  workflow_of_30_steps()
 }
 
 fn two_forms() {
@@ -98,6 +99,29 @@ fn forms_schema(rows: [Row]) -> Text {
     form_count,
     form => "operation save{form}({parameters[form].join(", ")}): {changes[form]}",
   )
+}
+
+fn workflow_of_30_steps() {
+  stages = List.filled_by(31, n => "'s{n}'")
+  is_past = List.filled_by(30, n => stages[n + 1..].map(stage => "stage == {stage}").join(" or "))
+  check_workflow("a workflow of 30 steps", stages, is_past)
+}
+
+// `is_past` has a condition for each step, which holds at just the stages that come after it.
+fn check_workflow(title: Str, options: [Text], is_past: [Text]) {
+  steps = is_past.size
+  schema = """
+    field stage: {options.join(" | ")}
+    {lines(steps, n => "field signed{n}: optional text  constraint c{n}: has signed{n} iff {is_past[n]}")}
+    {lines(steps, n => "operation sign{n} when stage == 's{n}': set stage to 's{n + 1}', set signed{n}")}
+    """
+
+  report = settled(title, schema)
+  ensure(report.pairs.all(pair => pair.verdict is :safe))
+  ensure(dangerous_when_late(report) == List.filled_by(steps - 1, n => "sign{n}"))
+
+  guarded = schema.replace(": set stage", " compares stage: set stage")
+  ensure(settled("{title}, with `compares stage`", guarded).is_safe())
 }
 
 // Panics unless every search finishes, and all of them within the time limit.
