@@ -11,6 +11,7 @@ fn main() {
   one_form_and_removals()
   for seed in 0..4 { any_forms(u64(seed)) }
   workflow_of_30_steps()
+  for seed in 0..3 { any_workflow(u64(seed)) }
 }
 
 fn two_forms() {
@@ -105,6 +106,24 @@ fn workflow_of_30_steps() {
   stages = List.filled_by(31, n => "'s{n}'")
   is_past = List.filled_by(30, n => stages[n + 1..].map(stage => "stage == {stage}").join(" or "))
   check_workflow("a workflow of 30 steps", stages, is_past)
+}
+
+// It shouldn't matter what order the stages are listed in, or how a constraint names them.
+fn any_workflow(seed: u64) {
+  var rng = random.new(seed), stages = List.filled_by(25, n => "'s{n}'"), is_past = List<Text>()
+  for step in 0..stages.size - 1 {
+    var before = copy stages[..=step], after = copy stages[step + 1..]
+    rng.shuffle(edit before)
+    rng.shuffle(edit after)
+    is_past.push(match rng.below(3) {
+      0 => after.map(stage => "stage == {stage}").join(" or ")
+      1 => before.map(stage => "stage != {stage}").join(" and ")
+      else => "not ({before.map(stage => "{stage} == stage").join(" or ")})"
+    })
+  }
+
+  rng.shuffle(edit stages)
+  check_workflow("a made-up workflow, seed {seed}", stages, is_past)
 }
 
 // `is_past` has a condition for each step, which holds at just the stages that come after it.
