@@ -4,6 +4,7 @@ import ./box as boxes { Range, is_inside }
 import ./budget { Budget }
 import ./condition { Condition, all_hold, any_holds, truth }
 import ./linear { Linear, total_at }
+import ./trimming { trim_all }
 
 // Conditions such as x < y and y < x shave a box by one on each round, which could go on for ages.
 // Stopping early loses nothing but a shortcut.
@@ -67,7 +68,10 @@ pub fn Region.narrow(edit self, edit budget: Budget) -> Bool {
       some(conditions) => @conditions = conditions
     }
 
-    if round == narrowing_rounds or not tighten_all(edit @box, @conditions) { break }
+    if round == narrowing_rounds { break }
+    is_tightened = tighten_all(edit @box, @conditions)
+    is_trimmed = trim_all(edit @box, @conditions, edit budget)
+    if not (is_tightened or is_trimmed) { break }
   }
 
   true
