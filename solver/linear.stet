@@ -89,6 +89,12 @@ fn add_term(edit terms: List<Term>, number: Size, amount: i128) {
     }
   }
 
+  // Terms usually come in order, and then none has to be looked for or moved.
+  if amount != 0 and (terms.last()?.variable else -1) < number {
+    terms.push(Term { variable: number, factor: to_factor(amount) })
+    return
+  }
+
   at = terms.partition_point(term => term.variable < number)
   var total = amount
   if at < terms.size and terms[at].variable == number { total += terms.remove(at).factor }

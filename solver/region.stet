@@ -121,12 +121,12 @@ fn simplified(condition: Condition, box: [Range], edit budget: Budget) -> Condit
       :not_negative(without_fixed(sum, box))
     }
     :all_of(parts) => {
-      kept = simplified_all(parts, box, edit budget) else return truth(false)
-      if kept is [only] { only } else { :all_of(kept) }
+      var kept = simplified_all(parts, box, edit budget) else return truth(false)
+      if kept.size == 1 { kept.remove(0) } else { :all_of(kept) }
     }
     :any_of(parts) => {
-      kept = simplified_any(parts, box, edit budget) else return truth(true)
-      if kept is [only] { only } else { :any_of(kept) }
+      var kept = simplified_any(parts, box, edit budget) else return truth(true)
+      if kept.size == 1 { kept.remove(0) } else { :any_of(kept) }
     }
   }
 }
@@ -143,11 +143,10 @@ fn simplified_all(parts: [Condition], box: [Range], edit budget: Budget) -> List
 
   var kept = List<Condition>()
   for part in parts {
-    simpler = simplified(part, box, edit budget)
-    match simpler {
+    match take simplified(part, box, edit budget) {
       :any_of([]) => return none
-      :all_of(inner) => kept.extend(inner)
-      else => kept.push(simpler)
+      :all_of(inner) => kept.append(inner)
+      simpler => kept.push(simpler)
     }
   }
 
@@ -166,11 +165,10 @@ fn simplified_any(parts: [Condition], box: [Range], edit budget: Budget) -> List
 
   var kept = List<Condition>()
   for part in parts {
-    simpler = simplified(part, box, edit budget)
-    match simpler {
+    match take simplified(part, box, edit budget) {
       :all_of([]) => return none
-      :any_of(inner) => kept.extend(inner)
-      else => kept.push(simpler)
+      :any_of(inner) => kept.append(inner)
+      simpler => kept.push(simpler)
     }
   }
 
