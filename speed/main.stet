@@ -7,11 +7,50 @@ import unsafe_together { Report, analyze }
 const time_limit = 10s
 
 fn main() {
+  counted_seats()
+  vote_of_20()
   two_forms()
   one_form_and_removals()
   for seed in 0..4 { any_forms(u64(seed)) }
   workflow_of_30_steps()
   for seed in 0..3 { any_workflow(u64(seed)) }
+}
+
+fn counted_seats() {
+  for sane in ["", "constraint sane: paid <= held"] {
+    report = settled(
+      "20 seats {sane}",
+      """
+        {lines(20, n => "field holder{n}: optional text  field is_paid{n}: flag")}
+        {lines(20, n => "constraint seat{n}: is_paid{n} implies has holder{n}")}
+        field held: 0 to 20  field paid: 0 to 20
+        constraint held_count: held == count({listed(20, n => "has holder{n}")})
+        constraint paid_count: paid == count({listed(20, n => "is_paid{n}")})
+        {sane}
+        {lines(20, n => "operation hold{n} rechecks not has holder{n}: set holder{n}, increment held")}
+        {lines(20, n => "operation pay{n} rechecks not is_paid{n}: set is_paid{n} to true, increment paid")}
+        """,
+    )
+
+    ensure(report.is_safe() and "{report}" == "Pairs: 0 dangerous, 0 unfinished, 820 safe.")
+  }
+}
+
+fn vote_of_20() {
+  report = settled(
+    "a vote of 20 members",
+    """
+      {lines(20, n => "field yes{n}: flag  field no{n}: flag  constraint one{n}: not (yes{n} and no{n})")}
+      field passed: flag  field failed: flag
+      constraint carried: passed implies count({listed(20, n => "yes{n}")}) > 10
+      constraint lost: failed implies count({listed(20, n => "no{n}")}) > 10
+      constraint decided: not (passed and failed)
+      operation pass: set passed to true
+      operation fail: set failed to true
+      """,
+  )
+
+  ensure(report.is_safe() and "{report}" == "Pairs: 0 dangerous, 0 unfinished, 3 safe.")
 }
 
 fn two_forms() {
