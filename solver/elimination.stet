@@ -10,7 +10,7 @@ import ./linear { Factor, Linear, Term, total_at }
 // Each elimination can square the number of rows. Past this many new ones, splitting is cheaper.
 const max_extra_rows = 200
 
-spec fn meets(point: [Int], rows: [Linear]) -> Bool {
+pub spec fn meets(point: [Int], rows: [Linear]) -> Bool {
   every row in rows { row.at(point) >= 0 }
 }
 
@@ -154,7 +154,7 @@ fn find_equation(floors: [Linear], ceilings: [Linear], number: Size) -> (Size, S
   try found.min_by(((floor_at, _)) => factor_of(floors[floor_at], number))
 }
 
-fn factor_of(row: Linear, number: Size) -> Factor {
+pub fn factor_of(row: Linear, number: Size) -> Factor {
   row.terms.first_where(term => term.variable == number)?.factor else 0
 }
 
@@ -184,7 +184,7 @@ fn keep_if_useful(edit rows: List<Linear>, row: Linear, box: [Range]) {
 
 // Divides a row by its factors' common divisor. The variables are whole numbers, so the constant
 // can be rounded down, which turns 2x - 1 >= 0 into x - 1 >= 0.
-fn reduced(row: Linear) -> Linear {
+pub fn reduced(row: Linear) -> Linear {
   claim every point: [Int] {
     if row.at(point) >= 0 { result.at(point) >= 0 }
   }
