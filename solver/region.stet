@@ -39,9 +39,29 @@ fn narrowed(box: [Range], conditions: [Condition], edit budget: Budget) -> Regio
     }
   }
 
-  // Most conditions are bounds that the box now has, so this saves copying them.
-  var region = Region { box, conditions: try simplified_all(conditions, box, edit budget) }
-  if region.narrow(edit budget) { region } else { none }
+  // Narrowing takes conditions apart, but a search should take up both halves of an equation at
+  // once. So only the box is kept from it.
+  undecided = simplified_each(conditions, box, edit budget)
+  var region = Region { box, conditions: undecided }
+  if not region.narrow(edit budget) { return none }
+  Region { box: region.box, conditions: simplified_each(undecided, region.box, edit budget) }
+}
+
+// Leaves out the conditions that hold all over the box, and keeps the rest apart.
+fn simplified_each(conditions: [Condition], box: [Range], edit budget: Budget) -> List<Condition> {
+  claim if succeeds {
+    every point: [Int] {
+      if is_inside(point, box) { all_hold(result, point) == all_hold(conditions, point) }
+    }
+  }
+
+  var kept = List<Condition>()
+  for condition in conditions {
+    simpler = simplified(condition, box, edit budget)
+    if simpler is not :all_of([]) { kept.push(simpler) }
+  }
+
+  kept
 }
 
 // Returns the positions of the conditions that a point doesn't meet.
@@ -60,6 +80,12 @@ pub fn Region.broken_at(self, point: [Int]) -> List<Size> {
 pub fn Region.narrow(edit self, edit budget: Budget) -> Bool {
   claim if succeeds {
     every point: [Int] { (old self).has(point) == (result and @has(point)) }
+  }
+
+  claim if succeeds {
+    every point: [Int] {
+      if is_inside(point, @box) { is_inside(point, old @box) }
+    }
   }
 
   for round in 0..=narrowing_rounds {

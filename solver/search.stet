@@ -32,16 +32,15 @@ pub fn solve_in(whole: Region, goal: Condition, preferred: [Int], max_steps: Siz
 
   // Most conditions have nothing to do with the answer, so each is left out until a point breaks
   // it.
-  var chosen: List<Condition> = [goal]
-  var settled = copy preferred
-  var budget = Budget { steps: max_steps }
+  var chosen = List<Condition>(), settled = copy preferred, budget = Budget { steps: max_steps }
   loop {
-    invariant chosen.has(goal)
     invariant every condition in chosen { condition == goal or whole.conditions.has(condition) }
 
     point = try explore(Region { box: whole.box, conditions: chosen }, settled, edit budget)
     broken = whole.broken_at(point)
-    if broken.is_empty() { return point }
+    meets_goal = goal.evaluate(point)
+    if meets_goal and broken.is_empty() { return point }
+    if not meets_goal { chosen.push(goal) }
 
     var is_involved = List.filled(point.size, false)
     for condition in chosen { condition.mark_variables(edit is_involved) }
@@ -50,9 +49,9 @@ pub fn solve_in(whole: Region, goal: Condition, preferred: [Int], max_steps: Siz
 
     // What's still broken is about other variables, so it can be mended by itself. Mending it all
     // at once would go through every condition at each split.
-    if linked.is_empty() {
+    if meets_goal and linked.is_empty() {
       settled = point
-      chosen = [goal, whole.conditions[broken[0]]]
+      chosen = [whole.conditions[broken[0]]]
     }
   }
 }

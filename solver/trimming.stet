@@ -12,7 +12,13 @@ const max_width = 1_000
 pub fn trim_all(edit box: List<Range>, conditions: [Condition], edit budget: Budget) -> Bool {
   claim if succeeds {
     every point: [Int] {
-      if all_hold(conditions, point) { is_inside(point, box) == is_inside(point, old box) }
+      if is_inside(point, old box) and all_hold(conditions, point) { is_inside(point, box) }
+    }
+  }
+
+  claim if succeeds {
+    every point: [Int] {
+      if is_inside(point, box) { is_inside(point, old box) }
     }
   }
 

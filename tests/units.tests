@@ -53,3 +53,8 @@ test "every search finishes when a total is kept in several units" {
   expect not report.late_saves.any((_, verdict) => verdict is :unfinished(_))
   expect report.late_checks.is_minimal and report.acceptance_obstacles.is_empty()
 }
+
+// A search starts again whenever it takes up more conditions, and this one has 1,000 values to try.
+test "a search doesn't start again for each half of an equation" {
+  expect analyze(schema_of_units(91), max_steps: 30_000).version_checks.is_minimal
+}
