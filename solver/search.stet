@@ -4,6 +4,8 @@ import ./budget { Budget }
 import ./condition { Condition, all_hold, truth }
 import ./elimination
 import ./region { Region, region_of }
+import ./relaxation { rows_of_all }
+import ./simplex
 
 // Returns a point that meets all the conditions, or none if no point does. It fails with an
 // Obstacle if it can't tell. The point tends to be near the preferred one.
@@ -36,7 +38,12 @@ pub fn solve_in(whole: Region, goal: Condition, preferred: [Int], max_steps: Siz
   loop {
     invariant every condition in chosen { condition == goal or whole.conditions.has(condition) }
 
-    point = try explore(Region { box: whole.box, conditions: chosen }, settled, edit budget)
+    point = try explore(
+      Region { box: whole.box, conditions: chosen },
+      whole.conditions,
+      settled,
+      edit budget,
+    )
     broken = whole.broken_at(point)
     meets_goal = goal.evaluate(point)
     if meets_goal and broken.is_empty() { return point }
@@ -56,17 +63,31 @@ pub fn solve_in(whole: Region, goal: Condition, preferred: [Int], max_steps: Siz
   }
 }
 
-// Returns a point of the region, or none if it's empty.
-fn explore(take whole: Region, preferred: [Int], edit budget: Budget) -> List<Int>? {
+// Returns a point of the region, or none if it has none that meets the background. The point that
+// it returns needn't meet that, since the background is only used to rule the region out.
+fn explore(
+  take whole: Region,
+  background: [Condition],
+  preferred: [Int],
+  edit budget: Budget,
+) -> List<Int>? {
   claim if succeeds and result is some(found) { (old whole).has(found) }
   claim if succeeds and result is none {
-    every point: [Int] { not (old whole).has(point) }
+    every point: [Int] { not ((old whole).has(point) and all_hold(background, point)) }
   }
 
-  var open: List<Region> = [whole]
+  var open: List<Region> = [whole], splits = 0, next_weighing = 0
   loop {
     invariant every point: [Int] {
-      (old whole).has(point) == any part in open { part.has(point) }
+      if (old whole).has(point) and all_hold(background, point) {
+        any part in open { part.has(point) }
+      }
+    }
+
+    invariant every point: [Int] {
+      every part in open {
+        if part.has(point) { (old whole).has(point) }
+      }
     }
 
     var region = try open.pop()
@@ -77,8 +98,47 @@ fn explore(take whole: Region, preferred: [Int], edit budget: Budget) -> List<In
     if region.conditions.all(condition => condition.evaluate(candidate)) { return candidate }
     if elimination.refutes(region.box, region.conditions, edit budget) { continue }
 
+    // Weighing is costly, so when it doesn't help, it waits until the dead ends have doubled.
+    dead_ends = splits - open.size
+    if dead_ends >= next_weighing {
+      // Later on, the background would only rule out one part after another, where a point that
+      // broke it would get it taken up.
+      also = if splits == 0 { background } else { background[..0] }
+      if is_outweighed(region, also, candidate, edit budget) { continue }
+      next_weighing = 2 * dead_ends + 1
+    }
+
     (sooner, later) = region.split(candidate, preferred)
     open.push(later)
     open.push(sooner)
+    splits += 1
+  }
+}
+
+// Whether adding up the conditions shows that no point of the region meets the background. To see
+// that no more seats are paid than held, splitting would try every subset of them.
+fn is_outweighed(
+  region: Region,
+  background: [Condition],
+  candidate: [Int],
+  edit budget: Budget,
+) -> Bool {
+  claim if result {
+    every point: [Int] { not (region.has(point) and all_hold(background, point)) }
+  }
+
+  // Without a sum of several variables, there's nothing to count.
+  if not region.conditions.any(
+    condition => condition is :not_negative(sum) and sum.terms.size > 2
+  ) {
+    return false
+  }
+
+  // This is only a shortcut, so the search needn't stop if its numbers are too large.
+  {
+    rows = rows_of_all(region.conditions, region.box) + rows_of_all(background, region.box)
+    simplex.refutes(region.box, rows, candidate, edit budget)
+  } catch _ {
+    false
   }
 }
