@@ -10,7 +10,8 @@ A race or a harmful late save counts only if no declared safeguard refuses the s
 2. Every example starts valid, stays valid under either operation alone, and is invalid under both.
    It gets past every safeguard, so no enforced rule is among what it breaks.
 3. The suggested version checks catch every reported example, and every other race of two writers.
-4. A search that didn't finish says so, and never counts as safe.
+4. A search that didn't finish says so, and never counts as safe. No verdict is traded for
+   speed.
 5. No suggested check, late or not, is needless on top of the safeguards, unless the report says
    that some may be. Even then, an operation's own list has no field that it already compares.
 6. A schema that no record can meet is never reported as safe.
@@ -36,6 +37,8 @@ A race or a harmful late save counts only if no declared safeguard refuses the s
 - A lost update that breaks no bound or constraint isn't dangerous.
 - A whole analysis has no time limit. `max_steps` limits each search.
 - A hard equation, such as `2 * a == 3 * b` over wide ranges, may leave a search unfinished.
+- The schemas in speed/main.stet each take under 10 s in an optimized build, with every search
+  finished.
 - A small set of fields is one with nothing to spare. A different set may be smaller.
 - A name is ASCII letters, digits and underscores, and doesn't start with a digit. These can't be
   names: `field constraint operation and or not implies iff has true false`.

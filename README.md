@@ -216,7 +216,7 @@ Only a field can be costly, and with `enforced` the order is `enforced costly fi
 
 **Late checks** are made in the same way, in place of the version checks, and are the ones to use when more than one save can come between a writer's read and its own save. If every late verdict is safe, they're the same lists. Otherwise any of the lists may differ, and one needn't include what `version_checks` has.
 
-**Unfinished searches.** A search stops after `max_steps` steps, or if its arithmetic outgrows 64-bit factors and 128-bit sums. The pair or the late verdict is then unfinished, which never counts as safe, and the checks cover it anyway. The limit is for each search. A pair needs one for each order and each bound or constraint that both operations touch, a late verdict needs one for each that its operation touches, and each operation needs one to show that it's accepted. An enforced rule needs none. The default is about half a second's work.
+**Unfinished searches.** A search stops after `max_steps` steps, or if its arithmetic outgrows 64-bit factors and 128-bit sums. The pair or the late verdict is then unfinished, which never counts as safe, and the checks cover it anyway. The limit is for each search. A pair needs one for each order and each bound or constraint that both operations touch, a late verdict needs one for each that its operation touches, and each operation needs one to show that it's accepted. An enforced rule needs none. What several searches have in common is simplified first, with as many steps again. The default is about half a second's work.
 
 **How long it takes.** The search reasons about ranges, so wide ones cost little. What costs is a constraint that many operations touch, since every two of them need searches over all of its fields, and each dangerous pair's example holds four copies of the whole record. A whole analysis has no time limit, and `max_steps` doesn't limit that total. These times are for an optimized build, with one operation for each field:
 
@@ -228,15 +228,27 @@ Only a field can be costly, and with `enforced` the order is `enforced costly fi
 | 200 | 0.2 s | 5 minutes, and 2 GB |
 | 1,000 | 6 s | |
 
-Late saves add little to those times. They cost more when many operations are dangerous when late, since each field in each of their lists takes a search. 60 counters in one sum, each with an operation that needs all 60, take 10 s.
+Late saves add little to those times. They cost more when many operations are dangerous when late, since each field in each of their lists takes a search. 60 counters in one sum, each with an operation that needs all 60, take 1 s.
 
-Safeguards that make those schemas safe take about as long or less, and enforcing the sum takes almost no time. A recheck that falls just short can cost much more. 60 counters that each recheck their whole sum for room for one, and then add more, take 80 s, where they take 5 s with no recheck.
+Safeguards that make those schemas safe take about as long or less, and enforcing the sum takes almost no time. A recheck that falls just short can cost much more. 60 counters that each recheck their whole sum for room for one, and then add more, take 30 s, where they take 2 s with no recheck.
 
-Each costly field in a list takes another search, and so does each field that replaces it. Marking all of 60 counters in one sum doubles their time. One operation whose late checks trade 100 costly fields for 100 others takes 10 s, where it takes 1 s unmarked.
+Each costly field in a list takes another search, and so does each field that replaces it. Marking all of 60 counters in one sum adds half to their time. One operation whose late checks trade 100 costly fields for 100 others takes 1.4 s, where it takes 0.7 s unmarked.
 
-Two kinds of rule can leave a search unfinished even in a small schema:
-- An equation with factors that don't divide each other, such as `2 * a == 3 * b`, over wide ranges. The search may have to try their values one by one, so narrow the ranges. Units such as `eggs == 12 * boxes + loose` are no trouble.
+Here are some other shapes:
+
+| Schema | Time |
+|-|-|
+| 20 seats that are held and then paid for, with a count of each and `paid <= held` | 0.3 s |
+| The same, with `when` in place of `rechecks`, so that 40 pairs are dangerous | 5 s |
+| Two forms that each save 100 flags, in constraints of two | 0.5 s |
+| The same, with one more constraint that counts 100 of the flags | 25 s |
+| One form that saves 150 optional texts, and an operation to remove each | 1.2 s |
+| A workflow of 30 steps, each with a constraint that lists the stages after it | 1.5 s, or 5 s if the options are declared in a random order |
+
+Three kinds of rule can leave a search unfinished even in a small schema. Each such search uses all of its steps, so they're slow too.
+- An equation with factors that don't divide each other, such as `2 * a == 3 * b`, a rounded percentage or a cart's total over several prices. The search may have to try their values one by one, so narrow the ranges. Units such as `eggs == 12 * boxes + loose` are no trouble.
 - Many fields that must all differ, with no value to spare, such as eight ranks from 1 to 8.
+- A count over many members, if the answer takes more than adding up their constraints. `is_paid implies has holder` and `not (yes and no)` add up, so 20 seats never have more paid than held, and 20 members never give two majorities. Three flags that exclude each other in pairs don't, and nor do two flags that are only tied through a choice. Give each member a constraint that says it outright, such as `count(yes, no, abstains) <= 1`.
 
 ## What's proved, and what's only tested
 The rules below are proved of the report that `analyze` returns, for every schema and every `max_steps`. They share these limits:
@@ -285,9 +297,9 @@ One thing is checked on every call: that each value in an example is of its fiel
 
 These are only tested (tests/):
 - That a schema's text is read as this page says, including its parameters' bounds, absent values, safeguards and marks. Made-up schemas use the whole language, and both what's parsed and what's reported are compared with a plain version. That tries every record, argument and late save where ranges are short, and a sample where they're wide. It also checks which changes count as a `set` to a constant, and crowds of writers try the safeguards and the late checks in random orders.
-- That a mistake in a schema is refused with its place.
+- That a mistake in a schema is refused with its place, including a mark that's parted from its declaration.
 - The text of a report, `has_safeguards`, that it lists each pair only once, and that each operation's late checks come from the common list.
 - That marking a field changes no pair's verdict or example, nor `is_safe()`. And that a pair's `fields_to_compare` have a costly field only if the unmarked fields in its operations' lists wouldn't do, where searches finish.
-- That searches finish on ordinary schemas, including totals that are kept in several units, and that nothing panics.
+- That searches finish on ordinary schemas, including totals that are kept in several units and rules that follow by counting, and that nothing panics.
 
-The SQL in the tables above is run in SQLite, with present and absent values, and in no other database. The times above were measured by hand. A test limits the steps of each search for the 60 fields that share a constraint.
+The SQL in the tables above is run in SQLite, with present and absent values, and in no other database. The times above were measured by hand. A test limits the steps of each search for the 60 fields that share a constraint, and test/speed.sh allows 10 s for each of some seats, votes, forms and workflows.
