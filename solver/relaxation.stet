@@ -43,6 +43,7 @@ fn rows_of_any(options: [Condition], box: [Range]) -> List<Linear> {
 
   var rows: List<Linear> = [constant(-1)]
   for done, option in options {
+    // The rows follow from any of the options so far. With none yet, that's a row that can't hold.
     invariant every point: [Int] {
       if is_inside(point, box) and any_holds(options[..done], point) { meets(point, rows) }
     }
