@@ -225,7 +225,7 @@ Only a field can be costly, and with `enforced` the order is `enforced costly fi
 | 30 | | 0.3 s |
 | 60 | | 3 s |
 | 100 | | 17 s |
-| 200 | 0.2 s | 5 minutes, and 2 GB |
+| 200 | 0.2 s | 4 minutes, and 2 GB |
 | 1,000 | 6 s | |
 
 Late saves add little to those times. They cost more when many operations are dangerous when late, since each field in each of their lists takes a search. 60 counters in one sum, each with an operation that needs all 60, take 1 s.
