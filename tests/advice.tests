@@ -1,10 +1,10 @@
 // Follows a report's advice, and asks again.
 import unsafe_together { NoValidRecord, Report, analyze }
-import ./generator { Scale, generate }
-import ./guarding { guarded_if }
-import ./plain { Schema }
-import ./source { source_of }
-import ./workflow { generate_workflow }
+import ./made_up/generator { Scale, generate }
+import ./made_up/guarding { guarded_if }
+import ./made_up/source { source_of }
+import ./made_up/workflow { generate_workflow }
+import ./support/plain { Schema }
 
 // A field that's already compared would be repeated here, and then the schema would be refused.
 fn advised(schema: Schema, report: Report) -> Schema {

@@ -1,11 +1,11 @@
 // Holds the package's reports against the plain version, on made-up schemas.
 import unsafe_together { Example, NoValidRecord, Report, Writer, analyze }
-import ./generator { Scale, generate }
-import ./guarding { guarded }
-import ./marking { count_spared, each_marked, marked, replacing }
-import ./plain { Operation, Race, Schema }
-import ./source { source_of }
-import ./ties { generate_ties }
+import ./made_up/generator { Scale, generate }
+import ./made_up/guarding { guarded }
+import ./made_up/marking { count_spared, each_marked, marked, replacing }
+import ./made_up/source { source_of }
+import ./made_up/ties { generate_ties }
+import ./support/plain { Operation, Race, Schema }
 
 fn operation_of(schema: Schema, writer: Writer) -> Operation {
   schema.operations.first_where(operation => operation.name == writer.operation)

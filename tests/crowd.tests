@@ -2,12 +2,12 @@
 // save may find stored, so it would catch a mistake in that rule.
 import random { Rng }
 import unsafe_together { NoValidRecord, Record, VersionChecks, analyze }
-import ./generator { Scale, generate }
-import ./guarding { guarded, guarded_if }
-import ./marking { each_marked }
-import ./plain { Operation, Schema, changed_fields }
-import ./source { source_of }
-import ./workflow { generate_workflow }
+import ./made_up/generator { Scale, generate }
+import ./made_up/guarding { guarded, guarded_if }
+import ./made_up/marking { each_marked }
+import ./made_up/source { source_of }
+import ./made_up/workflow { generate_workflow }
+import ./support/plain { Operation, Schema, changed_fields }
 
 // A writer that was accepted, and hasn't saved yet.
 data Waiting { operation: Operation, arguments: Record, start: Record }

@@ -1,12 +1,12 @@
 // Holds what reports say of late saves against the plain version, on made-up schemas.
 import unsafe_together { LateExample, NoValidRecord, Report, analyze }
-import ./generator { Scale, generate }
-import ./guarding { guarded }
-import ./marking { count_spared, each_marked, marked, replacing }
-import ./plain { LateSave, Operation, Schema, changed_fields }
-import ./source { source_of }
-import ./ties { generate_ties }
-import ./workflow { generate_workflow }
+import ./made_up/generator { Scale, generate }
+import ./made_up/guarding { guarded }
+import ./made_up/marking { count_spared, each_marked, marked, replacing }
+import ./made_up/source { source_of }
+import ./made_up/ties { generate_ties }
+import ./made_up/workflow { generate_workflow }
+import ./support/plain { LateSave, Operation, Schema, changed_fields }
 
 fn gets_past(changed: [Text], compared: [Text]) -> Bool {
   not changed.any(name => compared.has(name))

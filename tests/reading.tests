@@ -4,11 +4,11 @@ import random { Rng }
 import unsafe_together { Record, SchemaError, Value, analyze }
 import ../schema/model { Model, Operation }
 import ../schema/parser { parse }
-import ./generator { Scale, generate }
-import ./guarding { guarded, guarded_if }
-import ./marking { each_marked, marked }
-import ./plain { Field }
-import ./source { source_of }
+import ./made_up/generator { Scale, generate }
+import ./made_up/guarding { guarded, guarded_if }
+import ./made_up/marking { each_marked, marked }
+import ./made_up/source { source_of }
+import ./support/plain { Field }
 
 // Fills in some fields. Now and then one is wrongly absent, or just past its bounds.
 fn any_record(edit rng: Rng, fields: [Field]) -> Record {

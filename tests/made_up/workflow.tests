@@ -1,7 +1,7 @@
 // Makes up schemas in which each operation belongs to one stage of a workflow. Few of their pairs
 // can start from the same record, so late saves do far more of the harm than in generator.tests.
 import random { Rng }
-import ./plain { Change, Check, Field, Operation, Schema }
+import ../support/plain { Change, Check, Field, Operation, Schema }
 
 const stages: List<Text> = ["draft", "review", "live"]
 

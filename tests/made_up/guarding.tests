@@ -1,7 +1,7 @@
 // Gives a made-up schema some safeguards.
 import random { Rng }
 import unsafe_together { RuleName }
-import ./plain { Check, Number, Operation, Schema }
+import ../support/plain { Check, Number, Operation, Schema }
 
 // Returns the schema as it is, or else with safeguards, so that a test can try both.
 pub fn guarded_if(is_guarded: Bool, seed: u64, schema: Schema) -> Schema {

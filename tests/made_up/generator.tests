@@ -1,6 +1,6 @@
 // Makes up schemas that have few enough fields to check by trying their values.
 import random { Rng }
-import ./plain { Change, Check, Choice, Field, Flag, Kind, Number, Operation, Schema }
+import ../support/plain { Change, Check, Choice, Field, Flag, Kind, Number, Operation, Schema }
 
 const options: List<Text> = ["new", "old"]
 

@@ -1,6 +1,6 @@
 // Writes a made-up schema in the package's language. It uses only the parentheses that README.md's
 // order of operators calls for, so that a slip in that order changes what the schema means.
-import ./plain { Change, Check, Choice, Field, Flag, Number, Operation, Schema }
+import ../support/plain { Change, Check, Choice, Field, Flag, Number, Operation, Schema }
 
 // How tightly an expression holds together, loosest first.
 type Level = iff | implies | either | both | opposite | comparison | sum | product | operand

@@ -1,7 +1,7 @@
 // Makes up schemas whose flags are tied to each other, and change together. One field can stand in
 // for another far more often than in generator.tests.
 import random { Rng }
-import ./plain { Change, Check, Field, Flag, Operation, Schema, changed_fields }
+import ../support/plain { Change, Check, Field, Flag, Operation, Schema, changed_fields }
 
 const names: List<Text> = ["a", "b", "c", "d", "e", "f"]
 

@@ -1,8 +1,8 @@
 // Marks some of a made-up schema's fields as costly.
 import random
+import ../support/plain { Schema }
 import ./generator { Scale, generate }
 import ./guarding { guarded_if }
-import ./plain { Schema }
 import ./ties { generate_ties }
 import ./workflow { generate_workflow }
 
