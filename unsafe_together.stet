@@ -22,8 +22,8 @@ import ./races/acceptance { dead_names }
 import ./races/checks { Plan, needs }
 import ./races/costly { all_positions, with_cheap }
 import ./races/definitions {
-  depends_on, first_inputs_of, is_ever_accepted, is_protected, is_race, is_unchanged, is_valid,
-  never_races, saved, start_of,
+  first_inputs_of, is_ever_accepted, is_protected, is_race, is_unchanged, is_valid, never_races,
+  saved, start_of,
 }
 import ./races/finder { Effort, Outcome, is_right_survey }
 import ./races/history { Save, are_all_valid, is_history }

@@ -55,6 +55,10 @@ test "a pair is dangerous if only the later declaration saving first breaks it" 
   report =
     analyze("field seats: 0 to 9 operation book: increment seats operation fill: set seats to 9")
   expect example_of(report, "book", "fill").first.operation == "fill"
+
+  // The pair itself still has its names in the order that they were declared.
+  expect report.pairs.map(pair => "{pair.one} {pair.other}")
+    == ["book book", "book fill", "fill fill"]
 }
 
 test "an increment brings a removed number back, counting from 0" {

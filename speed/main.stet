@@ -3,6 +3,7 @@
 import random
 import tasks
 import unsafe_together { Report, analyze }
+import ../tests/support/reports { dangerous_when_late, is_settled }
 
 const time_limit = 10s
 
@@ -18,7 +19,7 @@ fn main() {
 
 fn counted_seats() {
   for sane in ["", "constraint sane: paid <= held"] {
-    report = settled(
+    report = timed(
       "20 seats {sane}",
       """
         {lines(20, n => "field holder{n}: optional text  field is_paid{n}: flag")}
@@ -37,7 +38,7 @@ fn counted_seats() {
 }
 
 fn vote_of_20() {
-  report = settled(
+  report = timed(
     "a vote of 20 members",
     """
       {lines(20, n => "field yes{n}: flag  field no{n}: flag  constraint one{n}: not (yes{n} and no{n})")}
@@ -54,7 +55,7 @@ fn vote_of_20() {
 }
 
 fn two_forms() {
-  report = settled(
+  report = timed(
     "two forms of 100 flags",
     """
       {lines(100, n => "field a{n}: flag  field b{n}: flag  constraint c{n}: a{n} or b{n}")}
@@ -70,7 +71,7 @@ fn two_forms() {
 }
 
 fn one_form_and_removals() {
-  report = settled(
+  report = timed(
     "a form of 150 texts, and a removal of each",
     """
       {lines(75, n => "field a{n}: optional text  field b{n}: optional text  constraint c{n}: has a{n} or has b{n}")}
@@ -111,7 +112,7 @@ fn any_forms(seed: u64) {
     Row { number, kind, rule, forms: (rng.below(form_count), rng.below(form_count)) }
   })
 
-  report = settled("made-up forms, seed {seed}", forms_schema(rows))
+  report = timed("made-up forms, seed {seed}", forms_schema(rows))
   alone = rows.map(row => analyze(forms_schema([row])))
   for form in 0..form_count {
     ensure(needs(report, "save{form}") == alone.flat_map(one => needs(one, "save{form}")))
@@ -174,16 +175,16 @@ fn check_workflow(title: Str, options: [Text], is_past: [Text]) {
     {lines(steps, n => "operation sign{n} when stage == 's{n}': set stage to 's{n + 1}', set signed{n}")}
     """
 
-  report = settled(title, schema)
+  report = timed(title, schema)
   ensure(report.pairs.all(pair => pair.verdict is :safe))
   ensure(dangerous_when_late(report) == List.filled_by(steps - 1, n => "sign{n}"))
 
   guarded = schema.replace(": set stage", " compares stage: set stage")
-  ensure(settled("{title}, with `compares stage`", guarded).is_safe())
+  ensure(timed("{title}, with `compares stage`", guarded).is_safe())
 }
 
 // Panics unless every search finishes, and all of them within the time limit.
-fn settled(title: Str, schema: Str) -> Report {
+fn timed(title: Str, schema: Str) -> Report {
   start = Clock.monotonic()
   report = tasks.isolated(
     limits: tasks.Limits { cpu: :total(time_limit) },
@@ -193,8 +194,7 @@ fn settled(title: Str, schema: Str) -> Report {
   }
 
   Console.print("{title}: {Clock.monotonic() - start}")
-  ensure(not "{report}".contains("Unfinished"))
-  ensure(report.version_checks.is_minimal and report.late_checks.is_minimal)
+  ensure(is_settled(report))
   report
 }
 
@@ -204,10 +204,6 @@ fn ensure(is_right: Bool) {
 
 fn needs(report: Report, operation: Str) -> List<Text> {
   report.version_checks.by_operation.get(operation) else panic("there's no {operation}")
-}
-
-fn dangerous_when_late(report: Report) -> List<Text> {
-  report.late_saves.filter_map((name, verdict) => if verdict is :safe { none } else { name })
 }
 
 fn lines(count: Size, line: fn(Int) -> Text) -> Text { List.filled_by(count, line).join("\n") }

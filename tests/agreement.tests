@@ -6,6 +6,7 @@ import ./made_up/marking { count_spared, each_marked, marked, replacing }
 import ./made_up/source { source_of }
 import ./made_up/ties { generate_ties }
 import ./support/plain { Operation, Race, Schema }
+import ./support/reports { is_settled }
 
 fn operation_of(schema: Schema, writer: Writer) -> Operation {
   schema.operations.first_where(operation => operation.name == writer.operation)
@@ -117,9 +118,7 @@ fn checked_report(schema: Schema) -> Report? {
   accepted = schema.ever_accepted()
   expect_right_acceptance(schema, accepted, report)
   if schema.is_small() {
-    expect report.version_checks.is_minimal and report.record_obstacle is none
-    expect report.acceptance_obstacles.is_empty()
-    expect not report.pairs.any(pair => pair.verdict is :unfinished(_))
+    expect is_settled(report)
     expect_spared_pairs(schema, races, report)
   }
 

@@ -1,13 +1,6 @@
 // Schemas that mark fields as costly, and what the advice names in their place.
-import unsafe_together { Report, VersionChecks, analyze }
-
-// Lists the common checks, and then those of each operation that needs any.
-fn lists(checks: VersionChecks) -> List<Text> {
-  expect checks.is_minimal
-  [checks.fields.join(" ")] + checks.by_operation.filter_map((name, fields) => {
-    if fields.is_empty() { none } else { "{name}: {fields.join(" ")}" }
-  })
-}
+import unsafe_together { Report, analyze }
+import ./support/reports { dangerous_when_late, late_checks_of, version_checks_of }
 
 // Leaves the mark on just this field.
 fn marking(schema: Str, name: Str) -> Text {
@@ -28,7 +21,7 @@ test "a photo and its size can each stand in for the other" {
   (marked, named) = each(("photo_size", "photo"), ("photo", "photo_size"))
   report = analyze(marking(listing, marked))
   expect report.pairs.map(pair => pair.fields_to_compare.join(" ")) == ["", "{named} status", ""]
-  expect lists(report.version_checks) == ["{named} status", "publish: {named}", "clear: status"]
+  expect version_checks_of(report) == ["{named} status", "publish: {named}", "clear: status"]
   expect report.late_checks == report.version_checks
   expect "{report}".starts_with("Dangerous: publish with clear\n")
   expect "{report}".ends_with("""
@@ -59,8 +52,8 @@ const invoice = """
   """
 
 test "it may take several fields to stand in for one" {
-  expect lists(analyze(invoice).version_checks) == ["net tax paid", "pay: net tax", "price: paid"]
-  expect lists(analyze(invoice.replace("costly ", "")).version_checks)
+  expect version_checks_of(analyze(invoice)) == ["net tax paid", "pay: net tax", "price: paid"]
+  expect version_checks_of(analyze(invoice.replace("costly ", "")))
     == ["gross paid", "pay: gross", "price: paid"]
   expect "{analyze(invoice)}".contains("""
     Before saving, compare the versions of: net, tax, paid
@@ -156,11 +149,6 @@ test "`costly` can still be a name" {
   expect report.is_safe() and not report.has_safeguards
 }
 
-fn dangerous_when_late(report: Report) -> List<Text> {
-  expect not report.late_saves.any((_, verdict) => verdict is :unfinished(_))
-  report.late_saves.keys().filter(name => report.late_saves[name] is :dangerous(_))
-}
-
 test "a late save can compare the field that it overwrites, in place of a costly one" {
   (marked, named) = each(("seats", "sold"), ("sold", "seats"))
   schema = """
@@ -174,7 +162,7 @@ test "a late save can compare the field that it overwrites, in place of a costly
   report = analyze(marking(schema, marked))
   expect report.pairs.size == 3 and report.pairs.all(pair => pair.verdict is :safe)
   expect dangerous_when_late(report) == ["buy"]
-  expect lists(report.late_checks) == [named, "buy: {named}"]
+  expect late_checks_of(report) == [named, "buy: {named}"]
 }
 
 const order = """
@@ -193,7 +181,7 @@ test "a late save can compare a field that's in none of the constraints that it 
   report = analyze(order)
   expect report.pairs.size == 10 and report.pairs.all(pair => pair.verdict is :safe)
   expect dangerous_when_late(report) == ["ship", "forget"]
-  expect lists(report.late_checks) == ["status zone", "ship: zone", "forget: status"]
+  expect late_checks_of(report) == ["status zone", "ship: zone", "forget: status"]
   expect "{report}".ends_with("""
     Late checks, the ones to use when more than one save can come between read and save:
     Before saving, compare the versions of: status, zone
@@ -204,7 +192,7 @@ test "a late save can compare a field that's in none of the constraints that it 
 
 test "the late checks name a costly field if no others will do" {
   report = analyze(order.replace("constraint zoned: has address iff has zone", ""))
-  expect lists(report.late_checks) == ["status address", "ship: address", "forget: status"]
+  expect late_checks_of(report) == ["status address", "ship: address", "forget: status"]
 }
 
 test "a field that stops races in place of a costly one may not stop late saves" {
@@ -221,7 +209,7 @@ test "a field that stops races in place of a costly one may not stop late saves"
   report = analyze(schema)
   expect report.version_checks.by_operation["publish"] == ["is_cleared"]
   expect dangerous_when_late(report) == ["publish"]
-  expect lists(report.late_checks) == ["photo is_live", "publish: photo", "clear: is_live"]
+  expect late_checks_of(report) == ["photo is_live", "publish: photo", "clear: is_live"]
 }
 
 test "a costly field is only left out once a search shows that others will do" {

@@ -1,7 +1,10 @@
 // Schemas with a rule for each of many members, and counts over all of them. Trying every subset of
 // the members would never finish, so the searches have to add the rules up.
 import random { Rng }
-import unsafe_together { Report, analyze }
+import unsafe_together { analyze }
+import ./support/reports { is_settled }
+
+const max_steps = 1_000_000
 
 // A field's kind, a flag that reads it, and changes that turn that flag on and off.
 data Switch { kind: Text, flag: Text, on: Text, off: Text }
@@ -69,18 +72,12 @@ fn counted_members(seed: u64) -> Text {
     """
 }
 
-fn settled(schema: Str) -> Report {
-  report = analyze(schema, max_steps: 1_000_000)
-  expect not "{report}".contains("Unfinished")
-  expect report.version_checks.is_minimal and report.late_checks.is_minimal
-  report
-}
-
 test "a constraint that follows by counting changes no verdict and no check" {
   set_time_limit(240s)
   schema = counted_members(u64(each(0..10)))
-  before = settled(schema)
-  after = settled("{schema} constraint sane: total_a <= total_b")
+  before = analyze(schema, max_steps)
+  after = analyze("{schema} constraint sane: total_a <= total_b", max_steps)
+  expect is_settled(before) and is_settled(after)
   expect after.pairs.map(pair => pair.verdict is :safe)
     == before.pairs.map(pair => pair.verdict is :safe)
   expect after.version_checks == before.version_checks and after.late_checks == before.late_checks
@@ -95,15 +92,16 @@ test "two quotas can both be met only if there are members enough" {
     schema.add(" field yes{n}: flag field no{n}: flag constraint one{n}: not (yes{n} and no{n})")
   }
 
-  report = settled("""
-    {schema}
+  quotas = """
     constraint carried: passed implies count({List.filled_by(members, n => "yes{n}").join(", ")}) >= {yes_quota}
     constraint lost: failed implies count({List.filled_by(members, n => "no{n}").join(", ")}) >= {no_quota}
     operation pass: set passed to true
     operation fail: set failed to true
     operation approve rechecks not no0: set yes0 to true
     operation object rechecks not yes1: set no1 to true
-    """)
+    """
 
+  report = analyze("{schema} {quotas}", max_steps)
+  expect is_settled(report)
   expect report.is_safe() == (yes_quota + no_quota > members)
 }

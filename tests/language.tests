@@ -1,5 +1,6 @@
 // Schemas that were written by hand, with answers that a reader can check.
 import unsafe_together { Example, Value, analyze }
+import ./support/reports { dangerous_pairs }
 
 // This is README.md's schema.
 const product = """
@@ -21,12 +22,6 @@ const product = """
   operation reset: remove discount, remove photo
   """
 
-fn dangerous_pairs(schema: Str) -> List<Text> {
-  report = analyze(schema)
-  expect not report.pairs.any(pair => pair.verdict is :unfinished(_))
-  report.pairs.filter(pair => pair.verdict is :dangerous(_)).map(pair => "{pair.one} {pair.other}")
-}
-
 fn only_example(schema: Str) -> Example {
   [found] = analyze(schema).pairs.filter(pair => pair.verdict is not :safe)
     else panic("expected just one pair that isn't safe")
@@ -35,7 +30,7 @@ fn only_example(schema: Str) -> Example {
 }
 
 test "the README's schema has four dangerous pairs" {
-  expect dangerous_pairs(product)
+  expect dangerous_pairs(analyze(product))
     == ["reserve reserve", "reserve write_off", "write_off write_off", "publish reset"]
 }
 
@@ -80,14 +75,15 @@ test "two choices can be set to the same option" {
 }
 
 test "a pair is only two writers, so no pair breaks a rule that takes three" {
-  expect dangerous_pairs("""
+  report = analyze("""
     field a: optional text  field b: optional text  field c: optional text
     constraint reachable: has a or has b or has c
     operation drop_a when has b and has c: remove a
     operation drop_b when has a and has c: remove b
     operation drop_c when has a and has b: remove c
     """)
-    .is_empty()
+
+  expect dangerous_pairs(report).is_empty()
 }
 
 test "a schema isn't safe if a third save can break it, though its pairs are" {
@@ -101,17 +97,18 @@ test "a schema isn't safe if a third save can break it, though its pairs are" {
     operation drop_photo when status == 'draft': remove photo
     """
 
-  schema = each(booking, page)
-  expect dangerous_pairs(schema).is_empty() and not analyze(schema).is_safe()
+  report = analyze(each(booking, page))
+  expect dangerous_pairs(report).is_empty() and not report.is_safe()
 }
 
 test "removals of three contact methods race, since a record may have only two" {
-  expect dangerous_pairs("""
+  report = analyze("""
     field a: optional text  field b: optional text  field c: optional text
     constraint reachable: has a or has b or has c
     operation drop_a: remove a  operation drop_b: remove b  operation drop_c: remove c
     """)
-    == ["drop_a drop_b", "drop_a drop_c", "drop_b drop_c"]
+
+  expect dangerous_pairs(report) == ["drop_a drop_b", "drop_a drop_c", "drop_b drop_c"]
 }
 
 test "parentheses may nest 60 deep" {
@@ -152,6 +149,6 @@ test "no one word, however odd or large, makes a schema panic" {
 }
 
 test "a comment ends at a carriage return, and doesn't hide the lines after it" {
-  expect dangerous_pairs("field seats: 0 to 9  # per flight\roperation book: increment seats\r")
-    == ["book book"]
+  report = analyze("field seats: 0 to 9  # per flight\roperation book: increment seats\r")
+  expect dangerous_pairs(report) == ["book book"]
 }

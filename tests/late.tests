@@ -1,5 +1,6 @@
 // Schemas that only a late save can break, and some that it can't.
 import unsafe_together { LateExample, LateVerdict, Report, Value, analyze }
+import ./support/reports { dangerous_when_late, late_checks_of }
 
 const order = """
   field status: 'cart' | 'paid' | 'shipped' | 'canceled'
@@ -26,20 +27,6 @@ const booking = "field seats: 0 to 9 operation book when seats < 8: increment se
 fn expect_safe_pairs(report: Report, count: Size) {
   expect report.pairs.size == count and report.pairs.all(pair => pair.verdict is :safe)
   expect report.version_checks.fields.is_empty()
-}
-
-fn dangerous_when_late(report: Report) -> List<Text> {
-  expect not report.late_saves.any((_, verdict) => verdict is :unfinished(_))
-  report.late_saves.keys().filter(name => report.late_saves[name] is :dangerous(_))
-}
-
-// Lists the common late checks, and then those of each operation that needs any.
-fn late_checks_of(report: Report) -> List<Text> {
-  checks = report.late_checks
-  expect checks.is_minimal and checks.by_operation.keys() == report.late_saves.keys()
-  [checks.fields.join(" ")] + checks.by_operation.filter_map((name, fields) => {
-    if fields.is_empty() { none } else { "{name}: {fields.join(" ")}" }
-  })
 }
 
 fn late_example(report: Report, operation: Str) -> LateExample {

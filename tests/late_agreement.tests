@@ -7,6 +7,7 @@ import ./made_up/source { source_of }
 import ./made_up/ties { generate_ties }
 import ./made_up/workflow { generate_workflow }
 import ./support/plain { LateSave, Operation, Schema, changed_fields }
+import ./support/reports { is_settled }
 
 fn gets_past(changed: [Text], compared: [Text]) -> Bool {
   not changed.any(name => compared.has(name))
@@ -89,10 +90,7 @@ fn checked_report(schema: Schema) -> Report? {
   harmful = schema.harmful_late_saves().keys()
   expect_right_verdicts(schema, harmful, report)
   expect_right_checks(schema, harmful, report)
-  if schema.is_small() {
-    expect report.late_checks.is_minimal
-    expect not report.late_saves.any((_, verdict) => verdict is :unfinished(_))
-  }
+  if schema.is_small() { expect is_settled(report) }
 
   // A search that's cut short at any point may say less, but nothing that's wrong.
   for max_steps in [0, 10, 30, 90, 270] {

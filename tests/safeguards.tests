@@ -1,27 +1,6 @@
 // Schemas that declare safeguards, and what still gets past them.
-import unsafe_together { Report, SchemaError, Value, VersionChecks, analyze }
-
-// Names each dangerous pair in the order that its example saves.
-fn dangerous_pairs(report: Report) -> List<Text> {
-  expect not report.pairs.any(pair => pair.verdict is :unfinished(_))
-  report.pairs.filter_map(pair => {
-    :dangerous(found) = pair.verdict else return none
-    "{found.first.operation} {found.second.operation}"
-  })
-}
-
-fn dangerous_when_late(report: Report) -> List<Text> {
-  expect not report.late_saves.any((_, verdict) => verdict is :unfinished(_))
-  report.late_saves.keys().filter(name => report.late_saves[name] is :dangerous(_))
-}
-
-// Lists the checks of each operation that needs any.
-fn needs(checks: VersionChecks) -> List<Text> {
-  expect checks.is_minimal
-  checks.by_operation.filter_map((name, fields) => {
-    if fields.is_empty() { none } else { "{name}: {fields.join(" ")}" }
-  })
-}
+import unsafe_together { SchemaError, Value, analyze }
+import ./support/reports { dangerous_pairs, dangerous_when_late, late_checks_of, version_checks_of }
 
 const contacts = """
   field email: optional text
@@ -34,8 +13,7 @@ const contacts = """
 test "a writer that compares a field is safe when it saves second, but not when it saves first" {
   report = analyze(contacts)
   expect dangerous_pairs(report) == ["remove_email remove_phone"]
-  expect report.version_checks.fields == ["email"]
-  expect needs(report.version_checks) == ["remove_phone: email"]
+  expect version_checks_of(report) == ["email", "remove_phone: email"]
   expect report.pairs.map(pair => pair.fields_to_compare.join(" ")) == ["", "email", ""]
   expect dangerous_when_late(report).is_empty()
 }
@@ -88,7 +66,7 @@ test "a late list has only what's needed on top of the fields that are compared"
 
   report = analyze(schema)
   expect dangerous_pairs(report).is_empty() and dangerous_when_late(report) == ["ship"]
-  expect needs(report.late_checks) == ["ship: address"]
+  expect late_checks_of(report) == ["address", "ship: address"]
   expect "{report}".ends_with("""
     Late checks, the ones to use when more than one save can come between read and save:
     Before saving, also compare the versions of: address
@@ -141,8 +119,8 @@ test "README.md's seats are dangerous until they get any of its three safeguards
 test "rechecking for one free seat isn't enough for a buyer of three" {
   report = analyze(seating("(n: 1 to 3) rechecks sold < seats: increment sold by n"))
   expect dangerous_pairs(report) == ["buy buy", "resize buy"]
-  expect needs(report.version_checks) == ["buy: seats sold"]
-  expect needs(report.late_checks) == ["buy: seats sold"]
+  expect version_checks_of(report) == ["seats sold", "buy: seats sold"]
+  expect late_checks_of(report) == ["seats sold", "buy: seats sold"]
   expect "{report}".contains("\nBefore saving, also compare the versions of: seats, sold\n")
 }
 
@@ -155,7 +133,7 @@ test "a recheck doesn't freshen a sum that was worked out from the old record" {
   report = analyze(seating(" rechecks sold < seats: set sold to sold + 1"))
   expect report.pairs.size == 3 and dangerous_pairs(report).is_empty()
   expect dangerous_when_late(report) == ["buy"]
-  expect needs(report.late_checks) is ["buy: seats"] | ["buy: sold"]
+  expect late_checks_of(report) is ["seats", "buy: seats"] | ["sold", "buy: sold"]
 }
 
 const order = """
@@ -174,7 +152,7 @@ test "shipping has to recheck the address, since the status may have come back" 
   report = analyze(order.replace("rechecks has address", "rechecks status == 'paid'"))
   expect report.pairs.size == 10 and dangerous_pairs(report).is_empty()
   expect dangerous_when_late(report) == ["ship"]
-  expect needs(report.late_checks) == ["ship: address"]
+  expect late_checks_of(report) == ["address", "ship: address"]
 }
 
 test "a save that the store refuses breaks nothing else either" {
@@ -191,7 +169,7 @@ test "a save that the store refuses breaks nothing else either" {
   expect dangerous_pairs(report) == ["refund refund"]
   some(:dangerous(found)) = report.verdict("refund", "refund") else panic("it isn't dangerous")
   expect found.broken == [:bounds("sold")]
-  expect needs(report.version_checks) == ["refund: sold"]
+  expect version_checks_of(report) == ["sold", "refund: sold"]
   expect report.late_saves.values() == [:safe, :safe, :safe]
   expect "{report}".ends_with("also compare the versions of: sold\n  refund needs: sold")
 }
@@ -239,7 +217,7 @@ test "the advice may name a field that's declared below, which has to move up to
   phone = "field phone: optional text"
   rest = "constraint reachable: has email or has phone operation drop compares email: remove phone"
   report = analyze("{email} operation clear(phone: flag): remove email {phone} {rest}")
-  expect needs(report.late_checks) == ["clear: phone"]
+  expect late_checks_of(report) == ["phone", "clear: phone"]
 
   advised = "operation clear(is_sure: flag) compares phone: remove email"
   expect analyze("{email} {advised} {phone} {rest}") fails SchemaError { .. }

@@ -1,16 +1,14 @@
 // Schemas that are far too large to check by trying everything, with answers that are known anyway.
 import unsafe_together { Report, analyze }
+import ./support/reports { dangerous_pairs, is_settled }
 
 fn repeated(count: Size, separator: Str, piece: fn(Int) -> Text) -> Text {
   List.filled_by(count, piece).join(separator)
 }
 
-fn expect_settled(report: Report, dangerous: Int) {
-  expect report.pairs.count(pair => pair.verdict is :dangerous(_)) == dangerous
-  expect report.pairs.count(pair => pair.verdict is :safe) == report.pairs.size - dangerous
-  expect report.version_checks.is_minimal and report.late_checks.is_minimal
-  expect not report.late_saves.any((_, verdict) => verdict is :unfinished(_))
-  expect report.never_accepted.is_empty() and report.acceptance_obstacles.is_empty()
+fn expect_pairs(report: Report, dangerous: Int) {
+  expect is_settled(report) and report.never_accepted.is_empty()
+  expect dangerous_pairs(report).size == dangerous
 }
 
 test "a record with 200 fields and 200 operations" {
@@ -23,7 +21,7 @@ test "a record with 200 fields and 200 operations" {
     operation recount{n}(found: 0 to 1_000_000_000): set stock{n} to found
     """))
 
-  expect_settled(report, dangerous: 200)
+  expect_pairs(report, dangerous: 200)
 }
 
 test "transfers keep a total over 20 accounts, but two can overdraw the same one" {
@@ -34,7 +32,7 @@ test "transfers keep a total over 20 accounts, but two can overdraw the same one
       decrement account{n} by amount, increment account{(n + 1) % 20} by amount
     """)
 
-  expect_settled(analyze("{accounts} {total} {transfers}"), dangerous: 20)
+  expect_pairs(analyze("{accounts} {total} {transfers}"), dangerous: 20)
 }
 
 test "a form that saves 20 flags at once races only with a swap of two of them" {
@@ -47,7 +45,7 @@ test "a form that saves 20 flags at once races only with a swap of two of them" 
     operation swap: set on0 to on1, set on1 to on0
     """)
 
-  expect_settled(report, dangerous: 1)
+  expect_pairs(report, dangerous: 1)
   expect report.version_checks.fields == ["on0", "on1"]
 }
 
@@ -61,7 +59,7 @@ test "60 fields that share one constraint make every two of their setters race" 
     """
 
   report = analyze(schema, max_steps: 50_000)
-  expect_settled(report, dangerous: 60 * 59 / 2)
+  expect_pairs(report, dangerous: 60 * 59 / 2)
   expect report.version_checks.fields.size == 60
 }
 
@@ -78,7 +76,7 @@ test "a count of eggs is kept in step with its boxes of 12, however many there a
     """)
 
   expect report.verdict("deliver", "recount") is some(:dangerous(_))
-  expect_settled(report, dangerous: 2)
+  expect_pairs(report, dangerous: 2)
 }
 
 // Each row has a field's kind, its only change, its term in a count, and a limit on that count.
@@ -134,7 +132,7 @@ test "each of 50 costly fields is replaced by the one that's tied to it" {
     operation forget{n} when status{n} == 'canceled': remove address{n}, remove zone{n}
     """))
 
-  expect_settled(report, dangerous: 0)
+  expect_pairs(report, dangerous: 0)
   for n in 0..50 {
     expect report.late_checks.by_operation["ship{n}"] == ["zone{n}"]
   }

@@ -1,11 +1,6 @@
 // Slips that come from knowing SQL.
-import scan
 import unsafe_together { analyze }
-
-fn refusal(schema: Str) -> Text {
-  _ = analyze(schema) catch scan.ParseError(e) { return "{e.line}:{e.column}: {e.message}" }
-  "accepted"
-}
+import ./support/reports { refusal }
 
 fn seats(sold: Str) -> Text {
   """

@@ -3,6 +3,7 @@
 // are.
 import random { Rng }
 import unsafe_together { analyze }
+import ./support/reports { is_settled }
 
 data Amount { name: Text, most: Int }
 
@@ -47,11 +48,7 @@ fn schema_of_units(seed: u64) -> Text {
 
 test "every search finishes when a total is kept in several units" {
   set_time_limit(120s)
-  report = analyze(schema_of_units(u64(each(0..500))), max_steps: 100_000)
-  expect not report.pairs.any(pair => pair.verdict is :unfinished(_))
-  expect report.version_checks.is_minimal and report.record_obstacle is none
-  expect not report.late_saves.any((_, verdict) => verdict is :unfinished(_))
-  expect report.late_checks.is_minimal and report.acceptance_obstacles.is_empty()
+  expect is_settled(analyze(schema_of_units(u64(each(0..500))), max_steps: 100_000))
 }
 
 // A search starts again whenever it takes up more conditions, and this one has 1,000 values to try.
