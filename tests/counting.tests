@@ -2,7 +2,7 @@
 // the members would never finish, so the searches have to add the rules up.
 import random { Rng }
 import unsafe_together { analyze }
-import ./support/reports { is_settled }
+import ./support/reports { dangerous_pairs, is_settled, version_checks_of }
 
 const max_steps = 1_000_000
 
@@ -104,4 +104,35 @@ test "two quotas can both be met only if there are members enough" {
   report = analyze("{schema} {quotas}", max_steps)
   expect is_settled(report)
   expect report.is_safe() == (yes_quota + no_quota > members)
+}
+
+// Each of 20 members votes in at most one of three ways, in the form that README.md advises.
+fn three_way_vote(blanks: Int) -> Text {
+  members = List.filled_by(20, n => """
+    field yes{n}: flag  field no{n}: flag  field blank{n}: flag
+    constraint one{n}: count(yes{n}, no{n}, blank{n}) <= 1
+    """)
+
+  """
+    {members.join("\n")}
+    field passed: flag  field failed: flag
+    constraint carried: passed implies count({List.filled_by(20, n => "yes{n}").join(", ")}) >= 8
+    constraint lost: failed implies count({List.filled_by(20, n => "no{n}").join(", ")}) >= 7
+    constraint unsure: count({List.filled_by(20, n => "blank{n}").join(", ")}) >= {blanks}
+    constraint decided: not (passed and failed)
+    operation pass: set passed to true
+    operation fail: set failed to true
+    """
+}
+
+test "three flags that exclude each other by a count add up" {
+  set_time_limit(120s)
+  too_many = analyze(three_way_vote(blanks: 6))
+  expect too_many.is_safe() and "{too_many}" == "Pairs: 0 dangerous, 0 unfinished, 3 safe."
+
+  report = analyze(three_way_vote(blanks: 5))
+  expect dangerous_pairs(report) == ["pass fail"]
+  expect report.verdict("pass", "fail") is some(:dangerous(found))
+    and found.broken == [:constraint("decided")]
+  expect version_checks_of(report) == ["passed failed", "pass: failed", "fail: passed"]
 }

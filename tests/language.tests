@@ -1,6 +1,6 @@
 // Schemas that were written by hand, with answers that a reader can check.
 import unsafe_together { Example, Value, analyze }
-import ./support/reports { dangerous_pairs }
+import ./support/reports { dangerous_pairs, version_checks_of }
 
 // This is README.md's schema.
 const product = """
@@ -50,6 +50,34 @@ test "copying an absent field removes its target" {
   expect example.after_both.get("main") == Value.absent
 }
 
+test "copying an absent field into a required one isn't accepted" {
+  schema = """
+    field main: text  field backup: optional text
+    operation promote when not has backup: set main to backup
+    """
+
+  report = analyze(schema)
+  expect report.never_accepted == ["promote"] and not report.is_safe()
+  expect analyze(schema.replace("main: text", "main: optional text")).is_safe()
+}
+
+test "a decrement brings a removed number back, counting from 0" {
+  schema = """
+    field credit: optional 0 to 9
+    operation close: remove credit
+    operation spend when credit == 5: decrement credit
+    """
+
+  report = analyze(schema)
+  expect report.pairs.size == 3 and dangerous_pairs(report) == ["close spend"]
+  expect version_checks_of(report) == ["credit", "spend: credit"]
+
+  example = only_example(schema)
+  expect example.start.get("credit") == Value.number(5)
+  expect example.after_both.get("credit") == Value.number(-1)
+  expect example.broken == [:bounds("credit")]
+}
+
 test "two toggles can turn both flags off" {
   example = only_example("""
     field a: flag
@@ -72,6 +100,31 @@ test "two choices can be set to the same option" {
     """)
 
   expect example.first.arguments == example.second.arguments
+}
+
+test "two absent choices are equal" {
+  schema = """
+    field author: optional 'ann' | 'bo'
+    field reviewer: optional 'ann' | 'bo'
+    constraint independent: author != reviewer
+    operation resign: remove author
+    operation recuse: remove reviewer
+    """
+
+  report = analyze(schema)
+  expect report.pairs.size == 3 and dangerous_pairs(report) == ["resign recuse"]
+  expect only_example(schema).broken == [:constraint("independent")]
+  expect version_checks_of(report) == ["author reviewer", "resign: reviewer", "recuse: author"]
+}
+
+test "a chain compares only neighbors" {
+  report = analyze("""
+    field a: 0 to 1  field b: 0 to 1  field c: 0 to 1
+    constraint alternate: a != b != c
+    operation flip: set a to 1 - a, set b to 1 - b, set c to 1 - c
+    """)
+
+  expect report.is_safe() and "{report}" == "Pairs: 0 dangerous, 0 unfinished, 1 safe."
 }
 
 test "a pair is only two writers, so no pair breaks a rule that takes three" {

@@ -76,6 +76,20 @@ test "a flag that nothing can turn off needs no check" {
   expect "{report}" == "Pairs: 0 dangerous, 0 unfinished, 3 safe."
 }
 
+test "the change of an operation that's never accepted still counts toward a late save" {
+  report = analyze("""
+    field is_live: flag  field photo: optional text
+    constraint presentable: is_live implies has photo
+    operation publish: set is_live to true
+    operation purge when false: remove photo
+    """)
+
+  expect_safe_pairs(report, 3)
+  expect report.never_accepted == ["purge"] and dangerous_when_late(report) == ["publish"]
+  expect late_example(report, "publish").stored.get("photo") == Value.absent
+  expect late_checks_of(report) == ["photo", "publish: photo"]
+}
+
 test "a report says nothing of late saves if the version checks stop them" {
   report = analyze("""
     field email: optional text

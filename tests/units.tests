@@ -3,7 +3,7 @@
 // are.
 import random { Rng }
 import unsafe_together { analyze }
-import ./support/reports { is_settled }
+import ./support/reports { dangerous_pairs, dangerous_when_late, is_settled, late_checks_of }
 
 data Amount { name: Text, most: Int }
 
@@ -54,4 +54,18 @@ test "every search finishes when a total is kept in several units" {
 // A search starts again whenever it takes up more conditions, and this one has 1,000 values to try.
 test "a search doesn't start again for each half of an equation" {
   expect analyze(schema_of_units(91), max_steps: 30_000).version_checks.is_minimal
+}
+
+test "a rounded percentage finishes once its ranges are narrow enough" {
+  set_time_limit(120s)
+  report = analyze("""
+    field net: 0 to 100_000  field tax: 0 to 100_000
+    constraint rounded: 100 * tax <= 19 * net < 100 * tax + 100
+    operation set_net(n: 0 to 100_000): set net to n
+    operation set_tax(t: 0 to 100_000): set tax to t
+    """)
+
+  expect report.pairs.size == 3 and dangerous_pairs(report).is_empty()
+  expect dangerous_when_late(report) == ["set_net", "set_tax"]
+  expect late_checks_of(report) == ["tax", "set_net: tax", "set_tax: tax"]
 }
