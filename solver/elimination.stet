@@ -1,18 +1,13 @@
 // Shows that comparisons contradict each other by adding them up (Fourier-Motzkin elimination).
 // Splitting ranges would take a step for every value to see that x < y and y < x can't both hold.
-//
-// A row is a sum that mustn't be negative.
 import ./box as boxes { Range, is_inside }
 import ./budget { Budget }
 import ./condition { Condition, all_hold }
-import ./linear { Factor, Linear, Term, total_at }
+import ./linear { Linear }
+import ./rows { factor_of, meets, reduced }
 
 // Each elimination can square the number of rows. Past this many new ones, splitting is cheaper.
 const max_extra_rows = 200
-
-pub spec fn meets(point: [Int], rows: [Linear]) -> Bool {
-  every row in rows { row.at(point) >= 0 }
-}
 
 // Returns true only if no point of the box meets all the conditions. False says nothing.
 pub fn refutes(box: [Range], conditions: [Condition], edit budget: Budget) -> Bool {
@@ -154,10 +149,6 @@ fn find_equation(floors: [Linear], ceilings: [Linear], number: Size) -> (Size, S
   try found.min_by(((floor_at, _)) => factor_of(floors[floor_at], number))
 }
 
-pub fn factor_of(row: Linear, number: Size) -> Factor {
-  row.terms.first_where(term => term.variable == number)?.factor else 0
-}
-
 // Adds up multiples of two rows, chosen so that the variable cancels.
 fn combined(floor: Linear, ceiling: Linear, number: Size) -> Linear {
   claim if succeeds {
@@ -179,46 +170,5 @@ fn keep_if_useful(edit rows: List<Linear>, row: Linear, box: [Range]) {
   match rows.find_where(other => other.terms == row.terms) {
     none => rows.push(row)
     some(at) => if row.constant < rows[at].constant { rows[at] = row }
-  }
-}
-
-// Divides a row by its factors' common divisor. The variables are whole numbers, so the constant
-// can be rounded down, which turns 2x - 1 >= 0 into x - 1 >= 0.
-pub fn reduced(row: Linear) -> Linear {
-  claim every point: [Int] {
-    if row.at(point) >= 0 { result.at(point) >= 0 }
-  }
-
-  var divisor = 0
-  for done, term in row.terms {
-    invariant every earlier in row.terms[..done] {
-      if divisor == 0 { earlier.factor == 0 } else { earlier.factor % divisor == 0 }
-    }
-
-    divisor = divisor.gcd(term.factor)
-  }
-
-  if divisor <= 1 { return row }
-
-  terms = row.terms.map(term => Term { ..term, factor: term.factor / divisor })
-  prove every point: [Int] {
-    total_at(row.terms, point) == divisor * total_at(terms, point)
-  } by {
-    common_factor(row.terms, terms, divisor, point)
-  }
-
-  Linear { terms, constant: row.constant.floor_div(divisor) }
-}
-
-proof fn common_factor(large: [Term], small: [Term], divisor: Int, point: [Int]) {
-  require large.size == small.size
-  require every at, term in large {
-    term.variable == small[at].variable and term.factor == divisor * small[at].factor
-  }
-
-  claim total_at(large, point) == divisor * total_at(small, point)
-
-  if large.size > 0 {
-    common_factor(large[..large.size - 1], small[..small.size - 1], divisor, point)
   }
 }

@@ -2,8 +2,8 @@
 // flags, "a or b" becomes a + b - 1 >= 0.
 import ./box as boxes { Range, is_inside }
 import ./condition { Condition, all_hold, any_holds }
-import ./elimination { meets }
 import ./linear { Linear, constant }
+import ./rows { meets }
 
 // A choice has a row for each way to take one from every option. Past this many, it's left out.
 const max_rows_per_choice = 16

@@ -4,8 +4,8 @@
 // The simplex method proposes the weights, and only the last sum has to be trusted.
 import ./box as boxes { Range, is_inside }
 import ./budget { Budget }
-import ./elimination { factor_of, meets, reduced }
 import ./linear { Linear, Term, constant, variable }
+import ./rows { factor_of, meets, reduced }
 
 // Returns true only if no point of the box meets all the rows. False says nothing. It takes fewer
 // steps if the start, which is a point of the box, meets most of them.
