@@ -4,8 +4,8 @@ import ../schema/field { position_of, slot_count }
 import ../schema/model { Model, Operation, Rule }
 import ../solver/condition { Condition, all_hold, equal }
 import ../solver/linear { Linear, Obstacle, values_at }
-import ../solver/region { Region, region_of }
-import ../solver/search { solve, solve_in }
+import ../solver/region { Region }
+import ../solver/search { region_of, solve, solve_in }
 import ./definitions { are_accepted, is_noticed, is_protected, is_race, is_valid, may_save_second }
 import ./overlap { is_exposed, race_needs_shared_rule, touches }
 import ./safeguards

@@ -9,7 +9,7 @@ import ../schema/model { Model, Operation, Rule }
 import ../solver/box as boxes { Range, is_inside }
 import ../solver/condition { Condition, all_hold }
 import ../solver/linear { Linear, Obstacle, Term, coordinate, values_at, variable }
-import ../solver/region { tighten_all }
+import ../solver/tightening { tighten_all }
 import ./acceptance { Turn }
 import ./definitions {
   first_inputs_of, is_accepted, is_unchanged, is_valid, may_save, saved, start_of,

@@ -1,11 +1,15 @@
 // Finds whole numbers that meet some conditions, or shows that there are none.
-import ./box as boxes
+import ./box as boxes { Range, is_inside }
 import ./budget { Budget }
 import ./condition { Condition, all_hold, truth }
 import ./elimination
-import ./region { Region, region_of }
+import ./narrowing { narrow }
+import ./region { Region }
 import ./relaxation { rows_of_all }
 import ./simplex
+import ./simplifying { undecided }
+import ./splitting { split }
+import ./tightening { tighten_all }
 
 // Returns a point that meets all the conditions, or none if no point does. It fails with an
 // Obstacle if it can't tell. The point tends to be near the preferred one.
@@ -24,8 +28,40 @@ pub fn solve(
   solve_in(whole, truth(true), preferred, max_steps)
 }
 
-// The same, for a point of a region that meets one more condition. Searches that only differ in
-// that goal can share the work of making the region.
+// Returns the points that meet the conditions, or none if it's plain that there aren't any.
+pub fn region_of(conditions: [Condition], variable_count: Size, max_steps: Size) -> Region? {
+  claim if succeeds {
+    every point: [Int] {
+      all_hold(conditions, point) == (result is some(region) and region.has(point))
+    }
+  }
+
+  var box = boxes.widest(variable_count), budget = Budget { steps: max_steps }
+  _ = tighten_all(edit box, conditions)
+
+  // Narrowing is only a shortcut, and a search may never need the conditions that stopped it.
+  prepared(box, conditions, edit budget) catch _ { Region { box, conditions } }
+}
+
+// Does the work that every search of these conditions would otherwise begin with.
+fn prepared(box: [Range], conditions: [Condition], edit budget: Budget) -> Region? {
+  claim if succeeds {
+    every point: [Int] {
+      (is_inside(point, box) and all_hold(conditions, point))
+        == (result is some(region) and region.has(point))
+    }
+  }
+
+  // Narrowing takes conditions apart, but a search should take up both halves of an equation at
+  // once. So only the box is kept from it.
+  open = undecided(conditions, box, edit budget)
+  var region = Region { box, conditions: open }
+  if not narrow(edit region, edit budget) { return none }
+  Region { box: region.box, conditions: undecided(open, region.box, edit budget) }
+}
+
+// Like `solve`, for a point of a region that meets one more condition. Searches that only differ
+// in that goal can share the work of making the region.
 pub fn solve_in(whole: Region, goal: Condition, preferred: [Int], max_steps: Size) -> List<Int>? {
   claim if succeeds and result is some(found) { whole.has(found) and goal.holds(found) }
   claim if succeeds and result is none {
@@ -92,7 +128,7 @@ fn explore(
 
     var region = try open.pop()
     budget.spend(1)
-    if not region.narrow(edit budget) { continue }
+    if not narrow(edit region, edit budget) { continue }
 
     candidate = boxes.nearest(region.box, preferred)
     if region.conditions.all(condition => condition.evaluate(candidate)) { return candidate }
@@ -108,7 +144,7 @@ fn explore(
       next_weighing = 2 * dead_ends + 1
     }
 
-    (sooner, later) = region.split(candidate, preferred)
+    (sooner, later) = split(region, candidate, preferred)
     open.push(later)
     open.push(sooner)
     splits += 1
