@@ -5,11 +5,10 @@ import ./condition { Condition, all_hold, truth }
 import ./elimination
 import ./narrowing { narrow }
 import ./region { Region }
-import ./relaxation { rows_of_all }
-import ./simplex
 import ./simplifying { undecided }
 import ./splitting { split }
 import ./tightening { tighten_all }
+import ./weighing { Weigher }
 
 // Returns a point that meets all the conditions, or none if no point does. It fails with an
 // Obstacle if it can't tell. The point tends to be near the preferred one.
@@ -112,7 +111,7 @@ fn explore(
     every point: [Int] { not ((old whole).has(point) and all_hold(background, point)) }
   }
 
-  var open: List<Region> = [whole], splits = 0, next_weighing = 0
+  var open: List<Region> = [whole], weigher = Weigher()
   loop {
     invariant every point: [Int] {
       if (old whole).has(point) and all_hold(background, point) {
@@ -128,53 +127,22 @@ fn explore(
 
     var region = try open.pop()
     budget.spend(1)
-    if not narrow(edit region, edit budget) { continue }
+    if not narrow(edit region, edit budget) {
+      weigher.count_dead_end()
+      continue
+    }
 
     candidate = boxes.nearest(region.box, preferred)
     if region.conditions.all(condition => condition.evaluate(candidate)) { return candidate }
-    if elimination.refutes(region.box, region.conditions, edit budget) { continue }
 
-    // Weighing is costly, so when it doesn't help, it waits until the dead ends have doubled.
-    dead_ends = splits - open.size
-    if dead_ends >= next_weighing {
-      // Later on, the background would only rule out one part after another, where a point that
-      // broke it would get it taken up.
-      also = if splits == 0 { background } else { background[..0] }
-      if is_outweighed(region, also, candidate, edit budget) { continue }
-      next_weighing = 2 * dead_ends + 1
+    if elimination.refutes(region.box, region.conditions, edit budget)
+        or weigher.refutes(region, background, candidate, edit budget) {
+      weigher.count_dead_end()
+      continue
     }
 
     (sooner, later) = split(region, candidate, preferred)
     open.push(later)
     open.push(sooner)
-    splits += 1
-  }
-}
-
-// Whether adding up the conditions shows that no point of the region meets the background. To see
-// that no more seats are paid than held, splitting would try every subset of them.
-fn is_outweighed(
-  region: Region,
-  background: [Condition],
-  candidate: [Int],
-  edit budget: Budget,
-) -> Bool {
-  claim if result {
-    every point: [Int] { not (region.has(point) and all_hold(background, point)) }
-  }
-
-  // Without a sum of several variables, there's nothing to count.
-  if not region.conditions.any(
-    condition => condition is :not_negative(sum) and sum.terms.size > 2
-  ) {
-    return false
-  }
-
-  // This is only a shortcut, so the search needn't stop if its numbers are too large.
-  {
-    rows = rows_of_all(region.conditions, region.box) + rows_of_all(background, region.box)
-    simplex.refutes(region.box, rows, candidate, edit budget)
-  } catch _ {
-    false
   }
 }
