@@ -1,4 +1,19 @@
 // Finds whole numbers that meet some conditions, or shows that there are none.
+//
+// `solve_in` takes up only the conditions that turn out to matter, and gives them to `explore`.
+// That keeps a stack of regions, and tries these steps on each, cheapest first:
+// 1. Narrowing shrinks the region, and may leave it empty. It repeats three smaller steps.
+//    Simplifying drops what the ranges already decide, tightening cuts the ranges by plain
+//    comparisons, and trimming cuts them by choices that are about one variable.
+// 2. The point that's nearest to the preferred one is tried, and may be the answer.
+// 3. Elimination rules the region out if its comparisons contradict each other.
+// 4. Weighing rules it out if its conditions can't all hold by counting. It sees into choices,
+//    and copes with long sums, but costs so much that it only runs now and then.
+// 5. Splitting divides the region in two, and both halves go on the stack.
+//
+// Elimination and weighing only save splits, and can't find a point. Each method has a module of
+// its own name. A search has one Budget for them all, so a change to any can change which searches
+// finish.
 import ./box as boxes { Range, is_inside }
 import ./budget { Budget }
 import ./condition { Condition, all_hold, truth }
@@ -67,35 +82,44 @@ pub fn solve_in(whole: Region, goal: Condition, preferred: [Int], max_steps: Siz
     every point: [Int] { not (whole.has(point) and goal.holds(point)) }
   }
 
-  // Most conditions have nothing to do with the answer, so each is left out until a point breaks
-  // it.
-  var chosen = List<Condition>(), settled = copy preferred, budget = Budget { steps: max_steps }
+  var focus = Focus { conditions: [], preferred }, budget = Budget { steps: max_steps }
   loop {
-    invariant every condition in chosen { condition == goal or whole.conditions.has(condition) }
+    invariant every condition in focus.conditions {
+      condition == goal or whole.conditions.has(condition)
+    }
 
-    point = try explore(
-      Region { box: whole.box, conditions: chosen },
-      whole.conditions,
-      settled,
-      edit budget,
-    )
+    focused = Region { box: whole.box, conditions: focus.conditions }
+    point = try explore(focused, whole.conditions, focus.preferred, edit budget)
     broken = whole.broken_at(point)
-    meets_goal = goal.evaluate(point)
-    if meets_goal and broken.is_empty() { return point }
-    if not meets_goal { chosen.push(goal) }
-
-    var is_involved = List.filled(point.size, false)
-    for condition in chosen { condition.mark_variables(edit is_involved) }
-    linked = broken.filter(at => whole.conditions[at].has_marked_variable(is_involved))
-    for at in linked { chosen.push(whole.conditions[at]) }
-
-    // What's still broken is about other variables, so it can be mended by itself. Mending it all
-    // at once would go through every condition at each split.
-    if meets_goal and linked.is_empty() {
-      settled = point
-      chosen = [whole.conditions[broken[0]]]
+    if not goal.evaluate(point) {
+      focus.conditions.push(goal)
+      _ = focus.take_up_related(whole, broken)
+    } else if broken.is_empty() {
+      return point
+    } else if not focus.take_up_related(whole, broken) {
+      // What's still broken is about other variables, so it can be mended by itself. Mending it all
+      // at once would go through every condition at each split.
+      focus = Focus { conditions: [whole.conditions[broken[0]]], preferred: point }
     }
   }
+}
+
+// The conditions that a search has taken up, and the point that it stays near. Most conditions have
+// nothing to do with the answer, so each is left out until a point breaks it.
+data Focus { conditions: List<Condition>, preferred: List<Int> }
+
+// Takes up each broken condition that shares a variable with the focus, and returns whether there
+// was one. `broken` has positions in the region's conditions.
+fn Focus.take_up_related(edit self, whole: Region, broken: [Size]) -> Bool {
+  claim every condition in @conditions {
+    (old @conditions).has(condition) or whole.conditions.has(condition)
+  }
+
+  var is_involved = List.filled(whole.box.size, false)
+  for condition in @conditions { condition.mark_variables(edit is_involved) }
+  related = broken.filter(at => whole.conditions[at].has_marked_variable(is_involved))
+  for at in related { @conditions.push(whole.conditions[at]) }
+  not related.is_empty()
 }
 
 // Returns a point of the region, or none if it has none that meets the background. The point that
