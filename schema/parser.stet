@@ -4,6 +4,7 @@ import ../solver/condition { Condition }
 import ../solver/linear { Linear, Obstacle, constant }
 import ./expression { read_condition }
 import ./field { Field, Kind, are_unambiguous, presence_slot, value_slot }
+import ./heading { Heading, read_heading }
 import ./model { Model, Operation, Rule, Write }
 import ./tokens { eat_keyword, next_offset }
 
@@ -38,57 +39,25 @@ fn read_declaration(edit input: Scanner, edit model: Model) {
     }
   }
 
-  check_marks(input)
-  is_enforced = eat_keyword(edit input, "enforced")
-  is_costly = eat_keyword(edit input, "costly")
-  if eat_keyword(edit input, "field") {
-    field = read_field(edit input, model.fields)
-    condition = field.bounds(model.fields.size)
-    model.rules.push(Rule { name: :bounds(field.name), condition, is_enforced })
-    if is_costly { model.costly.add(model.fields.size) }
-    model.fields.push(field)
-  } else if is_costly {
-    fail input.error("expected `field`")
-  } else if eat_keyword(edit input, "constraint") {
-    name = read_new_name(edit input, new => model.rules.any(rule => rule.name == :constraint(new)))
-    input.expect_token(":")
-    condition = read_condition(edit input, model.fields)
-    model.rules.push(Rule { name: :constraint(name), condition, is_enforced })
-  } else if is_enforced {
-    fail input.error("expected `field` or `constraint`")
-  } else if eat_keyword(edit input, "operation") {
-    model.operations.push(read_operation(edit input, model))
-  } else {
-    fail input.error("expected `field`, `constraint` or `operation`")
+  Heading { marks, declaration } = read_heading(edit input)
+  is_enforced = marks.has(:enforced)
+  match declaration {
+    :field => {
+      field = read_field(edit input, model.fields)
+      condition = field.bounds(model.fields.size)
+      model.rules.push(Rule { name: :bounds(field.name), condition, is_enforced })
+      if marks.has(:costly) { model.costly.add(model.fields.size) }
+      model.fields.push(field)
+    }
+    :constraint => {
+      name =
+        read_new_name(edit input, new => model.rules.any(rule => rule.name == :constraint(new)))
+      input.expect_token(":")
+      condition = read_condition(edit input, model.fields)
+      model.rules.push(Rule { name: :constraint(name), condition, is_enforced })
+    }
+    :operation => model.operations.push(read_operation(edit input, model))
   }
-}
-
-table Mark | marks: Str {
-  enforced | "`field` or `constraint`"
-  costly   | "`field`"
-}
-
-// SQL puts such words last, so marks that end a line were probably meant for what's before them.
-fn check_marks(input: Scanner) {
-  var ahead = copy input
-  start = next_offset(edit ahead)
-  mark = eat_mark(edit ahead) else return
-  while eat_mark(edit ahead) is not none {}
-
-  if ahead.skip_to_token() is none or ahead.text_since(start).has('\n') {
-    fail input.error_at(
-      start,
-      "`{mark.name}` belongs before the word {mark.marks} that it marks, on the same line",
-    )
-  }
-}
-
-fn eat_mark(edit input: Scanner) -> Mark? {
-  for mark in Mark.all {
-    if eat_keyword(edit input, mark.name) { return mark }
-  }
-
-  none
 }
 
 fn read_new_name(edit input: Scanner, is_taken: fn(Text) -> Bool) -> Text {
