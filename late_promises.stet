@@ -178,7 +178,7 @@ proof fn checked_saves_stay_valid(suggested: VersionChecks, model: Model) {
       are_all_valid(model, saves)
     }
   } by {
-    history.stays_valid(model, saves)
+    history.harmless_saves_stay_valid(model, saves)
   }
 }
 

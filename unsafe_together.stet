@@ -25,7 +25,8 @@ import ./races/definitions {
   first_inputs_of, is_ever_accepted, is_protected, is_race, is_unchanged, is_valid, never_races,
   saved, start_of,
 }
-import ./races/finder { Effort, Outcome, is_right_survey }
+import ./races/effort { Effort }
+import ./races/finder { Outcome, is_right_survey }
 import ./races/history { Save, are_all_valid, is_history }
 import ./races/late { LateOutcome, are_right_outcomes }
 import ./races/late_checks { avoids_costly_late, has_no_late_spare, shields_all }
@@ -489,7 +490,7 @@ fn pair_at(
 
 // Returns those of the second writer's fields that can catch the first.
 fn guarding(first: Operation, compared: [Size], outcome: Outcome) -> List<Size> {
-  if outcome is :no_race { [] } else { compared.filter(position => checks.writes(first, position)) }
+  if outcome is :no_race { [] } else { compared.filter(position => first.writes_field(position)) }
 }
 
 fn name_checks(model: Model, plan: Plan) -> VersionChecks {
@@ -522,7 +523,7 @@ fn field_names(model: Model, positions: [Size]) -> List<Text> {
 
 // Returns a valid record, or else why none was found. The other searches can go ahead without one.
 fn find_baseline(model: Model, max_steps: Size) -> (List<Int>, Obstacle?) {
-  found = finder.find_valid_record(model, max_steps) catch obstacle { return ([], obstacle) }
+  found = acceptance.find_valid_record(model, max_steps) catch obstacle { return ([], obstacle) }
   baseline = found else fail NoValidRecord {}
   (baseline, none)
 }

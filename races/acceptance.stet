@@ -1,13 +1,23 @@
-// Looks for a valid record and arguments with which an operation is accepted.
+// Looks for a valid record, and for a record and arguments with which an operation is accepted.
 import ../schema/field { slot_count }
 import ../schema/model { Model, Operation }
 import ../solver/condition { Condition, all_hold }
 import ../solver/linear { Linear, Obstacle, values_at }
 import ../solver/search { solve }
-import ./definitions { first_inputs_of, is_accepted, is_ever_accepted, start_of }
-import ./finder { Effort, stays_valid, substituted }
+import ./definitions { first_inputs_of, is_accepted, is_ever_accepted, is_valid, start_of }
+import ./effort { Effort }
 import ./overlap
-import ./timeline { save, unknowns }
+import ./records { meets_rules, meets_touched_rules, save, unknowns }
+
+// Returns some valid record, or none if the rules contradict each other.
+pub fn find_valid_record(model: Model, max_steps: Size) -> List<Int>? {
+  claim if succeeds and result is some(record) { is_valid(model, record) }
+  claim if succeeds and result is none {
+    every record: [Int] { not is_valid(model, record) }
+  }
+
+  solve(model.rules.map(rule => rule.condition), slot_count(model.fields), [], max_steps)
+}
 
 // One writer's turn, in terms of unknowns: the slots of the record that it read, and then those of
 // its arguments.
@@ -40,9 +50,9 @@ pub fn conditions(model: Model, operation: Operation, turn: Turn) -> List<Condit
     }
   }
 
-  var all = substituted(model.rules, turn.start)
+  var all = meets_rules(model.rules, turn.start)
   all.push(operation.guard.substitute(turn.inputs))
-  all.append(stays_valid(model, operation, save(operation, turn.inputs, turn.start)))
+  all.append(meets_touched_rules(model, operation, save(operation, turn.inputs, turn.start)))
   prove every point: [Int] { all_hold(all, point) == is_accepted(model, operation, point) } by {
     start = values_at(turn.start, point)
     overlap.affected_rules_decide(model, operation, values_at(turn.inputs, point), start)

@@ -4,14 +4,14 @@
 // Comparing every field catches every race, since a first writer that changes nothing does no harm.
 // So this starts from all of them, and drops one only when a search shows that it isn't needed. A
 // search that can't finish then costs an extra check, and never a missed race.
-import ../schema/field { presence_slot, value_slot }
 import ../schema/model { Model, Operation }
 import ./costly { all_positions, costly_first, has_costly, only_cheap, with_cheap }
 import ./definitions {
   depends_on, first_inputs_of, is_noticed, is_noticed_without, is_protected, is_race, saved,
   start_of,
 }
-import ./finder { Effort, Outcome, is_right_survey }
+import ./effort { Effort }
+import ./finder { Outcome, is_right_survey }
 import ./safeguards { are_all_new, are_new, not_yet_compared }
 
 // `compared` has a list of fields for each operation, and they're all taken from `common`. It's
@@ -83,10 +83,6 @@ spec fn Clash.needs(self, model: Model, compared: [Size], position: Int) -> Bool
   @first < model.operations.size
     and @second < model.operations.size
     and depends_on(model, model.operations[@first], model.operations[@second], compared, position)
-}
-
-pub spec fn may_change(operation: Operation, position: Int) -> Bool {
-  operation.writes.has(2 * position) or operation.writes.has(2 * position + 1)
 }
 
 spec fn Clash.is_caught(self, model: Model, compared: [Size]) -> Bool {
@@ -224,14 +220,10 @@ pub fn Plan.spare_pair(
   prune(model, candidates, clashes, effort).fields
 }
 
-pub fn writes(operation: Operation, position: Size) -> Bool {
-  operation.writes.has(value_slot(position)) or operation.writes.has(presence_slot(position))
-}
-
 // Ranks a field by how many clashes it could catch, and then by how many both writers change it in.
 fn promise(model: Model, position: Size, clashes: [Clash]) -> (Size, Size) {
-  catchable = clashes.filter(clash => writes(model.operations[clash.first], position))
-  (catchable.size, catchable.count(clash => writes(model.operations[clash.second], position)))
+  catchable = clashes.filter(clash => model.operations[clash.first].writes_field(position))
+  (catchable.size, catchable.count(clash => model.operations[clash.second].writes_field(position)))
 }
 
 fn find_clashes(outcomes: [List<Outcome>]) -> List<Clash> {
@@ -301,7 +293,7 @@ fn prune(model: Model, fields: [Size], clashes: [Clash], effort: Effort) -> Prun
 
     others = kept.filter(other => other != position)
     prove every clash in clashes {
-      if clash.is_caught(model, kept) and not may_change(model.operations[clash.first], position) {
+      if clash.is_caught(model, kept) and not model.operations[clash.first].may_change(position) {
         clash.is_caught(model, others)
       }
     } by {
@@ -352,7 +344,7 @@ fn find_escape(
   claim if result is :no_race {
     every clash in clashes {
       clash.first < model.operations.size
-        and (not may_change(model.operations[clash.first], dropped)
+        and (not model.operations[clash.first].may_change(dropped)
           or clash.is_caught(model, others))
     }
   }
@@ -368,7 +360,7 @@ fn find_escape(
 
   for clash in clashes {
     first = model.operations[clash.first]
-    if not writes(first, dropped) { continue }
+    if not first.writes_field(dropped) { continue }
 
     outcome = finder.outcome(model, first, model.operations[clash.second], others, effort)
     if outcome is not :no_race { return outcome }
@@ -425,7 +417,7 @@ proof fn unwritten_is_useless(
   fields: [Size],
   others: [Size],
 ) {
-  require not may_change(first, dropped)
+  require not first.may_change(dropped)
   require every position in fields { position == dropped or others.has(position) }
   claim if is_protected(model, first, second, fields) { is_protected(model, first, second, others) }
 }
@@ -498,7 +490,7 @@ pub proof fn written_fields_protect(
   others: [Size],
 ) {
   claim if is_protected(model, first, second, fields)
-      and every position in fields { others.has(position) or not may_change(first, position) } {
+      and every position in fields { others.has(position) or not first.may_change(position) } {
     is_protected(model, first, second, others)
   }
 }

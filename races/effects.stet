@@ -2,11 +2,11 @@
 import ../schema/field { position_of, presence_slot, value_slot }
 import ../schema/model { Model, Operation }
 import ../solver/box { Range }
-import ../solver/condition { Condition, equal, truth }
+import ../solver/condition { Condition, truth }
 import ../solver/linear { Linear, Term, constant, coordinate, values_at }
-import ./checks { may_change }
 import ./definitions { is_unchanged }
 import ./late_definitions { could_become }
+import ./records { has_slots }
 
 // What one change could give a field: just one value and presence, or any.
 pub type Effect = just(i128, i128) | anything
@@ -38,7 +38,7 @@ pub spec fn are_effects_of(effects: [List<Effect>], model: Model) -> Bool {
 }
 
 pub spec fn covers(effects: [Effect], operation: Operation, position: Int) -> Bool {
-  not may_change(operation, position) or any effect in effects { effect.is_of(operation, position) }
+  not operation.may_change(position) or any effect in effects { effect.is_of(operation, position) }
 }
 
 // Returns a list for each field, which is empty if no operation changes it.
@@ -80,7 +80,7 @@ fn add_effects(edit effects: List<List<Effect>>, operation: Operation) {
 }
 
 fn effect_on(operation: Operation, position: Size) -> Effect {
-  claim if may_change(operation, position) { result.is_of(operation, position) }
+  claim if operation.may_change(position) { result.is_of(operation, position) }
 
   value = constant_write(operation, value_slot(position)) else return :anything
   presence = constant_write(operation, presence_slot(position)) else return :anything
@@ -132,21 +132,6 @@ fn is_given(effect: Effect, position: Size, record: [Linear]) -> Condition {
     :just(value, presence) => has_slots(record, position, constant(value), constant(presence))
     :anything => truth(true)
   }
-}
-
-pub fn has_slots(record: [Linear], position: Size, value: Linear, presence: Linear) -> Condition {
-  claim if succeeds {
-    every point: [Int] {
-      result.holds(point)
-        == (coordinate(values_at(record, point), 2 * position) == value.at(point)
-          and coordinate(values_at(record, point), 2 * position + 1) == presence.at(point))
-    }
-  }
-
-  :all_of([
-    equal(record[value_slot(position)], value),
-    equal(record[presence_slot(position)], presence),
-  ])
 }
 
 pub spec fn could_leave(effects: [Effect], position: Int, start: [Int], stored: [Int]) -> Bool {

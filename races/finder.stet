@@ -1,28 +1,16 @@
 // Looks for a race: a valid record from which two operations are each accepted, and which is
 // invalid once the first has saved and then the second, with no safeguard refusing it.
-import ../schema/field { position_of, slot_count }
-import ../schema/model { Model, Operation, Rule }
+import ../schema/field { position_of }
+import ../schema/model { Model, Operation }
 import ../solver/condition { Condition, all_hold, equal }
-import ../solver/linear { Linear, Obstacle, values_at }
-import ../solver/region { Region }
-import ../solver/search { region_of, solve, solve_in }
-import ./definitions { are_accepted, is_noticed, is_protected, is_race, is_valid, may_save_second }
+import ../solver/linear { Obstacle, values_at }
+import ./breach { find_breach }
+import ./definitions { are_accepted, is_noticed, is_protected, is_race, may_save_second }
+import ./effort { Effort }
 import ./overlap { is_exposed, race_needs_shared_rule, touches }
+import ./records { meets_rules, meets_touched_rules }
 import ./safeguards
 import ./timeline { Timeline }
-
-// A search starts from the baseline, which saves work if that's a valid record. Any list will do.
-pub data Effort { max_steps: Size, baseline: List<Int> = [] }
-
-// Returns some valid record, or none if the rules contradict each other.
-pub fn find_valid_record(model: Model, max_steps: Size) -> List<Int>? {
-  claim if succeeds and result is some(record) { is_valid(model, record) }
-  claim if succeeds and result is none {
-    every record: [Int] { not is_valid(model, record) }
-  }
-
-  solve(model.rules.map(rule => rule.condition), slot_count(model.fields), [], max_steps)
-}
 
 // Returns values for a Timeline's unknowns that make a race, or none if there's no race. It fails
 // with an Obstacle if it can't tell. A race doesn't count if the first writer changes one of the
@@ -77,75 +65,6 @@ pub fn find_race(
   find_breach(at_risk, timeline.after_both, premises, timeline.unknown_count, effort)
 }
 
-// Returns values for the unknowns that meet the premises and make the record break one of the
-// rules, or none if there are no such values. It fails with an Obstacle if it can't tell.
-pub fn find_breach(
-  rules: [Rule],
-  record: [Linear],
-  premises: [Condition],
-  unknown_count: Size,
-  effort: Effort,
-) -> List<Int>? {
-  claim if succeeds and result is some(found) {
-    all_hold(premises, found)
-      and any rule in rules { not rule.condition.holds(values_at(record, found)) }
-  }
-
-  claim if succeeds and result is none {
-    every point: [Int] {
-      every rule in rules {
-        if all_hold(premises, point) { rule.condition.holds(values_at(record, point)) }
-      }
-    }
-  }
-
-  region = try region_of(premises, unknown_count, effort.max_steps)
-
-  // Constraints go first, since breaking one makes a more telling example than passing a bound.
-  ordered = rules.sorted_by(rule => rule.name is :bounds(_))
-
-  // Each rule gets its own search, so that a hard one doesn't hide a breach of an easy one.
-  var obstacle: Obstacle? = none
-  for done, rule in ordered {
-    invariant if obstacle is none {
-      every point: [Int] {
-        every earlier in ordered[..done] {
-          if all_hold(premises, point) { earlier.condition.holds(values_at(record, point)) }
-        }
-      }
-    }
-
-    found = find_breach_of(rule.condition, record, region, effort) catch e {
-      obstacle = e
-      continue
-    }
-
-    if found is not none { return found }
-  }
-
-  if obstacle is some(reason) { fail reason }
-  none
-}
-
-fn find_breach_of(
-  rule: Condition,
-  record: [Linear],
-  premises: Region,
-  effort: Effort,
-) -> List<Int>? {
-  claim if succeeds and result is some(found) {
-    premises.has(found) and not rule.holds(values_at(record, found))
-  }
-
-  claim if succeeds and result is none {
-    every point: [Int] {
-      if premises.has(point) { rule.holds(values_at(record, point)) }
-    }
-  }
-
-  solve_in(premises, rule.substitute(record).negated(), effort.baseline, effort.max_steps)
-}
-
 // The conditions for the start to be valid, and for each operation to be accepted from it.
 fn both_accepted(
   model: Model,
@@ -161,11 +80,11 @@ fn both_accepted(
     }
   }
 
-  var conditions = substituted(model.rules, timeline.start)
+  var conditions = meets_rules(model.rules, timeline.start)
   conditions.push(first.guard.substitute(timeline.first_inputs))
   conditions.push(second.guard.substitute(timeline.second_inputs))
-  conditions.append(stays_valid(model, first, timeline.after_first))
-  conditions.append(stays_valid(model, second, timeline.after_second))
+  conditions.append(meets_touched_rules(model, first, timeline.after_first))
+  conditions.append(meets_touched_rules(model, second, timeline.after_second))
   prove every point: [Int] {
     if timeline.describes(model, first, second, point) {
       all_hold(conditions, point) == are_accepted(model, first, second, point)
@@ -179,29 +98,6 @@ fn both_accepted(
   }
 
   conditions
-}
-
-// The conditions for a valid record to be valid after an operation too.
-pub fn stays_valid(model: Model, operation: Operation, after: [Linear]) -> List<Condition> {
-  claim if succeeds {
-    every point: [Int] {
-      all_hold(result, point) == overlap.keeps_affected(model, operation, values_at(after, point))
-    }
-  }
-
-  touched = model.rules.filter(rule => touches(operation, rule.condition))
-  substituted(touched, after)
-}
-
-pub fn substituted(rules: [Rule], record: [Linear]) -> List<Condition> {
-  claim if succeeds {
-    every point: [Int] {
-      all_hold(result, point)
-        == every rule in rules { rule.condition.holds(values_at(record, point)) }
-    }
-  }
-
-  rules.map(rule => rule.condition.substitute(record))
 }
 
 // The conditions for the first writer to leave the compared fields as they were.

@@ -34,7 +34,7 @@ pub spec fn are_all_valid(model: Model, saves: [Save]) -> Bool {
   every save in saves { is_valid(model, save.after(model)) }
 }
 
-pub proof fn stays_valid(model: Model, saves: [Save]) {
+pub proof fn harmless_saves_stay_valid(model: Model, saves: [Save]) {
   require is_history(model, saves)
   require every save in saves { not is_harmful(model, save.operation, save.point) }
   claim are_all_valid(model, saves)

@@ -11,17 +11,18 @@ import ../solver/condition { Condition, all_hold }
 import ../solver/linear { Linear, Obstacle, Term, coordinate, values_at, variable }
 import ../solver/tightening { tighten_all }
 import ./acceptance { Turn }
+import ./breach { find_breach }
 import ./definitions {
   first_inputs_of, is_accepted, is_unchanged, is_valid, may_save, saved, start_of,
 }
 import ./effects { Effect, are_effects_of, could_be_stored, could_leave, effects_decide }
-import ./finder { Effort, find_breach, substituted }
+import ./effort { Effort }
 import ./late_definitions {
   after_save_of, could_become, gets_past, is_harmful, is_shielded, stored_of,
 }
 import ./overlap { is_lower, relied_on, relies_on }
+import ./records { meets_rules, save }
 import ./safeguards
-import ./timeline { save }
 
 // Each list has a sum of the unknowns for every slot.
 pub data LateTimeline { turn: Turn, stored: List<Linear>, after_save: List<Linear> }
@@ -261,7 +262,7 @@ fn storable(model: Model, by_field: [List<Effect>], timeline: LateTimeline) -> L
     }
   }
 
-  substituted(model.rules, timeline.stored) + reachable
+  meets_rules(model.rules, timeline.stored) + reachable
 }
 
 // Says of each field whether it could change without the writer's noticing.

@@ -16,7 +16,7 @@ import ./definitions {
   first_inputs_of, is_noticed_without, is_race, is_unchanged, is_valid, never_races, saved, section,
   start_of,
 }
-import ./finder { Effort }
+import ./effort { Effort }
 import ./history
 import ./late { LateOutcome, are_right_outcomes }
 import ./late_definitions {

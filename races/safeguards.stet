@@ -4,10 +4,8 @@ import ../schema/model { Model, Operation }
 import ../solver/condition { Condition, all_hold }
 import ../solver/linear { Linear, values_at }
 import ./definitions { is_valid, keeps_enforced, may_save, passes_compares, passes_recheck, saved }
-import ./effects { has_slots }
-import ./finder { substituted }
 import ./overlap { affects, touches, unaffected }
-import ./timeline { save }
+import ./records { has_slots, meets_rules, save }
 
 // The conditions for a writer that read `start` to be allowed to save on top of `stored`, if that's
 // a valid record.
@@ -100,7 +98,7 @@ fn enforcement(
   }
 
   if touched.is_empty() { return [] }
-  substituted(touched, save(operation, inputs, stored))
+  meets_rules(touched, save(operation, inputs, stored))
 }
 
 // Leaves out the fields that the operation already compares, since checking them adds nothing.

@@ -2,8 +2,9 @@
 // then those of the first writer's arguments, and then those of the second's.
 import ../schema/field { slot_count }
 import ../schema/model { Model, Operation }
-import ../solver/linear { Linear, values_at, variables }
-import ./definitions { first_inputs_of, saved, saved_slot, second_inputs_of, section, start_of }
+import ../solver/linear { Linear, values_at }
+import ./definitions { first_inputs_of, saved, second_inputs_of, start_of }
+import ./records { save, unknowns }
 
 // Each list has a sum of the unknowns for every slot.
 pub data Timeline {
@@ -62,39 +63,4 @@ pub fn Timeline.new(model: Model, first: Operation, second: Operation) -> Timeli
     after_second,
     after_both,
   }
-}
-
-pub fn unknowns(from: Size, to: Size) -> List<Linear> {
-  claim every point: [Int] { values_at(result, point) == section(point, from, to) }
-
-  variables(from, to)
-}
-
-// Works out an operation's writes from its inputs, and applies them to the stored record.
-pub fn save(operation: Operation, inputs: [Linear], stored: [Linear]) -> List<Linear> {
-  claim if succeeds {
-    every point: [Int] {
-      values_at(result, point)
-        == saved(operation, values_at(inputs, point), values_at(stored, point))
-    }
-  }
-
-  var record = List<Linear>()
-  for slot, current in stored {
-    invariant record.size == slot
-    invariant every point: [Int] {
-      every done, sum in record {
-        sum.at(point)
-          == saved_slot(operation, values_at(inputs, point), done, stored[done].at(point))
-      }
-    }
-
-    record.push(match operation.writes.get(slot) {
-      none => current
-      some(:set(value)) => value.substitute(inputs)
-      some(:add(amount)) => amount.substitute(inputs).plus(current)
-    })
-  }
-
-  record
 }

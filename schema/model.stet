@@ -1,7 +1,7 @@
 // What a schema says, in terms of slots (see field.stet).
 import ../solver/condition { Condition }
 import ../solver/linear { Linear }
-import ./field { Field, are_unambiguous, keeps_to_ints }
+import ./field { Field, are_unambiguous, keeps_to_ints, presence_slot, value_slot }
 
 // A field's bounds are known by the field's name.
 pub type RuleName = bounds(Text) | constraint(Text)
@@ -24,6 +24,16 @@ pub data Operation {
   compares: List<Size>,
   recheck: Condition?,
   writes: Map<Size, Write>,
+}
+
+// Whether one of the operation's changes is to the field at this position.
+pub fn Operation.writes_field(self, position: Size) -> Bool {
+  @writes.has(value_slot(position)) or @writes.has(presence_slot(position))
+}
+
+// The same, for claims.
+pub spec fn Operation.may_change(self, position: Int) -> Bool {
+  @writes.has(2 * position) or @writes.has(2 * position + 1)
 }
 
 // `costly` has the positions of the fields that are a poor choice to compare.
