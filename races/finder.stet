@@ -1,14 +1,20 @@
 // Looks for a race: a valid record from which two operations are each accepted, and which is
 // invalid once the first has saved and then the second, with no safeguard refusing it.
+part finder_lemmas
+
 import ../schema/field { position_of }
 import ../schema/model { Model, Operation }
 import ../solver/condition { Condition, all_hold, equal }
-import ../solver/linear { Obstacle, values_at }
+import ../solver/linear { Obstacle, Term, values_at }
 import ./breach { find_breach }
-import ./definitions { are_accepted, is_noticed, is_protected, is_race, may_save_second }
+import ./definitions {
+  after_both_of, are_accepted, first_inputs_of, is_noticed, is_protected, is_race, may_save_second,
+  saved, second_inputs_of, start_of,
+}
 import ./effort { Effort }
-import ./overlap { is_exposed, race_needs_shared_rule, touches }
+import ./overlap { affects, touches, unaffected }
 import ./records { meets_rules, meets_touched_rules }
+import ./reliance { harm_needs_lower_term, is_lower, relied_on, relies_on }
 import ./safeguards
 import ./timeline { Timeline }
 
@@ -38,12 +44,12 @@ pub fn find_race(
   prove every point: [Int] {
     if is_race(model, first, second, point) and not is_noticed(model, first, compared, point) {
       any rule in at_risk {
-        not rule.condition.holds(definitions.after_both_of(model, first, second, point))
+        not rule.condition.holds(after_both_of(model, first, second, point))
       }
     }
   } by {
     race_needs_shared_rule(model, first, second, point)
-    overlap.race_needs_exposed_rule(model, first, second, compared, point)
+    race_needs_exposed_rule(model, first, second, compared, point)
   }
 
   if at_risk.is_empty() { return none }
@@ -63,6 +69,15 @@ pub fn find_race(
   }
 
   find_breach(at_risk, timeline.after_both, premises, timeline.unknown_count, effort)
+}
+
+// Whether the first writer can change what the second relies on, in a field that isn't compared.
+fn is_exposed(condition: Condition, first: Operation, second: Operation, compared: [Size]) -> Bool {
+  claim result or not has_exposed_term(condition, first, second, compared)
+
+  relied_on(second, condition).any(term => {
+    first.writes.has(term.variable) and not compared.has(position_of(term.variable))
+  })
 }
 
 // The conditions for the start to be valid, and for each operation to be accepted from it.

@@ -20,8 +20,8 @@ import ./effort { Effort }
 import ./late_definitions {
   after_save_of, could_become, gets_past, is_harmful, is_shielded, stored_of,
 }
-import ./overlap { is_lower, relied_on, relies_on }
 import ./records { meets_rules, save }
+import ./reliance { is_lower, relied_on, relies_on }
 import ./safeguards
 
 // Each list has a sum of the unknowns for every slot.
@@ -199,7 +199,7 @@ fn rules_at_risk(
       lower_is_risky(model, operation, by_field, may_differ, box, point, term)
     }
 
-    overlap.harm_needs_lower_term(
+    reliance.harm_needs_lower_term(
       operation,
       rule.condition,
       first_inputs_of(model, operation, point),

@@ -23,7 +23,7 @@ import ./late_definitions {
   Witness, after_save_of, gets_past, is_harmful, is_of_real_size, is_shielded, needs_late,
   shows_need, stored_of,
 }
-import ./overlap { is_lower, relied_on, relies_on }
+import ./reliance { is_lower, relied_on, relies_on }
 import ./safeguards { are_all_new, are_new, not_yet_compared }
 
 // Whether each operation's list stops all of its harmful late saves.

@@ -27,7 +27,7 @@ proof fn footprint_shields(model: Model, operation: Operation, fields: [Size]) {
       }
     }
 
-    overlap.harm_needs_lower_term(
+    reliance.harm_needs_lower_term(
       operation,
       rule.condition,
       first_inputs_of(model, operation, point),
