@@ -141,7 +141,7 @@ proof fn calm_rows_have_no_clash(model: Model, outcomes: [List<Outcome>]) {
     is_calm_row(outcomes, row, model.operations.size)
   }
 
-  claim checks.has_no_clash(outcomes)
+  claim race_checks.has_no_clash(outcomes)
 }
 
 spec fn VersionChecks.are_names_for(self, model: Model, plan: Plan) -> Bool {

@@ -18,23 +18,23 @@ pub module
 part promises, late_promises, safeguard_promises, costly_promises
 
 import scan
-import ./races/acceptance { dead_names }
-import ./races/checks { Plan, needs }
-import ./races/costly { all_positions, with_cheap }
-import ./races/definitions {
-  first_inputs_of, is_ever_accepted, is_protected, is_race, is_unchanged, is_valid, never_races,
-  saved, start_of,
-}
-import ./races/effort { Effort }
-import ./races/finder { Outcome, is_right_survey }
-import ./races/history { Save, are_all_valid, is_history }
-import ./races/late { LateOutcome, are_right_outcomes }
-import ./races/late_checks { avoids_costly_late, has_no_late_spare, shields_all }
-import ./races/late_definitions {
+import ./checks/costly { all_positions, with_cheap }
+import ./checks/late_checks { avoids_costly_late, has_no_late_spare, shields_all }
+import ./checks/race_checks { Plan, needs }
+import ./definitions/history { Save, are_all_valid, is_history }
+import ./definitions/late_saves {
   Witness, could_become, is_harmful, is_of_real_size, is_shielded, needs_late, shows_need,
   stored_of,
 }
-import ./races/safeguards { are_all_new }
+import ./definitions/races { is_protected, is_race, never_races }
+import ./definitions/saves {
+  first_inputs_of, is_ever_accepted, is_unchanged, is_valid, saved, start_of,
+}
+import ./finders/acceptance { dead_names }
+import ./finders/effort { Effort }
+import ./finders/late_finder { LateOutcome, are_right_outcomes }
+import ./finders/race_finder { Outcome, is_right_survey }
+import ./finders/safeguards { are_all_new }
 import ./report/example { is_example_of }
 import ./report/late_example { is_late_example_of }
 import ./report/wording
@@ -392,8 +392,8 @@ fn examine(model: Model, max_steps: Size) -> Report {
 
   (baseline, record_obstacle) = find_baseline(model, max_steps)
   effort = Effort { max_steps, baseline }
-  outcomes = finder.survey(model, effort)
-  plan = checks.plan(model, outcomes, effort)
+  outcomes = race_finder.survey(model, effort)
+  plan = race_checks.plan(model, outcomes, effort)
   version_checks = name_checks(model, plan)
   proof named_checks_stop_races(version_checks, model, plan)
   proof named_checks_avoid_costly(version_checks, model, plan)
@@ -417,7 +417,7 @@ fn examine(model: Model, max_steps: Size) -> Report {
     calm_rows_have_no_clash(model, outcomes)
   }
 
-  late_outcomes = late.survey(model, plan.compared, effort)
+  late_outcomes = late_finder.survey(model, plan.compared, effort)
   late_saves = late_verdicts(model, late_outcomes)
   proof late_verdicts_are_true(late_saves, model, version_checks, plan, late_outcomes)
   late_plan = late_checks.plan(model, plan, late_outcomes, effort)
@@ -473,8 +473,8 @@ fn pair_at(
   backward = outcomes[column][row]
   guards =
     guarding(one, plan.compared[column], forward) + guarding(other, plan.compared[row], backward)
-  proof checks.written_fields_protect(model, one, other, plan.compared[column], guards)
-  proof checks.written_fields_protect(model, other, one, plan.compared[row], guards)
+  proof race_checks.written_fields_protect(model, one, other, plan.compared[column], guards)
+  proof race_checks.written_fields_protect(model, other, one, plan.compared[row], guards)
   spared = plan.spare_pair(model, row, column, guards, effort)
   fields_to_compare = field_names(model, spared)
   proof names_stop(model, one, other, spared, fields_to_compare)

@@ -1,8 +1,7 @@
 // A race in the schema's own terms, with names and values in place of slots.
-import ../races/definitions {
-  after_both_of, first_inputs_of, is_race, saved, second_inputs_of, start_of,
-}
-import ../races/timeline { Timeline }
+import ../definitions/races { after_both_of, is_race, second_inputs_of }
+import ../definitions/saves { first_inputs_of, saved, start_of }
+import ../finders/timeline { Timeline }
 import ../schema/field { Field, Kind, are_unambiguous, presence_slot, value_slot }
 import ../schema/model { Model, Operation, Rule, RuleName }
 import ../solver/linear { Linear, coordinate, values_at }

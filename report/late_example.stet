@@ -1,8 +1,8 @@
 // A harmful late save in the schema's own terms.
-import ../races/acceptance { Turn }
-import ../races/definitions { first_inputs_of, start_of }
-import ../races/late { LateTimeline, picked, sources_of }
-import ../races/late_definitions { after_save_of, is_harmful, stored_of }
+import ../definitions/late_saves { after_save_of, is_harmful, stored_of }
+import ../definitions/saves { first_inputs_of, start_of }
+import ../finders/acceptance { Turn }
+import ../finders/late_finder { LateTimeline, picked, sources_of }
 import ../schema/field { are_unambiguous }
 import ../schema/model { Model, Operation, RuleName }
 import ./example { Record, broken_by, broken_rules, decode, spells }

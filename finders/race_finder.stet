@@ -1,16 +1,16 @@
 // Looks for a race: a valid record from which two operations are each accepted, and which is
 // invalid once the first has saved and then the second, with no safeguard refusing it.
-part finder_lemmas
+part race_finder_lemmas
 
+import ../definitions/races {
+  after_both_of, are_accepted, is_noticed, is_protected, is_race, may_save_second, second_inputs_of,
+}
+import ../definitions/saves { first_inputs_of, saved, start_of }
 import ../schema/field { position_of }
 import ../schema/model { Model, Operation }
 import ../solver/condition { Condition, all_hold, equal }
 import ../solver/linear { Obstacle, Term, values_at }
 import ./breach { find_breach }
-import ./definitions {
-  after_both_of, are_accepted, first_inputs_of, is_noticed, is_protected, is_race, may_save_second,
-  saved, second_inputs_of, start_of,
-}
 import ./effort { Effort }
 import ./overlap { affects, touches, unaffected }
 import ./records { meets_rules, meets_touched_rules }

@@ -2,8 +2,14 @@
 // saves on top of another.
 //
 // The unknowns are those of the writer's Turn, and then the slots of the record that's stored.
-part late_lemmas
+part late_finder_lemmas
 
+import ../definitions/late_saves {
+  after_save_of, could_become, gets_past, is_harmful, is_shielded, stored_of,
+}
+import ../definitions/saves {
+  first_inputs_of, is_accepted, is_unchanged, is_valid, may_save, saved, start_of,
+}
 import ../schema/field { position_of, presence_slot, slot_count, value_slot }
 import ../schema/model { Model, Operation, Rule }
 import ../solver/box as boxes { Range, is_inside }
@@ -12,14 +18,8 @@ import ../solver/linear { Linear, Obstacle, Term, coordinate, values_at, variabl
 import ../solver/tightening { tighten_all }
 import ./acceptance { Turn }
 import ./breach { find_breach }
-import ./definitions {
-  first_inputs_of, is_accepted, is_unchanged, is_valid, may_save, saved, start_of,
-}
 import ./effects { Effect, are_effects_of, could_be_stored, could_leave, effects_decide }
 import ./effort { Effort }
-import ./late_definitions {
-  after_save_of, could_become, gets_past, is_harmful, is_shielded, stored_of,
-}
 import ./records { meets_rules, save }
 import ./reliance { is_lower, relied_on, relies_on }
 import ./safeguards

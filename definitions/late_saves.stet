@@ -1,10 +1,10 @@
-// What a late save is. The claims are written in these terms, which are never compiled.
+// What a late save is.
 //
 // A point lists the slots of the record that the writer read, then those of its arguments, and then
 // those of the record that's stored when it saves.
 import ../schema/model { Model, Operation }
 import ../solver/linear { coordinate }
-import ./definitions {
+import ./saves {
   first_inputs_of, is_accepted, is_unchanged, is_valid, may_save, saved, section, start_of,
 }
 

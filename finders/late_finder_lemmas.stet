@@ -1,5 +1,5 @@
-// Why the shortcuts in late.stet lose no harmful late save, and invent none.
-part of late
+// Why the shortcuts in late_finder.stet lose no harmful late save, and invent none.
+part of late_finder
 
 spec fn differs_only_in(may_differ: [Bool], start: [Int], stored: [Int]) -> Bool {
   every position, is_free in may_differ { is_free or is_unchanged(position, start, stored) }

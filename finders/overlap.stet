@@ -1,8 +1,8 @@
 // Which rules an operation can affect. Any other is as true after its save as it was before.
+import ../definitions/saves { is_valid, saved }
 import ../schema/model { Model, Operation }
 import ../solver/condition { Condition }
 import ../solver/linear { coordinate }
-import ./definitions { is_valid, saved }
 
 // Whether the operation writes a slot that the condition reads.
 pub fn touches(operation: Operation, condition: Condition) -> Bool {

@@ -5,26 +5,24 @@
 // take a search for every field and every operation. It only looks further to replace a costly one.
 part late_checks_lemmas
 
-import ../schema/field { Unlimited, is_int, position_of }
-import ../schema/model { Model, Operation }
-import ../solver/linear { Term, coordinate }
-import ./checks { Plan, Pruned, needs }
-import ./costly {
-  all_cheap, all_positions, costly_first, has_costly, is_costly_first, only_cheap, with_cheap,
-}
-import ./definitions {
-  first_inputs_of, is_noticed_without, is_race, is_unchanged, is_valid, never_races, saved, section,
-  start_of,
-}
-import ./effort { Effort }
-import ./history
-import ./late { LateOutcome, are_right_outcomes }
-import ./late_definitions {
+import ../definitions/history
+import ../definitions/late_saves {
   Witness, after_save_of, gets_past, is_harmful, is_of_real_size, is_shielded, needs_late,
   shows_need, stored_of,
 }
-import ./reliance { is_lower, relied_on, relies_on }
-import ./safeguards { are_all_new, are_new, not_yet_compared }
+import ../definitions/races { is_noticed_without, is_race, never_races }
+import ../definitions/saves { first_inputs_of, is_unchanged, is_valid, saved, section, start_of }
+import ../finders/effort { Effort }
+import ../finders/late_finder { LateOutcome, are_right_outcomes }
+import ../finders/reliance { is_lower, relied_on, relies_on }
+import ../finders/safeguards { are_all_new, are_new, not_yet_compared }
+import ../schema/field { Unlimited, is_int, position_of }
+import ../schema/model { Model, Operation }
+import ../solver/linear { Term, coordinate }
+import ./costly {
+  all_cheap, all_positions, costly_first, has_costly, is_costly_first, only_cheap, with_cheap,
+}
+import ./race_checks { Plan, Pruned, needs }
 
 // Whether each operation's list stops all of its harmful late saves.
 pub spec fn shields_all(model: Model, compared: [List<Size>]) -> Bool {
@@ -257,7 +255,7 @@ fn prune(model: Model, operation: Operation, fields: [Size], effort: Effort) -> 
     }
 
     others = kept.filter(other => other != position)
-    match late.outcome(model, operation, others, effort) {
+    match late_finder.outcome(model, operation, others, effort) {
       :harmless => {
         proof still_needed(model, operation, kept, others)
         kept = others
@@ -305,7 +303,7 @@ fn replace_costly(
 
     if not model.costly.has(position) { continue }
     others = kept.filter(other => other != position)
-    match late.outcome(model, operation, others + cheap, effort) {
+    match late_finder.outcome(model, operation, others + cheap, effort) {
       :harmless => {
         proof still_needed(model, operation, kept + cheap, others + cheap)
         kept = others
@@ -345,10 +343,10 @@ fn topped_up(
   loop {
     // Each pass adds a field, since no harmful save gets past all of them.
     fields = copy added + kept
-    match late.outcome(model, operation, fields, effort) {
+    match late_finder.outcome(model, operation, fields, effort) {
       :harmless => return fields
       :harmful(point) => added = spares.filter(position => {
-        added.has(position) or late.finds_changed(model, operation, point, position)
+        added.has(position) or late_finder.finds_changed(model, operation, point, position)
       })
       :unknown(_) => return spares + kept
     }
@@ -423,7 +421,7 @@ fn find_escape(
 
   for at, operation in model.operations {
     if not chosen.compared[at].has(dropped) { continue }
-    outcome = late.outcome(model, operation, others, effort)
+    outcome = late_finder.outcome(model, operation, others, effort)
     if outcome is not :harmless { return outcome }
   }
 
@@ -481,5 +479,5 @@ fn shortlist(model: Model, operation: Operation, fields: [Size], effort: Effort)
 
   relevant = footprint(model, operation)
   near = fields.filter(position => relevant.has(position))
-  if late.outcome(model, operation, near, effort) is :harmless { near } else { fields }
+  if late_finder.outcome(model, operation, near, effort) is :harmless { near } else { fields }
 }

@@ -4,15 +4,13 @@
 // Comparing every field catches every race, since a first writer that changes nothing does no harm.
 // So this starts from all of them, and drops one only when a search shows that it isn't needed. A
 // search that can't finish then costs an extra check, and never a missed race.
+import ../definitions/races { depends_on, is_noticed, is_noticed_without, is_protected, is_race }
+import ../definitions/saves { first_inputs_of, saved, start_of }
+import ../finders/effort { Effort }
+import ../finders/race_finder { Outcome, is_right_survey }
+import ../finders/safeguards { are_all_new, are_new, not_yet_compared }
 import ../schema/model { Model, Operation }
 import ./costly { all_positions, costly_first, has_costly, only_cheap, with_cheap }
-import ./definitions {
-  depends_on, first_inputs_of, is_noticed, is_noticed_without, is_protected, is_race, saved,
-  start_of,
-}
-import ./effort { Effort }
-import ./finder { Outcome, is_right_survey }
-import ./safeguards { are_all_new, are_new, not_yet_compared }
 
 // `compared` has a list of fields for each operation, and they're all taken from `common`. It's
 // minimal if every search for a needless field was finished.
@@ -362,7 +360,7 @@ fn find_escape(
     first = model.operations[clash.first]
     if not first.writes_field(dropped) { continue }
 
-    outcome = finder.outcome(model, first, model.operations[clash.second], others, effort)
+    outcome = race_finder.outcome(model, first, model.operations[clash.second], others, effort)
     if outcome is not :no_race { return outcome }
   }
 

@@ -1,10 +1,10 @@
 // What a save relies on in the stored record. A condition that held for a writer alone can only
 // break if one of those terms is lower by the time that it saves. That goes for a late save, and
 // for the second save of a race.
+import ../definitions/saves { saved }
 import ../schema/model { Operation }
 import ../solver/condition { Condition }
 import ../solver/linear { Term, coordinate, total_at }
-import ./definitions { saved }
 import ./overlap { affects, touches, unaffected }
 
 // Returns the terms whose stored values decide whether a save breaks the condition. What the

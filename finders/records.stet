@@ -1,10 +1,10 @@
 // A record whose values aren't known yet has a sum of the unknowns in each slot. The searches build
 // such records, and conditions on them, from these pieces.
+import ../definitions/saves { saved, saved_slot, section }
 import ../schema/field { presence_slot, value_slot }
 import ../schema/model { Model, Operation, Rule }
 import ../solver/condition { Condition, all_hold, equal }
 import ../solver/linear { Linear, coordinate, values_at, variables }
-import ./definitions { saved, saved_slot, section }
 import ./overlap { keeps_affected, touches }
 
 pub fn unknowns(from: Size, to: Size) -> List<Linear> {

@@ -1,9 +1,10 @@
 // A race of two operations, in terms of unknowns: the slots of the record that both writers read,
 // then those of the first writer's arguments, and then those of the second's.
+import ../definitions/races { second_inputs_of }
+import ../definitions/saves { first_inputs_of, saved, start_of }
 import ../schema/field { slot_count }
 import ../schema/model { Model, Operation }
 import ../solver/linear { Linear, values_at }
-import ./definitions { first_inputs_of, saved, second_inputs_of, start_of }
 import ./records { save, unknowns }
 
 // Each list has a sum of the unknowns for every slot.

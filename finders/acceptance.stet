@@ -1,10 +1,10 @@
 // Looks for a valid record, and for a record and arguments with which an operation is accepted.
+import ../definitions/saves { first_inputs_of, is_accepted, is_ever_accepted, is_valid, start_of }
 import ../schema/field { slot_count }
 import ../schema/model { Model, Operation }
 import ../solver/condition { Condition, all_hold }
 import ../solver/linear { Linear, Obstacle, values_at }
 import ../solver/search { solve }
-import ./definitions { first_inputs_of, is_accepted, is_ever_accepted, is_valid, start_of }
 import ./effort { Effort }
 import ./overlap
 import ./records { meets_rules, meets_touched_rules, save, unknowns }

@@ -1,9 +1,11 @@
 // What has to be true for a schema's safeguards to let a save through.
+import ../definitions/saves {
+  is_valid, keeps_enforced, may_save, passes_compares, passes_recheck, saved,
+}
 import ../schema/field { presence_slot, slot_count, value_slot }
 import ../schema/model { Model, Operation }
 import ../solver/condition { Condition, all_hold }
 import ../solver/linear { Linear, values_at }
-import ./definitions { is_valid, keeps_enforced, may_save, passes_compares, passes_recheck, saved }
 import ./overlap { affects, touches, unaffected }
 import ./records { has_slots, meets_rules, save }
 

@@ -1,11 +1,11 @@
 // What other writers' changes could leave in a field, however many of them save.
+import ../definitions/late_saves { could_become }
+import ../definitions/saves { is_unchanged }
 import ../schema/field { position_of, presence_slot, value_slot }
 import ../schema/model { Model, Operation }
 import ../solver/box { Range }
 import ../solver/condition { Condition, truth }
 import ../solver/linear { Linear, Term, constant, coordinate, values_at }
-import ./definitions { is_unchanged }
-import ./late_definitions { could_become }
 import ./records { has_slots }
 
 // What one change could give a field: just one value and presence, or any.

@@ -1,5 +1,5 @@
-// Why the rules that finder.stet leaves out can't be broken by a race.
-part of finder
+// Why the rules that race_finder.stet leaves out can't be broken by a race.
+part of race_finder
 
 spec fn has_exposed_term(
   condition: Condition,
