@@ -67,7 +67,7 @@ proof fn costly_name_is_needed(
   require model.is_unambiguous()
   require only_names(names, model, positions) and only_names(pool_names, model, pool)
   claim if position < model.fields.size
-      and needs(model, second, with_cheap(model, positions, pool), position) {
+      and needs_for_races(model, second, with_cheap(model, positions, pool), position) {
     not stops_all(model, second, traded(model, names, model.fields[position].name, pool_names))
   }
 
@@ -95,7 +95,12 @@ proof fn named_checks_avoid_costly(named: VersionChecks, model: Model, plan: Pla
   prove every position in plan.common {
     every second in model.operations {
       if position < model.fields.size
-          and needs(model, second, with_cheap(model, plan.common, all_positions(model)), position) {
+          and needs_for_races(
+            model,
+            second,
+            with_cheap(model, plan.common, all_positions(model)),
+            position,
+          ) {
         not stops_all(
           model,
           second,
@@ -149,7 +154,7 @@ proof fn costly_late_name_is_needed(
 ) {
   require model.is_unambiguous() and positions.has(position) and position < model.fields.size
   require only_names(names, model, positions) and only_names(pool_names, model, pool)
-  require needs_late(model, operation, with_cheap(model, positions, pool), position)
+  require needs_for_late_saves(model, operation, with_cheap(model, positions, pool), position)
   claim lets_harm_through(
     model,
     operation,
@@ -180,7 +185,7 @@ proof fn named_late_checks_avoid_costly(named: VersionChecks, model: Model, plan
   prove every position in plan.common {
     every operation in model.operations {
       if position < model.fields.size
-          and needs_late(
+          and needs_for_late_saves(
             model,
             operation,
             with_cheap(model, plan.common, all_positions(model)),

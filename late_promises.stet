@@ -127,7 +127,7 @@ proof fn late_verdicts_are_true(
   outcomes: [LateOutcome],
 ) {
   require model.is_unambiguous() and named.are_names_for(model, plan)
-  require are_right_outcomes(model, plan.compared, outcomes)
+  require are_right_late_outcomes(model, plan.compared, outcomes)
     and are_verdicts_for(verdicts, model, outcomes)
   claim are_true_late_verdicts(verdicts, model, named)
 
@@ -165,7 +165,7 @@ proof fn late_verdict_is_true(
 }
 
 proof fn named_checks_stop_late_saves(named: VersionChecks, model: Model, plan: Plan) {
-  require shields_all(model, plan.compared) and named.are_names_for(model, plan)
+  require stops_every_late_save(model, plan.compared) and named.are_names_for(model, plan)
   claim named.stop_every_late_save(model)
 }
 
@@ -228,7 +228,7 @@ spec fn is_needed_by_name(
   any position in positions {
     position < model.fields.size
       and model.fields[position].name == name
-      and needs_late(model, operation, positions, position)
+      and needs_for_late_saves(model, operation, positions, position)
   }
 }
 

@@ -126,17 +126,17 @@ spec fn is_caught(found: Example, names: [Text]) -> Bool {
 
 // The rest is for the proofs, which know fields by their positions.
 
-spec fn is_calm(outcomes: [List<Outcome>], row: Int, column: Int) -> Bool {
-  outcomes.get(row)?.get(column) is some(:no_race)
-    and outcomes.get(column)?.get(row) is some(:no_race)
+spec fn is_calm(outcomes: [List<RaceOutcome>], row: Int, column: Int) -> Bool {
+  outcomes.get(row)?.get(column) is some(:harmless)
+    and outcomes.get(column)?.get(row) is some(:harmless)
 }
 
-spec fn is_calm_row(outcomes: [List<Outcome>], row: Int, end: Int) -> Bool {
+spec fn is_calm_row(outcomes: [List<RaceOutcome>], row: Int, end: Int) -> Bool {
   every column in row..end { is_calm(outcomes, row, column) }
 }
 
-proof fn calm_rows_have_no_clash(model: Model, outcomes: [List<Outcome>]) {
-  require is_right_survey(model, outcomes)
+proof fn calm_rows_have_no_clash(model: Model, outcomes: [List<RaceOutcome>]) {
+  require are_right_race_outcomes(model, outcomes)
   require every row in 0..model.operations.size {
     is_calm_row(outcomes, row, model.operations.size)
   }
@@ -181,7 +181,9 @@ proof fn names_stop(
   names: [Text],
 ) {
   require includes_names(names, model, positions)
-  claim if is_protected(model, first, second, positions) { stops(model, first, second, names) }
+  claim if is_protected_in_order(model, first, second, positions) {
+    stops(model, first, second, names)
+  }
 }
 
 proof fn named_checks_stop_races(named: VersionChecks, model: Model, plan: Plan) {
@@ -256,14 +258,14 @@ proof fn name_is_needed(
   position: Size,
 ) {
   require model.is_unambiguous() and only_names(names, model, positions)
-  claim if position < model.fields.size and needs(model, second, positions, position) {
+  claim if position < model.fields.size and needs_for_races(model, second, positions, position) {
     not stops_all(model, second, all_but(names, model.fields[position].name))
   }
 }
 
 proof fn own_names_are_needed(model: Model, second: Operation, positions: [Size], names: [Text]) {
   require model.is_unambiguous() and only_names(names, model, positions)
-  require every position in positions { needs(model, second, positions, position) }
+  require every position in positions { needs_for_races(model, second, positions, position) }
   claim are_all_needed(model, second, names)
 
   prove every position in positions {
@@ -277,14 +279,14 @@ proof fn own_names_are_needed(model: Model, second: Operation, positions: [Size]
 proof fn common_names_are_needed(model: Model, positions: [Size], names: [Text]) {
   require model.is_unambiguous() and only_names(names, model, positions)
   require every position in positions {
-    any second in model.operations { needs(model, second, positions, position) }
+    any second in model.operations { needs_for_races(model, second, positions, position) }
   }
 
   claim are_all_needed_by_some(model, names)
 
   prove every position in positions {
     every second in model.operations {
-      if position < model.fields.size and needs(model, second, positions, position) {
+      if position < model.fields.size and needs_for_races(model, second, positions, position) {
         not stops_all(model, second, all_but(names, model.fields[position].name))
       }
     }

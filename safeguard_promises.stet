@@ -47,7 +47,7 @@ spec fn also_compares(model: Model, before: Operation, after: Operation, names: 
 // Whether the safeguards alone stop every harmful late save and every race.
 spec fn is_harmless(model: Model) -> Bool {
   every second in model.operations {
-    is_shielded(model, second, [])
+    is_protected_from_late_saves(model, second, [])
       and every first in model.operations { never_races(model, first, second) }
   }
 }
@@ -77,19 +77,21 @@ proof fn advised_is_harmless(suggested: VersionChecks, model: Model, advised: Mo
   require suggested.stop_every_late_save(model) and suggested.are_added(model, advised)
   claim is_harmless(advised)
 
-  prove every at, operation in advised.operations { is_shielded(advised, operation, []) } by {
+  prove every at, operation in advised.operations {
+    is_protected_from_late_saves(advised, operation, [])
+  } by {
     before = model.operations[at]
-    advised_is_shielded(model, advised, before, operation, suggested.by_operation[before.name])
+    advised_is_protected(model, advised, before, operation, suggested.by_operation[before.name])
   }
 
   prove every second in advised.operations {
     every first in advised.operations { never_races(advised, first, second) }
   } by {
-    late_checks.shielded_never_races(advised, first, second)
+    late_checks.protected_never_races(advised, first, second)
   }
 }
 
-proof fn advised_is_shielded(
+proof fn advised_is_protected(
   model: Model,
   advised: Model,
   before: Operation,
@@ -103,7 +105,7 @@ proof fn advised_is_shielded(
     }
 
   require also_compares(model, before, after, names) and stops_late_saves(model, before, names)
-  claim is_shielded(advised, after, [])
+  claim is_protected_from_late_saves(advised, after, [])
 
   prove every point: [Int] {
     if is_harmful(advised, after, point) {

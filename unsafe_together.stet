@@ -19,21 +19,21 @@ part promises, late_promises, safeguard_promises, costly_promises
 
 import scan
 import ./checks/costly { all_positions, with_cheap }
-import ./checks/late_checks { avoids_costly_late, has_no_late_spare, shields_all }
-import ./checks/race_checks { Plan, needs }
+import ./checks/late_checks { avoids_costly_late, has_no_late_spare, stops_every_late_save }
+import ./checks/race_checks { Plan, needs_for_races }
 import ./definitions/history { Save, are_all_valid, is_history }
 import ./definitions/late_saves {
-  Witness, could_become, is_harmful, is_of_real_size, is_shielded, needs_late, shows_need,
-  stored_of,
+  Witness, could_become, is_harmful, is_of_real_size, is_protected_from_late_saves,
+  needs_for_late_saves, shows_need, stored_of,
 }
-import ./definitions/races { is_protected, is_race, never_races }
+import ./definitions/races { is_protected_in_order, is_race, never_races }
 import ./definitions/saves {
   first_inputs_of, is_ever_accepted, is_unchanged, is_valid, saved, start_of,
 }
 import ./finders/acceptance { dead_names }
 import ./finders/effort { Effort }
-import ./finders/late_finder { LateOutcome, are_right_outcomes }
-import ./finders/race_finder { Outcome, is_right_survey }
+import ./finders/late_finder { LateOutcome, are_right_late_outcomes }
+import ./finders/race_finder { RaceOutcome, are_right_race_outcomes }
 import ./finders/safeguards { are_all_new }
 import ./report/example { is_example_of }
 import ./report/late_example { is_late_example_of }
@@ -455,12 +455,12 @@ fn pair_at(
   model: Model,
   row: Size,
   column: Size,
-  outcomes: [List<Outcome>],
+  outcomes: [List<RaceOutcome>],
   plan: Plan,
   effort: Effort,
 ) -> Pair {
   proved require model.is_unambiguous()
-    and is_right_survey(model, outcomes)
+    and are_right_race_outcomes(model, outcomes)
     and plan.is_sound(model)
   proved require row < model.operations.size and column < model.operations.size
   claim result.is_true_of(model, model.operations[row], model.operations[column])
@@ -489,8 +489,8 @@ fn pair_at(
 }
 
 // Returns those of the second writer's fields that can catch the first.
-fn guarding(first: Operation, compared: [Size], outcome: Outcome) -> List<Size> {
-  if outcome is :no_race { [] } else { compared.filter(position => first.writes_field(position)) }
+fn guarding(first: Operation, compared: [Size], outcome: RaceOutcome) -> List<Size> {
+  if outcome is :harmless { [] } else { compared.filter(position => first.writes_field(position)) }
 }
 
 fn name_checks(model: Model, plan: Plan) -> VersionChecks {
@@ -533,8 +533,8 @@ fn judge(
   model: Model,
   one: Operation,
   other: Operation,
-  forward: Outcome,
-  backward: Outcome,
+  forward: RaceOutcome,
+  backward: RaceOutcome,
 ) -> Verdict {
   proved require forward.is_right(model, one, other, [])
     and backward.is_right(model, other, one, [])
@@ -542,13 +542,13 @@ fn judge(
     and model.operations.has(one)
     and model.operations.has(other)
   claim is_true_verdict(result, model, one, other)
-  claim if result is :safe { forward is :no_race and backward is :no_race }
+  claim if result is :safe { forward is :harmless and backward is :harmless }
 
   match (forward, backward) {
-    (:race(point), _) => danger(model, one, other, point)
-    (_, :race(point)) => danger(model, other, one, point)
+    (:harmful(point), _) => danger(model, one, other, point)
+    (_, :harmful(point)) => danger(model, other, one, point)
     (:unknown(obstacle), _) | (_, :unknown(obstacle)) => :unfinished(obstacle)
-    (:no_race, :no_race) => :safe
+    (:harmless, :harmless) => :safe
   }
 }
 

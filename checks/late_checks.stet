@@ -1,19 +1,20 @@
 // Chooses the fields whose versions each writer should compare, so that no late save does harm.
 //
-// As in checks.stet, a field is dropped only when a search shows that it isn't needed. Here each
-// operation starts from just the fields that it relies on, since starting from all of them would
-// take a search for every field and every operation. It only looks further to replace a costly one.
+// As in race_checks.stet, a field is dropped only when a search shows that it isn't needed. Here
+// each operation starts from just the fields that it relies on, since starting from all of them
+// would take a search for every field and every operation. It only looks further to replace a
+// costly one.
 part late_checks_lemmas
 
 import ../definitions/history
 import ../definitions/late_saves {
-  Witness, after_save_of, gets_past, is_harmful, is_of_real_size, is_shielded, needs_late,
-  shows_need, stored_of,
+  Witness, after_save_of, gets_past, is_harmful, is_of_real_size, is_protected_from_late_saves,
+  needs_for_late_saves, shows_need, stored_of,
 }
 import ../definitions/races { is_noticed_without, is_race, never_races }
 import ../definitions/saves { first_inputs_of, is_unchanged, is_valid, saved, section, start_of }
 import ../finders/effort { Effort }
-import ../finders/late_finder { LateOutcome, are_right_outcomes }
+import ../finders/late_finder { LateOutcome, are_right_late_outcomes }
 import ../finders/reliance { is_lower, relied_on, relies_on }
 import ../finders/safeguards { are_all_new, are_new, not_yet_compared }
 import ../schema/field { Unlimited, is_int, position_of }
@@ -22,18 +23,19 @@ import ../solver/linear { Term, coordinate }
 import ./costly {
   all_cheap, all_positions, costly_first, has_costly, is_costly_first, only_cheap, with_cheap,
 }
-import ./race_checks { Plan, Pruned, needs }
+import ./race_checks { Plan, Pruned, needs_for_races }
 
 // Whether each operation's list stops all of its harmful late saves.
-pub spec fn shields_all(model: Model, compared: [List<Size>]) -> Bool {
-  compared.size == model.operations.size
-    and every at, operation in model.operations { is_shielded(model, operation, compared[at]) }
+pub spec fn stops_every_late_save(model: Model, compared: [List<Size>]) -> Bool {
+  compared.size == model.operations.size and every at, operation in model.operations {
+    is_protected_from_late_saves(model, operation, compared[at])
+  }
 }
 
 // Whether every field is needed, both in the common list and in each operation's.
 pub spec fn has_no_late_spare(model: Model, chosen: Plan) -> Bool {
   has_lean_lists(model, chosen)
-    and every position in chosen.common { is_needed(model, chosen.common, position) }
+    and every position in chosen.common { some_operation_needs(model, chosen.common, position) }
 }
 
 pub spec fn has_lean_lists(model: Model, chosen: Plan) -> Bool {
@@ -44,11 +46,11 @@ pub spec fn has_lean_lists(model: Model, chosen: Plan) -> Bool {
 }
 
 pub spec fn is_lean(model: Model, operation: Operation, fields: [Size]) -> Bool {
-  every position in fields { needs_late(model, operation, fields, position) }
+  every position in fields { needs_for_late_saves(model, operation, fields, position) }
 }
 
-pub spec fn is_needed(model: Model, fields: [Size], position: Int) -> Bool {
-  any operation in model.operations { needs_late(model, operation, fields, position) }
+pub spec fn some_operation_needs(model: Model, fields: [Size], position: Int) -> Bool {
+  any operation in model.operations { needs_for_late_saves(model, operation, fields, position) }
 }
 
 // Whether each costly field is needed even with the cheap ones that its list could have had.
@@ -59,7 +61,7 @@ pub spec fn avoids_costly_late(model: Model, chosen: Plan) -> Bool {
 
 pub spec fn is_cheap_or_needed(model: Model, common: [Size], position: Size) -> Bool {
   not model.costly.has(position)
-    or is_needed(model, with_cheap(model, common, all_positions(model)), position)
+    or some_operation_needs(model, with_cheap(model, common, all_positions(model)), position)
 }
 
 pub spec fn lists_need_their_costly(model: Model, compared: [List<Size>], pool: [Size]) -> Bool {
@@ -75,20 +77,20 @@ pub spec fn needs_its_costly(
 ) -> Bool {
   every position in own {
     if model.costly.has(position) {
-      needs_late(model, operation, with_cheap(model, own, pool), position)
+      needs_for_late_saves(model, operation, with_cheap(model, own, pool), position)
     }
   }
 }
 
 // `versions` is the plan that stops races, and `outcomes` says what gets past each of its lists.
 pub fn plan(model: Model, versions: Plan, outcomes: [LateOutcome], effort: Effort) -> Plan {
-  proved require are_right_outcomes(model, versions.compared, outcomes)
+  proved require are_right_late_outcomes(model, versions.compared, outcomes)
   proved require if versions.is_minimal {
     versions.has_no_spare(model) and versions.avoids_costly(model)
   }
 
   proved require are_all_new(model, versions.compared)
-  claim shields_all(model, result.compared) and are_all_new(model, result.compared)
+  claim stops_every_late_save(model, result.compared) and are_all_new(model, result.compared)
   claim if result.is_minimal { has_no_late_spare(model, result) }
   claim if result.is_minimal { avoids_costly_late(model, result) }
   claim if every outcome in outcomes { outcome is :harmless } { result == versions }
@@ -110,7 +112,7 @@ pub fn plan(model: Model, versions: Plan, outcomes: [LateOutcome], effort: Effor
     invariant every other in chosen.common { candidates.has(other) }
     invariant if chosen.is_minimal {
       has_lean_lists(model, chosen) and every tried in candidates[..done] {
-        not chosen.common.has(tried) or is_needed(model, chosen.common, tried)
+        not chosen.common.has(tried) or some_operation_needs(model, chosen.common, tried)
       }
     }
 
@@ -150,10 +152,10 @@ pub fn plan(model: Model, versions: Plan, outcomes: [LateOutcome], effort: Effor
 
 // Chooses each operation's list without regard to the others'.
 fn separate_lists(model: Model, versions: Plan, outcomes: [LateOutcome], effort: Effort) -> Plan {
-  proved require are_right_outcomes(model, versions.compared, outcomes)
+  proved require are_right_late_outcomes(model, versions.compared, outcomes)
   proved require if versions.is_minimal { has_lean_lists(model, versions) }
   proved require are_all_new(model, versions.compared)
-  claim shields_all(model, result.compared) and are_all_new(model, result.compared)
+  claim stops_every_late_save(model, result.compared) and are_all_new(model, result.compared)
   claim if result.is_minimal { has_lean_lists(model, result) }
   claim if result.is_minimal {
     lists_need_their_costly(model, result.compared, result.common)
@@ -174,7 +176,12 @@ fn separate_lists(model: Model, versions: Plan, outcomes: [LateOutcome], effort:
     lean = if outcomes[at] is :harmless {
       Pruned { fields: versions.compared[at], is_minimal: versions.is_minimal }
     } else {
-      prune(model, operation, in_trial_order(footprint(model, operation), versions), effort)
+      prune_for_late_saves(
+        model,
+        operation,
+        in_trial_order(footprint(model, operation), versions),
+        effort,
+      )
     }
 
     own = replace_costly(model, operation, lean, cheap, effort)
@@ -212,7 +219,7 @@ spec fn offers_stand_ins(model: Model, fields: [Size]) -> Bool {
 
 // Comparing these stops every harmful late save, so they need no search.
 fn footprint(model: Model, operation: Operation) -> List<Size> {
-  claim is_shielded(model, operation, result)
+  claim is_protected_from_late_saves(model, operation, result)
 
   unenforced = model.rules.filter(rule => not rule.is_enforced)
   terms = unenforced.flat_map(rule => relied_on(operation, rule.condition))
@@ -223,7 +230,7 @@ fn footprint(model: Model, operation: Operation) -> List<Size> {
     }
   }
 
-  proof footprint_shields(model, operation, fields)
+  proof footprint_protects(model, operation, fields)
   fields
 }
 
@@ -239,8 +246,16 @@ fn in_trial_order(fields: [Size], versions: Plan) -> List<Size> {
 }
 
 // Given fields that protect an operation, drops those that the rest can do without.
-fn prune(model: Model, operation: Operation, fields: [Size], effort: Effort) -> Pruned {
-  claim if is_shielded(model, operation, fields) { is_shielded(model, operation, result.fields) }
+fn prune_for_late_saves(
+  model: Model,
+  operation: Operation,
+  fields: [Size],
+  effort: Effort,
+) -> Pruned {
+  claim if is_protected_from_late_saves(model, operation, fields) {
+    is_protected_from_late_saves(model, operation, result.fields)
+  }
+
   claim every position in result.fields { fields.has(position) }
   claim are_new(operation, result.fields)
   claim if result.is_minimal { is_lean(model, operation, result.fields) }
@@ -250,18 +265,18 @@ fn prune(model: Model, operation: Operation, fields: [Size], effort: Effort) -> 
   for done, position in candidates {
     invariant if is_minimal {
       every tried in candidates[..done] {
-        not kept.has(tried) or needs_late(model, operation, kept, tried)
+        not kept.has(tried) or needs_for_late_saves(model, operation, kept, tried)
       }
     }
 
     others = kept.filter(other => other != position)
     match late_finder.outcome(model, operation, others, effort) {
       :harmless => {
-        proof still_needed(model, operation, kept, others)
+        proof late_need_stays(model, operation, kept, others)
         kept = others
       }
       :harmful(point) => {
-        proof escape_shows_need(model, operation, kept, position, others, point)
+        proof late_save_shows_need(model, operation, kept, position, others, point)
       }
       :unknown(_) => is_minimal = false
     }
@@ -279,11 +294,11 @@ fn replace_costly(
   cheap: [Size],
   effort: Effort,
 ) -> Pruned {
-  proved require is_shielded(model, operation, own.fields)
+  proved require is_protected_from_late_saves(model, operation, own.fields)
   proved require if own.is_minimal { is_lean(model, operation, own.fields) }
   proved require every position in cheap { not model.costly.has(position) }
   claim if result.is_minimal { needs_its_costly(model, operation, result.fields, cheap) }
-  claim is_shielded(model, operation, result.fields)
+  claim is_protected_from_late_saves(model, operation, result.fields)
   claim every position in result.fields { own.fields.has(position) or cheap.has(position) }
   claim if are_new(operation, own.fields) { are_new(operation, result.fields) }
   claim if result.is_minimal { is_lean(model, operation, result.fields) }
@@ -291,12 +306,12 @@ fn replace_costly(
   var kept = copy own.fields, is_minimal = true
   for done, position in own.fields {
     // Each costly field is tried against all the cheap ones, which are only narrowed afterward.
-    invariant is_shielded(model, operation, kept + cheap)
+    invariant is_protected_from_late_saves(model, operation, kept + cheap)
     invariant every other in kept { own.fields.has(other) }
     invariant if is_minimal {
       every tried in own.fields[..done] {
         if kept.has(tried) and model.costly.has(tried) {
-          needs_late(model, operation, kept + cheap, tried)
+          needs_for_late_saves(model, operation, kept + cheap, tried)
         }
       }
     }
@@ -305,11 +320,11 @@ fn replace_costly(
     others = kept.filter(other => other != position)
     match late_finder.outcome(model, operation, others + cheap, effort) {
       :harmless => {
-        proof still_needed(model, operation, kept + cheap, others + cheap)
+        proof late_need_stays(model, operation, kept + cheap, others + cheap)
         kept = others
       }
       :harmful(point) => {
-        proof escape_shows_need(model, operation, kept + cheap, position, others + cheap, point)
+        proof late_save_shows_need(model, operation, kept + cheap, position, others + cheap, point)
       }
       :unknown(_) => is_minimal = false
     }
@@ -318,15 +333,15 @@ fn replace_costly(
   lean = if kept == own.fields {
     own
   } else {
-    prune(model, operation, topped_up(model, operation, kept, cheap, effort), effort)
+    prune_for_late_saves(model, operation, topped_up(model, operation, kept, cheap, effort), effort)
   }
 
-  proof still_needed(model, operation, kept + cheap, with_cheap(model, lean.fields, cheap))
+  proof late_need_stays(model, operation, kept + cheap, with_cheap(model, lean.fields, cheap))
   Pruned { fields: lean.fields, is_minimal: is_minimal and lean.is_minimal }
 }
 
 // Given two lists that protect an operation together, adds to the first from the second until it's
-// enough. Taking just what catches each harmful save spares `prune` a search for each of the rest.
+// enough. Taking just what catches each harmful save spares pruning a search for each of the rest.
 fn topped_up(
   model: Model,
   operation: Operation,
@@ -334,8 +349,8 @@ fn topped_up(
   cheap: [Size],
   effort: Effort,
 ) -> List<Size> {
-  proved require is_shielded(model, operation, kept + cheap)
-  claim is_shielded(model, operation, result)
+  proved require is_protected_from_late_saves(model, operation, kept + cheap)
+  claim is_protected_from_late_saves(model, operation, result)
   claim every position in result { kept.has(position) or cheap.has(position) }
 
   spares = cheap.filter(position => not kept.has(position))
@@ -355,7 +370,7 @@ fn topped_up(
 
 // Drops a field from the common list, if each operation that compares it can use others instead.
 fn drop_if_spare(edit chosen: Plan, model: Model, position: Size, effort: Effort) {
-  proved require shields_all(model, chosen.compared)
+  proved require stops_every_late_save(model, chosen.compared)
   proved require if chosen.is_minimal { has_lean_lists(model, chosen) }
   proved require if chosen.is_minimal {
     lists_need_their_costly(model, chosen.compared, chosen.common)
@@ -366,37 +381,39 @@ fn drop_if_spare(edit chosen: Plan, model: Model, position: Size, effort: Effort
   }
 
   claim every other in (old chosen).common { other == position or chosen.common.has(other) }
-  claim shields_all(model, chosen.compared)
+  claim stops_every_late_save(model, chosen.compared)
   claim if are_all_new(model, (old chosen).compared) { are_all_new(model, chosen.compared) }
   claim every other in chosen.common { (old chosen).common.has(other) }
   claim every other in chosen.common {
-    if is_needed(model, (old chosen).common, other) { is_needed(model, chosen.common, other) }
+    if some_operation_needs(model, (old chosen).common, other) {
+      some_operation_needs(model, chosen.common, other)
+    }
   }
 
   claim if chosen.is_minimal {
     (old chosen).is_minimal
       and has_lean_lists(model, chosen)
-      and (not chosen.common.has(position) or is_needed(model, chosen.common, position))
+      and (not chosen.common.has(position) or some_operation_needs(model, chosen.common, position))
   }
 
   others = chosen.common.filter(other => other != position)
   prove every operation in model.operations {
     every other in others {
-      if needs_late(model, operation, chosen.common, other) {
-        needs_late(model, operation, others, other)
+      if needs_for_late_saves(model, operation, chosen.common, other) {
+        needs_for_late_saves(model, operation, others, other)
       }
     }
   }
 
-  match find_escape(model, chosen, position, others, effort) {
+  match find_late_save_without(model, chosen, position, others, effort) {
     :harmless => chosen = limited_to(model, chosen, position, others, effort)
     :harmful(point) => {
       prove every operation in model.operations {
         if is_harmful(model, operation, point) and gets_past(model, operation, others, point) {
-          needs_late(model, operation, chosen.common, position)
+          needs_for_late_saves(model, operation, chosen.common, position)
         }
       } by {
-        escape_shows_need(model, operation, chosen.common, position, others, point)
+        late_save_shows_need(model, operation, chosen.common, position, others, point)
       }
     }
     :unknown(_) => chosen.is_minimal = false
@@ -404,7 +421,7 @@ fn drop_if_spare(edit chosen: Plan, model: Model, position: Size, effort: Effort
 }
 
 // Looks for a harmful late save that gets past the other fields once one is dropped.
-fn find_escape(
+fn find_late_save_without(
   model: Model,
   chosen: Plan,
   dropped: Size,
@@ -430,13 +447,13 @@ fn find_escape(
 
 spec fn can_do_without(model: Model, chosen: Plan, dropped: Size, others: [Size]) -> Bool {
   chosen.compared.size == model.operations.size and every at, operation in model.operations {
-    if chosen.compared[at].has(dropped) { is_shielded(model, operation, others) }
+    if chosen.compared[at].has(dropped) { is_protected_from_late_saves(model, operation, others) }
   }
 }
 
 // Gives a new list, taken from the other fields, to each operation that compared the dropped one.
 fn limited_to(model: Model, chosen: Plan, dropped: Size, others: [Size], effort: Effort) -> Plan {
-  proved require shields_all(model, chosen.compared)
+  proved require stops_every_late_save(model, chosen.compared)
     and can_do_without(model, chosen, dropped, others)
   proved require if chosen.is_minimal { has_lean_lists(model, chosen) }
   proved require every position in chosen.common { position == dropped or others.has(position) }
@@ -446,7 +463,7 @@ fn limited_to(model: Model, chosen: Plan, dropped: Size, others: [Size], effort:
   }
 
   claim if result.is_minimal { lists_need_their_costly(model, result.compared, others) }
-  claim shields_all(model, result.compared) and result.common == others
+  claim stops_every_late_save(model, result.compared) and result.common == others
   claim if are_all_new(model, chosen.compared) { are_all_new(model, result.compared) }
   claim if result.is_minimal { chosen.is_minimal and has_lean_lists(model, result) }
 
@@ -461,7 +478,8 @@ fn limited_to(model: Model, chosen: Plan, dropped: Size, others: [Size], effort:
     }
 
     if not chosen.compared[at].has(dropped) { continue }
-    lean = prune(model, operation, shortlist(model, operation, others, effort), effort)
+    lean =
+      prune_for_late_saves(model, operation, shortlist(model, operation, others, effort), effort)
     own = replace_costly(model, operation, lean, cheap, effort)
     proof smaller_pool(model, operation, own.fields, cheap, others)
     compared[at] = own.fields
@@ -474,7 +492,10 @@ fn limited_to(model: Model, chosen: Plan, dropped: Size, others: [Size], effort:
 // Given fields that protect an operation, keeps just those that it relies on, if they're enough.
 // They usually are, and then this one search saves a search for each of the rest.
 fn shortlist(model: Model, operation: Operation, fields: [Size], effort: Effort) -> List<Size> {
-  claim if is_shielded(model, operation, fields) { is_shielded(model, operation, result) }
+  claim if is_protected_from_late_saves(model, operation, fields) {
+    is_protected_from_late_saves(model, operation, result)
+  }
+
   claim every position in result { fields.has(position) }
 
   relevant = footprint(model, operation)

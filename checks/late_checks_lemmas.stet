@@ -1,7 +1,7 @@
 // Why the lists in late_checks.stet start out sufficient, and why each field that's kept is needed.
 part of late_checks
 
-proof fn footprint_shields(model: Model, operation: Operation, fields: [Size]) {
+proof fn footprint_protects(model: Model, operation: Operation, fields: [Size]) {
   require every rule in model.rules {
     every term: Term {
       if not rule.is_enforced and relies_on(operation, rule.condition, term) {
@@ -10,7 +10,7 @@ proof fn footprint_shields(model: Model, operation: Operation, fields: [Size]) {
     }
   }
 
-  claim is_shielded(model, operation, fields)
+  claim is_protected_from_late_saves(model, operation, fields)
 
   prove every point: [Int] {
     every rule in model.rules {
@@ -37,11 +37,11 @@ proof fn footprint_shields(model: Model, operation: Operation, fields: [Size]) {
   }
 }
 
-proof fn still_needed(model: Model, operation: Operation, fields: [Size], fewer: [Size]) {
+proof fn late_need_stays(model: Model, operation: Operation, fields: [Size], fewer: [Size]) {
   require every position in fewer { fields.has(position) }
   claim every position in fewer {
-    if needs_late(model, operation, fields, position) {
-      needs_late(model, operation, fewer, position)
+    if needs_for_late_saves(model, operation, fields, position) {
+      needs_for_late_saves(model, operation, fewer, position)
     }
   }
 }
@@ -49,7 +49,9 @@ proof fn still_needed(model: Model, operation: Operation, fields: [Size], fewer:
 proof fn common_need_stays(model: Model, fields: [Size], fewer: [Size]) {
   require every position in fewer { fields.has(position) }
   claim every position in fewer {
-    if is_needed(model, fields, position) { is_needed(model, fewer, position) }
+    if some_operation_needs(model, fields, position) {
+      some_operation_needs(model, fewer, position)
+    }
   }
 }
 
@@ -85,7 +87,7 @@ proof fn smaller_pool(
   }
 }
 
-proof fn escape_shows_need(
+proof fn late_save_shows_need(
   model: Model,
   operation: Operation,
   fields: [Size],
@@ -95,7 +97,7 @@ proof fn escape_shows_need(
 ) {
   require is_harmful(model, operation, point) and gets_past(model, operation, others, point)
   require every other in fields { other == position or others.has(other) }
-  claim needs_late(model, operation, fields, position)
+  claim needs_for_late_saves(model, operation, fields, position)
 }
 
 proof fn race_checks_are_needed(model: Model, versions: Plan) {
@@ -103,7 +105,9 @@ proof fn race_checks_are_needed(model: Model, versions: Plan) {
   claim has_no_late_spare(model, versions)
 
   prove every at, own in versions.compared {
-    every position in own { needs_late(model, model.operations[at], own, position) }
+    every position in own {
+      needs_for_late_saves(model, model.operations[at], own, position)
+    }
   } by {
     race_need_is_late_need(model, model.operations[at], own, position)
   }
@@ -116,7 +120,12 @@ proof fn costly_race_checks_are_needed(model: Model, versions: Plan) {
   prove every at, own in versions.compared {
     every position in own {
       if model.costly.has(position) {
-        needs_late(model, model.operations[at], with_cheap(model, own, versions.common), position)
+        needs_for_late_saves(
+          model,
+          model.operations[at],
+          with_cheap(model, own, versions.common),
+          position,
+        )
       }
     }
   } by {
@@ -130,14 +139,14 @@ proof fn costly_race_checks_are_needed(model: Model, versions: Plan) {
 }
 
 proof fn race_need_is_late_need(model: Model, second: Operation, fields: [Size], position: Int) {
-  require needs(model, second, fields, position)
-  claim needs_late(model, second, fields, position)
+  require needs_for_races(model, second, fields, position)
+  claim needs_for_late_saves(model, second, fields, position)
 
   prove every first in model.operations {
     every point: [Int] {
       if is_race(model, first, second, point)
           and not is_noticed_without(model, first, fields, position, point) {
-        needs_late(model, second, fields, position)
+        needs_for_late_saves(model, second, fields, position)
       }
     }
   } by {
@@ -155,7 +164,7 @@ proof fn race_is_late_save(
 ) {
   require model.operations.has(first) and is_race(model, first, second, race)
   require not is_noticed_without(model, first, fields, position, race)
-  claim needs_late(model, second, fields, position)
+  claim needs_for_late_saves(model, second, fields, position)
 
   witness = Witness { point: as_late_save(model, first, second, race) }
   race_is_harmful(model, first, second, race, witness.point)
@@ -217,13 +226,13 @@ proof fn parts_of(
   claim first_inputs_of(model, operation, point) == arguments + start
 }
 
-// Whatever stops every harmful late save stops every race. `is_shielded` only speaks of points that
+// Whatever stops every harmful late save stops every race. Being protected only covers points that
 // code could hold, so the work is in showing that this one fits.
-pub proof fn shielded_never_races(model: Model, first: Operation, second: Operation) {
+pub proof fn protected_never_races(model: Model, first: Operation, second: Operation) {
   require model.has_bounds() and is_of_real_size(model)
   require model.operations.has(first)
     and model.operations.has(second)
-    and is_shielded(model, second, [])
+    and is_protected_from_late_saves(model, second, [])
   claim never_races(model, first, second)
 
   prove every race: [Int] { not is_race(model, first, second, race) } by {

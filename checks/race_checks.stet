@@ -4,10 +4,12 @@
 // Comparing every field catches every race, since a first writer that changes nothing does no harm.
 // So this starts from all of them, and drops one only when a search shows that it isn't needed. A
 // search that can't finish then costs an extra check, and never a missed race.
-import ../definitions/races { depends_on, is_noticed, is_noticed_without, is_protected, is_race }
+import ../definitions/races {
+  is_noticed, is_noticed_without, is_protected_in_order, is_race, needs_in_order,
+}
 import ../definitions/saves { first_inputs_of, saved, start_of }
 import ../finders/effort { Effort }
-import ../finders/race_finder { Outcome, is_right_survey }
+import ../finders/race_finder { RaceOutcome, are_right_race_outcomes }
 import ../finders/safeguards { are_all_new, are_new, not_yet_compared }
 import ../schema/model { Model, Operation }
 import ./costly { all_positions, costly_first, has_costly, only_cheap, with_cheap }
@@ -23,33 +25,35 @@ pub data Pruned { fields: List<Size>, is_minimal: Bool }
 
 // Whether an operation is safe from every other that may save before it, if it compares these
 // fields.
-pub spec fn protects(model: Model, second: Operation, compared: [Size]) -> Bool {
-  every first in model.operations { is_protected(model, first, second, compared) }
+pub spec fn is_protected_from_races(model: Model, second: Operation, compared: [Size]) -> Bool {
+  every first in model.operations { is_protected_in_order(model, first, second, compared) }
 }
 
-pub spec fn protects_pair(
+pub spec fn is_protected_both_ways(
   model: Model,
   one: Operation,
   other: Operation,
   compared: [Size],
 ) -> Bool {
-  is_protected(model, one, other, compared) and is_protected(model, other, one, compared)
+  is_protected_in_order(model, one, other, compared)
+    and is_protected_in_order(model, other, one, compared)
 }
 
 pub spec fn Plan.is_sound(self, model: Model) -> Bool {
-  @compared.size == model.operations.size
-    and every at, second in model.operations { protects(model, second, @compared[at]) }
+  @compared.size == model.operations.size and every at, second in model.operations {
+    is_protected_from_races(model, second, @compared[at])
+  }
 }
 
 // Whether every field is needed, both in the common list and in each operation's.
 pub spec fn Plan.has_no_spare(self, model: Model) -> Bool {
   @compared.size == model.operations.size
     and (every position in @common {
-      any second in model.operations { needs(model, second, @common, position) }
+      any second in model.operations { needs_for_races(model, second, @common, position) }
     })
     and every at, own in @compared {
       every position in own {
-        @common.has(position) and needs(model, model.operations[at], own, position)
+        @common.has(position) and needs_for_races(model, model.operations[at], own, position)
       }
     }
 }
@@ -60,7 +64,7 @@ pub spec fn Plan.avoids_costly(self, model: Model) -> Bool {
     and (every position in @common {
       if model.costly.has(position) {
         any second in model.operations {
-          needs(model, second, with_cheap(model, @common, all_positions(model)), position)
+          needs_for_races(model, second, with_cheap(model, @common, all_positions(model)), position)
         }
       }
     })
@@ -69,34 +73,47 @@ pub spec fn Plan.avoids_costly(self, model: Model) -> Bool {
 
 pub spec fn needs_its_costly(model: Model, second: Operation, own: [Size], pool: [Size]) -> Bool {
   every position in own {
-    if model.costly.has(position) { needs(model, second, with_cheap(model, own, pool), position) }
+    if model.costly.has(position) {
+      needs_for_races(model, second, with_cheap(model, own, pool), position)
+    }
   }
 }
 
-pub spec fn needs(model: Model, second: Operation, compared: [Size], position: Int) -> Bool {
-  any first in model.operations { depends_on(model, first, second, compared, position) }
+pub spec fn needs_for_races(
+  model: Model,
+  second: Operation,
+  compared: [Size],
+  position: Int,
+) -> Bool {
+  any first in model.operations { needs_in_order(model, first, second, compared, position) }
 }
 
 spec fn Clash.needs(self, model: Model, compared: [Size], position: Int) -> Bool {
   @first < model.operations.size
     and @second < model.operations.size
-    and depends_on(model, model.operations[@first], model.operations[@second], compared, position)
+    and needs_in_order(
+      model,
+      model.operations[@first],
+      model.operations[@second],
+      compared,
+      position,
+    )
 }
 
 spec fn Clash.is_caught(self, model: Model, compared: [Size]) -> Bool {
   @first < model.operations.size
     and @second < model.operations.size
-    and is_protected(model, model.operations[@first], model.operations[@second], compared)
+    and is_protected_in_order(model, model.operations[@first], model.operations[@second], compared)
 }
 
-pub spec fn has_no_clash(outcomes: [List<Outcome>]) -> Bool {
+pub spec fn has_no_clash(outcomes: [List<RaceOutcome>]) -> Bool {
   every row in outcomes {
-    every outcome in row { outcome is :no_race }
+    every outcome in row { outcome is :harmless }
   }
 }
 
-pub fn plan(model: Model, outcomes: [List<Outcome>], effort: Effort) -> Plan {
-  proved require is_right_survey(model, outcomes)
+pub fn plan(model: Model, outcomes: [List<RaceOutcome>], effort: Effort) -> Plan {
+  proved require are_right_race_outcomes(model, outcomes)
   claim result.is_sound(model) and are_all_new(model, result.compared)
   claim if result.is_minimal { result.has_no_spare(model) }
   claim if result.is_minimal { result.avoids_costly(model) }
@@ -106,10 +123,10 @@ pub fn plan(model: Model, outcomes: [List<Outcome>], effort: Effort) -> Plan {
 
   clashes = find_clashes(outcomes)
 
-  // The last fields to be tried are the likeliest to stay, so the most promising go there.
-  promises = List.filled_by(model.fields.size, position => promise(model, position, clashes))
+  // The last fields to be tried are the likeliest to stay, so the most useful go there.
+  ranks = List.filled_by(model.fields.size, position => usefulness(model, position, clashes))
   var fields: List<Size> = List.filled_by(model.fields.size, position => position)
-  fields.sort_by(position => promises[position])
+  fields.sort_by(position => ranks[position])
 
   prove every position in 0..model.fields.size { fields.has(position) }
   prove every clash in clashes { clash.is_caught(model, fields) } by {
@@ -117,8 +134,8 @@ pub fn plan(model: Model, outcomes: [List<Outcome>], effort: Effort) -> Plan {
   }
 
   // Pruning for all the writers at once has them settle on the same few fields.
-  common = prune(model, fields, clashes, effort)
-  proof still_needed(
+  common = prune_for_races(model, fields, clashes, effort)
+  proof race_need_stays(
     model,
     clashes,
     with_cheap(model, common.fields, fields),
@@ -132,12 +149,16 @@ pub fn plan(model: Model, outcomes: [List<Outcome>], effort: Effort) -> Plan {
       every chosen in compared { chosen.is_empty() }
     }
 
-    invariant every done, chosen in compared { protects(model, model.operations[done], chosen) }
+    invariant every done, chosen in compared {
+      is_protected_from_races(model, model.operations[done], chosen)
+    }
+
     invariant every done, chosen in compared { are_new(model.operations[done], chosen) }
     invariant if is_minimal {
       common.is_minimal and every done, chosen in compared {
         every position in chosen {
-          common.fields.has(position) and needs(model, model.operations[done], chosen, position)
+          common.fields.has(position)
+            and needs_for_races(model, model.operations[done], chosen, position)
         }
       }
     }
@@ -161,9 +182,14 @@ pub fn plan(model: Model, outcomes: [List<Outcome>], effort: Effort) -> Plan {
       )
     }
 
-    own = prune(model, candidates, clashes.filter(clash => clash.second == second), effort)
+    own = prune_for_races(
+      model,
+      candidates,
+      clashes.filter(clash => clash.second == second),
+      effort,
+    )
     prove every first in 0..model.operations.size {
-      is_protected(model, model.operations[first], model.operations[second], own.fields)
+      is_protected_in_order(model, model.operations[first], model.operations[second], own.fields)
     } by {
       cases clashes.has(Clash { first, second })
     }
@@ -200,8 +226,13 @@ pub fn Plan.spare_pair(
 ) -> List<Size> {
   proved require one < model.operations.size and other < model.operations.size
   proved require @compared.size == model.operations.size
-  proved require protects_pair(model, model.operations[one], model.operations[other], guards)
-  claim protects_pair(model, model.operations[one], model.operations[other], result)
+  proved require is_protected_both_ways(
+    model,
+    model.operations[one],
+    model.operations[other],
+    guards,
+  )
+  claim is_protected_both_ways(model, model.operations[one], model.operations[other], result)
   claim every position in result {
     guards.has(position) or @compared[one].has(position) or @compared[other].has(position)
   }
@@ -215,22 +246,22 @@ pub fn Plan.spare_pair(
   clashes = [Clash { first: one, second: other }, Clash { first: other, second: one }]
   prove every position in guards { candidates.has(position) }
   prove every clash in clashes { clash.is_caught(model, candidates) }
-  prune(model, candidates, clashes, effort).fields
+  prune_for_races(model, candidates, clashes, effort).fields
 }
 
 // Ranks a field by how many clashes it could catch, and then by how many both writers change it in.
-fn promise(model: Model, position: Size, clashes: [Clash]) -> (Size, Size) {
+fn usefulness(model: Model, position: Size, clashes: [Clash]) -> (Size, Size) {
   catchable = clashes.filter(clash => model.operations[clash.first].writes_field(position))
   (catchable.size, catchable.count(clash => model.operations[clash.second].writes_field(position)))
 }
 
-fn find_clashes(outcomes: [List<Outcome>]) -> List<Clash> {
+fn find_clashes(outcomes: [List<RaceOutcome>]) -> List<Clash> {
   claim every clash in result {
     clash.first < outcomes.size and clash.second < outcomes[clash.first].size
   }
 
   claim every first, row in outcomes {
-    every second, outcome in row { outcome is :no_race or result.has(Clash { first, second }) }
+    every second, outcome in row { outcome is :harmless or result.has(Clash { first, second }) }
   }
 
   claim if has_no_clash(outcomes) { result.is_empty() }
@@ -238,7 +269,7 @@ fn find_clashes(outcomes: [List<Outcome>]) -> List<Clash> {
   var clashes = List<Clash>()
   for first, row in outcomes {
     for second, outcome in row {
-      if outcome is not :no_race { clashes.push(Clash { first, second }) }
+      if outcome is not :harmless { clashes.push(Clash { first, second }) }
     }
   }
 
@@ -246,7 +277,7 @@ fn find_clashes(outcomes: [List<Outcome>]) -> List<Clash> {
 }
 
 // Given fields that catch every race of the clashes, drops those that the rest can do without.
-fn prune(model: Model, fields: [Size], clashes: [Clash], effort: Effort) -> Pruned {
+fn prune_for_races(model: Model, fields: [Size], clashes: [Clash], effort: Effort) -> Pruned {
   claim every clash in clashes {
     if clash.is_caught(model, fields) { clash.is_caught(model, result.fields) }
   }
@@ -262,7 +293,7 @@ fn prune(model: Model, fields: [Size], clashes: [Clash], effort: Effort) -> Prun
   claim if result.is_minimal {
     every position in result.fields {
       if model.costly.has(position) {
-        is_needed(model, clashes, with_cheap(model, result.fields, fields), position)
+        some_clash_needs(model, clashes, with_cheap(model, result.fields, fields), position)
       }
     }
   }
@@ -276,7 +307,7 @@ fn prune(model: Model, fields: [Size], clashes: [Clash], effort: Effort) -> Prun
 
     invariant if is_minimal {
       every tried in candidates[..done] {
-        not kept.has(tried) or is_needed(model, clashes, kept, tried)
+        not kept.has(tried) or some_clash_needs(model, clashes, kept, tried)
       }
     }
 
@@ -284,7 +315,7 @@ fn prune(model: Model, fields: [Size], clashes: [Clash], effort: Effort) -> Prun
     invariant if is_minimal {
       every tried in candidates[..done] {
         if kept.has(tried) and model.costly.has(tried) {
-          is_needed(model, clashes, with_cheap(model, kept, fields), tried)
+          some_clash_needs(model, clashes, with_cheap(model, kept, fields), tried)
         }
       }
     }
@@ -305,10 +336,10 @@ fn prune(model: Model, fields: [Size], clashes: [Clash], effort: Effort) -> Prun
       )
     }
 
-    match find_escape(model, position, others, clashes, effort) {
-      :no_race => {
-        proof still_needed(model, clashes, kept, others)
-        proof still_needed(
+    match find_race_without(model, position, others, clashes, effort) {
+      :harmless => {
+        proof race_need_stays(model, clashes, kept, others)
+        proof race_need_stays(
           model,
           clashes,
           with_cheap(model, kept, fields),
@@ -316,12 +347,12 @@ fn prune(model: Model, fields: [Size], clashes: [Clash], effort: Effort) -> Prun
         )
         kept = others
       }
-      :race(_) => {
-        proof escape_shows_need(model, clashes, kept, position, others)
+      :harmful(_) => {
+        proof race_shows_need(model, clashes, kept, position, others)
         prove if model.costly.has(position) {
-          is_needed(model, clashes, with_cheap(model, kept, fields), position)
+          some_clash_needs(model, clashes, with_cheap(model, kept, fields), position)
         } by {
-          escape_shows_need(model, clashes, with_cheap(model, kept, fields), position, others)
+          race_shows_need(model, clashes, with_cheap(model, kept, fields), position, others)
         }
       }
       :unknown(_) => is_minimal = false
@@ -332,14 +363,14 @@ fn prune(model: Model, fields: [Size], clashes: [Clash], effort: Effort) -> Prun
 }
 
 // Looks for a race that gets past the other fields once one is dropped.
-fn find_escape(
+fn find_race_without(
   model: Model,
   dropped: Size,
   others: [Size],
   clashes: [Clash],
   effort: Effort,
-) -> Outcome {
-  claim if result is :no_race {
+) -> RaceOutcome {
+  claim if result is :harmless {
     every clash in clashes {
       clash.first < model.operations.size
         and (not model.operations[clash.first].may_change(dropped)
@@ -347,8 +378,8 @@ fn find_escape(
     }
   }
 
-  claim if clashes.is_empty() { result is :no_race }
-  claim if result is :race(_) {
+  claim if clashes.is_empty() { result is :harmless }
+  claim if result is :harmful(_) {
     any clash in clashes {
       clash.first < model.operations.size
         and clash.second < model.operations.size
@@ -361,24 +392,26 @@ fn find_escape(
     if not first.writes_field(dropped) { continue }
 
     outcome = race_finder.outcome(model, first, model.operations[clash.second], others, effort)
-    if outcome is not :no_race { return outcome }
+    if outcome is not :harmless { return outcome }
   }
 
-  :no_race
+  :harmless
 }
 
-spec fn is_needed(model: Model, clashes: [Clash], fields: [Size], position: Int) -> Bool {
+spec fn some_clash_needs(model: Model, clashes: [Clash], fields: [Size], position: Int) -> Bool {
   any clash in clashes { clash.needs(model, fields, position) }
 }
 
-proof fn still_needed(model: Model, clashes: [Clash], fields: [Size], fewer: [Size]) {
+proof fn race_need_stays(model: Model, clashes: [Clash], fields: [Size], fewer: [Size]) {
   require every position in fewer { fields.has(position) }
   claim every position in fewer {
-    if is_needed(model, clashes, fields, position) { is_needed(model, clashes, fewer, position) }
+    if some_clash_needs(model, clashes, fields, position) {
+      some_clash_needs(model, clashes, fewer, position)
+    }
   }
 }
 
-proof fn escape_shows_need(
+proof fn race_shows_need(
   model: Model,
   clashes: [Clash],
   fields: [Size],
@@ -392,12 +425,12 @@ proof fn escape_shows_need(
   }
 
   require every other in fields { other == position or others.has(other) }
-  claim is_needed(model, clashes, fields, position)
+  claim some_clash_needs(model, clashes, fields, position)
 }
 
 proof fn all_fields_protect(model: Model, first: Operation, second: Operation, fields: [Size]) {
   require every position in 0..model.fields.size { fields.has(position) }
-  claim is_protected(model, first, second, fields)
+  claim is_protected_in_order(model, first, second, fields)
 
   // If the first writer changes nothing, the second saves just as it would alone.
   prove every point: [Int] {
@@ -417,7 +450,9 @@ proof fn unwritten_is_useless(
 ) {
   require not first.may_change(dropped)
   require every position in fields { position == dropped or others.has(position) }
-  claim if is_protected(model, first, second, fields) { is_protected(model, first, second, others) }
+  claim if is_protected_in_order(model, first, second, fields) {
+    is_protected_in_order(model, first, second, others)
+  }
 }
 
 // No race changes a field that the second writer compares, since its save would be refused.
@@ -429,7 +464,9 @@ proof fn compared_is_useless(
   others: [Size],
 ) {
   require every position in fields { others.has(position) or second.compares.has(position) }
-  claim if is_protected(model, first, second, fields) { is_protected(model, first, second, others) }
+  claim if is_protected_in_order(model, first, second, fields) {
+    is_protected_in_order(model, first, second, others)
+  }
 }
 
 // For the same reason, no such field could stand in for a costly one.
@@ -446,7 +483,7 @@ proof fn compared_is_no_stand_in(
 
   prove every position in own {
     if model.costly.has(position) {
-      needs(model, second, with_cheap(model, own, wider), position)
+      needs_for_races(model, second, with_cheap(model, own, wider), position)
     }
   } by {
     compared_changes_no_need(
@@ -467,7 +504,9 @@ proof fn compared_changes_no_need(
   position: Int,
 ) {
   require every other in more { fields.has(other) or second.compares.has(other) }
-  claim if needs(model, second, fields, position) { needs(model, second, more, position) }
+  claim if needs_for_races(model, second, fields, position) {
+    needs_for_races(model, second, more, position)
+  }
 
   prove every first in model.operations {
     every point: [Int] {
@@ -487,8 +526,8 @@ pub proof fn written_fields_protect(
   fields: [Size],
   others: [Size],
 ) {
-  claim if is_protected(model, first, second, fields)
+  claim if is_protected_in_order(model, first, second, fields)
       and every position in fields { others.has(position) or not first.may_change(position) } {
-    is_protected(model, first, second, others)
+    is_protected_in_order(model, first, second, others)
   }
 }

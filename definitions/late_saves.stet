@@ -54,7 +54,11 @@ pub spec fn gets_past(model: Model, operation: Operation, compared: [Size], poin
 }
 
 // Whether the writer stops every harmful late save by comparing these fields.
-pub spec fn is_shielded(model: Model, operation: Operation, compared: [Size]) -> Bool {
+pub spec fn is_protected_from_late_saves(
+  model: Model,
+  operation: Operation,
+  compared: [Size],
+) -> Bool {
   every point: [Int] {
     not (is_harmful(model, operation, point) and gets_past(model, operation, compared, point))
   }
@@ -72,7 +76,7 @@ pub spec fn is_of_real_size(model: Model) -> Bool {
 
 // Whether there's a harmful late save that none of the compared fields notices, apart from this
 // one.
-pub spec fn needs_late(
+pub spec fn needs_for_late_saves(
   model: Model,
   operation: Operation,
   compared: [Size],

@@ -58,7 +58,7 @@ pub spec fn never_races(model: Model, first: Operation, second: Operation) -> Bo
 }
 
 // Whether the second writer stops every race by comparing these fields.
-pub spec fn is_protected(
+pub spec fn is_protected_in_order(
   model: Model,
   first: Operation,
   second: Operation,
@@ -70,7 +70,7 @@ pub spec fn is_protected(
 }
 
 // Whether there's a race that none of the compared fields notices, apart from this one.
-pub spec fn depends_on(
+pub spec fn needs_in_order(
   model: Model,
   first: Operation,
   second: Operation,

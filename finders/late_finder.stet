@@ -5,7 +5,7 @@
 part late_finder_lemmas
 
 import ../definitions/late_saves {
-  after_save_of, could_become, gets_past, is_harmful, is_shielded, stored_of,
+  after_save_of, could_become, gets_past, is_harmful, is_protected_from_late_saves, stored_of,
 }
 import ../definitions/saves {
   first_inputs_of, is_accepted, is_unchanged, is_valid, may_save, saved, start_of,
@@ -63,6 +63,7 @@ pub spec fn are_sources(sources: [Size], turn: Turn, may_differ: [Bool]) -> Bool
   }
 }
 
+// What's known of one operation's late saves.
 pub type LateOutcome = harmless | harmful(List<Int>) | unknown(Obstacle)
 
 pub spec fn LateOutcome.is_right(
@@ -72,7 +73,7 @@ pub spec fn LateOutcome.is_right(
   compared: [Size],
 ) -> Bool {
   match self {
-    :harmless => is_shielded(model, operation, compared)
+    :harmless => is_protected_from_late_saves(model, operation, compared)
     :harmful(point) =>
       is_harmful(model, operation, point) and gets_past(model, operation, compared, point)
     :unknown(_) => true
@@ -88,7 +89,10 @@ pub fn outcome(
 ) -> LateOutcome {
   claim result.is_right(model, operation, compared)
 
-  found = find_harm(model, operation, compared, effort) catch obstacle { return :unknown(obstacle) }
+  found = find_late_save(model, operation, compared, effort) catch obstacle {
+    return :unknown(obstacle)
+  }
+
   if found is some(point) { :harmful(point) } else { :harmless }
 }
 
@@ -98,8 +102,13 @@ pub fn finds_changed(model: Model, operation: Operation, point: [Int], position:
   [value_slot(position), presence_slot(position)].any(slot => stored[slot] != point[slot])
 }
 
-fn find_harm(model: Model, operation: Operation, compared: [Size], effort: Effort) -> List<Int>? {
-  claim if succeeds and result is none { is_shielded(model, operation, compared) }
+fn find_late_save(
+  model: Model,
+  operation: Operation,
+  compared: [Size],
+  effort: Effort,
+) -> List<Int>? {
+  claim if succeeds and result is none { is_protected_from_late_saves(model, operation, compared) }
   claim if succeeds and result is some(point) {
     is_harmful(model, operation, point) and gets_past(model, operation, compared, point)
   }
@@ -277,7 +286,7 @@ fn unchecked_fields(by_field: [List<Effect>], compared: [Size]) -> List<Bool> {
   may_differ
 }
 
-pub spec fn are_right_outcomes(
+pub spec fn are_right_late_outcomes(
   model: Model,
   compared: [List<Size>],
   outcomes: [LateOutcome],
@@ -291,7 +300,7 @@ pub spec fn are_right_outcomes(
 // Returns an outcome for each operation, given the fields that each compares.
 pub fn survey(model: Model, compared: [List<Size>], effort: Effort) -> List<LateOutcome> {
   proved require compared.size == model.operations.size
-  claim are_right_outcomes(model, compared, result)
+  claim are_right_late_outcomes(model, compared, result)
 
   List.filled_by(compared.size, at => outcome(model, model.operations[at], compared[at], effort))
 }

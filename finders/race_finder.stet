@@ -3,7 +3,8 @@
 part race_finder_lemmas
 
 import ../definitions/races {
-  after_both_of, are_accepted, is_noticed, is_protected, is_race, may_save_second, second_inputs_of,
+  after_both_of, are_accepted, is_noticed, is_protected_in_order, is_race, may_save_second,
+  second_inputs_of,
 }
 import ../definitions/saves { first_inputs_of, saved, start_of }
 import ../schema/field { position_of }
@@ -28,7 +29,7 @@ pub fn find_race(
   compared: [Size],
   effort: Effort,
 ) -> List<Int>? {
-  claim if succeeds and result is none { is_protected(model, first, second, compared) }
+  claim if succeeds and result is none { is_protected_in_order(model, first, second, compared) }
   claim if succeeds and result is some(found) {
     is_race(model, first, second, found) and not is_noticed(model, first, compared, found)
   }
@@ -148,9 +149,9 @@ fn goes_unnoticed(first: Operation, compared: [Size], timeline: Timeline) -> Lis
 }
 
 // What's known of two operations that save in one order.
-pub type Outcome = no_race | race(List<Int>) | unknown(Obstacle)
+pub type RaceOutcome = harmless | harmful(List<Int>) | unknown(Obstacle)
 
-pub spec fn Outcome.is_right(
+pub spec fn RaceOutcome.is_right(
   self,
   model: Model,
   first: Operation,
@@ -158,38 +159,38 @@ pub spec fn Outcome.is_right(
   compared: [Size],
 ) -> Bool {
   match self {
-    :no_race => is_protected(model, first, second, compared)
-    :race(point) =>
+    :harmless => is_protected_in_order(model, first, second, compared)
+    :harmful(point) =>
       is_race(model, first, second, point) and not is_noticed(model, first, compared, point)
     :unknown(_) => true
   }
 }
 
-pub spec fn is_right_row(model: Model, first: Operation, outcomes: [Outcome]) -> Bool {
+pub spec fn is_right_row(model: Model, first: Operation, outcomes: [RaceOutcome]) -> Bool {
   outcomes.size == model.operations.size and every column, second in model.operations {
     outcomes[column].is_right(model, first, second, [])
   }
 }
 
-pub spec fn is_right_survey(model: Model, outcomes: [List<Outcome>]) -> Bool {
+pub spec fn are_right_race_outcomes(model: Model, outcomes: [List<RaceOutcome>]) -> Bool {
   outcomes.size == model.operations.size
     and every row, first in model.operations { is_right_row(model, first, outcomes[row]) }
 }
 
 // Returns a row for each operation as the first writer, with a column for each as the second.
-pub fn survey(model: Model, effort: Effort) -> List<List<Outcome>> {
-  claim is_right_survey(model, result)
+pub fn survey(model: Model, effort: Effort) -> List<List<RaceOutcome>> {
+  claim are_right_race_outcomes(model, result)
 
   model.operations.map(first => outcomes_after(model, first, effort))
 }
 
-fn outcomes_after(model: Model, first: Operation, effort: Effort) -> List<Outcome> {
+fn outcomes_after(model: Model, first: Operation, effort: Effort) -> List<RaceOutcome> {
   claim is_right_row(model, first, result)
 
   // Most pairs share no rule, and this sees that without going through every rule for each of them.
   touched = model.rules.filter(rule => touches(first, rule.condition))
 
-  var outcomes = List<Outcome>()
+  var outcomes = List<RaceOutcome>()
   for column, second in model.operations {
     invariant outcomes.size == column
     invariant every done, known in outcomes {
@@ -205,7 +206,7 @@ fn outcomes_after(model: Model, first: Operation, effort: Effort) -> List<Outcom
       }
     }
 
-    outcomes.push(if shares_rule { outcome(model, first, second, [], effort) } else { :no_race })
+    outcomes.push(if shares_rule { outcome(model, first, second, [], effort) } else { :harmless })
   }
 
   outcomes
@@ -217,12 +218,12 @@ pub fn outcome(
   second: Operation,
   compared: [Size],
   effort: Effort,
-) -> Outcome {
+) -> RaceOutcome {
   claim result.is_right(model, first, second, compared)
 
   found = find_race(model, first, second, compared, effort) catch obstacle {
     return :unknown(obstacle)
   }
 
-  if found is some(point) { :race(point) } else { :no_race }
+  if found is some(point) { :harmful(point) } else { :harmless }
 }

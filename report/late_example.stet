@@ -17,7 +17,7 @@ pub data LateExample {
   broken: List<RuleName>,
 }
 
-// Describes a point that `late.outcome` returned.
+// Describes a point that `late_finder.outcome` returned.
 pub fn describe(model: Model, operation: Operation, point: [Int]) -> LateExample {
   claim if succeeds and are_unambiguous(model.fields) and are_unambiguous(operation.parameters) {
     shows(result, model, operation, point)
