@@ -82,7 +82,7 @@ proof fn costly_name_is_needed(
 
 proof fn named_checks_avoid_costly(named: VersionChecks, model: Model, plan: Plan) {
   require model.is_unambiguous() and named.are_names_for(model, plan)
-  require if plan.is_minimal { plan.has_no_spare(model) and plan.avoids_costly(model) }
+  require if plan.is_minimal { plan.is_tight(:races, model) }
   claim if named.is_minimal { named.avoid_costly(model) }
 
   if not named.is_minimal { return }
@@ -172,9 +172,7 @@ proof fn costly_late_name_is_needed(
 
 proof fn named_late_checks_avoid_costly(named: VersionChecks, model: Model, plan: Plan) {
   require model.is_unambiguous() and named.are_names_for(model, plan)
-  require if plan.is_minimal {
-    has_no_late_spare(model, plan) and avoids_costly_late(model, plan)
-  }
+  require if plan.is_minimal { plan.is_tight(:late_saves, model) }
 
   claim if named.is_minimal { named.avoid_costly_late(model) }
 

@@ -165,7 +165,7 @@ proof fn late_verdict_is_true(
 }
 
 proof fn named_checks_stop_late_saves(named: VersionChecks, model: Model, plan: Plan) {
-  require stops_every_late_save(model, plan.compared) and named.are_names_for(model, plan)
+  require are_all_protected(:late_saves, model, plan.compared) and named.are_names_for(model, plan)
   claim named.stop_every_late_save(model)
 }
 
@@ -191,7 +191,7 @@ proof fn unchecked_saves_stay_valid(report: Report, model: Model) {
 
 proof fn named_late_checks_are_needed(named: VersionChecks, model: Model, plan: Plan) {
   require model.is_unambiguous() and named.are_names_for(model, plan)
-  require if plan.is_minimal { has_no_late_spare(model, plan) }
+  require if plan.is_minimal { plan.is_tight(:late_saves, model) }
   claim if named.is_minimal { named.have_no_late_spare(model) }
 
   if not named.is_minimal { return }

@@ -187,8 +187,10 @@ proof fn names_stop(
 }
 
 proof fn named_checks_stop_races(named: VersionChecks, model: Model, plan: Plan) {
-  require model.is_unambiguous() and plan.is_sound(model) and named.are_names_for(model, plan)
-  require if plan.is_minimal { plan.has_no_spare(model) }
+  require model.is_unambiguous()
+    and are_all_protected(:races, model, plan.compared)
+    and named.are_names_for(model, plan)
+  require if plan.is_minimal { plan.is_tight(:races, model) }
   claim named.stop_every_race(model)
   claim if named.is_minimal { named.have_no_spare(model) }
 

@@ -87,7 +87,7 @@ proof fn advised_is_harmless(suggested: VersionChecks, model: Model, advised: Mo
   prove every second in advised.operations {
     every first in advised.operations { never_races(advised, first, second) }
   } by {
-    late_checks.protected_never_races(advised, first, second)
+    protected_never_races(advised, first, second)
   }
 }
 

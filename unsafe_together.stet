@@ -19,14 +19,16 @@ part promises, late_promises, safeguard_promises, costly_promises
 
 import scan
 import ./checks/costly { all_positions, with_cheap }
-import ./checks/late_checks { avoids_costly_late, has_no_late_spare, stops_every_late_save }
-import ./checks/race_checks { Plan, needs_for_races }
+import ./checks/late_checks
+import ./checks/plan { Plan, are_all_new, are_all_protected }
+import ./checks/race_checks
+import ./definitions/hazard { protected_never_races }
 import ./definitions/history { Save, are_all_valid, is_history }
 import ./definitions/late_saves {
   Witness, could_become, is_harmful, is_of_real_size, is_protected_from_late_saves,
   needs_for_late_saves, shows_need, stored_of,
 }
-import ./definitions/races { is_protected_in_order, is_race, never_races }
+import ./definitions/races { is_protected_in_order, is_race, needs_for_races, never_races }
 import ./definitions/saves {
   first_inputs_of, is_ever_accepted, is_unchanged, is_valid, saved, start_of,
 }
@@ -34,7 +36,6 @@ import ./finders/acceptance { dead_names }
 import ./finders/effort { Effort }
 import ./finders/late_finder { LateOutcome, are_right_late_outcomes }
 import ./finders/race_finder { RaceOutcome, are_right_race_outcomes }
-import ./finders/safeguards { are_all_new }
 import ./report/example { is_example_of }
 import ./report/late_example { is_late_example_of }
 import ./report/wording
@@ -461,7 +462,7 @@ fn pair_at(
 ) -> Pair {
   proved require model.is_unambiguous()
     and are_right_race_outcomes(model, outcomes)
-    and plan.is_sound(model)
+    and are_all_protected(:races, model, plan.compared)
   proved require row < model.operations.size and column < model.operations.size
   claim result.is_true_of(model, model.operations[row], model.operations[column])
   claim if result.verdict is :safe { is_calm(outcomes, row, column) }
@@ -475,7 +476,7 @@ fn pair_at(
     guarding(one, plan.compared[column], forward) + guarding(other, plan.compared[row], backward)
   proof race_checks.written_fields_protect(model, one, other, plan.compared[column], guards)
   proof race_checks.written_fields_protect(model, other, one, plan.compared[row], guards)
-  spared = plan.spare_pair(model, row, column, guards, effort)
+  spared = race_checks.spare_pair(plan, model, row, column, guards, effort)
   fields_to_compare = field_names(model, spared)
   proof names_stop(model, one, other, spared, fields_to_compare)
   proof names_stop(model, other, one, spared, fields_to_compare)

@@ -55,3 +55,7 @@ pub spec fn is_costly_first(model: Model, fields: [Size]) -> Bool {
     }
   }
 }
+
+pub spec fn has_every_cheap(model: Model, fields: [Size]) -> Bool {
+  every position in 0..model.fields.size { fields.has(position) or model.costly.has(position) }
+}

@@ -6,102 +6,39 @@
 // costly one.
 part late_checks_lemmas
 
-import ../definitions/history
+import ../definitions/hazard { race_need_is_late_need }
 import ../definitions/late_saves {
-  Witness, after_save_of, gets_past, is_harmful, is_of_real_size, is_protected_from_late_saves,
-  needs_for_late_saves, shows_need, stored_of,
+  Witness, after_save_of, gets_past, is_harmful, is_protected_from_late_saves, needs_for_late_saves,
+  shows_need, stored_of,
 }
-import ../definitions/races { is_noticed_without, is_race, never_races }
-import ../definitions/saves { first_inputs_of, is_unchanged, is_valid, saved, section, start_of }
+import ../definitions/saves { first_inputs_of, is_unchanged, start_of }
 import ../finders/effort { Effort }
 import ../finders/late_finder { LateOutcome, are_right_late_outcomes }
 import ../finders/reliance { is_lower, relied_on, relies_on }
-import ../finders/safeguards { are_all_new, are_new, not_yet_compared }
-import ../schema/field { Unlimited, is_int, position_of }
+import ../schema/field { position_of }
 import ../schema/model { Model, Operation }
-import ../solver/linear { Term, coordinate }
+import ../solver/linear { Term }
 import ./costly {
-  all_cheap, all_positions, costly_first, has_costly, is_costly_first, only_cheap, with_cheap,
+  all_cheap, all_positions, costly_first, has_costly, has_every_cheap, is_costly_first, only_cheap,
+  with_cheap,
 }
-import ./race_checks { Plan, Pruned, needs_for_races }
-
-// Whether each operation's list stops all of its harmful late saves.
-pub spec fn stops_every_late_save(model: Model, compared: [List<Size>]) -> Bool {
-  compared.size == model.operations.size and every at, operation in model.operations {
-    is_protected_from_late_saves(model, operation, compared[at])
-  }
-}
-
-// Whether every field is needed, both in the common list and in each operation's.
-pub spec fn has_no_late_spare(model: Model, chosen: Plan) -> Bool {
-  has_lean_lists(model, chosen)
-    and every position in chosen.common { some_operation_needs(model, chosen.common, position) }
-}
-
-pub spec fn has_lean_lists(model: Model, chosen: Plan) -> Bool {
-  chosen.compared.size == model.operations.size and every at, own in chosen.compared {
-    is_lean(model, model.operations[at], own)
-      and every position in own { chosen.common.has(position) }
-  }
-}
-
-pub spec fn is_lean(model: Model, operation: Operation, fields: [Size]) -> Bool {
-  every position in fields { needs_for_late_saves(model, operation, fields, position) }
-}
-
-pub spec fn some_operation_needs(model: Model, fields: [Size], position: Int) -> Bool {
-  any operation in model.operations { needs_for_late_saves(model, operation, fields, position) }
-}
-
-// Whether each costly field is needed even with the cheap ones that its list could have had.
-pub spec fn avoids_costly_late(model: Model, chosen: Plan) -> Bool {
-  lists_need_their_costly(model, chosen.compared, chosen.common)
-    and every position in chosen.common { is_cheap_or_needed(model, chosen.common, position) }
-}
-
-pub spec fn is_cheap_or_needed(model: Model, common: [Size], position: Size) -> Bool {
-  not model.costly.has(position)
-    or some_operation_needs(model, with_cheap(model, common, all_positions(model)), position)
-}
-
-pub spec fn lists_need_their_costly(model: Model, compared: [List<Size>], pool: [Size]) -> Bool {
-  compared.size == model.operations.size
-    and every at, own in compared { needs_its_costly(model, model.operations[at], own, pool) }
-}
-
-pub spec fn needs_its_costly(
-  model: Model,
-  operation: Operation,
-  own: [Size],
-  pool: [Size],
-) -> Bool {
-  every position in own {
-    if model.costly.has(position) {
-      needs_for_late_saves(model, operation, with_cheap(model, own, pool), position)
-    }
-  }
+import ./plan {
+  Plan, Pruned, are_all_new, are_all_protected, are_new, earns_its_place, needs_all,
+  needs_its_costly, not_yet_compared, some_operation_needs,
 }
 
 // `versions` is the plan that stops races, and `outcomes` says what gets past each of its lists.
 pub fn plan(model: Model, versions: Plan, outcomes: [LateOutcome], effort: Effort) -> Plan {
   proved require are_right_late_outcomes(model, versions.compared, outcomes)
-  proved require if versions.is_minimal {
-    versions.has_no_spare(model) and versions.avoids_costly(model)
-  }
-
+  proved require if versions.is_minimal { versions.is_tight(:races, model) }
   proved require are_all_new(model, versions.compared)
-  claim stops_every_late_save(model, result.compared) and are_all_new(model, result.compared)
-  claim if result.is_minimal { has_no_late_spare(model, result) }
-  claim if result.is_minimal { avoids_costly_late(model, result) }
+  claim are_all_protected(:late_saves, model, result.compared)
+    and are_all_new(model, result.compared)
+  claim if result.is_minimal { result.is_tight(:late_saves, model) }
   claim if every outcome in outcomes { outcome is :harmless } { result == versions }
 
-  // A race is a late save too, so a field that's needed for one is still needed.
-  prove if versions.is_minimal { has_no_late_spare(model, versions) } by {
-    race_checks_are_needed(model, versions)
-  }
-
-  prove if versions.is_minimal { avoids_costly_late(model, versions) } by {
-    costly_race_checks_are_needed(model, versions)
+  prove if versions.is_minimal { versions.is_tight(:late_saves, model) } by {
+    race_plan_stays_tight(model, versions)
   }
 
   if outcomes.all(outcome => outcome is :harmless) { return versions }
@@ -110,40 +47,23 @@ pub fn plan(model: Model, versions: Plan, outcomes: [LateOutcome], effort: Effor
   candidates = copy chosen.common
   for done, position in candidates {
     invariant every other in chosen.common { candidates.has(other) }
-    invariant if chosen.is_minimal {
-      has_lean_lists(model, chosen) and every tried in candidates[..done] {
-        not chosen.common.has(tried) or some_operation_needs(model, chosen.common, tried)
-      }
-    }
-
     invariant every other in candidates {
       chosen.common.has(other) or candidates[..done].has(other)
     }
 
     invariant if chosen.is_minimal {
-      lists_need_their_costly(model, chosen.compared, chosen.common)
-        and every tried in candidates[..done] {
-          not chosen.common.has(tried) or is_cheap_or_needed(model, chosen.common, tried)
-        }
+      chosen.has_tight_lists(:late_saves, model) and every tried in candidates[..done] {
+        not chosen.common.has(tried) or earns_its_place(:late_saves, model, chosen.common, tried)
+      }
     }
 
     spec before = chosen.common
     drop_if_spare(edit chosen, model, position, effort)
-    proof costly_stays_needed(model, before, chosen.common)
+    proof place_stays_earned(model, before, chosen.common)
     prove if chosen.is_minimal and chosen.common.has(position) {
-      is_cheap_or_needed(model, chosen.common, position)
+      earns_its_place(:late_saves, model, chosen.common, position)
     } by {
-      if model.costly.has(position) {
-        prove every other in with_cheap(model, chosen.common, all_positions(model)) {
-          chosen.common.has(other)
-        }
-
-        common_need_stays(
-          model,
-          chosen.common,
-          with_cheap(model, chosen.common, all_positions(model)),
-        )
-      }
+      needed_field_earns_its_place(model, chosen.common, position)
     }
   }
 
@@ -153,13 +73,11 @@ pub fn plan(model: Model, versions: Plan, outcomes: [LateOutcome], effort: Effor
 // Chooses each operation's list without regard to the others'.
 fn separate_lists(model: Model, versions: Plan, outcomes: [LateOutcome], effort: Effort) -> Plan {
   proved require are_right_late_outcomes(model, versions.compared, outcomes)
-  proved require if versions.is_minimal { has_lean_lists(model, versions) }
+  proved require if versions.is_minimal { versions.has_tight_lists(:late_saves, model) }
   proved require are_all_new(model, versions.compared)
-  claim stops_every_late_save(model, result.compared) and are_all_new(model, result.compared)
-  claim if result.is_minimal { has_lean_lists(model, result) }
-  claim if result.is_minimal {
-    lists_need_their_costly(model, result.compared, result.common)
-  }
+  claim are_all_protected(:late_saves, model, result.compared)
+    and are_all_new(model, result.compared)
+  claim if result.is_minimal { result.has_tight_lists(:late_saves, model) }
 
   claim is_costly_first(model, result.common) and offers_stand_ins(model, result.common)
 
@@ -169,7 +87,7 @@ fn separate_lists(model: Model, versions: Plan, outcomes: [LateOutcome], effort:
     invariant compared.size == at
     invariant if is_minimal {
       every done, fields in compared {
-        needs_its_costly(model, model.operations[done], fields, cheap)
+        needs_its_costly(:late_saves, model, model.operations[done], fields, cheap)
       }
     }
 
@@ -190,12 +108,12 @@ fn separate_lists(model: Model, versions: Plan, outcomes: [LateOutcome], effort:
   }
 
   common = with_stand_ins(model, in_trial_order(compared.flat_map(fields => fields), versions))
-  prove if is_minimal { lists_need_their_costly(model, compared, common) } by {
-    prove every at, own in compared {
-      needs_its_costly(model, model.operations[at], own, common)
-    } by {
-      smaller_pool(model, model.operations[at], own, cheap, common)
+  prove every at, own in compared {
+    if is_minimal {
+      needs_its_costly(:late_saves, model, model.operations[at], own, common)
     }
+  } by {
+    smaller_pool(model, model.operations[at], own, cheap, common)
   }
 
   Plan { common, compared, is_minimal }
@@ -213,8 +131,7 @@ fn with_stand_ins(model: Model, used: [Size]) -> List<Size> {
 }
 
 spec fn offers_stand_ins(model: Model, fields: [Size]) -> Bool {
-  (every position in fields { not model.costly.has(position) })
-    or every position in 0..model.fields.size { fields.has(position) or model.costly.has(position) }
+  (every position in fields { not model.costly.has(position) }) or has_every_cheap(model, fields)
 }
 
 // Comparing these stops every harmful late save, so they need no search.
@@ -258,7 +175,7 @@ fn prune_for_late_saves(
 
   claim every position in result.fields { fields.has(position) }
   claim are_new(operation, result.fields)
-  claim if result.is_minimal { is_lean(model, operation, result.fields) }
+  claim if result.is_minimal { needs_all(:late_saves, model, operation, result.fields) }
 
   candidates = not_yet_compared(operation, fields)
   var kept = copy candidates, is_minimal = true
@@ -295,13 +212,16 @@ fn replace_costly(
   effort: Effort,
 ) -> Pruned {
   proved require is_protected_from_late_saves(model, operation, own.fields)
-  proved require if own.is_minimal { is_lean(model, operation, own.fields) }
+  proved require if own.is_minimal { needs_all(:late_saves, model, operation, own.fields) }
   proved require every position in cheap { not model.costly.has(position) }
-  claim if result.is_minimal { needs_its_costly(model, operation, result.fields, cheap) }
+  claim if result.is_minimal {
+    needs_its_costly(:late_saves, model, operation, result.fields, cheap)
+  }
+
   claim is_protected_from_late_saves(model, operation, result.fields)
   claim every position in result.fields { own.fields.has(position) or cheap.has(position) }
   claim if are_new(operation, own.fields) { are_new(operation, result.fields) }
-  claim if result.is_minimal { is_lean(model, operation, result.fields) }
+  claim if result.is_minimal { needs_all(:late_saves, model, operation, result.fields) }
 
   var kept = copy own.fields, is_minimal = true
   for done, position in own.fields {
@@ -370,30 +290,24 @@ fn topped_up(
 
 // Drops a field from the common list, if each operation that compares it can use others instead.
 fn drop_if_spare(edit chosen: Plan, model: Model, position: Size, effort: Effort) {
-  proved require stops_every_late_save(model, chosen.compared)
-  proved require if chosen.is_minimal { has_lean_lists(model, chosen) }
-  proved require if chosen.is_minimal {
-    lists_need_their_costly(model, chosen.compared, chosen.common)
-  }
-
-  claim if chosen.is_minimal {
-    lists_need_their_costly(model, chosen.compared, chosen.common)
-  }
+  proved require are_all_protected(:late_saves, model, chosen.compared)
+  proved require if chosen.is_minimal { chosen.has_tight_lists(:late_saves, model) }
 
   claim every other in (old chosen).common { other == position or chosen.common.has(other) }
-  claim stops_every_late_save(model, chosen.compared)
+  claim are_all_protected(:late_saves, model, chosen.compared)
   claim if are_all_new(model, (old chosen).compared) { are_all_new(model, chosen.compared) }
   claim every other in chosen.common { (old chosen).common.has(other) }
   claim every other in chosen.common {
-    if some_operation_needs(model, (old chosen).common, other) {
-      some_operation_needs(model, chosen.common, other)
+    if some_operation_needs(:late_saves, model, (old chosen).common, other) {
+      some_operation_needs(:late_saves, model, chosen.common, other)
     }
   }
 
   claim if chosen.is_minimal {
     (old chosen).is_minimal
-      and has_lean_lists(model, chosen)
-      and (not chosen.common.has(position) or some_operation_needs(model, chosen.common, position))
+      and chosen.has_tight_lists(:late_saves, model)
+      and (not chosen.common.has(position)
+        or some_operation_needs(:late_saves, model, chosen.common, position))
   }
 
   others = chosen.common.filter(other => other != position)
@@ -453,27 +367,31 @@ spec fn can_do_without(model: Model, chosen: Plan, dropped: Size, others: [Size]
 
 // Gives a new list, taken from the other fields, to each operation that compared the dropped one.
 fn limited_to(model: Model, chosen: Plan, dropped: Size, others: [Size], effort: Effort) -> Plan {
-  proved require stops_every_late_save(model, chosen.compared)
+  proved require are_all_protected(:late_saves, model, chosen.compared)
     and can_do_without(model, chosen, dropped, others)
-  proved require if chosen.is_minimal { has_lean_lists(model, chosen) }
+  proved require if chosen.is_minimal { chosen.has_tight_lists(:late_saves, model) }
   proved require every position in chosen.common { position == dropped or others.has(position) }
   proved require every position in others { chosen.common.has(position) }
-  proved require if chosen.is_minimal {
-    lists_need_their_costly(model, chosen.compared, chosen.common)
-  }
 
-  claim if result.is_minimal { lists_need_their_costly(model, result.compared, others) }
-  claim stops_every_late_save(model, result.compared) and result.common == others
+  claim are_all_protected(:late_saves, model, result.compared) and result.common == others
   claim if are_all_new(model, chosen.compared) { are_all_new(model, result.compared) }
-  claim if result.is_minimal { chosen.is_minimal and has_lean_lists(model, result) }
+  claim if result.is_minimal {
+    chosen.is_minimal and result.has_tight_lists(:late_saves, model)
+  }
 
   cheap = only_cheap(model, others)
   var compared = copy chosen.compared, is_minimal = chosen.is_minimal
   for at, operation in model.operations {
     invariant if is_minimal {
       chosen.is_minimal and every done in 0..at {
-        is_lean(model, model.operations[done], compared[done])
+        needs_all(:late_saves, model, model.operations[done], compared[done])
           and every position in compared[done] { others.has(position) }
+      }
+    }
+
+    invariant if is_minimal {
+      every other, own in compared {
+        needs_its_costly(:late_saves, model, model.operations[other], own, others)
       }
     }
 

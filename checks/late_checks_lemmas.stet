@@ -46,22 +46,6 @@ proof fn late_need_stays(model: Model, operation: Operation, fields: [Size], few
   }
 }
 
-proof fn common_need_stays(model: Model, fields: [Size], fewer: [Size]) {
-  require every position in fewer { fields.has(position) }
-  claim every position in fewer {
-    if some_operation_needs(model, fields, position) {
-      some_operation_needs(model, fewer, position)
-    }
-  }
-}
-
-proof fn costly_stays_needed(model: Model, common: [Size], fewer: [Size]) {
-  require every position in fewer { common.has(position) }
-  claim every position in fewer {
-    if is_cheap_or_needed(model, common, position) { is_cheap_or_needed(model, fewer, position) }
-  }
-}
-
 // A position past the last field is never changed, so it can't stand in for anything.
 proof fn smaller_pool(
   model: Model,
@@ -74,8 +58,8 @@ proof fn smaller_pool(
     pool.has(position) or model.costly.has(position) or position >= model.fields.size
   }
 
-  claim if needs_its_costly(model, operation, own, pool) {
-    needs_its_costly(model, operation, own, fewer)
+  claim if needs_its_costly(:late_saves, model, operation, own, pool) {
+    needs_its_costly(:late_saves, model, operation, own, fewer)
   }
 
   prove every position in own {
@@ -100,9 +84,10 @@ proof fn late_save_shows_need(
   claim needs_for_late_saves(model, operation, fields, position)
 }
 
-proof fn race_checks_are_needed(model: Model, versions: Plan) {
-  require versions.has_no_spare(model)
-  claim has_no_late_spare(model, versions)
+// A race is a late save too, so a field that's needed for one is still needed.
+proof fn race_plan_stays_tight(model: Model, versions: Plan) {
+  require versions.is_tight(:races, model)
+  claim versions.is_tight(:late_saves, model)
 
   prove every at, own in versions.compared {
     every position in own {
@@ -111,11 +96,6 @@ proof fn race_checks_are_needed(model: Model, versions: Plan) {
   } by {
     race_need_is_late_need(model, model.operations[at], own, position)
   }
-}
-
-proof fn costly_race_checks_are_needed(model: Model, versions: Plan) {
-  require versions.avoids_costly(model)
-  claim avoids_costly_late(model, versions)
 
   prove every at, own in versions.compared {
     every position in own {
@@ -138,127 +118,39 @@ proof fn costly_race_checks_are_needed(model: Model, versions: Plan) {
   }
 }
 
-proof fn race_need_is_late_need(model: Model, second: Operation, fields: [Size], position: Int) {
-  require needs_for_races(model, second, fields, position)
-  claim needs_for_late_saves(model, second, fields, position)
-
-  prove every first in model.operations {
-    every point: [Int] {
-      if is_race(model, first, second, point)
-          and not is_noticed_without(model, first, fields, position, point) {
-        needs_for_late_saves(model, second, fields, position)
-      }
-    }
-  } by {
-    race_is_late_save(model, first, second, fields, position, point)
-  }
-}
-
-proof fn race_is_late_save(
-  model: Model,
-  first: Operation,
-  second: Operation,
-  fields: [Size],
-  position: Int,
-  race: [Int],
-) {
-  require model.operations.has(first) and is_race(model, first, second, race)
-  require not is_noticed_without(model, first, fields, position, race)
-  claim needs_for_late_saves(model, second, fields, position)
-
-  witness = Witness { point: as_late_save(model, first, second, race) }
-  race_is_harmful(model, first, second, race, witness.point)
-
-  // It gets past the same fields as the race did.
-  prove every other in fields {
-    other == position
-      or is_unchanged(
-        other,
-        start_of(model, witness.point),
-        stored_of(model, second, witness.point),
-      )
-  }
-}
-
-// The second writer of a race saves late, on top of what the first one left.
-spec fn as_late_save(model: Model, first: Operation, second: Operation, race: [Int]) -> [Int] {
-  start = start_of(model, race)
-  from = start.size + 2 * first.parameters.size
-  start
-    + section(race, from, from + 2 * second.parameters.size)
-    + saved(first, first_inputs_of(model, first, race), start)
-}
-
-proof fn race_is_harmful(
-  model: Model,
-  first: Operation,
-  second: Operation,
-  race: [Int],
-  point: [Int],
-) {
-  require model.operations.has(first) and is_race(model, first, second, race)
-  require point == as_late_save(model, first, second, race)
-  claim is_harmful(model, second, point) and start_of(model, point) == start_of(model, race)
-  claim stored_of(model, second, point)
-    == saved(first, first_inputs_of(model, first, race), start_of(model, race))
-
-  start = start_of(model, race)
-  first_inputs = first_inputs_of(model, first, race)
-  stored = saved(first, first_inputs, start)
-  from = start.size + 2 * first.parameters.size
-  arguments = section(race, from, from + 2 * second.parameters.size)
-  parts_of(model, second, start, arguments, stored, point)
-  history.one_more_save(model, first, first_inputs, start, start)
-}
-
-proof fn parts_of(
-  model: Model,
-  operation: Operation,
-  start: [Int],
-  arguments: [Int],
-  stored: [Int],
-  point: [Int],
-) {
-  require start.size == stored.size == 2 * model.fields.size
-    and arguments.size == 2 * operation.parameters.size
-  require point == start + arguments + stored
-  claim start_of(model, point) == start and stored_of(model, operation, point) == stored
-  claim first_inputs_of(model, operation, point) == arguments + start
-}
-
-// Whatever stops every harmful late save stops every race. Being protected only covers points that
-// code could hold, so the work is in showing that this one fits.
-pub proof fn protected_never_races(model: Model, first: Operation, second: Operation) {
-  require model.has_bounds() and is_of_real_size(model)
-  require model.operations.has(first)
-    and model.operations.has(second)
-    and is_protected_from_late_saves(model, second, [])
-  claim never_races(model, first, second)
-
-  prove every race: [Int] { not is_race(model, first, second, race) } by {
-    if is_race(model, first, second, race) {
-      point = as_late_save(model, first, second, race)
-      race_is_harmful(model, first, second, race, point)
-      valid_slots_fit(
-        model,
-        saved(first, first_inputs_of(model, first, race), start_of(model, race)),
-      )
-      prove are_ints(point) and point.size <= 1 << 48
+proof fn common_need_stays(model: Model, fields: [Size], fewer: [Size]) {
+  require every position in fewer { fields.has(position) }
+  claim every position in fewer {
+    if some_operation_needs(:late_saves, model, fields, position) {
+      some_operation_needs(:late_saves, model, fewer, position)
     }
   }
 }
 
-spec fn are_ints(numbers: [Int]) -> Bool {
-  every number in numbers { is_int(number) }
+proof fn place_stays_earned(model: Model, common: [Size], fewer: [Size]) {
+  require every position in fewer { common.has(position) }
+  claim every position in fewer {
+    if earns_its_place(:late_saves, model, common, position) {
+      earns_its_place(:late_saves, model, fewer, position)
+    }
+  }
+
+  common_need_stays(model, common, fewer)
+  common_need_stays(
+    model,
+    with_cheap(model, common, all_positions(model)),
+    with_cheap(model, fewer, all_positions(model)),
+  )
 }
 
-proof fn valid_slots_fit(model: Model, record: [Int]) {
-  require model.has_bounds() and is_valid(model, record) and record.size == 2 * model.fields.size
-  claim are_ints(record)
+// A costly field is tried while the common list still has every cheap one.
+proof fn needed_field_earns_its_place(model: Model, common: [Size], position: Size) {
+  require common.has(position) and some_operation_needs(:late_saves, model, common, position)
+  require if model.costly.has(position) { has_every_cheap(model, common) }
+  claim earns_its_place(:late_saves, model, common, position)
 
-  unlimited = Unlimited { slots: record }
-  prove every position in 0..model.fields.size {
-    is_int(coordinate(unlimited.slots, 2 * position))
-      and is_int(coordinate(unlimited.slots, 2 * position + 1))
+  if model.costly.has(position) {
+    prove every other in with_cheap(model, common, all_positions(model)) { common.has(other) }
+    common_need_stays(model, common, with_cheap(model, common, all_positions(model)))
   }
 }

@@ -1,33 +1,25 @@
-// Chooses the fields whose versions each writer should compare. Fields are known by their
-// positions.
+// Chooses the fields whose versions each writer should compare, so that no race does harm.
 //
 // Comparing every field catches every race, since a first writer that changes nothing does no harm.
 // So this starts from all of them, and drops one only when a search shows that it isn't needed. A
 // search that can't finish then costs an extra check, and never a missed race.
+part race_checks_lemmas
+
 import ../definitions/races {
-  is_noticed, is_noticed_without, is_protected_in_order, is_race, needs_in_order,
+  is_noticed, is_noticed_without, is_protected_from_races, is_protected_in_order, is_race,
+  needs_for_races, needs_in_order,
 }
 import ../definitions/saves { first_inputs_of, saved, start_of }
 import ../finders/effort { Effort }
 import ../finders/race_finder { RaceOutcome, are_right_race_outcomes }
-import ../finders/safeguards { are_all_new, are_new, not_yet_compared }
 import ../schema/model { Model, Operation }
 import ./costly { all_positions, costly_first, has_costly, only_cheap, with_cheap }
-
-// `compared` has a list of fields for each operation, and they're all taken from `common`. It's
-// minimal if every search for a needless field was finished.
-pub data Plan { common: List<Size>, compared: List<List<Size>>, is_minimal: Bool }
+import ./plan {
+  Plan, Pruned, are_all_new, are_all_protected, are_new, needs_its_costly, not_yet_compared,
+}
 
 // Two operations that may race when they save in this order.
 data Clash { first: Size, second: Size }
-
-pub data Pruned { fields: List<Size>, is_minimal: Bool }
-
-// Whether an operation is safe from every other that may save before it, if it compares these
-// fields.
-pub spec fn is_protected_from_races(model: Model, second: Operation, compared: [Size]) -> Bool {
-  every first in model.operations { is_protected_in_order(model, first, second, compared) }
-}
 
 pub spec fn is_protected_both_ways(
   model: Model,
@@ -37,55 +29,6 @@ pub spec fn is_protected_both_ways(
 ) -> Bool {
   is_protected_in_order(model, one, other, compared)
     and is_protected_in_order(model, other, one, compared)
-}
-
-pub spec fn Plan.is_sound(self, model: Model) -> Bool {
-  @compared.size == model.operations.size and every at, second in model.operations {
-    is_protected_from_races(model, second, @compared[at])
-  }
-}
-
-// Whether every field is needed, both in the common list and in each operation's.
-pub spec fn Plan.has_no_spare(self, model: Model) -> Bool {
-  @compared.size == model.operations.size
-    and (every position in @common {
-      any second in model.operations { needs_for_races(model, second, @common, position) }
-    })
-    and every at, own in @compared {
-      every position in own {
-        @common.has(position) and needs_for_races(model, model.operations[at], own, position)
-      }
-    }
-}
-
-// Whether each costly field is needed even with the cheap ones that its list could have had.
-pub spec fn Plan.avoids_costly(self, model: Model) -> Bool {
-  @compared.size == model.operations.size
-    and (every position in @common {
-      if model.costly.has(position) {
-        any second in model.operations {
-          needs_for_races(model, second, with_cheap(model, @common, all_positions(model)), position)
-        }
-      }
-    })
-    and every at, own in @compared { needs_its_costly(model, model.operations[at], own, @common) }
-}
-
-pub spec fn needs_its_costly(model: Model, second: Operation, own: [Size], pool: [Size]) -> Bool {
-  every position in own {
-    if model.costly.has(position) {
-      needs_for_races(model, second, with_cheap(model, own, pool), position)
-    }
-  }
-}
-
-pub spec fn needs_for_races(
-  model: Model,
-  second: Operation,
-  compared: [Size],
-  position: Int,
-) -> Bool {
-  any first in model.operations { needs_in_order(model, first, second, compared, position) }
 }
 
 spec fn Clash.needs(self, model: Model, compared: [Size], position: Int) -> Bool {
@@ -114,9 +57,8 @@ pub spec fn has_no_clash(outcomes: [List<RaceOutcome>]) -> Bool {
 
 pub fn plan(model: Model, outcomes: [List<RaceOutcome>], effort: Effort) -> Plan {
   proved require are_right_race_outcomes(model, outcomes)
-  claim result.is_sound(model) and are_all_new(model, result.compared)
-  claim if result.is_minimal { result.has_no_spare(model) }
-  claim if result.is_minimal { result.avoids_costly(model) }
+  claim are_all_protected(:races, model, result.compared) and are_all_new(model, result.compared)
+  claim if result.is_minimal { result.is_tight(:races, model) }
   claim if has_no_clash(outcomes) {
     every own in result.compared { own.is_empty() }
   }
@@ -165,7 +107,7 @@ pub fn plan(model: Model, outcomes: [List<RaceOutcome>], effort: Effort) -> Plan
 
     invariant if is_minimal {
       every done, chosen in compared {
-        needs_its_costly(model, model.operations[done], chosen, common.fields)
+        needs_its_costly(:races, model, model.operations[done], chosen, common.fields)
       }
     }
 
@@ -195,9 +137,9 @@ pub fn plan(model: Model, outcomes: [List<RaceOutcome>], effort: Effort) -> Plan
     }
 
     prove if own.is_minimal {
-      needs_its_costly(model, model.operations[second], own.fields, common.fields)
+      needs_its_costly(:races, model, model.operations[second], own.fields, common.fields)
     } by {
-      prove needs_its_costly(model, model.operations[second], own.fields, candidates)
+      prove needs_its_costly(:races, model, model.operations[second], own.fields, candidates)
       compared_is_no_stand_in(
         model,
         model.operations[second],
@@ -216,8 +158,8 @@ pub fn plan(model: Model, outcomes: [List<RaceOutcome>], effort: Effort) -> Plan
 
 // Given fields that protect a pair in both orders, drops any costly one that the pair can do
 // without. It may be in an operation's list for the sake of some other pair.
-pub fn Plan.spare_pair(
-  self,
+pub fn spare_pair(
+  chosen: Plan,
   model: Model,
   one: Size,
   other: Size,
@@ -225,7 +167,7 @@ pub fn Plan.spare_pair(
   effort: Effort,
 ) -> List<Size> {
   proved require one < model.operations.size and other < model.operations.size
-  proved require @compared.size == model.operations.size
+  proved require chosen.compared.size == model.operations.size
   proved require is_protected_both_ways(
     model,
     model.operations[one],
@@ -234,12 +176,14 @@ pub fn Plan.spare_pair(
   )
   claim is_protected_both_ways(model, model.operations[one], model.operations[other], result)
   claim every position in result {
-    guards.has(position) or @compared[one].has(position) or @compared[other].has(position)
+    guards.has(position)
+      or chosen.compared[one].has(position)
+      or chosen.compared[other].has(position)
   }
 
   if not has_costly(model, guards) { return guards }
 
-  stand_ins = only_cheap(model, @compared[one] + @compared[other])
+  stand_ins = only_cheap(model, chosen.compared[one] + chosen.compared[other])
   var candidates = stand_ins + guards
   candidates.sort_by(position => (guards.has(position), position))
   candidates.dedup()
@@ -400,134 +344,4 @@ fn find_race_without(
 
 spec fn some_clash_needs(model: Model, clashes: [Clash], fields: [Size], position: Int) -> Bool {
   any clash in clashes { clash.needs(model, fields, position) }
-}
-
-proof fn race_need_stays(model: Model, clashes: [Clash], fields: [Size], fewer: [Size]) {
-  require every position in fewer { fields.has(position) }
-  claim every position in fewer {
-    if some_clash_needs(model, clashes, fields, position) {
-      some_clash_needs(model, clashes, fewer, position)
-    }
-  }
-}
-
-proof fn race_shows_need(
-  model: Model,
-  clashes: [Clash],
-  fields: [Size],
-  position: Int,
-  others: [Size],
-) {
-  require any clash in clashes {
-    clash.first < model.operations.size
-      and clash.second < model.operations.size
-      and not clash.is_caught(model, others)
-  }
-
-  require every other in fields { other == position or others.has(other) }
-  claim some_clash_needs(model, clashes, fields, position)
-}
-
-proof fn all_fields_protect(model: Model, first: Operation, second: Operation, fields: [Size]) {
-  require every position in 0..model.fields.size { fields.has(position) }
-  claim is_protected_in_order(model, first, second, fields)
-
-  // If the first writer changes nothing, the second saves just as it would alone.
-  prove every point: [Int] {
-    is_noticed(model, first, fields, point)
-      or saved(first, first_inputs_of(model, first, point), start_of(model, point))
-        == start_of(model, point)
-  }
-}
-
-proof fn unwritten_is_useless(
-  model: Model,
-  first: Operation,
-  second: Operation,
-  dropped: Size,
-  fields: [Size],
-  others: [Size],
-) {
-  require not first.may_change(dropped)
-  require every position in fields { position == dropped or others.has(position) }
-  claim if is_protected_in_order(model, first, second, fields) {
-    is_protected_in_order(model, first, second, others)
-  }
-}
-
-// No race changes a field that the second writer compares, since its save would be refused.
-proof fn compared_is_useless(
-  model: Model,
-  first: Operation,
-  second: Operation,
-  fields: [Size],
-  others: [Size],
-) {
-  require every position in fields { others.has(position) or second.compares.has(position) }
-  claim if is_protected_in_order(model, first, second, fields) {
-    is_protected_in_order(model, first, second, others)
-  }
-}
-
-// For the same reason, no such field could stand in for a costly one.
-proof fn compared_is_no_stand_in(
-  model: Model,
-  second: Operation,
-  own: [Size],
-  pool: [Size],
-  wider: [Size],
-) {
-  require needs_its_costly(model, second, own, pool)
-  require every position in wider { pool.has(position) or second.compares.has(position) }
-  claim needs_its_costly(model, second, own, wider)
-
-  prove every position in own {
-    if model.costly.has(position) {
-      needs_for_races(model, second, with_cheap(model, own, wider), position)
-    }
-  } by {
-    compared_changes_no_need(
-      model,
-      second,
-      with_cheap(model, own, pool),
-      with_cheap(model, own, wider),
-      position,
-    )
-  }
-}
-
-proof fn compared_changes_no_need(
-  model: Model,
-  second: Operation,
-  fields: [Size],
-  more: [Size],
-  position: Int,
-) {
-  require every other in more { fields.has(other) or second.compares.has(other) }
-  claim if needs_for_races(model, second, fields, position) {
-    needs_for_races(model, second, more, position)
-  }
-
-  prove every first in model.operations {
-    every point: [Int] {
-      if is_race(model, first, second, point)
-          and not is_noticed_without(model, first, fields, position, point) {
-        not is_noticed_without(model, first, more, position, point)
-      }
-    }
-  }
-}
-
-// Of the fields that stop a race, only those that the first writer writes are needed.
-pub proof fn written_fields_protect(
-  model: Model,
-  first: Operation,
-  second: Operation,
-  fields: [Size],
-  others: [Size],
-) {
-  claim if is_protected_in_order(model, first, second, fields)
-      and every position in fields { others.has(position) or not first.may_change(position) } {
-    is_protected_in_order(model, first, second, others)
-  }
 }

@@ -69,6 +69,12 @@ pub spec fn is_protected_in_order(
   }
 }
 
+// Whether an operation is safe from every other that may save before it, if it compares these
+// fields.
+pub spec fn is_protected_from_races(model: Model, second: Operation, compared: [Size]) -> Bool {
+  every first in model.operations { is_protected_in_order(model, first, second, compared) }
+}
+
 // Whether there's a race that none of the compared fields notices, apart from this one.
 pub spec fn needs_in_order(
   model: Model,
@@ -81,6 +87,15 @@ pub spec fn needs_in_order(
     is_race(model, first, second, point)
       and not is_noticed_without(model, first, compared, position, point)
   }
+}
+
+pub spec fn needs_for_races(
+  model: Model,
+  second: Operation,
+  compared: [Size],
+  position: Int,
+) -> Bool {
+  any first in model.operations { needs_in_order(model, first, second, compared, position) }
 }
 
 pub spec fn is_noticed_without(

@@ -102,21 +102,3 @@ fn enforcement(
   if touched.is_empty() { return [] }
   meets_rules(touched, save(operation, inputs, stored))
 }
-
-// Leaves out the fields that the operation already compares, since checking them adds nothing.
-pub fn not_yet_compared(operation: Operation, fields: [Size]) -> List<Size> {
-  claim are_new(operation, result) and every position in result { fields.has(position) }
-  claim every position in fields { result.has(position) or operation.compares.has(position) }
-
-  fields.filter(position => not operation.compares.has(position))
-}
-
-pub spec fn are_new(operation: Operation, fields: [Size]) -> Bool {
-  every position in fields { not operation.compares.has(position) }
-}
-
-// `compared` has a list for each operation.
-pub spec fn are_all_new(model: Model, compared: [List<Size>]) -> Bool {
-  compared.size == model.operations.size
-    and every at, operation in model.operations { are_new(operation, compared[at]) }
-}
