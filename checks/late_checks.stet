@@ -1,30 +1,26 @@
 // Chooses the fields whose versions each writer should compare, so that no late save does harm.
+// If the version checks aren't enough for that, it takes two steps:
+// 1. `separate_lists` gives each operation a list of its own, and pools them in the common list.
+// 2. `shrink_common` drops each field that the others there can replace, so that the operations
+//    settle on the same few.
 //
-// As in race_checks.stet, a field is dropped only when a search shows that it isn't needed. Here
-// each operation starts from just the fields that it relies on, since starting from all of them
-// would take a search for every field and every operation. It only looks further to replace a
-// costly one.
+// As in race_checks.stet, a field is dropped only when a search shows that it isn't needed.
+// late_lists.stet chooses one list, and late_stand_ins.stet replaces its costly fields.
 part late_checks_lemmas
 
 import ../definitions/hazard { race_need_is_late_need }
 import ../definitions/late_saves {
-  Witness, after_save_of, gets_past, is_harmful, is_protected_from_late_saves, needs_for_late_saves,
-  shows_need, stored_of,
+  gets_past, is_harmful, is_protected_from_late_saves, needs_for_late_saves,
 }
-import ../definitions/saves { first_inputs_of, is_unchanged, start_of }
 import ../finders/effort { Effort }
 import ../finders/late_finder { LateOutcome, are_right_late_outcomes }
-import ../finders/reliance { is_lower, relied_on, relies_on }
-import ../schema/field { position_of }
-import ../schema/model { Model, Operation }
-import ../solver/linear { Term }
-import ./costly {
-  all_cheap, all_positions, costly_first, has_costly, has_every_cheap, is_costly_first, only_cheap,
-  with_cheap,
-}
+import ../schema/model { Model }
+import ./costly { all_cheap, all_positions, has_every_cheap, is_costly_first, with_cheap }
+import ./late_lists { footprint, late_save_shows_need, prune_for_late_saves, shortlist }
+import ./late_stand_ins { offers_stand_ins, replace_costly, smaller_pool, with_stand_ins }
 import ./plan {
-  Plan, Pruned, are_all_new, are_all_protected, are_new, earns_its_place, needs_all,
-  needs_its_costly, not_yet_compared, some_operation_needs,
+  Plan, Pruned, are_all_new, are_all_protected, earns_its_place, needs_all, needs_its_costly,
+  some_operation_needs,
 }
 
 // `versions` is the plan that stops races, and `outcomes` says what gets past each of its lists.
@@ -44,6 +40,75 @@ pub fn plan(model: Model, versions: Plan, outcomes: [LateOutcome], effort: Effor
   if outcomes.all(outcome => outcome is :harmless) { return versions }
 
   var chosen = separate_lists(model, versions, outcomes, effort)
+  shrink_common(edit chosen, model, effort)
+  chosen
+}
+
+// Chooses each operation's list without regard to the others'.
+fn separate_lists(model: Model, versions: Plan, outcomes: [LateOutcome], effort: Effort) -> Plan {
+  proved require are_right_late_outcomes(model, versions.compared, outcomes)
+  proved require if versions.is_minimal { versions.has_tight_lists(:late_saves, model) }
+  proved require are_all_new(model, versions.compared)
+  claim are_all_protected(:late_saves, model, result.compared)
+    and are_all_new(model, result.compared)
+  claim if result.is_minimal { result.has_tight_lists(:late_saves, model) }
+  claim is_costly_first(model, result.common) and offers_stand_ins(model, result.common)
+
+  cheap = in_trial_order(all_cheap(model), versions)
+  var compared = List<List<Size>>(), is_minimal = true
+  for at, operation in model.operations {
+    invariant compared.size == at
+    invariant if is_minimal {
+      every done, fields in compared {
+        needs_its_costly(:late_saves, model, model.operations[done], fields, cheap)
+      }
+    }
+
+    lean = if outcomes[at] is :harmless {
+      Pruned { fields: versions.compared[at], is_minimal: versions.is_minimal }
+    } else {
+      candidates = in_trial_order(footprint(model, operation), versions)
+      prune_for_late_saves(model, operation, candidates, effort)
+    }
+
+    own = replace_costly(model, operation, lean, cheap, effort)
+    compared.push(own.fields)
+    if not own.is_minimal { is_minimal = false }
+  }
+
+  common = with_stand_ins(model, in_trial_order(compared.flat_map(fields => fields), versions))
+  prove every at, own in compared {
+    if is_minimal {
+      needs_its_costly(:late_saves, model, model.operations[at], own, common)
+    }
+  } by {
+    smaller_pool(model, model.operations[at], own, cheap, common)
+  }
+
+  Plan { common, compared, is_minimal }
+}
+
+// Returns each field once. The last to be tried are the likeliest to stay, so those that already
+// have versions go there.
+fn in_trial_order(fields: [Size], versions: Plan) -> List<Size> {
+  claim every position in result { fields.has(position) }
+  claim every position in fields { result.has(position) }
+
+  var distinct = fields.sorted()
+  distinct.dedup()
+  distinct.sorted_by(position => versions.common.has(position))
+}
+
+// Tries to drop each field of the common list, in order.
+fn shrink_common(edit chosen: Plan, model: Model, effort: Effort) {
+  proved require are_all_protected(:late_saves, model, chosen.compared)
+    and are_all_new(model, chosen.compared)
+  proved require if chosen.is_minimal { chosen.has_tight_lists(:late_saves, model) }
+  proved require is_costly_first(model, chosen.common) and offers_stand_ins(model, chosen.common)
+  claim are_all_protected(:late_saves, model, chosen.compared)
+    and are_all_new(model, chosen.compared)
+  claim if chosen.is_minimal { chosen.is_tight(:late_saves, model) }
+
   candidates = copy chosen.common
   for done, position in candidates {
     invariant every other in chosen.common { candidates.has(other) }
@@ -64,226 +129,6 @@ pub fn plan(model: Model, versions: Plan, outcomes: [LateOutcome], effort: Effor
       earns_its_place(:late_saves, model, chosen.common, position)
     } by {
       needed_field_earns_its_place(model, chosen.common, position)
-    }
-  }
-
-  chosen
-}
-
-// Chooses each operation's list without regard to the others'.
-fn separate_lists(model: Model, versions: Plan, outcomes: [LateOutcome], effort: Effort) -> Plan {
-  proved require are_right_late_outcomes(model, versions.compared, outcomes)
-  proved require if versions.is_minimal { versions.has_tight_lists(:late_saves, model) }
-  proved require are_all_new(model, versions.compared)
-  claim are_all_protected(:late_saves, model, result.compared)
-    and are_all_new(model, result.compared)
-  claim if result.is_minimal { result.has_tight_lists(:late_saves, model) }
-
-  claim is_costly_first(model, result.common) and offers_stand_ins(model, result.common)
-
-  cheap = in_trial_order(all_cheap(model), versions)
-  var compared = List<List<Size>>(), is_minimal = true
-  for at, operation in model.operations {
-    invariant compared.size == at
-    invariant if is_minimal {
-      every done, fields in compared {
-        needs_its_costly(:late_saves, model, model.operations[done], fields, cheap)
-      }
-    }
-
-    lean = if outcomes[at] is :harmless {
-      Pruned { fields: versions.compared[at], is_minimal: versions.is_minimal }
-    } else {
-      prune_for_late_saves(
-        model,
-        operation,
-        in_trial_order(footprint(model, operation), versions),
-        effort,
-      )
-    }
-
-    own = replace_costly(model, operation, lean, cheap, effort)
-    compared.push(own.fields)
-    if not own.is_minimal { is_minimal = false }
-  }
-
-  common = with_stand_ins(model, in_trial_order(compared.flat_map(fields => fields), versions))
-  prove every at, own in compared {
-    if is_minimal {
-      needs_its_costly(:late_saves, model, model.operations[at], own, common)
-    }
-  } by {
-    smaller_pool(model, model.operations[at], own, cheap, common)
-  }
-
-  Plan { common, compared, is_minimal }
-}
-
-// Adds every cheap field to a common list that has a costly one. They may replace it with the help
-// of another operation's costly field, and those that go unused are dropped without a search.
-fn with_stand_ins(model: Model, used: [Size]) -> List<Size> {
-  claim is_costly_first(model, result) and offers_stand_ins(model, result)
-  claim every position in used { result.has(position) }
-
-  if not has_costly(model, used) { return used }
-  unused = all_cheap(model).filter(position => not used.has(position))
-  costly_first(model, unused + used)
-}
-
-spec fn offers_stand_ins(model: Model, fields: [Size]) -> Bool {
-  (every position in fields { not model.costly.has(position) }) or has_every_cheap(model, fields)
-}
-
-// Comparing these stops every harmful late save, so they need no search.
-fn footprint(model: Model, operation: Operation) -> List<Size> {
-  claim is_protected_from_late_saves(model, operation, result)
-
-  unenforced = model.rules.filter(rule => not rule.is_enforced)
-  terms = unenforced.flat_map(rule => relied_on(operation, rule.condition))
-  fields = terms.map(term => position_of(term.variable))
-  prove every rule in unenforced {
-    every term: Term {
-      if relies_on(operation, rule.condition, term) { terms.has(term) }
-    }
-  }
-
-  proof footprint_protects(model, operation, fields)
-  fields
-}
-
-// Returns each field once. The last to be tried are the likeliest to stay, so those that already
-// have versions go there.
-fn in_trial_order(fields: [Size], versions: Plan) -> List<Size> {
-  claim every position in result { fields.has(position) }
-  claim every position in fields { result.has(position) }
-
-  var distinct = fields.sorted()
-  distinct.dedup()
-  distinct.sorted_by(position => versions.common.has(position))
-}
-
-// Given fields that protect an operation, drops those that the rest can do without.
-fn prune_for_late_saves(
-  model: Model,
-  operation: Operation,
-  fields: [Size],
-  effort: Effort,
-) -> Pruned {
-  claim if is_protected_from_late_saves(model, operation, fields) {
-    is_protected_from_late_saves(model, operation, result.fields)
-  }
-
-  claim every position in result.fields { fields.has(position) }
-  claim are_new(operation, result.fields)
-  claim if result.is_minimal { needs_all(:late_saves, model, operation, result.fields) }
-
-  candidates = not_yet_compared(operation, fields)
-  var kept = copy candidates, is_minimal = true
-  for done, position in candidates {
-    invariant if is_minimal {
-      every tried in candidates[..done] {
-        not kept.has(tried) or needs_for_late_saves(model, operation, kept, tried)
-      }
-    }
-
-    others = kept.filter(other => other != position)
-    match late_finder.outcome(model, operation, others, effort) {
-      :harmless => {
-        proof late_need_stays(model, operation, kept, others)
-        kept = others
-      }
-      :harmful(point) => {
-        proof late_save_shows_need(model, operation, kept, position, others, point)
-      }
-      :unknown(_) => is_minimal = false
-    }
-  }
-
-  Pruned { fields: kept, is_minimal }
-}
-
-// Given a list that protects an operation, replaces each costly field that the cheap ones can stand
-// in for. They needn't be fields that it relies on, since a constraint can tie any to one that is.
-fn replace_costly(
-  model: Model,
-  operation: Operation,
-  own: Pruned,
-  cheap: [Size],
-  effort: Effort,
-) -> Pruned {
-  proved require is_protected_from_late_saves(model, operation, own.fields)
-  proved require if own.is_minimal { needs_all(:late_saves, model, operation, own.fields) }
-  proved require every position in cheap { not model.costly.has(position) }
-  claim if result.is_minimal {
-    needs_its_costly(:late_saves, model, operation, result.fields, cheap)
-  }
-
-  claim is_protected_from_late_saves(model, operation, result.fields)
-  claim every position in result.fields { own.fields.has(position) or cheap.has(position) }
-  claim if are_new(operation, own.fields) { are_new(operation, result.fields) }
-  claim if result.is_minimal { needs_all(:late_saves, model, operation, result.fields) }
-
-  var kept = copy own.fields, is_minimal = true
-  for done, position in own.fields {
-    // Each costly field is tried against all the cheap ones, which are only narrowed afterward.
-    invariant is_protected_from_late_saves(model, operation, kept + cheap)
-    invariant every other in kept { own.fields.has(other) }
-    invariant if is_minimal {
-      every tried in own.fields[..done] {
-        if kept.has(tried) and model.costly.has(tried) {
-          needs_for_late_saves(model, operation, kept + cheap, tried)
-        }
-      }
-    }
-
-    if not model.costly.has(position) { continue }
-    others = kept.filter(other => other != position)
-    match late_finder.outcome(model, operation, others + cheap, effort) {
-      :harmless => {
-        proof late_need_stays(model, operation, kept + cheap, others + cheap)
-        kept = others
-      }
-      :harmful(point) => {
-        proof late_save_shows_need(model, operation, kept + cheap, position, others + cheap, point)
-      }
-      :unknown(_) => is_minimal = false
-    }
-  }
-
-  lean = if kept == own.fields {
-    own
-  } else {
-    prune_for_late_saves(model, operation, topped_up(model, operation, kept, cheap, effort), effort)
-  }
-
-  proof late_need_stays(model, operation, kept + cheap, with_cheap(model, lean.fields, cheap))
-  Pruned { fields: lean.fields, is_minimal: is_minimal and lean.is_minimal }
-}
-
-// Given two lists that protect an operation together, adds to the first from the second until it's
-// enough. Taking just what catches each harmful save spares pruning a search for each of the rest.
-fn topped_up(
-  model: Model,
-  operation: Operation,
-  kept: [Size],
-  cheap: [Size],
-  effort: Effort,
-) -> List<Size> {
-  proved require is_protected_from_late_saves(model, operation, kept + cheap)
-  claim is_protected_from_late_saves(model, operation, result)
-  claim every position in result { kept.has(position) or cheap.has(position) }
-
-  spares = cheap.filter(position => not kept.has(position))
-  var added = List<Size>()
-  loop {
-    // Each pass adds a field, since no harmful save gets past all of them.
-    fields = copy added + kept
-    match late_finder.outcome(model, operation, fields, effort) {
-      :harmless => return fields
-      :harmful(point) => added = spares.filter(position => {
-        added.has(position) or late_finder.finds_changed(model, operation, point, position)
-      })
-      :unknown(_) => return spares + kept
     }
   }
 }
@@ -320,7 +165,7 @@ fn drop_if_spare(edit chosen: Plan, model: Model, position: Size, effort: Effort
   }
 
   match find_late_save_without(model, chosen, position, others, effort) {
-    :harmless => chosen = limited_to(model, chosen, position, others, effort)
+    :harmless => chosen = without_field(model, chosen, position, others, effort)
     :harmful(point) => {
       prove every operation in model.operations {
         if is_harmful(model, operation, point) and gets_past(model, operation, others, point) {
@@ -366,7 +211,13 @@ spec fn can_do_without(model: Model, chosen: Plan, dropped: Size, others: [Size]
 }
 
 // Gives a new list, taken from the other fields, to each operation that compared the dropped one.
-fn limited_to(model: Model, chosen: Plan, dropped: Size, others: [Size], effort: Effort) -> Plan {
+fn without_field(
+  model: Model,
+  chosen: Plan,
+  dropped: Size,
+  others: [Size],
+  effort: Effort,
+) -> Plan {
   proved require are_all_protected(:late_saves, model, chosen.compared)
     and can_do_without(model, chosen, dropped, others)
   proved require if chosen.is_minimal { chosen.has_tight_lists(:late_saves, model) }
@@ -379,7 +230,15 @@ fn limited_to(model: Model, chosen: Plan, dropped: Size, others: [Size], effort:
     chosen.is_minimal and result.has_tight_lists(:late_saves, model)
   }
 
-  cheap = only_cheap(model, others)
+  // The proof goes through without this step, but takes half a minute.
+  prove every at, own in chosen.compared {
+    if chosen.is_minimal {
+      needs_its_costly(:late_saves, model, model.operations[at], own, others)
+    }
+  } by {
+    smaller_pool(model, model.operations[at], own, chosen.common, others)
+  }
+
   var compared = copy chosen.compared, is_minimal = chosen.is_minimal
   for at, operation in model.operations {
     invariant if is_minimal {
@@ -396,27 +255,12 @@ fn limited_to(model: Model, chosen: Plan, dropped: Size, others: [Size], effort:
     }
 
     if not chosen.compared[at].has(dropped) { continue }
-    lean =
-      prune_for_late_saves(model, operation, shortlist(model, operation, others, effort), effort)
-    own = replace_costly(model, operation, lean, cheap, effort)
-    proof smaller_pool(model, operation, own.fields, cheap, others)
+    candidates = shortlist(model, operation, others, effort)
+    lean = prune_for_late_saves(model, operation, candidates, effort)
+    own = replace_costly(model, operation, lean, others, effort)
     compared[at] = own.fields
     if not own.is_minimal { is_minimal = false }
   }
 
   Plan { common: others, compared, is_minimal }
-}
-
-// Given fields that protect an operation, keeps just those that it relies on, if they're enough.
-// They usually are, and then this one search saves a search for each of the rest.
-fn shortlist(model: Model, operation: Operation, fields: [Size], effort: Effort) -> List<Size> {
-  claim if is_protected_from_late_saves(model, operation, fields) {
-    is_protected_from_late_saves(model, operation, result)
-  }
-
-  claim every position in result { fields.has(position) }
-
-  relevant = footprint(model, operation)
-  near = fields.filter(position => relevant.has(position))
-  if late_finder.outcome(model, operation, near, effort) is :harmless { near } else { fields }
 }

@@ -1,88 +1,5 @@
-// Why the lists in late_checks.stet start out sufficient, and why each field that's kept is needed.
+// Why each field that late_checks.stet keeps in the common list is needed.
 part of late_checks
-
-proof fn footprint_protects(model: Model, operation: Operation, fields: [Size]) {
-  require every rule in model.rules {
-    every term: Term {
-      if not rule.is_enforced and relies_on(operation, rule.condition, term) {
-        fields.has(term.variable / 2)
-      }
-    }
-  }
-
-  claim is_protected_from_late_saves(model, operation, fields)
-
-  prove every point: [Int] {
-    every rule in model.rules {
-      if is_harmful(model, operation, point) and gets_past(model, operation, fields, point) {
-        rule.condition.holds(after_save_of(model, operation, point))
-      }
-    }
-  } by {
-    start = start_of(model, point)
-    stored = stored_of(model, operation, point)
-    prove every term: Term {
-      if relies_on(operation, rule.condition, term) {
-        is_unchanged(term.variable / 2, start, stored) and not is_lower(term, start, stored)
-      }
-    }
-
-    reliance.harm_needs_lower_term(
-      operation,
-      rule.condition,
-      first_inputs_of(model, operation, point),
-      start,
-      stored,
-    )
-  }
-}
-
-proof fn late_need_stays(model: Model, operation: Operation, fields: [Size], fewer: [Size]) {
-  require every position in fewer { fields.has(position) }
-  claim every position in fewer {
-    if needs_for_late_saves(model, operation, fields, position) {
-      needs_for_late_saves(model, operation, fewer, position)
-    }
-  }
-}
-
-// A position past the last field is never changed, so it can't stand in for anything.
-proof fn smaller_pool(
-  model: Model,
-  operation: Operation,
-  own: [Size],
-  pool: [Size],
-  fewer: [Size],
-) {
-  require every position in fewer {
-    pool.has(position) or model.costly.has(position) or position >= model.fields.size
-  }
-
-  claim if needs_its_costly(:late_saves, model, operation, own, pool) {
-    needs_its_costly(:late_saves, model, operation, own, fewer)
-  }
-
-  prove every position in own {
-    every witness: Witness {
-      if shows_need(model, operation, with_cheap(model, own, pool), position, witness.point) {
-        shows_need(model, operation, with_cheap(model, own, fewer), position, witness.point)
-      }
-    }
-  }
-}
-
-proof fn late_save_shows_need(
-  model: Model,
-  operation: Operation,
-  fields: [Size],
-  position: Int,
-  others: [Size],
-  point: [Int],
-) {
-  require is_harmful(model, operation, point) and gets_past(model, operation, others, point)
-  require every other in fields { other == position or others.has(other) }
-  claim needs_for_late_saves(model, operation, fields, position)
-}
 
 // A race is a late save too, so a field that's needed for one is still needed.
 proof fn race_plan_stays_tight(model: Model, versions: Plan) {
