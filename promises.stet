@@ -1,10 +1,22 @@
-// What a report promises. The claims on `analyze` are written in these terms, and in those of
-// races/definitions.stet and report/example.stet.
+// The terms in which the claims on `analyze` are written, grouped by subject. To trust those
+// claims, read this file, the terms that it takes from definitions/, and the spec functions that
+// end report/example.stet and report/late_example.stet. You can skip every lemma, since the prover
+// checks those.
+//
+// A race, a harmful late save and a history all leave out the saves that a safeguard refuses.
 part of unsafe_together
+
+// ---- Pairs and their examples
 
 spec fn Report.has_true_pairs(self, model: Model) -> Bool {
   (every pair in @pairs { pair.is_true(model) }) and every row in 0..model.operations.size {
     lists_row(@pairs, model, row, model.operations.size)
+  }
+}
+
+spec fn Pair.is_true(self, model: Model) -> Bool {
+  any one in model.operations {
+    any other in model.operations { @is_true_of(model, one, other) }
   }
 }
 
@@ -14,15 +26,9 @@ spec fn Pair.is_true_of(self, model: Model, one: Operation, other: Operation) ->
   @one == one.name
     and @other == other.name
     and is_true_verdict(@verdict, model, one, other)
-    and stops(model, one, other, @fields_to_compare)
-    and stops(model, other, one, @fields_to_compare)
+    and stops_in_order(model, one, other, @fields_to_compare)
+    and stops_in_order(model, other, one, @fields_to_compare)
     and (@verdict is not :safe or @fields_to_compare.is_empty())
-}
-
-spec fn Pair.is_true(self, model: Model) -> Bool {
-  any one in model.operations {
-    any other in model.operations { @is_true_of(model, one, other) }
-  }
 }
 
 // Whether one operation is listed with itself, and with each later one up to `end`.
@@ -47,21 +53,69 @@ spec fn Pair.is_about(self, one: Str, other: Str) -> Bool {
   (@one == one and @other == other) or (@one == other and @other == one)
 }
 
+// ---- Late verdicts
+
+// Whether there's a verdict for each operation, in order, that's true of its own version checks.
+spec fn are_true_late_verdicts(
+  verdicts: Map<Text, LateVerdict>,
+  model: Model,
+  suggested: VersionChecks,
+) -> Bool {
+  verdicts.keys() == model.operations.map(operation => operation.name)
+    and every operation in model.operations {
+      verdicts.get(operation.name) is some(verdict)
+        and suggested.by_operation.get(operation.name) is some(names)
+        and is_true_late_verdict(verdict, model, operation, names)
+    }
+}
+
+spec fn is_true_late_verdict(
+  verdict: LateVerdict,
+  model: Model,
+  operation: Operation,
+  names: [Text],
+) -> Bool {
+  match verdict {
+    :safe => stops_late_saves(model, operation, names)
+    :dangerous(found) => is_late_example_of(found, model, operation)
+      and every name in names { found.stored.get(name) == found.start.get(name) }
+    :unfinished(_) => true
+  }
+}
+
+// This is about every example, late or not.
+spec fn Report.breaks_nothing_enforced(self, model: Model) -> Bool {
+  (every pair in @pairs {
+    if pair.verdict is :dangerous(found) { are_unenforced(found.broken, model) }
+  })
+    and every _, verdict in @late_saves {
+      if verdict is :dangerous(found) { are_unenforced(found.broken, model) }
+    }
+}
+
+spec fn are_unenforced(names: [RuleName], model: Model) -> Bool {
+  every name in names {
+    any rule in model.rules { rule.name == name and not rule.is_enforced }
+  }
+}
+
+// ---- The version checks stop every race
+
 // Whether each operation is safe from every other, by its own list of fields or by the common one.
 spec fn VersionChecks.stop_every_race(self, model: Model) -> Bool {
   every second in model.operations {
     @by_operation.get(second.name) is some(names)
-      and stops_all(model, second, names)
-      and stops_all(model, second, @fields)
+      and stops_races(model, second, names)
+      and stops_races(model, second, @fields)
   }
 }
 
-spec fn stops_all(model: Model, second: Operation, names: [Text]) -> Bool {
-  every first in model.operations { stops(model, first, second, names) }
+spec fn stops_races(model: Model, second: Operation, names: [Text]) -> Bool {
+  every first in model.operations { stops_in_order(model, first, second, names) }
 }
 
 // Whether the first writer changes one of the named fields in every race, so the second won't save.
-spec fn stops(model: Model, first: Operation, second: Operation, names: [Text]) -> Bool {
+spec fn stops_in_order(model: Model, first: Operation, second: Operation, names: [Text]) -> Bool {
   every point: [Int] {
     if is_race(model, first, second, point) { changes_one_of(model, first, names, point) }
   }
@@ -75,25 +129,6 @@ spec fn changes_one_of(model: Model, first: Operation, names: [Text], point: [In
       and coordinate(after_first, slot) != coordinate(start, slot)
   }
 }
-
-// Whether leaving any one field out of any list would let a race through.
-spec fn VersionChecks.have_no_spare(self, model: Model) -> Bool {
-  are_all_needed_by_some(model, @fields) and every second in model.operations {
-    @by_operation.get(second.name) is some(names) and are_all_needed(model, second, names)
-  }
-}
-
-spec fn are_all_needed(model: Model, second: Operation, names: [Text]) -> Bool {
-  every name in names { not stops_all(model, second, all_but(names, name)) }
-}
-
-spec fn are_all_needed_by_some(model: Model, names: [Text]) -> Bool {
-  every name in names {
-    any second in model.operations { not stops_all(model, second, all_but(names, name)) }
-  }
-}
-
-spec fn all_but(names: [Text], dropped: Text) -> [Text] { names.filter(name => name != dropped) }
 
 spec fn Report.has_nested_lists(self) -> Bool {
   every pair in @pairs { pair.draws_on(@version_checks) }
@@ -124,175 +159,150 @@ spec fn is_caught(found: Example, names: [Text]) -> Bool {
   any name in names { found.first.alone.get(name) != found.start.get(name) }
 }
 
-// The rest is for the proofs, which know fields by their positions.
+// ---- The late checks are enough for any number of writers
 
-spec fn is_calm(outcomes: [List<RaceOutcome>], row: Int, column: Int) -> Bool {
-  outcomes.get(row)?.get(column) is some(:harmless)
-    and outcomes.get(column)?.get(row) is some(:harmless)
-}
-
-spec fn is_calm_row(outcomes: [List<RaceOutcome>], row: Int, end: Int) -> Bool {
-  every column in row..end { is_calm(outcomes, row, column) }
-}
-
-proof fn calm_rows_have_no_clash(model: Model, outcomes: [List<RaceOutcome>]) {
-  require are_right_race_outcomes(model, outcomes)
-  require every row in 0..model.operations.size {
-    is_calm_row(outcomes, row, model.operations.size)
+// Whether each operation is safe from every late save, by its own list of fields or by the common
+// one.
+spec fn VersionChecks.stop_every_late_save(self, model: Model) -> Bool {
+  every operation in model.operations {
+    @by_operation.get(operation.name) is some(names)
+      and stops_late_saves(model, operation, names)
+      and stops_late_saves(model, operation, @fields)
   }
-
-  claim race_checks.has_no_clash(outcomes)
 }
 
-spec fn VersionChecks.are_names_for(self, model: Model, plan: Plan) -> Bool {
-  @is_minimal == plan.is_minimal
-    and only_names(@fields, model, plan.compared.flat_map(positions => positions))
+// Whether the writer would find one of the named fields changed, in every harmful late save.
+spec fn stops_late_saves(model: Model, operation: Operation, names: [Text]) -> Bool {
+  every point: [Int] {
+    not (is_harmful(model, operation, point) and passes(model, operation, names, point))
+  }
+}
+
+// Whether each of the named fields is as the writer read it.
+spec fn passes(model: Model, operation: Operation, names: [Text], point: [Int]) -> Bool {
+  every position, field in model.fields {
+    if names.has(field.name) {
+      is_unchanged(position, start_of(model, point), stored_of(model, operation, point))
+    }
+  }
+}
+
+spec fn VersionChecks.keep_every_record_valid(self, model: Model) -> Bool {
+  every saves: [Save] {
+    if is_history(model, saves) and (every save in saves { @are_passed_by(model, save) }) {
+      are_all_valid(model, saves)
+    }
+  }
+}
+
+// Each writer may choose between its own list and the common one.
+spec fn VersionChecks.are_passed_by(self, model: Model, save: Save) -> Bool {
+  passes(model, save.operation, @fields, save.point)
+    or (@by_operation.get(save.operation.name) is some(names)
+      and passes(model, save.operation, names, save.point))
+}
+
+// Whether `advised` is the same schema, but each operation compares its own list of fields too.
+spec fn VersionChecks.are_added(self, model: Model, advised: Model) -> Bool {
+  identical(advised, Model { ..model, operations: advised.operations })
+    and advised.operations.size == model.operations.size
     and every at, operation in model.operations {
-      at < plan.compared.size
-        and @by_operation.get(operation.name) is some(names)
-        and are_names_of(names, model, plan.compared[at])
-        and includes_names(@fields, model, plan.compared[at])
+      @by_operation.get(operation.name) is some(names)
+        and also_compares(model, operation, advised.operations[at], names)
     }
 }
 
-spec fn are_names_of(names: [Text], model: Model, positions: [Size]) -> Bool {
-  includes_names(names, model, positions) and only_names(names, model, positions)
+spec fn also_compares(model: Model, before: Operation, after: Operation, names: [Text]) -> Bool {
+  identical(after, Operation { ..before, compares: after.compares })
+    and (every position in before.compares { after.compares.has(position) })
+    and every position, field in model.fields {
+      if names.has(field.name) { after.compares.has(position) }
+    }
 }
 
-spec fn only_names(names: [Text], model: Model, positions: [Size]) -> Bool {
-  every name in names {
-    any position in positions {
-      position < model.fields.size and model.fields[position].name == name
+// Whether the safeguards alone stop every harmful late save and every race.
+spec fn is_harmless(model: Model) -> Bool {
+  every second in model.operations {
+    is_protected_from_late_saves(model, second, [])
+      and every first in model.operations { never_races(model, first, second) }
+  }
+}
+
+spec fn Report.has_nothing_dangerous(self) -> Bool {
+  (every pair in @pairs { pair.verdict is not :dangerous(_) })
+    and every _, verdict in @late_saves { verdict is not :dangerous(_) }
+}
+
+// ---- No check is needless
+
+// Whether each operation's own list has none of the fields that it already compares.
+spec fn VersionChecks.repeat_nothing(self, model: Model) -> Bool {
+  every operation in model.operations {
+    @by_operation.get(operation.name) is some(names) and every position, field in model.fields {
+      not (operation.compares.has(position) and names.has(field.name))
     }
   }
 }
 
-spec fn includes_names(names: [Text], model: Model, positions: [Size]) -> Bool {
-  every position in positions {
-    position < model.fields.size and names.has(model.fields[position].name)
-  }
-}
-
-proof fn names_stop(
-  model: Model,
-  first: Operation,
-  second: Operation,
-  positions: [Size],
-  names: [Text],
-) {
-  require includes_names(names, model, positions)
-  claim if is_protected_in_order(model, first, second, positions) {
-    stops(model, first, second, names)
-  }
-}
-
-proof fn named_checks_stop_races(named: VersionChecks, model: Model, plan: Plan) {
-  require model.is_unambiguous()
-    and are_all_protected(:races, model, plan.compared)
-    and named.are_names_for(model, plan)
-  require if plan.is_minimal { plan.is_tight(:races, model) }
-  claim named.stop_every_race(model)
-  claim if named.is_minimal { named.have_no_spare(model) }
-
-  VersionChecks { fields, by_operation, is_minimal } = named
-  prove every at, second in model.operations {
-    by_operation.get(second.name) is some(names)
-      and stops_all(model, second, names)
-      and stops_all(model, second, fields)
-  } by {
-    prove every first in model.operations {
-      stops(model, first, second, by_operation[second.name]) and stops(model, first, second, fields)
-    } by {
-      // The same reasoning covers the common list.
-      names_stop(model, first, second, plan.compared[at], by_operation[second.name])
+// Whether each list would fall short without any one of its fields.
+spec fn VersionChecks.have_no_spare(self, hazard: Hazard, model: Model) -> Bool {
+  (every name in @fields {
+    any operation in model.operations {
+      falls_short(hazard, model, operation, all_but(@fields, name))
     }
-  }
-
-  if not is_minimal { return }
-  prove every at, second in model.operations {
-    are_all_needed(model, second, by_operation[second.name])
-  } by {
-    own_names_are_needed(model, second, plan.compared[at], by_operation[second.name])
-  }
-
-  common_names_are_needed(model, plan.common, fields)
+  })
+    and every operation in model.operations {
+      @by_operation.get(operation.name) is some(names)
+        and every name in names { falls_short(hazard, model, operation, all_but(names, name)) }
+    }
 }
 
-proof fn examples_are_caught(report: Report, model: Model) {
-  require report.has_true_pairs(model) and report.version_checks.stop_every_race(model)
-  claim report.catches_its_examples()
-
-  prove every pair in report.pairs {
-    every first in model.operations {
-      every second in model.operations {
-        if pair.verdict is :dangerous(found)
-            and is_example_of(found, model, first, second)
-            and stops(model, first, second, pair.fields_to_compare) {
-          is_caught_by_all(found, pair, report.version_checks)
+// Whether each list would fall short if any costly field were traded for all the cheap ones, which
+// are those with no mark. An operation's own list can only draw on the common one.
+spec fn VersionChecks.avoid_costly(self, hazard: Hazard, model: Model) -> Bool {
+  (every name in @fields {
+    if is_costly(model, name) {
+      any operation in model.operations {
+        falls_short(hazard, model, operation, traded(model, @fields, name, all_names(model)))
+      }
+    }
+  })
+    and every operation in model.operations {
+      @by_operation.get(operation.name) is some(names) and every name in names {
+        if is_costly(model, name) {
+          falls_short(hazard, model, operation, traded(model, names, name, @fields))
         }
       }
     }
-  } by {
-    if pair.verdict is :dangerous(found) {
-      // The same reasoning covers the other two lists.
-      stopped_example_is_caught(found, model, first, second, pair.fields_to_compare)
-    }
+}
+
+// Whether a race, or a harmful late save, gets past a writer that compares the named fields.
+spec fn falls_short(hazard: Hazard, model: Model, operation: Operation, names: [Text]) -> Bool {
+  match hazard {
+    :races => not stops_races(model, operation, names)
+    :late_saves => lets_harm_through(model, operation, names)
   }
 }
 
-proof fn stopped_example_is_caught(
-  found: Example,
-  model: Model,
-  first: Operation,
-  second: Operation,
-  names: [Text],
-) {
-  claim if is_example_of(found, model, first, second) and stops(model, first, second, names) {
-    is_caught(found, names)
+spec fn lets_harm_through(model: Model, operation: Operation, names: [Text]) -> Bool {
+  any witness: Witness {
+    is_harmful(model, operation, witness.point) and passes(model, operation, names, witness.point)
   }
 }
 
-proof fn name_is_needed(
-  model: Model,
-  second: Operation,
-  positions: [Size],
-  names: [Text],
-  position: Size,
-) {
-  require model.is_unambiguous() and only_names(names, model, positions)
-  claim if position < model.fields.size and needs_for_races(model, second, positions, position) {
-    not stops_all(model, second, all_but(names, model.fields[position].name))
-  }
+spec fn all_but(names: [Text], dropped: Text) -> [Text] { names.filter(name => name != dropped) }
+
+// A list without one of its names, and with each cheap field of the pool.
+spec fn traded(model: Model, names: [Text], dropped: Text, pool: [Text]) -> [Text] {
+  all_but(with_cheap_names(model, names, pool), dropped)
 }
 
-proof fn own_names_are_needed(model: Model, second: Operation, positions: [Size], names: [Text]) {
-  require model.is_unambiguous() and only_names(names, model, positions)
-  require every position in positions { needs_for_races(model, second, positions, position) }
-  claim are_all_needed(model, second, names)
-
-  prove every position in positions {
-    position >= model.fields.size
-      or not stops_all(model, second, all_but(names, model.fields[position].name))
-  } by {
-    name_is_needed(model, second, positions, names, position)
-  }
+spec fn with_cheap_names(model: Model, names: [Text], pool: [Text]) -> [Text] {
+  names + pool.filter(name => not is_costly(model, name))
 }
 
-proof fn common_names_are_needed(model: Model, positions: [Size], names: [Text]) {
-  require model.is_unambiguous() and only_names(names, model, positions)
-  require every position in positions {
-    any second in model.operations { needs_for_races(model, second, positions, position) }
-  }
-
-  claim are_all_needed_by_some(model, names)
-
-  prove every position in positions {
-    every second in model.operations {
-      if position < model.fields.size and needs_for_races(model, second, positions, position) {
-        not stops_all(model, second, all_but(names, model.fields[position].name))
-      }
-    }
-  } by {
-    name_is_needed(model, second, positions, names, position)
-  }
+spec fn is_costly(model: Model, name: Text) -> Bool {
+  any position, field in model.fields { field.name == name and model.costly.has(position) }
 }
+
+spec fn all_names(model: Model) -> [Text] { model.fields.map(field => field.name) }

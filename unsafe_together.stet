@@ -15,24 +15,24 @@
 
 pub module
 
-part promises, late_promises, safeguard_promises, costly_promises
+part promises, lemmas/advice, lemmas/naming, lemmas/verdicts
 
 import scan
 import ./checks/costly { all_positions, with_cheap }
 import ./checks/late_checks
 import ./checks/plan { Plan, are_all_new, are_all_protected }
 import ./checks/race_checks
-import ./definitions/hazard { protected_never_races }
+import ./definitions/hazard { Hazard, needs, protected_never_races }
 import ./definitions/history { Save, are_all_valid, is_history }
 import ./definitions/late_saves {
-  Witness, could_become, is_harmful, is_of_real_size, is_protected_from_late_saves,
-  needs_for_late_saves, shows_need, stored_of,
+  Witness, could_become, is_harmful, is_of_real_size, is_protected_from_late_saves, shows_need,
+  stored_of,
 }
-import ./definitions/races { is_protected_in_order, is_race, needs_for_races, never_races }
+import ./definitions/races { is_noticed_without, is_protected_in_order, is_race, never_races }
 import ./definitions/saves {
-  first_inputs_of, is_ever_accepted, is_unchanged, is_valid, saved, start_of,
+  dead_names, first_inputs_of, is_ever_accepted, is_unchanged, is_valid, saved, start_of,
 }
-import ./finders/acceptance { dead_names }
+import ./finders/acceptance
 import ./finders/effort { Effort }
 import ./finders/late_finder { LateOutcome, are_right_late_outcomes }
 import ./finders/race_finder { RaceOutcome, are_right_race_outcomes }
@@ -158,12 +158,12 @@ pub fn analyze(schema: Str, max_steps: Size = default_max_steps) -> Report
 
   // No check is needless, unless the report says that some may be.
   claim if succeeds and result.version_checks.is_minimal and parser.parse(schema) returns model {
-    result.version_checks.have_no_spare(model)
+    result.version_checks.have_no_spare(:races, model)
   }
 
   // Nor is a costly field named where the others would do.
   claim if succeeds and result.version_checks.is_minimal and parser.parse(schema) returns model {
-    result.version_checks.avoid_costly(model)
+    result.version_checks.avoid_costly(:races, model)
   }
 
   // A pair's fields come from its operations' lists, and those come from the common one.
@@ -197,12 +197,12 @@ pub fn analyze(schema: Str, max_steps: Size = default_max_steps) -> Report
 
   // No late check is needless, unless the report says that some may be.
   claim if succeeds and result.late_checks.is_minimal and parser.parse(schema) returns model {
-    result.late_checks.have_no_late_spare(model)
+    result.late_checks.have_no_spare(:late_saves, model)
   }
 
   // Nor do they name a costly field where the others would do.
   claim if succeeds and result.late_checks.is_minimal and parser.parse(schema) returns model {
-    result.late_checks.avoid_costly_late(model)
+    result.late_checks.avoid_costly(:late_saves, model)
   }
 
   // The late checks are the version checks, if those were shown to be enough.
@@ -360,7 +360,8 @@ fn examine(model: Model, max_steps: Size) -> Report {
   claim if succeeds { result.has_true_pairs(model) and result.has_nested_lists() }
   claim if succeeds { result.version_checks.stop_every_race(model) }
   claim if succeeds and result.version_checks.is_minimal {
-    result.version_checks.have_no_spare(model) and result.version_checks.avoid_costly(model)
+    result.version_checks.have_no_spare(:races, model)
+      and result.version_checks.avoid_costly(:races, model)
   }
 
   claim if succeeds {
@@ -373,7 +374,8 @@ fn examine(model: Model, max_steps: Size) -> Report {
 
   claim if succeeds { result.late_checks.stop_every_late_save(model) }
   claim if succeeds and result.late_checks.is_minimal {
-    result.late_checks.have_no_late_spare(model) and result.late_checks.avoid_costly_late(model)
+    result.late_checks.have_no_spare(:late_saves, model)
+      and result.late_checks.avoid_costly(:late_saves, model)
   }
 
   claim if succeeds {
@@ -397,7 +399,8 @@ fn examine(model: Model, max_steps: Size) -> Report {
   plan = race_checks.plan(model, outcomes, effort)
   version_checks = name_checks(model, plan)
   proof named_checks_stop_races(version_checks, model, plan)
-  proof named_checks_avoid_costly(version_checks, model, plan)
+  proof named_checks_have_no_spare(:races, version_checks, model, plan)
+  proof named_checks_avoid_costly(:races, version_checks, model, plan)
 
   var pairs = List<Pair>()
   for row in 0..model.operations.size {
@@ -424,8 +427,8 @@ fn examine(model: Model, max_steps: Size) -> Report {
   late_plan = late_checks.plan(model, plan, late_outcomes, effort)
   named_late = name_checks(model, late_plan)
   proof named_checks_stop_late_saves(named_late, model, late_plan)
-  proof named_late_checks_are_needed(named_late, model, late_plan)
-  proof named_late_checks_avoid_costly(named_late, model, late_plan)
+  proof named_checks_have_no_spare(:late_saves, named_late, model, late_plan)
+  proof named_checks_avoid_costly(:late_saves, named_late, model, late_plan)
   proof named_checks_are_new(version_checks, model, plan)
 
   // The same reasoning covers the late checks.

@@ -3,7 +3,7 @@
 //
 // A point begins with the slots of the record that a writer read, and then those of its arguments.
 import ../schema/model { Model, Operation }
-import ../solver/linear { coordinate }
+import ../solver/linear { Obstacle, coordinate }
 
 // Whether every safeguard lets a writer that read `start` save on top of `stored`.
 pub spec fn may_save(
@@ -51,6 +51,17 @@ pub spec fn is_accepted(model: Model, operation: Operation, point: [Int]) -> Boo
 
 pub spec fn is_ever_accepted(model: Model, operation: Operation) -> Bool {
   any point: [Int] { is_accepted(model, operation, point) }
+}
+
+// The names of the operations that are never accepted, apart from any whose search was unfinished.
+pub spec fn dead_names(
+  obstacles: Map<Text, Obstacle>,
+  model: Model,
+  operations: [Operation],
+) -> [Text] {
+  operations
+    .filter(one => not obstacles.has(one.name) and not is_ever_accepted(model, one))
+    .map(one => one.name)
 }
 
 pub spec fn is_valid(model: Model, record: [Int]) -> Bool {

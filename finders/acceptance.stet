@@ -1,5 +1,7 @@
 // Looks for a valid record, and for a record and arguments with which an operation is accepted.
-import ../definitions/saves { first_inputs_of, is_accepted, is_ever_accepted, is_valid, start_of }
+import ../definitions/saves {
+  dead_names, first_inputs_of, is_accepted, is_ever_accepted, is_valid, start_of,
+}
 import ../schema/field { slot_count }
 import ../schema/model { Model, Operation }
 import ../solver/condition { Condition, all_hold }
@@ -73,17 +75,6 @@ fn can_be_accepted(model: Model, operation: Operation, effort: Effort) -> Bool {
 
 // An operation that's in neither of these was shown to be accepted somewhere.
 pub data Findings { never_accepted: List<Text> = [], obstacles: Map<Text, Obstacle> = Map() }
-
-// The names of the operations that are never accepted, apart from any whose search was unfinished.
-pub spec fn dead_names(
-  obstacles: Map<Text, Obstacle>,
-  model: Model,
-  operations: [Operation],
-) -> [Text] {
-  operations
-    .filter(one => not obstacles.has(one.name) and not is_ever_accepted(model, one))
-    .map(one => one.name)
-}
 
 pub fn survey(model: Model, effort: Effort) -> Findings {
   proved require model.is_unambiguous()
