@@ -15,7 +15,7 @@
 
 pub module
 
-part promises, lemmas/advice, lemmas/naming, lemmas/verdicts
+part promises, report/wording, lemmas/advice, lemmas/naming, lemmas/verdicts
 
 import scan
 import ./checks/costly { all_positions, with_cheap }
@@ -38,7 +38,6 @@ import ./finders/late_finder { LateOutcome, are_right_late_outcomes }
 import ./finders/race_finder { RaceOutcome, are_right_race_outcomes }
 import ./report/example { is_example_of }
 import ./report/late_example { is_late_example_of }
-import ./report/wording
 import ./schema/model as models { Model, Operation }
 import ./schema/parser
 import ./solver/linear { coordinate }
@@ -87,6 +86,7 @@ pub data VersionChecks {
   is_minimal: Bool,
 }
 
+// Interpolating one, as in "{report}", gives the text that README.md shows.
 pub data Report {
   pairs: List<Pair>,
   version_checks: VersionChecks,
@@ -278,80 +278,6 @@ pub fn Report.verdict(self, one: Str, other: Str) -> Verdict? {
   })
 
   pair.verdict
-}
-
-// Shows what's dangerous or unfinished, then a count of the verdicts, and then the version checks.
-// Any late saves that aren't safe come last, with the late checks.
-Report is Shown {
-  fn text(self) -> Text {
-    var paragraphs = @pairs.filter_map(pair => warning(pair))
-    if @record_obstacle is some(obstacle) {
-      paragraphs.push(unfinished_warning("whether any record is valid", obstacle))
-    }
-
-    if not @never_accepted.is_empty() {
-      paragraphs.push(@never_accepted.map(name => "Never accepted: {name}").join("\n"))
-    }
-
-    for name, obstacle in @acceptance_obstacles {
-      paragraphs.push(unfinished_warning("whether {name} is ever accepted", obstacle))
-    }
-
-    safe = @pairs.count(pair => pair.verdict is :safe)
-    dangerous = @pairs.count(pair => pair.verdict is :dangerous(_))
-    unfinished = @pairs.count(pair => pair.verdict is :unfinished(_))
-    paragraphs.push("Pairs: {dangerous} dangerous, {unfinished} unfinished, {safe} safe.")
-    if not @version_checks.fields.is_empty() { paragraphs.push(@advice(@version_checks)) }
-    paragraphs.append(@late_saves.filter_map((name, verdict) => late_warning(name, verdict)))
-    if not @are_late_saves_safe() { paragraphs.push(@late_advice()) }
-    paragraphs.join("\n\n")
-  }
-}
-
-fn warning(pair: Pair) -> Text? {
-  names = "{pair.one} with {pair.other}"
-  match pair.verdict {
-    :safe => none
-    :dangerous(found) => "Dangerous: {names}\n  {wording.example_lines(found).join("\n  ")}"
-    :unfinished(obstacle) => unfinished_warning(names, obstacle)
-  }
-}
-
-fn late_warning(name: Str, verdict: LateVerdict) -> Text? {
-  match verdict {
-    :safe => none
-    :dangerous(found) =>
-      "Dangerous when late: {name}\n  {wording.late_example_lines(name, found).join("\n  ")}"
-    :unfinished(obstacle) => unfinished_warning("a late save of {name}", obstacle)
-  }
-}
-
-fn unfinished_warning(question: Str, obstacle: Obstacle) -> Text {
-  "Unfinished: {question}\n  {wording.obstacle_text(obstacle)}"
-}
-
-fn Report.advice(self, checks: VersionChecks) -> Text {
-  verb = if @has_safeguards { "also compare" } else { "compare" }
-  var text = "Before saving, {verb} the versions of: {checks.fields.join(", ")}"
-  for operation, fields in checks.by_operation {
-    if not fields.is_empty() { text.add("\n  {operation} needs: {fields.join(", ")}") }
-  }
-
-  if not checks.is_minimal {
-    text.add("\nA search was unfinished, so some of these may be needless.")
-  }
-
-  text
-}
-
-fn Report.late_advice(self) -> Text {
-  steps: Text = if @late_checks.fields.is_empty() {
-    "None are needed."
-  } else {
-    @advice(@late_checks)
-  }
-
-  "Late checks, the ones to use when more than one save can come between read and save:\n{steps}"
 }
 
 fn examine(model: Model, max_steps: Size) -> Report {
