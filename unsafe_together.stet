@@ -15,7 +15,12 @@
 
 pub module
 
-part promises, report/wording, lemmas/advice, lemmas/naming, lemmas/verdicts
+// The terms that the claims on `analyze` use.
+part promises
+
+// How a report is made, and why that meets the claims. A caller needn't read these.
+part report/assembly, report/wording
+part lemmas/advice, lemmas/naming, lemmas/overall, lemmas/verdicts
 
 import scan
 import ./checks/costly { all_positions, with_cheap }
@@ -236,21 +241,7 @@ pub fn analyze(schema: Str, max_steps: Size = default_max_steps) -> Report
 
   parsed = parser.parse(schema)
   report = examine(parsed, max_steps)
-  proof examples_are_caught(report, parsed)
-  proof examples_keep_enforced(report, parsed)
-  proof advice_ends_it(report.late_checks, parsed)
-  proof harmless_is_not_dangerous(report, parsed)
-  proof checked_saves_stay_valid(report.late_checks, parsed)
-
-  // A safe report's late checks are empty, so every history passes them.
-  prove if report.is_safe() {
-    every saves: [Save] {
-      if is_history(parsed, saves) { are_all_valid(parsed, saves) }
-    }
-  } by {
-    unchecked_saves_stay_valid(report, parsed)
-  }
-
+  proof promises_follow(report, parsed)
   report
 }
 
@@ -278,240 +269,4 @@ pub fn Report.verdict(self, one: Str, other: Str) -> Verdict? {
   })
 
   pair.verdict
-}
-
-fn examine(model: Model, max_steps: Size) -> Report {
-  proved require model.is_unambiguous()
-
-  claim if succeeds { result.has_true_pairs(model) and result.has_nested_lists() }
-  claim if succeeds { result.version_checks.stop_every_race(model) }
-  claim if succeeds and result.version_checks.is_minimal {
-    result.version_checks.have_no_spare(:races, model)
-      and result.version_checks.avoid_costly(:races, model)
-  }
-
-  claim if succeeds {
-    result.never_accepted == dead_names(result.acceptance_obstacles, model, model.operations)
-  }
-
-  claim if succeeds {
-    are_true_late_verdicts(result.late_saves, model, result.version_checks)
-  }
-
-  claim if succeeds { result.late_checks.stop_every_late_save(model) }
-  claim if succeeds and result.late_checks.is_minimal {
-    result.late_checks.have_no_spare(:late_saves, model)
-      and result.late_checks.avoid_costly(:late_saves, model)
-  }
-
-  claim if succeeds {
-    result.version_checks.repeat_nothing(model) and result.late_checks.repeat_nothing(model)
-  }
-
-  claim if succeeds and result.is_safe() { result.version_checks.fields.is_empty() }
-  claim if succeeds and result.are_late_saves_safe() { result.late_checks == result.version_checks }
-
-  claim if succeeds and result.record_obstacle is none {
-    any record: [Int] { is_valid(model, record) }
-  }
-
-  claim if fails {
-    every record: [Int] { not is_valid(model, record) }
-  }
-
-  (baseline, record_obstacle) = find_baseline(model, max_steps)
-  effort = Effort { max_steps, baseline }
-  outcomes = race_finder.survey(model, effort)
-  plan = race_checks.plan(model, outcomes, effort)
-  version_checks = name_checks(model, plan)
-  proof named_checks_stop_races(version_checks, model, plan)
-  proof named_checks_have_no_spare(:races, version_checks, model, plan)
-  proof named_checks_avoid_costly(:races, version_checks, model, plan)
-
-  var pairs = List<Pair>()
-  for row in 0..model.operations.size {
-    for column in row..model.operations.size {
-      invariant every pair in pairs { pair.is_true(model) and pair.draws_on(version_checks) }
-      invariant every done in 0..row { lists_row(pairs, model, done, model.operations.size) }
-      invariant lists_row(pairs, model, row, column)
-      invariant (any pair in pairs { pair.verdict is not :safe })
-        or ((every done in 0..row { is_calm_row(outcomes, done, model.operations.size) })
-          and is_calm_row(outcomes, row, column))
-
-      pairs.push(pair_at(model, row, column, outcomes, plan, effort))
-    }
-  }
-
-  prove if (every pair in pairs { pair.verdict is :safe }) { version_checks.fields.is_empty() } by {
-    // Only a clash gives a reason to keep a field.
-    calm_rows_have_no_clash(model, outcomes)
-  }
-
-  late_outcomes = late_finder.survey(model, plan.compared, effort)
-  late_saves = late_verdicts(model, late_outcomes)
-  proof late_verdicts_are_true(late_saves, model, version_checks, plan, late_outcomes)
-  late_plan = late_checks.plan(model, plan, late_outcomes, effort)
-  named_late = name_checks(model, late_plan)
-  proof named_checks_stop_late_saves(named_late, model, late_plan)
-  proof named_checks_have_no_spare(:late_saves, named_late, model, late_plan)
-  proof named_checks_avoid_costly(:late_saves, named_late, model, late_plan)
-  proof named_checks_are_new(version_checks, model, plan)
-
-  // The same reasoning covers the late checks.
-  proof named_checks_are_new(named_late, model, late_plan)
-
-  // Safe verdicts leave the plan as it was, and so its names too.
-  prove if (every _, verdict in late_saves { verdict is :safe }) {
-    named_late == version_checks
-  } by {
-    prove every outcome in late_outcomes { outcome is :harmless }
-    prove late_plan == plan
-  }
-
-  findings = acceptance.survey(model, effort)
-  Report {
-    pairs,
-    version_checks,
-    late_saves,
-    late_checks: named_late,
-    record_obstacle,
-    never_accepted: findings.never_accepted,
-    acceptance_obstacles: findings.obstacles,
-    has_safeguards: model.has_safeguards(),
-  }
-}
-
-fn pair_at(
-  model: Model,
-  row: Size,
-  column: Size,
-  outcomes: [List<RaceOutcome>],
-  plan: Plan,
-  effort: Effort,
-) -> Pair {
-  proved require model.is_unambiguous()
-    and are_right_race_outcomes(model, outcomes)
-    and are_all_protected(:races, model, plan.compared)
-  proved require row < model.operations.size and column < model.operations.size
-  claim result.is_true_of(model, model.operations[row], model.operations[column])
-  claim if result.verdict is :safe { is_calm(outcomes, row, column) }
-  claim only_names(result.fields_to_compare, model, plan.compared[row] + plan.compared[column])
-
-  one = model.operations[row]
-  other = model.operations[column]
-  forward = outcomes[row][column]
-  backward = outcomes[column][row]
-  guards =
-    guarding(one, plan.compared[column], forward) + guarding(other, plan.compared[row], backward)
-  proof race_checks.written_fields_protect(model, one, other, plan.compared[column], guards)
-  proof race_checks.written_fields_protect(model, other, one, plan.compared[row], guards)
-  spared = race_checks.spare_pair(plan, model, row, column, guards, effort)
-  fields_to_compare = field_names(model, spared)
-  proof names_stop(model, one, other, spared, fields_to_compare)
-  proof names_stop(model, other, one, spared, fields_to_compare)
-
-  Pair {
-    one: one.name,
-    other: other.name,
-    verdict: judge(model, one, other, forward, backward),
-    fields_to_compare,
-  }
-}
-
-// Returns those of the second writer's fields that can catch the first.
-fn guarding(first: Operation, compared: [Size], outcome: RaceOutcome) -> List<Size> {
-  if outcome is :harmless { [] } else { compared.filter(position => first.writes_field(position)) }
-}
-
-fn name_checks(model: Model, plan: Plan) -> VersionChecks {
-  proved require model.is_unambiguous()
-  claim result.are_names_for(model, plan)
-
-  var by_operation = Map<Text, List<Text>>()
-  for at, operation in model.operations {
-    invariant every done in 0..at {
-      done < plan.compared.size
-        and by_operation.get(model.operations[done].name) is some(names)
-        and are_names_of(names, model, plan.compared[done])
-    }
-
-    by_operation[operation.name] = field_names(model, plan.compared[at])
-  }
-
-  fields = field_names(model, plan.compared.flat_map(positions => positions))
-  VersionChecks { fields, by_operation, is_minimal: plan.is_minimal }
-}
-
-// Returns each name once, in the order of their declarations.
-fn field_names(model: Model, positions: [Size]) -> List<Text> {
-  claim are_names_of(result, model, positions)
-
-  var distinct = positions.sorted()
-  distinct.dedup()
-  distinct.map(position => model.fields[position].name)
-}
-
-// Returns a valid record, or else why none was found. The other searches can go ahead without one.
-fn find_baseline(model: Model, max_steps: Size) -> (List<Int>, Obstacle?) {
-  found = acceptance.find_valid_record(model, max_steps) catch obstacle { return ([], obstacle) }
-  baseline = found else fail NoValidRecord {}
-  (baseline, none)
-}
-
-// `forward` is the outcome when `one` saves first, and `backward` when `other` does.
-fn judge(
-  model: Model,
-  one: Operation,
-  other: Operation,
-  forward: RaceOutcome,
-  backward: RaceOutcome,
-) -> Verdict {
-  proved require forward.is_right(model, one, other, [])
-    and backward.is_right(model, other, one, [])
-  proved require model.is_unambiguous()
-    and model.operations.has(one)
-    and model.operations.has(other)
-  claim is_true_verdict(result, model, one, other)
-  claim if result is :safe { forward is :harmless and backward is :harmless }
-
-  match (forward, backward) {
-    (:harmful(point), _) => danger(model, one, other, point)
-    (_, :harmful(point)) => danger(model, other, one, point)
-    (:unknown(obstacle), _) | (_, :unknown(obstacle)) => :unfinished(obstacle)
-    (:harmless, :harmless) => :safe
-  }
-}
-
-fn danger(model: Model, first: Operation, second: Operation, point: [Int]) -> Verdict {
-  :dangerous(example.describe(model, first, second, point) catch e { return :unfinished(e) })
-}
-
-fn late_verdicts(model: Model, outcomes: [LateOutcome]) -> Map<Text, LateVerdict> {
-  proved require model.is_unambiguous() and outcomes.size == model.operations.size
-  claim are_verdicts_for(result, model, outcomes)
-
-  var verdicts = Map<Text, LateVerdict>()
-  for at, operation in model.operations {
-    invariant verdicts.keys() == model.operations[..at].map(done => done.name)
-    invariant every done, earlier in model.operations[..at] {
-      verdicts.get(earlier.name) is some(verdict)
-        and is_verdict_for(verdict, model, earlier, outcomes[done])
-    }
-
-    verdicts[operation.name] = judge_late(model, operation, outcomes[at])
-  }
-
-  verdicts
-}
-
-fn judge_late(model: Model, operation: Operation, outcome: LateOutcome) -> LateVerdict {
-  proved require model.is_unambiguous() and model.operations.has(operation)
-  claim is_verdict_for(result, model, operation, outcome)
-
-  match outcome {
-    :harmless => :safe
-    :harmful(point) =>
-      :dangerous(late_example.describe(model, operation, point) catch e { return :unfinished(e) })
-    :unknown(obstacle) => :unfinished(obstacle)
-  }
 }
