@@ -1,9 +1,15 @@
 # unsafe_together
-Finds pairs of operations that each keep a record valid alone, but can break it when both are accepted from the same starting state. It gives an example of each dangerous pair, and a small set of fields whose versions the writers should compare before they save. It also finds saves that break a record when several others come first, and operations that are never accepted. A schema can declare the safeguards that its writers and its store have, and the report is then about what gets past them. It can also mark the fields that are costly to compare.
+This Stet package finds edits that are each fine alone, but break a record when they're made at the same time. Say that a contact must have an email or a phone. One person removes the email while another removes the phone. Each saw that the other method was still there, and the contact ends up with neither.
 
-Add it to a Stet program with `stet add PATH/TO/THIS/FOLDER local/unsafe_together`, and then:
+You describe the record's fields, its constraints and the operations that change it, in a short text called a *schema*. The package shows an example for each dangerous pair of operations, and tells you what each one should check before it saves. It only reads the schema, so the real record can be in any database.
 
-```stet
+## Try it
+Set `PACKAGE` to the path of this folder, and run this in an empty one:
+
+```sh
+stet new . tool empty --name check_edits
+stet add "$PACKAGE" local/unsafe_together
+cat > src/main.stet <<'END'
 import local/unsafe_together
 
 fn main() {
@@ -15,9 +21,13 @@ fn main() {
     operation remove_phone: remove phone
     """)
 
-  if not report.is_safe() { Console.print("{report}") }
+  Console.print("{report}")
 }
+END
+stet run
 ```
+The last command prints this report:
+
 ```text
 Dangerous: remove_email with remove_phone
   start: email = present, phone = present
@@ -32,38 +42,60 @@ Before saving, compare the versions of: email, phone
   remove_email needs: phone
   remove_phone needs: email
 ```
-demo/main.stet is a larger example.
+It found a *race*: two writers read the same valid record, each makes a change that would be fine alone, and the second save leaves the record invalid. The two safe pairs are each operation with itself. demo/main.stet is a larger example.
 
-## What it examines
-Two writers read the same valid record. Each is *accepted* if its `when` and any `rechecks` hold there, and its changes alone would leave the record valid. Then one saves its changes, and the other saves its own on top, checking nothing again but the declared [safeguards](#safeguards). It's a *race* if none of those refuses the save, and the record is now invalid. Every pair is tried in both orders, including each operation with itself.
+## What to do with the advice
+**Make the checks in your real code.** `remove_email needs: phone` means that this operation should save only if the phone is still as it read it. That's a *version check*. Compare the field's value, or a version number that changes whenever the value does, in the same atomic step as the save:
 
-**Late saves.** Any number of saves may come while a writer waits. Someone starts to ship an order, someone else cancels it and then forgets the address, and the first save ships it to nowhere. No two of those are a race.
+```sql
+UPDATE contacts SET email = NULL WHERE id = :id AND phone IS NOT DISTINCT FROM :old_phone
+```
+If that matches no row, someone else saved first, so read the record again and decide afresh.
 
-In a *late save*, a writer reads a valid record and is accepted there, and then saves on top of some other stored record. That record is valid, and each of its fields either is as the writer read it, or has a value that some operation's change could give it. A `remove`, a text's bare `set` and a `set` to a constant each give just that one value. Any other change could give any value. This ignores when the other operations are accepted, so such a record might never arise, and a check may be cautious. For that order, the report ends with:
+**If the report lists late checks, use those instead,** unless at most one save can come between a writer's read and its own save. A *late save* is one that lands after any number of others, and it can break a record that no two writers could. The *late checks* are made in the same way, and stop that too. A report that doesn't mention them has found that the version checks are enough.
+
+**Then add the checks to the schema,** with `compares`, and run it again:
 
 ```text
-Dangerous when late: ship
-  ship reads: status = 'paid', address = present
-  stored by then: address = absent
-  after its save: status = 'shipped', address = absent
-  breaks: deliverable
-
-Dangerous when late: forget
-  forget reads: status = 'canceled', address = present
-  stored by then: status = 'shipped'
-  after its save: status = 'shipped', address = absent
-  breaks: deliverable
-
-Late checks, the ones to use when more than one save can come between read and save:
-Before saving, compare the versions of: status, address
-  ship needs: address
-  forget needs: status
+operation remove_email compares phone: remove email
+operation remove_phone compares email: remove phone
 ```
-Each example shows the whole record that was read, and then how the later ones differ from it. If every late verdict is safe, the text says nothing of late saves.
+```text
+Pairs: 0 dangerous, 0 unfinished, 3 safe.
+```
+`report.is_safe()` is now true. Expect that in one of your tests, and it will fail if someone adds an unsafe operation to the schema. `compares` is one kind of [safeguard](#safeguards), and the others can refuse fewer saves.
 
-**Operations that are never accepted** race with nothing, so a slip of `>` for `<` in a `when` can hide a race. The text has a line `Never accepted: NAME` for each, and the schema isn't called safe.
+Two other things keep a schema from being called safe:
+- `Unfinished` means that a search gave up, so the answer could go either way. The advice still covers it. Give `analyze` a larger `max_steps`, or see [what makes a search slow](#times).
+- `Never accepted` means that no valid record lets an operation go ahead. That's usually a slip in the schema, and it can hide a race.
 
-**What it doesn't examine.** An update that's lost without breaking a bound or a constraint isn't dangerous, so `set balance to balance - amount` is safe with itself. And it assumes that the record only changes by the schema's operations.
+The package only looks for broken bounds and constraints. An update that's lost without breaking one isn't reported, so `set balance to balance - amount` is safe with itself.
+
+## What's proved, and what's only tested
+These are proved of the report that `analyze` returns, for every schema and every `max_steps`:
+- **Safe means safe.** A pair that's called safe has no race, in either order, and no pair is left out. If an operation is called safe when late, its version checks stop every late save that would break the record. If `is_safe()` is true, the record stays valid with just the declared safeguards, however many writers save.
+- **Every example is real.** A race's example starts valid, stays valid under either operation alone, and is invalid under both. A late example is a late save that gets past the version checks and breaks the record. Each lists just the rules that it breaks, and gets past every safeguard.
+- **The advice is enough, even if searches were unfinished.** The version checks stop every race of two writers, including each example. The late checks keep the record valid with any number of writers. If you add them to `compares` and change nothing else, the new report calls nothing dangerous.
+- **The advice has nothing to spare,** unless the report says that it may. No field can be left out of the common list or an operation's own, though a different list may be shorter. A field that you mark as [costly](#costly-fields) is in such a list only if the unmarked ones that it could draw on wouldn't do. An operation's own list never has a field that it already compares.
+- **Slips aren't called safe.** If no record is valid, or an operation can never be accepted, `is_safe()` isn't true. The report says so unless that search was unfinished, and never says so wrongly.
+
+The proofs have these limits:
+- They're about the schema as it was parsed, and the report as data.
+- They don't say that a search finishes. A report that called every search unfinished, and said that its checks may be needless, would meet them.
+- They take your word about the real code. The record starts valid, and only the schema's operations change it. Each writer reads it at one moment, and makes its checks and its save in one atomic step. The declared safeguards are in place.
+- A late save may rest on a stored record that would never arise, so a late example may never happen, and a late check may be cautious.
+
+These are only tested:
+- A schema's text is read as this page says, and a mistake in it is refused with its place. Made-up schemas use the whole language, and both what's parsed and what's reported are compared with a slow, plain version. That tries every record where ranges are short, and a sample where they're wide. Crowds of writers also try the advice in random orders.
+- The report's text is right, and so is `has_safeguards`. Each pair is listed only once, and each operation's late checks come from the common list.
+- Marking a field costly changes no pair's verdict or example, nor `is_safe()`. Where searches finish, a pair's own fields have a costly one only if the unmarked fields in its operations' lists wouldn't do.
+- Searches finish on ordinary schemas, and nothing panics.
+- The example above runs as shown. The SQL in the tables below is run in SQLite, and in no other database.
+
+The exact statements are the claims on `analyze`, in unsafe_together.stet, and promises.stet defines their terms. [Smaller guarantees](#smaller-guarantees) lists the rest.
+
+# Reference
+You can skip the rest of this page until you need it. To work on the package itself, start with AGENTS.md, which says where the code is.
 
 ## The schema
 ```text
@@ -104,8 +136,37 @@ The *marks* [`enforced`](#safeguards) and [`costly`](#costly-fields) come before
 
 An absent number reads as 0, an absent flag as false, and an absent choice as none of its options.
 
+## Races and late saves
+A writer is *accepted* at the record that it read if its `when` and any `rechecks` hold there, and its changes alone would leave the record valid. When it saves, it checks nothing again but the declared [safeguards](#safeguards). A save that one of those refuses doesn't count as a race or a late save. Every pair is tried in both orders, including each operation with itself.
+
+Some harm takes more than two writers. Someone starts to ship an order, someone else cancels it and then forgets the address, and the first save ships it to nowhere. No two of those are a race, so the report ends with:
+
+```text
+Dangerous when late: ship
+  ship reads: status = 'paid', address = present
+  stored by then: address = absent
+  after its save: status = 'shipped', address = absent
+  breaks: deliverable
+
+Dangerous when late: forget
+  forget reads: status = 'canceled', address = present
+  stored by then: status = 'shipped'
+  after its save: status = 'shipped', address = absent
+  breaks: deliverable
+
+Late checks, the ones to use when more than one save can come between read and save:
+Before saving, compare the versions of: status, address
+  ship needs: address
+  forget needs: status
+```
+Each example shows the whole record that was read, and then how the later ones differ from it.
+
+In a late save, the stored record is valid, and each of its fields either is as the writer read it, or has a value that some operation's change could give it. A `remove`, a text's bare `set` and a `set` to a constant each give just that one value. Any other change could give any value. This ignores when the other operations are accepted, and what safeguards they have.
+
+An operation's *late verdict* says whether its safeguards and version checks stop every late save that breaks the record. If every late verdict is safe, the text says nothing of late saves.
+
 ## Safeguards
-Without any, two buyers can take the last seat, or one can take it while it's being removed:
+A safeguard is something that your writers or your store already do to refuse a save. Without any, two buyers can take the last seat, or one can take it while it's being removed:
 
 ```text
 field seats: 0 to 9
@@ -123,7 +184,7 @@ Before saving, compare the versions of: seats, sold
   buy needs: seats, sold
   resize needs: sold
 ```
-Declare `compares seats, sold` on `buy` and `compares sold` on `resize`, and `is_safe()` is true, so a test can rest on it. But of several buyers who read the record at once, all but one are refused, even while seats are free. These are safe too, and only refuse a save that doesn't fit:
+Declare `compares seats, sold` on `buy` and `compares sold` on `resize`, and `is_safe()` is true, so a test can rest on it. But of several buyers who read the record at once, all but one are refused, even while seats are free. A *recheck* tests a condition again on the stored record, so these are safe too, and only refuse a save that doesn't fit:
 
 ```text
 operation buy(n: 1 to 3) rechecks sold + n <= seats: increment sold by n
@@ -164,9 +225,7 @@ The report takes your word that the real code does these things:
 
 The SQL for `compares` is right for absent values as it stands. Don't use `COALESCE` there, since it has to tell an absent value from 0.
 
-No example shows a refused save. The suggested checks are what's needed on top of the safeguards, and the text then says `Before saving, also compare the versions of:`. Once you add each operation's late checks to its `compares`, no pair and no late verdict is dangerous. Safeguards don't narrow the rule for what a late save may find stored.
-
-If the advice names a field that's declared below the operation, move the field's declaration above it before you add it to `compares`. Rename any parameter that then has the name of a field above it.
+The suggested checks are what's needed on top of the safeguards, and the text then says `Before saving, also compare the versions of:`. If the advice names a field that's declared below the operation, move the field's declaration above it before you add it to `compares`. Rename any parameter that then has the name of a field above it.
 
 ## Costly fields
 Some fields are a poor choice to compare, such as a photo that would go back whole in every `WHERE`, or a total that the writer never loads. Put `costly` before `field`, and the advice names other fields in its place, even if that takes more of them:
@@ -203,8 +262,8 @@ Only a field can be costly, and with `enforced` the order is `enforced costly fi
 | `pairs` | Each pair's `one`, `other`, `verdict` and `fields_to_compare` |
 | `verdict(one, other)` | `:safe`, `:dangerous(example)` or `:unfinished(obstacle)` |
 | An `Example` | The `start` record, the `first` and `second` writers with their `arguments` and the record that each leaves `alone`, the record `after_both`, and what's `broken` |
-| `version_checks` | The `fields` for every writer to compare, the fewer that each needs `by_operation`, and `is_minimal` |
-| `late_saves` | A Map with a verdict for each operation: `:safe` if the safeguards and its list in `version_checks` together stop every late save that breaks the record, `:dangerous(example)` with one that gets past them, or `:unfinished(obstacle)` |
+| `version_checks` | The common list of `fields`, the fewer that each needs `by_operation`, and `is_minimal`, which is false if some may be needless |
+| `late_saves` | A Map with each operation's late verdict, in declared order: `:safe`, `:dangerous(example)` or `:unfinished(obstacle)` |
 | A `LateExample` | The `start` record that was read, the `arguments`, the record that's `stored` by then, the record `after_save`, and what's `broken` |
 | `late_checks` | Like `version_checks`, but they hold however many saves come between |
 | `never_accepted` | The operations that no valid record and no arguments can get accepted, in declared order |
@@ -212,13 +271,12 @@ Only a field can be costly, and with `enforced` the order is `enforced costly fi
 | `record_obstacle` | Why the search for a valid record was unfinished, or none if it found one |
 | `has_safeguards` | Whether the schema declares any |
 
-**Version checks.** Give each suggested field a version that changes whenever its value does, and have a writer save only if those versions are still the ones that it read, in one atomic step. That stops every race of two writers, and not only the examples. If `is_minimal` is true, no field can be left out, though some other set may be smaller. An operation's own list never has a field that it already compares.
-
-**Late checks** are made in the same way, in place of the version checks, and are the ones to use when more than one save can come between a writer's read and its own save. If every late verdict is safe, they're the same lists. Otherwise any of the lists may differ, and one needn't include what `version_checks` has.
+A writer can compare the common list or just its own, which refuses fewer saves. Unless every late verdict is safe, any of the late checks' lists may differ from the version checks', and needn't include what those have.
 
 **Unfinished searches.** A search stops after `max_steps` steps, or if its arithmetic outgrows 64-bit factors and 128-bit sums. The pair or the late verdict is then unfinished, which never counts as safe, and the checks cover it anyway. The limit is for each search. A pair needs one for each order and each bound or constraint that both operations touch, a late verdict needs one for each that its operation touches, and each operation needs one to show that it's accepted. An enforced rule needs none. What several searches have in common is simplified first, with as many steps again. The default is about half a second's work.
 
-**How long it takes.** The search reasons about ranges, so wide ones cost little. What costs is a constraint that many operations touch, since every two of them need searches over all of its fields, and each dangerous pair's example holds four copies of the whole record. A whole analysis has no time limit, and `max_steps` doesn't limit that total. These times are for an optimized build, with one operation for each field:
+## Times
+The search reasons about ranges, so wide ones cost little. What costs is a constraint that many operations touch, since every two of them need searches over all of its fields, and each dangerous pair's example holds four copies of the whole record. A whole analysis has no time limit, and `max_steps` doesn't limit that total. These times are for an optimized build, with one operation for each field:
 
 | Fields | Each constraint has two fields | One constraint limits the sum of all |
 |-|-|-|
@@ -250,56 +308,17 @@ Three kinds of rule can leave a search unfinished even in a small schema. Each s
 - Many fields that must all differ, with no value to spare, such as eight ranks from 1 to 8.
 - A count over many members, if the answer takes more than adding up their constraints. `is_paid implies has holder` and `not (yes and no)` add up, so 20 seats never have more paid than held, and 20 members never give two majorities. Three flags that exclude each other in pairs don't, and nor do two flags that are only tied through a choice. Give each member a constraint that says it outright, such as `count(yes, no, abstains) <= 1`.
 
-## What's proved, and what's only tested
-The rules below are proved of the report that `analyze` returns, for every schema and every `max_steps`. They share these limits:
-- **They're about the schema as it was parsed, and the report as data.** Most of reading the schema's text is only tested, and so is all of the report's text.
-- **They don't say that a search finishes.** A report that called every search unfinished, and asked for needless checks with `is_minimal` false, would meet them.
-- **They take your word about the real code.** The record starts valid, and only the schema's operations change it. Each writer reads it at one moment, and makes its checks and its save in one atomic step. The declared safeguards are in place, so a save that one refuses doesn't count as a race or a late save.
+These times were measured by hand. A test limits the steps of each search for the 60 fields that share a constraint. test/speed.sh requires every search to finish for some seats, votes, forms and workflows, and allows 10 s for each schema.
 
-Below, a late save is *harmful* if it leaves the record invalid. It may rest on a stored record that would never arise, so a late example may never happen, and a late check may be cautious.
+## Smaller guarantees
+These are proved too:
+- `verdict` finds a pair by its names, in either order.
+- To stop a race, the writer that saves second can compare the common list, its own list or the pair's `fields_to_compare`. The first writer of the pair's example changes a field in each of the three.
+- A pair's fields come from its two operations' lists, which come from the common one. The pair may not need them all, and a safe pair has none.
+- Each writer can choose between its own late checks and the common list. If every late verdict is safe, they're the same as the version checks.
+- `never_accepted` is in declared order. `NoValidRecord` is reported only if no record is valid. If none is, you get either that or a `record_obstacle`.
+- The parser gives no two fields, operations, parameters of one operation or options of one choice the same name. Each field gets a rule that allows just the kind and range that were read for it, and a writer is only accepted where its recheck holds.
 
-**Pairs**
-- A pair that's called safe has no race, in either order, from any valid record and with any arguments.
-- No pair is left out, and `verdict` finds a pair by its names in either order.
-- A dangerous pair's `Example` is a race of those two operations. Its `start` is valid, and both writers are accepted with the `arguments` shown. Each `alone` is the valid record that one leaves, and `after_both` is the invalid one that they leave together.
-
-**Version checks**
-- They stop every race of two writers, even if searches were unfinished. The writer that saves second can compare `fields`, its own list in `by_operation`, or the pair's `fields_to_compare`. With more writers, they may not be enough.
-- They catch every pair's example: its first writer changes a field in each of those three lists.
-- A pair's `fields_to_compare` come from its two operations' lists, which come from `fields`. The pair may not need them all. A safe pair has none.
-
-**Any number of writers**
-- If `is_safe()` is true, the record stays valid with just the safeguards, however many writers save, and in any order.
-- Otherwise it stays valid in the same way if every writer also makes its late checks, by its own list or by `fields`. That holds even if searches were unfinished.
-- The late checks stop every harmful late save. If every late verdict is safe, they're the same as the version checks.
-- Add each operation's late checks to its `compares`, and change nothing else. Then no race or harmful late save is left, and the new report calls nothing dangerous. It may still have an unfinished search, or an operation that's never accepted.
-
-**Late verdicts**
-- Each operation has one, in declared order. If it's safe, the operation's list in `version_checks` stops every harmful late save.
-- A `LateExample` is a harmful late save that gets past that list. `start` and `stored` are valid, and the writer is accepted with the `arguments` shown. `after_save` is the invalid record that it leaves.
-- In any example, late or not, `broken` lists just the rules that it breaks, and none of them is enforced.
-
-**No needless checks.** These hold for the version checks and for the late checks. A list *falls short* if it lets a race through, or for the late checks, a harmful late save.
-- An operation's own list has no field that it already compares, even if searches were unfinished.
-- If `is_minimal` is true, `fields` and each operation's list would fall short without any one of their fields. A different list may be shorter.
-- If `is_minimal` is true, `fields` has a costly field only if it would fall short with all the unmarked fields in that one's place.
-- The same holds for an operation's list, but only with the unmarked fields that are in `fields`. So it may have a costly field that some other field could replace.
-
-**Slips in a schema**
-- `never_accepted` has just the operations that can't be accepted, in declared order, apart from any in `acceptance_obstacles`. If one can't be accepted, `is_safe()` isn't true.
-- `NoValidRecord` is reported only if no record is valid. If none is, you get either that or a `record_obstacle`, and `is_safe()` isn't true.
-
-The exact terms are in promises.stet, late_promises.stet, safeguard_promises.stet and costly_promises.stet. In races/, definitions.stet says what a race is, late_definitions.stet what a late save is, and history.stet what it is for any number of writers to save. The rule about adding to `compares` supposes at most 2^45 fields, and as many parameters to an operation.
-
-Three things are proved of the parser. No two fields, operations, parameters of one operation or options of one choice have the same name. Each field has a rule that allows just the kind and range that were read for it. And a writer is only accepted where its recheck holds.
+The proof about adding the late checks to `compares` supposes at most 2^45 fields, and as many parameters to an operation. The new report may still have an unfinished search, or an operation that's never accepted.
 
 One thing is checked on every call: that each value in an example is of its field's kind. If one weren't, `analyze` would panic, and not show a wrong example.
-
-These are only tested (tests/):
-- That a schema's text is read as this page says, including its parameters' bounds, absent values, safeguards and marks. Made-up schemas use the whole language, and both what's parsed and what's reported are compared with a plain version. That tries every record, argument and late save where ranges are short, and a sample where they're wide. It also checks which changes count as a `set` to a constant, and crowds of writers try the safeguards and the late checks in random orders.
-- That a mistake in a schema is refused with its place, including a mark that's parted from its declaration.
-- The text of a report, `has_safeguards`, that it lists each pair only once, and that each operation's late checks come from the common list.
-- That marking a field changes no pair's verdict or example, nor `is_safe()`. And that a pair's `fields_to_compare` have a costly field only if the unmarked fields in its operations' lists wouldn't do, where searches finish.
-- That searches finish on ordinary schemas, including totals that are kept in several units and rules that follow by counting, and that nothing panics.
-
-The SQL in the tables above is run in SQLite, with present and absent values, and in no other database. The times above were measured by hand. A test limits the steps of each search for the 60 fields that share a constraint, and test/speed.sh allows 10 s for each of some seats, votes, forms and workflows.
