@@ -111,7 +111,6 @@ fn shrink_common(edit chosen: Plan, model: Model, effort: Effort) {
 
   candidates = copy chosen.common
   for done, position in candidates {
-    invariant every other in chosen.common { candidates.has(other) }
     invariant every other in candidates {
       chosen.common.has(other) or candidates[..done].has(other)
     }

@@ -14,6 +14,7 @@ proof fn race_plan_stays_tight(model: Model, versions: Plan) {
     race_need_is_late_need(model, model.operations[at], own, position)
   }
 
+  // The same reasoning covers a costly field, with the cheap ones beside it.
   prove every at, own in versions.compared {
     every position in own {
       if model.costly.has(position) {
@@ -68,6 +69,8 @@ proof fn needed_field_earns_its_place(model: Model, common: [Size], position: Si
 
   if model.costly.has(position) {
     prove every other in with_cheap(model, common, all_positions(model)) { common.has(other) }
+
+    // So adding the cheap ones adds nothing, and the field is still needed.
     common_need_stays(model, common, with_cheap(model, common, all_positions(model)))
   }
 }

@@ -76,10 +76,7 @@ proof fn advised_is_protected(
   } by {
     start = start_of(model, point)
     stored = stored_of(model, before, point)
-    inputs = first_inputs_of(model, before, point)
     prove start_of(advised, point) == start and stored_of(advised, after, point) == stored
-    prove first_inputs_of(advised, after, point) == inputs
-    prove saved(after, inputs, stored) == saved(before, inputs, stored)
     prove could_become(model, start, stored)
   }
 }

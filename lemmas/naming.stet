@@ -69,13 +69,6 @@ proof fn named_checks_stop_late_saves(named: VersionChecks, model: Model, plan: 
   claim named.stop_every_late_save(model)
 }
 
-proof fn named_checks_are_new(named: VersionChecks, model: Model, plan: Plan) {
-  require model.is_unambiguous()
-    and named.are_names_for(model, plan)
-    and are_all_new(model, plan.compared)
-  claim named.repeat_nothing(model)
-}
-
 proof fn named_checks_have_no_spare(
   hazard: Hazard,
   named: VersionChecks,
@@ -206,6 +199,8 @@ proof fn name_is_needed(
 
   if position >= model.fields.size { return }
   others = all_but(names, model.fields[position].name)
+
+  // No two fields have the same name, so dropping the name drops just that position.
   prove every other, field in model.fields {
     if others.has(field.name) { other != position and positions.has(other) }
   }

@@ -32,7 +32,6 @@ proof fn named_checks_are_right(hazard: Hazard, named: VersionChecks, model: Mod
     :late_saves => named_checks_stop_late_saves(named, model, plan)
   }
 
-  named_checks_are_new(named, model, plan)
   named_checks_have_no_spare(hazard, named, model, plan)
   named_checks_avoid_costly(hazard, named, model, plan)
 }

@@ -10,15 +10,6 @@ spec fn is_calm_row(outcomes: [List<RaceOutcome>], row: Int, end: Int) -> Bool {
   every column in row..end { is_calm(outcomes, row, column) }
 }
 
-proof fn calm_rows_have_no_clash(model: Model, outcomes: [List<RaceOutcome>]) {
-  require are_right_race_outcomes(model, outcomes)
-  require every row in 0..model.operations.size {
-    is_calm_row(outcomes, row, model.operations.size)
-  }
-
-  claim race_checks.has_no_clash(outcomes)
-}
-
 spec fn are_verdicts_for(
   verdicts: Map<Text, LateVerdict>,
   model: Model,

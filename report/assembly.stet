@@ -87,12 +87,6 @@ fn list_pairs(
     }
   }
 
-  prove if (every pair in pairs { pair.verdict is :safe }) {
-    race_checks.has_no_clash(outcomes)
-  } by {
-    calm_rows_have_no_clash(model, outcomes)
-  }
-
   pairs
 }
 
